@@ -1,0 +1,19 @@
+import ./samples { coast }
+
+test "a shared step is one row, and the outline is indented where it forks" {
+  rows = rows_of(coast())
+  lines = List.filled_by(rows.size, at => guides(rows, at) + rows[at].item.title())
+  expect lines.join("\n") == """
+    Source
+    ├ Calibrate 105%
+    │ Smooth radius 2
+    │ ├ Crop 20×20 at 10,10
+    │ │ ◆ Port
+    │ └ Crop 30×10 at 50,40
+    │   ◆ Farm
+    └ Calibrate 105%
+      Shrink ÷4
+      ◆ Map
+    """
+  expect rows.map(row => row.parent) == [0, 0, 1, 2, 3, 2, 5, 0, 7, 8]
+}

@@ -1,0 +1,50 @@
+// The processing steps and their settings.
+
+// The spec gives no limits. These are far beyond any real scene, and keep the arithmetic exact.
+pub const max_side = 10_000_000
+pub const max_radius = 10_000
+pub const max_gain = 10_000
+pub const max_factor = 10_000
+
+pub type Side = Int where 1 <= it <= max_side
+pub type Offset = Int where 0 <= it < max_side
+pub type Radius = Int where 1 <= it <= max_radius
+pub type Gain = Int where 1 <= it <= max_gain
+pub type Hundredths = Decimal(2)
+pub type Factor = Hundredths where 1 <= it <= 10_000
+
+// A crop's window is in the scene's own pixels, so it means the same ground above a shrink and
+// below one.
+pub data Window { x: Offset, y: Offset, width: Side, height: Side }
+
+// A radius is in pixels of the image that the step receives, and a gain is a percentage.
+pub type Step = crop(Window) | smooth(Radius) | sharpen(Radius) | shrink(Factor) | calibrate(Gain)
+
+pub table Kind | title: Str {
+  crop         | "Crop"
+  smooth       | "Smooth"
+  sharpen      | "Sharpen"
+  shrink       | "Shrink"
+  calibrate    | "Calibrate"
+}
+
+pub fn Step.kind(self) -> Kind {
+  match self {
+    :crop(_) => :crop
+    :smooth(_) => :smooth
+    :sharpen(_) => :sharpen
+    :shrink(_) => :shrink
+    :calibrate(_) => :calibrate
+  }
+}
+
+pub fn Step.title(self) -> Text {
+  settings = match self {
+    :crop(window) => "{window.width}×{window.height} at {window.x},{window.y}"
+    :smooth(radius) | :sharpen(radius) => "radius {radius}"
+    :shrink(factor) => "÷{factor.text().without_trailing_zeros()}"
+    :calibrate(gain) => "{gain}%"
+  }
+
+  "{@kind().title} {settings}"
+}
