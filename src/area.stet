@@ -1,0 +1,42 @@
+// Rectangles of whole pixels.
+import ./step { Side, Window, max_side }
+
+pub type Edge = Int where 0 <= it <= max_side
+
+// The pixels along one axis from `start` up to `end`, which isn't included.
+pub data Span { start: Edge, end: Edge } where start < end
+
+pub data Area { x: Span, y: Span }
+
+// The size of the whole scene at some resolution. An area's pixels are numbered on a grid.
+pub data Grid { width: Side, height: Side }
+
+pub fn Span.size(self) -> Side { @end - @start }
+
+pub fn Span.covers(self, other: Span) -> Bool { @start <= other.start and other.end <= @end }
+
+fn Span.hull(self, other: Span) -> Span {
+  Span { start: min(@start, other.start), end: max(@end, other.end) }
+}
+
+fn Span.overlap(self, offset: Edge, size: Side) -> Span? {
+  start = max(@start, offset)
+  end = min(@end, offset + size)
+  if start < end { Span { start, end } } else { none }
+}
+
+pub fn Grid.area(self) -> Area {
+  Area { x: Span { start: 0, end: @width }, y: Span { start: 0, end: @height } }
+}
+
+pub fn Area.pixels(self) -> Int { @x.size() * @y.size() }
+
+pub fn Area.covers(self, other: Area) -> Bool { @x.covers(other.x) and @y.covers(other.y) }
+
+// The smallest rectangle that covers both.
+pub fn Area.hull(self, other: Area) -> Area { Area { x: @x.hull(other.x), y: @y.hull(other.y) } }
+
+// The part that's inside the window, or none if no pixel is.
+pub fn Area.inside(self, window: Window) -> Area? {
+  Area { x: try @x.overlap(window.x, window.width), y: try @y.overlap(window.y, window.height) }
+}

@@ -1,0 +1,124 @@
+// How far each step reaches: which pixels it must read to make an area, and which it can make from
+// an area. Both axes work alike, so each rule is written for one.
+import ./area { Area, Grid, Span }
+import ./step { Factor, Side, Step }
+
+// Whether a pixel that the step makes depends on a pixel that it receives.
+pub spec fn depends_on(step: Step, made: Int, received: Int) -> Bool {
+  match step {
+    :crop(_) | :calibrate(_) => received == made
+    :smooth(radius) | :sharpen(radius) => made - radius <= received <= made + radius
+    // The two pixels overlap on the ground, however slightly.
+    :shrink(factor) =>
+      made * factor.units < (received + 1) * 100 and received * 100 < (made + 1) * factor.units
+  }
+}
+
+// Whether `input` has every pixel that any pixel of `output` depends on. There are none to have
+// beyond the scene's edge, which is at `side`.
+pub spec fn is_enough_along(step: Step, side: Int, input: Span, output: Span) -> Bool {
+  every made in output.start..output.end {
+    every received in 0..side {
+      if depends_on(step, made, received) { input.start <= received < input.end }
+    }
+  }
+}
+
+pub spec fn is_enough(step: Step, grid: Grid, input: Area, output: Area) -> Bool {
+  is_enough_along(step, grid.width, input.x, output.x)
+    and is_enough_along(step, grid.height, input.y, output.y)
+}
+
+// The pixels of a shrunken image that overlap the span, so that no ground is lost.
+fn shrunk(span: Span, factor: Factor) -> Span {
+  claim result.start * factor.units <= span.start * 100
+  claim result.end * factor.units >= span.end * 100
+
+  Span { start: span.start * 100 / factor.units, end: (span.end * 100).ceil_div(factor.units) }
+}
+
+// Where the same ground is in the step's output, rounded outward.
+pub fn ground_after(step: Step, area: Area) -> Area {
+  :shrink(factor) = step else return area
+  Area { x: shrunk(area.x, factor), y: shrunk(area.y, factor) }
+}
+
+// A pixel that hangs over the scene's edge counts.
+fn side_after(step: Step, side: Side) -> Side {
+  if step is :shrink(factor) { (side * 100).ceil_div(factor.units) } else { side }
+}
+
+pub fn grid_after(step: Step, grid: Grid) -> Grid {
+  Grid { width: side_after(step, grid.width), height: side_after(step, grid.height) }
+}
+
+fn must_read_along(step: Step, side: Side, wanted: Span) -> Span {
+  require wanted.end <= side_after(step, side)
+
+  claim never panics
+  claim is_enough_along(step, side, result, wanted) and result.end <= side
+
+  // It asks for no more than that, since the pixels at both ends are needed.
+  claim depends_on(step, wanted.start, result.start)
+  claim depends_on(step, wanted.end - 1, result.end - 1)
+
+  match step {
+    :crop(_) | :calibrate(_) => wanted
+    :smooth(radius) | :sharpen(radius) => Span {
+      start: max(wanted.start - radius, 0),
+      end: min(wanted.end + radius, side),
+    }
+    :shrink(factor) => Span {
+      start: wanted.start * factor.units / 100,
+      end: min((wanted.end * factor.units).ceil_div(100), side),
+    }
+  }
+}
+
+// The area that a step must read in order to make `wanted`. `grid` is that of its input.
+pub fn must_read(step: Step, grid: Grid, wanted: Area) -> Area {
+  claim is_enough(step, grid, result, wanted)
+
+  Area {
+    x: must_read_along(step, grid.width, wanted.x),
+    y: must_read_along(step, grid.height, wanted.y),
+  }
+}
+
+fn can_make_along(step: Step, side: Side, received: Span) -> Span {
+  claim is_enough_along(step, side, received, result)
+
+  match step {
+    :crop(_) | :calibrate(_) => received
+    :smooth(radius) | :sharpen(radius) => Span {
+      start: if received.start == 0 { 0 } else { received.start + radius },
+      end: if received.end == side { side } else { received.end - radius },
+    }
+    :shrink(factor) => Span {
+      start: (received.start * 100).ceil_div(factor.units),
+      end: if received.end == side {
+        side_after(step, side)
+      } else {
+        received.end * 100 / factor.units
+      },
+    }
+  }
+}
+
+// All that a step can make from what it received, which has to be enough for at least one pixel.
+pub fn can_make(step: Step, grid: Grid, received: Area) -> Area {
+  claim is_enough(step, grid, received, result)
+
+  Area {
+    x: can_make_along(step, grid.width, received.x),
+    y: can_make_along(step, grid.height, received.y),
+  }
+}
+
+// A step that receives at least what it must read makes at least what was wanted.
+pub proof fn reading_is_enough(step: Step, grid: Grid, received: Area, wanted: Area) {
+  require grid.area().covers(received), received.covers(must_read(step, grid, wanted))
+
+  claim can_make(step, grid, received).covers(wanted)
+  claim grid_after(step, grid).area().covers(can_make(step, grid, received))
+}
