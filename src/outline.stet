@@ -13,7 +13,13 @@ pub data Row {
   is_last_child: Bool = true,
 }
 
+pub spec fn parents_come_first(rows: [Row]) -> Bool {
+  rows.size > 0 and every at in 1..rows.size { rows[at].parent < at }
+}
+
 pub fn rows_of(recipe: Recipe) -> List<Row> {
+  claim parents_come_first(result)
+
   var rows: List<Row> = [Row { item: :source, place: Place { branch: 0, depth: 0 }, parent: 0 }]
 
   // The rows from the source down to the latest one.

@@ -24,3 +24,34 @@ pub fn coast() -> Recipe {
     branch("Map", 0, [:calibrate(105), :shrink(4)]),
   ])
 }
+
+// Steps to generate recipes from. There are few, so that branches often match, and the crops all
+// overlap, so that no product is empty.
+pub table Sample | step: Step {
+  wide_crop      | crop(3, 5, 90, 200)
+  tight_crop     | crop(41, 37, 13, 22)
+  corner_crop    | crop(0, 0, 47, 51)
+  light_smooth   | :smooth(1)
+  heavy_smooth   | :smooth(7)
+  sharpen        | :sharpen(2)
+  slight_shrink  | :shrink(1.37)
+  third_shrink   | :shrink(3)
+  calibrate      | :calibrate(105)
+}
+
+// A generated branch repeats some steps of the one before it, shares some of those, and adds more.
+pub data Sketch { repeated: u8, shared: u8, added: List<Sample> }
+
+pub fn sketched(sketches: [Sketch]) -> Recipe {
+  if sketches.is_empty() { return coast() }
+
+  var branches = List<Branch>(), steps = List<Step>()
+  for index, sketch in sketches.first_items(6) {
+    steps.truncate(sketch.repeated % (steps.size + 1))
+    shared = sketch.shared % (steps.size + 1)
+    for sample in sketch.added.first_items(4) { steps.push(sample.step) }
+    branches.push(branch("P{index}", shared, steps))
+  }
+
+  recipe_of(branches)
+}
