@@ -1,0 +1,60 @@
+import ./recipe { Recipe, max_pixel_bytes, max_scenes }
+import ./samples { Sketch, branch, coast, crop, recipe_of, sketched }
+import ./step { max_radius, max_side }
+
+fn workload_of(recipe: Recipe) -> Workload { add_up(recipe.source, plan.stages_of(recipe)) }
+
+test "a night of ten scenes, added up by hand" {
+  workload = workload_of(coast())
+  expect workload.costs.map(cost => cost.work / 10)
+    == [10_000, 10_000, 250_000, 400, 400, 300, 300, 10_000, 10_000, 625]
+
+  // The scene is held until Map's calibration has read it.
+  expect workload.costs.map(cost => cost.storage / 2)
+    == [10_000, 20_000, 30_000, 20_400, 20_400, 20_300, 10_300, 20_000, 10_625, 625]
+  expect workload.totals == Totals { work: 2_920_250, peak_storage: 60_000, delivered: 26_500 }
+}
+
+test "cropping before smoothing saves work and storage, and delivers the same" {
+  late = workload_of(recipe_of([branch("A", 0, [:smooth(2), crop(10, 10, 20, 20)])]))
+  early = workload_of(recipe_of([branch("A", 0, [crop(10, 10, 20, 20), :smooth(2)])]))
+  expect late.totals == Totals { work: 2_608_000, peak_storage: 40_000, delivered: 8000 }
+
+  // The crop keeps 24×24 pixels.
+  expect early.totals == Totals { work: 209_760, peak_storage: 21_152, delivered: 8000 }
+}
+
+test "the largest sizes are added up exactly" {
+  var recipe = recipe_of([branch("A", 0, [:smooth(max_radius)])])
+  recipe.source = Source {
+    width: max_side,
+    height: max_side,
+    bytes_per_pixel: max_pixel_bytes,
+    scenes: max_scenes,
+  }
+
+  expect workload_of(recipe).totals == Totals {
+    work: 40_004_000_300_000_000_000_000_000_000,
+    peak_storage: 2_000_000_000_000_000_000,
+    delivered: 1_000_000_000_000_000_000_000_000,
+  }
+}
+
+test "a row holds its own output, and each image that it or a later row reads" (
+  sketches: List<Sketch>,
+) {
+  recipe = sketched(sketches)
+  stages = plan.stages_of(recipe)
+  workload = add_up(recipe.source, stages)
+  for now, cost in workload.costs {
+    var pixels = 0
+    for maker, stage in stages[..now + 1] {
+      is_still_read = stages[now..].any(reader => reader.row.parent == maker)
+      if is_still_read { pixels += stage.gives.x.size() * stage.gives.y.size() }
+    }
+
+    expect cost.storage == pixels * recipe.source.bytes_per_pixel
+  }
+
+  expect workload.costs.map(cost => cost.storage).max() == workload.totals.peak_storage
+}
