@@ -15,11 +15,13 @@ pub fn Span.size(self) -> Side { @end - @start }
 
 pub fn Span.covers(self, other: Span) -> Bool { @start <= other.start and other.end <= @end }
 
+fn Span.overlaps(self, other: Span) -> Bool { @start < other.end and other.start < @end }
+
 fn Span.hull(self, other: Span) -> Span {
   Span { start: min(@start, other.start), end: max(@end, other.end) }
 }
 
-fn Span.overlap(self, offset: Edge, size: Side) -> Span? {
+fn Span.inside(self, offset: Edge, size: Side) -> Span? {
   start = max(@start, offset)
   end = min(@end, offset + size)
   if start < end { Span { start, end } } else { none }
@@ -33,10 +35,12 @@ pub fn Area.pixels(self) -> Int { @x.size() * @y.size() }
 
 pub fn Area.covers(self, other: Area) -> Bool { @x.covers(other.x) and @y.covers(other.y) }
 
+pub fn Area.overlaps(self, other: Area) -> Bool { @x.overlaps(other.x) and @y.overlaps(other.y) }
+
 // The smallest rectangle that covers both.
 pub fn Area.hull(self, other: Area) -> Area { Area { x: @x.hull(other.x), y: @y.hull(other.y) } }
 
 // The part that's inside the window, or none if no pixel is.
 pub fn Area.inside(self, window: Window) -> Area? {
-  Area { x: try @x.overlap(window.x, window.width), y: try @y.overlap(window.y, window.height) }
+  Area { x: try @x.inside(window.x, window.width), y: try @y.inside(window.y, window.height) }
 }

@@ -31,7 +31,7 @@ fn run_on_screen(edit app: App) -> ui.Ending {
 
 fn main() -> u8 {
   _ = cli.read<Options>("arranger") catch e { return cli.report(e) }
-  var app = App.new(Recipe.new())
+  var app = App.new(Recipe.new()) catch e { return io.report(1, "arranger: {e}") }
   ending = run_on_screen(edit app) catch e {
     return io.report(1, "arranger: can't use the terminal: {e}")
   }

@@ -1,14 +1,118 @@
 // What the screen shows, and what each key does.
 import extra/term_ui as ui
-import ./app { App }
-import ./outline
+import extra/tui { Run, Style }
+import ./amounts
+import ./app { App, Night }
+import ./area { Area }
+import ./outline { Item }
+import ./scene_map
+
+// The map is left out of a narrower screen.
+const columns_for_map = 110
+
+const muted = Style { dim: true }
+const strong = Style { bold: true }
+
+table Column | title: Str  | width: ui.Length | align: ui.Align {
+  step       | "Step"      | :fill            | :left
+  must_read  | "Must read" | :fixed(11)       | :right
+  receives   | "Receives"  | :fixed(11)       | :right
+  work       | "Work"      | :fixed(9)        | :right
+  storage    | "Storage"   | :fixed(8)        | :right
+}
 
 // This runs again after every key, so it changes the state only inside a handler.
 pub fn show(edit app: App) {
-  app.selected = ui.list("outline", app.rows.size, app.selected, at => {
-    ui.label(outline.guides(app.rows, at) + app.rows[at].item.title())
+  ui.with_size((columns, _) => ui.row(height: :fill, gap: 1, () => {
+    outline_table(edit app)
+    if columns >= columns_for_map { scene_map.show(app.stage()) }
+  }))
+
+  ui.row(height: :fixed(8), () => {
+    selection_panel(app)
+    totals_panel(app)
   })
 
   if ui.is_pressed(:char('q'), help: "quit") { ui.quit() }
   ui.key_help()
+}
+
+fn outline_table(edit app: App) {
+  headings = Column.all.map(column => ui.TableColumn {
+    title: column.title,
+    width: column.width,
+    align: column.align,
+  })
+
+  selected = ui.table_list(
+    "outline",
+    headings,
+    app.night.stages.size,
+    app.selected,
+    (at, position) => {
+      column = Column.all[position]
+      ui.styled_text(cell(app.night, at, column), wraps: false, align: column.align)
+    },
+  )
+  app.select(selected)
+}
+
+fn cell(night: Night, at: Size, column: Column) -> List<Run> {
+  stage = night.stages[at]
+  cost = night.workload.costs[at]
+  totals = night.workload.totals
+  match column {
+    :step => [
+      Run { text: outline.guides(night.rows, at), style: muted },
+      Run { text: stage.row.item.title(), style: item_style(stage.row.item) },
+    ]
+    :must_read => [Run { text: size_text(stage.must_read) }]
+    :receives => [flagged(size_text(stage.receives), stage.receives != stage.must_read)]
+    :work => [flagged(amounts.pixels(cost.work), cost.work * 4 >= totals.work)]
+    :storage => [flagged(amounts.bytes(cost.storage), cost.storage == totals.peak_storage)]
+  }
+}
+
+// Draws the eye to where there's something to gain.
+fn flagged(take text: Text, is_flagged: Bool) -> Run {
+  Run { text, style: Style { color: if is_flagged { :yellow } else { :usual } } }
+}
+
+fn item_style(item: Item) -> Style {
+  match item {
+    :source => strong
+    :step(_) => Style {}
+    :product(_) => Style { color: :green, bold: true }
+  }
+}
+
+fn size_text(area: Area) -> Text { "{area.x.size()}×{area.y.size()}" }
+
+fn area_text(area: Area) -> Text { "{size_text(area)} at {area.x.start},{area.y.start}" }
+
+fn selection_panel(app: App) {
+  stage = app.stage()
+  needed = amounts.percent(stage.must_read.pixels(), stage.receives.pixels())
+  ui.panel(stage.row.item.title(), width: :fill, () => {
+    fact("Must read", area_text(stage.must_read))
+    fact("Receives", "{area_text(stage.receives)}, needs {needed}")
+    fact("Gives", area_text(stage.gives))
+  })
+}
+
+fn fact(name: Str, take value: Text) {
+  ui.styled_text([Run { text: name.pad_end(10), style: muted }, Run { text: value }], wraps: false)
+}
+
+fn totals_panel(app: App) {
+  totals = app.night.workload.totals
+  ui.panel(
+    "A night of {app.night.recipe.source.scenes.with_noun("scene", "scenes")}",
+    width: :fixed(32),
+    () => {
+      fact("Work", amounts.pixels(totals.work))
+      fact("Peak", amounts.bytes(totals.peak_storage))
+      fact("Products", amounts.bytes(totals.delivered))
+    },
+  )
 }

@@ -1,11 +1,39 @@
 // A Session runs the view with no terminal.
+import extra/tui { Frame }
 import ./samples { coast }
 
 const down = "\x1b[B"
 
-test "the arrows move through the outline" {
-  var app = App.new(coast()), session = ui.Session.new((80, 24))
-  session.send_keys(down + down)
-  frame = session.render((edit provider) => with ui.View = edit provider { show(edit app) })
-  expect ui.highlighted_text(frame).contains("Smooth radius 2")
+fn render(edit session: ui.Session, edit app: App) -> Frame {
+  session.render((edit provider) => with ui.View = edit provider { show(edit app) })
+}
+
+// Types each group of keys in turn, and returns the last screen.
+fn press(edit app: App, groups: [Str]) -> Text {
+  var session = ui.Session.new((80, 24))
+  for keys in groups {
+    _ = render(edit session, edit app)
+    session.send_keys(keys)
+  }
+
+  render(edit session, edit app).text()
+}
+
+// Whether a line of the screen has these words, however they're spaced.
+fn shows(screen: Str, words: Str) -> Bool {
+  screen.lines().any(line => line.words().list().join(" ").contains(words))
+}
+
+test "the screen shows each row's areas and costs, and the night's totals" {
+  var app = App.new(coast())
+  screen = press(edit app, [down, down])
+  expect shows(screen, "│ Smooth radius 2 74×44 100×100 2.50 Mpx 60.0 kB")
+  expect shows(screen, "Must read 74×44 at 8,8")
+  expect shows(screen, "Receives 100×100 at 0,0, needs 32.6%")
+  expect shows(screen, "Work 2.92 Mpx") and shows(screen, "Peak 60.0 kB")
+}
+
+test "a screen of any size can be drawn" (columns: u8, rows: u8) {
+  var app = App.new(coast()), session = ui.Session.new((Int(columns), Int(rows)))
+  _ = render(edit session, edit app)
 }
