@@ -1,32 +1,67 @@
 // The state of the interface, and what the engineer can do to it. It knows nothing of the screen.
-import ./outline { Row }
+import ./change { Change, Version }
+import ./night { Night }
 import ./plan { Stage }
-import ./recipe { Recipe }
-import ./workload { Workload }
+import ./workload { Totals }
 
-// A recipe with all that's worked out from it.
-pub type Night {
-  pub readonly recipe: Recipe,
-  pub readonly rows: List<Row>,
-  pub readonly stages: List<Stage>,
-  pub readonly workload: Workload,
-}
-
-pub fn Night.of(take recipe: Recipe) -> Night {
-  stages = plan.stages_of(recipe)
-  Night {
-    workload: workload.add_up(recipe.source, stages),
-    rows: stages.map(stage => stage.row),
-    recipe,
-    stages,
-  }
-}
+// What the last key led to, if that isn't plain from the screen.
+pub type Notice = news(Text) | problem(Text)
 
 // The state is copied at every key, so its large parts are frozen.
-pub type App { pub readonly night: Frozen<Night>, pub readonly selected: Size = 0 }
+pub type App {
+  pub readonly current: Version,
+  past: List<Version> = [],
+  undone: List<Version> = [],
+  pub notice: Notice? = none,
+}
 
-pub fn App.new(take recipe: Recipe) -> App { App { night: Frozen.of(Night.of(recipe)) } }
+pub fn App.new(take night: Night) -> App {
+  App { current: Version { night: Frozen.of(night), selected: 0 } }
+}
 
-pub fn App.stage(self) -> read Stage { @night.stages[@selected] }
+pub fn App.night(self) -> read Night { @current.night.value }
 
-pub fn App.select(edit self, row: Size) { @selected = row }
+pub fn App.stage(self) -> read Stage { @night().stages[@current.selected] }
+
+pub fn App.totals_before_last_change(self) -> Totals? { (try @past.last()).night.workload.totals }
+
+pub fn App.select(edit self, row: Size) {
+  if row != @current.selected { @show(Version { ..@current, selected: row }) }
+}
+
+fn App.show(edit self, take version: Version) {
+  @current = version
+  @notice = none
+}
+
+// Makes the change at the selected row, or says why it can't be made.
+pub fn App.make(edit self, change: Change) {
+  next = @current.after(change) catch refused {
+    @notice = :problem("Not changed: {refused.reason}.")
+    return
+  }
+
+  @past.push(@current)
+  @undone.clear()
+  @show(next)
+}
+
+pub fn App.undo(edit self) {
+  earlier = @past.pop() else {
+    @notice = :problem("There's nothing to undo.")
+    return
+  }
+
+  @undone.push(@current)
+  @show(earlier)
+}
+
+pub fn App.redo(edit self) {
+  later = @undone.pop() else {
+    @notice = :problem("There's nothing to redo.")
+    return
+  }
+
+  @past.push(@current)
+  @show(later)
+}

@@ -7,6 +7,7 @@ import screen_io { ScreenIo }
 import terminal
 import extra/term_ui as ui
 import ./app { App }
+import ./night { Night }
 import ./recipe { Recipe }
 import ./view
 
@@ -31,7 +32,7 @@ fn run_on_screen(edit app: App) -> ui.Ending {
 
 fn main() -> u8 {
   _ = cli.read<Options>("arranger") catch e { return cli.report(e) }
-  var app = App.new(Recipe.new()) catch e { return io.report(1, "arranger: {e}") }
+  var app = App.new(Night.of(Recipe.new()) catch _ { panic("a new recipe has no crops") })
   ending = run_on_screen(edit app) catch e {
     return io.report(1, "arranger: can't use the terminal: {e}")
   }

@@ -12,9 +12,7 @@ pub data Stage { row: Row, grid: Grid, must_read: Area, receives: Area, gives: A
 // The product's crops leave no pixel of the scene.
 pub data EmptyProduct { name: Text }
 
-EmptyProduct is Shown {
-  fn text(self) -> LogLine { "the crops of {@name} leave nothing of the scene" }
-}
+pub fn EmptyProduct.reason(self) -> Text { "the crops of {@name} leave nothing of the scene" }
 
 fn scene_grid(source: Source) -> Grid { Grid { width: source.width, height: source.height } }
 

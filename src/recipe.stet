@@ -3,6 +3,8 @@
 // The tree is kept as one branch for each product, in the order that they run. A branch lists all
 // of its steps from the source down, and says how many of them it shares with the branch before it.
 // So what a product goes through is written in one place, and sharing can't change it.
+part order
+
 import ./step { Side, Step }
 
 pub const max_pixel_bytes = 10_000
@@ -56,4 +58,82 @@ pub fn Recipe.of(source: Source, take branches: List<Branch>) -> Recipe? {
   }
 
   Recipe { source, branches }
+}
+
+pub fn Recipe.has_node(self, place: Place) -> Bool {
+  if place.depth == 0 { return place.branch == 0 }
+  branch = @branches.get(place.branch) else return false
+  branch.shared < place.depth <= branch.product.steps.size + 1
+}
+
+// Whether all the branches in `first..end` go through one node at that depth.
+spec fn share_down_to(branches: [Branch], first: Int, end: Int, depth: Int) -> Bool {
+  every i in first + 1..end { branches[i].shared >= depth }
+}
+
+// The branches that go through a node are those from its own up to this one.
+fn Recipe.end_of(self, place: Place) -> Size {
+  require place.branch < @branches.size
+
+  claim place.branch < result <= @branches.size
+  claim share_down_to(@branches, place.branch, result, place.depth)
+  claim result == @branches.size or @branches[result].shared < place.depth
+
+  var end = place.branch + 1
+  while end < @branches.size and @branches[end].shared >= place.depth { end += 1 }
+  end
+}
+
+// The node that a branch goes through at some depth.
+fn Recipe.node_on(self, branch: Size, depth: Size) -> Place {
+  require branch < @branches.size
+
+  claim result.depth == depth and result.branch <= branch
+  claim share_down_to(@branches, result.branch, branch + 1, depth)
+  claim result.branch == 0 or @branches[result.branch].shared < depth
+
+  var first = branch
+  while first > 0 and @branches[first].shared >= depth { first -= 1 }
+  Place { branch: first, depth }
+}
+
+fn Recipe.next_sibling(self, place: Place) -> Place? {
+  end = @end_of(place)
+  if end == @branches.size or @branches[end].shared + 1 != place.depth { return none }
+  Place { ..place, branch: end }
+}
+
+fn Recipe.previous_sibling(self, place: Place) -> Place? {
+  if place.branch == 0 or @branches[place.branch].shared + 1 != place.depth { return none }
+  @node_on(place.branch - 1, place.depth)
+}
+
+// Branches that share a step with their neighbors match each other too.
+proof fn shared_steps_match(branches: [Branch], first: Int, end: Int, depth: Int) {
+  require is_tree(branches), 0 <= first < end <= branches.size
+  require share_down_to(branches, first, end, depth)
+
+  claim every i in first + 1..end {
+    match_down_to(branches[first].product, branches[i].product, depth)
+  }
+
+  if end > first + 1 { shared_steps_match(branches, first, end - 1, depth) }
+}
+
+spec fn products_of(branches: [Branch]) -> [Product] { branches.map(branch => branch.product) }
+
+// The same products are made, by the same steps with the same settings in the same order.
+pub spec fn keeps_products(after: Recipe, before: Recipe) -> Bool {
+  after.source == before.source
+    and is_permutation(products_of(after.branches), products_of(before.branches))
+}
+
+// Why a recipe can't be changed in that way.
+pub type Refusal = runs_first | runs_last
+
+pub fn Refusal.reason(self) -> Text {
+  match self {
+    :runs_first => "no branch beside this one runs before it"
+    :runs_last => "no branch beside this one runs after it"
+  }
 }

@@ -2,10 +2,12 @@
 import extra/term_ui as ui
 import extra/tui { Run, Style }
 import ./amounts
-import ./app { App, Night }
+import ./app { App, Notice }
 import ./area { Area }
+import ./night { Night }
 import ./outline { Item }
 import ./scene_map
+import ./workload { Totals }
 
 // The map is left out of a narrower screen.
 const columns_for_map = 110
@@ -33,8 +35,17 @@ pub fn show(edit app: App) {
     totals_panel(app)
   })
 
-  if ui.is_pressed(:char('q'), help: "quit") { ui.quit() }
+  notice_line(app.notice)
   ui.key_help()
+  handle_keys(edit app)
+}
+
+fn handle_keys(edit app: App) {
+  if ui.is_pressed(:char('[')) { app.make(:run_earlier) }
+  if ui.is_pressed(:char(']')) { app.make(:run_later) }
+  if ui.is_pressed(:char('u'), help: "undo") { app.undo() }
+  if ui.is_pressed(:char('r')) { app.redo() }
+  if ui.is_pressed(:char('q'), help: "quit") { ui.quit() }
 }
 
 fn outline_table(edit app: App) {
@@ -47,11 +58,11 @@ fn outline_table(edit app: App) {
   selected = ui.table_list(
     "outline",
     headings,
-    app.night.stages.size,
-    app.selected,
+    app.night().stages.size,
+    app.current.selected,
     (at, position) => {
       column = Column.all[position]
-      ui.styled_text(cell(app.night, at, column), wraps: false, align: column.align)
+      ui.styled_text(cell(app.night(), at, column), wraps: false, align: column.align)
     },
   )
   app.select(selected)
@@ -105,14 +116,43 @@ fn fact(name: Str, take value: Text) {
 }
 
 fn totals_panel(app: App) {
-  totals = app.night.workload.totals
-  ui.panel(
-    "A night of {app.night.recipe.source.scenes.with_noun("scene", "scenes")}",
-    width: :fixed(32),
-    () => {
-      fact("Work", amounts.pixels(totals.work))
-      fact("Peak", amounts.bytes(totals.peak_storage))
-      fact("Products", amounts.bytes(totals.delivered))
-    },
-  )
+  totals = app.night().workload.totals
+  scenes = app.night().recipe.source.scenes
+  ui.panel("A night of {scenes.with_noun("scene", "scenes")}", width: :fixed(34), () => {
+    totals_line("", "Work", "Peak", muted)
+    totals_line("Now", amounts.pixels(totals.work), amounts.bytes(totals.peak_storage), strong)
+    if app.totals_before_last_change() is some(before) { comparison("Last change", before, totals) }
+    ui.spacer()
+    totals_line("Products", "", amounts.bytes(totals.delivered), Style {})
+  })
+}
+
+fn totals_line(name: Str, work: Str, peak: Str, style: Style) {
+  runs: List<Run> = [
+    Run { text: name.pad_end(12), style: muted },
+    Run { text: work.pad_start(10) + peak.pad_start(10), style },
+  ]
+  ui.styled_text(runs, wraps: false)
+}
+
+fn comparison(name: Str, before: Totals, after: Totals) {
+  runs: List<Run> = [
+    Run { text: name.pad_end(12), style: muted },
+    trend(before.work, after.work, 10),
+    trend(before.peak_storage, after.peak_storage, 10),
+  ]
+  ui.styled_text(runs, wraps: false)
+}
+
+fn trend(before: i128, after: i128, width: Size = 0) -> Run {
+  color: tui.Color = if after < before { :green } else if after > before { :red } else { :usual }
+  Run { text: amounts.change(before, after).pad_start(width), style: Style { color } }
+}
+
+fn notice_line(notice: Notice?) {
+  match notice {
+    some(:news(text)) => ui.text(text, style: Style { color: :cyan })
+    some(:problem(text)) => ui.text(text, style: Style { color: :red, bold: true })
+    none => ui.label("")
+  }
 }

@@ -25,15 +25,32 @@ fn shows(screen: Str, words: Str) -> Bool {
 }
 
 test "the screen shows each row's areas and costs, and the night's totals" {
-  var app = App.new(coast())
+  var app = App.new(Night.of(coast()))
   screen = press(edit app, [down, down])
   expect shows(screen, "│ Smooth radius 2 74×44 100×100 2.50 Mpx 60.0 kB")
   expect shows(screen, "Must read 74×44 at 8,8")
   expect shows(screen, "Receives 100×100 at 0,0, needs 32.6%")
-  expect shows(screen, "Work 2.92 Mpx") and shows(screen, "Peak 60.0 kB")
+  expect shows(screen, "Now 2.92 Mpx 60.0 kB")
+}
+
+// With Map first, the peak is at its shrink: two whole images and 25×25 pixels, or 41,250 bytes.
+test "running a branch later changes the peak, and that can be undone and redone" {
+  var app = App.new(Night.of(coast()))
+  screen = press(edit app, [down, "]"])
+  expect shows(screen, "Last change same ▼ 31.3%") and app.current.selected == 4
+  expect shows(press(edit app, ["]"]), "Not changed: no branch beside this one runs after it.")
+
+  expect shows(press(edit app, ["uu"]), "There's nothing to undo.")
+  expect app.night().recipe == coast() and app.current.selected == 1
+  expect shows(press(edit app, ["r"]), "Now 2.92 Mpx 41.3 kB")
+}
+
+test "a new change leaves nothing to redo" {
+  var app = App.new(Night.of(coast()))
+  expect shows(press(edit app, [down, "]u]r"]), "There's nothing to redo.")
 }
 
 test "a screen of any size can be drawn" (columns: u8, rows: u8) {
-  var app = App.new(coast()), session = ui.Session.new((Int(columns), Int(rows)))
+  var app = App.new(Night.of(coast())), session = ui.Session.new((Int(columns), Int(rows)))
   _ = render(edit session, edit app)
 }

@@ -1,0 +1,27 @@
+// A recipe with all that's worked out from it.
+import ./outline { Row }
+import ./plan { Stage }
+import ./recipe { Place, Recipe }
+import ./workload { Workload }
+
+pub type Night {
+  pub readonly recipe: Recipe,
+  pub readonly rows: List<Row>,
+  pub readonly stages: List<Stage>,
+  pub readonly workload: Workload,
+}
+
+// Fails if one of the products would be empty.
+pub fn Night.of(take recipe: Recipe) -> Night {
+  stages = plan.stages_of(recipe)
+  Night {
+    rows: stages.map(stage => stage.row),
+    workload: workload.add_up(recipe.source, stages),
+    recipe,
+    stages,
+  }
+}
+
+pub fn Night.row_at(self, place: Place) -> Size {
+  @rows.find_where(row => row.place == place) else panic("each node has a row")
+}

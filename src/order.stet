@@ -1,0 +1,55 @@
+// Changes the order in which branches run, which decides how long each image is held.
+part of recipe
+
+// Trades two neighboring runs of branches, `first..middle` and `middle..end`, which part company at
+// the depth `fork`.
+fn Recipe.exchange(edit self, first: Size, middle: Size, end: Size, fork: Size) {
+  proved require first < middle < end <= @branches.size
+  proved require @branches[first].shared <= fork and @branches[middle].shared == fork
+  proved require share_down_to(@branches, first, end, fork)
+  proved require end == @branches.size or @branches[end].shared <= fork
+
+  claim keeps_products(self, old self)
+
+  proof shared_steps_match(@branches, first, end, fork)
+  var early = copy @branches[first..middle], late = copy @branches[middle..end]
+  late[0].shared = early[0].shared
+  early[0].shared = fork
+  @branches = @branches[..first] + late + early + @branches[end..]
+
+  spec before = products_of(old @branches)
+  prove products_of(@branches)
+    == before[..first] + before[middle..end] + before[first..middle] + before[end..]
+  proof trading_runs_permutes(before, first, middle, end)
+}
+
+proof fn trading_runs_permutes(all: [Product], first: Int, middle: Int, end: Int) {
+  require 0 <= first <= middle <= end <= all.size
+
+  claim is_permutation(all[..first] + all[middle..end] + all[first..middle] + all[end..], all)
+
+  prove all == all[..first] + all[first..middle] + all[middle..end] + all[end..]
+}
+
+// Runs a node, and all that's below it, after its next sibling. Returns its new place.
+pub fn Recipe.run_later(edit self, place: Place) -> Place {
+  require @has_node(place)
+
+  claim keeps_products(self, old self)
+
+  next = @next_sibling(place) else fail Refusal.runs_last
+  end = @end_of(next)
+  @exchange(place.branch, next.branch, end, place.depth - 1)
+  Place { ..place, branch: place.branch + end - next.branch }
+}
+
+// Runs a node, and all that's below it, before its previous sibling. Returns its new place.
+pub fn Recipe.run_earlier(edit self, place: Place) -> Place {
+  require @has_node(place)
+
+  claim keeps_products(self, old self)
+
+  previous = @previous_sibling(place) else fail Refusal.runs_first
+  _ = @run_later(previous)
+  previous
+}
