@@ -1,17 +1,23 @@
 // The state of the interface, and what the engineer can do to it. It knows nothing of the screen.
-import ./change { Change, Version }
+import ./change { Change, Preview, Version }
 import ./night { Night }
 import ./plan { Stage }
+import ./recipe { Refusal }
 import ./workload { Totals }
 
 // What the last key led to, if that isn't plain from the screen.
 pub type Notice = news(Text) | problem(Text)
 
+// A dialog holds the position that's selected in it.
+pub type Dialog = merge(Size)
+
 // The state is copied at every key, so its large parts are frozen.
 pub type App {
   pub readonly current: Version,
+  pub readonly previews: List<Preview> = [],
   past: List<Version> = [],
   undone: List<Version> = [],
+  pub dialog: Dialog? = none,
   pub notice: Notice? = none,
 }
 
@@ -30,16 +36,17 @@ pub fn App.select(edit self, row: Size) {
 }
 
 fn App.show(edit self, take version: Version) {
+  @previews = version.previews()
   @current = version
+  @dialog = none
   @notice = none
 }
 
+fn App.refuse(edit self, reason: Str) { @notice = :problem("Not changed: {reason}.") }
+
 // Makes the change at the selected row, or says why it can't be made.
 pub fn App.make(edit self, change: Change) {
-  next = @current.after(change) catch refused {
-    @notice = :problem("Not changed: {refused.reason}.")
-    return
-  }
+  next = @current.after(change) catch refused { return @refuse(refused.reason) }
 
   @past.push(@current)
   @undone.clear()
@@ -64,4 +71,13 @@ pub fn App.redo(edit self) {
 
   @past.push(@current)
   @show(later)
+}
+
+// Merges the selected step with its match, or asks which one if it has several.
+pub fn App.merge(edit self) {
+  match @current.merge_offers() {
+    [] => @refuse(Refusal.no_match.reason())
+    [other] => @make(:merge(other))
+    else => @dialog = :merge(0)
+  }
 }

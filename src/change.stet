@@ -1,8 +1,9 @@
 // The changes that the engineer can make at the selected node of a recipe.
 import ./night { Night }
 import ./recipe { Place, Recipe }
+import ./workload { Totals }
 
-pub type Change = run_earlier | run_later
+pub type Change = run_earlier | run_later | unshare | merge(Place)
 
 // A night, and the row that's selected in it.
 pub data Version { night: Frozen<Night>, selected: Size }
@@ -15,6 +16,8 @@ fn Change.apply(self, edit recipe: Recipe, place: Place) -> Place {
   match self {
     :run_earlier => recipe.run_earlier(place)
     :run_later => recipe.run_later(place)
+    :unshare => recipe.unshare(place)
+    :merge(other) => recipe.merge(place, other)
   }
 }
 
@@ -28,4 +31,21 @@ pub fn Version.after(self, change: Change) -> Version {
 
   next = Night.of(changed) catch empty { fail Refused { reason: empty.reason() } }
   Version { selected: next.row_at(place), night: Frozen.of(next) }
+}
+
+// The night's totals if the change were made, or none if it can't be.
+pub fn Version.totals_after(self, change: Change) -> Totals? {
+  next = @after(change) catch Refused(_) { return none }
+  next.night.workload.totals
+}
+
+pub fn Version.merge_offers(self) -> List<Place> { @night.recipe.merge_offers(@place()) }
+
+// What a change at the selected row would do, for the engineer to see before making it.
+pub data Preview { title: Text, totals: Totals }
+
+pub fn Version.previews(self) -> List<Preview> {
+  var changes: List<(Str, Change)> = [("p unshare", :unshare)]
+  if @merge_offers().first() is some(other) { changes.push(("m merge", :merge(other))) }
+  changes.filter_map(((title, change)) => Preview { title, totals: try @totals_after(change) })
 }

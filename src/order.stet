@@ -10,6 +10,8 @@ fn Recipe.exchange(edit self, first: Size, middle: Size, end: Size, fork: Size) 
   proved require end == @branches.size or @branches[end].shared <= fork
 
   claim keeps_products(self, old self)
+  claim @branches.size == old @branches.size and @branches[..first] == (old @branches)[..first]
+  claim @branches[first].product == (old @branches)[middle].product
 
   proof shared_steps_match(@branches, first, end, fork)
   var early = copy @branches[first..middle], late = copy @branches[middle..end]

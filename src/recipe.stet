@@ -3,7 +3,7 @@
 // The tree is kept as one branch for each product, in the order that they run. A branch lists all
 // of its steps from the source down, and says how many of them it shares with the branch before it.
 // So what a product goes through is written in one place, and sharing can't change it.
-part order
+part order, sharing
 
 import ./step { Side, Step }
 
@@ -64,6 +64,11 @@ pub fn Recipe.has_node(self, place: Place) -> Bool {
   if place.depth == 0 { return place.branch == 0 }
   branch = @branches.get(place.branch) else return false
   branch.shared < place.depth <= branch.product.steps.size + 1
+}
+
+// Returns none for the source and for a product.
+pub fn Recipe.step_at(self, place: Place) -> Step? {
+  @branches[place.branch].product.steps.get(place.depth - 1)
 }
 
 // Whether all the branches in `first..end` go through one node at that depth.
@@ -129,11 +134,14 @@ pub spec fn keeps_products(after: Recipe, before: Recipe) -> Bool {
 }
 
 // Why a recipe can't be changed in that way.
-pub type Refusal = runs_first | runs_last
+pub type Refusal = runs_first | runs_last | no_match | not_shared | no_step_above
 
 pub fn Refusal.reason(self) -> Text {
   match self {
     :runs_first => "no branch beside this one runs before it"
     :runs_last => "no branch beside this one runs after it"
+    :no_match => "no step beside this one has the same settings"
+    :not_shared => "the step above isn't shared with another branch"
+    :no_step_above => "there's no step above this row"
   }
 }

@@ -1,4 +1,4 @@
-import ./samples { branch, coast, small_source }
+import ./samples { branch, coast, recipe_of, small_source }
 
 fn at(branch_index: Size, depth: Size) -> Place { Place { branch: branch_index, depth } }
 
@@ -29,4 +29,40 @@ test "a branch stays under its parent" {
   expect recipe.run_earlier(at(0, 3)) fails :runs_first
   expect recipe.run_earlier(at(2, 2)) fails :runs_first
   expect recipe.run_later(at(0, 0)) fails :runs_last
+}
+
+test "a merge is offered only where steps and settings match from the source down" {
+  recipe = recipe_of([
+    branch("A", 0, [:calibrate(105), :smooth(2)]),
+    branch("B", 0, [:calibrate(106), :smooth(2)]),
+    branch("C", 0, [:smooth(2), :calibrate(105)]),
+    branch("D", 0, [:calibrate(105), :sharpen(2)]),
+  ])
+  expect recipe.merge_offers(at(0, 1)) == [at(3, 1)] and recipe.merge_offers(at(3, 1)) == [at(0, 1)]
+  expect recipe.merge_offers(each(at(0, 0), at(0, 2), at(0, 3), at(1, 1), at(1, 2), at(2, 2)))
+    .is_empty()
+
+  var changed = recipe
+  expect changed.merge(at(0, 2), at(1, 2)) fails :no_match
+  expect changed.merge(at(3, 1), at(0, 1)) == at(0, 1)
+  expect sharing(changed) == "A 0, D 1, B 0, C 0"
+}
+
+test "matching steps are merged from the top, a step at a time" {
+  steps: List<Step> = [:calibrate(105), :smooth(2)]
+  var recipe = recipe_of([branch("A", 0, steps), branch("B", 0, steps)])
+  expect recipe.merge_offers(at(0, 2)).is_empty()
+  _ = recipe.merge(at(0, 1), at(1, 1))
+  _ = recipe.merge(at(0, 2), at(1, 2))
+  expect sharing(recipe) == "A 0, B 2" and recipe.merge_offers(at(0, 3)).is_empty()
+}
+
+test "when a branch stops sharing a step, the others go on sharing it" {
+  steps: List<Step> = [:calibrate(105), :smooth(2)]
+  var recipe = recipe_of([branch("A", 0, steps), branch("B", 2, steps), branch("C", 2, steps)])
+  (index, new_index, expected) =
+    each((0, 0, "A 0, B 1, C 2"), (1, 2, "A 0, C 2, B 1"), (2, 2, "A 0, B 2, C 1"))
+  expect recipe.unshare(at(index, 3)) == at(new_index, 3) and sharing(recipe) == expected
+  expect recipe.unshare(at(new_index, 3)) fails :not_shared
+  expect recipe.unshare(at(0, 1)) fails :no_step_above
 }

@@ -4,16 +4,16 @@ import extra/tui { Run, Style }
 import ./amounts
 import ./app { App, Notice }
 import ./area { Area }
+import ./dialogs
+import ./look { muted, strong, trend }
 import ./night { Night }
 import ./outline { Item }
+import ./recipe { Place }
 import ./scene_map
 import ./workload { Totals }
 
 // The map is left out of a narrower screen.
 const columns_for_map = 110
-
-const muted = Style { dim: true }
-const strong = Style { bold: true }
 
 table Column | title: Str  | width: ui.Length | align: ui.Align {
   step       | "Step"      | :fill            | :left
@@ -38,9 +38,12 @@ pub fn show(edit app: App) {
   notice_line(app.notice)
   ui.key_help()
   handle_keys(edit app)
+  dialogs.show(edit app)
 }
 
 fn handle_keys(edit app: App) {
+  if ui.is_pressed(:char('m'), help: "merge") { app.merge() }
+  if ui.is_pressed(:char('p')) { app.make(:unshare) }
   if ui.is_pressed(:char('[')) { app.make(:run_earlier) }
   if ui.is_pressed(:char(']')) { app.make(:run_later) }
   if ui.is_pressed(:char('u'), help: "undo") { app.undo() }
@@ -75,6 +78,7 @@ fn cell(night: Night, at: Size, column: Column) -> List<Run> {
   match column {
     :step => [
       Run { text: outline.guides(night.rows, at), style: muted },
+      merge_mark(night, stage.row.place),
       Run { text: stage.row.item.title(), style: item_style(stage.row.item) },
     ]
     :must_read => [Run { text: size_text(stage.must_read) }]
@@ -82,6 +86,11 @@ fn cell(night: Night, at: Size, column: Column) -> List<Run> {
     :work => [flagged(amounts.pixels(cost.work), cost.work * 4 >= totals.work)]
     :storage => [flagged(amounts.bytes(cost.storage), cost.storage == totals.peak_storage)]
   }
+}
+
+fn merge_mark(night: Night, place: Place) -> Run {
+  has_offer = not night.recipe.merge_offers(place).is_empty()
+  Run { text: if has_offer { "≡ " } else { "" }, style: Style { color: :magenta, bold: true } }
 }
 
 // Draws the eye to where there's something to gain.
@@ -108,6 +117,13 @@ fn selection_panel(app: App) {
     fact("Must read", area_text(stage.must_read))
     fact("Receives", "{area_text(stage.receives)}, needs {needed}")
     fact("Gives", area_text(stage.gives))
+    for preview in app.previews {
+      title = Run { text: preview.title.pad_end(10), style: Style { color: :cyan } }
+      ui.styled_text(
+        [title] + look.effect(app.night().workload.totals, preview.totals),
+        wraps: false,
+      )
+    }
   })
 }
 
@@ -144,15 +160,10 @@ fn comparison(name: Str, before: Totals, after: Totals) {
   ui.styled_text(runs, wraps: false)
 }
 
-fn trend(before: i128, after: i128, width: Size = 0) -> Run {
-  color: tui.Color = if after < before { :green } else if after > before { :red } else { :usual }
-  Run { text: amounts.change(before, after).pad_start(width), style: Style { color } }
-}
-
 fn notice_line(notice: Notice?) {
   match notice {
     some(:news(text)) => ui.text(text, style: Style { color: :cyan })
-    some(:problem(text)) => ui.text(text, style: Style { color: :red, bold: true })
+    some(:problem(text)) => ui.text(text, style: look.alarm)
     none => ui.label("")
   }
 }

@@ -1,8 +1,9 @@
 // A Session runs the view with no terminal.
 import extra/tui { Frame }
-import ./samples { coast }
+import ./samples { branch, coast, recipe_of }
 
 const down = "\x1b[B"
+const escape = "\x1b"
 
 fn render(edit session: ui.Session, edit app: App) -> Frame {
   session.render((edit provider) => with ui.View = edit provider { show(edit app) })
@@ -48,6 +49,35 @@ test "running a branch later changes the peak, and that can be undone and redone
 test "a new change leaves nothing to redo" {
   var app = App.new(Night.of(coast()))
   expect shows(press(edit app, [down, "]u]r"]), "There's nothing to redo.")
+}
+
+test "matching steps are marked, and a merge is previewed before it's made" {
+  var app = App.new(Night.of(coast()))
+  screen = press(edit app, [down])
+  expect shows(screen, "├ ≡ Calibrate 105%") and shows(screen, "└ ≡ Calibrate 105%")
+  expect shows(screen, "m merge work ▼ 3.4%, peak ▼ 32%")
+
+  merged = press(edit app, ["m"])
+  expect shows(merged, "Last change ▼ 3.4% ▼ 32%") and not merged.contains("≡")
+  expect shows(
+    press(edit app, ["m"]),
+    "Not changed: no step beside this one has the same settings.",
+  )
+
+  expect shows(press(edit app, [down]), "p unshare work ▲ 3.5%")
+  _ = press(edit app, ["p"])
+  expect app.night().recipe == coast()
+}
+
+test "with several matches, a dialog asks which to merge with" {
+  recipe = recipe_of(["A", "B", "C"].map(name => branch(name, 0, [:smooth(1)])))
+  var app = App.new(Night.of(recipe))
+  _ = press(edit app, [down, "m", escape])
+  expect app.night().recipe == recipe and app.dialog is none
+
+  _ = press(edit app, ["m", down, "\r"])
+  expect app.night().recipe.branches.map(each_branch => each_branch.product.name) == ["A", "C", "B"]
+  expect app.night().recipe.branches[1].shared == 1 and app.dialog is none
 }
 
 test "a screen of any size can be drawn" (columns: u8, rows: u8) {

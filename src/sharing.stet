@@ -1,0 +1,96 @@
+// Shares a step between two branches, or gives a branch its own copy of one.
+part of recipe
+
+// Whether two different nodes have the same parent and the same step.
+spec fn are_twins(recipe: Recipe, a: Place, b: Place) -> Bool {
+  a.depth == b.depth
+    and a.branch != b.branch
+    and recipe.has_node(a)
+    and recipe.has_node(b)
+    and a.depth > 0
+    and share_down_to(
+      recipe.branches,
+      min(a.branch, b.branch),
+      max(a.branch, b.branch) + 1,
+      a.depth - 1,
+    )
+    and recipe.step_at(a) is not none
+    and recipe.step_at(a) == recipe.step_at(b)
+}
+
+// The steps that the one at `place` could be merged with. They're all beside it, so a run of
+// matching steps is merged from the top, a step at a time.
+pub fn Recipe.merge_offers(self, place: Place) -> List<Place> {
+  require @has_node(place)
+
+  claim every other in result { are_twins(self, place, other) }
+  claim every other in result {
+    match_down_to(@branches[place.branch].product, @branches[other.branch].product, place.depth)
+  }
+
+  step = @step_at(place) else return []
+  parent = @node_on(place.branch, place.depth - 1)
+  end = @end_of(parent)
+  proof shared_steps_match(@branches, parent.branch, end, parent.depth)
+
+  var offers = List<Place>()
+  for branch in parent.branch..end {
+    other = Place { ..place, branch }
+    if other != place and @has_node(other) and @step_at(other) == step { offers.push(other) }
+  }
+
+  offers
+}
+
+// Makes one step out of two that match. The later one's branches move up to join the earlier one's.
+// Returns the place of the step that's left.
+pub fn Recipe.merge(edit self, place: Place, other: Place) -> Place {
+  require @has_node(place)
+
+  claim keeps_products(self, old self)
+  claim succeeds == (old self).merge_offers(place).has(other)
+
+  if not @merge_offers(place).has(other) { fail Refusal.no_match }
+
+  (first, second) = if place.branch < other.branch { (place, other) } else { (other, place) }
+  seam = @end_of(first)
+  proof shared_steps_match(@branches, first.branch, seam, place.depth)
+  if seam < second.branch {
+    @exchange(seam, second.branch, @end_of(second), place.depth - 1)
+  }
+
+  @set_shared(seam, place.depth)
+  first
+}
+
+// Gives a node's branches their own copy of the step above it. Returns the node's new place.
+pub fn Recipe.unshare(edit self, place: Place) -> Place {
+  require @has_node(place)
+
+  claim keeps_products(self, old self)
+
+  if place.depth < 2 { fail Refusal.no_step_above }
+
+  end = @end_of(place)
+  if @previous_sibling(place) is none {
+    next = @next_sibling(place) else fail Refusal.not_shared
+    @set_shared(next.branch, place.depth - 2)
+    return place
+  }
+
+  // The siblings on both sides go on sharing the step, so this node moves past them.
+  parent_end = @end_of(Place { ..place, depth: place.depth - 1 })
+  if end < parent_end { @exchange(place.branch, end, parent_end, place.depth - 1) }
+  first = place.branch + parent_end - end
+  @set_shared(first, place.depth - 2)
+  Place { ..place, branch: first }
+}
+
+fn Recipe.set_shared(edit self, branch: Size, shared: Size) {
+  proved require 0 < branch < @branches.size
+  proved require match_down_to(@branches[branch - 1].product, @branches[branch].product, shared)
+
+  claim @source == old @source and products_of(@branches) == products_of(old @branches)
+
+  @branches[branch].shared = shared
+}
