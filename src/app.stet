@@ -9,7 +9,7 @@ import ./workload { Totals }
 pub type Notice = news(Text) | problem(Text)
 
 // A dialog holds the position that's selected in it.
-pub type Dialog = merge(Size)
+pub type Dialog = merge(Size) | swaps(Size)
 
 // The state is copied at every key, so its large parts are frozen.
 pub type App {

@@ -1,9 +1,17 @@
 // The changes that the engineer can make at the selected node of a recipe.
 import ./night { Night }
 import ./recipe { Place, Recipe }
+import ./step { Kind }
 import ./workload { Totals }
 
-pub type Change = run_earlier | run_later | unshare | merge(Place)
+pub type Change =
+  | move_up
+  | move_down
+  | toggle_swap(Kind, Kind)
+  | run_earlier
+  | run_later
+  | unshare
+  | merge(Place)
 
 // A night, and the row that's selected in it.
 pub data Version { night: Frozen<Night>, selected: Size }
@@ -14,6 +22,12 @@ pub data Refused { reason: Text }
 // Returns the place of the node that should be selected next.
 fn Change.apply(self, edit recipe: Recipe, place: Place) -> Place {
   match self {
+    :move_up => recipe.move_up(place)
+    :move_down => recipe.move_down(place)
+    :toggle_swap(a, b) => {
+      recipe.toggle_swap(a, b)
+      place
+    }
     :run_earlier => recipe.run_earlier(place)
     :run_later => recipe.run_later(place)
     :unshare => recipe.unshare(place)
@@ -45,7 +59,11 @@ pub fn Version.merge_offers(self) -> List<Place> { @night.recipe.merge_offers(@p
 pub data Preview { title: Text, totals: Totals }
 
 pub fn Version.previews(self) -> List<Preview> {
-  var changes: List<(Str, Change)> = [("p unshare", :unshare)]
+  var changes: List<(Str, Change)> = [
+    ("K up", :move_up),
+    ("J down", :move_down),
+    ("p unshare", :unshare),
+  ]
   if @merge_offers().first() is some(other) { changes.push(("m merge", :merge(other))) }
   changes.filter_map(((title, change)) => Preview { title, totals: try @totals_after(change) })
 }

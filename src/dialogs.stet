@@ -2,10 +2,12 @@
 import extra/term_ui as ui
 import ./app { App }
 import ./look
+import ./step { Kind }
 
 pub fn show(edit app: App) {
   match app.dialog else return {
     :merge(choice) => merge_dialog(edit app, choice)
+    :swaps(choice) => swaps_dialog(edit app, choice)
   }
 }
 
@@ -33,4 +35,51 @@ fn merge_dialog(edit app: App, choice: Size) {
 
     if ui.is_pressed(:enter, help: "merge") { state.make(:merge(offers[chosen])) }
   })
+}
+
+// A grid with a row and a column for each kind of step.
+fn swaps_dialog(edit app: App, choice: Size) {
+  kinds = Kind.all
+  frame(edit app, "Which steps are safe to swap?", (edit state) => {
+    var chosen = choice
+    ui.row(() => {
+      ui.column(width: :fixed(10), () => {
+        ui.label("")
+        for kind in kinds { ui.label(kind.title) }
+      })
+
+      ui.column(width: :fill, () => {
+        ui.row(() => {
+          for kind in kinds { ui.label(kind.title, align: :center, width: :fill) }
+        })
+
+        chosen = ui.grid(
+          "pairs",
+          kinds.size * kinds.size,
+          choice,
+          kinds.size,
+          gap: 0,
+          height: :fixed(kinds.size),
+          at => {
+            (a, b) = pair_at(at)
+            ui.label(
+              if state.night().recipe.is_safe_to_swap(a, b) { "safe" } else { "·" },
+              align: :center,
+            )
+          },
+        )
+      })
+    })
+
+    if ui.is_pressed(:char(' '), help: "declare or withdraw") or ui.is_pressed(:enter) {
+      (a, b) = pair_at(chosen)
+      state.make(:toggle_swap(a, b))
+    }
+
+    state.dialog = :swaps(chosen)
+  })
+}
+
+fn pair_at(cell: Size) -> (Kind, Kind) {
+  (Kind.all[cell / Kind.all.size], Kind.all[cell % Kind.all.size])
 }

@@ -3,9 +3,9 @@
 // The tree is kept as one branch for each product, in the order that they run. A branch lists all
 // of its steps from the source down, and says how many of them it shares with the branch before it.
 // So what a product goes through is written in one place, and sharing can't change it.
-part order, sharing
+part order, sharing, swaps
 
-import ./step { Side, Step }
+import ./step { Kind, Side, Step }
 
 pub const max_pixel_bytes = 10_000
 pub const max_scenes = 1_000_000
@@ -18,7 +18,11 @@ pub data Source { width: Side, height: Side, bytes_per_pixel: PixelBytes, scenes
 pub data Product { name: Name, steps: List<Step> }
 pub data Branch { product: Product, shared: Size }
 
-pub type Recipe { pub source: Source, pub readonly branches: List<Branch> }
+pub type Recipe {
+  pub source: Source,
+  pub readonly safe_swaps: List<(Kind, Kind)> = [],
+  pub readonly branches: List<Branch>,
+}
   // Branches share steps only if those match, settings and all, from the source down.
   claim is_tree(@branches)
 
@@ -113,6 +117,10 @@ fn Recipe.previous_sibling(self, place: Place) -> Place? {
   @node_on(place.branch - 1, place.depth)
 }
 
+fn Recipe.has_sibling(self, place: Place) -> Bool {
+  @previous_sibling(place) is not none or @next_sibling(place) is not none
+}
+
 // Branches that share a step with their neighbors match each other too.
 proof fn shared_steps_match(branches: [Branch], first: Int, end: Int, depth: Int) {
   require is_tree(branches), 0 <= first < end <= branches.size
@@ -130,11 +138,21 @@ spec fn products_of(branches: [Branch]) -> [Product] { branches.map(branch => br
 // The same products are made, by the same steps with the same settings in the same order.
 pub spec fn keeps_products(after: Recipe, before: Recipe) -> Bool {
   after.source == before.source
+    and after.safe_swaps == before.safe_swaps
     and is_permutation(products_of(after.branches), products_of(before.branches))
 }
 
 // Why a recipe can't be changed in that way.
-pub type Refusal = runs_first | runs_last | no_match | not_shared | no_step_above
+pub type Refusal =
+  | runs_first
+  | runs_last
+  | no_match
+  | not_shared
+  | no_step_above
+  | no_step_below
+  | not_a_step
+  | forks_below
+  | not_declared(Kind, Kind)
 
 pub fn Refusal.reason(self) -> Text {
   match self {
@@ -143,5 +161,9 @@ pub fn Refusal.reason(self) -> Text {
     :no_match => "no step beside this one has the same settings"
     :not_shared => "the step above isn't shared with another branch"
     :no_step_above => "there's no step above this row"
+    :no_step_below => "there's no step below this one"
+    :not_a_step => "only a step can move"
+    :forks_below => "the outline forks below this step, so move one of its branches up instead"
+    :not_declared(a, b) => "{a.name} and {b.name} aren't declared safe to swap (press d)"
   }
 }

@@ -66,3 +66,39 @@ test "when a branch stops sharing a step, the others go on sharing it" {
   expect recipe.unshare(at(new_index, 3)) fails :not_shared
   expect recipe.unshare(at(0, 1)) fails :no_step_above
 }
+
+fn kinds(recipe: Recipe, index: Size) -> List<Kind> {
+  recipe.branches[index].product.steps.map(step => step.kind())
+}
+
+test "steps pass each other only while that's declared safe, in either direction" {
+  var recipe = coast()
+  recipe.toggle_swap(:crop, :smooth)
+  expect recipe.move_up(at(0, 2)) fails :not_declared(:calibrate, :smooth)
+  expect recipe.move_down(at(0, 1)) fails :not_declared(:calibrate, :smooth)
+
+  recipe.toggle_swap(:smooth, :calibrate)
+  expect recipe.move_down(at(0, 1)) == at(0, 2)
+  expect kinds(recipe, each(0, 1)) == [:smooth, :calibrate, :crop]
+  expect recipe.move_up(at(0, 2)) == at(0, 1) and recipe.branches == coast().branches
+
+  recipe.toggle_swap(:calibrate, :smooth)
+  expect recipe.move_up(at(0, 2)) fails :not_declared(:calibrate, :smooth)
+}
+
+test "a step that passes a shared one leaves the other branches as they were" {
+  var recipe = coast()
+  recipe.toggle_swap(:crop, :smooth)
+  expect recipe.move_up(at(1, 3)) == at(1, 2) and sharing(recipe) == "Port 0, Farm 1, Map 0"
+  expect kinds(recipe, 0) == [:calibrate, :smooth, :crop]
+  expect kinds(recipe, 1) == [:calibrate, :crop, :smooth]
+}
+
+test "only steps move, and only past one step" {
+  var recipe = coast()
+  expect recipe.move_up(each(at(0, 0), at(0, 4))) fails :not_a_step
+  expect recipe.move_down(each(at(0, 0), at(0, 4))) fails :not_a_step
+  expect recipe.move_up(at(0, 1)) fails :no_step_above
+  expect recipe.move_down(at(0, 3)) fails :no_step_below
+  expect recipe.move_down(at(0, 2)) fails :forks_below
+}

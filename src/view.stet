@@ -30,7 +30,7 @@ pub fn show(edit app: App) {
     if columns >= columns_for_map { scene_map.show(app.stage()) }
   }))
 
-  ui.row(height: :fixed(8), () => {
+  ui.row(height: :fixed(9), () => {
     selection_panel(app)
     totals_panel(app)
   })
@@ -42,6 +42,15 @@ pub fn show(edit app: App) {
 }
 
 fn handle_keys(edit app: App) {
+  if ui.is_pressed(:char('K'), help: "up") or ui.is_pressed(:up, mods: :shift) {
+    app.make(:move_up)
+  }
+
+  if ui.is_pressed(:char('J'), help: "down") or ui.is_pressed(:down, mods: :shift) {
+    app.make(:move_down)
+  }
+
+  if ui.is_pressed(:char('d'), help: "declare") { app.dialog = :swaps(0) }
   if ui.is_pressed(:char('m'), help: "merge") { app.merge() }
   if ui.is_pressed(:char('p')) { app.make(:unshare) }
   if ui.is_pressed(:char('[')) { app.make(:run_earlier) }

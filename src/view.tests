@@ -1,8 +1,9 @@
 // A Session runs the view with no terminal.
 import extra/tui { Frame }
-import ./samples { branch, coast, recipe_of }
+import ./samples { branch, coast, crop, recipe_of }
 
 const down = "\x1b[B"
+const right = "\x1b[C"
 const escape = "\x1b"
 
 fn render(edit session: ui.Session, edit app: App) -> Frame {
@@ -78,6 +79,20 @@ test "with several matches, a dialog asks which to merge with" {
   _ = press(edit app, ["m", down, "\r"])
   expect app.night().recipe.branches.map(each_branch => each_branch.product.name) == ["A", "C", "B"]
   expect app.night().recipe.branches[1].shared == 1 and app.dialog is none
+}
+
+test "a crop moves up once that's declared safe, and the work falls" {
+  var app = App.new(Night.of(recipe_of([branch("A", 0, [:smooth(2), crop(10, 10, 20, 20)])])))
+  refused = press(edit app, [down, down, "K"])
+  expect shows(refused, "smooth and crop aren't declared safe")
+    and not refused.contains("K up work")
+
+  expect shows(press(edit app, ["d", right, " "]), "Crop · safe · · ·")
+  expect shows(press(edit app, [escape]), "K up work ▼ 92%, peak ▼ 47.1%")
+
+  moved = press(edit app, ["K"])
+  expect shows(moved, "Smooth radius 2 24×24 24×24") and shows(moved, "Last change ▼ 92% ▼ 47.1%")
+  expect shows(press(edit app, ["J"]), "Smooth radius 2 24×24 100×100")
 }
 
 test "a screen of any size can be drawn" (columns: u8, rows: u8) {
