@@ -3,7 +3,7 @@
 // The tree is kept as one branch for each product, in the order that they run. A branch lists all
 // of its steps from the source down, and says how many of them it shares with the branch before it.
 // So what a product goes through is written in one place, and sharing can't change it.
-part order, sharing, swaps
+part editing, order, sharing, swaps
 
 import ./step { Kind, Side, Step }
 
@@ -152,6 +152,7 @@ pub type Refusal =
   | no_step_below
   | not_a_step
   | forks_below
+  | last_product
   | not_declared(Kind, Kind)
 
 pub fn Refusal.reason(self) -> Text {
@@ -164,6 +165,7 @@ pub fn Refusal.reason(self) -> Text {
     :no_step_below => "there's no step below this one"
     :not_a_step => "only a step can move"
     :forks_below => "the outline forks below this step, so move one of its branches up instead"
+    :last_product => "a recipe needs at least one product"
     :not_declared(a, b) => "{a.name} and {b.name} aren't declared safe to swap (press d)"
   }
 }

@@ -102,3 +102,48 @@ test "only steps move, and only past one step" {
   expect recipe.move_down(at(0, 3)) fails :no_step_below
   expect recipe.move_down(at(0, 2)) fails :forks_below
 }
+
+test "a step that's added below a fork is shared, and one that's added above a branch isn't" {
+  var recipe = coast()
+  expect recipe.add_step(at(0, 2), :below, :shrink(2)) == at(0, 3)
+  expect sharing(recipe) == "Port 0, Farm 3, Map 0"
+  expect recipe.add_step(at(0, 4), :above, :sharpen(1)) == at(0, 4)
+  expect kinds(recipe, 0) == [:calibrate, :smooth, :shrink, :sharpen, :crop]
+  expect kinds(recipe, 1) == [:calibrate, :smooth, :shrink, :crop]
+}
+
+test "no step goes before the source or after a product" {
+  var recipe = coast()
+  position = each(Position.all)
+  expect recipe.add_step(at(2, 3), position, :smooth(1)) == at(2, 3)
+  expect recipe.add_step(at(0, 0), position, :sharpen(1)) == at(0, 1)
+  expect kinds(recipe, 2) == [:sharpen, :calibrate, :shrink, :smooth]
+  expect sharing(recipe) == "Port 0, Farm 3, Map 1"
+}
+
+test "changing or removing a shared step does so for all that share it" {
+  var recipe = coast()
+  recipe.set_step(at(0, 1), :calibrate(90))
+  expect recipe.branches.map(each_branch => each_branch.product.steps[0])
+    == [:calibrate(90), :calibrate(90), :calibrate(105)]
+
+  recipe.remove_step(at(0, 2))
+  expect kinds(recipe, each(0, 1)) == [:calibrate, :crop]
+  expect sharing(recipe) == "Port 0, Farm 1, Map 0"
+}
+
+test "a product branches off from any node" {
+  var recipe = coast()
+  expect recipe.add_product(at(0, 0), "Raw") == at(3, 1)
+  expect recipe.add_product(at(0, 1), "Even") == at(2, 2)
+  expect recipe.add_product(at(0, 4), "Twin") == at(1, 4)
+  expect sharing(recipe) == "Port 0, Twin 3, Farm 2, Even 1, Map 0, Raw 0"
+}
+
+test "a removed product leaves the steps that others use, and the last one stays" {
+  var recipe = coast()
+  _ = recipe.remove_product(0)
+  expect recipe.branches == [Branch { ..coast().branches[1], shared: 0 }, coast().branches[2]]
+  expect recipe.remove_product(1) == at(0, 0)
+  expect recipe.remove_product(0) fails :last_product
+}
