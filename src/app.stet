@@ -1,15 +1,17 @@
 // The state of the interface, and what the engineer can do to it. It knows nothing of the screen.
 import ./change { Change, Preview, Version }
+import ./form { Form }
 import ./night { Night }
 import ./plan { Stage }
-import ./recipe { Refusal }
+import ./recipe { Position, Refusal }
+import ./step { Kind }
 import ./workload { Totals }
 
 // What the last key led to, if that isn't plain from the screen.
 pub type Notice = news(Text) | problem(Text)
 
-// A dialog holds the position that's selected in it.
-pub type Dialog = merge(Size) | swaps(Size)
+// A number is the position that's selected in the dialog.
+pub type Dialog = merge(Size) | swaps(Size) | kinds(Position) | form(Form)
 
 // The state is copied at every key, so its large parts are frozen.
 pub type App {
@@ -38,15 +40,20 @@ pub fn App.select(edit self, row: Size) {
 fn App.show(edit self, take version: Version) {
   @previews = version.previews()
   @current = version
-  @dialog = none
-  @notice = none
+  @close_dialog()
 }
+
+pub fn App.open(edit self, take dialog: Dialog) { (@dialog, @notice) = (dialog, none) }
+
+pub fn App.close_dialog(edit self) { (@dialog, @notice) = (none, none) }
 
 fn App.refuse(edit self, reason: Str) { @notice = :problem("Not changed: {reason}.") }
 
 // Makes the change at the selected row, or says why it can't be made.
 pub fn App.make(edit self, change: Change) {
   next = @current.after(change) catch refused { return @refuse(refused.reason) }
+
+  if next.night.recipe == @night().recipe { return @close_dialog() }
 
   @past.push(@current)
   @undone.clear()
@@ -78,6 +85,32 @@ pub fn App.merge(edit self) {
   match @current.merge_offers() {
     [] => @refuse(Refusal.no_match.reason())
     [other] => @make(:merge(other))
-    else => @dialog = :merge(0)
+    else => @open(:merge(0))
+  }
+}
+
+// Opens a form with the selected row's settings.
+pub fn App.edit_row(edit self) {
+  @open(:form(Form.to_edit(@stage().row.item, @night().recipe.source)))
+}
+
+pub fn App.start_step(edit self, position: Position, kind: Kind) {
+  @open(:form(Form.to_add_step(position, kind, @night().recipe.source)))
+}
+
+pub fn App.start_product(edit self) {
+  @open(:form(Form.to_add_product(@night().recipe.branches.size + 1)))
+}
+
+// The form stays open if its change is refused.
+pub fn App.submit(edit self, form: Form) {
+  @make(form.change() catch refused { return @refuse(refused.reason) })
+}
+
+pub fn App.remove_row(edit self) {
+  match @stage().row.item {
+    :source => @refuse("the source can't be removed")
+    :step(_) => @make(:remove_step)
+    :product(_) => @make(:remove_product)
   }
 }

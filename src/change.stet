@@ -1,7 +1,7 @@
 // The changes that the engineer can make at the selected node of a recipe.
 import ./night { Night }
-import ./recipe { Place, Recipe }
-import ./step { Kind }
+import ./recipe { Name, Place, Position, Recipe, Source }
+import ./step { Kind, Step }
 import ./workload { Totals }
 
 pub type Change =
@@ -12,6 +12,13 @@ pub type Change =
   | run_later
   | unshare
   | merge(Place)
+  | set_source(Source)
+  | add_step(Position, Step)
+  | set_step(Step)
+  | remove_step
+  | add_product(Name)
+  | rename_product(Name)
+  | remove_product
 
 // A night, and the row that's selected in it.
 pub data Version { night: Frozen<Night>, selected: Size }
@@ -22,17 +29,23 @@ pub data Refused { reason: Text }
 // Returns the place of the node that should be selected next.
 fn Change.apply(self, edit recipe: Recipe, place: Place) -> Place {
   match self {
-    :move_up => recipe.move_up(place)
-    :move_down => recipe.move_down(place)
-    :toggle_swap(a, b) => {
-      recipe.toggle_swap(a, b)
-      place
-    }
-    :run_earlier => recipe.run_earlier(place)
-    :run_later => recipe.run_later(place)
-    :unshare => recipe.unshare(place)
-    :merge(other) => recipe.merge(place, other)
+    :move_up => return recipe.move_up(place)
+    :move_down => return recipe.move_down(place)
+    :toggle_swap(a, b) => recipe.toggle_swap(a, b)
+    :run_earlier => return recipe.run_earlier(place)
+    :run_later => return recipe.run_later(place)
+    :unshare => return recipe.unshare(place)
+    :merge(other) => return recipe.merge(place, other)
+    :set_source(source) => recipe.source = source
+    :add_step(position, step) => return recipe.add_step(place, position, step)
+    :set_step(step) => recipe.set_step(place, step)
+    :remove_step => recipe.remove_step(place)
+    :add_product(name) => return recipe.add_product(place, name)
+    :rename_product(name) => recipe.rename_product(place.branch, name)
+    :remove_product => return recipe.remove_product(place.branch)
   }
+
+  place
 }
 
 pub fn Version.place(self) -> Place { @night.rows[@selected].place }

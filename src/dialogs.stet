@@ -1,21 +1,26 @@
 // The dialogs that open over the outline, and their keys.
 import extra/term_ui as ui
 import ./app { App }
+import ./form { Form }
 import ./look
+import ./recipe { Position }
 import ./step { Kind }
 
 pub fn show(edit app: App) {
   match app.dialog else return {
     :merge(choice) => merge_dialog(edit app, choice)
     :swaps(choice) => swaps_dialog(edit app, choice)
+    :kinds(position) => kinds_dialog(edit app, position)
+    :form(form) => form_dialog(edit app, form)
   }
 }
 
 // A dialog that Escape closes, with its keys listed at the bottom.
 fn frame(edit app: App, title: Str, contents: fn(edit App)) {
-  ui.dialog(title, title, width: :fixed(66), gap: 1, () => {
+  ui.dialog(title, title, width: :fixed(70), gap: 1, () => {
     contents(edit app)
-    if ui.is_pressed(:escape, help: "close") { app.dialog = none }
+    if app.notice is some(:problem(text)) { ui.text(text, style: look.alarm) }
+    if ui.is_pressed(:escape, help: "close") { app.close_dialog() }
     ui.key_help()
   })
 }
@@ -82,4 +87,34 @@ fn swaps_dialog(edit app: App, choice: Size) {
 
 fn pair_at(cell: Size) -> (Kind, Kind) {
   (Kind.all[cell / Kind.all.size], Kind.all[cell % Kind.all.size])
+}
+
+fn kinds_dialog(edit app: App, position: Position) {
+  frame(edit app, "Add a step", (edit state) => ui.column(() => {
+    for index, kind in Kind.all {
+      key = Char(u8('1' + index))
+      ui.label("{key}  {kind.title.pad_end(11)}{kind.summary}")
+      if ui.is_pressed(:char(key)) { state.start_step(position, kind) }
+    }
+  }))
+}
+
+fn form_dialog(edit app: App, take form: Form) {
+  frame(edit app, form.title(), (edit state) => {
+    var is_submitted = false
+    ui.column(() => {
+      for edit entry in form.entries {
+        ui.row(() => {
+          ui.label(entry.field.title, width: :fixed(18))
+          if ui.text_input(entry.field.name, edit entry.typed, placeholder: entry.initial) {
+            is_submitted = true
+          }
+        })
+      }
+    })
+
+    ui.label("Type over a value, or leave it. Tab moves on, and Enter applies.", style: look.muted)
+    state.dialog = :form(form)
+    if is_submitted { state.submit(form) }
+  })
 }

@@ -11,7 +11,7 @@ pub type Offset = Int where 0 <= it < max_side
 pub type Radius = Int where 1 <= it <= max_radius
 pub type Gain = Int where 1 <= it <= max_gain
 pub type Hundredths = Decimal(2)
-pub type Factor = Hundredths where 1 <= it <= 10_000
+pub type Factor = Hundredths where 1 <= it <= max_factor
 
 // A crop's window is in the scene's own pixels, so it means the same ground above a shrink and
 // below one.
@@ -20,12 +20,12 @@ pub data Window { x: Offset, y: Offset, width: Side, height: Side }
 // A radius is in pixels of the image that the step receives, and a gain is a percentage.
 pub type Step = crop(Window) | smooth(Radius) | sharpen(Radius) | shrink(Factor) | calibrate(Gain)
 
-pub table Kind | title: Str {
-  crop         | "Crop"
-  smooth       | "Smooth"
-  sharpen      | "Sharpen"
-  shrink       | "Shrink"
-  calibrate    | "Calibrate"
+pub table Kind | title: Str  | summary: Str {
+  crop         | "Crop"      | "keeps a window, and the border needed below"
+  smooth       | "Smooth"    | "averages the pixels within a radius"
+  sharpen      | "Sharpen"   | "adds contrast within a radius"
+  shrink       | "Shrink"    | "divides the width and height by a factor"
+  calibrate    | "Calibrate" | "scales each pixel's brightness"
 }
 
 pub fn Step.kind(self) -> Kind {

@@ -35,7 +35,7 @@ pub fn show(edit app: App) {
     totals_panel(app)
   })
 
-  notice_line(app.notice)
+  notice_line(if app.dialog is none { app.notice } else { none })
   ui.key_help()
   handle_keys(edit app)
   dialogs.show(edit app)
@@ -50,11 +50,16 @@ fn handle_keys(edit app: App) {
     app.make(:move_down)
   }
 
-  if ui.is_pressed(:char('d'), help: "declare") { app.dialog = :swaps(0) }
+  if ui.is_pressed(:char('d'), help: "declare") { app.open(:swaps(0)) }
   if ui.is_pressed(:char('m'), help: "merge") { app.merge() }
   if ui.is_pressed(:char('p')) { app.make(:unshare) }
   if ui.is_pressed(:char('[')) { app.make(:run_earlier) }
   if ui.is_pressed(:char(']')) { app.make(:run_later) }
+  if ui.is_pressed(:char('a'), help: "add") { app.open(:kinds(:below)) }
+  if ui.is_pressed(:char('i')) { app.open(:kinds(:above)) }
+  if ui.is_pressed(:char('n')) { app.start_product() }
+  if ui.is_pressed(:char('e'), help: "edit") or ui.is_pressed(:enter) { app.edit_row() }
+  if ui.is_pressed(:char('x')) or ui.is_pressed(:delete) { app.remove_row() }
   if ui.is_pressed(:char('u'), help: "undo") { app.undo() }
   if ui.is_pressed(:char('r')) { app.redo() }
   if ui.is_pressed(:char('q'), help: "quit") { ui.quit() }

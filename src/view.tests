@@ -1,8 +1,11 @@
 // A Session runs the view with no terminal.
 import extra/tui { Frame }
+import ./recipe { Recipe }
 import ./samples { branch, coast, crop, recipe_of }
 
 const down = "\x1b[B"
+const up = "\x1b[A"
+const home = "\x1b[H"
 const right = "\x1b[C"
 const escape = "\x1b"
 
@@ -93,6 +96,72 @@ test "a crop moves up once that's declared safe, and the work falls" {
   moved = press(edit app, ["K"])
   expect shows(moved, "Smooth radius 2 24×24 24×24") and shows(moved, "Last change ▼ 92% ▼ 47.1%")
   expect shows(press(edit app, ["J"]), "Smooth radius 2 24×24 100×100")
+}
+
+test "a recipe is built from nothing" {
+  var app = App.new(Night.of(Recipe.new()))
+  _ = press(edit app, ["e100\t100\t2\t10\r", "a5105\r", "a2\r", "a110\t10\t20\t20\r"])
+  _ = press(edit app, [down, "ePort\r", up, up, "nFarm\r", "a150\t40\t30\t10\r"])
+  _ = press(edit app, [home, "nMap\r", "i44\r", "i5105\r"])
+  expect app.night().recipe == coast()
+}
+
+test "a form stays open until its values are acceptable" {
+  var app = App.new(Night.of(coast()))
+  expect shows(press(edit app, ["e0\r"]), "Width must be a whole number from 1 to 10000000.")
+  expect shows(press(edit app, ["\x7f50\r"]), "the crops of Farm leave nothing of the scene.")
+  expect app.night().recipe == coast()
+
+  _ = press(edit app, ["\x7f1\r"])
+  expect app.night().recipe.source.width == 51 and app.dialog is none
+}
+
+test "x removes a step or a product, but not the source" {
+  var app = App.new(Night.of(coast()))
+  expect shows(press(edit app, ["x"]), "the source can't be removed")
+  expect not press(edit app, [down, down, "x"]).contains("Smooth")
+  expect not press(edit app, [down, "x"]).contains("Port")
+}
+
+// Keys that are pressed at random: the shortcuts, the arrows, and digits for the forms.
+const keys_to_try: [Str] = [
+  down,
+  down,
+  down,
+  up,
+  right,
+  escape,
+  "\r",
+  "\r",
+  "\t",
+  " ",
+  "K",
+  "J",
+  "d",
+  "m",
+  "p",
+  "[",
+  "]",
+  "a",
+  "i",
+  "n",
+  "e",
+  "x",
+  "u",
+  "r",
+  "0",
+  "1",
+  "2",
+  "3",
+  "4",
+  "5",
+]
+
+test "whatever is pressed, undo leads back to the start" (choices: List<u8>) {
+  var app = App.new(Night.of(coast()))
+  _ = press(edit app, choices.first_items(60).map(choice => keys_to_try[choice % keys_to_try.size]))
+  while app.totals_before_last_change() is not none { app.undo() }
+  expect app.night().recipe == coast()
 }
 
 test "a screen of any size can be drawn" (columns: u8, rows: u8) {
