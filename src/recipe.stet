@@ -50,7 +50,11 @@ pub fn Recipe.new() -> Recipe {
 }
 
 // Returns none if there are no branches, or if one of them shares steps that don't match.
-pub fn Recipe.of(source: Source, take branches: List<Branch>) -> Recipe? {
+pub fn Recipe.of(
+  source: Source,
+  take branches: List<Branch>,
+  take safe_swaps: List<(Kind, Kind)> = [],
+) -> Recipe? {
   claim (result is not none) == is_tree(old branches)
 
   if branches.is_empty() or branches[0].shared != 0 { return none }
@@ -61,7 +65,7 @@ pub fn Recipe.of(source: Source, take branches: List<Branch>) -> Recipe? {
     if shared > min(above.size, steps.size) or above[..shared] != steps[..shared] { return none }
   }
 
-  Recipe { source, branches }
+  Recipe { source, safe_swaps, branches }
 }
 
 pub fn Recipe.has_node(self, place: Place) -> Bool {

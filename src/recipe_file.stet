@@ -1,0 +1,70 @@
+// Reads and writes a recipe as JSON, and keeps track of the file that it came from.
+import io
+import json { Json }
+import ./change { Refused }
+import ./night { Night }
+import ./recipe { Branch, Name, Product, Recipe, Source }
+import ./step { Kind, Step }
+
+// `shared_steps` is how many of its first steps a product shares with the one before it.
+data SavedProduct { name: Name, shared_steps: Size = 0, steps: List<Step> }
+data Saved { source: Source, safe_swaps: List<(Kind, Kind)> = [], products: List<SavedProduct> }
+Saved is Json { is_saved = true }
+
+pub fn encode(recipe: Recipe) -> Text {
+  products = recipe.branches.map(branch => SavedProduct {
+    name: branch.product.name,
+    shared_steps: branch.shared,
+    steps: branch.product.steps,
+  })
+
+  json.pretty(json.encode(Saved { source: recipe.source, safe_swaps: recipe.safe_swaps, products }))
+    + "\n"
+}
+
+// An unknown field is refused, because the next save would drop it.
+fn decode(contents: [u8]) -> Recipe {
+  saved = json.decode_saved<Saved>(contents) catch e { fail Refused { reason: "{e}" } }
+  if saved.products.is_empty() { fail Refused { reason: "it has no products" } }
+
+  branches = saved.products.map(product => Branch {
+    product: Product { name: product.name, steps: product.steps },
+    shared: product.shared_steps,
+  })
+
+  Recipe.of(saved.source, branches, saved.safe_swaps) else fail Refused {
+    reason: "a product shares steps that don't match those of the product before it",
+  }
+}
+
+// `contents` is what the file held when it was last read or written, or none if it was missing.
+pub type RecipeFile { path: Path, contents: Frozen<List<u8>>? }
+
+// Something else has written the file since this program last read or wrote it.
+pub data ChangedElsewhere {}
+
+// A file that isn't there yet gives a new recipe.
+pub fn open(path: Path) -> (RecipeFile, Night) {
+  contents: List<u8>? = io.read(path) catch io.Error { reason: :missing, .. } { none }
+  recipe = if contents is some(bytes) { decode(bytes) } else { Recipe.new() }
+  night = Night.of(recipe) catch empty { fail Refused { reason: empty.reason() } }
+  (RecipeFile { path, contents: contents.map(bytes => Frozen.of(bytes)) }, night)
+}
+
+// Replaces the file in one step. Unless `overwrites`, it leaves a file that has changed alone.
+pub fn RecipeFile.save(edit self, recipe: Recipe, overwrites: Bool) {
+  contents = encode(recipe).into_bytes()
+  io.update(@path, found => {
+    if not overwrites and found is some(bytes) and bytes != contents and not @last_held(bytes) {
+      fail ChangedElsewhere {}
+    }
+
+    copy contents
+  })
+
+  @contents = Frozen.of(contents)
+}
+
+fn RecipeFile.last_held(self, bytes: [u8]) -> Bool {
+  @contents is some(known) and known.value == bytes
+}

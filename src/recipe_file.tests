@@ -1,0 +1,65 @@
+import system { FakeDisk }
+import ./samples { Sketch, coast, sketched }
+
+with Fs, Disk, FileInfo, FileControl = FakeDisk.new()
+
+const by_hand = """
+  \{"source": \{"width": 100, "height": 80, "bytes_per_pixel": 2, "scenes": 10},
+   "safe_swaps": [["crop", "shrink"]],
+   "products": [
+     \{"name": "A", "steps": [\{"shrink": 2.5}, \{"crop": \{"x": 1, "y": 2, "width": 3, "height": 4}}]},
+     \{"name": "B", "shared_steps": 1, "steps": [\{"shrink": 2.5}, \{"smooth": 3}]}]}
+  """
+
+fn open_text(text: Str) -> Recipe {
+  Fs.files["r.json"] = copy text.bytes
+  open("r.json").1.recipe
+}
+
+test "a recipe comes back as it was saved" (
+  sketches: List<Sketch>,
+  swaps: List<(Kind, Kind)>,
+  source: Source,
+  name: Name,
+) {
+  var recipe = sketched(sketches)
+  for (a, b) in swaps { recipe.toggle_swap(a, b) }
+  recipe.source = source
+  recipe.rename_product(0, name)
+  expect decode(encode(recipe)) == recipe
+}
+
+test "a file can be written by hand" {
+  recipe = open_text(by_hand)
+  expect recipe.is_safe_to_swap(:shrink, :crop) and not recipe.is_safe_to_swap(:crop, :smooth)
+  expect recipe.branches[1] == samples.branch("B", 1, [:shrink(2.5), :smooth(3)])
+}
+
+test "a file that breaks a rule is refused" {
+  (good, bad) = each(
+    (`"shared_steps": 1`, `"shared_steps": 2`),
+    (`"shared_steps": 1`, `"shared_steps": -1`),
+    (`"shared_steps"`, `"shared"`),
+    (`"x": 1`, `"x": 100`),
+    (`"smooth": 3`, `"smooth": 0`),
+    (`"smooth"`, `"rotate"`),
+    (`2.5`, `0.5`),
+    (`2.5`, `2.555`),
+    (`"B"`, `" "`),
+    (`"scenes": 10`, `"scenes": 1000001`),
+  )
+  expect open_text(by_hand.replace(good, bad)) fails Refused { .. }
+}
+
+test "a file that has changed is only overwritten on request" {
+  if each(true, false) { Fs.files["r.json"] = copy by_hand.bytes }
+  var file = open("r.json").0
+  Fs.files["r.json"] = copy "someone else's".bytes
+  expect file.save(coast(), overwrites: false) fails ChangedElsewhere {}
+  expect Fs.files["r.json"] == "someone else's"
+
+  file.save(coast(), overwrites: true)
+  expect open("r.json").1.recipe == coast()
+  file.save(Recipe.new(), overwrites: false)
+  expect open("r.json").1.recipe == Recipe.new()
+}
