@@ -10,21 +10,33 @@ import ./workload { Totals }
 // What the last key led to, if that isn't plain from the screen.
 pub type Notice = news(Text) | problem(Text)
 
+// The caller has the file, so it does the saving.
+pub data SaveRequest { then_quits: Bool = false, overwrites: Bool = false }
+
 // A number is the position that's selected in the dialog.
-pub type Dialog = merge(Size) | swaps(Size) | kinds(Position) | form(Form)
+pub type Dialog =
+  | merge(Size)
+  | swaps(Size)
+  | kinds(Position)
+  | form(Form)
+  | quit
+  | overwrite(SaveRequest)
 
 // The state is copied at every key, so its large parts are frozen.
 pub type App {
   pub readonly current: Version,
   pub readonly previews: List<Preview> = [],
+  pub readonly saved: Frozen<Night>,
   past: List<Version> = [],
   undone: List<Version> = [],
   pub dialog: Dialog? = none,
   pub notice: Notice? = none,
+  pub save_request: SaveRequest? = none,
 }
 
 pub fn App.new(take night: Night) -> App {
-  App { current: Version { night: Frozen.of(night), selected: 0 } }
+  saved = Frozen.of(night)
+  App { current: Version { night: saved, selected: 0 }, saved }
 }
 
 pub fn App.night(self) -> read Night { @current.night.value }
@@ -113,4 +125,11 @@ pub fn App.remove_row(edit self) {
     :step(_) => @make(:remove_step)
     :product(_) => @make(:remove_product)
   }
+}
+
+pub fn App.has_unsaved_changes(self) -> Bool { @night().recipe != @saved.recipe }
+
+pub fn App.mark_saved(edit self) {
+  @saved = @current.night
+  (@dialog, @notice) = (none, :news("Saved."))
 }

@@ -1,6 +1,6 @@
 // The dialogs that open over the outline, and their keys.
 import extra/term_ui as ui
-import ./app { App }
+import ./app { App, SaveRequest }
 import ./form { Form }
 import ./look
 import ./recipe { Position }
@@ -12,6 +12,8 @@ pub fn show(edit app: App) {
     :swaps(choice) => swaps_dialog(edit app, choice)
     :kinds(position) => kinds_dialog(edit app, position)
     :form(form) => form_dialog(edit app, form)
+    :quit => quit_dialog(edit app)
+    :overwrite(request) => overwrite_dialog(edit app, request)
   }
 }
 
@@ -116,5 +118,24 @@ fn form_dialog(edit app: App, take form: Form) {
     ui.label("Type over a value, or leave it. Tab moves on, and Enter applies.", style: look.muted)
     state.dialog = :form(form)
     if is_submitted { state.submit(form) }
+  })
+}
+
+fn quit_dialog(edit app: App) {
+  frame(edit app, "The recipe has unsaved changes", (edit state) => {
+    if ui.is_pressed(:char('s'), help: "save and quit") {
+      state.save_request = SaveRequest { then_quits: true }
+    }
+
+    if ui.is_pressed(:char('n'), help: "quit without saving") { ui.quit() }
+  })
+}
+
+fn overwrite_dialog(edit app: App, request: SaveRequest) {
+  frame(edit app, "Not saved", (edit state) => {
+    ui.text("Something else has changed the file since this program last read or saved it.")
+    if ui.is_pressed(:char('o'), help: "overwrite it") {
+      state.save_request = SaveRequest { ..request, overwrites: true }
+    }
   })
 }

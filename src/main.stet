@@ -1,27 +1,49 @@
-// arranger
+// arranger FILE
 //
-// Arranges image processing steps in a tree, on the terminal.
+// Arranges image processing steps in a tree, on the terminal, and saves the recipe in FILE.
 import cli
 import io
 import screen_io { ScreenIo }
+import system
 import terminal
 import extra/term_ui as ui
 import ./app { App }
-import ./night { Night }
-import ./recipe { Recipe }
+import ./change { Refused }
+import ./recipe_file { ChangedElsewhere, RecipeFile }
 import ./view
 
-// Arranges the steps that turn satellite scenes into products.
-data Options is cli.Cli {}
+// Arranges the steps that turn satellite scenes into products. FILE holds the recipe, and needn't
+// exist yet.
+data Options { file: cli.File }
+
+Options is cli.Cli { file as "FILE" }
 
 // How long the program has to finish after a signal such as SIGTERM.
 const time_to_stop = 5s
 
+type State { app: App, file: RecipeFile }
+
+fn save_if_asked(edit state: State) {
+  request = state.app.save_request.take() else return
+  state.file.save(state.app.night().recipe, request.overwrites) catch e {
+    match e {
+      ChangedElsewhere(_) => state.app.open(:overwrite(request))
+      io.Error(problem) => state.app.notice = :problem("Not saved: {problem}")
+    }
+
+    return
+  }
+
+  state.app.mark_saved()
+  if request.then_quits { ui.quit() }
+}
+
 // Takes over the terminal, runs the view until it ends, and then puts the terminal back.
-fn run_on_screen(edit app: App) -> ui.Ending {
+fn run_on_screen(edit state: State, file_name: Str) -> ui.Ending {
   (ending, received) = terminal.full_screen(time_to_stop, screen => with ScreenIo = screen.io() {
-    ui.run(edit app, (edit draft, edit provider) => with ui.View = edit provider {
-      view.show(edit draft)
+    ui.run(edit state, (edit draft, edit provider) => with ui.View = edit provider {
+      view.show(edit draft.app, file_name)
+      save_if_asked(edit draft)
     })
   })
 
@@ -31,15 +53,30 @@ fn run_on_screen(edit app: App) -> ui.Ending {
 }
 
 fn main() -> u8 {
-  _ = cli.read<Options>("arranger") catch e { return cli.report(e) }
-  var app = App.new(Night.of(Recipe.new()) catch _ { panic("a new recipe has no crops") })
-  ending = run_on_screen(edit app) catch e {
+  options = cli.read<Options>("arranger") catch e { return cli.report(e) }
+  path = options.file.path()
+  (file, night) = recipe_file.open(path) catch e {
+    return match e {
+      io.Error(problem) => io.report(1, "arranger: {problem}")
+      Refused(refused) => io.report(
+        1,
+        "arranger: that file isn't a valid recipe: {system.unquoted_line(refused.reason)}",
+      )
+    }
+  }
+
+  var state = State { app: App.new(night), file }
+  ending = run_on_screen(edit state, "{path.display()}") catch e {
     return io.report(1, "arranger: can't use the terminal: {e}")
   }
 
-  // Save the user's work however it ended, but act on what they chose only after a quit.
-  match ending {
-    :quit => 0
-    :interrupted => 130  // as a shell reports Ctrl-C
+  if ending is :quit { return 0 }
+
+  // The changes may only have been an experiment, so they don't replace the file unasked.
+  if state.app.has_unsaved_changes() {
+    Console.print(recipe_file.encode(state.app.night().recipe))
+    Log.line("arranger: the recipe wasn't saved, so it's printed above")
   }
+
+  130  // as a shell reports Ctrl-C
 }

@@ -1,37 +1,157 @@
-// These tests run the real main on a fake terminal. Time is simulated, so waiting takes no time.
-import sockets { FakeSignals }
-import system { FakeEnv, FakeLog, FakeStdin, FakeStdout }
-import unix { FakeTerminal }
+// These tests run the real main on a simulated machine, where waiting takes no time.
+import extra/tui
+import server/scenarios {
+  HostProcess, becomes_true, read_file, run_command, set_disk_fault, start_command, wait,
+  write_file,
+}
+import ./samples { coast }
+import ./recipe
 
-with Env = FakeEnv.new(),
-  Log = FakeLog.new(),
-  Signals = FakeSignals.new(),
-  Stdin = FakeStdin { input: [], stays_open: true },
-  Stdout, Console = FakeStdout.new(),
-  Terminal = FakeTerminal.new()
-
-test "q quits, and the terminal is put back" {
-  // If the q were lost, the program would rightly keep running.
-  run_as_written()
-  Stdin.after(2s, "q")
-  expect main() == 0 and Terminal.mode is :normal
-  expect Stdout.out.contains("Full scene")
+// Runs a scene on a machine where r.json holds the coast recipe.
+fn with_machine(scene: fn()) {
+  scenarios.run(
+    main,
+    autostart: false,
+    files: [("r.json", recipe_file.encode(coast()).bytes)],
+    scene,
+  )
 }
 
-test "Ctrl-C isn't a success" {
-  run_as_written()
-  Stdin.after(1s, "\x03")
-  expect main() == 130
+fn screen(process: HostProcess) -> Text {
+  var pane = tui.Pane.new(80, 24, 0)
+  _ = pane.push(process.terminal_output().bytes)
+  pane.frame(0).text()
 }
 
-test "the terminal is put back after SIGTERM" {
-  run_as_written()  // If the signal were lost, the program would rightly keep running.
-  Signals.after(1s, :term)
-  _ = main()
-  expect Terminal.mode is :normal and Signals.exit_signal == :term
+// Types the keys, and waits for the screen to show the text.
+fn press(process: HostProcess, keys: Str, expected: Str) {
+  process.type_text(keys)
+  expect becomes_true(1s, () => screen(process).contains(expected))
 }
 
-test "it says so if there's no terminal" {
-  Terminal.attached = false
-  expect main() == 1 and Log.lines.any(line => line.contains("can't use the terminal"))
+fn start_on(file_name: Str) -> HostProcess {
+  process = start_command(file_name, has_terminal: true)
+  press(process, "", "A night of")
+  process
+}
+
+fn set_scenes(process: HostProcess, scenes: Int) {
+  press(process, "e\t\t\t{scenes}\r", "A night of {scenes} scenes")
+}
+
+fn with_scenes(scenes: recipe.SceneCount) -> Text {
+  var changed = coast()
+  changed.source.scenes = scenes
+  recipe_file.encode(changed)
+}
+
+fn expect_exit(process: HostProcess, keys: Str, code: Int) {
+  process.type_text(keys)
+  expect process.wait_for_exit(1s) == code
+}
+
+test "a new recipe is saved, and is there the next time" with scenarios {
+  with_machine(() => {
+    first = start_on("new.json")
+    press(first, "nQuick look\ra48\r", "unsaved")
+    press(first, "s", "Saved.")
+    expect_exit(first, "q", 0)
+
+    second = start_on("new.json")
+    expect screen(second).contains("Shrink ÷8") and screen(second).contains("◆ Quick look")
+    expect_exit(second, "q", 0)
+  })
+}
+
+test "quitting asks about unsaved changes" with scenarios {
+  (quit, (answer, scenes)) = (each("q", "\x03"), each(("s", 7), ("n", 10)))
+  with_machine(() => {
+    process = start_on("r.json")
+    set_scenes(process, 7)
+    press(process, quit, "has unsaved changes")
+    expect_exit(process, answer, 0)
+    expect read_file("r.json") == with_scenes(scenes)
+  })
+}
+
+test "of two engineers with the same file, the second to save is warned" with scenarios {
+  with_machine(() => {
+    (ann, bo) = (start_on("r.json"), start_on("r.json"))
+    set_scenes(ann, 7)
+    set_scenes(bo, 8)
+    ann.type_text("s")
+    bo.type_text("s")
+    wait(1s)
+
+    (winner, loser, won, lost) = if screen(ann).contains("Saved.") {
+      (ann, bo, 7, 8)
+    } else {
+      (bo, ann, 8, 7)
+    }
+
+    expect screen(loser).contains("Something else has changed the file")
+    expect read_file("r.json") == with_scenes(won)
+    press(loser, "o", "Saved.")
+    expect read_file("r.json") == with_scenes(lost)
+    expect_exit(winner, "q", 0)
+    expect_exit(loser, "q", 0)
+  })
+}
+
+test "a save that fails says so, doesn't quit, and can be tried again" with scenarios {
+  with_machine(() => {
+    process = start_on("r.json")
+    set_scenes(process, 7)
+    set_disk_fault(:full)
+    press(process, "qs", "Not saved")
+    expect read_file("r.json") == with_scenes(10)
+
+    set_disk_fault(:ok)
+    expect_exit(process, "s", 0)
+    expect read_file("r.json") == with_scenes(7)
+  })
+}
+
+test "whatever fails during a save, the file has the old recipe or the new one" with scenarios {
+  with_machine(() => {
+    process = start_on("r.json")
+    set_scenes(process, 7)
+    simulate(() => {
+      process.type_text("s")
+      wait(1s)
+    })
+
+    was_confirmed = screen(process).contains("Saved.")
+    scenarios.power_loss()
+    saved = read_file("r.json")
+    expect saved == with_scenes(7) or (saved == with_scenes(10) and not was_confirmed)
+  })
+}
+
+test "after SIGTERM, unsaved changes are printed and the file is left alone" with scenarios {
+  with_machine(() => {
+    process = start_on("r.json")
+    set_scenes(process, 7)
+    process.signal(:term)
+    expect process.wait_for_exit(10s) is not none
+    expect process.terminal_output().contains(`"scenes": 7`)
+    expect read_file("r.json") == with_scenes(10)
+  })
+}
+
+test "Ctrl-C isn't a success" with scenarios {
+  with_machine(() => expect_exit(start_on("r.json"), "\x03", 130))
+}
+
+test "it says why it can't start" with scenarios {
+  with_machine(() => {
+    write_file("list.txt", "shopping list")
+    not_a_recipe = run_command("list.txt")
+    expect not_a_recipe.exit_code == 1 and not_a_recipe.stderr.contains("isn't a valid recipe")
+    expect read_file("list.txt") == "shopping list"
+
+    no_terminal = run_command("r.json")
+    expect no_terminal.exit_code == 1 and no_terminal.stderr.contains("can't use the terminal")
+    expect run_command("").exit_code == 2
+  })
 }

@@ -2,7 +2,7 @@
 import extra/term_ui as ui
 import extra/tui { Run, Style }
 import ./amounts
-import ./app { App, Notice }
+import ./app { App, Notice, SaveRequest }
 import ./area { Area }
 import ./dialogs
 import ./look { muted, strong, trend }
@@ -24,7 +24,8 @@ table Column | title: Str  | width: ui.Length | align: ui.Align {
 }
 
 // This runs again after every key, so it changes the state only inside a handler.
-pub fn show(edit app: App) {
+pub fn show(edit app: App, file_name: Str) {
+  title_line(app, file_name)
   ui.with_size((columns, _) => ui.row(height: :fill, gap: 1, () => {
     outline_table(edit app)
     if columns >= columns_for_map { scene_map.show(app.stage()) }
@@ -62,7 +63,20 @@ fn handle_keys(edit app: App) {
   if ui.is_pressed(:char('x')) or ui.is_pressed(:delete) { app.remove_row() }
   if ui.is_pressed(:char('u'), help: "undo") { app.undo() }
   if ui.is_pressed(:char('r')) { app.redo() }
-  if ui.is_pressed(:char('q'), help: "quit") { ui.quit() }
+  if ui.is_pressed(:char('s'), help: "save") { app.save_request = SaveRequest {} }
+  if ui.is_pressed(:char('q'), help: "quit") {
+    if app.has_unsaved_changes() { app.open(:quit) } else { ui.quit() }
+  }
+
+  if app.has_unsaved_changes() and ui.is_pressed(:char('c'), mods: :ctrl) { app.open(:quit) }
+}
+
+fn title_line(app: App, file_name: Str) {
+  ui.row(gap: 1, () => {
+    ui.label("Imagery Step Arranger", style: Style { color: :cyan, bold: true })
+    ui.label(file_name, align: :right, width: :fill)
+    if app.has_unsaved_changes() { ui.label("unsaved", style: Style { color: :yellow }) }
+  })
 }
 
 fn outline_table(edit app: App) {
@@ -152,6 +166,7 @@ fn totals_panel(app: App) {
     totals_line("", "Work", "Peak", muted)
     totals_line("Now", amounts.pixels(totals.work), amounts.bytes(totals.peak_storage), strong)
     if app.totals_before_last_change() is some(before) { comparison("Last change", before, totals) }
+    if app.has_unsaved_changes() { comparison("Since saved", app.saved.workload.totals, totals) }
     ui.spacer()
     totals_line("Products", "", amounts.bytes(totals.delivered), Style {})
   })

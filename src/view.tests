@@ -10,7 +10,7 @@ const right = "\x1b[C"
 const escape = "\x1b"
 
 fn render(edit session: ui.Session, edit app: App) -> Frame {
-  session.render((edit provider) => with ui.View = edit provider { show(edit app) })
+  session.render((edit provider) => with ui.View = edit provider { show(edit app, "r.json") })
 }
 
 // Types each group of keys in turn, and returns the last screen.
