@@ -19,6 +19,7 @@ pub type Dialog =
   | swaps(Size)
   | kinds(Position)
   | form(Form)
+  | help
   | quit
   | overwrite(SaveRequest)
 

@@ -12,6 +12,7 @@ pub fn show(edit app: App) {
     :swaps(choice) => swaps_dialog(edit app, choice)
     :kinds(position) => kinds_dialog(edit app, position)
     :form(form) => form_dialog(edit app, form)
+    :help => help_dialog(edit app)
     :quit => quit_dialog(edit app)
     :overwrite(request) => overwrite_dialog(edit app, request)
   }
@@ -137,5 +138,33 @@ fn overwrite_dialog(edit app: App, request: SaveRequest) {
     if ui.is_pressed(:char('o'), help: "overwrite it") {
       state.save_request = SaveRequest { ..request, overwrites: true }
     }
+  })
+}
+
+const key_guide: [(Str, Str)] = [
+  ("↑ ↓", "select a row"),
+  ("K J", "move the step up or down (also Shift with ↑ ↓)"),
+  ("d", "declare which steps are safe to swap"),
+  ("m", "merge a step marked ≡ with its match, to share it"),
+  ("p", "unshare: give this branch its own copy of the step above"),
+  ("[ ]", "run this branch earlier or later"),
+  ("a i", "add a step below this row, or insert one above it"),
+  ("n", "start a new product from this row"),
+  ("e", "edit the source, a step or a product's name"),
+  ("x", "remove a step or a product"),
+  ("u r", "undo, redo"),
+  ("s q", "save, quit"),
+]
+
+fn help_dialog(edit app: App) {
+  frame(edit app, "Keys", (edit _state) => {
+    ui.column(() => {
+      for (keys, meaning) in key_guide { ui.label(keys.pad_end(6) + meaning) }
+    })
+
+    ui.text(
+      "Yellow marks a row that receives more than it must read, does a quarter or more of the work, or holds the peak storage.",
+      style: look.muted,
+    )
   })
 }

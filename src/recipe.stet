@@ -163,7 +163,7 @@ pub fn Refusal.reason(self) -> Text {
   match self {
     :runs_first => "no branch beside this one runs before it"
     :runs_last => "no branch beside this one runs after it"
-    :no_match => "no step beside this one has the same settings"
+    :no_match => "no sibling matches this row (steps merge from the top down)"
     :not_shared => "the step above isn't shared with another branch"
     :no_step_above => "there's no step above this row"
     :no_step_below => "there's no step below this one"

@@ -43,6 +43,7 @@ pub fn show(edit app: App, file_name: Str) {
 }
 
 fn handle_keys(edit app: App) {
+  if ui.is_pressed(:char('?'), help: "keys") { app.open(:help) }
   if ui.is_pressed(:char('K'), help: "up") or ui.is_pressed(:up, mods: :shift) {
     app.make(:move_up)
   }
@@ -59,9 +60,9 @@ fn handle_keys(edit app: App) {
   if ui.is_pressed(:char('a'), help: "add") { app.open(:kinds(:below)) }
   if ui.is_pressed(:char('i')) { app.open(:kinds(:above)) }
   if ui.is_pressed(:char('n')) { app.start_product() }
-  if ui.is_pressed(:char('e'), help: "edit") or ui.is_pressed(:enter) { app.edit_row() }
+  if ui.is_pressed(:char('e')) or ui.is_pressed(:enter) { app.edit_row() }
   if ui.is_pressed(:char('x')) or ui.is_pressed(:delete) { app.remove_row() }
-  if ui.is_pressed(:char('u'), help: "undo") { app.undo() }
+  if ui.is_pressed(:char('u')) { app.undo() }
   if ui.is_pressed(:char('r')) { app.redo() }
   if ui.is_pressed(:char('s'), help: "save") { app.save_request = SaveRequest {} }
   if ui.is_pressed(:char('q'), help: "quit") {
@@ -168,7 +169,7 @@ fn totals_panel(app: App) {
     if app.totals_before_last_change() is some(before) { comparison("Last change", before, totals) }
     if app.has_unsaved_changes() { comparison("Since saved", app.saved.workload.totals, totals) }
     ui.spacer()
-    totals_line("Products", "", amounts.bytes(totals.delivered), Style {})
+    fact("Products", "{amounts.bytes(totals.delivered)} in all")
   })
 }
 

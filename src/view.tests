@@ -63,10 +63,7 @@ test "matching steps are marked, and a merge is previewed before it's made" {
 
   merged = press(edit app, ["m"])
   expect shows(merged, "Last change ▼ 3.4% ▼ 32%") and not merged.contains("≡")
-  expect shows(
-    press(edit app, ["m"]),
-    "Not changed: no step beside this one has the same settings.",
-  )
+  expect shows(press(edit app, ["m"]), "Not changed: no sibling matches this row")
 
   expect shows(press(edit app, [down]), "p unshare work ▲ 3.5%")
   _ = press(edit app, ["p"])
@@ -114,6 +111,11 @@ test "a form stays open until its values are acceptable" {
 
   _ = press(edit app, ["\x7f1\r"])
   expect app.night().recipe.source.width == 51 and app.dialog is none
+}
+
+test "? lists the keys" {
+  var app = App.new(Night.of(coast()))
+  expect shows(press(edit app, ["?"]), "[ ] run this branch earlier or later")
 }
 
 test "x removes a step or a product, but not the source" {
