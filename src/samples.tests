@@ -43,7 +43,7 @@ pub table Sample | step: Step {
 pub data Sketch { repeated: u8, shared: u8, added: List<Sample> }
 
 pub fn sketched(sketches: [Sketch]) -> Recipe {
-  if sketches.is_empty() { return coast() }
+  if sketches.is_empty() { return recipe_of([branch("P0", 0, [])]) }
 
   var branches = List<Branch>(), steps = List<Step>()
   for index, sketch in sketches.first_items(6) {
