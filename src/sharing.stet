@@ -24,6 +24,10 @@ pub fn Recipe.merge_offers(self, place: Place) -> List<Place> {
   require @has_node(place)
 
   claim every other in result { are_twins(self, place, other) }
+  claim every other: Place {
+    if are_twins(self, place, other) { result.has(other) }
+  }
+
   claim every other in result {
     match_down_to(@branches[place.branch].product, @branches[other.branch].product, place.depth)
   }
@@ -35,6 +39,10 @@ pub fn Recipe.merge_offers(self, place: Place) -> List<Place> {
 
   var offers = List<Place>()
   for branch in parent.branch..end {
+    invariant every twin: Place {
+      if twin.branch < branch and are_twins(self, place, twin) { offers.has(twin) }
+    }
+
     other = Place { ..place, branch }
     if other != place and @has_node(other) and @step_at(other) == step { offers.push(other) }
   }
