@@ -1,4 +1,7 @@
 // These tests run the real main on a simulated machine, where waiting takes no time.
+import sockets { FakeSignals }
+import system { FakeDisk, FakeEnv, FakeLog, FakeStdin, FakeStdout }
+import unix { FakeTerminal }
 import extra/tui
 import server/scenarios {
   HostProcess, becomes_true, read_file, run_command, set_disk_fault, start_command, wait,
@@ -154,4 +157,22 @@ test "it says why it can't start" with scenarios {
     expect no_terminal.exit_code == 1 and no_terminal.stderr.contains("can't use the terminal")
     expect run_command("").exit_code == 2
   })
+}
+
+// A scene doesn't show the terminal's mode, so this runs main on plain fakes.
+test "the terminal is put back after q, and after SIGTERM"
+    with Env = FakeEnv { vars: Map(), arguments: ["new.json"] },
+      Fs, Disk, FileInfo, FileControl = FakeDisk.new(),
+      Log = FakeLog.new(),
+      Signals = FakeSignals.new(),
+      Stdin = FakeStdin { input: [], stays_open: true },
+      Stdout, Console = FakeStdout.new(),
+      Terminal = FakeTerminal.new() {
+  run_as_written()  // If the key or the signal were lost, the program would rightly keep running.
+  Stdin.after(1s, "q")
+  expect main() == 0 and Terminal.mode is :normal
+
+  Signals.after(1s, :term)
+  _ = main()
+  expect Terminal.mode is :normal and Signals.exit_signal == :term
 }
