@@ -12,3 +12,17 @@
 4. Rearranging one branch never changes another product, and sharing or unsharing a step changes no product at all.
 5. The work and peak storage that I'm shown are exactly what the sizes add up to.
 6. A saved recipe comes back as I left it, and a file is never half written or overwritten behind my back.
+
+## Other rules
+- A step that moves up past a shared step takes its own copy of it, and the other branches keep theirs. A step can't move down into a fork.
+- Only siblings are offered a merge, so a run of matching steps is merged from the top, a step at a time. Nothing merges by itself.
+- Merging or unsharing may change the order in which branches run, and so the peak.
+- Editing or removing a shared step does so for every product below it. Removing a product removes the steps that only it used, and the last product can't be removed.
+- Withdrawing a declaration doesn't undo the swaps that were made under it.
+- A product is the ground inside all of its crops. A window is cut off at the scene's edge, and a change or a file that leaves a product with no pixels is refused.
+- A radius is in pixels of the image that the step receives, so swapping it with a shrink changes how much ground it covers.
+- Sides go up to 10,000,000 pixels, and scenes to 1,000,000 a night. A radius, a factor, a gain and the bytes in a pixel go up to 10,000. A factor is at least 1, with two decimals at most. These limits keep the sums exact.
+- No step changes the bytes in a pixel. A kB is 1,000 bytes. Amounts are shown to three digits, and a change is never rounded to nothing.
+- Nothing is saved unasked. Quitting or Ctrl-C with unsaved changes asks first. If a signal or a second Ctrl-C ends the program, the unsaved recipe is printed.
+- A save asks before it replaces a file that something else has changed. A file that isn't a valid recipe, or has an unknown field, is refused and left alone.
+- The exit code is 0 after quitting, 1 if the file or the terminal can't be used, 2 for a wrong command line, and 130 after Ctrl-C.
