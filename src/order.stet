@@ -29,8 +29,6 @@ proof fn trading_runs_permutes(all: [Product], first: Int, middle: Int, end: Int
   require 0 <= first <= middle <= end <= all.size
 
   claim is_permutation(all[..first] + all[middle..end] + all[first..middle] + all[end..], all)
-
-  prove all == all[..first] + all[first..middle] + all[middle..end] + all[end..]
 }
 
 // Runs a node, and all that's below it, after its next sibling. Returns its new place.

@@ -97,7 +97,6 @@ fn needs_of(rows: [Row], grids: [Grid], products: [Area]) -> List<Need> {
   var asked: List<Area?> = List.filled(rows.size, none)
   var needs = grids.map(grid => Need { wanted: grid.area(), must_read: grid.area() })
   for at, row in reverse rows {
-    invariant needs.size == rows.size and asked.size == rows.size
     invariant every i in at..rows.size { is_need_of(needs[i], rows[i], grids[i], products) }
     invariant every i in max(at, 1)..rows.size {
       if rows[i].parent >= at {
