@@ -146,6 +146,65 @@ test "Ctrl-C isn't a success" with scenarios {
   with_machine(() => expect_exit(start_on("r.json"), "\x03", 130))
 }
 
+// The keys that lead to a screen, and some words that it shows.
+const screens: [(Str, Str)] = [
+  ("", "A night of"),
+  ("e", "Tab moves on"),
+  ("a", "Add a step"),
+  ("d", "Which steps are safe to swap?"),
+  ("?", "select a row"),
+]
+
+fn expect_printed_and_not_saved(process: HostProcess, scenes: recipe.SceneCount) {
+  expect process.terminal_output().replace("\r\n", "\n").contains(with_scenes(scenes))
+  expect read_file("r.json") == with_scenes(10)
+}
+
+test "on any screen, Ctrl-C asks about changes, and a second one prints them" with scenarios {
+  (keys, words) = screens[each(0..screens.size)]
+  with_machine(() => {
+    process = start_on("r.json")
+    set_scenes(process, 7)
+    press(process, keys, words)
+    press(process, "\x03", "has unsaved changes")
+    expect_exit(process, "\x03", 130)
+    expect_printed_and_not_saved(process, 7)
+  })
+}
+
+test "on any screen, one Ctrl-C is enough if nothing has changed" with scenarios {
+  (keys, words) = screens[each(0..screens.size)]
+  with_machine(() => {
+    process = start_on("r.json")
+    press(process, keys, words)
+    expect_exit(process, "\x03", 130)
+    expect not process.terminal_output().contains(`"scenes"`)
+  })
+}
+
+test "Ctrl-C ends the program however the question came up" with scenarios {
+  keys = each("\x03\x03", "q\x03")
+  with_machine(() => {
+    process = start_on("r.json")
+    set_scenes(process, 7)
+    expect_exit(process, keys, 130)
+    expect_printed_and_not_saved(process, 7)
+  })
+}
+
+test "Ctrl-C asks again once the question has been closed" with scenarios {
+  with_machine(() => {
+    process = start_on("r.json")
+    set_scenes(process, 7)
+    press(process, "\x03", "has unsaved changes")
+    process.type_text("\x1b")
+    expect becomes_true(1s, () => not screen(process).contains("has unsaved changes"))
+    press(process, "\x03", "has unsaved changes")
+    expect_exit(process, "s", 0)
+    expect read_file("r.json") == with_scenes(7)
+  })
+}
+
 test "it says why it can't start" with scenarios {
   with_machine(() => {
     write_file("list.txt", "shopping list")

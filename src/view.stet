@@ -69,7 +69,19 @@ fn handle_keys(edit app: App) {
     if app.has_unsaved_changes() { app.open(:quit) } else { ui.quit() }
   }
 
-  if app.has_unsaved_changes() and ui.is_pressed(:char('c'), mods: :ctrl) { app.open(:quit) }
+  ask_at_ctrl_c(edit app)
+}
+
+// Ctrl-C is intercepted, since a shortcut doesn't work under a dialog. Once the question is on the
+// screen, the key is passed on, and so it ends the program.
+fn ask_at_ctrl_c(edit app: App) {
+  ui.intercept_keys(event => {
+    asks = event is :key(:char('c'), :ctrl)
+      and app.has_unsaved_changes()
+      and app.dialog is not some(:quit)
+    if asks { app.open(:quit) }
+    asks
+  })
 }
 
 fn title_line(app: App, file_name: Str) {
