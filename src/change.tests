@@ -1,7 +1,7 @@
 // Makes random changes, and checks each against the outline that the engineer sees.
 import ./area { Area }
 import ./outline { Item, Row }
-import ./samples { Sample, Sketch, coast, sketched }
+import ./samples { Sample, Scene, Sketch, coast, sketched }
 
 type Attempt =
   | up
@@ -129,11 +129,12 @@ fn check(before: Version, tried: Attempt, declared: [(Kind, Kind)], turn: Int) -
 }
 
 test "each change does what it says to the outline, and nothing else" (
+  scene: Scene,
   sketches: List<Sketch>,
   forbidden: List<(Kind, Kind)>,
   attempts: List<(u8, Attempt)>,
 ) {
-  var start = sketched(sketches), declared = List<(Kind, Kind)>()
+  var start = sketched(scene, sketches), declared = List<(Kind, Kind)>()
   for first, a in Kind.all {
     for b in Kind.all[first..] {
       if forbidden.has((a, b)) { continue }

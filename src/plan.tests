@@ -1,4 +1,5 @@
-import ./samples { Sketch, branch, coast, crop, recipe_of, sketched, small_source }
+import ./model
+import ./samples { Scene, Sketch, branch, coast, crop, recipe_of, sketched, small_source }
 import ./step { Step }
 
 fn Area.text(self) -> Text { "{@x.start}..{@x.end} {@y.start}..{@y.end}" }
@@ -50,58 +51,42 @@ test "crops that leave nothing are refused" {
   expect stages_of(apart) fails EmptyProduct { name: "B" }
 }
 
-// The model follows single pixels along the x axis, and does no rounding.
-
-fn touches(step: Step, made: Int, received: Int) -> Bool {
-  match step {
-    :crop(_) | :calibrate(_) => made == received
-    :smooth(radius) | :sharpen(radius) => (made - received).abs() <= radius
-    :shrink(factor) => max(made * factor.units, received * 100)
-      < min((made + 1) * factor.units, (received + 1) * 100)
-  }
+test "a scene needn't be square" {
+  (width, height) = each((100, 60), (60, 100))
+  steps: List<Step> = [:shrink(4), :smooth(1), crop(40, 40, 100, 100)]
+  expect inputs(recipe_of([branch("A", 0, steps)], Source { ..small_source, width, height })) == [
+    "36..{width} 36..{height} of 0..{width} 0..{height}",
+    "36..{width} 36..{height} of 0..{width} 0..{height}",
+    "9..{width / 4} 9..{height / 4} of 0..{width / 4} 0..{height / 4}",
+    "10..{width / 4} 10..{height / 4} of 0..{width / 4} 0..{height / 4}",
+    "10..{width / 4} 10..{height / 4} of 10..{width / 4} 10..{height / 4}",
+  ]
 }
 
-fn numbers_below(end: Int) -> List<Int> { List.filled_by(end, n => n) }
-
-// The columns that lie on the same ground after the step.
-fn same_ground(step: Step, columns: [Int]) -> List<Int> {
-  if step is not :shrink(_) { return copy columns }
-  numbers_below(small_source.width)
-    .filter(made => columns.any(column => touches(step, made, column)))
+test "only a crop cuts an image down, and the other steps work on all that they receive" {
+  (step, expected) = each(
+    (Step.calibrate(105), "0..100 0..100"),
+    (Step.smooth(2), "0..100 0..100"),
+    (Step.sharpen(2), "0..100 0..100"),
+    (Step.shrink(4), "0..25 0..25"),
+    (crop(0, 0, 50, 50), "10..30 10..30"),
+  )
+  stages = stages_of(recipe_of([branch("A", 0, [step, crop(10, 10, 20, 20)])]))
+  expect stages[1].gives.text() == expected
 }
 
-// The columns that the product depends on, in the image that goes into the row at `depth`.
-fn needed_columns(steps: [Step], depth: Int) -> List<Int> {
-  var images: List<List<Int>> = [numbers_below(small_source.width)]
-  var needed = images[0].filter(column => steps.all(step => {
-    if step is :crop(window) { window.x <= column < window.x + window.width } else { true }
-  }))
-
-  for at, step in steps {
-    images.push(same_ground(step, images[at]))
-    needed = same_ground(step, needed)
-  }
-
-  for at in reverse depth - 1..steps.size {
-    needed = images[at].filter(column => needed.any(made => touches(steps[at], made, column)))
-  }
-
-  needed
-}
-
-test "each row must read just the span of pixels that its products depend on" (
+test "each row's areas are just those that following single pixels gives" (
+  scene: Scene,
   sketches: List<Sketch>,
 ) {
-  recipe = sketched(sketches)
-  for stage in stages_of(recipe)[1..] {
-    place = stage.row.place
-    var needed = List<Int>()
-    for index, each_branch in recipe.branches[place.branch..] {
-      if index > 0 and each_branch.shared < place.depth { break }
-      needed += needed_columns(each_branch.product.steps, place.depth)
-    }
-
-    expect needed.min() == stage.must_read.x.start and needed.max() == stage.must_read.x.end - 1
-    expect stage.receives.covers(stage.must_read)
+  recipe = sketched(scene, sketches)
+  stages = stages_of(recipe)
+  expected = model.rows_of(recipe)
+  expect stages.size == expected.size
+  for at, stage in stages {
+    expect stage.row.place == expected[at].place
+    expect stage.must_read == expected[at].must_read
+    expect stage.receives == expected[at].receives and stage.receives.covers(stage.must_read)
+    expect stage.gives == expected[at].gives
   }
 }

@@ -1,5 +1,5 @@
 import system { FakeDisk }
-import ./samples { Sketch, coast, sketched }
+import ./samples { Scene, Sketch, coast, sketched }
 
 with Fs, Disk, FileInfo, FileControl = FakeDisk.new()
 
@@ -17,12 +17,13 @@ fn open_text(text: Str) -> Recipe {
 }
 
 test "a recipe comes back as it was saved" (
+  scene: Scene,
   sketches: List<Sketch>,
   swaps: List<(Kind, Kind)>,
   source: Source,
   name: Name,
 ) {
-  var recipe = sketched(sketches)
+  var recipe = sketched(scene, sketches)
   for (a, b) in swaps { recipe.toggle_swap(a, b) }
   recipe.source = source
   recipe.rename_product(0, name)

@@ -1,5 +1,5 @@
 // Recipes that several modules' tests use.
-import ./recipe { Branch, Name, Product, Recipe, Source }
+import ./recipe { Branch, Name, PixelBytes, Product, Recipe, SceneCount, Source }
 import ./step { Offset, Side, Step, Window }
 
 pub const small_source = Source { width: 100, height: 100, bytes_per_pixel: 2, scenes: 10 }
@@ -12,8 +12,8 @@ pub fn branch(take name: Name, shared: Size, take steps: List<Step>) -> Branch {
   Branch { product: Product { name, steps }, shared }
 }
 
-pub fn recipe_of(take branches: List<Branch>) -> Recipe {
-  Recipe.of(small_source, branches) else panic("a test's branches make a tree")
+pub fn recipe_of(take branches: List<Branch>, source: Source = small_source) -> Recipe {
+  Recipe.of(source, branches) else panic("a test's branches make a tree")
 }
 
 // Port and Farm share their smoothing. Map repeats their calibration for itself.
@@ -42,8 +42,20 @@ pub table Sample | step: Step {
 // A generated branch repeats some steps of the one before it, shares some of those, and adds more.
 pub data Sketch { repeated: u8, shared: u8, added: List<Sample> }
 
-pub fn sketched(sketches: [Sketch]) -> Recipe {
-  if sketches.is_empty() { return recipe_of([branch("P0", 0, [])]) }
+// Scenes to generate. The smallest has one pixel that's inside all of the crops above.
+pub type SceneWidth = Int where 42 <= it <= 110
+pub type SceneHeight = Int where 38 <= it <= 110
+pub data Scene { width: SceneWidth, height: SceneHeight, bytes: PixelBytes, count: SceneCount }
+
+pub fn sketched(scene: Scene, sketches: [Sketch]) -> Recipe {
+  source = Source {
+    width: scene.width,
+    height: scene.height,
+    bytes_per_pixel: scene.bytes,
+    scenes: scene.count,
+  }
+
+  if sketches.is_empty() { return recipe_of([branch("P0", 0, [])], source) }
 
   var branches = List<Branch>(), steps = List<Step>()
   for index, sketch in sketches.first_items(6) {
@@ -53,5 +65,5 @@ pub fn sketched(sketches: [Sketch]) -> Recipe {
     branches.push(branch("P{index}", shared, steps))
   }
 
-  recipe_of(branches)
+  recipe_of(branches, source)
 }

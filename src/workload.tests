@@ -1,5 +1,5 @@
 import ./recipe { Recipe, max_pixel_bytes, max_scenes }
-import ./samples { Sketch, branch, coast, crop, recipe_of, sketched }
+import ./samples { Scene, Sketch, branch, coast, crop, recipe_of, sketched }
 import ./step { max_radius, max_side }
 
 fn workload_of(recipe: Recipe) -> Workload { add_up(recipe.source, plan.stages_of(recipe)) }
@@ -41,9 +41,10 @@ test "the largest sizes are added up exactly" {
 }
 
 test "a row holds its own output, and each image that it or a later row reads" (
+  scene: Scene,
   sketches: List<Sketch>,
 ) {
-  recipe = sketched(sketches)
+  recipe = sketched(scene, sketches)
   stages = plan.stages_of(recipe)
   workload = add_up(recipe.source, stages)
   for now, cost in workload.costs {

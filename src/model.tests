@@ -1,0 +1,132 @@
+// A slow model of a night, written from README.md. It follows single pixels and does no rounding,
+// and it calls none of the program's code.
+import ./area { Area, Span }
+import ./recipe { Branch, Place, Recipe }
+import ./step { Step, Window }
+
+type Axis = x | y
+
+// A row's columns or lines of pixels, along one axis.
+data Pixels { must_read: List<Int>, receives: List<Int>, gives: List<Int> }
+
+pub data ModelRow { place: Place, must_read: Area, receives: Area, gives: Area }
+
+fn numbers(start: Int, end: Int) -> List<Int> { List.filled_by(end - start, n => start + n) }
+
+fn touches(step: Step, made: Int, received: Int) -> Bool {
+  match step {
+    :crop(_) | :calibrate(_) => made == received
+    :smooth(radius) | :sharpen(radius) => (made - received).abs() <= radius
+    :shrink(factor) => max(made * factor.units, received * 100)
+      < min((made + 1) * factor.units, (received + 1) * 100)
+  }
+}
+
+fn is_in(window: Window, axis: Axis, pixel: Int) -> Bool {
+  match axis {
+    :x => window.x <= pixel < window.x + window.width
+    :y => window.y <= pixel < window.y + window.height
+  }
+}
+
+// The pixels that lie on the same ground after the steps.
+fn same_ground(steps: [Step], pixels: [Int]) -> List<Int> {
+  var ground = copy pixels
+  for step in steps {
+    if step is not :shrink(_) { continue }
+    ground = numbers(0, (ground.max() else 0) + 1)
+      .filter(made => ground.any(pixel => touches(step, made, pixel)))
+  }
+
+  ground
+}
+
+// The pixels that a product depends on, in the image that its first `done` steps leave.
+fn needed_after(steps: [Step], done: Int, axis: Axis, scene: [Int]) -> List<Int> {
+  inside = scene.filter(pixel => steps.all(step => {
+    if step is :crop(window) { is_in(window, axis, pixel) } else { true }
+  }))
+
+  var needed = same_ground(steps, inside)
+  for at in reverse done..steps.size {
+    needed = same_ground(steps[..at], scene)
+      .filter(pixel => needed.any(made => touches(steps[at], made, pixel)))
+  }
+
+  needed
+}
+
+// The same for several products, with any gaps between their pixels filled in.
+fn needed_by(branches: [Branch], done: Int, axis: Axis, scene: [Int]) -> List<Int> {
+  span = span_of(branches.flat_map(branch => needed_after(branch.product.steps, done, axis, scene)))
+  numbers(span.start, span.end)
+}
+
+fn span_of(pixels: [Int]) -> Span {
+  (some(first), some(last)) = (pixels.min(), pixels.max()) else panic("no image is empty")
+  Span { start: first, end: last + 1 }
+}
+
+fn branches_through(recipe: Recipe, place: Place) -> [Branch] {
+  rest = recipe.branches[place.branch..]
+  rest[..1 + (rest[1..].find_where(branch => branch.shared < place.depth) else rest.size - 1)]
+}
+
+fn pixels_of(recipe: Recipe, place: Place, axis: Axis, scene: [Int], receives: [Int]) -> Pixels {
+  branches = branches_through(recipe, place)
+  must_read = needed_by(branches, max(place.depth - 1, 0), axis, scene)
+  steps = branches[0].product.steps
+  gives = match steps.get(place.depth - 1) {
+    none => if place.depth == 0 { copy scene } else { copy must_read }
+    some(:crop(_)) => copy must_read
+    some(step) => {
+      missing =
+        same_ground(steps[..place.depth - 1], scene).filter(pixel => not receives.has(pixel))
+      same_ground(steps[..place.depth], scene)
+        .filter(made => not missing.any(pixel => touches(step, made, pixel)))
+    }
+  }
+
+  Pixels { must_read, receives, gives }
+}
+
+// Every node, in the order that they run.
+fn places_of(recipe: Recipe) -> List<Place> {
+  var places: List<Place> = [Place { branch: 0, depth: 0 }]
+  for index, branch in recipe.branches {
+    for depth in branch.shared + 1..=branch.product.steps.size + 1 {
+      places.push(Place { branch: index, depth })
+    }
+  }
+
+  places
+}
+
+// The row whose output a row reads is the latest one that's a level up. The source has none.
+fn parent_of(places: [Place], at: Size) -> Size? {
+  places[..at].find_last_where(place => place.depth + 1 == places[at].depth)
+}
+
+fn along(recipe: Recipe, places: [Place], axis: Axis) -> List<Pixels> {
+  scene = numbers(0, if axis is :x { recipe.source.width } else { recipe.source.height })
+  var rows = List<Pixels>()
+  for at, place in places {
+    receives = if parent_of(places, at) is some(parent) { rows[parent].gives } else { scene }
+    rows.push(pixels_of(recipe, place, axis, scene, receives))
+  }
+
+  rows
+}
+
+fn area_of(x: [Int], y: [Int]) -> Area { Area { x: span_of(x), y: span_of(y) } }
+
+pub fn rows_of(recipe: Recipe) -> List<ModelRow> {
+  places = places_of(recipe)
+  (x, y) = (along(recipe, places, :x), along(recipe, places, :y))
+  List.filled_by(places.size, at => ModelRow {
+    place: places[at],
+    must_read: area_of(x[at].must_read, y[at].must_read),
+    receives: area_of(x[at].receives, y[at].receives),
+    gives: area_of(x[at].gives, y[at].gives),
+  })
+}
