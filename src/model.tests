@@ -3,6 +3,7 @@
 import ./area { Area, Span }
 import ./recipe { Branch, Place, Recipe }
 import ./step { Step, Window }
+import ./workload { Cost, Totals, Workload }
 
 type Axis = x | y
 
@@ -129,4 +130,49 @@ pub fn rows_of(recipe: Recipe) -> List<ModelRow> {
     receives: area_of(x[at].receives, y[at].receives),
     gives: area_of(x[at].gives, y[at].gives),
   })
+}
+
+fn count(area: Area) -> i128 {
+  i128(area.x.end - area.x.start) * (area.y.end - area.y.start)
+}
+
+fn pixels_read(step: Step?, row: ModelRow) -> i128 {
+  match step {
+    some(:smooth(radius) | :sharpen(radius)) =>
+      count(row.gives) * numbers(-radius, radius + 1).size.pow(2)
+    some(:shrink(_)) => count(row.receives)
+    else => count(row.gives)
+  }
+}
+
+// While a row runs, every image is held that has been made, and that it or a later row reads.
+fn pixels_held(rows: [ModelRow], now: Size) -> i128 {
+  places = rows.map(row => row.place)
+  var held: i128 = 0
+  for maker in 0..=now {
+    if numbers(now, rows.size).any(reader => parent_of(places, reader) == maker) {
+      held += count(rows[maker].gives)
+    }
+  }
+
+  held
+}
+
+pub fn workload_of(recipe: Recipe) -> Workload {
+  (source, rows) = (recipe.source, rows_of(recipe))
+  var costs = List<Cost>(), delivered: i128 = 0
+  for at, row in rows {
+    steps = recipe.branches[row.place.branch].product.steps
+    costs.push(Cost {
+      work: pixels_read(steps.get(row.place.depth - 1), row) * source.scenes,
+      storage: pixels_held(rows, at) * source.bytes_per_pixel,
+    })
+
+    if row.place.depth > steps.size {
+      delivered += count(row.gives) * source.bytes_per_pixel * source.scenes
+    }
+  }
+
+  peak_storage = costs.map(cost => cost.storage).max() else panic("the source has a row")
+  Workload { totals: Totals { work: costs.sum(cost => cost.work), peak_storage, delivered }, costs }
 }

@@ -1,6 +1,7 @@
+import ./model
 import ./recipe { Recipe, max_pixel_bytes, max_scenes }
-import ./samples { Scene, Sketch, branch, coast, crop, recipe_of, sketched }
-import ./step { max_radius, max_side }
+import ./samples { Scene, Sketch, branch, coast, crop, recipe_of, sketched, small_source }
+import ./step { Step, max_radius, max_side }
 
 fn workload_of(recipe: Recipe) -> Workload { add_up(recipe.source, plan.stages_of(recipe)) }
 
@@ -40,22 +41,24 @@ test "the largest sizes are added up exactly" {
   }
 }
 
-test "a row holds its own output, and each image that it or a later row reads" (
+test "a sharpen is charged for each pixel that it makes, and a shrink for each that it receives" {
+  // The last crop needs little, but the first keeps 42×22 pixels for B.
+  steps: List<Step> = [crop(0, 0, 100, 60), :sharpen(1), :shrink(2), crop(20, 20, 2, 2)]
+  workload = workload_of(
+    recipe_of([branch("A", 0, steps), branch("B", 1, [steps[0], crop(11, 11, 42, 22)])], Source {
+      ..small_source,
+      height: 60,
+      scenes: 1,
+    })
+  )
+  expect workload.costs.map(cost => cost.work)
+    == [6000, 42 * 22, 40 * 20 * 9, 40 * 20, 1, 1, 42 * 22, 42 * 22]
+}
+
+test "each row's work and storage, and the night's totals, are those of a slow model" (
   scene: Scene,
   sketches: List<Sketch>,
 ) {
   recipe = sketched(scene, sketches)
-  stages = plan.stages_of(recipe)
-  workload = add_up(recipe.source, stages)
-  for now, cost in workload.costs {
-    var pixels = 0
-    for maker, stage in stages[..now + 1] {
-      is_still_read = stages[now..].any(reader => reader.row.parent == maker)
-      if is_still_read { pixels += stage.gives.x.size() * stage.gives.y.size() }
-    }
-
-    expect cost.storage == pixels * recipe.source.bytes_per_pixel
-  }
-
-  expect workload.costs.map(cost => cost.storage).max() == workload.totals.peak_storage
+  expect workload_of(recipe) == model.workload_of(recipe)
 }
