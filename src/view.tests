@@ -1,7 +1,9 @@
 // A Session runs the view with no terminal.
 import extra/tui { Frame }
+import ./model
 import ./recipe { Recipe }
-import ./samples { branch, coast, crop, recipe_of }
+import ./samples { Scene, Sketch, branch, coast, crop, recipe_of, sketched }
+import ./step { Kind }
 
 const down = "\x1b[B"
 const up = "\x1b[A"
@@ -14,8 +16,8 @@ fn render(edit session: ui.Session, edit app: App) -> Frame {
 }
 
 // Types each group of keys in turn, and returns the last screen.
-fn press(edit app: App, groups: [Str]) -> Text {
-  var session = ui.Session.new((80, 24))
+fn press(edit app: App, groups: [Str], size: (Int, Int) = (80, 24)) -> Text {
+  var session = ui.Session.new(size)
   for keys in groups {
     _ = render(edit session, edit app)
     session.send_keys(keys)
@@ -35,7 +37,89 @@ test "the screen shows each row's areas and costs, and the night's totals" {
   expect shows(screen, "│ Smooth radius 2 74×44 100×100 2.50 Mpx 60.0 kB")
   expect shows(screen, "Must read 74×44 at 8,8")
   expect shows(screen, "Receives 100×100 at 0,0, needs 32.6%")
-  expect shows(screen, "Now 2.92 Mpx 60.0 kB")
+  expect shows(screen, "Gives 100×100 at 0,0")
+  expect shows(screen, "Now 2.92 Mpx 60.0 kB") and shows(screen, "Products 26.5 kB in all")
+}
+
+// A generated recipe has at most 91 rows, and they all fit here.
+const tall = (100, 105)
+
+fn size_words(area: Area) -> Text { "{area.x.end - area.x.start}×{area.y.end - area.y.start}" }
+
+fn area_words(area: Area) -> Text { "{size_words(area)} at {area.x.start},{area.y.start}" }
+
+test "the areas and amounts on the screen are the model's" (
+  scene: Scene,
+  sketches: List<Sketch>,
+  choice: u8,
+) {
+  recipe = sketched(scene, sketches)
+  (rows, workload) = (model.rows_of(recipe), model.workload_of(recipe))
+  var app = App.new(Night.of(recipe))
+  screen = press(edit app, [down.repeat(choice % rows.size)], tall)
+
+  // The title and the headings come first.
+  for at, line in screen.lines()[2..2 + rows.size] {
+    (row, cost) = (rows[at], workload.costs[at])
+    areas = "{size_words(row.must_read)} {size_words(row.receives)}"
+    expect shows(line, " {areas} {amounts.pixels(cost.work)} {amounts.bytes(cost.storage)}")
+  }
+
+  selected = rows[choice % rows.size]
+  expect shows(screen, "Must read {area_words(selected.must_read)} ")
+  expect shows(screen, "Receives {area_words(selected.receives)},")
+  expect shows(screen, "Gives {area_words(selected.gives)} ")
+
+  totals = workload.totals
+  expect shows(screen, "Now {amounts.pixels(totals.work)} {amounts.bytes(totals.peak_storage)}")
+  expect shows(screen, "Products {amounts.bytes(totals.delivered)} in all")
+}
+
+// How the work and the peak differ between two recipes, by the model.
+fn trends(before: Recipe, after: Recipe) -> (Text, Text) {
+  (was, now) = (model.workload_of(before).totals, model.workload_of(after).totals)
+  (amounts.change(was.work, now.work), amounts.change(was.peak_storage, now.peak_storage))
+}
+
+test "a key is previewed just when it would work, and then does what the preview said" (
+  scene: Scene,
+  sketches: List<Sketch>,
+  choice: u8,
+) {
+  (key, title) = each(("K", "K up"), ("J", "J down"), ("p", "p unshare"), ("m", "m merge"))
+  var recipe = sketched(scene, sketches)
+  for first, a in Kind.all {
+    for b in Kind.all[first..] { recipe.toggle_swap(a, b) }
+  }
+
+  var app = App.new(Night.of(recipe))
+  before = press(edit app, [down.repeat(choice % app.night().rows.size)], tall)
+  var after = press(edit app, [key], tall)
+  if app.dialog is some(:merge(_)) { after = press(edit app, ["\r"], tall) }
+
+  if after.contains("Not changed") {
+    expect not shows(before, "{title} work")
+    expect app.night().recipe == recipe
+  } else {
+    (work, peak) = trends(recipe, app.night().recipe)
+    expect shows(before, "{title} work {work}, peak {peak}")
+  }
+}
+
+test "the totals are compared with those before the last change, and with the saved ones" {
+  var app = App.new(Night.of(coast()))
+  _ = press(edit app, [down, "m"])
+  merged = copy app.night().recipe
+  screen = press(edit app, [down, "x"])
+
+  (last, saved) = (trends(merged, app.night().recipe), trends(coast(), app.night().recipe))
+  expect last != saved
+  expect shows(screen, "Last change {last.0} {last.1}")
+  expect shows(screen, "Since saved {saved.0} {saved.1}") and screen.contains("unsaved")
+
+  app.mark_saved()
+  expect not press(edit app, []).contains("Since saved") and not app.has_unsaved_changes()
+  expect press(edit app, ["u"]).contains("unsaved")
 }
 
 // With Map first, the peak is at its shrink: two whole images and 25×25 pixels, or 41,250 bytes.
