@@ -3,22 +3,32 @@
 const prefixes: List<Text> = ["", "k", "M", "G", "T", "P", "E", "Z", "Y", "R", "Q"]
 
 // Three significant digits and a metric prefix, as in "2.92 M". Each prefix is 1,000 of the last.
+// Beyond the last one, zeros are added, as in "12300 Q".
 fn scaled(amount: i128) -> Text {
   require amount >= 0
 
   if amount < 1000 { return "{amount} " }
 
   var unit: i128 = 10, dropped_digits = 1
-  while (amount + unit / 2) / unit >= 1000 {
+  while rounded(amount, unit) >= 1000 {
     unit *= 10
     dropped_digits += 1
   }
 
-  digits = "{(amount + unit / 2) / unit}"
-  whole = (dropped_digits + 2) % 3 + 1
-  number = if whole == 3 { digits } else { "{digits[..whole]}.{digits[whole..]}" }
-  "{number} {prefixes[(dropped_digits + 2) / 3]}"
+  digits = "{rounded(amount, unit)}"
+  thousands = min((dropped_digits + 2) / 3, prefixes.size - 1)
+  whole = dropped_digits + 3 - 3 * thousands
+  number = if whole >= 3 {
+    digits.pad_end(whole, '0')
+  } else {
+    "{digits[..whole]}.{digits[whole..]}"
+  }
+
+  "{number} {prefixes[thousands]}"
 }
+
+// How many of an even unit the amount is, to the nearest one.
+fn rounded(amount: i128, unit: i128) -> i128 { (amount / (unit / 2) + 1) / 2 }
 
 pub fn pixels(amount: i128) -> Text { "{scaled(amount)}px" }
 
@@ -28,7 +38,7 @@ pub fn bytes(amount: i128) -> Text { "{scaled(amount)}B" }
 pub fn percent(part: i128, whole: i128) -> Text {
   require part >= 0 and whole > 0
 
-  tenths = (part * 1000 + whole / 2) / whole
+  tenths = part.mul_div(1000, whole, :half_up) else panic("no change is 10^35-fold")
   if tenths == 0 and part > 0 { return "<0.1%" }
   if tenths == 1000 and part < whole { return ">99.9%" }
   if tenths % 10 == 0 { "{tenths / 10}%" } else { "{tenths / 10}.{tenths % 10}%" }

@@ -11,3 +11,16 @@ test "a change is never rounded away" {
   expect change(200, 119) == "▼ 40.5%" and change(200, 600) == "▲ 200%"
   expect change(1_000_000, 1_000_001) == "▲ <0.1%" and change(1_000_000, 1) == "▼ >99.9%"
 }
+
+// 25,000 sharpens at the limits come to the first of these.
+test "an amount beyond the last prefix has more digits" {
+  quetta = i128(1_000_000_000_000_000) * 1_000_000_000_000_000
+  expect pixels(1000 * quetta) == "1000 Qpx" and pixels(999 * quetta) == "999 Qpx"
+  expect pixels(12_345 * quetta) == "12300 Qpx"
+  expect pixels(i128.max_value()) == "170000000 Qpx"
+  expect change(100_000_000 * quetta, 25_000_000 * quetta) == "▼ 75%"
+}
+
+test "any amount can be shown" (amount: i128) {
+  if amount >= 0 { expect bytes(amount).ends_with("B") }
+}
