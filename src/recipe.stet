@@ -84,6 +84,12 @@ spec fn share_down_to(branches: [Branch], first: Int, end: Int, depth: Int) -> B
   every i in first + 1..end { branches[i].shared >= depth }
 }
 
+// Whether a branch goes through a node, on its way from the source to its product.
+pub spec fn Recipe.goes_through(self, branch: Int, node: Place) -> Bool {
+  node.branch <= branch < @branches.size
+    and share_down_to(@branches, node.branch, branch + 1, node.depth)
+}
+
 // The branches that go through a node are those from its own up to this one.
 fn Recipe.end_of(self, place: Place) -> Size {
   require place.branch < @branches.size
