@@ -11,6 +11,15 @@ pub data Area { x: Span, y: Span }
 // The size of the whole scene at some resolution. An area's pixels are numbered on a grid.
 pub data Grid { width: Side, height: Side }
 
+// Claims that hold for columns and for lines alike are written for one axis.
+pub type Axis = x | y
+
+pub spec fn Area.along(self, axis: Axis) -> Span {
+  if axis is :x { @x } else { @y }
+}
+
+pub spec fn Span.has(self, pixel: Int) -> Bool { @start <= pixel < @end }
+
 pub fn Span.size(self) -> Side { @end - @start }
 
 pub fn Span.covers(self, other: Span) -> Bool { @start <= other.start and other.end <= @end }

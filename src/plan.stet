@@ -1,37 +1,17 @@
 // Works out the areas that pass through a recipe: backward from the products, what each step must
 // read, and then forward from the source, what each one receives.
 import ./area { Area, Grid }
+import ./ground { product_area, scene_grid }
 import ./outline { Item, Row }
 import ./reach
-import ./recipe { Product, Recipe, Source }
+import ./recipe { Recipe, Source }
 
 // A row of the outline with its areas. `must_read` and `receives` are on `grid`, and `gives` is on
 // the grid that the step leaves.
 pub data Stage { row: Row, grid: Grid, must_read: Area, receives: Area, gives: Area }
 
-// The product's crops leave no pixel of the scene.
-pub data EmptyProduct { name: Text }
-
-pub fn EmptyProduct.reason(self) -> Text { "the crops of {@name} leave nothing of the scene" }
-
-fn scene_grid(source: Source) -> Grid { Grid { width: source.width, height: source.height } }
-
 fn grid_after(item: Item, grid: Grid) -> Grid {
   if item is :step(step) { reach.grid_after(step, grid) } else { grid }
-}
-
-// A product is the ground inside all of its crops, at the resolution that its shrinks leave. The
-// crops are taken first, so that moving one never changes the product.
-fn product_area(source: Source, product: Product) -> Area {
-  var area = scene_grid(source).area()
-  for step in product.steps {
-    if step is :crop(window) {
-      area = area.inside(window) else fail EmptyProduct { name: product.name }
-    }
-  }
-
-  for step in product.steps { area = reach.ground_after(step, area) }
-  area
 }
 
 // The grid of each row's input.

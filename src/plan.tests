@@ -1,3 +1,4 @@
+import ./ground { EmptyProduct }
 import ./model
 import ./samples { Scene, Sketch, branch, coast, crop, recipe_of, sketched, small_source }
 import ./step { Step }

@@ -1,6 +1,6 @@
 // How far each step reaches: which pixels it must read to make an area, and which it can make from
 // an area. Both axes work alike, so each rule is written for one.
-import ./area { Area, Grid, Span }
+import ./area { Area, Axis, Grid, Span }
 import ./step { Factor, Side, Step }
 
 // Whether a pixel that the step makes depends on a pixel that it receives.
@@ -29,12 +29,34 @@ pub spec fn is_enough(step: Step, grid: Grid, input: Area, output: Area) -> Bool
     and is_enough_along(step, grid.height, input.y, output.y)
 }
 
+// Whether a pixel of a shrunken image overlaps any pixel of the span.
+pub spec fn overlaps(factor: Factor, made: Int, span: Span) -> Bool {
+  any received in span.start..span.end { depends_on(:shrink(factor), made, received) }
+}
+
 // The pixels of a shrunken image that overlap the span, so that no ground is lost.
 fn shrunk(span: Span, factor: Factor) -> Span {
   claim result.start * factor.units <= span.start * 100
   claim result.end * factor.units >= span.end * 100
+  claim every made: Int { result.has(made) == overlaps(factor, made, span) } by {
+    shrunk_pixels_overlap(span, factor)
+  }
 
   Span { start: span.start * 100 / factor.units, end: (span.end * 100).ceil_div(factor.units) }
+}
+
+proof fn shrunk_pixels_overlap(span: Span, factor: Factor) {
+  claim every made: Int {
+    overlaps(factor, made, span)
+      == (made * factor.units < span.end * 100 and span.start * 100 < (made + 1) * factor.units)
+  }
+
+  prove every made: Int {
+    if made * factor.units < span.end * 100 and span.start * 100 < (made + 1) * factor.units {
+      received = max(span.start, made * factor.units / 100)
+      span.has(received) and depends_on(:shrink(factor), made, received)
+    }
+  }
 }
 
 // Where the same ground is in the step's output, rounded outward.

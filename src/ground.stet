@@ -1,0 +1,100 @@
+// Works out which pixels a product is made of, from its own crops and shrinks.
+import ./area { Area, Axis, Grid }
+import ./reach
+import ./recipe { Product, Source }
+import ./step { Step, max_side }
+
+// The product's crops leave no pixel of the scene.
+pub data EmptyProduct { name: Text }
+
+pub fn EmptyProduct.reason(self) -> Text { "the crops of {@name} leave nothing of the scene" }
+
+pub fn scene_grid(source: Source) -> Grid { Grid { width: source.width, height: source.height } }
+
+// Whether a column or a line of the scene is inside every crop among the steps.
+spec fn is_kept(source: Source, steps: [Step], axis: Axis, pixel: Int) -> Bool {
+  0 <= pixel < (if axis is :x { source.width } else { source.height }) and every step in steps {
+    if step is :crop(window) {
+      (start, size) = if axis is :x { (window.x, window.width) } else { (window.y, window.height) }
+      start <= pixel < start + size
+    }
+  }
+}
+
+// Whether a pixel of the image that the first `done` steps leave overlaps the ground that's kept.
+spec fn is_on_ground(source: Source, steps: [Step], done: Int, axis: Axis, pixel: Int) -> Bool {
+  if done <= 0 or done > steps.size { return is_kept(source, steps, axis, pixel) }
+  if steps[done - 1] is not :shrink(_) { return is_on_ground(source, steps, done - 1, axis, pixel) }
+  any finer in 0..max_side {
+    is_on_ground(source, steps, done - 1, axis, finer)
+      and reach.depends_on(steps[done - 1], pixel, finer)
+  }
+}
+
+spec fn is_ground_after(source: Source, steps: [Step], done: Int, area: Area) -> Bool {
+  every axis: Axis, pixel: Int {
+    area.along(axis).has(pixel) == is_on_ground(source, steps, done, axis, pixel)
+  }
+}
+
+// Whether the area has all of the product's pixels, and no others.
+pub spec fn is_area_of(source: Source, product: Product, area: Area) -> Bool {
+  opaque
+
+  is_ground_after(source, product.steps, product.steps.size, area)
+}
+
+pub spec fn is_empty(source: Source, product: Product) -> Bool {
+  opaque
+
+  any axis: Axis {
+    every pixel: Int { not is_kept(source, product.steps, axis, pixel) }
+  }
+}
+
+// A product is the ground inside all of its crops, at the resolution that its shrinks leave. The
+// crops are taken first, so that moving one never changes the product.
+pub fn product_area(source: Source, product: Product) -> Area {
+  claim fails == is_empty(source, product)
+  claim if succeeds { is_area_of(source, product, result) }
+
+  var area = inside_crops(source, product.steps) else fail EmptyProduct { name: product.name }
+  prove every axis: Axis { is_kept(source, product.steps, axis, area.along(axis).start) }
+  for done, step in product.steps {
+    invariant is_ground_after(source, product.steps, done, area)
+
+    proof ground_follows_step(source, product.steps, done, area)
+    area = reach.ground_after(step, area)
+  }
+
+  area
+}
+
+fn inside_crops(source: Source, steps: [Step]) -> Area? {
+  claim if result is some(kept) {
+    every axis: Axis, pixel: Int {
+      kept.along(axis).has(pixel) == is_kept(source, steps, axis, pixel)
+    }
+  } else {
+    any axis: Axis {
+      every pixel: Int { not is_kept(source, steps, axis, pixel) }
+    }
+  }
+
+  var area = scene_grid(source).area()
+  for done, step in steps {
+    invariant every axis: Axis, pixel: Int {
+      area.along(axis).has(pixel) == is_kept(source, steps[..done], axis, pixel)
+    }
+
+    if step is :crop(window) { area = try area.inside(window) }
+  }
+
+  area
+}
+
+proof fn ground_follows_step(source: Source, steps: [Step], done: Int, area: Area) {
+  require 0 <= done < steps.size, is_ground_after(source, steps, done, area)
+
+  claim is_ground_after(source, steps, done + 1, reach.ground_after(steps[done], area))
+}
