@@ -46,6 +46,11 @@ fn output_of(item: Item, grid: Grid, received: Area, wanted: Area) -> Area {
 
   claim result.covers(wanted) and grid_after(item, grid).area().covers(result)
   claim is_enough(item, grid, received, result)
+  claim match item {
+    :source => result == received
+    :step(:crop(_)) | :product(_) => result == wanted
+    :step(step) => reach.is_all(step, grid, received, result)
+  }
 
   match item {
     :source => received

@@ -29,6 +29,21 @@ pub spec fn is_enough(step: Step, grid: Grid, input: Area, output: Area) -> Bool
     and is_enough_along(step, grid.height, input.y, output.y)
 }
 
+// Whether `output` has every pixel that can be made from `input` alone.
+spec fn is_all_along(step: Step, side: Side, input: Span, output: Span) -> Bool {
+  every made in 0..side_after(step, side) {
+    output.has(made)
+      or any received in 0..side { depends_on(step, made, received) and not input.has(received) }
+  }
+}
+
+pub spec fn is_all(step: Step, grid: Grid, input: Area, output: Area) -> Bool {
+  opaque
+
+  is_all_along(step, grid.width, input.x, output.x)
+    and is_all_along(step, grid.height, input.y, output.y)
+}
+
 // Whether a pixel of a shrunken image overlaps any pixel of the span.
 pub spec fn overlaps(factor: Factor, made: Int, span: Span) -> Bool {
   any received in span.start..span.end { depends_on(:shrink(factor), made, received) }
@@ -67,10 +82,18 @@ pub fn ground_after(step: Step, area: Area) -> Area {
 
 // A pixel that hangs over the scene's edge counts.
 fn side_after(step: Step, side: Side) -> Side {
+  claim if step is :shrink(factor) {
+    depends_on(step, result - 1, side - 1) and result * factor.units >= side * 100
+  } else {
+    result == side
+  }
+
   if step is :shrink(factor) { (side * 100).ceil_div(factor.units) } else { side }
 }
 
 pub fn grid_after(step: Step, grid: Grid) -> Grid {
+  claim result.area() == ground_after(step, grid.area())
+
   Grid { width: side_after(step, grid.width), height: side_after(step, grid.height) }
 }
 
@@ -108,7 +131,18 @@ pub fn must_read(step: Step, grid: Grid, wanted: Area) -> Area {
 }
 
 fn can_make_along(step: Step, side: Side, received: Span) -> Span {
+  proved require received.end <= side
+
   claim is_enough_along(step, side, received, result)
+  claim is_all_along(step, side, received, result) by {
+    // A pixel that's left out lacks the first or the last pixel that it would have to read.
+    prove every made in 0..side_after(step, side) {
+      needed = must_read_along(step, side, Span { start: made, end: made + 1 })
+      depends_on(step, made, needed.start)
+        and depends_on(step, made, needed.end - 1)
+        and (result.has(made) or not received.has(needed.start) or not received.has(needed.end - 1))
+    }
+  }
 
   match step {
     :crop(_) | :calibrate(_) => received
@@ -129,7 +163,9 @@ fn can_make_along(step: Step, side: Side, received: Span) -> Span {
 
 // All that a step can make from what it received, which has to be enough for at least one pixel.
 pub fn can_make(step: Step, grid: Grid, received: Area) -> Area {
-  claim is_enough(step, grid, received, result)
+  proved require grid.area().covers(received)
+
+  claim is_enough(step, grid, received, result) and is_all(step, grid, received, result)
 
   Area {
     x: can_make_along(step, grid.width, received.x),
