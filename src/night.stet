@@ -1,4 +1,5 @@
 // A recipe with all that's worked out from it.
+import ./ground
 import ./outline { Row }
 import ./plan { Stage }
 import ./recipe { Place, Recipe }
@@ -10,9 +11,15 @@ pub type Night {
   pub readonly stages: List<Stage>,
   pub readonly workload: Workload,
 }
+  // Whatever is shown was worked out from this very recipe.
+  claim plan.is_plan_of(@recipe, @stages) and @rows == plan.rows_in(@stages)
 
 // Fails if one of the products would be empty.
 pub fn Night.of(take recipe: Recipe) -> Night {
+  claim if succeeds { result.recipe == old recipe }
+  claim fails
+    == any branch in (old recipe).branches { ground.is_empty((old recipe).source, branch.product) }
+
   stages = plan.stages_of(recipe)
   Night {
     rows: stages.map(stage => stage.row),
@@ -23,5 +30,7 @@ pub fn Night.of(take recipe: Recipe) -> Night {
 }
 
 pub fn Night.row_at(self, place: Place) -> Size {
+  claim @rows[result].place == place
+
   @rows.find_where(row => row.place == place) else panic("each node has a row")
 }

@@ -72,14 +72,23 @@ pub spec fn has_child_from(rows: [Row], parent: Int, first: Int) -> Bool {
   any at in max(first, 1)..rows.size { rows[at].parent == parent }
 }
 
-pub spec fn marks_last_children(rows: [Row]) -> Bool {
+spec fn marks_last_children(rows: [Row]) -> Bool {
   every at in 1..rows.size {
     rows[at].is_last_child == not has_child_from(rows, rows[at].parent, at + 1)
   }
 }
 
+// The source is the root, the products are the leaves, and each parent's last child is marked.
+pub spec fn is_tree_shaped(rows: [Row]) -> Bool {
+  parents_come_first(rows) and marks_last_children(rows) and every at, row in rows {
+    (row.item is :source) == (at == 0)
+      and (row.item is :product(_)) == not has_child_from(rows, at, at + 1)
+  }
+}
+
 pub fn rows_of(recipe: Recipe) -> List<Row> {
-  claim lays_out(recipe, result) and parents_come_first(result) and marks_last_children(result)
+  claim lays_out(recipe, result)
+  claim is_tree_shaped(result)
 
   var rows = list_nodes(recipe)
   count_children(edit rows)

@@ -1,5 +1,7 @@
 // Works out the areas that pass through a recipe: backward from the products, what each step must
 // read, and then forward from the source, what each one receives.
+part supply
+
 import ./area { Area, Grid }
 import ./ground { product_area, scene_grid }
 import ./outline { Item, Row }
@@ -59,21 +61,13 @@ fn output_of(item: Item, grid: Grid, received: Area, wanted: Area) -> Area {
   }
 }
 
-spec fn is_enough(item: Item, grid: Grid, input: Area, output: Area) -> Bool {
-  if item is :step(step) {
-    reach.is_enough(step, grid, input, output)
-  } else {
-    input.covers(output)
-  }
-}
-
 // What's wanted from a row, and what it must read to make that.
 data Need { wanted: Area, must_read: Area }
 
 // Works backward from the products. A row's children come after it, so by the time that this
 // reaches a row, they've all said what they want from it.
 fn needs_of(rows: [Row], grids: [Grid], products: [Area]) -> List<Need> {
-  proved require grids.size == rows.size and outline.parents_come_first(rows)
+  proved require grids.size == rows.size and outline.is_tree_shaped(rows)
 
   claim result.size == rows.size
   claim every at in 0..rows.size { is_need_of(result[at], rows[at], grids[at], products) }
@@ -83,6 +77,10 @@ fn needs_of(rows: [Row], grids: [Grid], products: [Area]) -> List<Need> {
   var needs = grids.map(grid => Need { wanted: grid.area(), must_read: grid.area() })
   for at, row in reverse rows {
     invariant every i in at..rows.size { is_need_of(needs[i], rows[i], grids[i], products) }
+    invariant every i in 0..at {
+      (asked[i] is not none) == outline.has_child_from(rows, i, at)
+    }
+
     invariant every i in max(at, 1)..rows.size {
       if rows[i].parent >= at {
         needs[rows[i].parent].wanted.covers(needs[i].must_read)
@@ -105,28 +103,20 @@ fn widen(edit asked: Area?, more: Area) { asked = more.hull(asked else more) }
 spec fn is_need_of(need: Need, row: Row, grid: Grid, products: [Area]) -> Bool {
   grid_after(row.item, grid).area().covers(need.wanted)
     and need.must_read == input_for(row.item, grid, need.wanted)
-    and (row.item is not :product(_)
-      or (products.get(row.place.branch) is some(product) and need.wanted.covers(product)))
-}
-
-// The row gets its parent's output, which has every pixel that its own output depends on.
-spec fn is_supplied(stage: Stage, parent: Stage) -> Bool {
-  stage.grid == grid_after(parent.row.item, parent.grid)
-    and stage.receives == parent.gives
-    and stage.receives.covers(stage.must_read)
-    and is_enough(stage.row.item, stage.grid, stage.receives, stage.gives)
+    and (row.item is not :product(_) or products.get(row.place.branch) == need.wanted)
 }
 
 // `products` has the area of each branch's product.
 fn plan_rows(source: Source, rows: [Row], products: [Area]) -> List<Stage> {
-  proved require outline.parents_come_first(rows)
+  proved require outline.is_tree_shaped(rows)
 
   // No step is short of pixels, and every product is made in full.
   claim result.size == rows.size and every at in 0..rows.size { result[at].row == rows[at] }
-  claim result[0].receives == scene_grid(source).area()
+  claim result[0].grid == scene_grid(source) and result[0].receives == result[0].grid.area()
+  claim every stage in result { gives_its_due(stage) }
   claim every at in 1..rows.size { is_supplied(result[at], result[rows[at].parent]) }
   claim every at in 0..rows.size {
-    if rows[at].item is :product(_) { result[at].gives.covers(products[rows[at].place.branch]) }
+    if rows[at].item is :product(_) { result[at].gives == products[rows[at].place.branch] }
   }
 
   grids = grids_of(source, rows)
@@ -137,6 +127,8 @@ fn plan_rows(source: Source, rows: [Row], products: [Area]) -> List<Stage> {
     invariant every i in 0..at {
       stages[i].row == rows[i]
         and stages[i].grid == grids[i]
+        and stages[i].must_read == needs[i].must_read
+        and gives_its_due(stages[i])
         and stages[i].gives.covers(needs[i].wanted)
         and grid_after(rows[i].item, grids[i]).area().covers(stages[i].gives)
     }
@@ -154,6 +146,12 @@ fn plan_rows(source: Source, rows: [Row], products: [Area]) -> List<Stage> {
 }
 
 pub fn stages_of(recipe: Recipe) -> List<Stage> {
+  claim if succeeds {
+    is_plan_of(recipe, result) and outline.is_tree_shaped(rows_in(result))
+  }
+
+  claim fails == any branch in recipe.branches { ground.is_empty(recipe.source, branch.product) }
+
   products = recipe.branches.map(branch => product_area(recipe.source, branch.product))
   plan_rows(recipe.source, outline.rows_of(recipe), products)
 }

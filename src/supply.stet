@@ -1,0 +1,47 @@
+// What it means for a plan to be right, in terms of single pixels and the recipe's own steps.
+part of plan
+
+pub spec fn rows_in(stages: [Stage]) -> [Row] { stages.map(stage => stage.row) }
+
+// The rows are the recipe's nodes, the first has the whole scene, and no step is short of pixels.
+pub spec fn is_plan_of(recipe: Recipe, stages: [Stage]) -> Bool {
+  outline.lays_out(recipe, rows_in(stages))
+    and stages[0].grid.width == recipe.source.width
+    and stages[0].grid.height == recipe.source.height
+    and stages[0].receives == stages[0].grid.area()
+    and (every at in 1..stages.size { is_supplied(stages[at], stages[stages[at].row.parent]) })
+    and every stage in stages { gives_its_due(stage) and makes_its_product(recipe, stage) }
+}
+
+spec fn is_enough(item: Item, grid: Grid, input: Area, output: Area) -> Bool {
+  if item is :step(step) {
+    reach.is_enough(step, grid, input, output)
+  } else {
+    input.covers(output)
+  }
+}
+
+// The row gets its parent's output, which has every pixel that its own output depends on. What the
+// parent is said to have to read would be enough for this row too.
+spec fn is_supplied(stage: Stage, parent: Stage) -> Bool {
+  stage.grid == grid_after(parent.row.item, parent.grid)
+    and stage.receives == parent.gives
+    and stage.receives.covers(stage.must_read)
+    and is_enough(stage.row.item, stage.grid, stage.receives, stage.gives)
+    and is_enough(parent.row.item, parent.grid, parent.must_read, stage.must_read)
+}
+
+// Only a crop cuts an image down. Any other step makes all that it can of what it receives.
+spec fn gives_its_due(stage: Stage) -> Bool {
+  match stage.row.item {
+    :source => stage.gives == stage.receives
+    :step(:crop(_)) | :product(_) => stage.gives == stage.must_read
+    :step(step) => reach.is_all(step, stage.grid, stage.receives, stage.gives)
+  }
+}
+
+spec fn makes_its_product(recipe: Recipe, stage: Stage) -> Bool {
+  stage.row.item is not :product(_)
+    or (recipe.branches.get(stage.row.place.branch) is some(branch)
+      and ground.is_area_of(recipe.source, branch.product, stage.gives))
+}
