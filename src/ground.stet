@@ -11,6 +11,12 @@ pub fn EmptyProduct.reason(self) -> Text { "the crops of {@name} leave nothing o
 
 pub fn scene_grid(source: Source) -> Grid { Grid { width: source.width, height: source.height } }
 
+// The whole scene, at the resolution that the first `done` steps leave.
+pub spec fn grid_at(source: Source, steps: [Step], done: Int) -> Grid {
+  if done <= 0 or done > steps.size { return Grid { width: source.width, height: source.height } }
+  reach.grid_after(steps[done - 1], grid_at(source, steps, done - 1))
+}
+
 // Whether a column or a line of the scene is inside every crop among the steps.
 spec fn is_kept(source: Source, steps: [Step], axis: Axis, pixel: Int) -> Bool {
   0 <= pixel < (if axis is :x { source.width } else { source.height }) and every step in steps {
@@ -57,11 +63,15 @@ pub spec fn is_empty(source: Source, product: Product) -> Bool {
 pub fn product_area(source: Source, product: Product) -> Area {
   claim fails == is_empty(source, product)
   claim if succeeds { is_area_of(source, product, result) }
+  claim if succeeds {
+    grid_at(source, product.steps, product.steps.size).area().covers(result)
+  }
 
   var area = inside_crops(source, product.steps) else fail EmptyProduct { name: product.name }
   prove every axis: Axis { is_kept(source, product.steps, axis, area.along(axis).start) }
   for done, step in product.steps {
     invariant is_ground_after(source, product.steps, done, area)
+    invariant grid_at(source, product.steps, done).area().covers(area)
 
     proof ground_follows_step(source, product.steps, done, area)
     area = reach.ground_after(step, area)

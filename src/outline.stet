@@ -16,7 +16,7 @@ pub data Row {
 }
 
 pub spec fn parents_come_first(rows: [Row]) -> Bool {
-  rows.size > 0 and every at in 1..rows.size { rows[at].parent < at }
+  rows.size > 0 and rows[0].parent == 0 and every at in 1..rows.size { rows[at].parent < at }
 }
 
 // Whether the row is a node of the recipe, and has that node's own step or product.
@@ -87,6 +87,7 @@ pub spec fn is_tree_shaped(rows: [Row]) -> Bool {
 }
 
 pub fn rows_of(recipe: Recipe) -> List<Row> {
+  claim never panics
   claim lays_out(recipe, result)
   claim is_tree_shaped(result)
 
@@ -154,6 +155,7 @@ fn count_children(edit rows: [Row]) {
       (rows[i].child_count > 0) == has_child_from(old rows, i, at)
     }
 
+    invariant every row in rows { row.child_count <= rows.size - at }
     invariant every i in at..rows.size {
       rows[i].is_last_child == not has_child_from(old rows, rows[i].parent, i + 1)
     }

@@ -1,12 +1,12 @@
 // Works out the areas that pass through a recipe: backward from the products, what each step must
 // read, and then forward from the source, what each one receives.
-part supply
+part proofs/plan, supply
 
 import ./area { Area, Grid }
 import ./ground { product_area, scene_grid }
 import ./outline { Item, Row }
 import ./reach
-import ./recipe { Recipe, Source }
+import ./recipe { Recipe, Source, node_is_shared }
 
 // A row of the outline with its areas. `must_read` and `receives` are on `grid`, and `gives` is on
 // the grid that the step leaves.
@@ -16,14 +16,20 @@ fn grid_after(item: Item, grid: Grid) -> Grid {
   if item is :step(step) { reach.grid_after(step, grid) } else { grid }
 }
 
+spec fn are_grids_of(source: Source, rows: [Row], grids: [Grid]) -> Bool {
+  outline.parents_come_first(rows)
+    and grids.size == rows.size
+    and grids[0] == scene_grid(source)
+    and every at in 1..rows.size {
+      grids[at] == grid_after(rows[rows[at].parent].item, grids[rows[at].parent])
+    }
+}
+
 // The grid of each row's input.
 fn grids_of(source: Source, rows: [Row]) -> List<Grid> {
   proved require outline.parents_come_first(rows)
 
-  claim result.size == rows.size and result[0] == scene_grid(source)
-  claim every at in 1..rows.size {
-    result[at] == grid_after(rows[rows[at].parent].item, result[rows[at].parent])
-  }
+  claim are_grids_of(source, rows, result)
 
   var grids: List<Grid> = [scene_grid(source)]
   for at in 1..rows.size {
@@ -46,6 +52,7 @@ fn output_of(item: Item, grid: Grid, received: Area, wanted: Area) -> Area {
   proved require grid_after(item, grid).area().covers(wanted)
   proved require grid.area().covers(received) and received.covers(input_for(item, grid, wanted))
 
+  claim never panics
   claim result.covers(wanted) and grid_after(item, grid).area().covers(result)
   claim is_enough(item, grid, received, result)
   claim match item {
@@ -68,7 +75,17 @@ data Need { wanted: Area, must_read: Area }
 // reaches a row, they've all said what they want from it.
 fn needs_of(rows: [Row], grids: [Grid], products: [Area]) -> List<Need> {
   proved require grids.size == rows.size and outline.is_tree_shaped(rows)
+  proved require every at in 1..rows.size {
+    grids[at] == grid_after(rows[rows[at].parent].item, grids[rows[at].parent])
+  }
 
+  proved require every at, row in rows {
+    if row.item is :product(_) {
+      products.get(row.place.branch) is some(product) and grids[at].area().covers(product)
+    }
+  }
+
+  claim never panics
   claim result.size == rows.size
   claim every at in 0..rows.size { is_need_of(result[at], rows[at], grids[at], products) }
   claim every at in 1..rows.size { result[rows[at].parent].wanted.covers(result[at].must_read) }
@@ -79,6 +96,10 @@ fn needs_of(rows: [Row], grids: [Grid], products: [Area]) -> List<Need> {
     invariant every i in at..rows.size { is_need_of(needs[i], rows[i], grids[i], products) }
     invariant every i in 0..at {
       (asked[i] is not none) == outline.has_child_from(rows, i, at)
+    }
+
+    invariant every i in 0..at {
+      if asked[i] is some(area) { grid_after(rows[i].item, grids[i]).area().covers(area) }
     }
 
     invariant every i in max(at, 1)..rows.size {
@@ -107,19 +128,31 @@ spec fn is_need_of(need: Need, row: Row, grid: Grid, products: [Area]) -> Bool {
 }
 
 // `products` has the area of each branch's product.
-fn plan_rows(source: Source, rows: [Row], products: [Area]) -> List<Stage> {
-  proved require outline.is_tree_shaped(rows)
+fn plan_rows(recipe: Recipe, rows: [Row], products: [Area]) -> List<Stage> {
+  proved require outline.lays_out(recipe, rows) and outline.is_tree_shaped(rows)
+  proved require products.size == recipe.branches.size and every i, branch in recipe.branches {
+    steps = branch.product.steps
+    ground.grid_at(recipe.source, steps, steps.size).area().covers(products[i])
+  }
+
+  claim never panics
 
   // No step is short of pixels, and every product is made in full.
   claim result.size == rows.size and every at in 0..rows.size { result[at].row == rows[at] }
-  claim result[0].grid == scene_grid(source) and result[0].receives == result[0].grid.area()
+  claim result[0].grid == scene_grid(recipe.source) and result[0].receives == result[0].grid.area()
   claim every stage in result { gives_its_due(stage) }
   claim every at in 1..rows.size { is_supplied(result[at], result[rows[at].parent]) }
   claim every at in 0..rows.size {
     if rows[at].item is :product(_) { result[at].gives == products[rows[at].place.branch] }
   }
 
-  grids = grids_of(source, rows)
+  grids = grids_of(recipe.source, rows)
+  prove every at in 0..rows.size {
+    has_grid_of(recipe, rows[at].place.branch, rows[at], grids[at])
+  } by {
+    grid_follows_branch(recipe, rows, grids, at, rows[at].place.branch)
+  }
+
   needs = needs_of(rows, grids, products)
   var stages = List<Stage>()
   for at, row in rows {
@@ -133,12 +166,25 @@ fn plan_rows(source: Source, rows: [Row], products: [Area]) -> List<Stage> {
         and grid_after(rows[i].item, grids[i]).area().covers(stages[i].gives)
     }
 
-    invariant if at > 0 { stages[0].receives == scene_grid(source).area() }
+    invariant if at > 0 { stages[0].receives == scene_grid(recipe.source).area() }
     invariant every i in 1..at { is_supplied(stages[i], stages[rows[i].parent]) }
 
     grid = grids[at]
     receives = if at == 0 { grid.area() } else { stages[row.parent].gives }
     gives = output_of(row.item, grid, receives, needs[at].wanted)
+    prove if at > 0 {
+      parent = stages[row.parent]
+      is_enough(parent.row.item, parent.grid, parent.must_read, needs[at].must_read)
+    } by {
+      prove is_need_of(needs[row.parent], rows[row.parent], grids[row.parent], products)
+      prove is_enough(
+        rows[row.parent].item,
+        grids[row.parent],
+        needs[row.parent].must_read,
+        needs[row.parent].wanted,
+      )
+    }
+
     stages.push(Stage { row, grid, must_read: needs[at].must_read, receives, gives })
   }
 
@@ -146,6 +192,7 @@ fn plan_rows(source: Source, rows: [Row], products: [Area]) -> List<Stage> {
 }
 
 pub fn stages_of(recipe: Recipe) -> List<Stage> {
+  claim never panics
   claim if succeeds {
     is_plan_of(recipe, result) and outline.is_tree_shaped(rows_in(result))
   }
@@ -153,5 +200,5 @@ pub fn stages_of(recipe: Recipe) -> List<Stage> {
   claim fails == any branch in recipe.branches { ground.is_empty(recipe.source, branch.product) }
 
   products = recipe.branches.map(branch => product_area(recipe.source, branch.product))
-  plan_rows(recipe.source, outline.rows_of(recipe), products)
+  plan_rows(recipe, outline.rows_of(recipe), products)
 }

@@ -76,6 +76,8 @@ proof fn shrunk_pixels_overlap(span: Span, factor: Factor) {
 
 // Where the same ground is in the step's output, rounded outward.
 pub fn ground_after(step: Step, area: Area) -> Area {
+  claim never panics
+
   :shrink(factor) = step else return area
   Area { x: shrunk(area.x, factor), y: shrunk(area.y, factor) }
 }
@@ -92,6 +94,7 @@ fn side_after(step: Step, side: Side) -> Side {
 }
 
 pub fn grid_after(step: Step, grid: Grid) -> Grid {
+  claim never panics
   claim result.area() == ground_after(step, grid.area())
 
   Grid { width: side_after(step, grid.width), height: side_after(step, grid.height) }

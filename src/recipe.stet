@@ -143,6 +143,19 @@ proof fn shared_steps_match(branches: [Branch], first: Int, end: Int, depth: Int
   if end > first + 1 { shared_steps_match(branches, first, end - 1, depth) }
 }
 
+// So a node has the same steps above it, and is the same step, for each branch through it.
+pub proof fn node_is_shared(recipe: Recipe, branch: Int, node: Place) {
+  require recipe.goes_through(branch, node), branch > node.branch
+
+  claim match_down_to(
+    recipe.branches[node.branch].product,
+    recipe.branches[branch].product,
+    node.depth,
+  )
+
+  shared_steps_match(recipe.branches, node.branch, branch + 1, node.depth)
+}
+
 spec fn products_of(branches: [Branch]) -> [Product] { branches.map(branch => branch.product) }
 
 // The same products are made, by the same steps with the same settings in the same order.

@@ -4,6 +4,7 @@ part of outline
 spec fn is_laid_out_so_far(recipe: Recipe, rows: [Row]) -> Bool {
   rows.size > 0
     and rows[0].item is :source
+    and rows[0].parent == 0
     and is_node_of(recipe, rows[0])
     and every at in 1..rows.size { is_in_place(recipe, rows, at) }
 }

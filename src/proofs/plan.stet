@@ -1,0 +1,42 @@
+// What the proofs in plan.stet need along the way.
+part of plan
+
+spec fn has_grid_of(recipe: Recipe, branch: Int, row: Row, grid: Grid) -> Bool {
+  recipe.branches.get(branch) is some(found)
+    and grid == ground.grid_at(recipe.source, found.product.steps, row.place.depth - 1)
+}
+
+// A branch that goes through a row goes through its parent, which is the branch's own step.
+proof fn parent_is_on_branch(recipe: Recipe, rows: [Row], at: Int, branch: Int) {
+  require outline.lays_out(recipe, rows), 0 < at < rows.size
+  require recipe.goes_through(branch, rows[at].place)
+
+  spec parent = rows[rows[at].parent]
+  claim rows[at].parent < at and parent.place.depth == rows[at].place.depth - 1
+  claim recipe.goes_through(branch, parent.place)
+  claim if parent.item is :step(step) {
+    recipe.branches[branch].product.steps.get(parent.place.depth - 1) == step
+  } else {
+    parent.item is :source and rows[at].parent == 0 and parent.place.depth == 0
+  }
+
+  prove recipe.goes_through(rows[at].place.branch, parent.place)
+  prove recipe.goes_through(branch, parent.place)
+  prove outline.is_node_of(recipe, parent)
+  if branch > parent.place.branch { node_is_shared(recipe, branch, parent.place) }
+}
+
+// A row's grid is the one that its steps leave, for any of the branches that go through it.
+proof fn grid_follows_branch(recipe: Recipe, rows: [Row], grids: [Grid], at: Int, branch: Int) {
+  require outline.lays_out(recipe, rows), are_grids_of(recipe.source, rows, grids)
+  require 0 <= at < rows.size, recipe.goes_through(branch, rows[at].place)
+
+  claim has_grid_of(recipe, branch, rows[at], grids[at])
+  decreases at
+
+  if at > 0 {
+    parent = rows[at].parent
+    parent_is_on_branch(recipe, rows, at, branch)
+    grid_follows_branch(recipe, rows, grids, parent, branch)
+  }
+}
