@@ -1,4 +1,6 @@
 // Works out which pixels a product is made of, from its own crops and shrinks.
+part proofs/ground
+
 import ./area { Area, Axis, Grid }
 import ./reach
 import ./recipe { Product, Source }
@@ -48,6 +50,24 @@ pub spec fn is_area_of(source: Source, product: Product, area: Area) -> Bool {
   opaque
 
   is_ground_after(source, product.steps, product.steps.size, area)
+}
+
+// Whether the product depends on a pixel of the image that its first `done` steps leave.
+spec fn is_needed(source: Source, steps: [Step], done: Int, axis: Axis, pixel: Int) -> Bool {
+  decreases steps.size - done
+
+  if done < 0 or done >= steps.size { return is_on_ground(source, steps, steps.size, axis, pixel) }
+  grid_at(source, steps, done).area().along(axis).has(pixel) and any made in 0..max_side {
+    is_needed(source, steps, done + 1, axis, made) and reach.depends_on(steps[done], made, pixel)
+  }
+}
+
+pub spec fn has_all_needed(source: Source, steps: [Step], done: Int, area: Area) -> Bool {
+  opaque
+
+  every axis: Axis, pixel: Int {
+    if is_needed(source, steps, done, axis, pixel) { area.along(axis).has(pixel) }
+  }
 }
 
 pub spec fn is_empty(source: Source, product: Product) -> Bool {
@@ -101,10 +121,4 @@ fn inside_crops(source: Source, steps: [Step]) -> Area? {
   }
 
   area
-}
-
-proof fn ground_follows_step(source: Source, steps: [Step], done: Int, area: Area) {
-  require 0 <= done < steps.size, is_ground_after(source, steps, done, area)
-
-  claim is_ground_after(source, steps, done + 1, reach.ground_after(steps[done], area))
 }

@@ -6,7 +6,7 @@ import ./area { Area, Grid }
 import ./ground { product_area, scene_grid }
 import ./outline { Item, Row }
 import ./reach
-import ./recipe { Recipe, Source, node_is_shared }
+import ./recipe { Place, Recipe, Source, node_is_shared }
 
 // A row of the outline with its areas. `must_read` and `receives` are on `grid`, and `gives` is on
 // the grid that the step leaves.
@@ -193,9 +193,7 @@ fn plan_rows(recipe: Recipe, rows: [Row], products: [Area]) -> List<Stage> {
 
 pub fn stages_of(recipe: Recipe) -> List<Stage> {
   claim never panics
-  claim if succeeds {
-    is_plan_of(recipe, result) and outline.is_tree_shaped(rows_in(result))
-  }
+  claim if succeeds { is_plan_of(recipe, result) }
 
   claim fails == any branch in recipe.branches { ground.is_empty(recipe.source, branch.product) }
 

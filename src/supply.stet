@@ -6,6 +6,7 @@ pub spec fn rows_in(stages: [Stage]) -> [Row] { stages.map(stage => stage.row) }
 // The rows are the recipe's nodes, the first has the whole scene, and no step is short of pixels.
 pub spec fn is_plan_of(recipe: Recipe, stages: [Stage]) -> Bool {
   outline.lays_out(recipe, rows_in(stages))
+    and outline.is_tree_shaped(rows_in(stages))
     and stages[0].grid.width == recipe.source.width
     and stages[0].grid.height == recipe.source.height
     and stages[0].receives == stages[0].grid.area()
@@ -44,4 +45,36 @@ spec fn makes_its_product(recipe: Recipe, stage: Stage) -> Bool {
   stage.row.item is not :product(_)
     or (recipe.branches.get(stage.row.place.branch) is some(branch)
       and ground.is_area_of(recipe.source, branch.product, stage.gives))
+}
+
+// Whether this is the row that comes after a branch's first `done` steps, and it reads and receives
+// every pixel that the branch's product depends on.
+spec fn serves(recipe: Recipe, stage: Stage, branch: Int, done: Int) -> Bool {
+  recipe.goes_through(branch, stage.row.place)
+    and stage.row.place.depth == done + 1
+    and ground.has_all_needed(
+      recipe.source,
+      recipe.branches[branch].product.steps,
+      done,
+      stage.must_read,
+    )
+    and stage.receives.covers(stage.must_read)
+}
+
+// No product lacks a pixel at any of its steps, however far above it that step is.
+pub proof fn no_product_is_short(recipe: Recipe, stages: [Stage], branch: Size, done: Size) {
+  require is_plan_of(recipe, stages), branch < recipe.branches.size
+  require done <= recipe.branches[branch].product.steps.size
+
+  claim any stage in stages { serves(recipe, stage, branch, done) }
+  decreases recipe.branches[branch].product.steps.size - done
+
+  if done == recipe.branches[branch].product.steps.size {
+    product_is_served(recipe, stages, branch)
+  } else {
+    no_product_is_short(recipe, stages, branch, done + 1)
+    if stages.find_where(stage => serves(recipe, stage, branch, done + 1)) is some(at) {
+      parent_is_served(recipe, stages, at, branch, done)
+    }
+  }
 }

@@ -40,3 +40,35 @@ proof fn grid_follows_branch(recipe: Recipe, rows: [Row], grids: [Grid], at: Int
     grid_follows_branch(recipe, rows, grids, parent, branch)
   }
 }
+
+proof fn product_is_served(recipe: Recipe, stages: [Stage], branch: Size) {
+  require is_plan_of(recipe, stages), branch < recipe.branches.size
+
+  spec product = recipe.branches[branch].product
+  claim any stage in stages { serves(recipe, stage, branch, product.steps.size) }
+
+  place = Place { branch, depth: product.steps.size + 1 }
+  outline.every_node_has_a_row(recipe, rows_in(stages), place)
+  if rows_in(stages).find_where(row => row.place == place) is some(at) {
+    prove at > 0 and outline.is_node_of(recipe, stages[at].row)
+    prove stages[at].row.item is :product(_)
+    ground.product_needs_its_area(recipe.source, product, stages[at].must_read)
+    prove serves(recipe, stages[at], branch, product.steps.size)
+  }
+}
+
+proof fn parent_is_served(recipe: Recipe, stages: [Stage], at: Int, branch: Size, done: Size) {
+  require is_plan_of(recipe, stages), 0 <= at < stages.size
+  require serves(recipe, stages[at], branch, done + 1)
+
+  claim any stage in stages { serves(recipe, stage, branch, done) }
+
+  prove at > 0
+
+  parent_is_on_branch(recipe, rows_in(stages), at, branch)
+  parent = stages[at].row.parent
+  grid_follows_branch(recipe, rows_in(stages), stages.map(stage => stage.grid), parent, branch)
+  steps = recipe.branches[branch].product.steps
+  ground.need_goes_back(recipe.source, steps, done, stages[parent].must_read, stages[at].must_read)
+  prove serves(recipe, stages[parent], branch, done)
+}
