@@ -3,7 +3,7 @@ import ./ground
 import ./outline { Row }
 import ./plan { Stage }
 import ./recipe { Place, Recipe }
-import ./workload { Workload }
+import ./workload { Workload, adds_up }
 
 pub type Night {
   pub readonly recipe: Recipe,
@@ -13,6 +13,7 @@ pub type Night {
 }
   // Whatever is shown was worked out from this very recipe.
   claim plan.is_plan_of(@recipe, @stages) and @rows == plan.rows_in(@stages)
+  claim adds_up(@recipe.source, @stages, @workload)
 
 // Fails if one of the products would be empty.
 pub fn Night.of(take recipe: Recipe) -> Night {
