@@ -94,6 +94,8 @@ pub spec fn Recipe.goes_through(self, branch: Int, node: Place) -> Bool {
 fn Recipe.end_of(self, place: Place) -> Size {
   require place.branch < @branches.size
 
+  claim never panics
+  claim terminates
   claim place.branch < result <= @branches.size
   claim share_down_to(@branches, place.branch, result, place.depth)
   claim result == @branches.size or @branches[result].shared < place.depth
@@ -158,10 +160,19 @@ pub proof fn node_is_shared(recipe: Recipe, branch: Int, node: Place) {
 
 spec fn products_of(branches: [Branch]) -> [Product] { branches.map(branch => branch.product) }
 
+// The products that aren't in `first..first + count`, in the order that they run.
+spec fn other_products(recipe: Recipe, first: Int, count: Int) -> [Product] {
+  all = products_of(recipe.branches)
+  if 0 <= first <= first + count <= all.size { all[..first] + all[first + count..] } else { all }
+}
+
+spec fn keeps_settings(after: Recipe, before: Recipe) -> Bool {
+  after.source == before.source and after.safe_swaps == before.safe_swaps
+}
+
 // The same products are made, by the same steps with the same settings in the same order.
 pub spec fn keeps_products(after: Recipe, before: Recipe) -> Bool {
-  after.source == before.source
-    and after.safe_swaps == before.safe_swaps
+  keeps_settings(after, before)
     and is_permutation(products_of(after.branches), products_of(before.branches))
 }
 

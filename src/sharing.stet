@@ -71,11 +71,30 @@ pub fn Recipe.merge(edit self, place: Place, other: Place) -> Place {
   first
 }
 
+// The branches through `from` are now those through `to`, and share the step above with no other.
+// The other products run in the same order as before.
+spec fn is_split_off(after: Recipe, to: Place, before: Recipe, from: Place) -> Bool {
+  if from.branch >= before.branches.size or to.branch >= after.branches.size { return false }
+  count = before.end_of(from) - from.branch
+  end = to.branch + count
+  to.depth == from.depth
+    and after.branches.size == before.branches.size
+    and end <= after.branches.size
+    and share_down_to(after.branches, to.branch, end, to.depth)
+    and after.branches[to.branch].shared <= to.depth - 2
+    and (end == after.branches.size or after.branches[end].shared <= to.depth - 2)
+    and (every k in 0..count {
+      after.branches[to.branch + k].product == before.branches[from.branch + k].product
+    })
+    and other_products(after, to.branch, count) == other_products(before, from.branch, count)
+}
+
 // Gives a node's branches their own copy of the step above it. Returns the node's new place.
 pub fn Recipe.unshare(edit self, place: Place) -> Place {
   require @has_node(place)
 
   claim keeps_products(self, old self)
+  claim if succeeds { is_split_off(self, result, old self, place) }
 
   if place.depth < 2 { fail Refusal.no_step_above }
 

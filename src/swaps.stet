@@ -27,6 +27,14 @@ spec fn may_move_up(recipe: Recipe, place: Place) -> Bool {
     and recipe.is_safe_to_swap(upper.kind(), lower.kind())
 }
 
+// Whether there's a step at `place`, and below it just one step, which it may pass.
+spec fn may_move_down(recipe: Recipe, place: Place) -> Bool {
+  recipe.step_at(place) is some(upper)
+    and recipe.branches[place.branch].product.steps.get(place.depth) is some(lower)
+    and recipe.is_safe_to_swap(upper.kind(), lower.kind())
+    and share_down_to(recipe.branches, place.branch, recipe.end_of(place), place.depth + 1)
+}
+
 // Whether `after` is `before` with nothing changed but the order of steps `upper` and `upper + 1`.
 spec fn is_swapped(after: Product, before: Product, upper: Int) -> Bool {
   after.name == before.name
@@ -34,6 +42,23 @@ spec fn is_swapped(after: Product, before: Product, upper: Int) -> Bool {
     and every k in 0..before.steps.size {
       after.steps.get(k)
         == before.steps.get(if k == upper { k + 1 } else if k == upper + 1 { upper } else { k })
+    }
+}
+
+// The products below `node` have had steps `upper` and `upper + 1` traded, as was declared safe for
+// each of them, and now run from `first` on. Every other product is as it was, in the same order.
+pub spec fn is_traded(after: Recipe, first: Size, before: Recipe, node: Place, upper: Int) -> Bool {
+  if node.branch >= before.branches.size { return false }
+  count = before.end_of(node) - node.branch
+  keeps_settings(after, before)
+    and after.branches.size == before.branches.size
+    and first + count <= after.branches.size
+    and other_products(after, first, count) == other_products(before, node.branch, count)
+    and every k in 0..count {
+      was = before.branches[node.branch + k].product
+      0 <= upper < was.steps.size - 1
+        and before.is_safe_to_swap(was.steps[upper].kind(), was.steps[upper + 1].kind())
+        and is_swapped(after.branches[first + k].product, was, upper)
     }
 }
 
@@ -51,7 +76,8 @@ fn Recipe.swap_steps(edit self, first: Size, end: Size, upper: Size) {
     upper + 1 < steps.size and @is_safe_to_swap(steps[upper].kind(), steps[upper + 1].kind())
   }
 
-  claim @branches.size == old @branches.size
+  claim keeps_settings(self, old self) and @branches.size == old @branches.size
+  claim every i in 0..@branches.size { @branches[i].shared == (old @branches)[i].shared }
   claim every i in 0..@branches.size {
     if first <= i < end {
       is_swapped(@branches[i].product, (old @branches)[i].product, upper)
@@ -70,6 +96,11 @@ pub fn Recipe.move_up(edit self, place: Place) -> Place {
 
   claim succeeds == may_move_up(old self, place)
   claim if fails { self == old self }
+  claim if succeeds {
+    is_traded(self, result.branch, old self, place, place.depth - 2)
+  }
+
+  claim if succeeds { result.depth == place.depth - 1 and @has_node(result) }
 
   lower = @step_at(place) else fail Refusal.not_a_step
   upper = @branches[place.branch].product.steps.get(place.depth - 2) else fail Refusal.no_step_above
@@ -87,6 +118,16 @@ pub fn Recipe.move_up(edit self, place: Place) -> Place {
 // Moves a step below the one after it. Returns the step's new place.
 pub fn Recipe.move_down(edit self, place: Place) -> Place {
   require @has_node(place)
+
+  claim succeeds == may_move_down(old self, place)
+  claim if fails { self == old self }
+  claim if succeeds {
+    is_traded(self, place.branch, old self, place, place.depth - 1)
+  }
+
+  claim if succeeds {
+    result == Place { ..place, depth: place.depth + 1 } and @has_node(result)
+  }
 
   below = Place { ..place, depth: place.depth + 1 }
   if @step_at(place) is none { fail Refusal.not_a_step }
