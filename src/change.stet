@@ -1,6 +1,9 @@
 // The changes that the engineer can make at the selected node of a recipe.
 import ./night { Night }
-import ./recipe { Name, Place, Position, Recipe, Source }
+import ./recipe {
+  Name, Place, Position, Recipe, Source, has_extra_product, is_renamed, is_spliced, is_traded,
+  keeps_products,
+}
 import ./step { Kind, Step }
 import ./workload { Totals }
 
@@ -26,8 +29,29 @@ pub data Version { night: Frozen<Night>, selected: Size }
 // Why a change wasn't made, in words for the engineer.
 pub data Refused { reason: Text }
 
+// What each change may do to the products, when it's made at `from` and leaves `to` selected.
+spec fn Change.leads_to(self, after: Recipe, to: Place, before: Recipe, from: Place) -> Bool {
+  match self {
+    :move_up => is_traded(after, to.branch, before, from, from.depth - 2)
+    :move_down => is_traded(after, to.branch, before, from, from.depth - 1)
+    :toggle_swap(_, _) => after.source == before.source and after.branches == before.branches
+    :run_earlier | :run_later | :unshare | :merge(_) => keeps_products(after, before)
+    :set_source(source) => after.source == source
+      and after.safe_swaps == before.safe_swaps
+      and after.branches == before.branches
+    :add_step(_, step) => is_spliced(after, before, from, to.depth - 1, to.depth - 1, [step])
+    :set_step(step) => is_spliced(after, before, from, from.depth - 1, from.depth, [step])
+    :remove_step => is_spliced(after, before, from, from.depth - 1, from.depth, [])
+    :add_product(_) => has_extra_product(after, before, to.branch)
+    :rename_product(name) => is_renamed(after, before, from.branch, name)
+    :remove_product => has_extra_product(before, after, from.branch)
+  }
+}
+
 // Returns the place of the node that should be selected next.
 fn Change.apply(self, edit recipe: Recipe, place: Place) -> Place {
+  claim if succeeds { @leads_to(recipe, result, old recipe, place) }
+
   match self {
     :move_up => return recipe.move_up(place)
     :move_down => return recipe.move_down(place)
@@ -51,6 +75,10 @@ fn Change.apply(self, edit recipe: Recipe, place: Place) -> Place {
 pub fn Version.place(self) -> Place { @night.rows[@selected].place }
 
 pub fn Version.after(self, change: Change) -> Version {
+  claim if succeeds {
+    change.leads_to(result.night.recipe, result.place(), @night.recipe, @place())
+  }
+
   var changed = copy @night.recipe
   place = change.apply(edit changed, @place()) catch refusal {
     fail Refused { reason: refusal.reason() }

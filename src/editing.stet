@@ -1,12 +1,44 @@
 // Adds, changes and removes steps and products.
 part of recipe
 
-// The branches that don't go through the node are exactly as they were.
-spec fn changes_only_below(after: Recipe, before: Recipe, place: Place) -> Bool {
-  after.branches.size == before.branches.size and every i in 0..before.branches.size {
-    after.branches[i] == before.branches[i]
-      or (i >= place.branch and share_down_to(before.branches, place.branch, i + 1, place.depth))
-  }
+// Each product below the node has `added` in place of its steps `start..end`. The branches that
+// don't go through the node are exactly as they were.
+pub spec fn is_spliced(
+  after: Recipe,
+  before: Recipe,
+  node: Place,
+  start: Int,
+  end: Int,
+  added: [Step],
+) -> Bool {
+  keeps_settings(after, before)
+    and after.branches.size == before.branches.size
+    and every i in 0..before.branches.size {
+      (now, was) = (after.branches[i].product, before.branches[i].product)
+      if before.goes_through(i, node) {
+        now.name == was.name
+          and 0 <= start <= end <= was.steps.size
+          and now.steps == was.steps[..start] + added + was.steps[end..]
+      } else {
+        after.branches[i] == before.branches[i]
+      }
+    }
+}
+
+// Whether `more` has one product that `fewer` hasn't, at `branch`, and is otherwise the same.
+pub spec fn has_extra_product(more: Recipe, fewer: Recipe, branch: Size) -> Bool {
+  keeps_settings(more, fewer)
+    and branch < more.branches.size
+    and other_products(more, branch, 1) == products_of(fewer.branches)
+}
+
+pub spec fn is_renamed(after: Recipe, before: Recipe, branch: Size, name: Name) -> Bool {
+  keeps_settings(after, before)
+    and before.branches.get(branch) is some(was)
+    and after.branches == before.branches.with_item_at(branch, Branch {
+      ..was,
+      product: Product { ..was.product, name },
+    })
 }
 
 pub type Position = above | below
@@ -16,7 +48,13 @@ pub type Position = above | below
 pub fn Recipe.add_step(edit self, place: Place, position: Position, step: Step) -> Place {
   require @has_node(place)
 
-  claim changes_only_below(self, old self, place)
+  claim is_spliced(self, old self, place, result.depth - 1, result.depth - 1, [step])
+  claim result.branch == place.branch and @has_node(result)
+  claim result.depth
+    == place.depth + match position {
+      :above => if place.depth == 0 { 1 } else { 0 }
+      :below => if place.depth > (old @branches)[place.branch].product.steps.size { 0 } else { 1 }
+    }
 
   is_below = place.depth == 0 or (position is :below and @step_at(place) is not none)
   index = if is_below { place.depth } else { place.depth - 1 }
@@ -32,7 +70,7 @@ pub fn Recipe.add_step(edit self, place: Place, position: Position, step: Step) 
 pub fn Recipe.set_step(edit self, place: Place, step: Step) {
   require @has_node(place) and @step_at(place) is not none
 
-  claim changes_only_below(self, old self, place)
+  claim is_spliced(self, old self, place, place.depth - 1, place.depth, [step])
 
   end = @end_of(place)
   for i in place.branch..end { @branches[i].product.steps[place.depth - 1] = step }
@@ -42,7 +80,7 @@ pub fn Recipe.set_step(edit self, place: Place, step: Step) {
 pub fn Recipe.remove_step(edit self, place: Place) {
   require @has_node(place) and @step_at(place) is not none
 
-  claim changes_only_below(self, old self, place)
+  claim is_spliced(self, old self, place, place.depth - 1, place.depth, [])
 
   end = @end_of(place)
   for i in place.branch..end {
@@ -58,6 +96,10 @@ pub fn Recipe.add_product(edit self, place: Place, take name: Name) -> Place {
 
   claim @branches.size == old @branches.size + 1
   claim @branches[..result.branch] + @branches[result.branch + 1..] == old @branches
+  claim has_extra_product(self, old self, result.branch) and @has_node(result)
+  claim @branches[result.branch].product.name == old name
+  claim @branches[result.branch].product.steps
+    == (old @branches)[place.branch].product.steps.first_items(place.depth)
 
   steps = @branches[place.branch].product.steps
   shared = min(place.depth, steps.size)
@@ -68,6 +110,8 @@ pub fn Recipe.add_product(edit self, place: Place, take name: Name) -> Place {
 }
 
 pub fn Recipe.rename_product(edit self, branch: Size, take name: Name) {
+  claim is_renamed(self, old self, branch, old name)
+
   @branches[branch].product.name = name
 }
 
@@ -76,9 +120,9 @@ pub fn Recipe.rename_product(edit self, branch: Size, take name: Name) {
 pub fn Recipe.remove_product(edit self, branch: Size) -> Place {
   require branch < @branches.size
 
+  claim fails == (old @branches.size == 1)
   claim if succeeds {
-    products_of(@branches)
-      == products_of(old @branches)[..branch] + products_of(old @branches)[branch + 1..]
+    has_extra_product(old self, self, branch) and @has_node(result)
   }
 
   if @branches.size == 1 { fail Refusal.last_product }

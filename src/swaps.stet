@@ -8,6 +8,7 @@ pub fn Recipe.is_safe_to_swap(self, a: Kind, b: Kind) -> Bool {
 
 // Declares a pair safe to swap, or withdraws that.
 pub fn Recipe.toggle_swap(edit self, a: Kind, b: Kind) {
+  claim @source == old @source and @branches == old @branches
   claim every x: Kind, y: Kind {
     is_that_pair = (x == a and y == b) or (x == b and y == a)
     @is_safe_to_swap(x, y) == ((old self).is_safe_to_swap(x, y) != is_that_pair)
