@@ -20,6 +20,17 @@ pub spec fn Area.along(self, axis: Axis) -> Span {
 
 pub spec fn Span.has(self, pixel: Int) -> Bool { @start <= pixel < @end }
 
+// One of a rectangle's four sides.
+pub type Border = first(Axis) | last(Axis)
+
+// The column or the line of pixels that runs along the inside of a border.
+pub spec fn Area.pixel_at(self, border: Border) -> Int {
+  match border {
+    :first(axis) => @along(axis).start
+    :last(axis) => @along(axis).end - 1
+  }
+}
+
 pub fn Span.size(self) -> Side { @end - @start }
 
 pub fn Span.covers(self, other: Span) -> Bool { @start <= other.start and other.end <= @end }

@@ -2,7 +2,7 @@
 // read, and then forward from the source, what each one receives.
 part proofs/plan, supply
 
-import ./area { Area, Grid }
+import ./area { Area, Border, Grid }
 import ./ground { product_area, scene_grid }
 import ./outline { Item, Row }
 import ./reach
@@ -89,6 +89,9 @@ fn needs_of(rows: [Row], grids: [Grid], products: [Area]) -> List<Need> {
   claim result.size == rows.size
   claim every at in 0..rows.size { is_need_of(result[at], rows[at], grids[at], products) }
   claim every at in 1..rows.size { result[rows[at].parent].wanted.covers(result[at].must_read) }
+  claim every at in 0..rows.size {
+    rows[at].item is :product(_) or is_asked_for(rows, result, at, at + 1, result[at].wanted)
+  }
 
   var asked: List<Area?> = List.filled(rows.size, none)
   var needs = grids.map(grid => Need { wanted: grid.area(), must_read: grid.area() })
@@ -100,6 +103,14 @@ fn needs_of(rows: [Row], grids: [Grid], products: [Area]) -> List<Need> {
 
     invariant every i in 0..at {
       if asked[i] is some(area) { grid_after(rows[i].item, grids[i]).area().covers(area) }
+    }
+
+    invariant every i in 0..at {
+      if asked[i] is some(area) { is_asked_for(rows, needs, i, at, area) }
+    }
+
+    invariant every i in at..rows.size {
+      rows[i].item is :product(_) or is_asked_for(rows, needs, i, i + 1, needs[i].wanted)
     }
 
     invariant every i in max(at, 1)..rows.size {
@@ -121,6 +132,16 @@ fn needs_of(rows: [Row], grids: [Grid], products: [Area]) -> List<Need> {
 
 fn widen(edit asked: Area?, more: Area) { asked = more.hull(asked else more) }
 
+// Each border of the area is that of what a child of `parent`, from `first` on, must read.
+spec fn is_asked_for(rows: [Row], needs: [Need], parent: Int, first: Int, area: Area) -> Bool {
+  every border: Border {
+    any child in max(first, 1)..min(rows.size, needs.size) {
+      rows[child].parent == parent
+        and needs[child].must_read.pixel_at(border) == area.pixel_at(border)
+    }
+  }
+}
+
 spec fn is_need_of(need: Need, row: Row, grid: Grid, products: [Area]) -> Bool {
   grid_after(row.item, grid).area().covers(need.wanted)
     and need.must_read == input_for(row.item, grid, need.wanted)
@@ -141,6 +162,7 @@ fn plan_rows(recipe: Recipe, rows: [Row], products: [Area]) -> List<Stage> {
   claim result.size == rows.size and every at in 0..rows.size { result[at].row == rows[at] }
   claim result[0].grid == scene_grid(recipe.source) and result[0].receives == result[0].grid.area()
   claim every stage in result { gives_its_due(stage) }
+  claim every at in 0..rows.size { reads_nothing_spare(result, at) }
   claim every at in 1..rows.size { is_supplied(result[at], result[rows[at].parent]) }
   claim every at in 0..rows.size {
     if rows[at].item is :product(_) { result[at].gives == products[rows[at].place.branch] }

@@ -1,6 +1,6 @@
 // How far each step reaches: which pixels it must read to make an area, and which it can make from
 // an area. Both axes work alike, so each rule is written for one.
-import ./area { Area, Axis, Grid, Span }
+import ./area { Area, Border, Grid, Span }
 import ./step { Factor, Side, Step }
 
 // Whether a pixel that the step makes depends on a pixel that it receives.
@@ -126,6 +126,9 @@ fn must_read_along(step: Step, side: Side, wanted: Span) -> Span {
 // The area that a step must read in order to make `wanted`. `grid` is that of its input.
 pub fn must_read(step: Step, grid: Grid, wanted: Area) -> Area {
   claim is_enough(step, grid, result, wanted)
+  claim every border: Border {
+    depends_on(step, wanted.pixel_at(border), result.pixel_at(border))
+  }
 
   Area {
     x: must_read_along(step, grid.width, wanted.x),

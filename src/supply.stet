@@ -11,6 +11,7 @@ pub spec fn is_plan_of(recipe: Recipe, stages: [Stage]) -> Bool {
     and stages[0].grid.height == recipe.source.height
     and stages[0].receives == stages[0].grid.area()
     and (every at in 1..stages.size { is_supplied(stages[at], stages[stages[at].row.parent]) })
+    and (every at in 0..stages.size { reads_nothing_spare(stages, at) })
     and every stage in stages { gives_its_due(stage) and makes_its_product(recipe, stage) }
 }
 
@@ -30,6 +31,25 @@ spec fn is_supplied(stage: Stage, parent: Stage) -> Bool {
     and stage.receives.covers(stage.must_read)
     and is_enough(stage.row.item, stage.grid, stage.receives, stage.gives)
     and is_enough(parent.row.item, parent.grid, parent.must_read, stage.must_read)
+}
+
+// No border of what a row must read could move inward, since one of its children depends on it.
+spec fn reads_nothing_spare(stages: [Stage], at: Int) -> Bool {
+  opaque
+
+  stage = stages.get(at) else return false
+  stage.row.item is :product(_) or every border: Border {
+    any child in at + 1..stages.size {
+      (made, received) =
+        (stages[child].must_read.pixel_at(border), stage.must_read.pixel_at(border))
+      stages[child].row.parent == at
+        and if stage.row.item is :step(step) {
+          reach.depends_on(step, made, received)
+        } else {
+          made == received
+        }
+    }
+  }
 }
 
 // Only a crop cuts an image down. Any other step makes all that it can of what it receives.
