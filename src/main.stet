@@ -53,6 +53,8 @@ fn run_on_screen(edit state: State, file_name: Str) -> ui.Ending {
 }
 
 fn main() -> u8 {
+  claim never uses files except [recipe_file.open, recipe_file.RecipeFile.save]
+
   options = cli.read<Options>("arranger") catch e { return cli.report(e) }
   path = options.file.path()
   (file, night) = recipe_file.open(path) catch e {

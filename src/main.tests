@@ -101,6 +101,33 @@ test "of two engineers with the same file, the second to save is warned" with sc
   })
 }
 
+test "saving on the way out doesn't overwrite someone else's change either" with scenarios {
+  with_machine(() => {
+    process = start_on("r.json")
+    set_scenes(process, 7)
+    write_file("r.json", with_scenes(11))
+    press(process, "qs", "Something else has changed the file")
+    expect read_file("r.json") == with_scenes(11)
+
+    expect_exit(process, "o", 0)
+    expect read_file("r.json") == with_scenes(7)
+  })
+}
+
+// A declaration and a name change no area and no cost.
+test "any change counts as unsaved, and the file is left alone until it's saved" with scenarios {
+  keys = each("d ", "\x1b[FeAtlas\r", "\x1b[B]", "\x1b[Bm")
+  with_machine(() => {
+    process = start_on("r.json")
+    press(process, keys, "unsaved")
+    press(process, "\x03", "has unsaved changes")
+    expect read_file("r.json") == with_scenes(10)
+
+    expect_exit(process, "s", 0)
+    expect read_file("r.json") != with_scenes(10)
+  })
+}
+
 test "a save that fails says so, doesn't quit, and can be tried again" with scenarios {
   with_machine(() => {
     process = start_on("r.json")
@@ -211,6 +238,11 @@ test "it says why it can't start" with scenarios {
     not_a_recipe = run_command("list.txt")
     expect not_a_recipe.exit_code == 1 and not_a_recipe.stderr.contains("isn't a valid recipe")
     expect read_file("list.txt") == "shopping list"
+
+    write_file("folder/r.json", "")
+    unreadable = run_command("folder")
+    expect unreadable.exit_code == 1 and unreadable.stderr.contains("folder")
+    expect not unreadable.stderr.contains("terminal")
 
     no_terminal = run_command("r.json")
     expect no_terminal.exit_code == 1 and no_terminal.stderr.contains("can't use the terminal")

@@ -56,6 +56,11 @@ pub fn Recipe.of(
   take safe_swaps: List<(Kind, Kind)> = [],
 ) -> Recipe? {
   claim (result is not none) == is_tree(old branches)
+  claim if result is some(recipe) {
+    recipe.source == source
+      and recipe.branches == old branches
+      and recipe.safe_swaps == old safe_swaps
+  }
 
   if branches.is_empty() or branches[0].shared != 0 { return none }
   for i in 1..branches.size {

@@ -11,20 +11,17 @@ data SavedProduct { name: Name, shared_steps: Size = 0, steps: List<Step> }
 data Saved { source: Source, safe_swaps: List<(Kind, Kind)> = [], products: List<SavedProduct> }
 Saved is Json { is_saved = true }
 
-pub fn encode(recipe: Recipe) -> Text {
+fn to_saved(recipe: Recipe) -> Saved {
   products = recipe.branches.map(branch => SavedProduct {
     name: branch.product.name,
     shared_steps: branch.shared,
     steps: branch.product.steps,
   })
 
-  json.pretty(json.encode(Saved { source: recipe.source, safe_swaps: recipe.safe_swaps, products }))
-    + "\n"
+  Saved { source: recipe.source, safe_swaps: recipe.safe_swaps, products }
 }
 
-// An unknown field is refused, because the next save would drop it.
-fn decode(contents: [u8]) -> Recipe {
-  saved = json.decode_saved<Saved>(contents) catch e { fail Refused { reason: "{e}" } }
+fn from_saved(saved: Saved) -> Recipe {
   if saved.products.is_empty() { fail Refused { reason: "it has no products" } }
 
   branches = saved.products.map(product => Branch {
@@ -37,6 +34,16 @@ fn decode(contents: [u8]) -> Recipe {
   }
 }
 
+// Nothing of a recipe is left out of the record that's saved, and that record is never refused.
+pub proof fn saved_record_is_whole(recipe: Recipe) { claim from_saved(to_saved(recipe)) == recipe }
+
+pub fn encode(recipe: Recipe) -> Text { json.pretty(json.encode(to_saved(recipe))) + "\n" }
+
+// An unknown field is refused, because the next save would drop it.
+fn decode(contents: [u8]) -> Recipe {
+  from_saved(json.decode_saved<Saved>(contents) catch e { fail Refused { reason: "{e}" } })
+}
+
 // `contents` is what the file held when it was last read or written, or none if it was missing.
 pub type RecipeFile { path: Path, contents: Frozen<List<u8>>? }
 
@@ -45,6 +52,8 @@ pub data ChangedElsewhere {}
 
 // A file that isn't there yet gives a new recipe.
 pub fn open(path: Path) -> (RecipeFile, Night) {
+  claim never uses files except [io.read]
+
   contents: List<u8>? = io.read(path) catch io.Error { reason: :missing, .. } { none }
   recipe = if contents is some(bytes) { decode(bytes) } else { Recipe.new() }
   night = Night.of(recipe) catch empty { fail Refused { reason: empty.reason() } }
@@ -53,6 +62,8 @@ pub fn open(path: Path) -> (RecipeFile, Night) {
 
 // Replaces the file in one step. Unless `overwrites`, it leaves a file that has changed alone.
 pub fn RecipeFile.save(edit self, recipe: Recipe, overwrites: Bool) {
+  claim never uses files except [io.update]
+
   contents = encode(recipe).into_bytes()
   io.update(@path, found => {
     if not overwrites and found is some(bytes) and bytes != contents and not @last_held(bytes) {

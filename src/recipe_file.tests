@@ -41,7 +41,11 @@ test "a file that breaks a rule is refused" {
     (`"shared_steps": 1`, `"shared_steps": 2`),
     (`"shared_steps": 1`, `"shared_steps": -1`),
     (`"shared_steps"`, `"shared"`),
+    (`"safe_swaps"`, `"swaps"`),
+    (`"scenes": 10`, `"scenes": 10, "bands": 3`),
+    (`"x": 1`, `"x": 1, "z": 1`),
     (`"x": 1`, `"x": 100`),
+    (`"y": 2`, `"y": 80`),
     (`"smooth": 3`, `"smooth": 0`),
     (`"smooth"`, `"rotate"`),
     (`2.5`, `0.5`),
@@ -50,6 +54,31 @@ test "a file that breaks a rule is refused" {
     (`"scenes": 10`, `"scenes": 1000001`),
   )
   expect open_text(by_hand.replace(good, bad)) fails Refused { .. }
+}
+
+test "a file with no products is refused" {
+  no_products = by_hand.cut_text(`"products"`).0 + `"products": []}`
+  expect open_text(no_products) fails Refused { reason: "it has no products" }
+}
+
+test "a change of one letter in the file is noticed, even after a save" {
+  var file = open("r.json").0
+  file.save(coast(), overwrites: false)
+  theirs = encode(coast()).replace("Port", "Fort")
+  Fs.files["r.json"] = copy theirs.bytes
+  for _ in 0..2 {
+    expect file.save(Recipe.new(), overwrites: false) fails ChangedElsewhere {}
+  }
+
+  expect Fs.files["r.json"] == theirs
+}
+
+test "a save doesn't ask if the file is gone, or already holds the same" {
+  Fs.files["r.json"] = copy by_hand.bytes
+  var file = open("r.json").0
+  if each(true, false) { io.remove("r.json") } else { io.save("r.json", encode(coast())) }
+  file.save(coast(), overwrites: false)
+  expect open("r.json").1.recipe == coast()
 }
 
 test "a file that has changed is only overwritten on request" {
