@@ -14,6 +14,47 @@ test "a form that's left alone changes nothing" {
   expect Form.to_edit(:product("Port"), small_source).change() == :rename_product("Port")
 }
 
+test "the source's form keeps each value apart" (source: Source, typed: Source) {
+  var form = Form.to_edit(:source, source)
+  expect form.change() == :set_source(source)
+
+  for at, value in [typed.width, typed.height, typed.bytes_per_pixel, typed.scenes] {
+    form.entries[at].typed = "{value}"
+  }
+
+  expect form.change() == :set_source(typed)
+}
+
+test "the suggested crop is the middle of the scene" {
+  form = Form.to_add_step(:above, :crop, Source { ..small_source, width: 200, height: 40 })
+  expect form.change() == :add_step(:above, crop(50, 10, 100, 20))
+}
+
+test "each number may be at its limits, and no further" {
+  (item, at, low, high) = each(
+    (Item.source, 0, 1, 10_000_000),
+    (Item.source, 1, 1, 10_000_000),
+    (Item.source, 2, 1, 10_000),
+    (Item.source, 3, 1, 1_000_000),
+    (Item.step(crop(1, 2, 3, 4)), 0, 0, 9_999_999),
+    (Item.step(crop(1, 2, 3, 4)), 1, 0, 9_999_999),
+    (Item.step(crop(1, 2, 3, 4)), 2, 1, 10_000_000),
+    (Item.step(crop(1, 2, 3, 4)), 3, 1, 10_000_000),
+    (Item.step(:smooth(2)), 0, 1, 10_000),
+    (Item.step(:sharpen(2)), 0, 1, 10_000),
+    (Item.step(:shrink(2)), 0, 1, 10_000),
+    (Item.step(:calibrate(2)), 0, 1, 10_000),
+  )
+  value = each(low - 1, low, high, high + 1)
+  var form = Form.to_edit(item, small_source)
+  form.entries[at].typed = "{value}"
+  if low <= value <= high {
+    expect form.change() succeeds
+  } else {
+    expect form.change() fails Refused { .. }
+  }
+}
+
 test "typed values replace the suggested ones" {
   expect filled(:crop, ["0", "", " 7 "]) == :add_step(:below, crop(0, 25, 7, 50))
   expect filled(:shrink, ["2.5"]) == :add_step(:below, :shrink(2.5))

@@ -1,4 +1,4 @@
-import ./samples { coast }
+import ./samples { branch, coast, recipe_of }
 
 test "a shared step is one row, and the outline is indented where it forks" {
   rows = rows_of(coast())
@@ -16,4 +16,9 @@ test "a shared step is one row, and the outline is indented where it forks" {
       ◆ Map
     """
   expect rows.map(row => row.parent) == [0, 0, 1, 2, 3, 2, 5, 0, 7, 8]
+}
+
+test "a fork may have more than two branches" {
+  rows = rows_of(recipe_of(["A", "B", "C"].map(name => branch(name, 0, []))))
+  expect List.filled_by(rows.size, at => guides(rows, at)) == ["", "├ ", "├ ", "└ "]
 }

@@ -134,6 +134,39 @@ test "running a branch later changes the peak, and that can be undone and redone
   expect shows(press(edit app, ["r"]), "Now 2.92 Mpx 41.3 kB")
 }
 
+test "[ takes back what ] did" {
+  var app = App.new(Night.of(coast()))
+  expect shows(press(edit app, [down, "]["]), "Now 2.92 Mpx 60.0 kB")
+  expect app.night().recipe == coast() and not app.has_unsaved_changes()
+}
+
+test "what's redone can be undone again, and a form that changed nothing isn't a step to undo" {
+  var app = App.new(Night.of(coast()))
+  _ = press(edit app, [down, "]ur", "e\r", "u"])
+  expect app.night().recipe == coast()
+}
+
+test "yellow marks spare pixels, a quarter or more of the work, and the peak" {
+  // The rows read 10,000, 10,000, 10,000, 5,000 and 5,000 pixels.
+  night =
+    Night.of(recipe_of([branch("A", 0, [:calibrate(90), :calibrate(95), crop(0, 0, 100, 50)])]))
+  (column, expected) = each(
+    (Column.receives, [true, true, true, true, false]),
+    (Column.work, [true, true, true, false, false]),
+    (Column.storage, [false, true, true, false, false]),
+  )
+  expect List.filled_by(5, at => cell(night, at, column)[0].style.color is :yellow) == expected
+}
+
+test "a wide screen has a map of the selected row" {
+  var app = App.new(Night.of(coast()))
+  expect not press(edit app, [], (109, 24)).contains("cut off")
+  expect press(edit app, [], (110, 24)).contains("████████")
+
+  port = press(edit app, [down.repeat(4)], (110, 24))
+  expect port.count(" ·█████············ ") == 3 and not port.contains("▒▒")
+}
+
 test "a new change leaves nothing to redo" {
   var app = App.new(Night.of(coast()))
   expect shows(press(edit app, [down, "]u]r"]), "There's nothing to redo.")
@@ -163,6 +196,53 @@ test "with several matches, a dialog asks which to merge with" {
   _ = press(edit app, ["m", down, "\r"])
   expect app.night().recipe.branches.map(each_branch => each_branch.product.name) == ["A", "C", "B"]
   expect app.night().recipe.branches[1].shared == 1 and app.dialog is none
+}
+
+test "the merge dialog names each match, and previews the one that's chosen" {
+  recipe = recipe_of([
+    branch("Port", 0, [crop(0, 0, 50, 50), crop(0, 0, 10, 10)]),
+    branch("Farm", 0, [crop(0, 0, 50, 50), crop(40, 40, 10, 10)]),
+    branch("Town", 0, [crop(0, 0, 50, 50), crop(0, 0, 10, 10)]),
+  ])
+  var app = App.new(Night.of(recipe))
+  choice = each(0, 1)
+  screen = press(edit app, [down, "m", down.repeat(choice)])
+  expect shows(screen, "│ Farm │") and shows(screen, "│ Town │") and not shows(screen, "│ Port │")
+
+  _ = press(edit app, ["\r"])
+  expect app.night().recipe.branches[1].product.name == ["Farm", "Town"][choice]
+  (work, peak) = trends(recipe, app.night().recipe)
+  expect shows(screen, "│ work {work}, peak {peak} │")
+}
+
+test "each cell of the grid declares the pair of its row and column, and no other" {
+  (row, column) = (each(0..Kind.all.size), each(0..Kind.all.size))
+  var app = App.new(Night.of(coast()))
+  screen = press(edit app, ["d", down.repeat(row) + right.repeat(column), " "])
+  expect shows(screen, "Crop Smooth Sharpen Shrink Calibrate")
+  for i, a in Kind.all {
+    var marks = List<Str>()
+    for j, b in Kind.all {
+      is_chosen = (i, j) == (row, column) or (j, i) == (row, column)
+      expect app.night().recipe.is_safe_to_swap(a, b) == is_chosen
+      marks.push(if is_chosen { "safe" } else { "·" })
+    }
+
+    expect shows(screen, "{a.title} {marks.join(" ")}")
+  }
+
+  _ = press(edit app, ["\r"])
+  expect app.night().recipe == coast()
+}
+
+test "Shift with an arrow, Enter and Delete do the same as K, J, e and x" {
+  (key, letter) = each(("\x1b[1;2A", "K"), ("\x1b[1;2B", "J"), ("\r3\r", "e3\r"), ("\x1b[3~", "x"))
+  var recipe = recipe_of([branch("A", 0, [:shrink(2), :smooth(2), :shrink(3)])])
+  recipe.toggle_swap(:smooth, :shrink)
+  var by_key = App.new(Night.of(recipe)), by_letter = App.new(Night.of(recipe))
+  _ = press(edit by_key, [down, down, key])
+  _ = press(edit by_letter, [down, down, letter])
+  expect by_key.night().recipe == by_letter.night().recipe and by_key.has_unsaved_changes()
 }
 
 test "a crop moves up once that's declared safe, and the work falls" {
