@@ -53,7 +53,16 @@ pub fn Grid.area(self) -> Area {
 
 pub fn Area.pixels(self) -> Int { @x.size() * @y.size() }
 
-pub fn Area.covers(self, other: Area) -> Bool { @x.covers(other.x) and @y.covers(other.y) }
+pub fn Area.covers(self, other: Area) -> Bool {
+  // The plan's claims are worded with this, so it's tied to single pixels.
+  claim if result {
+    every axis: Axis, pixel: Int {
+      if other.along(axis).has(pixel) { @along(axis).has(pixel) }
+    }
+  }
+
+  @x.covers(other.x) and @y.covers(other.y)
+}
 
 pub fn Area.overlaps(self, other: Area) -> Bool { @x.overlaps(other.x) and @y.overlaps(other.y) }
 

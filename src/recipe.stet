@@ -43,6 +43,8 @@ spec fn match_down_to(a: Product, b: Product, depth: Int) -> Bool {
 pub data Place { branch: Size, depth: Size }
 
 pub fn Recipe.new() -> Recipe {
+  claim every a: Kind, b: Kind { not result.is_safe_to_swap(a, b) }
+
   Recipe {
     source: Source { width: 10_000, height: 10_000, bytes_per_pixel: 8, scenes: 100 },
     branches: [Branch { product: Product { name: "Full scene", steps: [] }, shared: 0 }],

@@ -29,6 +29,11 @@ pub table Kind | title: Str  | summary: Str {
 }
 
 pub fn Step.kind(self) -> Kind {
+  // Swaps are declared by kind, so a step that passed for another kind could pass the wrong steps.
+  claim (result is :crop) == (self is :crop(_)) and (result is :shrink) == (self is :shrink(_))
+  claim (result is :smooth) == (self is :smooth(_))
+    and (result is :sharpen) == (self is :sharpen(_))
+
   match self {
     :crop(_) => :crop
     :smooth(_) => :smooth
