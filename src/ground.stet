@@ -90,6 +90,7 @@ pub fn product_area(source: Source, product: Product) -> Area {
   var area = inside_crops(source, product.steps) else fail EmptyProduct { name: product.name }
   prove every axis: Axis { is_kept(source, product.steps, axis, area.along(axis).start) }
   for done, step in product.steps {
+    // The area is the kept ground, at the resolution that the steps so far leave.
     invariant is_ground_after(source, product.steps, done, area)
     invariant grid_at(source, product.steps, done).area().covers(area)
 
@@ -112,11 +113,7 @@ fn inside_crops(source: Source, steps: [Step]) -> Area? {
   }
 
   var area = scene_grid(source).area()
-  for done, step in steps {
-    invariant every axis: Axis, pixel: Int {
-      area.along(axis).has(pixel) == is_kept(source, steps[..done], axis, pixel)
-    }
-
+  for step in steps {
     if step is :crop(window) { area = try area.inside(window) }
   }
 

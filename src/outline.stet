@@ -106,7 +106,6 @@ fn list_nodes(recipe: Recipe) -> List<Row> {
   var path: List<Size> = [0]
   for index, branch in recipe.branches {
     invariant is_laid_out_so_far(recipe, rows)
-    invariant is_path_of(recipe, rows, path, max(index - 1, 0))
     invariant if index == 0 {
       rows.size == 1 and path.size == 1
     } else {
@@ -119,7 +118,6 @@ fn list_nodes(recipe: Recipe) -> List<Row> {
     path.truncate(branch.shared + 1)
 
     for above in branch.shared..steps.size + 1 {
-      invariant is_laid_out_so_far(recipe, rows)
       invariant path.size == above + 1 and is_path_of(recipe, rows, path, index)
       invariant if above == branch.shared and index > 0 {
         rows[rows.size - 1].item is :product(_) and rows[rows.size - 1].place.branch == index - 1
@@ -150,7 +148,6 @@ fn count_children(edit rows: [Row]) {
   claim every at in 0..rows.size { is_same_node(rows[at], (old rows)[at]) }
 
   for at in reverse 1..rows.size {
-    invariant every i in 0..rows.size { is_same_node(rows[i], (old rows)[i]) }
     invariant every i in 0..rows.size {
       (rows[i].child_count > 0) == has_child_from(old rows, i, at)
     }

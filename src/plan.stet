@@ -96,6 +96,7 @@ fn needs_of(rows: [Row], grids: [Grid], products: [Area]) -> List<Need> {
   var asked: List<Area?> = List.filled(rows.size, none)
   var needs = grids.map(grid => Need { wanted: grid.area(), must_read: grid.area() })
   for at, row in reverse rows {
+    // The rows from `at` on are settled, and `asked` has what they want of the earlier ones.
     invariant every i in at..rows.size { is_need_of(needs[i], rows[i], grids[i], products) }
     invariant every i in 0..at {
       (asked[i] is not none) == outline.has_child_from(rows, i, at)
@@ -188,7 +189,7 @@ fn plan_rows(recipe: Recipe, rows: [Row], products: [Area]) -> List<Stage> {
         and grid_after(rows[i].item, grids[i]).area().covers(stages[i].gives)
     }
 
-    invariant if at > 0 { stages[0].receives == scene_grid(recipe.source).area() }
+    // A parent gives at least what's wanted of it, so each row so far has had enough.
     invariant every i in 1..at { is_supplied(stages[i], stages[rows[i].parent]) }
 
     grid = grids[at]
@@ -199,12 +200,6 @@ fn plan_rows(recipe: Recipe, rows: [Row], products: [Area]) -> List<Stage> {
       is_enough(parent.row.item, parent.grid, parent.must_read, needs[at].must_read)
     } by {
       prove is_need_of(needs[row.parent], rows[row.parent], grids[row.parent], products)
-      prove is_enough(
-        rows[row.parent].item,
-        grids[row.parent],
-        needs[row.parent].must_read,
-        needs[row.parent].wanted,
-      )
     }
 
     stages.push(Stage { row, grid, must_read: needs[at].must_read, receives, gives })

@@ -161,8 +161,6 @@ pub proof fn node_is_shared(recipe: Recipe, branch: Int, node: Place) {
     recipe.branches[branch].product,
     node.depth,
   )
-
-  shared_steps_match(recipe.branches, node.branch, branch + 1, node.depth)
 }
 
 spec fn products_of(branches: [Branch]) -> [Product] { branches.map(branch => branch.product) }

@@ -87,8 +87,6 @@ pub fn add_up(source: Source, stages: [Stage]) -> Workload {
   for at, stage in stages {
     invariant costs.size == at and every i, cost in costs { is_cost_of(source, stages, i, cost) }
     invariant held == pixels_held(stages, at, at) * source.bytes_per_pixel
-    invariant totals.work == costs.sum(cost => cost.work)
-    invariant every cost in costs { cost.storage <= totals.peak_storage }
     invariant if at == 0 {
       totals.peak_storage == 0
     } else {

@@ -20,9 +20,6 @@ proof fn parent_is_on_branch(recipe: Recipe, rows: [Row], at: Int, branch: Int) 
     parent.item is :source and rows[at].parent == 0 and parent.place.depth == 0
   }
 
-  prove recipe.goes_through(rows[at].place.branch, parent.place)
-  prove recipe.goes_through(branch, parent.place)
-  prove outline.is_node_of(recipe, parent)
   if branch > parent.place.branch { node_is_shared(recipe, branch, parent.place) }
 }
 
@@ -50,10 +47,7 @@ proof fn product_is_served(recipe: Recipe, stages: [Stage], branch: Size) {
   place = Place { branch, depth: product.steps.size + 1 }
   outline.every_node_has_a_row(recipe, rows_in(stages), place)
   if rows_in(stages).find_where(row => row.place == place) is some(at) {
-    prove at > 0 and outline.is_node_of(recipe, stages[at].row)
-    prove stages[at].row.item is :product(_)
     ground.product_needs_its_area(recipe.source, product, stages[at].must_read)
-    prove serves(recipe, stages[at], branch, product.steps.size)
   }
 }
 
@@ -63,12 +57,9 @@ proof fn parent_is_served(recipe: Recipe, stages: [Stage], at: Int, branch: Size
 
   claim any stage in stages { serves(recipe, stage, branch, done) }
 
-  prove at > 0
-
   parent_is_on_branch(recipe, rows_in(stages), at, branch)
   parent = stages[at].row.parent
   grid_follows_branch(recipe, rows_in(stages), stages.map(stage => stage.grid), parent, branch)
   steps = recipe.branches[branch].product.steps
   ground.need_goes_back(recipe.source, steps, done, stages[parent].must_read, stages[at].must_read)
-  prove serves(recipe, stages[parent], branch, done)
 }
