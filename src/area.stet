@@ -55,10 +55,14 @@ pub fn Area.pixels(self) -> Int { @x.size() * @y.size() }
 
 pub fn Area.covers(self, other: Area) -> Bool {
   // The plan's claims are worded with this, so it's tied to single pixels.
-  claim if result {
-    every axis: Axis, pixel: Int {
-      if other.along(axis).has(pixel) { @along(axis).has(pixel) }
-    }
+  claim result == every axis: Axis, pixel: Int {
+    if other.along(axis).has(pixel) { @along(axis).has(pixel) }
+  }
+
+  // If it doesn't cover the other, it lacks a pixel at one of the other's ends.
+  prove every axis: Axis {
+    span = other.along(axis)
+    span.has(span.start) and span.has(span.end - 1)
   }
 
   @x.covers(other.x) and @y.covers(other.y)

@@ -31,11 +31,22 @@ proof fn trading_runs_permutes(all: [Product], first: Int, middle: Int, end: Int
   claim is_permutation(all[..first] + all[middle..end] + all[first..middle] + all[end..], all)
 }
 
+// The products below `node` now run after those of its next sibling, and no others have moved.
+spec fn has_passed(after: Recipe, before: Recipe, node: Place) -> Bool {
+  if node.branch >= before.branches.size { return false }
+  next = before.next_sibling(node) else return false
+  (all, end) = (products_of(before.branches), before.end_of(next))
+  products_of(after.branches)
+    == all[..node.branch] + all[next.branch..end] + all[node.branch..next.branch] + all[end..]
+}
+
 // Runs a node, and all that's below it, after its next sibling. Returns its new place.
 pub fn Recipe.run_later(edit self, place: Place) -> Place {
   require @has_node(place)
 
   claim keeps_products(self, old self)
+  claim succeeds == ((old self).next_sibling(place) is not none)
+  claim if succeeds { has_passed(self, old self, place) }
 
   next = @next_sibling(place) else fail Refusal.runs_last
   end = @end_of(next)
@@ -48,6 +59,10 @@ pub fn Recipe.run_earlier(edit self, place: Place) -> Place {
   require @has_node(place)
 
   claim keeps_products(self, old self)
+  claim succeeds == ((old self).previous_sibling(place) is not none)
+  claim if succeeds {
+    (old self).next_sibling(result) == place and has_passed(self, old self, result)
+  }
 
   previous = @previous_sibling(place) else fail Refusal.runs_first
   _ = @run_later(previous)
