@@ -48,12 +48,34 @@ The recipe is JSON, as in [examples/coast.json](examples/coast.json). Each produ
 
 ## What's proved
 
-- Each step receives its parent's output, which has every pixel that the step's own output depends on, and each product's area is made in full. Working out that area from the product's crops and shrinks is only tested, and so is laying the recipe out as rows. That the area lies within the image is checked on every call.
-- Moving a step up is accepted exactly when there's a step above it and the two are declared safe to swap. The swap itself trades just those two steps, in just the branches that it's given. That a move picks the selected branch, and that moving down is the same swap, is only tested.
+These hold for the areas and costs of any recipe, as they're handed to the screen:
+- The rows are the recipe's own steps and products, in the order that they run, with none left out.
+- A product is exactly the pixels that overlap the ground inside all of its crops, on a scene of any shape. A recipe can't be planned just when that leaves a product with none, and working out the areas never panics.
+- No step is short of pixels. Each receives its parent's output, and both that and what it must read have every pixel that a product below it depends on.
+- What a step must read has no spare border. A crop gives just that, and every other step makes all that it can of what it receives.
+- Each row's work and storage, the night's work, its peak and the size of its products are exactly as "How it counts" says.
+
+These hold for each change to a recipe:
+- Moving a step is accepted exactly when there's a step above it, or a single one below it, and the two are declared safe to swap. It trades just those two steps, in just the products below the step that moves. The other products stay as they were. A new recipe declares no swaps, and declaring or withdrawing one affects no other pair.
 - A step is offered a merge with exactly those of its siblings that have the same settings, so the two match from the source down. No recipe, even one from an edited file, shares steps that don't.
-- Merging, unsharing and reordering keep every product, with the same steps in the same order. Adding, changing or removing a step leaves the branches that don't go through that row alone. That these edits have their intended effect is only tested.
-- The night's work is the sum of its rows' work, and no row's storage is above the peak.
+- Merging, unsharing and reordering keep every product, with the same steps in the same order. Unsharing does give the branch its own copy, and reordering moves it past just its neighbor. That a merge leaves the step shared, and when unsharing is refused, are only tested.
+- Adding, changing or removing a step does just that to each product below the row, and leaves the others alone. Adding, renaming or removing a product changes no other.
+
+For saving, the record that's written holds the whole recipe, and gives the same one back. The program's only use of files is to read one with `io.read`, and to replace one with `io.update`.
+
+The proofs stop at the screen, the keyboard and the JSON text. Apart from working out the areas, they're about calls that finish, and don't rule out a panic.
+
+## What's checked at run time
+
+- A number from a file or a form is checked against its limits.
+- A sum that overflowed would panic, and not wrap. That would take billions of rows.
+- A change checks that the selected row is a node of the recipe.
+
+After a panic in the interface, the recipe is as it was before that key.
 
 ## What's only tested
 
-Each row's work and storage are compared with sums done by hand, and storage with a slow model too. The areas that must be read are compared with a model that follows single pixels. Saving is tested with crashes, a failing disk and two engineers on one file. The screen, the forms and undo are tested with chosen keys and random ones. test/large.py runs a recipe of 52,000 rows.
+- **The screen.** Its areas, amounts, totals and previews are compared with a slow model, src/model.tests, which follows single pixels through generated recipes and scenes. The rounding of amounts, the outline's lines, the map and the yellow marks have examples.
+- **The keys.** That each makes the change it should, at the selected row, is tested with chosen keys, as are the forms, the dialogs, undo and Ctrl-C. Random keys test that undo leads back to the start, and random changes are checked against the outline.
+- **Saving.** Generated recipes are written as JSON and read back. Saves are tested with crashes, a failing disk and two engineers on one file. That nothing is saved or overwritten unasked is only tested.
+- **Size.** test/large.py runs a recipe of 52,000 rows.
