@@ -110,10 +110,6 @@ fn needs_of(rows: [Row], grids: [Grid], products: [Area]) -> List<Need> {
       if asked[i] is some(area) { is_asked_for(rows, needs, i, at, area) }
     }
 
-    invariant every i in at..rows.size {
-      rows[i].item is :product(_) or is_asked_for(rows, needs, i, i + 1, needs[i].wanted)
-    }
-
     invariant every i in max(at, 1)..rows.size {
       if rows[i].parent >= at {
         needs[rows[i].parent].wanted.covers(needs[i].must_read)
