@@ -50,7 +50,7 @@ The recipe is JSON, as in [examples/coast.json](examples/coast.json). Each produ
 
 These hold for the areas and costs of any recipe, as they're handed to the screen:
 - The rows are the recipe's own steps and products, in the order that they run, with none left out.
-- A product is exactly the pixels that overlap the ground inside all of its crops, on a scene of any shape. A recipe can't be planned just when that leaves a product with none, and working out the areas never panics.
+- A product is exactly the pixels that overlap the ground inside all of its crops, on a scene of any shape. Working out the areas fails only when a product would have none, always fails then, and never panics.
 - No step is short of pixels. Each receives its parent's output, and both that and what it must read have every pixel that a product below it depends on.
 - What a step must read has no spare border. A crop gives just that, and every other step makes all that it can of what it receives.
 - Each row's work and storage, the night's work, its peak and the size of its products are exactly as "How it counts" says.
