@@ -1,4 +1,5 @@
 // These tests run the real main on a simulated machine, where waiting takes no time.
+import sim
 import sockets { FakeSignals }
 import system { FakeDisk, FakeEnv, FakeLog, FakeStdin, FakeStdout }
 import unix { FakeTerminal }
@@ -98,6 +99,38 @@ test "of two engineers with the same file, the second to save is warned" with sc
     expect read_file("r.json") == with_scenes(lost)
     expect_exit(winner, "q", 0)
     expect_exit(loser, "q", 0)
+  })
+}
+
+test "a save doesn't freeze the screen while someone else's is stuck halfway" with scenarios {
+  operation = each(1..=30)
+  with_machine(() => {
+    ann = start_on("r.json")
+    set_scenes(ann, 7)
+    (_, during_pause) = sim.pause_at_file_operation(
+      operation,
+      1m,
+      () => {
+        ann.type_text("s")
+        wait(2m)
+      },
+      _ => {
+        bo = start_on("r.json")
+        set_scenes(bo, 8)
+        bo.type_text("s")
+        expect becomes_true(
+          10s,
+          () => ["Saved.", "Not saved"].any(said => screen(bo).contains(said)),
+        )
+        bo
+      },
+    )
+
+    if operation == 30 { expect during_pause is none }  // So no operation was left out.
+    if during_pause is some(bo) {
+      press(bo, "so", "Saved.")
+      expect read_file("r.json") == with_scenes(8)
+    }
   })
 }
 
