@@ -64,6 +64,9 @@ pub fn open(path: Path) -> (RecipeFile, Night) {
 pub fn RecipeFile.save(edit self, recipe: Recipe, overwrites: Bool) {
   claim never uses files except [io.update]
 
+  // The screen takes no keys during a save, so it mustn't wait long for another one to finish.
+  claim before io.update(wait: patience) { patience <= 10s }
+
   contents = encode(recipe).into_bytes()
   io.update(@path, found => {
     if not overwrites and found is some(bytes) and bytes != contents and not @last_held(bytes) {
