@@ -26,4 +26,5 @@
 - Nothing is saved unasked. Quitting or Ctrl-C with unsaved changes asks first. If a signal or a second Ctrl-C ends the program, the unsaved recipe is printed.
 - Ctrl-C works over any dialog, and drops what was typed into a form. It counts as the second whenever the question is on the screen, even after `q`.
 - A save asks before it replaces a file that something else has changed, unless that's gone or already holds the same. A file that isn't a valid recipe, or has an unknown field, is refused and left alone.
+- A save waits 5 seconds for another one to finish, and then says that it wasn't saved.
 - The exit code is 0 after quitting, 1 if the file or the terminal can't be used, 2 for a wrong command line, and 130 after Ctrl-C.

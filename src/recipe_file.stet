@@ -68,7 +68,7 @@ pub fn RecipeFile.save(edit self, recipe: Recipe, overwrites: Bool) {
   claim before io.update(wait: patience) { patience <= 10s }
 
   contents = encode(recipe).into_bytes()
-  io.update(@path, found => {
+  io.update(@path, wait: 5s, found => {
     if not overwrites and found is some(bytes) and bytes != contents and not @last_held(bytes) {
       fail ChangedElsewhere {}
     }
