@@ -202,6 +202,18 @@ test "after SIGTERM, unsaved changes are printed and the file is left alone" wit
   })
 }
 
+test "a name in someone else's file can't send a command to my terminal" with scenarios {
+  with_machine(() => {
+    // U+009D begins a command, here one that sets the window's title.
+    write_file("r.json", with_scenes(10).replace("Port", `\u009d0;Hello\u009c`))
+    process = start_on("r.json")
+    set_scenes(process, 7)
+    expect_exit(process, "\x03\x03", 130)
+    expect not process.terminal_output().contains("\u{9d}")
+    expect process.terminal_output().contains(`"name": "\u009d0;Hello\u009c"`)
+  })
+}
+
 test "Ctrl-C isn't a success" with scenarios {
   with_machine(() => expect_exit(start_on("r.json"), "\x03", 130))
 }
