@@ -30,6 +30,19 @@ test "a recipe comes back as it was saved" (
   expect decode(encode(recipe)) == recipe
 }
 
+test "whatever a name holds, the recipe's text is safe to print, and reads back" {
+  var every_char = ""
+  for code in 0..=0x10ffff {
+    if Char.of(u32(code)) is some(char) { every_char.push_char(char) }
+  }
+
+  var recipe = coast()
+  recipe.rename_product(0, every_char)
+  text = encode(recipe)
+  expect text.char_list().count(char => char != '\n' and char.is_unsafe_to_print()) == 0
+  expect decode(text) == recipe
+}
+
 test "a file can be written by hand" {
   recipe = open_text(by_hand)
   expect recipe.is_safe_to_swap(:shrink, :crop) and not recipe.is_safe_to_swap(:crop, :smooth)
