@@ -37,7 +37,23 @@ fn from_saved(saved: Saved) -> Recipe {
 // Nothing of a recipe is left out of the record that's saved, and that record is never refused.
 pub proof fn saved_record_is_whole(recipe: Recipe) { claim from_saved(to_saved(recipe)) == recipe }
 
-pub fn encode(recipe: Recipe) -> Text { json.pretty(json.encode(to_saved(recipe))) + "\n" }
+pub fn encode(recipe: Recipe) -> Text {
+  json.pretty(safe_to_print(json.encode(to_saved(recipe)))) + "\n"
+}
+
+// A recipe may be printed, and JSON lets a name keep some characters that a terminal would act on.
+fn safe_to_print(compact_json: Str) -> Text {
+  var safe = ""
+  for char in compact_json.chars {
+    if char.is_unsafe_to_print() {
+      for unit in "{char}".to_utf16() { safe.add("\\u{Int(unit).hex(4)}") }
+    } else {
+      safe.push_char(char)
+    }
+  }
+
+  safe
+}
 
 // An unknown field is refused, because the next save would drop it.
 fn decode(contents: [u8]) -> Recipe {
