@@ -1,8 +1,8 @@
 // A Session runs the view with no terminal.
 import extra/tui { Frame }
 import ./model
-import ./recipe { Recipe }
-import ./samples { Scene, Sketch, branch, coast, crop, recipe_of, sketched }
+import ./recipe { Recipe, Source }
+import ./samples { Scene, Sketch, branch, coast, crop, recipe_of, sketched, small_source }
 import ./step { Kind }
 
 const down = "\x1b[B"
@@ -39,6 +39,30 @@ test "the screen shows each row's areas and costs, and the night's totals" {
   expect shows(screen, "Receives 100×100 at 0,0, needs 32.6%")
   expect shows(screen, "Gives 100×100 at 0,0")
   expect shows(screen, "Now 2.92 Mpx 60.0 kB") and shows(screen, "Products 26.5 kB in all")
+}
+
+test "the outline shows sides of more than five digits" {
+  source = Source { ..small_source, width: 250_000, height: 120_000 }
+  var app = App.new(Night.of(recipe_of([branch("A", 0, [])], source)))
+  expect shows(press(edit app, []), "◆ A 250000×120000 250000×120000 300 Gpx")
+}
+
+test "the panel says how much is needed of an image that has been cropped" {
+  steps = [crop(1000, 1000, 10_000, 10_000), crop(2000, 2000, 5000, 5000)]
+  recipe = recipe_of([branch("A", 0, copy steps), branch("B", 1, copy steps[..1])], Source {
+    ..small_source,
+    width: 12_000,
+    height: 12_000,
+  })
+
+  var app = App.new(Night.of(recipe))
+  screen = press(edit app, [down, down])
+  expect shows(screen, "Receives 10000×10000 at 1000,1000") and shows(screen, " 25%")
+}
+
+test "a huge rise in the work leaves room for the change in the peak" {
+  var app = App.new(Night.of(Recipe.new()))
+  expect shows(press(edit app, ["a2300\r"]), "▲ 100%")
 }
 
 // A generated recipe has at most 91 rows, and they all fit here.
