@@ -3,7 +3,7 @@ import extra/tui { Frame }
 import ./model
 import ./recipe { Recipe, Source }
 import ./samples { Scene, Sketch, branch, coast, crop, recipe_of, sketched, small_source }
-import ./step { Kind }
+import ./step { Kind, Radius, Step, Window }
 
 const down = "\x1b[B"
 const up = "\x1b[A"
@@ -99,10 +99,54 @@ test "the areas and amounts on the screen are the model's" (
   expect shows(screen, "Products {amounts.bytes(totals.delivered)} in all")
 }
 
+// The areas are too large for the model here, so they're the night's own, which are proved.
+test "at any size, every figure is shown in full" (
+  saved: Source,
+  source: Source,
+  window: Window,
+  radius: Radius,
+  choice: u8,
+) {
+  columns = each(80, 110)
+  (x, y) = (window.x % source.width, window.y % source.height)
+  steps: List<Step> = [crop(x, y, window.width, window.height), :smooth(radius), :shrink(2)]
+  var recipe = recipe_of([branch("A", 0, []), branch("B", 0, [])], saved)
+  recipe.toggle_swap(:crop, :smooth)
+  recipe.toggle_swap(:smooth, :shrink)
+  var app = App.new(Night.of(recipe))
+  app.make(:set_source(source))
+  for step in steps { app.make(:add_step(:below, step)) }
+  app.select(choice % app.night().rows.size)
+  screen = press(edit app, [], (columns, 24))
+
+  workload = app.night().workload
+  for at, stage in app.night().stages {
+    areas = "{size_words(stage.must_read)} {size_words(stage.receives)}"
+    cost = workload.costs[at]
+    expect shows(screen, " {areas} {amounts.pixels(cost.work)} {amounts.bytes(cost.storage)}")
+  }
+
+  stage = app.stage()
+  expect shows(screen, "Must read {area_words(stage.must_read)}")
+  expect shows(screen, "Receives {area_words(stage.receives)}")
+  expect shows(screen, "Gives {area_words(stage.gives)}")
+  expect shows(screen, " {amounts.percent(stage.must_read.pixels(), stage.receives.pixels())}")
+
+  (work, peak) = changes(app.saved.workload.totals, workload.totals)
+  expect shows(screen, "Since saved {work} {peak}")
+  for preview in app.previews {
+    (next_work, next_peak) = changes(workload.totals, preview.totals)
+    expect shows(screen, "{preview.title} work {next_work}, peak {next_peak}")
+  }
+}
+
+fn changes(was: Totals, now: Totals) -> (Text, Text) {
+  (amounts.change(was.work, now.work), amounts.change(was.peak_storage, now.peak_storage))
+}
+
 // How the work and the peak differ between two recipes, by the model.
 fn trends(before: Recipe, after: Recipe) -> (Text, Text) {
-  (was, now) = (model.workload_of(before).totals, model.workload_of(after).totals)
-  (amounts.change(was.work, now.work), amounts.change(was.peak_storage, now.peak_storage))
+  changes(model.workload_of(before).totals, model.workload_of(after).totals)
 }
 
 test "a key is previewed just when it would work, and then does what the preview said" (
