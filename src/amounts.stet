@@ -34,19 +34,31 @@ pub fn pixels(amount: i128) -> Text { "{scaled(amount)}px" }
 
 pub fn bytes(amount: i128) -> Text { "{scaled(amount)}B" }
 
-// A percentage, to a tenth. It's never rounded to 0% or 100% unless it's exactly that.
+// A percentage, to a tenth. It's never rounded down to 0% or up to 100%.
 pub fn percent(part: i128, whole: i128) -> Text {
-  require part >= 0 and whole > 0
+  require part >= 0 and whole > 0 and part / whole < 100
 
-  tenths = part.mul_div(1000, whole, :half_up) else panic("no change is 10^35-fold")
+  tenths = part.mul_div(1000, whole, :half_up) else panic("a part is under 100 wholes")
   if tenths == 0 and part > 0 { return "<0.1%" }
   if tenths == 1000 and part < whole { return ">99.9%" }
   if tenths % 10 == 0 { "{tenths / 10}%" } else { "{tenths / 10}.{tenths % 10}%" }
 }
 
+// How many times the one amount is the other, as in "181k×". That has to be 100 or more.
+fn multiple(amount: i128, of: i128) -> Text {
+  // From 1,000 on, `scaled` does the rounding.
+  times = amount / of
+  rounds_up = times < 1000 and amount % of >= of - amount % of
+  scaled(if rounds_up { times + 1 } else { times }).replace(" ", "") + "×"
+}
+
+// A rise to 100 times as much or more is a multiple, since its percentage could be too long to
+// show.
 pub fn change(before: i128, after: i128) -> Text {
   if after < before {
     "▼ {percent(before - after, before)}"
+  } else if after / before >= 100 {
+    "▲ {multiple(after, before)}"
   } else if after > before {
     "▲ {percent(after - before, before)}"
   } else {

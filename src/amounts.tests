@@ -12,6 +12,13 @@ test "a change is never rounded away" {
   expect change(1_000_000, 1_000_001) == "▲ <0.1%" and change(1_000_000, 1) == "▼ >99.9%"
 }
 
+test "a large rise is a multiple" {
+  expect change(1000, 99_999) == "▲ 9899.9%" and change(1000, 100_000) == "▲ 100×"
+  expect change(10, 1004) == "▲ 100×" and change(10, 1005) == "▲ 101×"
+  expect change(10, 9995) == "▲ 1.00k×" and change(10, 10_049) == "▲ 1.00k×"
+  expect change(2, 361_203) == "▲ 181k×" and change(1, i128.max_value()) == "▲ 170000000Q×"
+}
+
 // 25,000 sharpens at the limits come to the first of these.
 test "an amount beyond the last prefix has more digits" {
   quetta = i128(1_000_000_000_000_000) * 1_000_000_000_000_000

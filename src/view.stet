@@ -15,12 +15,22 @@ import ./workload { Totals }
 // The map is left out of a narrower screen.
 const columns_for_map = 110
 
-table Column | title: Str  | width: ui.Length | align: ui.Align {
-  step       | "Step"      | :fill            | :left
-  must_read  | "Must read" | :fixed(11)       | :right
-  receives   | "Receives"  | :fixed(11)       | :right
-  work       | "Work"      | :fixed(9)        | :right
-  storage    | "Storage"   | :fixed(8)        | :right
+table Column | title: Str  | align: ui.Align {
+  step       | "Step"      | :left
+  must_read  | "Must read" | :right
+  receives   | "Receives"  | :right
+  work       | "Work"      | :right
+  storage    | "Storage"   | :right
+}
+
+fn Column.width(self, night: Night) -> ui.Length {
+  match self {
+    :step => :fill
+    // No area is larger than the scene that the source receives.
+    :must_read | :receives => :fixed(max(size_text(night.stages[0].receives).char_count(), 11))
+    :work => :fixed(9)
+    :storage => :fixed(8)
+  }
 }
 
 // This runs again after every key, so it changes the state only inside a handler.
@@ -31,7 +41,7 @@ pub fn show(edit app: App, file_name: Str) {
     if columns >= columns_for_map { scene_map.show(app.stage()) }
   }))
 
-  ui.row(height: :fixed(9), () => {
+  ui.row(height: :fixed(10), () => {
     selection_panel(app)
     totals_panel(app)
   })
@@ -95,7 +105,7 @@ fn title_line(app: App, file_name: Str) {
 fn outline_table(edit app: App) {
   headings = Column.all.map(column => ui.TableColumn {
     title: column.title,
-    width: column.width,
+    width: column.width(app.night()),
     align: column.align,
   })
 
@@ -156,7 +166,8 @@ fn selection_panel(app: App) {
   needed = amounts.percent(stage.must_read.pixels(), stage.receives.pixels())
   ui.panel(stage.row.item.title(), width: :fill, () => {
     fact("Must read", area_text(stage.must_read))
-    fact("Receives", "{area_text(stage.receives)}, needs {needed}")
+    fact("Receives", area_text(stage.receives))
+    fact("Needs", "{needed} of that")
     fact("Gives", area_text(stage.gives))
     for preview in app.previews {
       title = Run { text: preview.title.pad_end(10), style: Style { color: :cyan } }

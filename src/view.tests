@@ -36,7 +36,7 @@ test "the screen shows each row's areas and costs, and the night's totals" {
   screen = press(edit app, [down, down])
   expect shows(screen, "│ Smooth radius 2 74×44 100×100 2.50 Mpx 60.0 kB")
   expect shows(screen, "Must read 74×44 at 8,8")
-  expect shows(screen, "Receives 100×100 at 0,0, needs 32.6%")
+  expect shows(screen, "Receives 100×100 at 0,0 ") and shows(screen, "Needs 32.6% of that")
   expect shows(screen, "Gives 100×100 at 0,0")
   expect shows(screen, "Now 2.92 Mpx 60.0 kB") and shows(screen, "Products 26.5 kB in all")
 }
@@ -57,16 +57,16 @@ test "the panel says how much is needed of an image that has been cropped" {
 
   var app = App.new(Night.of(recipe))
   screen = press(edit app, [down, down])
-  expect shows(screen, "Receives 10000×10000 at 1000,1000") and shows(screen, " 25%")
+  expect shows(screen, "Receives 10000×10000 at 1000,1000") and shows(screen, "Needs 25% of that")
 }
 
 test "a huge rise in the work leaves room for the change in the peak" {
   var app = App.new(Night.of(Recipe.new()))
-  expect shows(press(edit app, ["a2300\r"]), "▲ 100%")
+  expect shows(press(edit app, ["a2300\r"]), "Last change ▲ 181k× ▲ 100%")
 }
 
 // A generated recipe has at most 91 rows, and they all fit here.
-const tall = (100, 105)
+const tall = (100, 106)
 
 fn size_words(area: Area) -> Text { "{area.x.end - area.x.start}×{area.y.end - area.y.start}" }
 
@@ -91,7 +91,7 @@ test "the areas and amounts on the screen are the model's" (
 
   selected = rows[choice % rows.size]
   expect shows(screen, "Must read {area_words(selected.must_read)} ")
-  expect shows(screen, "Receives {area_words(selected.receives)},")
+  expect shows(screen, "Receives {area_words(selected.receives)} ")
   expect shows(screen, "Gives {area_words(selected.gives)} ")
 
   totals = workload.totals
@@ -130,7 +130,7 @@ test "at any size, every figure is shown in full" (
   expect shows(screen, "Must read {area_words(stage.must_read)}")
   expect shows(screen, "Receives {area_words(stage.receives)}")
   expect shows(screen, "Gives {area_words(stage.gives)}")
-  expect shows(screen, " {amounts.percent(stage.must_read.pixels(), stage.receives.pixels())}")
+  expect shows(screen, "Needs {amounts.percent(stage.must_read.pixels(), stage.receives.pixels())}")
 
   (work, peak) = changes(app.saved.workload.totals, workload.totals)
   expect shows(screen, "Since saved {work} {peak}")
@@ -231,7 +231,7 @@ test "a wide screen has a map of the selected row" {
   expect not press(edit app, [], (109, 24)).contains("cut off")
   expect press(edit app, [], (110, 24)).contains("████████")
 
-  port = press(edit app, [down.repeat(4)], (110, 24))
+  port = press(edit app, [down.repeat(4)], (110, 25))
   expect port.count(" ·█████············ ") == 3 and not port.contains("▒▒")
 }
 
