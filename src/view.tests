@@ -65,6 +65,18 @@ test "a huge rise in the work leaves room for the change in the peak" {
   expect shows(press(edit app, ["a2300\r"]), "Last change ▲ 181k× ▲ 100%")
 }
 
+// Each level is a product, and is shrunk again for the next.
+fn pyramid(levels: Size) -> Recipe {
+  recipe_of(
+    List.filled_by(levels, n => branch("Level {n}", max(n - 1, 0), List.filled(n, Step.shrink(2))))
+  )
+}
+
+test "the last level of a pyramid can be read in the outline" {
+  var app = App.new(Night.of(pyramid(16)))
+  expect shows(press(edit app, [down.repeat(31)]), "◆ Level 15 1×1 1×1")
+}
+
 // A generated recipe has at most 91 rows, and they all fit here.
 const tall = (100, 106)
 
