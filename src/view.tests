@@ -77,6 +77,18 @@ test "the last level of a pyramid can be read in the outline" {
   expect shows(press(edit app, [down.repeat(31)]), "◆ Level 15 1×1 1×1")
 }
 
+test "however deep a row is, the outline has room for a title of 20 characters" (
+  levels: u8,
+  choice: u16,
+) {
+  var app = App.new(Night.of(pyramid(Int(levels) + 1)))
+  app.select(Int(choice) % app.night().rows.size)
+  if app.stage().row.item is :product(_) { app.make(:rename_product("Eighteen character")) }
+
+  areas = "{size_words(app.stage().must_read)} {size_words(app.stage().receives)}"
+  expect shows(press(edit app, []), "{app.stage().row.item.title()} {areas}")
+}
+
 // A generated recipe has at most 91 rows, and they all fit here.
 const tall = (100, 106)
 
