@@ -180,8 +180,11 @@ pub fn Item.title(self) -> Text {
   }
 }
 
+// More lines than this would leave too little room for a row's title.
+const max_guides = 6
+
 // The lines to the left of a row. The outline is indented only where it forks, so a long chain of
-// steps stays in one column.
+// steps stays in one column. A row that's below too many forks has their number in place of some.
 pub fn guides(rows: [Row], at: Size) -> Text {
   var pieces = List<Str>(), current = at
   while current > 0 {
@@ -190,7 +193,9 @@ pub fn guides(rows: [Row], at: Size) -> Text {
     current = row.parent
   }
 
-  pieces.reversed().join("")
+  pieces.reverse()
+  if pieces.size <= max_guides { return pieces.join("") }
+  pieces[..max_guides - 2].join("") + "{pieces.size}".pad_start(3) + pieces[pieces.size - 1]
 }
 
 table guide(starts_branch: Bool, is_last_child: Bool) -> Str {

@@ -1,4 +1,4 @@
-import ./samples { branch, coast, recipe_of }
+import ./samples { branch, coast, pyramid, recipe_of }
 
 test "a shared step is one row, and the outline is indented where it forks" {
   rows = rows_of(coast())
@@ -21,4 +21,18 @@ test "a shared step is one row, and the outline is indented where it forks" {
 test "a fork may have more than two branches" {
   rows = rows_of(recipe_of(["A", "B", "C"].map(name => branch(name, 0, []))))
   expect List.filled_by(rows.size, at => guides(rows, at)) == ["", "├ ", "├ ", "└ "]
+}
+
+test "below six forks, a row says how many it's below" {
+  rows = rows_of(pyramid(9))
+  lines = List.filled_by(rows.size, at => "|" + guides(rows, at) + rows[at].item.title())
+  expect lines[11..].join("\n") == """
+    |          ├ ◆ Level 5
+    |          └ Shrink ÷2
+    |          7├ ◆ Level 6
+    |          7└ Shrink ÷2
+    |          8├ ◆ Level 7
+    |          8└ Shrink ÷2
+    |          8  ◆ Level 8
+    """
 }

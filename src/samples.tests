@@ -25,6 +25,13 @@ pub fn coast() -> Recipe {
   ])
 }
 
+// Each level is a product, and is shrunk again for the next.
+pub fn pyramid(levels: Size) -> Recipe {
+  recipe_of(List.filled_by(levels, n => {
+    branch("Level {n}", max(n - 1, 0), List.filled(n, Step.shrink(2)))
+  }))
+}
+
 // Steps to generate recipes from. There are few, so that branches often match, and the crops all
 // overlap, so that no product is empty.
 pub table Sample | step: Step {

@@ -2,7 +2,7 @@
 import extra/tui { Frame }
 import ./model
 import ./recipe { Recipe, Source }
-import ./samples { Scene, Sketch, branch, coast, crop, recipe_of, sketched, small_source }
+import ./samples { Scene, Sketch, branch, coast, crop, pyramid, recipe_of, sketched, small_source }
 import ./step { Kind, Radius, Step, Window }
 
 const down = "\x1b[B"
@@ -63,13 +63,6 @@ test "the panel says how much is needed of an image that has been cropped" {
 test "a huge rise in the work leaves room for the change in the peak" {
   var app = App.new(Night.of(Recipe.new()))
   expect shows(press(edit app, ["a2300\r"]), "Last change ▲ 181k× ▲ 100%")
-}
-
-// Each level is a product, and is shrunk again for the next.
-fn pyramid(levels: Size) -> Recipe {
-  recipe_of(
-    List.filled_by(levels, n => branch("Level {n}", max(n - 1, 0), List.filled(n, Step.shrink(2))))
-  )
 }
 
 test "the last level of a pyramid can be read in the outline" {
