@@ -320,6 +320,14 @@ test "each cell of the grid declares the pair of its row and column, and no othe
   expect app.night().recipe == coast()
 }
 
+test "withdrawing a swap and declaring it again leaves nothing to save" {
+  var recipe = coast()
+  recipe.toggle_swap(:crop, :smooth)
+  recipe.toggle_swap(:crop, :shrink)
+  var app = App.new(Night.of(recipe))
+  expect not press(edit app, ["d", right, "  ", escape]).contains("unsaved")
+}
+
 test "Shift with an arrow, Enter and Delete do the same as K, J, e and x" {
   (key, letter) = each(("\x1b[1;2A", "K"), ("\x1b[1;2B", "J"), ("\r3\r", "e3\r"), ("\x1b[3~", "x"))
   var recipe = recipe_of([branch("A", 0, [:shrink(2), :smooth(2), :shrink(3)])])
