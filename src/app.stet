@@ -3,7 +3,7 @@ import ./change { Change, Preview, Version }
 import ./form { Form }
 import ./night { Night }
 import ./plan { Stage }
-import ./recipe { Position, Refusal }
+import ./recipe { Position, Recipe, Refusal }
 import ./step { Kind }
 import ./workload { Totals }
 
@@ -128,7 +128,18 @@ pub fn App.remove_row(edit self) {
   }
 }
 
-pub fn App.has_unsaved_changes(self) -> Bool { @night().recipe != @saved.recipe }
+pub fn App.has_unsaved_changes(self) -> Bool {
+  // Any difference that the engineer could see counts, and no other.
+  claim result == not is_same_recipe(@current.night.recipe, @saved.recipe)
+
+  @night().recipe != @saved.recipe
+}
+
+spec fn is_same_recipe(now: Recipe, was: Recipe) -> Bool {
+  now.source == was.source
+    and now.branches == was.branches
+    and every a: Kind, b: Kind { now.is_safe_to_swap(a, b) == was.is_safe_to_swap(a, b) }
+}
 
 pub fn App.mark_saved(edit self) {
   @saved = @current.night
