@@ -132,7 +132,8 @@ pub fn App.has_unsaved_changes(self) -> Bool {
   // Any difference that the engineer could see counts, and no other.
   claim result == not is_same_recipe(@current.night.recipe, @saved.recipe)
 
-  @night().recipe != @saved.recipe
+  (now, was) = (@night().recipe, @saved.recipe)
+  now.source != was.source or now.branches != was.branches or not now.allows_same_swaps(was)
 }
 
 spec fn is_same_recipe(now: Recipe, was: Recipe) -> Bool {

@@ -6,6 +6,11 @@ pub fn Recipe.is_safe_to_swap(self, a: Kind, b: Kind) -> Bool {
   @safe_swaps.has((a, b)) or @safe_swaps.has((b, a))
 }
 
+// The order in which the pairs were declared doesn't matter, and nor does their direction.
+pub fn Recipe.allows_same_swaps(self, other: Recipe) -> Bool {
+  Kind.all.all(a => Kind.all.all(b => @is_safe_to_swap(a, b) == other.is_safe_to_swap(a, b)))
+}
+
 // Declares a pair safe to swap, or withdraws that.
 pub fn Recipe.toggle_swap(edit self, a: Kind, b: Kind) {
   claim @source == old @source and @branches == old @branches
