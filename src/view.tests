@@ -360,6 +360,16 @@ test "a recipe is built from nothing" {
   expect app.night().recipe == coast()
 }
 
+fn names(app: App) -> List<Text> {
+  app.night().recipe.branches.map(each_branch => "{each_branch.product.name}")
+}
+
+test "after a product is removed, the next one isn't given a name that's taken" {
+  var app = App.new(Night.of(Recipe.new()))
+  _ = press(edit app, ["n\r", "n\r", home, down, "x", "n\r"])
+  expect names(app) == ["Product 2", "Product 3", "Product 4"]
+}
+
 test "a form stays open until its values are acceptable" {
   var app = App.new(Night.of(coast()))
   expect shows(press(edit app, ["e0\r"]), "Width must be a whole number from 1 to 10000000.")
