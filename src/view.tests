@@ -370,6 +370,13 @@ test "after a product is removed, the next one isn't given a name that's taken" 
   expect names(app) == ["Product 2", "Product 3", "Product 4"]
 }
 
+test "a suggested name is never another product's" (numbers: List<u8>) {
+  taken: List<Text> = ["A"] + numbers.map(number => "Product {number % 12}")
+  var app = App.new(Night.of(recipe_of(taken.map(name => branch(name, 0, [])))))
+  _ = press(edit app, ["n\r"])
+  expect names(app)[..taken.size] == taken and not taken.has(names(app)[taken.size])
+}
+
 test "a form stays open until its values are acceptable" {
   var app = App.new(Night.of(coast()))
   expect shows(press(edit app, ["e0\r"]), "Width must be a whole number from 1 to 10000000.")
