@@ -112,7 +112,11 @@ pub fn App.start_step(edit self, position: Position, kind: Kind) {
 }
 
 pub fn App.start_product(edit self) {
-  @open(:form(Form.to_add_product(@night().recipe.branches.size + 1)))
+  branches = @night().recipe.branches
+  taken = Set.of(branches.map(branch => "{branch.product.name}"))
+  var number = branches.size + 1
+  while taken.has("Product {number}") { number += 1 }
+  @open(:form(Form.to_add_product("Product {number}")))
 }
 
 // The form stays open if its change is refused.

@@ -60,11 +60,8 @@ pub fn Form.to_add_step(position: Position, kind: Kind, source: Source) -> Form 
   Form { subject: :new_step(position, kind), entries: entries_of(suggestion) }
 }
 
-pub fn Form.to_add_product(number: Int) -> Form {
-  Form {
-    subject: :new_product,
-    entries: [Entry { field: :product_name, initial: "Product {number}" }],
-  }
+pub fn Form.to_add_product(take suggestion: Text) -> Form {
+  Form { subject: :new_product, entries: [Entry { field: :product_name, initial: suggestion }] }
 }
 
 fn entry(field: Field, initial: Int) -> Entry { Entry { field, initial: "{initial}" } }

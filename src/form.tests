@@ -71,7 +71,7 @@ test "a value that's out of range is refused" {
 
 test "nothing that's typed causes a panic" (kind: Kind, value: Text, name: Text) {
   _ = filled(kind, [value]) catch Refused(_) {}
-  var form = Form.to_add_product(2)
+  var form = Form.to_add_product("Product 2")
   form.entries[0].typed = name
   _ = form.change()
 }
