@@ -1,8 +1,9 @@
 // Adds, changes and removes steps and products.
 part of recipe
 
-// Each product below the node has `added` in place of its steps `start..end`. The branches that
-// don't go through the node are exactly as they were.
+// Each product below the node has `added` in place of its steps `start..end`, and they share those
+// with each other, along with all that they shared before. The branches that don't go through the
+// node are exactly as they were.
 pub spec fn is_spliced(
   after: Recipe,
   before: Recipe,
@@ -19,6 +20,9 @@ pub spec fn is_spliced(
         now.name == was.name
           and 0 <= start <= end <= was.steps.size
           and now.steps == was.steps[..start] + added + was.steps[end..]
+          and after.branches[i].shared
+            == before.branches[i].shared
+              + if i > node.branch { added.size - (end - start) } else { 0 }
       } else {
         after.branches[i] == before.branches[i]
       }
@@ -100,6 +104,8 @@ pub fn Recipe.add_product(edit self, place: Place, take name: Name) -> Place {
   claim @branches[result.branch].product.name == old name
   claim @branches[result.branch].product.steps
     == (old @branches)[place.branch].product.steps.first_items(place.depth)
+
+  claim @branches[result.branch].shared == @branches[result.branch].product.steps.size
 
   steps = @branches[place.branch].product.steps
   shared = min(place.depth, steps.size)
