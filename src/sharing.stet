@@ -2,7 +2,7 @@
 part of recipe
 
 // Whether two different nodes have the same parent and the same step.
-spec fn are_twins(recipe: Recipe, a: Place, b: Place) -> Bool {
+pub spec fn are_twins(recipe: Recipe, a: Place, b: Place) -> Bool {
   a.depth == b.depth
     and a.branch != b.branch
     and recipe.has_node(a)
@@ -50,6 +50,23 @@ pub fn Recipe.merge_offers(self, place: Place) -> List<Place> {
   offers
 }
 
+// The products that were below `a` or `b`, and no others, now go through the one step at `to`.
+pub spec fn is_joined(after: Recipe, to: Place, before: Recipe, a: Place, b: Place) -> Bool {
+  (first, second) = if a.branch < b.branch { (a, b) } else { (b, a) }
+  if second.branch >= before.branches.size { return false }
+  (seam, count) = (before.end_of(first), before.end_of(second) - second.branch)
+  end = seam + count
+  to == first
+    and after.has_node(to)
+    and end <= after.branches.size
+    and share_down_to(after.branches, to.branch, end, to.depth)
+    and (end == after.branches.size or after.branches[end].shared < to.depth)
+    and (every i in first.branch..seam { after.branches[i] == before.branches[i] })
+    and every k in 0..count {
+      after.branches[seam + k].product == before.branches[second.branch + k].product
+    }
+}
+
 // Makes one step out of two that match. The later one's branches move up to join the earlier one's.
 // Returns the place of the step that's left.
 pub fn Recipe.merge(edit self, place: Place, other: Place) -> Place {
@@ -57,6 +74,7 @@ pub fn Recipe.merge(edit self, place: Place, other: Place) -> Place {
 
   claim keeps_products(self, old self)
   claim succeeds == (old self).merge_offers(place).has(other)
+  claim if succeeds { is_joined(self, result, old self, place, other) }
 
   if not @merge_offers(place).has(other) { fail Refusal.no_match }
 
@@ -73,7 +91,7 @@ pub fn Recipe.merge(edit self, place: Place, other: Place) -> Place {
 
 // The branches through `from` are now those through `to`, and share the step above with no other.
 // The other products run in the same order as before.
-spec fn is_split_off(after: Recipe, to: Place, before: Recipe, from: Place) -> Bool {
+pub spec fn is_split_off(after: Recipe, to: Place, before: Recipe, from: Place) -> Bool {
   if from.branch >= before.branches.size or to.branch >= after.branches.size { return false }
   count = before.end_of(from) - from.branch
   end = to.branch + count
@@ -89,11 +107,19 @@ spec fn is_split_off(after: Recipe, to: Place, before: Recipe, from: Place) -> B
     and other_products(after, to.branch, count) == other_products(before, from.branch, count)
 }
 
+// Whether there's a step above the node, which a branch that isn't below the node goes through too.
+pub spec fn shares_step_above(recipe: Recipe, node: Place) -> Bool {
+  if node.depth < 2 or node.branch >= recipe.branches.size { return false }
+  recipe.branches[node.branch].shared >= node.depth - 1
+    or (recipe.branches.get(recipe.end_of(node)) is some(next) and next.shared >= node.depth - 1)
+}
+
 // Gives a node's branches their own copy of the step above it. Returns the node's new place.
 pub fn Recipe.unshare(edit self, place: Place) -> Place {
   require @has_node(place)
 
   claim keeps_products(self, old self)
+  claim succeeds == shares_step_above(old self, place)
   claim if succeeds { is_split_off(self, result, old self, place) }
 
   if place.depth < 2 { fail Refusal.no_step_above }
@@ -119,6 +145,7 @@ fn Recipe.set_shared(edit self, branch: Size, shared: Size) {
 
   claim @source == old @source and @safe_swaps == old @safe_swaps
   claim products_of(@branches) == products_of(old @branches)
+  claim @branches[branch].shared == shared
 
   @branches[branch].shared = shared
 }
