@@ -1,8 +1,9 @@
 // The changes that the engineer can make at the selected node of a recipe.
 import ./night { Night }
 import ./recipe {
-  Name, Place, Position, Recipe, Source, has_extra_product, is_renamed, is_spliced, is_traded,
-  keeps_products,
+  Name, Place, Position, Recipe, Source, are_twins, branches_off, depth_of_new_step,
+  has_extra_product, has_passed, is_joined, is_renamed, is_spliced, is_split_off, is_toggled,
+  is_traded, keeps_products, may_move_down, may_move_up, shares_step_above, was_passed,
 }
 import ./step { Kind, Step }
 import ./workload { Totals }
@@ -29,20 +30,27 @@ pub data Version { night: Frozen<Night>, selected: Size }
 // Why a change wasn't made, in words for the engineer.
 pub data Refused { reason: Text }
 
-// What each change may do to the products, when it's made at `from` and leaves `to` selected.
+// What each change does to the products, when it's made at `from` and leaves `to` selected.
 spec fn Change.leads_to(self, after: Recipe, to: Place, before: Recipe, from: Place) -> Bool {
   match self {
     :move_up => is_traded(after, to.branch, before, from, from.depth - 2)
     :move_down => is_traded(after, to.branch, before, from, from.depth - 1)
-    :toggle_swap(_, _) => after.source == before.source and after.branches == before.branches
-    :run_earlier | :run_later | :unshare | :merge(_) => keeps_products(after, before)
+    :toggle_swap(a, b) => is_toggled(after, before, a, b)
+    :run_earlier => keeps_products(after, before) and was_passed(after, to, before, from)
+    :run_later => keeps_products(after, before) and has_passed(after, before, from)
+    :unshare => keeps_products(after, before) and is_split_off(after, to, before, from)
+    :merge(other) => keeps_products(after, before)
+      and are_twins(before, from, other)
+      and is_joined(after, to, before, from, other)
     :set_source(source) => after.source == source
       and after.safe_swaps == before.safe_swaps
       and after.branches == before.branches
-    :add_step(_, step) => is_spliced(after, before, from, to.depth - 1, to.depth - 1, [step])
+    :add_step(position, step) => to.depth == depth_of_new_step(before, from, position)
+      and is_spliced(after, before, from, to.depth - 1, to.depth - 1, [step])
     :set_step(step) => is_spliced(after, before, from, from.depth - 1, from.depth, [step])
     :remove_step => is_spliced(after, before, from, from.depth - 1, from.depth, [])
-    :add_product(_) => has_extra_product(after, before, to.branch)
+    :add_product(name) => has_extra_product(after, before, to.branch)
+      and branches_off(after.branches[to.branch], name, before, from)
     :rename_product(name) => is_renamed(after, before, from.branch, name)
     :remove_product => has_extra_product(before, after, from.branch)
   }

@@ -45,7 +45,23 @@ pub spec fn is_renamed(after: Recipe, before: Recipe, branch: Size, name: Name) 
     })
 }
 
+// Whether the branch has that name, and shares all the steps down to the node, and has no others.
+pub spec fn branches_off(branch: Branch, name: Name, before: Recipe, node: Place) -> Bool {
+  before.branches.get(node.branch) is some(from)
+    and branch.product.name == name
+    and branch.product.steps == from.product.steps.first_items(node.depth)
+    and branch.shared == branch.product.steps.size
+}
+
 pub type Position = above | below
+
+pub spec fn depth_of_new_step(before: Recipe, node: Place, position: Position) -> Int {
+  is_product = before.branches.get(node.branch) is some(at) and node.depth > at.product.steps.size
+  node.depth + match position {
+    :above => if node.depth == 0 { 1 } else { 0 }
+    :below => if is_product { 0 } else { 1 }
+  }
+}
 
 // Adds a step next to a node, for all the branches that go through it. Nothing comes before the
 // source or after a product, so there the step goes on the other side. Returns the step's place.
@@ -54,11 +70,7 @@ pub fn Recipe.add_step(edit self, place: Place, position: Position, step: Step) 
 
   claim is_spliced(self, old self, place, result.depth - 1, result.depth - 1, [step])
   claim result.branch == place.branch and @has_node(result)
-  claim result.depth
-    == place.depth + match position {
-      :above => if place.depth == 0 { 1 } else { 0 }
-      :below => if place.depth > (old @branches)[place.branch].product.steps.size { 0 } else { 1 }
-    }
+  claim result.depth == depth_of_new_step(old self, place, position)
 
   is_below = place.depth == 0 or (position is :below and @step_at(place) is not none)
   index = if is_below { place.depth } else { place.depth - 1 }
@@ -101,11 +113,7 @@ pub fn Recipe.add_product(edit self, place: Place, take name: Name) -> Place {
   claim @branches.size == old @branches.size + 1
   claim @branches[..result.branch] + @branches[result.branch + 1..] == old @branches
   claim has_extra_product(self, old self, result.branch) and @has_node(result)
-  claim @branches[result.branch].product.name == old name
-  claim @branches[result.branch].product.steps
-    == (old @branches)[place.branch].product.steps.first_items(place.depth)
-
-  claim @branches[result.branch].shared == @branches[result.branch].product.steps.size
+  claim branches_off(@branches[result.branch], old name, old self, place)
 
   steps = @branches[place.branch].product.steps
   shared = min(place.depth, steps.size)

@@ -32,12 +32,19 @@ proof fn trading_runs_permutes(all: [Product], first: Int, middle: Int, end: Int
 }
 
 // The products below `node` now run after those of its next sibling, and no others have moved.
-spec fn has_passed(after: Recipe, before: Recipe, node: Place) -> Bool {
+pub spec fn has_passed(after: Recipe, before: Recipe, node: Place) -> Bool {
   if node.branch >= before.branches.size { return false }
   next = before.next_sibling(node) else return false
   (all, end) = (products_of(before.branches), before.end_of(next))
   products_of(after.branches)
     == all[..node.branch] + all[next.branch..end] + all[node.branch..next.branch] + all[end..]
+}
+
+// The same, from the side of the sibling that was passed, which was at `from` and is now at `to`.
+pub spec fn was_passed(after: Recipe, to: Place, before: Recipe, from: Place) -> Bool {
+  to.branch < before.branches.size
+    and before.next_sibling(to) == from
+    and has_passed(after, before, to)
 }
 
 // Runs a node, and all that's below it, after its next sibling. Returns its new place.
@@ -60,9 +67,7 @@ pub fn Recipe.run_earlier(edit self, place: Place) -> Place {
 
   claim keeps_products(self, old self)
   claim succeeds == ((old self).previous_sibling(place) is not none)
-  claim if succeeds {
-    (old self).next_sibling(result) == place and has_passed(self, old self, result)
-  }
+  claim if succeeds { was_passed(self, result, old self, place) }
 
   previous = @previous_sibling(place) else fail Refusal.runs_first
   _ = @run_later(previous)

@@ -11,13 +11,17 @@ pub fn Recipe.allows_same_swaps(self, other: Recipe) -> Bool {
   Kind.all.all(a => Kind.all.all(b => @is_safe_to_swap(a, b) == other.is_safe_to_swap(a, b)))
 }
 
+// Nothing has changed but whether that one pair is safe to swap.
+pub spec fn is_toggled(after: Recipe, before: Recipe, a: Kind, b: Kind) -> Bool {
+  after.source == before.source and after.branches == before.branches and every x: Kind, y: Kind {
+    is_that_pair = (x == a and y == b) or (x == b and y == a)
+    after.is_safe_to_swap(x, y) == (before.is_safe_to_swap(x, y) != is_that_pair)
+  }
+}
+
 // Declares a pair safe to swap, or withdraws that.
 pub fn Recipe.toggle_swap(edit self, a: Kind, b: Kind) {
-  claim @source == old @source and @branches == old @branches
-  claim every x: Kind, y: Kind {
-    is_that_pair = (x == a and y == b) or (x == b and y == a)
-    @is_safe_to_swap(x, y) == ((old self).is_safe_to_swap(x, y) != is_that_pair)
-  }
+  claim is_toggled(self, old self, a, b)
 
   if @is_safe_to_swap(a, b) {
     @safe_swaps.retain(pair => pair != (a, b) and pair != (b, a))
@@ -27,14 +31,14 @@ pub fn Recipe.toggle_swap(edit self, a: Kind, b: Kind) {
 }
 
 // Whether there's a step at `place`, and one above it that it may pass.
-spec fn may_move_up(recipe: Recipe, place: Place) -> Bool {
+pub spec fn may_move_up(recipe: Recipe, place: Place) -> Bool {
   recipe.step_at(place) is some(lower)
     and recipe.branches[place.branch].product.steps.get(place.depth - 2) is some(upper)
     and recipe.is_safe_to_swap(upper.kind(), lower.kind())
 }
 
 // Whether there's a step at `place`, and below it just one step, which it may pass.
-spec fn may_move_down(recipe: Recipe, place: Place) -> Bool {
+pub spec fn may_move_down(recipe: Recipe, place: Place) -> Bool {
   recipe.step_at(place) is some(upper)
     and recipe.branches[place.branch].product.steps.get(place.depth) is some(lower)
     and recipe.is_safe_to_swap(upper.kind(), lower.kind())
