@@ -1,4 +1,5 @@
 // The changes that the engineer can make at the selected node of a recipe.
+import ./ground
 import ./night { Night }
 import ./recipe {
   Name, Place, Position, Recipe, Source, are_twins, branches_off, depth_of_new_step,
@@ -39,9 +40,7 @@ spec fn Change.leads_to(self, after: Recipe, to: Place, before: Recipe, from: Pl
     :run_earlier => keeps_products(after, before) and was_passed(after, to, before, from)
     :run_later => keeps_products(after, before) and has_passed(after, before, from)
     :unshare => keeps_products(after, before) and is_split_off(after, to, before, from)
-    :merge(other) => keeps_products(after, before)
-      and are_twins(before, from, other)
-      and is_joined(after, to, before, from, other)
+    :merge(other) => keeps_products(after, before) and is_joined(after, to, before, from, other)
     :set_source(source) => after.source == source
       and after.safe_swaps == before.safe_swaps
       and after.branches == before.branches
@@ -56,8 +55,30 @@ spec fn Change.leads_to(self, after: Recipe, to: Place, before: Recipe, from: Pl
   }
 }
 
+// Whether the change may be made at that node, as long as it leaves every product some pixels.
+spec fn Change.is_allowed(self, recipe: Recipe, at: Place) -> Bool {
+  match self {
+    :move_up => may_move_up(recipe, at)
+    :move_down => may_move_down(recipe, at)
+    :run_earlier => recipe.previous_sibling(at) is not none
+    :run_later => recipe.next_sibling(at) is not none
+    :unshare => shares_step_above(recipe, at)
+    :merge(other) => are_twins(recipe, at, other)
+    :remove_product => recipe.branches.size > 1
+    else => true
+  }
+}
+
+spec fn Change.empties_a_product(self, before: Recipe, from: Place) -> Bool {
+  any after: Recipe, to: Place {
+    @leads_to(after, to, before, from)
+      and any branch in after.branches { ground.is_empty(after.source, branch.product) }
+  }
+}
+
 // Returns the place of the node that should be selected next.
 fn Change.apply(self, edit recipe: Recipe, place: Place) -> Place {
+  claim succeeds == @is_allowed(old recipe, place)
   claim if succeeds { @leads_to(recipe, result, old recipe, place) }
 
   match self {
@@ -83,6 +104,13 @@ fn Change.apply(self, edit recipe: Recipe, place: Place) -> Place {
 pub fn Version.place(self) -> Place { @night.rows[@selected].place }
 
 pub fn Version.after(self, change: Change) -> Version {
+  claim if succeeds {
+    change.is_allowed(@night.recipe, @place())
+  } else {
+    not change.is_allowed(@night.recipe, @place())
+      or change.empties_a_product(@night.recipe, @place())
+  }
+
   claim if succeeds {
     change.leads_to(result.night.recipe, result.place(), @night.recipe, @place())
   }

@@ -125,13 +125,13 @@ fn Recipe.node_on(self, branch: Size, depth: Size) -> Place {
   Place { branch: first, depth }
 }
 
-fn Recipe.next_sibling(self, place: Place) -> Place? {
+pub fn Recipe.next_sibling(self, place: Place) -> Place? {
   end = @end_of(place)
   if end == @branches.size or @branches[end].shared + 1 != place.depth { return none }
   Place { ..place, branch: end }
 }
 
-fn Recipe.previous_sibling(self, place: Place) -> Place? {
+pub fn Recipe.previous_sibling(self, place: Place) -> Place? {
   if place.branch == 0 or @branches[place.branch].shared + 1 != place.depth { return none }
   @node_on(place.branch - 1, place.depth)
 }
