@@ -70,6 +70,9 @@ fn check_swap(
   after = try outcome
   expect steps_by_product(after.night.rows) == steps_by_product(rows, (upper, lower))
   expect after.night.rows[after.selected].item == rows[before.selected].item
+
+  // A step that was passed is copied only if another branch goes on using it.
+  expect after.night.rows.size == rows.size + if children(rows, upper).size > 1 { 1 } else { 0 }
   if kinds.has(:crop) {
     expect areas_by_product(after.night.value) == areas_by_product(before.night.value)
   }
