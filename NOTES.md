@@ -4,6 +4,8 @@
 - **Does a step work on all that it's given, or only on what it must read?** On all that it's given, and only a crop cuts an image down. If every step read just what it needs, a crop's position would change nothing, and the spec is about seeing it change the workload. The screen shows both areas.
 - **Is a swap declared for two kinds of step, or for two particular steps?** For two kinds, such as crop and smooth. It holds in both directions, whatever their settings. A new recipe declares none.
 - **What is work, and in what order does the night run?** The spec gives no costs. README.md lists the ones that were chosen, which count pixels and not seconds.
+- **Should unsaved changes survive a closed terminal or a dropped connection?** They don't. Nothing is saved unasked, and the recipe is printed to a terminal that's gone. The alternative is a recovery file beside the recipe, which the program isn't allowed to write today.
+- **May two products have the same name?** Yes, if it's typed or is in the file, though the merge dialog then can't tell them apart. Refusing that would also refuse files that open today.
 
 ## Rules that must always hold
 1. No step is short of pixels. It receives the whole rectangle that everything below it needs, borders included, rounded outward to whole pixels.
@@ -18,6 +20,7 @@
 - Only siblings are offered a merge, so a run of matching steps is merged from the top, a step at a time. Nothing merges by itself.
 - Merging or unsharing may change the order in which branches run, and so the peak.
 - Editing or removing a shared step does so for every product below it. Removing a product removes the steps that only it used, and the last product can't be removed.
+- The name that's suggested for a new product is one that no other has.
 - Withdrawing a declaration doesn't undo the swaps that were made under it.
 - A product is the ground inside all of its crops. A window is cut off at the scene's edge, and a change or a file that leaves a product with no pixels is refused.
 - A radius is in pixels of the image that the step receives, so swapping it with a shrink changes how much ground it covers.
@@ -27,5 +30,6 @@
 - Nothing is saved unasked. Quitting or Ctrl-C with unsaved changes asks first. If a signal or a second Ctrl-C ends the program, the unsaved recipe is printed.
 - Ctrl-C works over any dialog, and drops what was typed into a form. It counts as the second whenever the question is on the screen, even after `q`.
 - A save asks before it replaces a file that something else has changed, unless that's gone or already holds the same. A file that isn't a valid recipe, or has an unknown field, is refused and left alone.
+- A control character in a name is written as a JSON escape, so that the recipe is safe to print.
 - A save waits 5 seconds for another one to finish, and then says that it wasn't saved.
 - The exit code is 0 after quitting, 1 if the file or the terminal can't be used, 2 for a wrong command line, and 130 after Ctrl-C.

@@ -58,10 +58,11 @@ These hold for the areas and costs of any recipe, as they're handed to the scree
 These hold for each change to a recipe:
 - Moving a step is accepted exactly when there's a step above it, or a single one below it, and the two are declared safe to swap. It trades just those two steps, in just the products below the step that moves. The other products stay as they were. A new recipe declares no swaps, and declaring or withdrawing one affects no other pair.
 - A step is offered a merge with exactly those of its siblings that have the same settings, so the two match from the source down. No recipe, even one from an edited file, shares steps that don't.
-- Merging, unsharing and reordering keep every product, with the same steps in the same order. Unsharing does give the branch its own copy, and reordering moves it past just its neighbor. That a merge leaves the step shared, and when unsharing is refused, are only tested.
-- Adding, changing or removing a step does just that to each product below the row, and leaves the others alone. Adding, renaming or removing a product changes no other.
+- Merging, unsharing and reordering keep every product, with the same steps in the same order. A merge that's offered is accepted, and leaves one step for just the products of the two. Unsharing is accepted exactly when the step above is shared, and gives the branch its own copy. Reordering moves it past just its neighbor.
+- Adding, changing or removing a step does just that to each product below the row, keeps shared what was shared, and leaves the others alone. A new product shares the steps down to its row. Adding, renaming or removing a product changes no other's steps.
+- Any of these is also refused if it would leave a product with no pixels.
 
-For saving, the record that's written holds the whole recipe, and gives the same one back. The program's only use of files is to read one with `io.read`, and to replace one with `io.update`.
+For saving, the record that's written holds the whole recipe, and gives the same one back. A recipe counts as unsaved exactly when its scenes, its outline or the swaps that it allows differ from the last one saved or opened. The program's only use of files is to read one with `io.read`, and to replace one with `io.update`, which is given a time limit for its turn.
 
 The proofs stop at the screen, the keyboard and the JSON text. Apart from working out the areas, they're about calls that finish, and don't rule out a panic.
 
@@ -75,7 +76,8 @@ After a panic in the interface, the recipe is as it was before that key.
 
 ## What's only tested
 
-- **The screen.** Its areas, amounts, totals and previews are compared with a slow model, src/model.tests, which follows single pixels through generated recipes and scenes. The rounding of amounts, the outline's lines, the map and the yellow marks have examples.
+- **The screen.** Its areas, amounts, totals and previews are compared with a slow model, src/model.tests, which follows single pixels through generated recipes and scenes. Scenes of any size test that no figure is cut off. The rounding of amounts, the outline's lines, the map and the yellow marks have examples.
 - **The keys.** That each makes the change it should, at the selected row, is tested with chosen keys, as are the forms, the dialogs, undo and Ctrl-C. Random keys test that undo leads back to the start, and random changes are checked against the outline.
-- **Saving.** Generated recipes are written as JSON and read back. Saves are tested with crashes, a failing disk and two engineers on one file. That nothing is saved or overwritten unasked is only tested.
+- **Sharing.** Beyond what's listed above, the proofs don't say which steps are still shared after a move, a merge, an unshare, a reordering or a product's removal. Nor do they say when reordering is refused.
+- **Saving.** Generated recipes are written as JSON and read back, and so is a name with every character. Saves are tested with crashes, a failing disk and two engineers on one file, even if one of them is stuck. That nothing is saved or overwritten unasked is only tested.
 - **Size.** test/large.py runs a recipe of 52,000 rows.
