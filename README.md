@@ -62,7 +62,7 @@ These hold for each change to a recipe:
 - Adding, changing or removing a step does just that to each product below the row, keeps shared what was shared, and leaves the others alone. A new product shares the steps down to its row. Adding, renaming or removing a product changes no other's steps.
 - Any of these is also refused if it would leave a product with no pixels.
 
-For saving, the record that's written holds the whole recipe, and gives the same one back. A recipe counts as unsaved exactly when its scenes, its outline or the swaps that it allows differ from the last one saved or opened. The program's only use of files is to read one with `io.read`, and to replace one with `io.update`, which is given a time limit for its turn.
+For saving, the record that's written holds the whole recipe, and gives the same one back. A recipe counts as unsaved exactly when its scenes, its outline or the swaps that it allows differ from the saved one. Remembering the saved one is only tested. The program's only use of files is to read one with `io.read`, and to replace one with `io.update`, which is given a time limit for its turn.
 
 The proofs stop at the screen, the keyboard and the JSON text. Apart from working out the areas, they're about calls that finish, and don't rule out a panic.
 
