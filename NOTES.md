@@ -1,10 +1,6 @@
 # Notes
 
 ## Open questions
-- **Does a step work on all that it's given, or only on what it must read?** On all that it's given, and only a crop cuts an image down. If every step read just what it needs, a crop's position would change nothing, and the spec is about seeing it change the workload. The screen shows both areas.
-- **Is a swap declared for two kinds of step, or for two particular steps?** For two kinds, such as crop and smooth. It holds in both directions, whatever their settings. A new recipe declares none.
-- **What is work, and in what order does the night run?** The spec gives no costs. README.md lists the ones that were chosen, which count pixels and not seconds.
-- **Should unsaved changes survive a closed terminal or a dropped connection?** They don't. Nothing is saved unasked, and the recipe is printed to a terminal that's gone. The alternative is a recovery file beside the recipe, which the program isn't allowed to write today.
 - **May two products have the same name?** Yes, if it's typed or is in the file, though the merge dialog then can't tell them apart. Refusing that would also refuse files that open today.
 
 ## Rules that must always hold
@@ -16,6 +12,9 @@
 6. A saved recipe comes back as I left it, and a file is never half written or overwritten behind my back.
 
 ## Other rules
+- Settled by the owner: a step works on all that it receives, and work and running order are as README.md gives them.
+- Settled by the owner: a swap is declared for two kinds of step, such as crop and smooth. It holds in both directions, whatever their settings.
+- Settled by the owner: there's no recovery file, and Ctrl-C drops what was typed into a form.
 - A step that moves up past a shared step takes its own copy of it, and the other branches keep theirs. A step can't move down into a fork.
 - Only siblings are offered a merge, so a run of matching steps is merged from the top, a step at a time. Nothing merges by itself.
 - Merging or unsharing may change the order in which branches run, and so the peak.
@@ -28,7 +27,7 @@
 - No step changes the bytes in a pixel. A kB is 1,000 bytes. Amounts are shown to three significant digits, however large they are, and a change is never rounded to nothing. A rise to 100 times as much or more is shown as a multiple, such as 181k×.
 - The screen needs 80 columns and 24 rows to show every figure. A row that's below more than six forks isn't indented further, and shows their number.
 - Nothing is saved unasked. Quitting or Ctrl-C with unsaved changes asks first. If a signal or a second Ctrl-C ends the program, the unsaved recipe is printed.
-- Ctrl-C works over any dialog, and drops what was typed into a form. It counts as the second whenever the question is on the screen, even after `q`.
+- Ctrl-C works over any dialog. It counts as the second whenever the question is on the screen, even after `q`.
 - A save asks before it replaces a file that something else has changed, unless that's gone or already holds the same. A file that isn't a valid recipe, or has an unknown field, is refused and left alone.
 - A control character in a name is written as a JSON escape, so that the recipe is safe to print.
 - A save waits 5 seconds for another one to finish, and then says that it wasn't saved.

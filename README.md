@@ -31,6 +31,8 @@ Or press ↓ once and `m`, to share the two calibrations. Name a file that doesn
 | `u` `r` | Undoes, redoes |
 | `s` `q` `?` | Saves, quits, lists the keys |
 
+Nothing is saved until you ask, and there's no recovery file. Unsaved changes are lost if the terminal closes.
+
 ## How it counts
 
 A crop keeps the rectangle that its descendants need. Every other step works on all that it receives. A crop's window is in the scene's own pixels wherever the crop is, so moving it never changes a product's area.
