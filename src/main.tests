@@ -1,11 +1,12 @@
 // These tests run the real main on a simulated machine, where waiting takes no time.
+import file_details
 import sim
 import sockets { FakeSignals }
 import system { FakeDisk, FakeEnv, FakeLog, FakeStdin, FakeStdout }
 import unix { FakeTerminal }
 import extra/tui
 import server/scenarios {
-  HostProcess, becomes_true, read_file, run_command, set_disk_fault, start_command, wait,
+  HostProcess, becomes_true, main_host, read_file, run_command, set_disk_fault, start_command, wait,
   write_file,
 }
 import ./samples { coast }
@@ -292,6 +293,48 @@ test "it says why it can't start" with scenarios {
     no_terminal = run_command("r.json")
     expect no_terminal.exit_code == 1 and no_terminal.stderr.contains("can't use the terminal")
     expect run_command("").exit_code == 2
+  })
+}
+
+// Every name on the machine, hidden or not, with what a file holds or where a link leads.
+fn whole_disk() -> Map<Text, List<u8>> {
+  main_host().run_function(() => {
+    var found = Map<Text, List<u8>>()
+    for entry in io.walk(".", _ => true) {
+      found[entry.name] = match entry.stat.kind {
+        :file => io.read(entry.path)
+        :link => file_details.link_target(entry.path)
+        else => List<u8>()
+      }
+    }
+
+    found
+  })
+}
+
+fn expect_cannot_create(file_name: Str, reason: Str) {
+  before = whole_disk()
+  process = start_command(file_name, has_terminal: true)
+  expect process.wait_for_exit(1s) == 1
+  expect process.stderr().contains("arranger: {file_name} can't be created: {reason}\n")
+  expect not process.terminal_output().contains("\x1b") and whole_disk() == before
+}
+
+test "a recipe whose folder is missing is refused at the start, until the folder is made"
+    with scenarios {
+  with_machine(() => {
+    expect_cannot_create("recipies/night.json", "no such file or folder")
+    main_host().run_function(() => io.make_folders("recipies"))
+    process = start_on("recipies/night.json")
+    expect screen(process).contains("◆ Full scene")
+    expect_exit(process, "q", 0)
+  })
+}
+
+test "a link into a missing folder is refused at the start, and is left as it was" with scenarios {
+  with_machine(() => {
+    main_host().run_function(() => file_details.make_symlink("gone/night.json", "night.json"))
+    expect_cannot_create("night.json", "")
   })
 }
 
