@@ -300,6 +300,7 @@ test "it says why it can't start" with scenarios {
 fn whole_disk() -> Map<Text, List<u8>> {
   main_host().run_function(() => {
     var found = Map<Text, List<u8>>()
+    main_host().edit_disk(disk => { disk.ignores_modes = true })
     for entry in io.walk(".", _ => true) {
       found[entry.name] = match entry.stat.kind {
         :file => io.read(entry.path)
@@ -308,6 +309,7 @@ fn whole_disk() -> Map<Text, List<u8>> {
       }
     }
 
+    main_host().edit_disk(disk => { disk.ignores_modes = false })
     found
   })
 }
@@ -335,6 +337,62 @@ test "a link into a missing folder is refused at the start, and is left as it wa
   with_machine(() => {
     main_host().run_function(() => file_details.make_symlink("gone/night.json", "night.json"))
     expect_cannot_create("night.json", "")
+  })
+}
+
+// Folders that may or may not be entered and written, and links that lead to them or to nothing.
+fn make_obstacles() {
+  main_host().run_function(() => {
+    file_details.make_folder("open", 0o755)
+    file_details.make_folder("read_only", 0o555)
+    file_details.make_folder("shut", 0o000)
+    for target in ["open", "read_only", "shut", "gone", "r.json"] {
+      file_details.make_symlink(system.any_path(target), "./to_{target}")
+      file_details.make_symlink(system.any_path("{target}/new.json"), "./into_{target}")
+    }
+
+    file_details.make_symlink("loop", "loop")
+  })
+}
+
+fn can_be_saved(file_name: Str) -> Bool {
+  main_host().run_function(() => {
+    io.save(system.any_path(file_name), with_scenes(10)) catch _ { return false }
+    true
+  })
+}
+
+test "a new recipe opens just when it can be saved, and finding out leaves no trace"
+    with scenarios {
+  folder = each("open", "read_only", "shut", "gone", "r.json")
+  file_name = each(
+    "{folder}/new.json",
+    "./{folder}/./new.json",
+    "{folder}/../new.json",
+    "{folder}/deeper/new.json",
+    "{folder}/new.json/",
+    "{folder}/{"n".repeat(256)}",
+    "to_{folder}/new.json",
+    "into_{folder}",
+    "loop/{folder}",
+  )
+  is_full = each(false, true)
+  with_machine(() => {
+    make_obstacles()
+    if is_full {
+      main_host().edit_disk(disk => { disk.free_bytes = 0 })
+    }
+
+    before = whole_disk()
+    process = start_command(file_name, has_terminal: true)
+    if process.wait_for_exit(1s) is some(code) {
+      expect code == 1 and process.stderr().contains("arranger: {file_name} can't be created: ")
+      expect whole_disk() == before and not can_be_saved(file_name)
+    } else {
+      expect whole_disk() == before
+      press(process, "s", "Saved.")
+      expect_exit(process, "q", 0)
+    }
   })
 }
 
