@@ -10,6 +10,7 @@
 4. Rearranging one branch never changes another product, and sharing or unsharing a step changes no product at all.
 5. The work and peak storage that I'm shown are exactly what the sizes add up to.
 6. A saved recipe comes back as I left it, and a file is never half written or overwritten behind my back.
+7. Starting the program and quitting without saving leaves my files and folders as they were.
 
 ## Other rules
 - Settled by the owner: a step works on all that it receives, and work and running order are as README.md gives them.
@@ -29,6 +30,8 @@
 - Nothing is saved unasked. Quitting or Ctrl-C with unsaved changes asks first. If a signal or a second Ctrl-C ends the program, the unsaved recipe is printed.
 - Ctrl-C works over any dialog. It counts as the second whenever the question is on the screen, even after `q`.
 - A save asks before it replaces a file that something else has changed, unless that's gone or already holds the same. A file that isn't a valid recipe, or has an unknown field, is refused and left alone.
+- A file that doesn't exist is refused at the start if a save couldn't create it, even for a full disk. So is one in a folder that I may not enter. For a link into a missing folder, the reason is "access is denied", after a line that says that the link can't be followed. A file that exists opens even if it couldn't be saved.
+- To find that out, the program writes a hidden draft beside the file and removes it at once. Like a save, that updates the folder's time, and clears away a draft of that file that a crash left.
 - A control character in a name is written as a JSON escape, so that the recipe is safe to print.
 - A save waits 5 seconds for another one to finish, and then says that it wasn't saved.
 - The exit code is 0 after quitting, 1 if the file or the terminal can't be used, 2 for a wrong command line, and 130 after Ctrl-C.

@@ -16,7 +16,7 @@ Press ↓ three times to reach Harbor's crop, and `K` twice to move it to the to
     │ ◆ Harbor                             3000×2000   3000×2000  1.44 Gpx  1.20 GB
     └ Calibrate 105%                     12000×12000 12000×12000  34.6 Gpx  2.30 GB
 
-Or press ↓ once and `m`, to share the two calibrations. Name a file that doesn't exist to start a new recipe. A screen of 110 columns or more also shows a map of the selected row's areas.
+Or press ↓ once and `m`, to share the two calibrations. Name a file that doesn't exist to start a new recipe. If a save couldn't create that file, the program says why and exits with 1. A screen of 110 columns or more also shows a map of the selected row's areas.
 
 | Key | What it does |
 |-|-|
@@ -64,7 +64,7 @@ These hold for each change to a recipe:
 - Adding, changing or removing a step does just that to each product below the row, keeps shared what was shared, and leaves the others alone. A new product shares the steps down to its row. Adding, renaming or removing a product changes no other's steps.
 - Any of these is also refused if it would leave a product with no pixels.
 
-For saving, the record that's written holds the whole recipe, and gives the same one back. A recipe counts as unsaved exactly when its scenes, its outline or the swaps that it allows differ from the saved one. Remembering the saved one is only tested. The program's only use of files is to read one with `io.read`, and to replace one with `io.update`, which is given a time limit for its turn.
+For saving, the record that's written holds the whole recipe, and gives the same one back. A recipe counts as unsaved exactly when its scenes, its outline or the swaps that it allows differ from the saved one. Remembering the saved one is only tested. The program's only uses of files are to read one or look it up, to replace one with `io.update`, which is given a time limit for its turn, and to begin a save at the start that it never completes.
 
 The proofs stop at the screen, the keyboard and the JSON text. Apart from working out the areas, they're about calls that finish, and don't rule out a panic.
 
@@ -82,4 +82,5 @@ After a panic in the interface, the recipe is as it was before that key.
 - **The keys.** That each makes the change it should, at the selected row, is tested with chosen keys, as are the forms, the dialogs, undo and Ctrl-C. Random keys test that undo leads back to the start, and random changes are checked against the outline.
 - **Sharing.** Beyond what's listed above, the proofs don't say which steps are still shared after a move, a merge, an unshare, a reordering or a product's removal. Nor do they say when reordering is refused.
 - **Saving.** Generated recipes are written as JSON and read back, and so is a name with every character. Saves are tested with crashes, a failing disk and two engineers on one file, even if one of them is stuck. That nothing is saved or overwritten unasked is only tested.
+- **Starting.** That a new recipe opens just when it can be saved, and that finding out leaves nothing behind, is tested with missing, read-only and shut folders, links, a full disk, and someone else's save of that file.
 - **Size.** test/large.py runs a recipe of 52,000 rows.

@@ -9,7 +9,7 @@ import terminal
 import extra/term_ui as ui
 import ./app { App }
 import ./change { Refused }
-import ./recipe_file { ChangedElsewhere, RecipeFile }
+import ./recipe_file { CannotCreate, ChangedElsewhere, RecipeFile }
 import ./view
 
 // Arranges the steps that turn satellite scenes into products. FILE holds the recipe, and needn't
@@ -60,6 +60,10 @@ fn main() -> u8 {
   (file, night) = recipe_file.open(path) catch e {
     return match e {
       io.Error(problem) => io.report(1, "arranger: {problem}")
+      CannotCreate(problem) => io.report(
+        1,
+        "arranger: {system.unquoted_line(options.file.text())} can't be created: {problem.reason}",
+      )
       Refused(refused) => io.report(
         1,
         "arranger: that file isn't a valid recipe: {system.unquoted_line(refused.reason)}",

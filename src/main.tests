@@ -336,7 +336,7 @@ test "a recipe whose folder is missing is refused at the start, until the folder
 test "a link into a missing folder is refused at the start, and is left as it was" with scenarios {
   with_machine(() => {
     main_host().run_function(() => file_details.make_symlink("gone/night.json", "night.json"))
-    expect_cannot_create("night.json", "")
+    expect_cannot_create("night.json", "access is denied")
   })
 }
 
@@ -393,6 +393,47 @@ test "a new recipe opens just when it can be saved, and finding out leaves no tr
       press(process, "s", "Saved.")
       expect_exit(process, "q", 0)
     }
+  })
+}
+
+test "a file that exists opens even where it couldn't be saved" with scenarios {
+  with_machine(() => {
+    write_file("kept/r.json", with_scenes(7))
+    main_host().run_function(() => file_details.chmod("kept", 0o555))
+    process = start_on("kept/r.json")
+    expect screen(process).contains("A night of 7 scenes")
+    press(process, "s", "Not saved")
+    expect_exit(process, "q", 0)
+  })
+}
+
+test "a file that may not be read isn't taken for a missing one" with scenarios {
+  with_machine(() => {
+    main_host().run_function(() => file_details.chmod("r.json", 0o200))
+    expect run_command("r.json").stderr == "arranger: \"r.json\": access is denied\n"
+  })
+}
+
+test "a new recipe opens while someone else is creating its file, and spoils nothing"
+    with scenarios {
+  operation = each(1..=30)
+  with_machine(() => {
+    names = whole_disk().keys()
+    ann = start_on("new.json")
+    set_scenes(ann, 7)
+    (_, during_pause) = sim.pause_at_file_operation(
+      operation,
+      1m,
+      () => {
+        ann.type_text("s")
+        wait(2m)
+      },
+      _ => expect_exit(start_on("new.json"), "q", 0),
+    )
+
+    if operation == 30 { expect during_pause is none }  // So no operation was left out.
+    expect screen(ann).contains("Saved.") and whole_disk().keys() == (names + ["new.json"]).sorted()
+    expect screen(start_on("new.json")).contains("A night of 7 scenes")
   })
 }
 

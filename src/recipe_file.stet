@@ -1,6 +1,8 @@
 // Reads and writes a recipe as JSON, and keeps track of the file that it came from.
+import file_changes { Writer }
 import io
 import json { Json }
+import system { FsError }
 import ./change { Refused }
 import ./night { Night }
 import ./recipe { Branch, Name, Product, Recipe, Source }
@@ -66,14 +68,53 @@ pub type RecipeFile { path: Path, contents: Frozen<List<u8>>? }
 // Something else has written the file since this program last read or wrote it.
 pub data ChangedElsewhere {}
 
-// A file that isn't there yet gives a new recipe.
-pub fn open(path: Path) -> (RecipeFile, Night) {
-  claim never uses files except [io.read]
+// There's no such file, and a save couldn't make it.
+pub data CannotCreate { reason: FsError }
 
-  contents: List<u8>? = io.read(path) catch io.Error { reason: :missing, .. } { none }
+// A file that isn't there yet gives a new recipe, if that could be saved.
+pub fn open(path: Path) -> (RecipeFile, Night) {
+  claim never uses files except [io.read, io.stat, rehearse_save]
+
+  contents = read_if_there(path)
   recipe = if contents is some(bytes) { decode(bytes) } else { Recipe.new() }
+  if contents is none { rehearse_save(path, recipe) }
+
   night = Night.of(recipe) catch empty { fail Refused { reason: empty.reason() } }
   (RecipeFile { path, contents: contents.map(bytes => Frozen.of(bytes)) }, night)
+}
+
+fn read_if_there(path: Path) -> List<u8>? {
+  io.read(path) catch e {
+    if e.reason is :missing { return none }
+    if is_out_of_reach(path) { fail CannotCreate { reason: e.reason } }
+    fail e
+  }
+}
+
+// Whether the path leads to no file, as when a folder on the way is a file or may not be entered.
+fn is_out_of_reach(path: Path) -> Bool {
+  (io.stat(path) is none) catch io.Error { reason: :denied | :invalid, .. } { true }
+}
+
+data Rehearsed {}
+
+// Writes the recipe as a save would, and gives up just before the file would get its name.
+fn rehearse_save(path: Path, recipe: Recipe) {
+  claim never uses files except [file_changes.save_by_writer, Writer.add, Writer.flush]
+
+  // The draft is always dropped.
+  claim file_changes.save_by_writer never returned _
+
+  file_changes.save_by_writer(path, draft => {
+    draft.add(encode(recipe))
+    draft.flush()  // A full disk may have room for an empty file.
+    fail Rehearsed {}
+  }) catch e {
+    // If it's busy, someone else is creating it, and a save waits its turn.
+    if e is io.Error(problem) and problem.reason is not :busy {
+      fail CannotCreate { reason: problem.reason }
+    }
+  }
 }
 
 // Replaces the file in one step. Unless `overwrites`, it leaves a file that has changed alone.
