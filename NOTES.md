@@ -32,6 +32,7 @@
 - A save asks before it replaces a file that something else has changed, unless that's gone or already holds the same. A file that isn't a valid recipe, or has an unknown field, is refused and left alone.
 - A file that doesn't exist is refused at the start if a save couldn't create it, even for a full disk. So is one in a folder that I may not enter. For a link into a missing folder, the reason is "access is denied", after a line that says that the link can't be followed. A file that exists opens even if it couldn't be saved.
 - To find that out, the program writes a hidden draft beside the file and removes it at once. Like a save, that updates the folder's time, and clears away a draft of that file that a crash left.
+- A new recipe starts with the notice "This is a new recipe. Its file doesn't exist yet.", which goes as other notices do.
 - A control character in a name is written as a JSON escape, so that the recipe is safe to print.
 - A save waits 5 seconds for another one to finish, and then says that it wasn't saved.
 - The exit code is 0 after quitting, 1 if the file or the terminal can't be used, 2 for a wrong command line, and 130 after Ctrl-C.

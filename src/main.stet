@@ -72,6 +72,10 @@ fn main() -> u8 {
   }
 
   var state = State { app: App.new(night), file }
+  if state.file.is_new() {
+    state.app.notice = :news("This is a new recipe. Its file doesn't exist yet.")
+  }
+
   ending = run_on_screen(edit state, "{path.display()}") catch e {
     return io.report(1, "arranger: can't use the terminal: {e}")
   }

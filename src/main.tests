@@ -68,6 +68,33 @@ test "a new recipe is saved, and is there the next time" with scenarios {
   })
 }
 
+const new_notice = "This is a new recipe. Its file doesn't exist yet."
+
+test "a notice says that a recipe is new, until its file has been saved" with scenarios {
+  with_machine(() => {
+    before = whole_disk()
+    first = start_on("night.json")
+    expect screen(first).contains(new_notice)
+    expect_exit(first, "q", 0)
+    expect whole_disk() == before
+
+    second = start_on("night.json")
+    expect screen(second).contains(new_notice)
+    expect_exit(second, "sq", 0)
+
+    expect not screen(start_on("night.json")).contains("new recipe")
+  })
+}
+
+test "the notice of a new recipe goes at a move, a dialog or another notice" with scenarios {
+  (keys, words) = each(("\x1b[B", "╭ ◆ Full scene"), ("?", "select a row"), ("s", "Saved."))
+  with_machine(() => {
+    process = start_on("night.json")
+    press(process, keys, words)
+    expect not screen(process).contains("new recipe")
+  })
+}
+
 test "quitting asks about unsaved changes" with scenarios {
   (quit, (answer, scenes)) = (each("q", "\x03"), each(("s", 7), ("n", 10)))
   with_machine(() => {

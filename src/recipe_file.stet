@@ -117,6 +117,8 @@ fn rehearse_save(path: Path, recipe: Recipe) {
   }
 }
 
+pub fn RecipeFile.is_new(self) -> Bool { @contents is none }
+
 // Replaces the file in one step. Unless `overwrites`, it leaves a file that has changed alone.
 pub fn RecipeFile.save(edit self, recipe: Recipe, overwrites: Bool) {
   claim never uses files except [io.update]
