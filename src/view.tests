@@ -377,6 +377,47 @@ test "a suggested name is never another product's" (numbers: List<u8>) {
   expect names(app)[..taken.size] == taken and not taken.has(names(app)[taken.size])
 }
 
+const name_is_taken = "Not changed: another product has that name."
+
+// The recipe in examples/coast.json.
+fn example() -> Recipe {
+  recipe_of(
+    [
+      branch("Harbor", 0, [:calibrate(105), :smooth(4), crop(2000, 7000, 3000, 2000)]),
+      branch("Farmland", 0, [
+        :calibrate(105),
+        :smooth(2),
+        :shrink(2.5),
+        crop(6001, 1000, 5000, 4000),
+      ]),
+      branch("Overview", 1, [:calibrate(105), :shrink(8), :sharpen(1)]),
+    ],
+    Source { width: 12_000, height: 12_000, bytes_per_pixel: 8, scenes: 240 },
+  )
+}
+
+test "a new product can't have another's name, though it may differ just in case" {
+  var app = App.new(Night.of(example()))
+  screen = press(edit app, ["nHarbor\r"])
+  expect shows(screen, name_is_taken) and shows(screen, "New product")
+  expect not app.has_unsaved_changes()
+
+  _ = press(edit app, [escape, "nharbor\r"])
+  expect names(app) == ["Harbor", "Farmland", "Overview", "harbor"]
+}
+
+test "a product can't be given another's name until that one is removed" {
+  var app = App.new(Night.of(example()))
+  expect shows(press(edit app, [down.repeat(9), "e Harbor \r"]), name_is_taken)
+  expect app.dialog is some(:form(_)) and app.night().recipe == example()
+
+  _ = press(edit app, [escape, up.repeat(5), "x", down.repeat(5), "e Harbor \r"])
+  expect names(app) == ["Harbor", "Overview"] and app.dialog is none
+
+  _ = press(edit app, ["uu"])
+  expect app.night().recipe == example()
+}
+
 test "a form stays open until its values are acceptable" {
   var app = App.new(Night.of(coast()))
   expect shows(press(edit app, ["e0\r"]), "Width must be a whole number from 1 to 10000000.")
