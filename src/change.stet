@@ -4,7 +4,8 @@ import ./night { Night }
 import ./recipe {
   Name, Place, Position, Recipe, Source, are_twins, branches_off, depth_of_new_step,
   has_extra_product, has_passed, is_joined, is_renamed, is_spliced, is_split_off, is_toggled,
-  is_traded, keeps_products, may_move_down, may_move_up, shares_step_above, was_passed,
+  is_traded, keeps_names_apart, keeps_products, may_move_down, may_move_up, shares_step_above,
+  was_passed,
 }
 import ./step { Kind, Step }
 import ./workload { Totals }
@@ -114,6 +115,8 @@ pub fn Version.after(self, change: Change) -> Version {
   claim if succeeds {
     change.leads_to(result.night.recipe, result.place(), @night.recipe, @place())
   }
+
+  claim if succeeds { keeps_names_apart(result.night.recipe, @night.recipe) }
 
   var changed = copy @night.recipe
   place = change.apply(edit changed, @place()) catch refusal {

@@ -181,6 +181,18 @@ pub spec fn keeps_products(after: Recipe, before: Recipe) -> Bool {
     and is_permutation(products_of(after.branches), products_of(before.branches))
 }
 
+spec fn count_named(products: [Product], name: Name) -> Int {
+  products.count(product => product.name == name)
+}
+
+// No product has come by another's name. Those that shared one before, as in a file, still may.
+pub spec fn keeps_names_apart(after: Recipe, before: Recipe) -> Bool {
+  every name: Name {
+    count_named(products_of(after.branches), name)
+      <= max(count_named(products_of(before.branches), name), 1)
+  }
+}
+
 // Why a recipe can't be changed in that way.
 pub type Refusal =
   | runs_first

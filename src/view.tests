@@ -418,6 +418,27 @@ test "a product can't be given another's name until that one is removed" {
   expect app.night().recipe == example()
 }
 
+// There are few, so that they often match.
+const names_to_try: [Str] = ["Port", "port", "Port 2", "Farm"]
+
+test "a typed name is refused just when it's another product's, and not this one's too" (
+  others: List<u8>,
+  own: u8,
+  choice: u8,
+) {
+  (key, padding) = (each("n", "e"), each("", " "))
+  before = (others.first_items(4) + [own]).map(at => "{names_to_try[at % names_to_try.size]}")
+  name = names_to_try[choice % names_to_try.size]
+  var app = App.new(Night.of(recipe_of(before.map(each_name => branch(each_name, 0, [])))))
+  screen = press(edit app, [down.repeat(before.size), "{key}{padding}{name}{padding}\r"])
+
+  is_refused = before.has(name) and not (key == "e" and before[before.size - 1] == name)
+  kept = if key == "e" { before[..before.size - 1] } else { before[..] }
+  expect names(app) == if is_refused { before } else { kept + ["{name}"] }
+  expect shows(screen, name_is_taken) == is_refused and (app.dialog is not none) == is_refused
+  expect app.has_unsaved_changes() == (names(app) != before)
+}
+
 test "a form stays open until its values are acceptable" {
   var app = App.new(Night.of(coast()))
   expect shows(press(edit app, ["e0\r"]), "Width must be a whole number from 1 to 10000000.")
