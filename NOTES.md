@@ -1,7 +1,7 @@
 # Notes
 
 ## Open questions
-- **May two products have the same name?** Yes, if it's typed or is in the file, though the merge dialog then can't tell them apart. Refusing that would also refuse files that open today.
+None.
 
 ## Rules that must always hold
 1. No step is short of pixels. It receives the whole rectangle that everything below it needs, borders included, rounded outward to whole pixels.
@@ -11,6 +11,8 @@
 5. The work and peak storage that I'm shown are exactly what the sizes add up to.
 6. A saved recipe comes back as I left it, and a file is never half written or overwritten behind my back.
 7. Starting the program and quitting without saving leaves my files and folders as they were.
+8. Nothing that I type gives a product another product's name.
+9. Every recipe file that used to open still opens, with the same figures.
 
 ## Other rules
 - Settled by the owner: a step works on all that it receives, and work and running order are as README.md gives them.
@@ -20,6 +22,8 @@
 - Only siblings are offered a merge, so a run of matching steps is merged from the top, a step at a time. Nothing merges by itself.
 - Merging or unsharing may change the order in which branches run, and so the peak.
 - Editing or removing a shared step does so for every product below it. Removing a product removes the steps that only it used, and the last product can't be removed.
+- A form refuses a name that another product has. Names are compared exactly, once what I typed is trimmed. Giving a product its own name is never refused, and changes nothing.
+- A file may have two products with one name. It opens, can be rearranged and saves with those names, and undo can bring them back after a renaming.
 - The name that's suggested for a new product is one that no other has.
 - Withdrawing a declaration doesn't undo the swaps that were made under it.
 - A product is the ground inside all of its crops. A window is cut off at the scene's edge, and a change or a file that leaves a product with no pixels is refused.

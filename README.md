@@ -62,6 +62,7 @@ These hold for each change to a recipe:
 - A step is offered a merge with exactly those of its siblings that have the same settings, so the two match from the source down. No recipe, even one from an edited file, shares steps that don't.
 - Merging, unsharing and reordering keep every product, with the same steps in the same order. A merge that's offered is accepted, and leaves one step for just the products of the two. Unsharing is accepted exactly when the step above is shared, and gives the branch its own copy. Reordering moves it past just its neighbor.
 - Adding, changing or removing a step does just that to each product below the row, keeps shared what was shared, and leaves the others alone. A new product shares the steps down to its row. Adding, renaming or removing a product changes no other's steps.
+- No change gives a product another product's name. Adding or renaming one is refused exactly when another has that name, unless it's the product's own already, as in a file with two of one name. Trimming what's typed is only tested.
 - Any of these is also refused if it would leave a product with no pixels.
 
 For saving, the record that's written holds the whole recipe, and gives the same one back. A recipe counts as unsaved exactly when its scenes, its outline or the swaps that it allows differ from the saved one. Remembering the saved one is only tested. The program's only uses of files are to read one or look it up, to replace one with `io.update`, which is given a time limit for its turn, and to begin a save at the start that it never completes.
@@ -79,7 +80,7 @@ After a panic in the interface, the recipe is as it was before that key.
 ## What's only tested
 
 - **The screen.** Its areas, amounts, totals and previews are compared with a slow model, src/model.tests, which follows single pixels through generated recipes and scenes. Scenes of any size test that no figure is cut off. The rounding of amounts, the outline's lines, the map and the yellow marks have examples.
-- **The keys.** That each makes the change it should, at the selected row, is tested with chosen keys, as are the forms, the dialogs, undo and Ctrl-C. Random keys test that undo leads back to the start, and random changes are checked against the outline.
+- **The keys.** That each makes the change it should, at the selected row, is tested with chosen keys, as are the forms, the dialogs, undo and Ctrl-C. Generated names test which ones the forms refuse. Random keys test that undo leads back to the start, and random changes are checked against the outline.
 - **Sharing.** Beyond what's listed above, the proofs don't say which steps are still shared after a move, a merge, an unshare, a reordering or a product's removal. Nor do they say when reordering is refused.
 - **Saving.** Generated recipes are written as JSON and read back, and so is a name with every character. Saves are tested with crashes, a failing disk and two engineers on one file, even if one of them is stuck. That nothing is saved or overwritten unasked is only tested.
 - **Starting.** That a new recipe opens just when it can be saved, and that finding out leaves nothing behind, is tested with missing, read-only and shut folders, links, a full disk, and someone else's save of that file.

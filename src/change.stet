@@ -3,9 +3,9 @@ import ./ground
 import ./night { Night }
 import ./recipe {
   Name, Place, Position, Recipe, Source, are_twins, branches_off, depth_of_new_step,
-  has_extra_product, has_passed, is_joined, is_renamed, is_spliced, is_split_off, is_toggled,
-  is_traded, keeps_names_apart, keeps_products, may_move_down, may_move_up, shares_step_above,
-  was_passed,
+  has_extra_product, has_passed, is_free, is_joined, is_renamed, is_spliced, is_split_off,
+  is_toggled, is_traded, keeps_names_apart, keeps_products, may_move_down, may_move_up, may_rename,
+  shares_step_above, was_passed,
 }
 import ./step { Kind, Step }
 import ./workload { Totals }
@@ -65,6 +65,8 @@ spec fn Change.is_allowed(self, recipe: Recipe, at: Place) -> Bool {
     :run_later => recipe.next_sibling(at) is not none
     :unshare => shares_step_above(recipe, at)
     :merge(other) => are_twins(recipe, at, other)
+    :add_product(name) => is_free(recipe, name)
+    :rename_product(name) => may_rename(recipe, at.branch, name)
     :remove_product => recipe.branches.size > 1
     else => true
   }
@@ -102,6 +104,23 @@ fn Change.apply(self, edit recipe: Recipe, place: Place) -> Place {
   place
 }
 
+proof fn Change.keeps_names(self, after: Recipe, to: Place, before: Recipe, from: Place) {
+  require @is_allowed(before, from), @leads_to(after, to, before, from)
+
+  claim keeps_names_apart(after, before)
+
+  match self {
+    :move_up => recipe.trading_keeps_names(after, to.branch, before, from, from.depth - 2)
+    :move_down => recipe.trading_keeps_names(after, to.branch, before, from, from.depth - 1)
+    :run_earlier | :run_later | :unshare | :merge(_) => recipe.reordering_keeps_names(after, before)
+    :add_step(_, _) | :set_step(_) | :remove_step => recipe.splicing_keeps_names(after, before)
+    :add_product(_) => recipe.extra_product_keeps_names(after, before, to.branch)
+    :remove_product => recipe.extra_product_keeps_names(before, after, from.branch)
+    :rename_product(name) => recipe.renaming_keeps_names(after, before, from.branch, name)
+    :toggle_swap(_, _) | :set_source(_) => {}
+  }
+}
+
 pub fn Version.place(self) -> Place { @night.rows[@selected].place }
 
 pub fn Version.after(self, change: Change) -> Version {
@@ -123,6 +142,7 @@ pub fn Version.after(self, change: Change) -> Version {
     fail Refused { reason: refusal.reason() }
   }
 
+  proof change.keeps_names(changed, place, @night.recipe, @place())
   next = Night.of(changed) catch empty { fail Refused { reason: empty.reason() } }
   Version { selected: next.row_at(place), night: Frozen.of(next) }
 }

@@ -105,15 +105,39 @@ pub fn Recipe.remove_step(edit self, place: Place) {
   }
 }
 
+pub spec fn is_free(recipe: Recipe, name: Name) -> Bool {
+  every branch in recipe.branches { branch.product.name != name }
+}
+
+// A product may keep its own name, even if a file gave that to another one too.
+pub spec fn may_rename(recipe: Recipe, branch: Size, name: Name) -> Bool {
+  is_free(recipe, name) or (recipe.branches.get(branch) is some(own) and own.product.name == name)
+}
+
+fn Recipe.refuse_if_taken(self, name: Name) {
+  if @branches.any(branch => branch.product.name == name) { fail Refusal.name_taken }
+}
+
 // Starts a branch from a node's output, or beside the node if it's a product. Returns the new
 // product's place.
 pub fn Recipe.add_product(edit self, place: Place, take name: Name) -> Place {
   require @has_node(place)
 
-  claim @branches.size == old @branches.size + 1
-  claim @branches[..result.branch] + @branches[result.branch + 1..] == old @branches
-  claim has_extra_product(self, old self, result.branch) and @has_node(result)
-  claim branches_off(@branches[result.branch], old name, old self, place)
+  claim succeeds == is_free(old self, old name)
+  claim if succeeds {
+    @branches.size == old @branches.size + 1
+      and @branches[..result.branch] + @branches[result.branch + 1..] == old @branches
+  }
+
+  claim if succeeds {
+    has_extra_product(self, old self, result.branch) and @has_node(result)
+  }
+
+  claim if succeeds {
+    branches_off(@branches[result.branch], old name, old self, place)
+  }
+
+  @refuse_if_taken(name)
 
   steps = @branches[place.branch].product.steps
   shared = min(place.depth, steps.size)
@@ -124,8 +148,10 @@ pub fn Recipe.add_product(edit self, place: Place, take name: Name) -> Place {
 }
 
 pub fn Recipe.rename_product(edit self, branch: Size, take name: Name) {
-  claim is_renamed(self, old self, branch, old name)
+  claim succeeds == may_rename(old self, branch, old name)
+  claim if succeeds { is_renamed(self, old self, branch, old name) }
 
+  if name != @branches[branch].product.name { @refuse_if_taken(name) }
   @branches[branch].product.name = name
 }
 

@@ -23,10 +23,10 @@ test "a recipe comes back as it was saved" (
   source: Source,
   name: Name,
 ) {
-  var recipe = sketched(scene, sketches)
+  var branches = copy sketched(scene, sketches).branches
+  branches[0].product.name = name  // It may be another product's too.
+  var recipe = samples.recipe_of(branches, source)
   for (a, b) in swaps { recipe.toggle_swap(a, b) }
-  recipe.source = source
-  recipe.rename_product(0, name)
   expect decode(encode(recipe)) == recipe
 }
 

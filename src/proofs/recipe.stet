@@ -1,0 +1,72 @@
+// Why each kind of change keeps the products' names apart.
+part of recipe
+
+proof fn same_names_count_alike(a: [Product], b: [Product]) {
+  require a.size == b.size, every i in 0..a.size { a[i].name == b[i].name }
+
+  claim every name: Name { count_named(a, name) == count_named(b, name) }
+
+  if a.size > 0 { same_names_count_alike(a[..a.size - 1], b[..b.size - 1]) }
+}
+
+proof fn names_are_here_or_elsewhere(recipe: Recipe, first: Int, count: Int) {
+  require 0 <= first <= first + count <= recipe.branches.size
+
+  claim every name: Name {
+    count_named(products_of(recipe.branches), name)
+      == count_named(products_of(recipe.branches)[first..first + count], name)
+        + count_named(other_products(recipe, first, count), name)
+  }
+}
+
+pub proof fn reordering_keeps_names(after: Recipe, before: Recipe) {
+  require keeps_products(after, before)
+
+  claim keeps_names_apart(after, before)
+}
+
+pub proof fn trading_keeps_names(
+  after: Recipe,
+  first: Size,
+  before: Recipe,
+  node: Place,
+  upper: Int,
+) {
+  require is_traded(after, first, before, node, upper)
+
+  claim keeps_names_apart(after, before)
+
+  count = before.end_of(node) - node.branch
+  names_are_here_or_elsewhere(after, first, count)
+  names_are_here_or_elsewhere(before, node.branch, count)
+  same_names_count_alike(
+    products_of(after.branches)[first..first + count],
+    products_of(before.branches)[node.branch..node.branch + count],
+  )
+}
+
+pub proof fn splicing_keeps_names(after: Recipe, before: Recipe) {
+  require after.branches.size == before.branches.size
+  require every i in 0..before.branches.size {
+    after.branches[i].product.name == before.branches[i].product.name
+  }
+
+  claim keeps_names_apart(after, before)
+
+  same_names_count_alike(products_of(after.branches), products_of(before.branches))
+}
+
+pub proof fn extra_product_keeps_names(more: Recipe, fewer: Recipe, branch: Size) {
+  require has_extra_product(more, fewer, branch)
+
+  claim keeps_names_apart(fewer, more)
+  claim if is_free(fewer, more.branches[branch].product.name) { keeps_names_apart(more, fewer) }
+
+  names_are_here_or_elsewhere(more, branch, 1)
+}
+
+pub proof fn renaming_keeps_names(after: Recipe, before: Recipe, branch: Size, name: Name) {
+  require is_renamed(after, before, branch, name), may_rename(before, branch, name)
+
+  claim keeps_names_apart(after, before)
+}
