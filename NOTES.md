@@ -24,6 +24,7 @@ None.
 - Editing or removing a shared step does so for every product below it. Removing a product removes the steps that only it used, and the last product can't be removed.
 - A form refuses a name that another product has. Names are compared exactly, once what I typed is trimmed. Giving a product its own name is never refused, and changes nothing.
 - A file may have two products with one name. It opens, can be rearranged and saves with those names, and undo can bring them back after a renaming.
+- In the merge dialog, a name that several products of the recipe have is followed by that product's position from the top, as in "Port (product 3)". A long name is cut off, and the position isn't.
 - The name that's suggested for a new product is one that no other has.
 - Withdrawing a declaration doesn't undo the swaps that were made under it.
 - A product is the ground inside all of its crops. A window is cut off at the scene's edge, and a change or a file that leaves a product with no pixels is refused.

@@ -79,7 +79,7 @@ After a panic in the interface, the recipe is as it was before that key.
 
 ## What's only tested
 
-- **The screen.** Its areas, amounts, totals and previews are compared with a slow model, src/model.tests, which follows single pixels through generated recipes and scenes. Scenes of any size test that no figure is cut off. The rounding of amounts, the outline's lines, the map and the yellow marks have examples.
+- **The screen.** Its areas, amounts, totals and previews are compared with a slow model, src/model.tests, which follows single pixels through generated recipes and scenes. Scenes of any size test that no figure is cut off. The rounding of amounts, the outline's lines, the map, the yellow marks and the names in the merge dialog have examples.
 - **The keys.** That each makes the change it should, at the selected row, is tested with chosen keys, as are the forms, the dialogs, undo and Ctrl-C. Generated names test which ones the forms refuse. Random keys test that undo leads back to the start, and random changes are checked against the outline.
 - **Sharing.** Beyond what's listed above, the proofs don't say which steps are still shared after a move, a merge, an unshare, a reordering or a product's removal. Nor do they say when reordering is refused.
 - **Saving.** Generated recipes are written as JSON and read back, and so is a name with every character. Saves are tested with crashes, a failing disk and two engineers on one file, even if one of them is stuck. That nothing is saved or overwritten unasked is only tested.

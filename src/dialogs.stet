@@ -3,7 +3,7 @@ import extra/term_ui as ui
 import ./app { App, SaveRequest }
 import ./form { Form }
 import ./look
-import ./recipe { Position }
+import ./recipe { Position, Recipe }
 import ./step { Kind }
 
 pub fn show(edit app: App) {
@@ -32,7 +32,7 @@ fn merge_dialog(edit app: App, choice: Size) {
   offers = app.current.merge_offers()
   frame(edit app, "Merge with the same step of…", (edit state) => {
     chosen = ui.list("offers", offers.size, choice, height: :at_most(8), at => {
-      ui.label(state.night().recipe.branches[offers[at].branch].product.name)
+      product_label(state.night().recipe, offers[at].branch)
     })
 
     state.dialog = :merge(chosen)
@@ -43,6 +43,18 @@ fn merge_dialog(edit app: App, choice: Size) {
 
     if ui.is_pressed(:enter, help: "merge") { state.make(:merge(offers[chosen])) }
   })
+}
+
+// A file may give several products one name. If that's long, it's cut off before the position is.
+fn product_label(recipe: Recipe, branch: Size) {
+  name = recipe.branches[branch].product.name
+  if recipe.branches.count(other => other.product.name == name) == 1 { return ui.label(name) }
+
+  position = " (product {branch + 1})"
+  ui.with_size(height: :fixed(1), (columns, _) => ui.row(() => {
+    ui.label(name, width: :at_most(max(columns - position.size, 0)))
+    ui.label(position)
+  }))
 }
 
 // A grid with a row and a column for each kind of step.

@@ -230,6 +230,46 @@ test "after SIGTERM, unsaved changes are printed and the file is left alone" wit
   })
 }
 
+const two_ports = """
+  \{"source": \{"width": 1000, "height": 1000, "bytes_per_pixel": 1, "scenes": 1},
+   "products": [
+     \{"name": "A", "steps": [\{"calibrate": 105}]},
+     \{"name": "Port", "steps": [\{"calibrate": 105}, \{"smooth": 2}]},
+     \{"name": "Port", "steps": [\{"calibrate": 105}, \{"shrink": 2}]}]}
+  """
+
+test "a file with two products of one name is opened, rearranged and saved" with scenarios {
+  with_machine(() => {
+    write_file("r.json", two_ports)
+    first = start_on("r.json")
+    expect screen(first).contains("32.3 Mpx")
+    press(first, "\x1b[Bm", "Port (product 2)")
+    expect screen(first).contains("Port (product 3)")
+    press(first, "\x1b[B\r", "unsaved")
+    expect_exit(first, "sq", 0)
+
+    second = screen(start_on("r.json"))
+    expect second.contains("31.3 Mpx") and second.count("◆ Port ") == 2
+    expect second.lines()[4].starts_with("│ ├ ◆ A") and second.lines()[5].starts_with("│ └ Shrink")
+  })
+}
+
+test "of two products with one name, one may keep it or take a free one" with scenarios {
+  with_machine(() => {
+    write_file("r.json", two_ports)
+    process = start_on("r.json")
+    press(process, "\x1b[Fe", "Tab moves on")
+    process.type_text("Port\r")
+    expect becomes_true(1s, () => not screen(process).contains("Tab moves on"))
+    expect not screen(process).contains("unsaved")
+
+    press(process, "eA\r", "Not changed: another product has that name.")
+    press(process, "\x7fPort small\r", "unsaved")
+    press(process, "\x1b[H\x1b[Bm", "│ Port small  ")
+    expect screen(process).contains("│ Port  ") and not screen(process).contains("(product")
+  })
+}
+
 test "a name in someone else's file can't send a command to my terminal" with scenarios {
   with_machine(() => {
     // U+009D begins a command, here one that sets the window's title.

@@ -300,6 +300,28 @@ test "the merge dialog names each match, and previews the one that's chosen" {
   expect shows(screen, "│ work {work}, peak {peak} │")
 }
 
+test "the merge dialog gives a position just for a name that's on several products" {
+  // The first Port isn't offered, and the two Farms are offered as one.
+  recipe = recipe_of([
+    branch("Port", 0, [:smooth(2)]),
+    branch("A", 0, [:smooth(1)]),
+    branch("Farm", 0, [:smooth(1)]),
+    branch("Farm", 1, [:smooth(1)]),
+    branch("Port", 0, [:smooth(1)]),
+    branch("port", 0, [:smooth(1)]),
+  ])
+  var app = App.new(Night.of(recipe))
+  screen = press(edit app, [down.repeat(3), "m"])
+  expect shows(screen, each("│ Farm (product 3) │", "│ Port (product 5) │", "│ port │"))
+}
+
+test "a name of any length leaves room for its position in the merge dialog" {
+  name = each("Port", "港").repeat(each(1, 13, 14, 27, 100))
+  var app = App.new(Night.of(recipe_of(List.filled(3, branch(name, 0, [:smooth(1)])))))
+  screen = press(edit app, [down, "m"])
+  expect shows(screen, " (product 2) │") and shows(screen, " (product 3) │")
+}
+
 test "each cell of the grid declares the pair of its row and column, and no other" {
   (row, column) = (each(0..Kind.all.size), each(0..Kind.all.size))
   var app = App.new(Night.of(coast()))
