@@ -52,8 +52,6 @@ pub proof fn splicing_keeps_names(after: Recipe, before: Recipe) {
   }
 
   claim keeps_names_apart(after, before)
-
-  same_names_count_alike(products_of(after.branches), products_of(before.branches))
 }
 
 pub proof fn extra_product_keeps_names(more: Recipe, fewer: Recipe, branch: Size) {
