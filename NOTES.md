@@ -13,11 +13,20 @@ None.
 7. Starting the program and quitting without saving leaves my files and folders as they were.
 8. Nothing that I type gives a product another product's name.
 9. Every recipe file that used to open still opens, with the same figures.
+10. A proposal is one that I could have reached by hand. Every product keeps its name and its steps, and nothing else in the recipe changes.
+11. A proposal is always better than what I have, and taking it gives exactly the figures that it showed.
+12. I'm told that nothing is better only when that's true.
 
 ## Other rules
 - Settled by the owner: a step works on all that it receives, and work and running order are as README.md gives them.
 - Settled by the owner: a swap is declared for two kinds of step, such as crop and smooth. It holds in both directions, whatever their settings.
 - Settled by the owner: there's no recovery file, and Ctrl-C drops what was typed into a form.
+- The storage limit is in whole MB, from 0 to 1,000,000,000, and 0 means none. It's part of the recipe, so changing it can be undone and counts as unsaved. A file with a limit that the form would refuse is refused.
+- An arrangement fits if there's no limit, or its peak in exact bytes is at most the limit. The night's panel shows any limit, and by how much the peak is over it. No change is refused for being over.
+- An arrangement that fits is better than one that doesn't. Between two that fit, less work is better, and then a lower peak. Between two that don't, a lower peak is better, and then less work.
+- Of the equally good arrangements that it finds, a proposal is one that changes the order of steps in the fewest products. It may undo my own sharing. The same recipe always gives the same proposal, on any machine.
+- "Best possible" means that no reachable arrangement is better, and none as good reorders fewer products. Every recipe of up to four products, with up to four steps each, gets that. Up to 500 products of up to 10 steps each get an answer within 5 seconds.
+- Nothing is rearranged unless I take a proposal. That's one change, which selects Source. Escape, or finding nothing better, changes nothing, not even what `r` would redo.
 - A step that moves up past a shared step takes its own copy of it, and the other branches keep theirs. A step can't move down into a fork.
 - Only siblings are offered a merge, so a run of matching steps is merged from the top, a step at a time. Nothing merges by itself.
 - Merging or unsharing may change the order in which branches run, and so the peak.
