@@ -137,11 +137,15 @@ pub fn App.has_unsaved_changes(self) -> Bool {
   claim result == not is_same_recipe(@current.night.recipe, @saved.recipe)
 
   (now, was) = (@night().recipe, @saved.recipe)
-  now.source != was.source or now.branches != was.branches or not now.allows_same_swaps(was)
+  now.source != was.source
+    or now.storage_limit_mb != was.storage_limit_mb
+    or now.branches != was.branches
+    or not now.allows_same_swaps(was)
 }
 
 spec fn is_same_recipe(now: Recipe, was: Recipe) -> Bool {
   now.source == was.source
+    and now.storage_limit_mb == was.storage_limit_mb
     and now.branches == was.branches
     and every a: Kind, b: Kind { now.is_safe_to_swap(a, b) == was.is_safe_to_swap(a, b) }
 }

@@ -2,7 +2,7 @@
 import ./ground
 import ./night { Night }
 import ./recipe {
-  Name, Place, Position, Recipe, Source, are_twins, branches_off, depth_of_new_step,
+  LimitMb, Name, Place, Position, Recipe, Source, are_twins, branches_off, depth_of_new_step,
   has_extra_product, has_passed, is_free, is_joined, is_renamed, is_spliced, is_split_off,
   is_toggled, is_traded, keeps_names_apart, keeps_products, may_move_down, may_move_up, may_rename,
   shares_step_above, was_passed,
@@ -19,6 +19,7 @@ pub type Change =
   | unshare
   | merge(Place)
   | set_source(Source)
+  | set_limit(LimitMb)
   | add_step(Position, Step)
   | set_step(Step)
   | remove_step
@@ -43,6 +44,11 @@ spec fn Change.leads_to(self, after: Recipe, to: Place, before: Recipe, from: Pl
     :unshare => keeps_products(after, before) and is_split_off(after, to, before, from)
     :merge(other) => keeps_products(after, before) and is_joined(after, to, before, from, other)
     :set_source(source) => after.source == source
+      and after.storage_limit_mb == before.storage_limit_mb
+      and after.safe_swaps == before.safe_swaps
+      and after.branches == before.branches
+    :set_limit(limit) => after.storage_limit_mb == limit
+      and after.source == before.source
       and after.safe_swaps == before.safe_swaps
       and after.branches == before.branches
     :add_step(position, step) => to.depth == depth_of_new_step(before, from, position)
@@ -93,6 +99,7 @@ fn Change.apply(self, edit recipe: Recipe, place: Place) -> Place {
     :unshare => return recipe.unshare(place)
     :merge(other) => return recipe.merge(place, other)
     :set_source(source) => recipe.source = source
+    :set_limit(limit) => recipe.storage_limit_mb = limit
     :add_step(position, step) => return recipe.add_step(place, position, step)
     :set_step(step) => recipe.set_step(place, step)
     :remove_step => recipe.remove_step(place)
@@ -117,7 +124,7 @@ proof fn Change.keeps_names(self, after: Recipe, to: Place, before: Recipe, from
     :add_product(_) => recipe.extra_product_keeps_names(after, before, to.branch)
     :remove_product => recipe.extra_product_keeps_names(before, after, from.branch)
     :rename_product(name) => recipe.renaming_keeps_names(after, before, from.branch, name)
-    :toggle_swap(_, _) | :set_source(_) => {}
+    :toggle_swap(_, _) | :set_source(_) | :set_limit(_) => {}
   }
 }
 

@@ -9,9 +9,11 @@ import ./step { Kind, Side, Step }
 
 pub const max_pixel_bytes = 10_000
 pub const max_scenes = 1_000_000
+pub const max_limit_mb = 1_000_000_000
 
 pub type PixelBytes = Int where 1 <= it <= max_pixel_bytes
 pub type SceneCount = Int where 1 <= it <= max_scenes
+pub type LimitMb = Int where 0 <= it <= max_limit_mb
 pub type Name = Text where not it.is_blank(), "can't be blank"
 
 pub data Source { width: Side, height: Side, bytes_per_pixel: PixelBytes, scenes: SceneCount }
@@ -20,6 +22,7 @@ pub data Branch { product: Product, shared: Size }
 
 pub type Recipe {
   pub source: Source,
+  pub storage_limit_mb: LimitMb = 0,  // 0 means that there's none.
   pub readonly safe_swaps: List<(Kind, Kind)> = [],
   pub readonly branches: List<Branch>,
 }
@@ -44,6 +47,7 @@ pub data Place { branch: Size, depth: Size }
 
 pub fn Recipe.new() -> Recipe {
   claim every a: Kind, b: Kind { not result.is_safe_to_swap(a, b) }
+  claim result.storage_limit_mb == 0
 
   Recipe {
     source: Source { width: 10_000, height: 10_000, bytes_per_pixel: 8, scenes: 100 },
@@ -56,12 +60,14 @@ pub fn Recipe.of(
   source: Source,
   take branches: List<Branch>,
   take safe_swaps: List<(Kind, Kind)> = [],
+  storage_limit_mb: LimitMb = 0,
 ) -> Recipe? {
   claim (result is not none) == is_tree(old branches)
   claim if result is some(recipe) {
     recipe.source == source
       and recipe.branches == old branches
       and recipe.safe_swaps == old safe_swaps
+      and recipe.storage_limit_mb == storage_limit_mb
   }
 
   if branches.is_empty() or branches[0].shared != 0 { return none }
@@ -72,7 +78,7 @@ pub fn Recipe.of(
     if shared > min(above.size, steps.size) or above[..shared] != steps[..shared] { return none }
   }
 
-  Recipe { source, safe_swaps, branches }
+  Recipe { source, storage_limit_mb, safe_swaps, branches }
 }
 
 pub fn Recipe.has_node(self, place: Place) -> Bool {
@@ -172,7 +178,9 @@ spec fn other_products(recipe: Recipe, first: Int, count: Int) -> [Product] {
 }
 
 spec fn keeps_settings(after: Recipe, before: Recipe) -> Bool {
-  after.source == before.source and after.safe_swaps == before.safe_swaps
+  after.source == before.source
+    and after.storage_limit_mb == before.storage_limit_mb
+    and after.safe_swaps == before.safe_swaps
 }
 
 // The same products are made, by the same steps with the same settings in the same order.

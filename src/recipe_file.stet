@@ -5,13 +5,23 @@ import json { Json }
 import system { FsError }
 import ./change { Refused }
 import ./night { Night }
-import ./recipe { Branch, Name, Product, Recipe, Source }
+import ./recipe { Branch, LimitMb, Name, Product, Recipe, Source }
 import ./step { Kind, Step }
 
 // `shared_steps` is how many of its first steps a product shares with the one before it.
 data SavedProduct { name: Name, shared_steps: Size = 0, steps: List<Step> }
-data Saved { source: Source, safe_swaps: List<(Kind, Kind)> = [], products: List<SavedProduct> }
-Saved is Json { is_saved = true }
+
+data Saved {
+  source: Source,
+  storage_limit_mb: LimitMb? = none,
+  safe_swaps: List<(Kind, Kind)> = [],
+  products: List<SavedProduct>,
+}
+
+Saved is Json {
+  is_saved = true
+  null_is_none = false
+}
 
 fn to_saved(recipe: Recipe) -> Saved {
   products = recipe.branches.map(branch => SavedProduct {
@@ -20,7 +30,12 @@ fn to_saved(recipe: Recipe) -> Saved {
     steps: branch.product.steps,
   })
 
-  Saved { source: recipe.source, safe_swaps: recipe.safe_swaps, products }
+  Saved {
+    source: recipe.source,
+    storage_limit_mb: if recipe.storage_limit_mb == 0 { none } else { recipe.storage_limit_mb },
+    safe_swaps: recipe.safe_swaps,
+    products,
+  }
 }
 
 fn from_saved(saved: Saved) -> Recipe {
@@ -31,9 +46,10 @@ fn from_saved(saved: Saved) -> Recipe {
     shared: product.shared_steps,
   })
 
-  Recipe.of(saved.source, branches, saved.safe_swaps) else fail Refused {
-    reason: "a product shares steps that don't match those of the product before it",
-  }
+  Recipe.of(saved.source, branches, saved.safe_swaps, saved.storage_limit_mb else 0)
+    else fail Refused {
+      reason: "a product shares steps that don't match those of the product before it",
+    }
 }
 
 // Nothing of a recipe is left out of the record that's saved, and that record is never refused.

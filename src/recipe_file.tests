@@ -22,10 +22,12 @@ test "a recipe comes back as it was saved" (
   swaps: List<(Kind, Kind)>,
   source: Source,
   name: Name,
+  limit: LimitMb,
 ) {
   var branches = copy sketched(scene, sketches).branches
   branches[0].product.name = name  // It may be another product's too.
   var recipe = samples.recipe_of(branches, source)
+  recipe.storage_limit_mb = limit
   for (a, b) in swaps { recipe.toggle_swap(a, b) }
   expect decode(encode(recipe)) == recipe
 }
@@ -67,6 +69,22 @@ test "a file that breaks a rule is refused" {
     (`"scenes": 10`, `"scenes": 1000001`),
   )
   expect open_text(by_hand.replace(good, bad)) fails Refused { .. }
+}
+
+fn with_limit(value: Str) -> Text {
+  by_hand.replace(`"safe_swaps"`, `"storage_limit_mb": ` + value + `, "safe_swaps"`)
+}
+
+test "a storage limit is saved, and is left out when there's none" {
+  limit = each(0, 6, 1_000_000_000)
+  recipe = open_text(with_limit("{limit}"))
+  expect recipe.storage_limit_mb == limit and open_text(by_hand).storage_limit_mb == 0
+  expect encode(recipe).contains("\"storage_limit_mb\": {limit},") == (limit > 0)
+}
+
+test "a file with a limit that the form would refuse is refused" {
+  value = each("-1", "1.5", "6.0", "1e3", "1000000001", "null", "true", `"6"`)
+  expect open_text(with_limit(value)) fails Refused { .. }
 }
 
 test "a file with no products is refused" {

@@ -143,7 +143,7 @@ fn Recipe.set_shared(edit self, branch: Size, shared: Size) {
   proved require 0 < branch < @branches.size
   proved require match_down_to(@branches[branch - 1].product, @branches[branch].product, shared)
 
-  claim @source == old @source and @safe_swaps == old @safe_swaps
+  claim keeps_settings(self, old self)
   claim products_of(@branches) == products_of(old @branches)
   claim @branches[branch].shared == shared
 

@@ -13,10 +13,13 @@ pub fn Recipe.allows_same_swaps(self, other: Recipe) -> Bool {
 
 // Nothing has changed but whether that one pair is safe to swap.
 pub spec fn is_toggled(after: Recipe, before: Recipe, a: Kind, b: Kind) -> Bool {
-  after.source == before.source and after.branches == before.branches and every x: Kind, y: Kind {
-    is_that_pair = (x == a and y == b) or (x == b and y == a)
-    after.is_safe_to_swap(x, y) == (before.is_safe_to_swap(x, y) != is_that_pair)
-  }
+  after.source == before.source
+    and after.storage_limit_mb == before.storage_limit_mb
+    and after.branches == before.branches
+    and every x: Kind, y: Kind {
+      is_that_pair = (x == a and y == b) or (x == b and y == a)
+      after.is_safe_to_swap(x, y) == (before.is_safe_to_swap(x, y) != is_that_pair)
+    }
 }
 
 // Declares a pair safe to swap, or withdraws that.
