@@ -26,6 +26,7 @@ Or press ↓ once and `m`, to share the two calibrations. Name a file that doesn
 | `m` | Merges a step marked ≡ with its match |
 | `p` | Gives this branch its own copy of the shared step above |
 | `[` `]` | Runs this branch earlier or later, which can change the peak |
+| `l` | Sets a limit on the peak storage, in MB, or 0 for none. The night's panel says by how much the peak is over it |
 | `a` `i` `n` | Adds a step below, inserts one above, or starts a new product |
 | `e` `x` | Edits or removes the row. Edit Source to set the scenes' size and number |
 | `u` `r` | Undoes, redoes |
@@ -46,7 +47,7 @@ A crop keeps the rectangle that its descendants need. Every other step works on 
 
 Work is multiplied by the scenes in a night. Scenes run one at a time, from the top of the outline to the bottom. A step holds its input and its output, and an image is dropped once its last reader has run. Products are written straight out, so their size is shown apart from the peak.
 
-The recipe is JSON, as in [examples/coast.json](examples/coast.json). Each product lists all of its steps, and `shared_steps` says how many of the first ones it shares with the product before it.
+The recipe is JSON, as in [examples/coast.json](examples/coast.json). Each product lists all of its steps, and `shared_steps` says how many of the first ones it shares with the product before it. A limit is saved as `storage_limit_mb`.
 
 ## What's proved
 

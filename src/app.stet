@@ -107,6 +107,10 @@ pub fn App.edit_row(edit self) {
   @open(:form(Form.to_edit(@stage().row.item, @night().recipe.source)))
 }
 
+pub fn App.edit_limit(edit self) {
+  @open(:form(Form.to_set_limit(@night().recipe.storage_limit_mb)))
+}
+
 pub fn App.start_step(edit self, position: Position, kind: Kind) {
   @open(:form(Form.to_add_step(position, kind, @night().recipe.source)))
 }

@@ -160,6 +160,7 @@ const key_guide: [(Str, Str)] = [
   ("m", "merge a step marked ≡ with its match, to share it"),
   ("p", "unshare: give this branch its own copy of the step above"),
   ("[ ]", "run this branch earlier or later"),
+  ("l", "set a limit on the peak storage"),
   ("a i", "add a step below this row, or insert one above it"),
   ("n", "start a new product from this row"),
   ("e", "edit the source, a step or a product's name"),

@@ -1,7 +1,7 @@
 // The settings that the engineer types in, and how they become a change.
 import ./change { Change, Refused }
 import ./outline { Item }
-import ./recipe { Name, Position, Source, max_pixel_bytes, max_scenes }
+import ./recipe { LimitMb, Name, Position, Source, max_limit_mb, max_pixel_bytes, max_scenes }
 import ./step { Factor, Hundredths, Kind, Step, Window, max_factor, max_gain, max_radius, max_side }
 
 pub table Field | title: Str {
@@ -15,12 +15,13 @@ pub table Field | title: Str {
   pixel_bytes   | "Bytes per pixel"
   scenes        | "Scenes per night"
   product_name  | "Name"
+  limit         | "Limit"
 }
 
 // If nothing is typed, the field keeps the value that it started with.
 pub data Entry { field: Field, initial: Text, typed: Text = "" }
 
-type Subject = source | step(Kind) | new_step(Position, Kind) | product | new_product
+type Subject = source | step(Kind) | new_step(Position, Kind) | product | new_product | limit
 
 pub type Form { subject: Subject, pub entries: List<Entry> }
 
@@ -64,6 +65,10 @@ pub fn Form.to_add_product(take suggestion: Text) -> Form {
   Form { subject: :new_product, entries: [Entry { field: :product_name, initial: suggestion }] }
 }
 
+pub fn Form.to_set_limit(limit: LimitMb) -> Form {
+  Form { subject: :limit, entries: [entry(:limit, limit)] }
+}
+
 fn entry(field: Field, initial: Int) -> Entry { Entry { field, initial: "{initial}" } }
 
 fn entries_of(step: Step) -> List<Entry> {
@@ -87,6 +92,7 @@ pub fn Form.title(self) -> Text {
     :step(kind) | :new_step(_, kind) => kind.title
     :product => "Product"
     :new_product => "New product"
+    :limit => "Storage limit in MB, or 0 for none"
   }
 }
 
@@ -103,6 +109,7 @@ pub fn Form.change(self) -> Change {
     :new_step(position, kind) => :add_step(position, @step(kind))
     :product => :rename_product(@name())
     :new_product => :add_product(@name())
+    :limit => :set_limit(@number(:limit, 0, max_limit_mb))
   }
 }
 

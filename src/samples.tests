@@ -1,6 +1,6 @@
 // Recipes that several modules' tests use.
 import ./recipe { Branch, Name, PixelBytes, Product, Recipe, SceneCount, Source }
-import ./step { Offset, Side, Step, Window }
+import ./step { Kind, Offset, Side, Step, Window }
 
 pub const small_source = Source { width: 100, height: 100, bytes_per_pixel: 2, scenes: 10 }
 
@@ -23,6 +23,28 @@ pub fn coast() -> Recipe {
     branch("Farm", 2, [:calibrate(105), :smooth(2), crop(50, 40, 30, 10)]),
     branch("Map", 0, [:calibrate(105), :shrink(4)]),
   ])
+}
+
+pub fn declaring(take recipe: Recipe, swaps: [(Kind, Kind)]) -> Recipe {
+  for (a, b) in swaps {
+    if not recipe.is_safe_to_swap(a, b) { recipe.toggle_swap(a, b) }
+  }
+
+  recipe
+}
+
+// Five products smooth one scene, each for itself, and then keep a quarter of it.
+pub fn quarters() -> Recipe {
+  corners: List<(Text, Offset, Offset)> = [
+    ("NW", 0, 0),
+    ("NE", 1000, 0),
+    ("SW", 0, 1000),
+    ("SE", 1000, 1000),
+    ("Center", 500, 500),
+  ]
+  branches = corners.map(((name, x, y)) => branch(name, 0, [:smooth(2), crop(x, y, 1000, 1000)]))
+  source = Source { width: 2000, height: 2000, bytes_per_pixel: 1, scenes: 1 }
+  declaring(recipe_of(branches, source), [(:crop, :smooth)])
 }
 
 // Each level is a product, and is shrunk again for the next.

@@ -2,7 +2,9 @@
 import extra/tui { Frame }
 import ./model
 import ./recipe { Recipe, Source }
-import ./samples { Scene, Sketch, branch, coast, crop, pyramid, recipe_of, sketched, small_source }
+import ./samples {
+  Scene, Sketch, branch, coast, crop, pyramid, quarters, recipe_of, sketched, small_source,
+}
 import ./step { Kind, Radius, Step, Window }
 
 const down = "\x1b[B"
@@ -471,9 +473,45 @@ test "a form stays open until its values are acceptable" {
   expect app.night().recipe.source.width == 51 and app.dialog is none
 }
 
+test "the panel shows any limit, and by how much the peak is over it" {
+  var app = App.new(Night.of(quarters()))
+  screen = press(edit app, [])
+  expect shows(screen, "Now 514 Mpx 9.00 MB") and not screen.contains("Limit")
+
+  over = press(edit app, ["l8\r"])
+  expect shows(over, "Limit 8.00 MB") and shows(over, "over by 1.00 MB")
+  expect shows(over, "Since saved same same") and shows(over, "Products 5.00 MB in all")
+
+  // The peak is 9,000,000 bytes exactly.
+  (typed, shown) = each(("9", "9.00 MB"), ("1000000000", "1.00 PB"))
+  fitting = press(edit app, ["l{typed}\r"])
+  expect shows(fitting, "Limit {shown}") and not fitting.contains("over by")
+  expect not press(edit app, ["l0\r"]).contains("Limit")
+}
+
+test "a change of the limit is unsaved, and can be undone" {
+  var app = App.new(Night.of(quarters()))
+  expect press(edit app, [down, "l8\r", "l\r"]).contains("unsaved") and app.current.selected == 1
+  expect not press(edit app, ["u"]).contains("unsaved") and app.night().recipe == quarters()
+  expect shows(press(edit app, ["r"]), "Limit 8.00 MB")
+}
+
+test "no change is refused for being over the limit" {
+  var app = App.new(Night.of(quarters()))
+  expect shows(press(edit app, ["l9\r", "e\t\t2\r"]), "over by 9.00 MB")
+}
+
+test "the limit's form stays open until it has a whole number in range" {
+  var app = App.new(Night.of(quarters()))
+  screen = press(edit app, ["l{each("1.5", "-1", "1000000001", "6.0", "1e3")}\r"])
+  expect shows(screen, "must be a whole number from 0 to 1000000000")
+  expect app.dialog is some(:form(_)) and app.night().recipe == quarters()
+}
+
 test "? lists the keys" {
   var app = App.new(Night.of(coast()))
-  expect shows(press(edit app, ["?"]), "[ ] run this branch earlier or later")
+  screen = press(edit app, ["?"])
+  expect shows(screen, "[ ] run this branch earlier or later") and shows(screen, "l set a limit")
 }
 
 test "x removes a step or a product, but not the source" {
@@ -502,6 +540,7 @@ const keys_to_try: [Str] = [
   "p",
   "[",
   "]",
+  "l",
   "a",
   "i",
   "n",
