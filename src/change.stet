@@ -2,10 +2,10 @@
 import ./ground
 import ./night { Night }
 import ./recipe {
-  LimitMb, Name, Place, Position, Recipe, Source, are_twins, branches_off, depth_of_new_step,
-  has_extra_product, has_passed, is_free, is_joined, is_renamed, is_spliced, is_split_off,
-  is_toggled, is_traded, keeps_names_apart, keeps_products, may_move_down, may_move_up, may_rename,
-  shares_step_above, was_passed,
+  LimitMb, Name, Place, Position, Recipe, Refusal, Route, Source, are_twins, branches_off,
+  depth_of_new_step, has_extra_product, has_passed, is_free, is_joined, is_rearranged, is_renamed,
+  is_spliced, is_split_off, is_toggled, is_traded, keeps_names_apart, keeps_products, may_move_down,
+  may_move_up, may_rename, shares_step_above, was_passed,
 }
 import ./step { Kind, Step }
 import ./workload { Totals }
@@ -18,6 +18,7 @@ pub type Change =
   | run_later
   | unshare
   | merge(Place)
+  | rearrange(List<Route>)
   | set_source(Source)
   | set_limit(LimitMb)
   | add_step(Position, Step)
@@ -43,6 +44,8 @@ spec fn Change.leads_to(self, after: Recipe, to: Place, before: Recipe, from: Pl
     :run_later => keeps_products(after, before) and has_passed(after, before, from)
     :unshare => keeps_products(after, before) and is_split_off(after, to, before, from)
     :merge(other) => keeps_products(after, before) and is_joined(after, to, before, from, other)
+    :rearrange(routes) => is_rearranged(after, before, routes)
+      and to == Place { branch: 0, depth: 0 }
     :set_source(source) => after.source == source
       and after.storage_limit_mb == before.storage_limit_mb
       and after.safe_swaps == before.safe_swaps
@@ -71,6 +74,7 @@ spec fn Change.is_allowed(self, recipe: Recipe, at: Place) -> Bool {
     :run_later => recipe.next_sibling(at) is not none
     :unshare => shares_step_above(recipe, at)
     :merge(other) => are_twins(recipe, at, other)
+    :rearrange(routes) => recipe.rearranged(routes) is not none
     :add_product(name) => is_free(recipe, name)
     :rename_product(name) => may_rename(recipe, at.branch, name)
     :remove_product => recipe.branches.size > 1
@@ -98,6 +102,10 @@ fn Change.apply(self, edit recipe: Recipe, place: Place) -> Place {
     :run_later => return recipe.run_later(place)
     :unshare => return recipe.unshare(place)
     :merge(other) => return recipe.merge(place, other)
+    :rearrange(routes) => {
+      recipe = recipe.rearranged(routes) else fail Refusal.out_of_reach
+      return Place { branch: 0, depth: 0 }
+    }
     :set_source(source) => recipe.source = source
     :set_limit(limit) => recipe.storage_limit_mb = limit
     :add_step(position, step) => return recipe.add_step(place, position, step)
@@ -120,6 +128,7 @@ proof fn Change.keeps_names(self, after: Recipe, to: Place, before: Recipe, from
     :move_up => recipe.trading_keeps_names(after, to.branch, before, from, from.depth - 2)
     :move_down => recipe.trading_keeps_names(after, to.branch, before, from, from.depth - 1)
     :run_earlier | :run_later | :unshare | :merge(_) => recipe.reordering_keeps_names(after, before)
+    :rearrange(routes) => recipe.rearranging_keeps_names(after, before, routes)
     :add_step(_, _) | :set_step(_) | :remove_step => recipe.splicing_keeps_names(after, before)
     :add_product(_) => recipe.extra_product_keeps_names(after, before, to.branch)
     :remove_product => recipe.extra_product_keeps_names(before, after, from.branch)

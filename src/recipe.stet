@@ -3,7 +3,7 @@
 // The tree is kept as one branch for each product, in the order that they run. A branch lists all
 // of its steps from the source down, and says how many of them it shares with the branch before it.
 // So what a product goes through is written in one place, and sharing can't change it.
-part editing, order, sharing, swaps, proofs/recipe
+part editing, order, rearranging, sharing, swaps, proofs/recipe
 
 import ./step { Kind, Side, Step }
 
@@ -213,6 +213,7 @@ pub type Refusal =
   | forks_below
   | last_product
   | name_taken
+  | out_of_reach
   | not_declared(Kind, Kind)
 
 pub fn Refusal.reason(self) -> Text {
@@ -227,6 +228,7 @@ pub fn Refusal.reason(self) -> Text {
     :forks_below => "the outline forks below this step, so move one of its branches up instead"
     :last_product => "a recipe needs at least one product"
     :name_taken => "another product has that name"
+    :out_of_reach => "that arrangement can't be reached from this one"
     :not_declared(a, b) => "{a.name} and {b.name} aren't declared safe to swap (press d)"
   }
 }

@@ -147,3 +147,37 @@ test "a removed product leaves the steps that others use, and the last one stays
   expect recipe.remove_product(1) == at(0, 0)
   expect recipe.remove_product(0) fails :last_product
 }
+
+fn route(from: Size, take order: List<Size>, shared: Size = 0) -> Route {
+  Route { branch: from, order, shared }
+}
+
+test "a recipe is rearranged all at once" {
+  var before = samples.declaring(coast(), [(:crop, :smooth)])
+  before.storage_limit_mb = 7
+  after = before.rearranged([route(2, [0, 1]), route(0, [0, 2, 1], 1), route(1, [0, 1, 2])])
+  branches: List<Branch> = [
+    branch("Map", 0, [:calibrate(105), :shrink(4)]),
+    branch("Port", 1, [:calibrate(105), samples.crop(10, 10, 20, 20), :smooth(2)]),
+    branch("Farm", 0, [:calibrate(105), :smooth(2), samples.crop(50, 40, 30, 10)]),
+  ]
+  expect after == Recipe.of(before.source, branches, before.safe_swaps, 7) and after is not none
+}
+
+test "a rearrangement that couldn't be made by hand is refused" {
+  before = samples.declaring(coast(), [(:crop, :smooth)])
+  others: List<Route> = [route(0, [0, 1, 2]), route(2, [0, 1])]
+  expect before.rearranged(others + [route(1, [0, 2, 1], 1)]) is not none
+  expect before.rearranged(others) is none
+
+  wrong = each(
+    route(1, [2, 0, 1]),  // The crop may not pass the calibration.
+    route(1, [0, 1]),
+    route(1, [0, 1, 1]),
+    route(1, [0, 1, 3]),
+    route(1, [0, 1, 2], 2),  // Map has no smoothing to share.
+    route(0, [0, 1, 2]),
+    route(3, [0, 1, 2]),
+  )
+  expect before.rearranged(others + [wrong]) is none
+}

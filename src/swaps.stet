@@ -76,7 +76,7 @@ pub spec fn is_traded(after: Recipe, first: Size, before: Recipe, node: Place, u
 }
 
 // Swaps steps `upper` and `upper + 1` in the branches `first..end`, which share both with each
-// other and neither with any other branch. No other code changes the order of a product's steps.
+// other and neither with any other branch.
 fn Recipe.swap_steps(edit self, first: Size, end: Size, upper: Size) {
   proved require first < end <= @branches.size and upper + 1 < @branches[first].product.steps.size
   proved require share_down_to(@branches, first, end, upper + 2)

@@ -25,6 +25,18 @@ pub proof fn reordering_keeps_names(after: Recipe, before: Recipe) {
   claim keeps_names_apart(after, before)
 }
 
+pub proof fn rearranging_keeps_names(after: Recipe, before: Recipe, routes: [Route]) {
+  require is_rearranged(after, before, routes)
+
+  claim keeps_names_apart(after, before)
+
+  was = products_of(before.branches)
+  (listed, all) = (routes.map(route => Int(route.branch)), range_list(0, was.size))
+  permutation_map(listed, all, at => was.get(at) else was[0])
+  prove all.map(at => was.get(at) else was[0]) == was
+  same_names_count_alike(products_of(after.branches), listed.map(at => was.get(at) else was[0]))
+}
+
 pub proof fn trading_keeps_names(
   after: Recipe,
   first: Size,
