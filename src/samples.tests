@@ -1,4 +1,5 @@
 // Recipes that several modules' tests use.
+import random
 import ./recipe { Branch, Name, PixelBytes, Product, Recipe, SceneCount, Source }
 import ./step { Kind, Offset, Side, Step, Window }
 
@@ -95,4 +96,38 @@ pub fn sketched(scene: Scene, sketches: [Sketch]) -> Recipe {
   }
 
   recipe_of(branches, source)
+}
+
+// A recipe that's drawn from the seed. Its products take their steps from a few samples, so that
+// there's much to share, and most swaps are declared. A MB is 100 of its pixels.
+pub fn drawn(seed: u64, lengths: [Size]) -> Recipe {
+  var rng = random.new(seed)
+  pool = List.filled_by(2 + rng.below(5), _ => Sample.all[rng.below(Sample.all.size)].step)
+  var branches = List<Branch>(), above = List<Step>()
+  for index, length in lengths {
+    steps = List.filled_by(length, _ => pool[rng.below(pool.size)])
+    var shared = 0
+    while shared < min(length, above.size) and steps[shared] == above[shared] and rng.below(3) > 0 {
+      shared += 1
+    }
+
+    branches.push(branch("P{index}", shared, steps))
+    above = steps
+  }
+
+  source = Source {
+    width: 42 + rng.below(70),
+    height: 38 + rng.below(70),
+    bytes_per_pixel: 10_000,
+    scenes: 3,
+  }
+
+  var swaps = List<(Kind, Kind)>()
+  for first, a in Kind.all {
+    for b in Kind.all[first..] {
+      if rng.below(4) > 0 { swaps.push((a, b)) }
+    }
+  }
+
+  declaring(recipe_of(branches, source), swaps)
 }

@@ -7,6 +7,7 @@ import ./area { Area }
 import ./outline
 import ./plan { Stage, rows_in }
 import ./recipe { Source }
+import ./step { Step }
 
 // `work` is the pixels that a row reads over the whole night. `storage` is the bytes of all the
 // images that are held while it runs.
@@ -59,13 +60,19 @@ pub spec fn adds_up(source: Source, stages: [Stage], workload: Workload) -> Bool
     and totals.delivered == pixels_delivered(stages) * source.bytes_per_pixel * source.scenes
 }
 
-fn work_per_scene(stage: Stage) -> i128 {
-  made = i128(stage.gives.pixels())
-  match stage.row.item {
-    :step(:smooth(radius) | :sharpen(radius)) => made * (2 * radius + 1) * (2 * radius + 1)
-    :step(:shrink(_)) => stage.receives.pixels()
-    :source | :step(:crop(_) | :calibrate(_)) | :product(_) => made
+// The pixels that a step reads in one scene.
+pub fn work_of_step(step: Step, receives: Area, gives: Area) -> i128 {
+  made = i128(gives.pixels())
+  match step {
+    :smooth(radius) | :sharpen(radius) => made * (2 * radius + 1) * (2 * radius + 1)
+    :shrink(_) => receives.pixels()
+    :crop(_) | :calibrate(_) => made
   }
+}
+
+fn work_per_scene(stage: Stage) -> i128 {
+  :step(step) = stage.row.item else return stage.gives.pixels()
+  work_of_step(step, stage.receives, stage.gives)
 }
 
 // The source gives the whole scene, and each other row receives what its parent gives.

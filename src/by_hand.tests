@@ -1,0 +1,70 @@
+// A slow model of a proposal, written from the ticket. It tries every key at every row, until that
+// leads to nothing new, and calls none of the search's code.
+import ./night { Night }
+import ./recipe { Branch, LimitMb, Place, Recipe }
+import ./workload { Totals }
+
+// The recipes that K, J, p, [, ] and m lead to at one row.
+fn one_key_away(recipe: Recipe, place: Place) -> List<Recipe> {
+  var found = List<Recipe>()
+  offers = recipe.merge_offers(place)
+  for key in 0..5 + offers.size {
+    var next = copy recipe
+    _ = match key {
+      0 => next.move_up(place)
+      1 => next.move_down(place)
+      2 => next.unshare(place)
+      3 => next.run_earlier(place)
+      4 => next.run_later(place)
+      else => next.merge(place, offers[key - 5])
+    } catch _ {
+      continue
+    }
+
+    found.push(next)
+  }
+
+  found
+}
+
+pub data Reached { branches: List<Branch>, totals: Totals }
+
+pub fn reachable_from(start: Recipe) -> List<Reached> {
+  var waiting: List<Recipe> = [start], seen = Set.of([start.branches]), reached = List<Reached>()
+  while waiting.pop() is some(recipe) {
+    night = Night.of(recipe)
+    reached.push(Reached { branches: recipe.branches, totals: night.workload.totals })
+    for row in night.rows[1..] {
+      for next in one_key_away(recipe, row.place) {
+        if seen.add(next.branches) { waiting.push(next) }
+      }
+    }
+  }
+
+  reached
+}
+
+// The lower grade is the better one, and the last number only breaks ties. Names have to differ.
+pub fn Reached.grade(self, start: Recipe) -> (Bool, i128, i128, Int) {
+  (work, peak) = (@totals.work, @totals.peak_storage)
+  reordered = @branches.count(now => start.branches.all(was => was.product != now.product))
+  if start.storage_limit_mb == 0 or peak <= start.storage_limit_mb * 1_000_000 {
+    (false, work, peak, reordered)
+  } else {
+    (true, peak, work, reordered)
+  }
+}
+
+pub fn Reached.of(recipe: Recipe) -> Reached {
+  Reached { branches: recipe.branches, totals: Night.of(recipe).workload.totals }
+}
+
+// A limit at each peak that can be reached, one just under each, and none.
+pub fn limits_to_try(reached: [Reached]) -> List<LimitMb> {
+  peaks = Set.of(reached.map(each_one => Int(each_one.totals.peak_storage)))
+  Set.of(
+    peaks.keys()
+        .flat_map(peak => [LimitMb(peak.ceil_div(1_000_000)), LimitMb((peak - 1) / 1_000_000)])
+      + [0]
+  ).keys()
+}

@@ -1,0 +1,194 @@
+// Finds the very best arrangement of a few products.
+//
+// It goes down every sequence of steps that any product could begin with. For the image at each
+// one, it works out the best ways to make each group of products from it, and builds on those.
+import ../area { Area }
+import ../recipe { Recipe, Route }
+import ./way { Bits, Cost, Effort, Image, Job, Way, bit, ceiling_of, jobs_of }
+
+// Beyond this, the groups alone would take more than any effort that's allowed.
+const max_products = 14
+
+// A product's way, by its position in the search's list, and how many steps it shares.
+data Leg { way: Size, shared: Size }
+
+// One way to make a group of products from an image, with them in the order that they run.
+data Choice { cost: Cost, legs: List<Leg> }
+
+// The choices for each group. A higher peak may not matter in the end, so a choice is kept unless
+// another is as good in both respects.
+type Choices { by_group: Map<Bits, List<Choice>> = Map() }
+
+fn is_as_good(a: Cost, b: Cost) -> Bool {
+  a.peak <= b.peak and (a.work, a.reordered) <= (b.work, b.reordered)
+}
+
+fn offer(edit kept: List<Choice>, cost: Cost, legs: fn() -> List<Leg>) {
+  if kept.any(choice => is_as_good(choice.cost, cost)) { return }
+  kept.retain(choice => not is_as_good(cost, choice.cost))
+  kept.push(Choice { cost, legs: legs() })
+}
+
+fn Choices.offer(edit self, group: Bits, cost: Cost, legs: [Leg]) {
+  edit kept = @by_group.get_or_insert(group, [])
+  offer(edit kept, cost, () => copy legs)
+}
+
+data GaveUp {}
+
+fn spend(edit effort: Effort, units: Int) {
+  effort.spend(units)
+  if effort.is_spent() { fail GaveUp {} }
+}
+
+// Adds every way that begins with `order`.
+fn list_ways(job: Job, order: [Size], done: Bits, edit ways: List<Way>, edit effort: Effort)
+    fails GaveUp {
+  spend(edit effort, 100)
+  if order.size == job.steps.size { ways.push(job.way(order)) }
+  for at in 0..job.steps.size {
+    if job.is_ready(at, done) {
+      list_ways(job, order + [at], done | bit(at), edit ways, edit effort)
+    }
+  }
+}
+
+// What a crop keeps depends on which products share it, and on the orders of their later steps. So
+// each area that they could need between them is tried. One that turns out to be too large only
+// costs more than the right one, and is never chosen.
+fn areas_to_keep(ways: [Way], taking: [Size], depth: Size, edit effort: Effort) -> List<Area> {
+  var areas = Set<Area>()
+  for own in taking.chunks_by(at => ways[at].branch) {
+    others = areas.keys()
+    for need in Set.of(own.map(at => ways[at].needs[depth])) {
+      spend(edit effort, 5 * others.size)
+      areas.add(need)
+      for area in others { areas.add(area.hull(need)) }
+    }
+  }
+
+  areas.keys()
+}
+
+// The choices for making products from an image. `present` has the ways that lead to it, in `depth`
+// steps. The peaks count that image, and none above it.
+fn choices_from(
+  image: Image,
+  depth: Size,
+  ways: [Way],
+  present: [Size],
+  edit effort: Effort,
+) -> Choices fails GaveUp {
+  spend(edit effort, 50 + 5 * present.size)
+
+  // These have one branch each. The image is held all through one that runs early.
+  var early = Choices {}, last = Choices {}
+  for next, taking in present.group_by(at => ways[at].steps.get(depth)) {
+    step = next else {
+      for at in taking {
+        (cost, legs) =
+          (Cost { ..ways[at].delivery(), peak: image.size() }, [Leg { way: at, shared: 0 }])
+        early.offer(bit(ways[at].branch), cost, legs)
+        last.offer(bit(ways[at].branch), cost, legs)
+      }
+
+      continue
+    }
+
+    wanted: List<Area> = if step is :crop(_) {
+      areas_to_keep(ways, taking, depth + 1, edit effort)
+    } else {
+      [image.area]
+    }
+
+    for area in wanted {
+      output = image.after(step, area)
+      spend(edit effort, taking.size)
+      served = taking.filter(at => output.area.covers(ways[at].needs[depth + 1]))
+      for group, choices in choices_from(output, depth + 1, ways, served, edit effort).by_group {
+        spend(edit effort, 20 * choices.size)
+        for choice in choices {
+          cost = Cost { ..choice.cost, work: choice.cost.work + image.work_to_make(step, output) }
+          early.offer(group, Cost { ..cost, peak: image.size() + cost.peak }, choice.legs)
+          last.offer(
+            group,
+            Cost { ..cost, peak: max(image.size() + output.size(), cost.peak) },
+            choice.legs,
+          )
+        }
+      }
+    }
+  }
+
+  combine(early, last, depth, edit effort)
+}
+
+// Puts any number of early branches before a last one.
+fn combine(early: Choices, take last: Choices, depth: Size, edit effort: Effort) -> Choices {
+  var everyone: Bits = 0
+  for group, _ in early.by_group { everyone |= group }
+
+  // Subsets are counted upward, so those of a group are complete before it is.
+  var group = next_subset(0, everyone)
+  while group != 0 {
+    var kept = last.by_group.swap_remove(group) else List<Choice>()
+    var first = next_subset(0, group)
+    while first != group {
+      spend(edit effort, 2)
+      if early.by_group.get(first) is some(heads)
+          and last.by_group.get(group - first) is some(tails) {
+        spend(edit effort, heads.size * tails.size * (2 + kept.size))
+        for head in heads {
+          for tail in tails {
+            offer(
+              edit kept,
+              side_by_side(head.cost, tail.cost),
+              () => joined(head.legs, tail.legs, depth),
+            )
+          }
+        }
+      }
+
+      first = next_subset(first, group)
+    }
+
+    last.by_group[group] = kept
+    group = next_subset(group, everyone)
+  }
+
+  last
+}
+
+// After the whole set, this gives the empty one again.
+fn next_subset(subset: Bits, whole: Bits) -> Bits { (subset - whole) & whole }
+
+fn side_by_side(a: Cost, b: Cost) -> Cost {
+  Cost { work: a.work + b.work, peak: max(a.peak, b.peak), reordered: a.reordered + b.reordered }
+}
+
+fn joined(head: [Leg], tail: [Leg], depth: Size) -> List<Leg> {
+  var legs = head + tail
+  legs[head.size].shared = depth
+  legs
+}
+
+// The best of all the arrangements that can be reached, and of those one that reorders the fewest
+// products. Returns none if finding it would take more than that effort.
+pub fn best_routes(recipe: Recipe, allowed: Int) -> List<Route>? {
+  if recipe.branches.size > max_products { return none }
+
+  var ways = List<Way>(), effort = Effort { left: allowed }
+  for job in jobs_of(recipe) {
+    list_ways(job, [], 0, edit ways, edit effort) catch GaveUp(_) { return none }
+  }
+
+  all = List.filled_by(ways.size, at => Size(at))
+  choices = choices_from(Image.of_scene(recipe), 0, ways, all, edit effort) catch GaveUp(_) {
+    return none
+  }
+
+  whole = choices.by_group[bit(recipe.branches.size) - 1]
+  best = whole.min_by(choice => choice.cost.rank(ceiling_of(recipe)))
+    else panic("the recipe itself is a choice")
+  best.legs.map(leg => ways[leg.way].route(leg.shared))
+}

@@ -1,0 +1,118 @@
+// What the searches have in common: the orders that one product's steps may take, and what they
+// cost.
+//
+// Costs here are in pixels, for one scene.
+import ../area { Area, Grid }
+import ../goal
+import ../ground
+import ../reach
+import ../recipe { Product, Recipe, Route }
+import ../step { Step }
+import ../workload
+
+// What a row gives. `grid` is the whole scene at that resolution.
+pub data Image { grid: Grid, area: Area } where grid.area().covers(area)
+
+pub fn Image.of_scene(recipe: Recipe) -> Image {
+  grid = ground.scene_grid(recipe.source)
+  Image { grid, area: grid.area() }
+}
+
+pub fn Image.size(self) -> Int { @area.pixels() }
+
+// What a step makes of this image, if the rows below it must read `wanted`.
+pub fn Image.after(self, step: Step, wanted: Area) -> Image {
+  area = if step is :crop(_) { wanted } else { reach.can_make(step, @grid, @area) }
+  Image { grid: reach.grid_after(step, @grid), area }
+}
+
+pub fn Image.work_to_make(self, step: Step, output: Image) -> i128 {
+  workload.work_of_step(step, @area, output.area)
+}
+
+// `reordered` is the number of products whose steps have changed order.
+pub data Cost { work: i128, peak: Int, reordered: Int }
+
+// The lower rank is the better one. Peaks up to the ceiling all fit.
+pub fn Cost.rank(self, ceiling: Int) -> (Int, i128, Int, Int) {
+  (max(@peak, ceiling), @work, @peak, @reordered)
+}
+
+// The highest peak that fits.
+pub fn ceiling_of(recipe: Recipe) -> Int {
+  if recipe.storage_limit_mb == 0 { return Int.max_value() }
+  goal.bytes_in(recipe.storage_limit_mb) / recipe.source.bytes_per_pixel
+}
+
+// A search counts what it does, and not the time, so that it gives one answer on every machine.
+pub data Effort { left: Int }
+
+pub fn Effort.spend(edit self, units: Int) { @left -= units }
+
+pub fn Effort.is_spent(self) -> Bool { @left < 0 }
+
+// A set of a product's steps, or of a few products, with a bit for each position.
+pub type Bits = Int where it >= 0
+
+pub fn bit(position: Size) -> Bits { 1 << position }
+
+// A product that's to be arranged. `waits_for` has, for each step, the earlier ones that it can't
+// pass. `kept` is the part of the scene that's inside its crops.
+pub data Job { branch: Size, steps: List<Step>, waits_for: List<Bits>, scene: Grid, kept: Area }
+
+// Every product has to have some pixels, as a night's do.
+pub fn jobs_of(recipe: Recipe) -> List<Job> {
+  List.filled_by(recipe.branches.size, branch => {
+    Product { name, steps } = recipe.branches[branch].product
+    crops = Product { name, steps: steps.filter(step => step is :crop(_)) }
+    Job {
+      branch,
+      steps,
+      waits_for: List.filled_by(steps.size, at => blockers(recipe, steps[..at], steps[at])),
+      scene: ground.scene_grid(recipe.source),
+      kept: ground.product_area(recipe.source, crops) catch _ { panic("no product is empty") },
+    }
+  })
+}
+
+// Swapping two equal steps would change nothing, so they keep their order.
+fn blockers(recipe: Recipe, earlier: [Step], step: Step) -> Bits {
+  var found: Bits = 0
+  for at, other in earlier {
+    if other == step or not recipe.is_safe_to_swap(other.kind(), step.kind()) { found |= bit(at) }
+  }
+
+  found
+}
+
+// Whether a step may come next, once those in `done` have run.
+pub fn Job.is_ready(self, at: Size, done: Bits) -> Bool {
+  (done & bit(at)) == 0 and (@waits_for[at] & ~done) == 0
+}
+
+// One order of a product's steps. `needs` has what it must read of the image at each depth, from
+// the scene down to the product itself.
+pub data Way { branch: Size, order: List<Size>, steps: List<Step>, needs: List<Area> }
+
+pub fn Job.way(self, take order: List<Size>) -> Way {
+  steps = order.map(at => @steps[at])
+  var grids = List.filled(steps.size + 1, @scene), product = @kept
+  for depth, step in steps {
+    grids[depth + 1] = reach.grid_after(step, grids[depth])
+    product = reach.ground_after(step, product)
+  }
+
+  var needs = List.filled(steps.size + 1, product)
+  for depth, step in reverse steps {
+    needs[depth] = reach.must_read(step, grids[depth], needs[depth + 1])
+  }
+
+  Way { branch: @branch, order, steps, needs }
+}
+
+// The cost of the product's own row, which holds no image.
+pub fn Way.delivery(self) -> Cost {
+  Cost { work: @needs[@steps.size].pixels(), peak: 0, reordered: Int(not @order.is_sorted()) }
+}
+
+pub fn Way.route(self, shared: Size) -> Route { Route { branch: @branch, order: @order, shared } }
