@@ -34,6 +34,58 @@ pub fn declaring(take recipe: Recipe, swaps: [(Kind, Kind)]) -> Recipe {
   recipe
 }
 
+pub fn all_declared(take recipe: Recipe) -> Recipe {
+  declaring(recipe, Kind.all.flat_map(a => Kind.all.map(b => (a, b))))
+}
+
+// The recipe in examples/coast.json.
+pub fn example() -> Recipe {
+  recipe = recipe_of(
+    [
+      branch("Harbor", 0, [:calibrate(105), :smooth(4), crop(2000, 7000, 3000, 2000)]),
+      branch("Farmland", 0, [
+        :calibrate(105),
+        :smooth(2),
+        :shrink(2.5),
+        crop(6001, 1000, 5000, 4000),
+      ]),
+      branch("Overview", 1, [:calibrate(105), :shrink(8), :sharpen(1)]),
+    ],
+    Source { width: 12_000, height: 12_000, bytes_per_pixel: 8, scenes: 240 },
+  )
+  declaring(recipe, [(:crop, :smooth), (:crop, :shrink), (:crop, :calibrate)])
+}
+
+const large_source = Source { width: 10_980, height: 10_980, bytes_per_pixel: 8, scenes: 300 }
+
+// Six products that all begin alike, though sharing all that they can is far from the best.
+pub fn harbors() -> Recipe {
+  port: List<Step> = [:calibrate(102), :smooth(2), :sharpen(1), crop(800, 9000, 1500, 1200)]
+  recipe = recipe_of(
+    [
+      branch("Port", 0, port),
+      branch("Port preview", 0, port + [:shrink(4)]),
+      branch("Airfield", 0, [:calibrate(102), :smooth(2), :sharpen(1), crop(2500, 8800, 900, 900)]),
+      branch("Fields", 0, [:calibrate(102), :smooth(2), :shrink(2), crop(6000, 500, 4000, 4000)]),
+      branch("Reservoir", 0, [
+        :calibrate(102),
+        :smooth(2),
+        crop(7000, 1500, 2000, 1500),
+        :shrink(2),
+      ]),
+      branch("Quicklook", 0, [:calibrate(102), :shrink(32), :sharpen(1)]),
+    ],
+    large_source,
+  )
+  declaring(recipe, [
+    (:crop, :smooth),
+    (:crop, :sharpen),
+    (:crop, :shrink),
+    (:crop, :calibrate),
+    (:calibrate, :shrink),
+  ])
+}
+
 // Five products smooth one scene, each for itself, and then keep a quarter of it.
 pub fn quarters() -> Recipe {
   corners: List<(Text, Offset, Offset)> = [

@@ -3,7 +3,7 @@ import extra/tui { Frame }
 import ./model
 import ./recipe { Recipe, Source }
 import ./samples {
-  Scene, Sketch, branch, coast, crop, pyramid, quarters, recipe_of, sketched, small_source,
+  Scene, Sketch, branch, coast, crop, example, pyramid, quarters, recipe_of, sketched, small_source,
 }
 import ./step { Kind, Radius, Step, Window }
 
@@ -402,23 +402,6 @@ test "a suggested name is never another product's" (numbers: List<u8>) {
 }
 
 const name_is_taken = "Not changed: another product has that name."
-
-// The recipe in examples/coast.json.
-fn example() -> Recipe {
-  recipe_of(
-    [
-      branch("Harbor", 0, [:calibrate(105), :smooth(4), crop(2000, 7000, 3000, 2000)]),
-      branch("Farmland", 0, [
-        :calibrate(105),
-        :smooth(2),
-        :shrink(2.5),
-        crop(6001, 1000, 5000, 4000),
-      ]),
-      branch("Overview", 1, [:calibrate(105), :shrink(8), :sharpen(1)]),
-    ],
-    Source { width: 12_000, height: 12_000, bytes_per_pixel: 8, scenes: 240 },
-  )
-}
 
 test "a new product can't have another's name, though it may differ just in case" {
   var app = App.new(Night.of(example()))

@@ -1,0 +1,83 @@
+// Looks for a better arrangement of a night. The searches only suggest one: that it can be reached,
+// what it costs and whether that's better are all settled here, as for any other change.
+import ./change { Version }
+import ./goal { is_better }
+import ./night { Night }
+import ./recipe { Recipe, Route, is_rearranged }
+import ./search/exact
+import ./step { Step }
+
+// The search answers within 5 seconds up to this size.
+pub const max_products = 500
+pub const max_steps = 10
+
+// A unit is about 10 ns.
+const exact_effort = 50_000_000
+
+// A product whose steps would change order: its position now, and its steps as proposed.
+pub data Reordered { branch: Size, steps: List<Step> }
+
+// `version` is what taking it leads to. `is_best` says that it's certain to be the best possible.
+pub data Proposal {
+  routes: List<Route>,
+  version: Version,
+  reordered: List<Reordered>,
+  is_best: Bool,
+}
+
+pub type Answer = better(Proposal) | none_exists | none_found | too_large
+
+fn is_within(recipe: Recipe, products: Int, steps: Int) -> Bool {
+  recipe.branches.size <= products
+    and recipe.branches.all(branch => branch.product.steps.size <= steps)
+}
+
+pub spec fn improves_on(proposal: Proposal, now: Night) -> Bool {
+  next = proposal.version.night
+  is_rearranged(next.recipe, now.recipe, proposal.routes)
+    and is_better(next.workload.totals, now.workload.totals, now.recipe.storage_limit_mb)
+    and proposal.version.place().depth == 0
+}
+
+pub fn propose(now: Version) -> Answer uses nothing {
+  claim if result is :better(proposal) { improves_on(proposal, now.night.value) }
+  claim (result is :too_large) == not is_within(now.night.recipe, 500, 10)
+
+  recipe = now.night.recipe
+  if not is_within(recipe, max_products, max_steps) { return :too_large }
+
+  // Four products of four steps are promised the best, and never take long.
+  effort = if is_within(recipe, 4, 4) { Int.max_value() } else { exact_effort }
+  routes = exact.best_routes(recipe, effort) else return :none_found
+  is_best = true
+
+  version = now.after(:rearrange(routes)) catch refused {
+    panic("the search went wrong: {refused.reason}")
+  }
+
+  if not is_better(
+    version.night.workload.totals, now.night.workload.totals, recipe.storage_limit_mb,
+  ) {
+    return if is_best { :none_exists } else { :none_found }
+  }
+
+  :better(Proposal {
+    reordered: reordered_in(version.night.recipe, recipe, routes),
+    routes,
+    version,
+    is_best,
+  })
+}
+
+// They're listed in the order that they run now, as the outline shows them.
+fn reordered_in(after: Recipe, before: Recipe, routes: [Route]) -> List<Reordered> {
+  var found = List<Reordered>()
+  for at, route in routes {
+    steps = after.branches[at].product.steps
+    if steps != before.branches[route.branch].product.steps {
+      found.push(Reordered { branch: route.branch, steps })
+    }
+  }
+
+  found.sorted_by(product => product.branch)
+}

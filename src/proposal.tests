@@ -1,0 +1,104 @@
+import ./amounts
+import ./by_hand { Reached, limits_to_try, reachable_from }
+import ./recipe { LimitMb, Source }
+import ./samples { branch, crop, declaring, drawn, example, harbors, quarters, recipe_of }
+
+fn answer_to(take recipe: Recipe, limit: LimitMb = 0) -> Answer {
+  recipe.storage_limit_mb = limit
+  propose(Version { night: Frozen.of(Night.of(recipe)), selected: 0 })
+}
+
+fn proposal_for(recipe: Recipe, limit: LimitMb = 0) -> Proposal {
+  :better(proposal) = answer_to(recipe, limit) else panic("there's a better arrangement")
+  proposal
+}
+
+fn Proposal.figures(self) -> (i128, i128) {
+  totals = @version.night.workload.totals
+  (totals.work, totals.peak_storage)
+}
+
+fn Proposal.shown(self) -> Text {
+  "{amounts.pixels(@figures().0)}, {amounts.bytes(@figures().1)}"
+}
+
+fn Proposal.listed(self) -> List<Size> { @reordered.map(product => product.branch) }
+
+test "the example's best arrangement depends on what's declared" {
+  proposal = proposal_for(example())
+  expect proposal.figures().0 == 359_064_406_080 and proposal.shown() == "359 Gpx, 2.30 GB"
+  expect proposal.listed() == [0, 1] and proposal.is_best
+  expect answer_to(proposal.version.night.recipe) is :none_exists
+
+  freer = proposal_for(declaring(example(), [(:calibrate, :shrink)]))
+  expect freer.shown() == "331 Gpx, 1.31 GB" and freer.listed() == [0, 1, 2]
+
+  fixed = proposal_for(recipe_of(example().branches, example().source))
+  expect fixed.shown() == "3.81 Tpx, 2.35 GB" and fixed.listed() == []
+}
+
+test "six products get the best possible, which taking every merge would miss" {
+  totals = Night.of(harbors()).workload.totals
+  expect amounts.pixels(totals.work) == "5.83 Tpx"
+    and amounts.bytes(totals.peak_storage) == "2.89 GB"
+
+  proposal = proposal_for(harbors())
+  expect proposal.figures() == (263_407_921_200, 1_092_739_328) and proposal.is_best
+}
+
+test "a tighter limit is met with more work, and one that can't be met with the lowest peak" {
+  shared = proposal_for(quarters(), 8)
+  expect shared.shown() == "114 Mpx, 8.00 MB" and shared.listed() == []
+
+  cropped = each(proposal_for(shared.version.night.recipe, 7), proposal_for(quarters(), 6))
+  expect cropped.figures() == (139_024_032, 6_004_004) and cropped.is_best
+  expect cropped.listed() == [0, 1, 2, 3, 4]
+}
+
+test "of two arrangements with the same figures, the one that reorders fewer products is proposed" {
+  recipe = recipe_of(
+    [
+      branch("A", 0, [:smooth(2), :calibrate(105)]),
+      branch("B", 0, [:calibrate(105), :smooth(2), :sharpen(1)]),
+      branch("C", 0, [:calibrate(105), :smooth(2), :shrink(2)]),
+    ],
+    Source { width: 1000, height: 1000, bytes_per_pixel: 1, scenes: 1 },
+  )
+  proposal = proposal_for(declaring(recipe, [
+    (:calibrate, :smooth),
+    (:calibrate, :sharpen),
+    (:smooth, :sharpen),
+  ]))
+  expect proposal.shown() == "39.3 Mpx, 2.00 MB"
+  expect proposal.reordered == [Reordered { branch: 0, steps: [:calibrate(105), :smooth(2)] }]
+}
+
+test "a proposal is made just when the keys can reach something better, and is the best of that" (
+  seed: u64,
+) {
+  lengths: List<Size> = each([1], [3, 2], [2, 2, 2])
+  var recipe = drawn(seed, lengths)
+  reached = reachable_from(recipe)
+  for limit in limits_to_try(reached) {
+    recipe.storage_limit_mb = limit
+    best = reached.map(other => other.grade(recipe)).min()
+    if best == Reached.of(recipe).grade(recipe) {
+      expect answer_to(recipe, limit) is :none_exists
+    } else {
+      proposal = proposal_for(recipe, limit)
+      expect Reached.of(proposal.version.night.recipe).grade(recipe) == best and proposal.is_best
+      expect proposal.reordered.size == best?.3
+    }
+  }
+}
+
+test "four products of four steps always get a certain answer" (seed: u64, limit: u8) {
+  answer = answer_to(samples.all_declared(drawn(seed, [4, 4, 4, 4])), limit)
+  expect answer is :none_exists or (answer is :better(proposal) and proposal.is_best)
+}
+
+test "a recipe is refused just when it has over 500 products, or one has over 10 steps" {
+  (products, steps) = each((500, 0), (501, 0), (1, 10), (1, 11))
+  recipe = recipe_of(List.filled(products, branch("A", 0, List.filled(steps, Step.smooth(1)))))
+  expect (answer_to(recipe) is :too_large) == (products > 500 or steps > 10)
+}
