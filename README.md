@@ -26,6 +26,7 @@ Or press ↓ once and `m`, to share the two calibrations. Name a file that doesn
 | `m` | Merges a step marked ≡ with its match |
 | `p` | Gives this branch its own copy of the shared step above |
 | `[` `]` | Runs this branch earlier or later, which can change the peak |
+| `o` | Proposes the best arrangement that fits the limit. Enter takes it, and Escape leaves the recipe as it is |
 | `l` | Sets a limit on the peak storage, in MB, or 0 for none. The night's panel says by how much the peak is over it |
 | `a` `i` `n` | Adds a step below, inserts one above, or starts a new product |
 | `e` `x` | Edits or removes the row. Edit Source to set the scenes' size and number |

@@ -3,6 +3,7 @@ import ./change { Change, Preview, Version }
 import ./form { Form }
 import ./night { Night }
 import ./plan { Stage }
+import ./proposal { Proposal, max_products, max_steps }
 import ./recipe { Position, Recipe, Refusal }
 import ./step { Kind }
 import ./workload { Totals }
@@ -19,6 +20,7 @@ pub type Dialog =
   | swaps(Size)
   | kinds(Position)
   | form(Form)
+  | proposal(Frozen<Proposal>)
   | help
   | quit
   | overwrite(SaveRequest)
@@ -68,9 +70,34 @@ pub fn App.make(edit self, change: Change) {
 
   if next.night.recipe == @night().recipe { return @close_dialog() }
 
+  @advance_to(next)
+}
+
+fn App.advance_to(edit self, take next: Version) {
   @past.push(@current)
   @undone.clear()
   @show(next)
+}
+
+// Opens a dialog with a better arrangement, or says why there's none.
+pub fn App.propose(edit self) {
+  claim identical(self, App { ..old self, dialog: @dialog, notice: @notice })
+
+  match proposal.propose(@current) {
+    :better(found) => @open(:proposal(Frozen.of(found)))
+    :none_exists => @notice = :news("No arrangement is better than this one.")
+    :none_found => @notice = :news("No better arrangement was found.")
+    :too_large => @notice = :problem(
+      "Too large to search: the most is {max_products} products of {max_steps} steps each."
+    )
+  }
+}
+
+pub fn App.take_proposal(edit self, taken: Proposal) {
+  // The night that was shown is the one that's taken, as one change.
+  claim identical(@current, taken.version) and identical(@past, old @past + [old @current])
+
+  @advance_to(taken.version)
 }
 
 pub fn App.undo(edit self) {

@@ -3,6 +3,7 @@ import extra/term_ui as ui
 import ./app { App, SaveRequest }
 import ./form { Form }
 import ./look
+import ./proposal { Proposal, Reordered }
 import ./recipe { Position, Recipe }
 import ./step { Kind }
 
@@ -12,6 +13,7 @@ pub fn show(edit app: App) {
     :swaps(choice) => swaps_dialog(edit app, choice)
     :kinds(position) => kinds_dialog(edit app, position)
     :form(form) => form_dialog(edit app, form)
+    :proposal(proposal) => proposal_dialog(edit app, copy proposal)
     :help => help_dialog(edit app)
     :quit => quit_dialog(edit app)
     :overwrite(request) => overwrite_dialog(edit app, request)
@@ -45,16 +47,65 @@ fn merge_dialog(edit app: App, choice: Size) {
   })
 }
 
-// A file may give several products one name. If that's long, it's cut off before the position is.
+// A file may give several products one name, and then this follows the name to tell them apart.
+fn position_note(recipe: Recipe, branch: Size) -> Text? {
+  name = recipe.branches[branch].product.name
+  if recipe.branches.count(other => other.product.name == name) == 1 { return none }
+  " (product {branch + 1})"
+}
+
+// A long name is cut off before its position is.
 fn product_label(recipe: Recipe, branch: Size) {
   name = recipe.branches[branch].product.name
-  if recipe.branches.count(other => other.product.name == name) == 1 { return ui.label(name) }
-
-  position = " (product {branch + 1})"
+  position = position_note(recipe, branch) else return ui.label(name)
   ui.with_size(height: :fixed(1), (columns, _) => ui.row(() => {
     ui.label(name, width: :at_most(max(columns - position.size, 0)))
     ui.label(position)
   }))
+}
+
+fn proposal_dialog(edit app: App, proposal: Frozen<Proposal>) {
+  frame(edit app, if proposal.is_best { "Best possible" } else { "Best found" }, (edit state) => {
+    recipe = state.night().recipe
+    (now, next) = (state.night().workload.totals, proposal.version.night.workload.totals)
+    ui.column(() => {
+      look.totals_heading()
+      look.totals_line("Now", now)
+      look.totals_line("Proposed", next)
+      look.limit_lines(next, recipe.storage_limit_mb)
+    })
+
+    count = proposal.reordered.size
+    if count == 0 {
+      ui.label("No product's steps would change order.")
+    } else {
+      ui.column(() => {
+        ui.label(
+          "The steps of {count.with_noun("product", "products")} would change order (↑ ↓ scroll):",
+          style: look.muted,
+        )
+        ui.scroll_list(
+          "reordered",
+          count,
+          height: :at_most(10),
+          at => ui.text(new_order(recipe, proposal.reordered[at])),
+        )
+      })
+    }
+
+    if ui.is_pressed(:enter, help: "take it") { state.take_proposal(proposal.value) }
+  })
+}
+
+// As in "Harbor (calibrate, crop, smooth)". A step's settings are given if its kind isn't enough.
+fn new_order(recipe: Recipe, product: Reordered) -> Text {
+  words = product.steps.map(step => {
+    is_only_one = product.steps.count(other => other.kind() == step.kind()) == 1
+    if is_only_one { "{step.kind().name}" } else { step.title().lower_ascii() }
+  })
+
+  name = recipe.branches[product.branch].product.name
+  "{name}{position_note(recipe, product.branch) else ""} ({words.join(", ")})"
 }
 
 // A grid with a row and a column for each kind of step.
@@ -160,6 +211,7 @@ const key_guide: [(Str, Str)] = [
   ("m", "merge a step marked ≡ with its match, to share it"),
   ("p", "unshare: give this branch its own copy of the step above"),
   ("[ ]", "run this branch earlier or later"),
+  ("o", "propose the best arrangement that fits the limit"),
   ("l", "set a limit on the peak storage"),
   ("a i", "add a step below this row, or insert one above it"),
   ("n", "start a new product from this row"),

@@ -17,7 +17,7 @@ pub fn trend(before: i128, after: i128, width: Size = 0) -> Run {
 }
 
 // A line of a table whose columns are the work and the peak.
-pub fn totals_line(name: Str, work: Str, peak: Str, style: Style) {
+fn table_line(name: Str, work: Str, peak: Str, style: Style) {
   runs: List<Run> = [
     Run { text: name.pad_end(12), style: muted },
     Run { text: work.pad_start(10) + peak.pad_start(10), style },
@@ -25,10 +25,16 @@ pub fn totals_line(name: Str, work: Str, peak: Str, style: Style) {
   ui.styled_text(runs, wraps: false)
 }
 
+pub fn totals_heading() { table_line("", "Work", "Peak", muted) }
+
+pub fn totals_line(name: Str, totals: Totals) {
+  table_line(name, amounts.pixels(totals.work), amounts.bytes(totals.peak_storage), strong)
+}
+
 // The limit, if there is one, and by how much the peak is over it, if it is.
 pub fn limit_lines(totals: Totals, limit: LimitMb) {
   if limit > 0 {
-    totals_line("Limit", "", amounts.bytes(goal.bytes_in(limit)), Style {})
+    table_line("Limit", "", amounts.bytes(goal.bytes_in(limit)), Style {})
   }
 
   if goal.excess(totals, limit) is some(bytes) {

@@ -230,6 +230,26 @@ test "after SIGTERM, unsaved changes are printed and the file is left alone" wit
   })
 }
 
+test "a limit is saved with a proposal, and is left out once it's 0" with scenarios {
+  with_machine(() => {
+    write_file("r.json", recipe_file.encode(samples.quarters()))
+    first = start_on("r.json")
+    press(first, "l6\ro", "Best possible")
+    expect_exit(first, "\rsq", 0)
+    saved = read_file("r.json") else panic("it was saved")
+    expect saved.contains(`"storage_limit_mb": 6,`)
+
+    second = start_on("r.json")
+    expect screen(second).contains("over by 4.00 kB")
+    expect_exit(second, "l0\rsq", 0)
+    expect read_file("r.json") == saved.replace("  \"storage_limit_mb\": 6,\n", "")
+
+    write_file("r.json", saved.replace(`_mb": 6`, `_mb": -1`))
+    refused = run_command("r.json")
+    expect refused.exit_code == 1 and refused.stderr.contains("isn't a valid recipe")
+  })
+}
+
 const two_ports = """
   \{"source": \{"width": 1000, "height": 1000, "bytes_per_pixel": 1, "scenes": 1},
    "products": [
@@ -293,6 +313,8 @@ const screens: [(Str, Str)] = [
   ("a", "Add a step"),
   ("d", "Which steps are safe to swap?"),
   ("?", "select a row"),
+  ("l", "Storage limit"),
+  ("o", "Best possible"),
 ]
 
 fn expect_printed_and_not_saved(process: HostProcess, scenes: recipe.SceneCount) {

@@ -5,7 +5,7 @@ import ./amounts
 import ./app { App, Notice, SaveRequest }
 import ./area { Area }
 import ./dialogs
-import ./look { muted, strong, totals_line, trend }
+import ./look { muted, strong, trend }
 import ./night { Night }
 import ./outline { Item }
 import ./recipe { Place }
@@ -67,6 +67,7 @@ fn handle_keys(edit app: App) {
   if ui.is_pressed(:char('p')) { app.make(:unshare) }
   if ui.is_pressed(:char('[')) { app.make(:run_earlier) }
   if ui.is_pressed(:char(']')) { app.make(:run_later) }
+  if ui.is_pressed(:char('o'), help: "propose") { app.propose() }
   if ui.is_pressed(:char('l'), help: "limit") { app.edit_limit() }
   if ui.is_pressed(:char('a'), help: "add") { app.open(:kinds(:below)) }
   if ui.is_pressed(:char('i')) { app.open(:kinds(:above)) }
@@ -188,8 +189,8 @@ fn totals_panel(app: App) {
   totals = app.night().workload.totals
   scenes = app.night().recipe.source.scenes
   ui.panel("A night of {scenes.with_noun("scene", "scenes")}", width: :fixed(34), () => {
-    totals_line("", "Work", "Peak", muted)
-    totals_line("Now", amounts.pixels(totals.work), amounts.bytes(totals.peak_storage), strong)
+    look.totals_heading()
+    look.totals_line("Now", totals)
     look.limit_lines(totals, app.night().recipe.storage_limit_mb)
     if app.totals_before_last_change() is some(before) { comparison("Last change", before, totals) }
     if app.has_unsaved_changes() { comparison("Since saved", app.saved.workload.totals, totals) }

@@ -491,10 +491,108 @@ test "the limit's form stays open until it has a whole number in range" {
   expect app.dialog is some(:form(_)) and app.night().recipe == quarters()
 }
 
+const nothing_is_better = "No arrangement is better than this one."
+
+test "a proposal shows its figures and the products to check again, and Escape changes nothing" {
+  var app = App.new(Night.of(example()))
+  screen = press(edit app, [down, "o"])
+  expect shows(screen, "│ Now 3.85 Tpx 3.46 GB │") and shows(screen, "│ Proposed 359 Gpx 2.30 GB │")
+  expect shows(screen, "Best possible") and not screen.contains("over by")
+  expect shows(screen, "│ Harbor (calibrate, crop, smooth) │")
+  expect shows(screen, "│ Farmland (calibrate, crop, smooth, shrink) │")
+  expect not screen.contains("Overview (")
+
+  expect not press(edit app, [escape]).contains("unsaved") and app.dialog is none
+  expect app.night().recipe == example() and app.current.selected == 1
+  expect shows(press(edit app, ["u"]), "There's nothing to undo.")
+}
+
+test "a proposal is taken as one change, which selects Source" {
+  var app = App.new(Night.of(example()))
+  expect shows(press(edit app, [down, down, "o", "\r"]), "Now 359 Gpx 2.30 GB")
+  expect app.night().workload.totals.work == 359_064_406_080 and app.current.selected == 0
+  expect app.night().rows.count(row => row.item is :step(:calibrate(_))) == 1
+  expect shows(press(edit app, ["o"]), nothing_is_better) and app.dialog is none
+
+  _ = press(edit app, ["u"])
+  expect app.night().recipe == example() and app.current.selected == 2
+}
+
+test "neither finding nothing nor closing a proposal loses what there is to redo" {
+  var app = App.new(Night.of(example()))
+  expect shows(press(edit app, ["o\r", "l5\r", "uu", "o", escape, "r", "o"]), nothing_is_better)
+  expect shows(press(edit app, ["r"]), "Limit 5.00 MB")
+}
+
+test "a proposal says by how much it's over the limit, if it is" {
+  var app = App.new(Night.of(quarters()))
+  fitting = press(edit app, ["l8\r", "o"])
+  expect shows(fitting, "│ Proposed 114 Mpx 8.00 MB │") and not shows(fitting, "│ over by")
+  expect shows(fitting, "No product's steps would change order.")
+
+  over = press(edit app, [escape, "l6\r", "o"])
+  expect shows(over, "│ Proposed 139 Mpx 6.00 MB │") and shows(over, "│ over by 4.00 kB │")
+  expect shows(over, "Best possible") and shows(over, "│ Center (crop, smooth) │")
+}
+
+test "a proposal tells equal names apart, and steps of one kind" {
+  recipe = recipe_of([
+    branch("Port", 0, []),
+    branch("Port", 0, [:smooth(3), :smooth(1), crop(10, 10, 20, 20)]),
+  ])
+  var app = App.new(Night.of(samples.all_declared(recipe)))
+  expect shows(press(edit app, ["o"]), "Port (product 2) (crop, smooth radius 1, smooth radius 3)")
+}
+
+test "all of a proposal can be read by scrolling, however long the names are" {
+  name = each("Ж", "Жж ", "港").repeat(each(1, 40, 900))
+  steps: List<Step> = [:smooth(1), crop(10, 10, 20, 20)]
+  recipe = recipe_of([
+    branch("{name}", 0, steps),
+    branch("{name}", 0, steps),
+    branch("{name} end", 0, steps),
+  ])
+  var app = App.new(Night.of(samples.all_declared(recipe))), session = ui.Session.new((80, 24))
+  _ = press(edit app, ["l1\r", "e\t\t10000\r", "o"])
+
+  // Each press of ↓ brings in one more line at the bottom of the list, until the last.
+  var lines = listed_lines(render(edit session, edit app).text())
+  for _ in 0..400 {
+    if lines.join("").count("smooth)") == 3 { break }
+    session.send_keys(down)
+    lines.push(
+      listed_lines(render(edit session, edit app).text()).last() else panic("it has lines")
+    )
+  }
+
+  expected = "{name}(product1)(crop,smooth){name}(product2)(crop,smooth){name}end(crop,smooth)"
+  expect lines.join("") == expected.replace(" ", "")
+  expect shows(render(edit session, edit app).text(), "enter take it")
+}
+
+// The lines of a proposal's list that are on the screen, without spaces or the scroll bar.
+fn listed_lines(screen: Str) -> List<Text> {
+  lines = screen.lines()
+  first =
+    (lines.find_where(line => line.contains("would change order")) else panic("it has a list")) + 1
+  end = (lines.find_where(line => line.contains("take it")) else panic("it has keys")) - 1
+  lines[first..end].map(
+    line => (line.split_text("│").list().max_by(part => part.size) else "")
+      .replace(" ", "")
+      .replace("┃", "")
+  )
+}
+
+test "a recipe that's too large to search gets a notice" {
+  var app = App.new(Night.of(pyramid(12)))
+  expect shows(press(edit app, ["o"]), "the most is 500 products of 10 steps each.")
+}
+
 test "? lists the keys" {
   var app = App.new(Night.of(coast()))
   screen = press(edit app, ["?"])
   expect shows(screen, "[ ] run this branch earlier or later") and shows(screen, "l set a limit")
+  expect shows(screen, "o propose the best") and shows(screen, "escape close")
 }
 
 test "x removes a step or a product, but not the source" {
@@ -524,6 +622,7 @@ const keys_to_try: [Str] = [
   "[",
   "]",
   "l",
+  "o",
   "a",
   "i",
   "n",
