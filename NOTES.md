@@ -27,6 +27,7 @@ None.
 - Of the equally good arrangements that it finds, a proposal is one that changes the order of steps in the fewest products. It may undo my own sharing. The same recipe always gives the same proposal, on any machine.
 - "Best possible" means that no reachable arrangement is better, and none as good reorders fewer products. Every recipe of up to four products, with up to four steps each, gets that. Up to 500 products of up to 10 steps each get an answer within 5 seconds.
 - A proposal lists its products in the order that they run now, and a position beside a name is the one that it has now. Long lines wrap. A step is named by its kind, with its settings if the product has several of that kind.
+- In a proposal, the branches at each fork run in the order of their products' present positions, unless one has to run last for the peak.
 - A recipe of over 500 products, or with a product of over 10 steps, gets a notice in place of a proposal.
 - Nothing is rearranged unless I take a proposal. That's one change, which selects Source. Escape, or finding nothing better, changes nothing, not even what `r` would redo.
 - A step that moves up past a shared step takes its own copy of it, and the other branches keep theirs. A step can't move down into a fork.

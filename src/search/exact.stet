@@ -4,6 +4,7 @@
 // one, it works out the best ways to make each group of products from it, and builds on those.
 import ../area { Area }
 import ../recipe { Recipe, Route }
+import ./tree { Tree }
 import ./way { Bits, Cost, Effort, Image, Job, Way, bit, ceiling_of, jobs_of }
 
 // Beyond this, the groups alone would take more than any effort that's allowed.
@@ -177,18 +178,19 @@ fn joined(head: [Leg], tail: [Leg], depth: Size) -> List<Leg> {
 pub fn best_routes(recipe: Recipe, allowed: Int) -> List<Route>? {
   if recipe.branches.size > max_products { return none }
 
+  (scene, jobs) = (Image.of_scene(recipe), jobs_of(recipe))
   var ways = List<Way>(), effort = Effort { left: allowed }
-  for job in jobs_of(recipe) {
+  for job in jobs {
     list_ways(job, [], 0, edit ways, edit effort) catch GaveUp(_) { return none }
   }
 
   all = List.filled_by(ways.size, at => Size(at))
-  choices = choices_from(Image.of_scene(recipe), 0, ways, all, edit effort) catch GaveUp(_) {
-    return none
-  }
+  choices = choices_from(scene, 0, ways, all, edit effort) catch GaveUp(_) { return none }
 
   whole = choices.by_group[bit(recipe.branches.size) - 1]
   best = whole.min_by(choice => choice.cost.rank(ceiling_of(recipe)))
     else panic("the recipe itself is a choice")
-  best.legs.map(leg => ways[leg.way].route(leg.shared))
+
+  // A tree has the same peak, and moves no more branches than that takes.
+  Tree.of(scene, jobs, best.legs.map(leg => ways[leg.way].route(leg.shared))).routes()
 }

@@ -116,3 +116,12 @@ pub fn Way.delivery(self) -> Cost {
 }
 
 pub fn Way.route(self, shared: Size) -> Route { Route { branch: @branch, order: @order, shared } }
+
+// The arrangement that the recipe has now.
+pub fn routes_as_written(recipe: Recipe) -> List<Route> {
+  List.filled_by(recipe.branches.size, at => Route {
+    branch: at,
+    order: List.filled_by(recipe.branches[at].product.steps.size, step => Size(step)),
+    shared: recipe.branches[at].shared,
+  })
+}

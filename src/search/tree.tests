@@ -1,0 +1,47 @@
+import ../night { Night }
+import ../recipe { Recipe }
+import ../samples { Scene, Sketch, drawn, sketched }
+import ./way { jobs_of, routes_as_written }
+
+fn tree_of(recipe: Recipe) -> Tree {
+  Tree.of(Image.of_scene(recipe), jobs_of(recipe), routes_as_written(recipe))
+}
+
+// The night's work and peak, as the tree has them.
+fn figures(tree: Tree, recipe: Recipe) -> (i128, i128) {
+  source = recipe.source
+  work = tree.cost().work + source.width * source.height
+  (work * source.scenes, i128(tree.cost().peak) * source.bytes_per_pixel)
+}
+
+test "a tree's cost is that of its routes, and is no more than the recipe's" (
+  scene: Scene,
+  sketches: List<Sketch>,
+) {
+  recipe = sketched(scene, sketches)
+  (tree, before) = (tree_of(recipe), Night.of(recipe).workload.totals)
+  ordered = recipe.rearranged(tree.routes()) else panic("it can be reached")
+  after = Night.of(ordered).workload.totals
+  expect figures(tree, recipe) == (after.work, after.peak_storage)
+  expect after.work == before.work and after.peak_storage <= before.peak_storage
+
+  // Nothing is moved for no gain.
+  if after.peak_storage == before.peak_storage { expect ordered == recipe }
+}
+
+test "once products are removed, a tree costs what it would have without them" (
+  scene: Scene,
+  sketches: List<Sketch>,
+  choices: List<Bool>,
+) {
+  var recipe = sketched(scene, sketches), tree = tree_of(recipe), leaving = List<Size>()
+  for at in reverse 0..recipe.branches.size {
+    if choices.get(at) == true and recipe.branches.size > 1 {
+      _ = recipe.remove_product(at)
+      leaving.push(at)
+    }
+  }
+
+  tree.remove(leaving)
+  expect tree.cost() == tree_of(recipe).cost()
+}
