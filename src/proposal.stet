@@ -5,6 +5,7 @@ import ./goal { is_better }
 import ./night { Night }
 import ./recipe { Recipe, Route, is_rearranged }
 import ./search/exact
+import ./search/local
 import ./step { Step }
 
 // The search answers within 5 seconds up to this size.
@@ -13,6 +14,7 @@ pub const max_steps = 10
 
 // A unit is about 10 ns.
 const exact_effort = 50_000_000
+const local_effort = 100_000_000
 
 // A product whose steps would change order: its position now, and its steps as proposed.
 pub data Reordered { branch: Size, steps: List<Step> }
@@ -48,8 +50,9 @@ pub fn propose(now: Version) -> Answer uses nothing {
 
   // Four products of four steps are promised the best, and never take long.
   effort = if is_within(recipe, 4, 4) { Int.max_value() } else { exact_effort }
-  routes = exact.best_routes(recipe, effort) else return :none_found
-  is_best = true
+  best = exact.best_routes(recipe, effort)
+  is_best = best is not none
+  routes = best else local.good_routes(recipe, local_effort)
 
   version = now.after(:rearrange(routes)) catch refused {
     panic("the search went wrong: {refused.reason}")

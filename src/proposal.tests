@@ -102,3 +102,11 @@ test "a recipe is refused just when it has over 500 products, or one has over 10
   recipe = recipe_of(List.filled(products, branch("A", 0, List.filled(steps, Step.smooth(1)))))
   expect (answer_to(recipe) is :too_large) == (products > 500 or steps > 10)
 }
+
+test "with too many products to be certain, it doesn't say that it is" {
+  steps: List<Step> = [:smooth(2), crop(10, 10, 20, 20)]
+  recipe = samples.all_declared(recipe_of(List.filled(20, branch("A", 0, steps))))
+  proposal = proposal_for(recipe)
+  expect not proposal.is_best and proposal.version.night.rows.size == 23
+  expect answer_to(proposal.version.night.recipe) is :none_found
+}

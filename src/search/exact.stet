@@ -43,15 +43,10 @@ fn spend(edit effort: Effort, units: Int) {
 }
 
 // Adds every way that begins with `order`.
-fn list_ways(job: Job, order: [Size], done: Bits, edit ways: List<Way>, edit effort: Effort)
-    fails GaveUp {
+fn list_ways(job: Job, order: [Size], edit ways: List<Way>, edit effort: Effort) fails GaveUp {
   spend(edit effort, 100)
   if order.size == job.steps.size { ways.push(job.way(order)) }
-  for at in 0..job.steps.size {
-    if job.is_ready(at, done) {
-      list_ways(job, order + [at], done | bit(at), edit ways, edit effort)
-    }
-  }
+  for at in job.ready_after(order) { list_ways(job, order + [at], edit ways, edit effort) }
 }
 
 // What a crop keeps depends on which products share it, and on the orders of their later steps. So
@@ -181,7 +176,7 @@ pub fn best_routes(recipe: Recipe, allowed: Int) -> List<Route>? {
   (scene, jobs) = (Image.of_scene(recipe), jobs_of(recipe))
   var ways = List<Way>(), effort = Effort { left: allowed }
   for job in jobs {
-    list_ways(job, [], 0, edit ways, edit effort) catch GaveUp(_) { return none }
+    list_ways(job, [], edit ways, edit effort) catch GaveUp(_) { return none }
   }
 
   all = List.filled_by(ways.size, at => Size(at))

@@ -2,16 +2,18 @@
 //
 // Its branches have no order. Only which one runs last affects the peak, and that's always best the
 // one with the highest peak of its own, since the image above it can then be dropped.
+part joining
+
 import bitset { BitSet }
 import ../area { Area }
 import ../reach
 import ../recipe { Route }
 import ../step { Step }
-import ./way { Cost, Image, Job, Way }
+import ./way { Cost, Effort, Image, Job, Way }
 
 // What one branch adds to the node that it starts from. `size` is that of its first image, and the
 // peak counts no image above that.
-data Share { cost: Cost, size: Int = 0 }
+pub data Share { cost: Cost, size: Int = 0 }
 
 // The sum of a node's branches, with their largest first image and their two highest peaks.
 data Load {
@@ -171,6 +173,8 @@ pub fn Tree.add(edit self, take way: Way, joins: [Size]) {
 }
 
 pub fn Tree.remove(edit self, leaving: [Size]) { @source.remove(BitSet.of(leaving)) }
+
+pub fn Tree.order_of(self, product: Size) -> List<Size> { @source.way_of(product).order }
 
 // The branches run in the order of the products' present positions, except where one has to run
 // last to keep the peak down.

@@ -1,6 +1,7 @@
 import ../night { Night }
 import ../recipe { Recipe }
 import ../samples { Scene, Sketch, drawn, sketched }
+import ./orders
 import ./way { jobs_of, routes_as_written }
 
 fn tree_of(recipe: Recipe) -> Tree {
@@ -44,4 +45,26 @@ test "once products are removed, a tree costs what it would have without them" (
 
   tree.remove(leaving)
   expect tree.cost() == tree_of(recipe).cost()
+}
+
+test "a product costs what was foreseen, wherever it joins" (seed: u64) {
+  recipe = drawn(seed, [3, 4, 2, 4, 4, 3, 4])
+  var tree = tree_of(recipe), effort = Effort { left: 0 }
+  for job in jobs_of(recipe) {
+    tree.remove([job.branch])
+    var trials = List<Tree>()
+    for entry in tree.entries(job, edit effort) {
+      way = job.way(orders.completed(entry.begun, routes_as_written(recipe)[job.branch].order))
+      var trial = copy tree
+      trial.add(way, entry.joins)
+      expect trial.cost() == tree.cost_with(way, entry.joins, edit effort)
+
+      totals =
+        Night.of(recipe.rearranged(trial.routes()) else panic("it can be reached")).workload.totals
+      expect figures(trial, recipe) == (totals.work, totals.peak_storage)
+      trials.push(trial)
+    }
+
+    tree = copy trials[0]  // This one shares a step if any does.
+  }
 }

@@ -85,9 +85,15 @@ fn blockers(recipe: Recipe, earlier: [Step], step: Step) -> Bits {
   found
 }
 
-// Whether a step may come next, once those in `done` have run.
-pub fn Job.is_ready(self, at: Size, done: Bits) -> Bool {
-  (done & bit(at)) == 0 and (@waits_for[at] & ~done) == 0
+// The steps that may come next.
+pub fn Job.ready_after(self, begun: [Size]) -> List<Size> {
+  var done: Bits = 0, ready = List<Size>()
+  for at in begun { done |= bit(at) }
+  for at, awaited in @waits_for {
+    if (done & bit(at)) == 0 and (awaited & ~done) == 0 { ready.push(at) }
+  }
+
+  ready
 }
 
 // One order of a product's steps. `needs` has what it must read of the image at each depth, from

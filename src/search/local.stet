@@ -1,0 +1,81 @@
+// Finds a good arrangement of any number of products, by making one improvement after another.
+import ../recipe { Recipe, Route }
+import ./orders { completed, patterns_of, polished }
+import ./tree { Tree }
+import ./way { Cost, Effort, Image, Job, ceiling_of, jobs_of, routes_as_written }
+
+// What stays the same during a search. `patterns` has the orders that are tried for each job.
+data Problem { scene: Image, ceiling: Int, jobs: List<Job>, patterns: List<List<List<Size>>> }
+
+// A place for a product, and the tree's cost with it there.
+data Spot { order: List<Size>, joins: List<Size>, cost: Cost }
+
+// The product shares some steps, and does the rest for itself in the order of one of the patterns.
+fn best_spot(
+  tree: Tree,
+  job: Job,
+  patterns: [List<Size>],
+  ceiling: Int,
+  edit effort: Effort,
+) -> Spot {
+  var best: Spot? = none
+  for entry in tree.entries(job, edit effort) {
+    var tried = List<List<Size>>()
+    for pattern in patterns { tried.push_unique(completed(entry.begun, pattern)) }
+    for order in tried {
+      cost = tree.cost_with(job.way(order), entry.joins, edit effort)
+      if best is some(known) and known.cost.rank(ceiling) <= cost.rank(ceiling) { continue }
+      best = Spot { order, joins: entry.joins, cost }
+    }
+  }
+
+  best else panic("any product can start from the source")
+}
+
+// Returns whether the trial was better, and so was kept.
+fn Problem.keep_better(self, edit tree: Tree, take trial: Tree) -> Bool {
+  if trial.cost().rank(@ceiling) >= tree.cost().rank(@ceiling) { return false }
+  tree = trial
+  true
+}
+
+// Moves one product to its best spot, and polishes the steps that it has to itself there.
+fn Problem.move_one(self, edit tree: Tree, job: Job, edit effort: Effort) {
+  var trial = copy tree
+  trial.remove([job.branch])
+  patterns = @patterns[job.branch] + [tree.order_of(job.branch)]
+  spot = best_spot(trial, job, patterns, @ceiling, edit effort)
+  order = polished(
+    job,
+    spot.order,
+    spot.joins.size,
+    tried => trial.cost_with(job.way(tried), spot.joins, edit effort).rank(@ceiling),
+  )
+  trial.add(job.way(order), spot.joins)
+  _ = @keep_better(edit tree, trial)
+}
+
+fn Problem.improve(self, edit tree: Tree, edit effort: Effort) {
+  loop {
+    before = tree.cost()
+    for job in @jobs {
+      if effort.is_spent() { return }
+      @move_one(edit tree, job, edit effort)
+    }
+
+    if tree.cost() == before { return }
+  }
+}
+
+// The best arrangement that it finds with about that effort, which is never worse than the
+// recipe's.
+pub fn good_routes(recipe: Recipe, allowed: Int) -> List<Route> {
+  (scene, jobs) = (Image.of_scene(recipe), jobs_of(recipe))
+  var effort = Effort { left: allowed }
+  patterns = jobs.map(job => patterns_of(job, scene, edit effort))
+  problem = Problem { scene, ceiling: ceiling_of(recipe), jobs, patterns }
+
+  var tree = Tree.of(scene, problem.jobs, routes_as_written(recipe))
+  problem.improve(edit tree, edit effort)
+  tree.routes()
+}

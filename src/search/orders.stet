@@ -1,0 +1,70 @@
+// Good orders for one product's steps, where there are too many to try them all.
+import ./tree { share_alone }
+import ./way { Bits, Effort, Image, Job, bit }
+
+// Goes on from the steps that have begun, with the others in the order of the pattern.
+pub fn completed(begun: [Size], pattern: [Size]) -> List<Size> {
+  var order = copy begun
+  for at in pattern { order.push_unique(at) }
+  order
+}
+
+// Brings the step at `from` up to `to`, along with those in between that it can't pass.
+fn hoisted(job: Job, order: [Size], from: Size, to: Size) -> List<Size> {
+  var moving: Bits = bit(order[from])
+  for at in reverse order[to..=from] {
+    if (moving & bit(at)) != 0 { moving |= job.waits_for[at] }
+  }
+
+  completed(order[..to] + order[to..=from].filter(at => (moving & bit(at)) != 0), order)
+}
+
+// Hoists steps for as long as that lowers the rank. The first `fixed` stay where they are.
+pub fn polished<K: Ordered + Copy + Owned>(
+  job: Job,
+  take order: List<Size>,
+  fixed: Size,
+  rank: fn([Size]) -> K,
+) -> List<Size> {
+  var best = rank(order)
+  loop {
+    before = copy order
+    for to in fixed..order.size {
+      for from in to + 1..order.size {
+        other = hoisted(job, order, from, to)
+        if other == order { continue }
+        other_rank = rank(other)
+        if other_rank < best { (order, best) = (other, other_rank) }
+      }
+    }
+
+    if order == before { return order }
+  }
+}
+
+// The orders that suit a product that shares nothing: for its work, for the peak if it runs early,
+// and for the peak if it runs last. Then its own order, which costs the engineer no checking.
+pub fn patterns_of(job: Job, scene: Image, edit effort: Effort) -> List<List<Size>> {
+  own = List.filled_by(job.steps.size, at => Size(at))
+  var patterns = List<List<Size>>(), order = copy own
+  for aim in [Aim.work, :early, :last] {
+    order = polished(job, order, 0, tried => {
+      effort.spend(30 + 5 * tried.size)
+      share = share_alone(job.way(tried), 0, scene)
+      first = match aim {
+        :work => 0
+        :early => share.cost.peak
+        :last => share.size
+      }
+
+      (first, share.cost.work, share.cost.reordered)
+    })
+
+    patterns.push_unique(order)
+  }
+
+  patterns.push_unique(own)
+  patterns
+}
+
+type Aim = work | early | last
