@@ -110,3 +110,16 @@ test "with too many products to be certain, it doesn't say that it is" {
   expect not proposal.is_best and proposal.version.night.rows.size == 23
   expect answer_to(proposal.version.night.recipe) is :none_found
 }
+
+test "210 tiles share what pays, or crop first if that's all that fits" {
+  expect amounts.pixels(Night.of(samples.tiles()).workload.totals.work) == "250 Tpx"
+
+  free = proposal_for(samples.tiles())
+  expect free.shown() == "1.61 Tpx, 1.93 GB" and free.reordered.size == 10
+
+  tight = proposal_for(samples.tiles(), 1000)
+  expect tight.shown() == "2.23 Tpx, 981 MB"
+
+  // From there, no one tile would gain by smoothing the whole scene.
+  expect proposal_for(tight.version.night.recipe).figures() == free.figures()
+}

@@ -86,6 +86,16 @@ pub fn harbors() -> Recipe {
   ])
 }
 
+// Most of the tiles are cheaper to smooth together, and the few with a wider radius aren't.
+pub fn tiles() -> Recipe {
+  branches = List.filled_by(210, i => branch("Tile {i}", 0, [
+    :calibrate(102),
+    :smooth(if i % 21 == 0 { 6 } else { 2 }),
+    crop(40 * i + 100, 40 * i + 100, 1000, 1000),
+  ]))
+  declaring(recipe_of(branches, large_source), [(:crop, :smooth), (:crop, :calibrate)])
+}
+
 // Five products smooth one scene, each for itself, and then keep a quarter of it.
 pub fn quarters() -> Recipe {
   corners: List<(Text, Offset, Offset)> = [

@@ -570,6 +570,13 @@ test "all of a proposal can be read by scrolling, however long the names are" {
   expect shows(render(edit session, edit app).text(), "enter take it")
 }
 
+test "the last of 210 products in a proposal can be read" {
+  var app = App.new(Night.of(samples.tiles()))
+  screen = press(edit app, ["l1000\r", "o", "\x1b[F"])
+  expect shows(screen, "Best found") and shows(screen, "Proposed 2.23 Tpx 981 MB")
+  expect shows(screen, "│ Tile 209 (crop, ") and shows(screen, "enter take it")
+}
+
 // The lines of a proposal's list that are on the screen, without spaces or the scroll bar.
 fn listed_lines(screen: Str) -> List<Text> {
   lines = screen.lines()

@@ -1,5 +1,8 @@
 // Finds a good arrangement of any number of products, by making one improvement after another.
+part groups
+
 import ../recipe { Recipe, Route }
+import ../step { Step }
 import ./orders { completed, patterns_of, polished }
 import ./tree { Tree }
 import ./way { Cost, Effort, Image, Job, ceiling_of, jobs_of, routes_as_written }
@@ -32,17 +35,21 @@ fn best_spot(
   best else panic("any product can start from the source")
 }
 
-// Returns whether the trial was better, and so was kept.
-fn Problem.keep_better(self, edit tree: Tree, take trial: Tree) -> Bool {
-  if trial.cost().rank(@ceiling) >= tree.cost().rank(@ceiling) { return false }
-  tree = trial
-  true
+fn Problem.keep_better(self, edit tree: Tree, trial: Tree) {
+  if trial.cost().rank(@ceiling) < tree.cost().rank(@ceiling) { tree = copy trial }
+}
+
+// This also pays for putting the products back.
+fn Problem.without(self, tree: Tree, group: [Size], edit effort: Effort) -> Tree {
+  effort.spend(3 * @jobs.size + 300 * group.size)
+  var rest = copy tree
+  rest.remove(group)
+  rest
 }
 
 // Moves one product to its best spot, and polishes the steps that it has to itself there.
 fn Problem.move_one(self, edit tree: Tree, job: Job, edit effort: Effort) {
-  var trial = copy tree
-  trial.remove([job.branch])
+  var trial = @without(tree, [job.branch], edit effort)
   patterns = @patterns[job.branch] + [tree.order_of(job.branch)]
   spot = best_spot(trial, job, patterns, @ceiling, edit effort)
   order = polished(
@@ -52,10 +59,11 @@ fn Problem.move_one(self, edit tree: Tree, job: Job, edit effort: Effort) {
     tried => trial.cost_with(job.way(tried), spot.joins, edit effort).rank(@ceiling),
   )
   trial.add(job.way(order), spot.joins)
-  _ = @keep_better(edit tree, trial)
+  @keep_better(edit tree, trial)
 }
 
 fn Problem.improve(self, edit tree: Tree, edit effort: Effort) {
+  longest = @jobs.map(job => job.steps.size).max() else panic("a recipe has a product")
   loop {
     before = tree.cost()
     for job in @jobs {
@@ -63,6 +71,7 @@ fn Problem.improve(self, edit tree: Tree, edit effort: Effort) {
       @move_one(edit tree, job, edit effort)
     }
 
+    for depth in 0..=longest { @move_groups(edit tree, depth, edit effort) }
     if tree.cost() == before { return }
   }
 }

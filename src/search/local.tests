@@ -34,3 +34,9 @@ fn best_for(recipe: Recipe) -> Reached {
   routes = exact.best_routes(recipe, Int.max_value()) else panic("it has no limit")
   Reached.of(recipe.rearranged(routes) else panic("it can be reached"))
 }
+
+test "it finds the best for the samples that can be searched in full" {
+  var recipe = each(samples.example(), samples.harbors(), samples.quarters())
+  recipe.storage_limit_mb = each(0, 1, 7, 8, 1000, 2000)
+  expect found_for(recipe).grade(recipe) == best_for(recipe).grade(recipe)
+}

@@ -176,6 +176,18 @@ pub fn Tree.remove(edit self, leaving: [Size]) { @source.remove(BitSet.of(leavin
 
 pub fn Tree.order_of(self, product: Size) -> List<Size> { @source.way_of(product).order }
 
+// The products of each node at that depth that has several.
+pub fn Tree.groups_at(self, depth: Size) -> List<List<Size>> { @source.groups_at(depth) }
+
+fn Node.groups_at(self, depth: Size) -> List<List<Size>> {
+  if @members.count() < 2 { return [] }
+  if depth == 0 {
+    [@members.list()]
+  } else {
+    @links.flat_map(link => link.node.groups_at(depth - 1))
+  }
+}
+
 // The branches run in the order of the products' present positions, except where one has to run
 // last to keep the peak down.
 pub fn Tree.routes(self) -> List<Route> { @source.routes(0, @cost().peak) }

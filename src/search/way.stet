@@ -96,6 +96,13 @@ pub fn Job.ready_after(self, begun: [Size]) -> List<Size> {
   ready
 }
 
+// The same job, with no order left to it but this one.
+pub fn Job.fixed_in(self, order: [Size]) -> Job {
+  var fixed = copy self
+  for at in 1..order.size { fixed.waits_for[order[at]] |= bit(order[at - 1]) }
+  fixed
+}
+
 // One order of a product's steps. `needs` has what it must read of the image at each depth, from
 // the scene down to the product itself.
 pub data Way { branch: Size, order: List<Size>, steps: List<Step>, needs: List<Area> }
