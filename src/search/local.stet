@@ -1,10 +1,11 @@
 // Finds a good arrangement of any number of products, by making one improvement after another.
-part groups
+part groups, trunk
 
+import ../area { Area }
 import ../recipe { Recipe, Route }
 import ../step { Step }
 import ./orders { completed, patterns_of, polished }
-import ./tree { Tree }
+import ./tree { Tree, share_alone }
 import ./way { Cost, Effort, Image, Job, ceiling_of, jobs_of, routes_as_written }
 
 // What stays the same during a search. `patterns` has the orders that are tried for each job.
@@ -84,7 +85,15 @@ pub fn good_routes(recipe: Recipe, allowed: Int) -> List<Route> {
   patterns = jobs.map(job => patterns_of(job, scene, edit effort))
   problem = Problem { scene, ceiling: ceiling_of(recipe), jobs, patterns }
 
-  var tree = Tree.of(scene, problem.jobs, routes_as_written(recipe))
-  problem.improve(edit tree, edit effort)
-  tree.routes()
+  // It starts from the recipe and from a low peak. The better goes first, as it may take all the
+  // effort.
+  var trunk_effort = Effort { left: allowed / 5 }
+  var trees = [
+    Tree.of(scene, problem.jobs, routes_as_written(recipe)),
+    problem.low_peak_tree(edit trunk_effort),
+  ]
+  trees.sort_by(tree => tree.cost().rank(problem.ceiling))
+  for edit tree in trees { problem.improve(edit tree, edit effort) }
+  problem.keep_better(edit trees[0], trees[1])
+  trees[0].routes()
 }

@@ -1,4 +1,5 @@
 import ../by_hand { Reached }
+import ../recipe { Source }
 import ../samples { drawn }
 import ../step { Step }
 import ./exact
@@ -39,4 +40,30 @@ test "it finds the best for the samples that can be searched in full" {
   var recipe = each(samples.example(), samples.harbors(), samples.quarters())
   recipe.storage_limit_mb = each(0, 1, 7, 8, 1000, 2000)
   expect found_for(recipe).grade(recipe) == best_for(recipe).grade(recipe)
+}
+
+// Sharing the smoothing is the least work, and no one product's move lowers its peak.
+test "it finds a fit that takes moving many products, each in its own way" {
+  branches = List.filled_by(40, at => samples.branch("P{at}", Int(at > 0), [
+    :smooth(7),
+    :calibrate(100 + at),
+    samples.crop(at, at, 50, 50),
+  ]))
+  var recipe = samples.all_declared(samples.recipe_of(branches, Source {
+    ..samples.small_source,
+    bytes_per_pixel: 10_000,
+  }))
+
+  recipe.storage_limit_mb = 190
+  expect found_for(recipe).totals.peak_storage <= 190_000_000
+}
+
+test "if anything fits it finds a fit, and else the lowest peak, in these recipes" {
+  var recipe = drawn(u64(each(0..60)), [3, 4, 2, 4, 3, 3])
+  recipe.storage_limit_mb = 1
+  lowest = best_for(recipe).totals.peak_storage
+  expect found_for(recipe).totals.peak_storage == lowest
+
+  recipe.storage_limit_mb = Int(lowest).ceil_div(1_000_000)
+  expect found_for(recipe).totals.peak_storage <= recipe.storage_limit_mb * 1_000_000
 }

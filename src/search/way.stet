@@ -20,6 +20,8 @@ pub fn Image.of_scene(recipe: Recipe) -> Image {
 
 pub fn Image.size(self) -> Int { @area.pixels() }
 
+pub fn Image.widened(self, more: Area) -> Image { Image { ..self, area: @area.hull(more) } }
+
 // What a step makes of this image, if the rows below it must read `wanted`.
 pub fn Image.after(self, step: Step, wanted: Area) -> Image {
   area = if step is :crop(_) { wanted } else { reach.can_make(step, @grid, @area) }
