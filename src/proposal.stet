@@ -12,8 +12,9 @@ import ./step { Step }
 pub const max_products = 500
 pub const max_steps = 10
 
-// A unit is about 10 ns.
-const exact_effort = 50_000_000
+// Each takes about a second at most, which leaves room for a slower machine. test/propose.py times
+// them.
+const exact_effort = 200_000_000
 const local_effort = 100_000_000
 
 // A product whose steps would change order: its position now, and its steps as proposed.

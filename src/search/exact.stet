@@ -5,9 +5,9 @@
 import ../area { Area }
 import ../recipe { Recipe, Route }
 import ./tree { Tree }
-import ./way { Bits, Cost, Effort, Image, Job, Way, bit, ceiling_of, jobs_of }
+import ./way { Bits, Cost, Effort, Image, Job, Spent, Way, bit, ceiling_of, jobs_of }
 
-// Beyond this, the groups alone would take more than any effort that's allowed.
+// With more, it would take too long just to split each group of products in every way.
 const max_products = 14
 
 // A product's way, by its position in the search's list, and how many steps it shares.
@@ -35,16 +35,9 @@ fn Choices.offer(edit self, group: Bits, cost: Cost, legs: [Leg]) {
   offer(edit kept, cost, () => copy legs)
 }
 
-data GaveUp {}
-
-fn spend(edit effort: Effort, units: Int) {
-  effort.spend(units)
-  if effort.is_spent() { fail GaveUp {} }
-}
-
 // Adds every way that begins with `order`.
-fn list_ways(job: Job, order: [Size], edit ways: List<Way>, edit effort: Effort) fails GaveUp {
-  spend(edit effort, 100)
+fn list_ways(job: Job, order: [Size], edit ways: List<Way>, edit effort: Effort) fails Spent {
+  effort.spend(1000)  // Ways are quick to list, but they take memory.
   if order.size == job.steps.size { ways.push(job.way(order)) }
   for at in job.ready_after(order) { list_ways(job, order + [at], edit ways, edit effort) }
 }
@@ -57,7 +50,7 @@ fn areas_to_keep(ways: [Way], taking: [Size], depth: Size, edit effort: Effort) 
   for own in taking.chunks_by(at => ways[at].branch) {
     others = areas.keys()
     for need in Set.of(own.map(at => ways[at].needs[depth])) {
-      spend(edit effort, 5 * others.size)
+      effort.spend(5 * others.size)
       areas.add(need)
       for area in others { areas.add(area.hull(need)) }
     }
@@ -74,8 +67,8 @@ fn choices_from(
   ways: [Way],
   present: [Size],
   edit effort: Effort,
-) -> Choices fails GaveUp {
-  spend(edit effort, 50 + 5 * present.size)
+) -> Choices fails Spent {
+  effort.spend(50 + 5 * present.size)
 
   // These have one branch each. The image is held all through one that runs early.
   var early = Choices {}, last = Choices {}
@@ -99,10 +92,10 @@ fn choices_from(
 
     for area in wanted {
       output = image.after(step, area)
-      spend(edit effort, taking.size)
+      effort.spend(taking.size)
       served = taking.filter(at => output.area.covers(ways[at].needs[depth + 1]))
       for group, choices in choices_from(output, depth + 1, ways, served, edit effort).by_group {
-        spend(edit effort, 20 * choices.size)
+        effort.spend(20 * choices.size)
         for choice in choices {
           cost = Cost { ..choice.cost, work: choice.cost.work + image.work_to_make(step, output) }
           early.offer(group, Cost { ..cost, peak: image.size() + cost.peak }, choice.legs)
@@ -130,10 +123,10 @@ fn combine(early: Choices, take last: Choices, depth: Size, edit effort: Effort)
     var kept = last.by_group.swap_remove(group) else List<Choice>()
     var first = next_subset(0, group)
     while first != group {
-      spend(edit effort, 2)
+      effort.spend(2)
       if early.by_group.get(first) is some(heads)
           and last.by_group.get(group - first) is some(tails) {
-        spend(edit effort, heads.size * tails.size * (2 + kept.size))
+        effort.spend(heads.size * tails.size * (2 + kept.size))
         for head in heads {
           for tail in tails {
             offer(
@@ -176,11 +169,11 @@ pub fn best_routes(recipe: Recipe, allowed: Int) -> List<Route>? {
   (scene, jobs) = (Image.of_scene(recipe), jobs_of(recipe))
   var ways = List<Way>(), effort = Effort { left: allowed }
   for job in jobs {
-    list_ways(job, [], edit ways, edit effort) catch GaveUp(_) { return none }
+    list_ways(job, [], edit ways, edit effort) catch Spent(_) { return none }
   }
 
   all = List.filled_by(ways.size, at => Size(at))
-  choices = choices_from(scene, 0, ways, all, edit effort) catch GaveUp(_) { return none }
+  choices = choices_from(scene, 0, ways, all, edit effort) catch Spent(_) { return none }
 
   whole = choices.by_group[bit(recipe.branches.size) - 1]
   best = whole.min_by(choice => choice.cost.rank(ceiling_of(recipe)))

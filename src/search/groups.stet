@@ -67,7 +67,7 @@ fn Problem.gather(
   edit effort: Effort,
 ) {
   var trial = copy tree, shared = depth + 1
-  while not effort.is_spent() {
+  loop {
     trial = @regrouped(trial, members, @peak_allowed(tree), edit effort)
     @keep_better(edit tree, trial)
     members = @takers(members, shared, edit effort).first() else return
@@ -79,7 +79,6 @@ fn Problem.gather(
 fn Problem.move_groups(self, edit tree: Tree, depth: Size, edit effort: Effort) {
   deeper = Set.of(tree.groups_at(depth + 1))
   for group in tree.groups_at(depth) {
-    if effort.is_spent() { return }
     if not deeper.has(group) { @disband(edit tree, group, edit effort) }
 
     members = group.map(branch => Member { branch, order: tree.order_of(branch) })

@@ -11,13 +11,8 @@ pub fn Tree.entries(self, job: Job, edit effort: Effort) -> List<Entry> {
   found
 }
 
-fn Node.list_entries(
-  self,
-  job: Job,
-  take here: Entry,
-  edit found: List<Entry>,
-  edit effort: Effort,
-) {
+fn Node.list_entries(self, job: Job, take here: Entry, edit found: List<Entry>, edit effort: Effort)
+    fails Spent {
   for next in job.ready_after(here.begun) {
     effort.spend(@links.size / 4)
     for at, link in @links {
@@ -44,7 +39,7 @@ fn Node.load_with(
   joins: [Size],
   depth: Size,
   edit effort: Effort,
-) -> Load {
+) -> Load fails Spent {
   var load = @load_on(image, edit effort)
   if joins.get(depth) is some(at) {
     link = @links[at]
@@ -59,7 +54,7 @@ fn Node.load_with(
 }
 
 // The load if the node's image were this one, as when a crop above it has to keep more.
-fn Node.load_on(self, image: Image, edit effort: Effort) -> Load {
+fn Node.load_on(self, image: Image, edit effort: Effort) -> Load fails Spent {
   if image == @image { return @load }
 
   effort.spend(5 * (@links.size + @ends.size))
@@ -69,7 +64,7 @@ fn Node.load_on(self, image: Image, edit effort: Effort) -> Load {
   load
 }
 
-fn Link.share_on(self, input: Image, edit effort: Effort) -> Share {
+fn Link.share_on(self, input: Image, edit effort: Effort) -> Share fails Spent {
   output = input.after(@step, @node.wanted)
   @node.load_on(output, edit effort).behind(@step, input, output)
 }

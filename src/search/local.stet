@@ -6,7 +6,7 @@ import ../recipe { Recipe, Route }
 import ../step { Step }
 import ./orders { completed, patterns_of, polished }
 import ./tree { Tree, share_alone }
-import ./way { Cost, Effort, Image, Job, ceiling_of, jobs_of, routes_as_written }
+import ./way { Cost, Effort, Image, Job, Spent, ceiling_of, jobs_of, routes_as_written }
 
 // What stays the same during a search. `patterns` has the orders that are tried for each job.
 data Problem { scene: Image, ceiling: Int, jobs: List<Job>, patterns: List<List<List<Size>>> }
@@ -63,15 +63,12 @@ fn Problem.move_one(self, edit tree: Tree, job: Job, edit effort: Effort) {
   @keep_better(edit tree, trial)
 }
 
+// If the effort runs out, the tree is still the best so far.
 fn Problem.improve(self, edit tree: Tree, edit effort: Effort) {
   longest = @jobs.map(job => job.steps.size).max() else panic("a recipe has a product")
   loop {
     before = tree.cost()
-    for job in @jobs {
-      if effort.is_spent() { return }
-      @move_one(edit tree, job, edit effort)
-    }
-
+    for job in @jobs { @move_one(edit tree, job, edit effort) }
     for depth in 0..=longest { @move_groups(edit tree, depth, edit effort) }
     if tree.cost() == before { return }
   }
@@ -81,19 +78,21 @@ fn Problem.improve(self, edit tree: Tree, edit effort: Effort) {
 // recipe's.
 pub fn good_routes(recipe: Recipe, allowed: Int) -> List<Route> {
   (scene, jobs) = (Image.of_scene(recipe), jobs_of(recipe))
-  var effort = Effort { left: allowed }
-  patterns = jobs.map(job => patterns_of(job, scene, edit effort))
+  patterns = jobs.map(job => patterns_of(job, scene))
   problem = Problem { scene, ceiling: ceiling_of(recipe), jobs, patterns }
 
   // It starts from the recipe and from a low peak. The better goes first, as it may take all the
   // effort.
-  var trunk_effort = Effort { left: allowed / 5 }
   var trees = [
     Tree.of(scene, problem.jobs, routes_as_written(recipe)),
-    problem.low_peak_tree(edit trunk_effort),
+    problem.low_peak_tree(allowed / 5),
   ]
   trees.sort_by(tree => tree.cost().rank(problem.ceiling))
-  for edit tree in trees { problem.improve(edit tree, edit effort) }
+  var effort = Effort { left: allowed }
+  for edit tree in trees {
+    problem.improve(edit tree, edit effort) catch Spent(_) { break }
+  }
+
   problem.keep_better(edit trees[0], trees[1])
   trees[0].routes()
 }

@@ -1,6 +1,6 @@
 // Good orders for one product's steps, where there are too many to try them all.
 import ./tree { share_alone }
-import ./way { Bits, Effort, Image, Job, bit }
+import ./way { Bits, Image, Job, bit }
 
 // Goes on from the steps that have begun, with the others in the order of the pattern.
 pub fn completed(begun: [Size], pattern: [Size]) -> List<Size> {
@@ -20,11 +20,11 @@ fn hoisted(job: Job, order: [Size], from: Size, to: Size) -> List<Size> {
 }
 
 // Hoists steps for as long as that lowers the rank. The first `fixed` stay where they are.
-pub fn polished<K: Ordered + Copy + Owned>(
+pub fn polished<K: Ordered + Copy + Owned, E>(
   job: Job,
   take order: List<Size>,
   fixed: Size,
-  rank: fn([Size]) -> K,
+  rank: fn([Size]) -> K fails E,
 ) -> List<Size> {
   var best = rank(order)
   loop {
@@ -44,12 +44,11 @@ pub fn polished<K: Ordered + Copy + Owned>(
 
 // The orders that suit a product that shares nothing: for its work, for the peak if it runs early,
 // and for the peak if it runs last. Then its own order, which costs the engineer no checking.
-pub fn patterns_of(job: Job, scene: Image, edit effort: Effort) -> List<List<Size>> {
+pub fn patterns_of(job: Job, scene: Image) -> List<List<Size>> {
   own = List.filled_by(job.steps.size, at => Size(at))
   var patterns = List<List<Size>>(), order = copy own
   for aim in [Aim.work, :early, :last] {
     order = polished(job, order, 0, tried => {
-      effort.spend(30 + 5 * tried.size)
       share = share_alone(job.way(tried), 0, scene)
       first = match aim {
         :work => 0

@@ -9,7 +9,7 @@ import ../area { Area }
 import ../reach
 import ../recipe { Route }
 import ../step { Step }
-import ./way { Cost, Effort, Image, Job, Way }
+import ./way { Cost, Effort, Image, Job, Spent, Way }
 
 // What one branch adds to the node that it starts from. `size` is that of its first image, and the
 // peak counts no image above that.

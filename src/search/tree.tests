@@ -49,7 +49,7 @@ test "once products are removed, a tree costs what it would have without them" (
 
 test "a product costs what was foreseen, wherever it joins" (seed: u64) {
   recipe = drawn(seed, [3, 4, 2, 4, 4, 3, 4])
-  var tree = tree_of(recipe), effort = Effort { left: 0 }
+  var tree = tree_of(recipe), effort = Effort { left: Int.max_value() }
   for job in jobs_of(recipe) {
     tree.remove([job.branch])
     var trials = List<Tree>()

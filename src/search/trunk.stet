@@ -16,16 +16,8 @@ data Extension { step: Step, count: Size, output: Image, floor: Int }
 
 data Trunk { peak: Int, routes: List<Route> }
 
-fn Problem.exit_at(
-  self,
-  image: Image,
-  job: Job,
-  begun: [Size],
-  floor: Int,
-  edit effort: Effort,
-) -> Exit {
+fn Problem.exit_at(self, image: Image, job: Job, begun: [Size], floor: Int) -> Exit {
   exits = @patterns[job.branch].map(pattern => {
-    effort.spend(100)
     way = job.way(completed(begun, pattern))
     cost = share_alone(way, begun.size, image.widened(way.needs[begun.size])).cost
     Exit { route: way.route(begun.size), cost: Cost { ..cost, peak: image.size() + cost.peak } }
@@ -79,7 +71,7 @@ fn Problem.extend(
   floor: Int,
   edit best: Trunk,
   edit effort: Effort,
-) {
+) fails Spent {
   riders.sort_by(rider => -rider.exit.cost.peak)
   peak = max(floor, riders[0].exit.cost.peak)
   if peak < best.peak {
@@ -92,10 +84,11 @@ fn Problem.extend(
   extensions = job.ready_after(riders[0].begun)
     .map(at => @extension(image, riders, job.steps[at], floor, edit effort))
   for next in extensions.sorted_by(each_one => (each_one.floor, each_one.output.size())) {
-    if next.floor >= best.peak or effort.is_spent() { return }
+    if next.floor >= best.peak { return }
+    effort.spend(400 * next.count + 10 * @jobs.size)
     staying = riders[..next.count].map(rider => {
       begun = @begun_with(rider, next.step) else panic("it took the step")
-      exit = @exit_at(next.output, @jobs[rider.exit.route.branch], begun, next.floor, edit effort)
+      exit = @exit_at(next.output, @jobs[rider.exit.route.branch], begun, next.floor)
       Rider {
         begun,
         exit: if exit.cost.rank(next.floor) < rider.exit.cost.rank(next.floor) {
@@ -112,11 +105,11 @@ fn Problem.extend(
 }
 
 // It stops at the first trunk that fits. With no limit, that's one that shares nothing.
-fn Problem.low_peak_tree(self, edit effort: Effort) -> Tree {
-  riders =
-    @jobs.map(job => Rider { begun: [], exit: @exit_at(@scene, job, [], @ceiling, edit effort) })
+fn Problem.low_peak_tree(self, allowed: Int) -> Tree {
+  riders = @jobs.map(job => Rider { begun: [], exit: @exit_at(@scene, job, [], @ceiling) })
   var best = Trunk { peak: Int.max_value(), routes: riders.map(rider => rider.exit.route) }
-  @extend(@scene, riders, [], @ceiling, edit best, edit effort)
+  var effort = Effort { left: allowed }
+  @extend(@scene, riders, [], @ceiling, edit best, edit effort) catch Spent(_) {}
 
   // The product that goes furthest lays the trunk, and the others share their parts of it.
   var routes = best.routes.sorted_by(route => -route.shared)

@@ -49,9 +49,12 @@ pub fn ceiling_of(recipe: Recipe) -> Int {
 // A search counts what it does, and not the time, so that it gives one answer on every machine.
 pub data Effort { left: Int }
 
-pub fn Effort.spend(edit self, units: Int) { @left -= units }
+pub data Spent {}
 
-pub fn Effort.is_spent(self) -> Bool { @left < 0 }
+pub fn Effort.spend(edit self, units: Int) {
+  if units > @left { fail Spent {} }
+  @left -= units
+}
 
 // A set of a product's steps, or of a few products, with a bit for each position.
 pub type Bits = Int where it >= 0
