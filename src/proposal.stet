@@ -40,6 +40,7 @@ pub spec fn improves_on(proposal: Proposal, now: Night) -> Bool {
   is_rearranged(next.recipe, now.recipe, proposal.routes)
     and is_better(next.workload.totals, now.workload.totals, now.recipe.storage_limit_mb)
     and proposal.version.place().depth == 0
+    and proposal.reordered == reordered_in(next.recipe, now.recipe, proposal.routes)
 }
 
 pub fn propose(now: Version) -> Answer uses nothing {
@@ -75,6 +76,19 @@ pub fn propose(now: Version) -> Answer uses nothing {
 
 // They're listed in the order that they run now, as the outline shows them.
 fn reordered_in(after: Recipe, before: Recipe, routes: [Route]) -> List<Reordered> {
+  proved require is_rearranged(after, before, routes)
+
+  // A product that was left out wouldn't be checked again.
+  claim every at, route in routes {
+    steps = after.branches[at].product.steps
+    steps == before.branches[route.branch].product.steps
+      or result.has(Reordered { branch: route.branch, steps })
+  }
+
+  claim every product in result {
+    before.branches.get(product.branch) is some(was) and was.product.steps != product.steps
+  }
+
   var found = List<Reordered>()
   for at, route in routes {
     steps = after.branches[at].product.steps
