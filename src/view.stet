@@ -67,8 +67,8 @@ fn handle_keys(edit app: App) {
   if ui.is_pressed(:char('p')) { app.make(:unshare) }
   if ui.is_pressed(:char('[')) { app.make(:run_earlier) }
   if ui.is_pressed(:char(']')) { app.make(:run_later) }
-  if ui.is_pressed(:char('o'), help: "propose") { app.propose() }
-  if ui.is_pressed(:char('l'), help: "limit") { app.edit_limit() }
+  if ui.is_pressed(:char('o')) { app.propose() }
+  if ui.is_pressed(:char('l')) { app.edit_limit() }
   if ui.is_pressed(:char('a'), help: "add") { app.open(:kinds(:below)) }
   if ui.is_pressed(:char('i')) { app.open(:kinds(:above)) }
   if ui.is_pressed(:char('n')) { app.start_product() }

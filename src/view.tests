@@ -595,6 +595,12 @@ test "a recipe that's too large to search gets a notice" {
   expect shows(press(edit app, ["o"]), "the most is 500 products of 10 steps each.")
 }
 
+test "the hints at the bottom take one line of 80 columns" {
+  var app = App.new(Night.of(coast()))
+  hints = press(edit app, []).lines()[23]
+  expect hints.starts_with("? keys") and hints.ends_with("q quit")
+}
+
 test "? lists the keys" {
   var app = App.new(Night.of(coast()))
   screen = press(edit app, ["?"])
