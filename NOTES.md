@@ -15,7 +15,9 @@ None.
 9. Every recipe file that used to open still opens, with the same figures.
 10. A proposal is one that I could have reached by hand. Every product keeps its name and its steps, and nothing else in the recipe changes.
 11. A proposal is always better than what I have, and taking it gives exactly the figures that it showed.
-12. I'm told that nothing is better only when that's true.
+12. I'm told that nothing is better only when that's true of all the arrangements that my declarations and my pins allow.
+13. No proposal changes the order of a pinned product's steps.
+14. A product is pinned only if I pinned it, and stays so until I unpin it. Pinning changes no step and no figure.
 
 ## Other rules
 - Settled by the owner: a step works on all that it receives, and work and running order are as README.md gives them.
@@ -25,10 +27,14 @@ None.
 - An arrangement fits if there's no limit, or its peak in exact bytes is at most the limit. The night's panel shows any limit, and by how much the peak is over it. No change is refused for being over.
 - An arrangement that fits is better than one that doesn't. Between two that fit, less work is better, and then a lower peak. Between two that don't, a lower peak is better, and then less work.
 - Of the equally good arrangements that it finds, a proposal is one that changes the order of steps in the fewest products. It may undo my own sharing. The same recipe always gives the same proposal, on any machine.
+- A pin binds only `o`, which may still share or unshare that product's steps, and run its branch earlier or later. An arrangement that reorders them doesn't count as reachable, even if nothing else fits the limit. The answers are worded as they are without pins.
+- A pin is part of the recipe, so pinning or unpinning can be undone and counts as unsaved. It stays with its product through every change. A new product isn't pinned, wherever it starts from, and `*` on a row that isn't a product's only gives a notice.
+- A pin is saved in its product as `"pinned": true`, and left out otherwise. A file with `false` there opens unpinned, and one with any other value is refused.
+- A pinned product's row has `*` before its ◆, so that no name can hide the mark or pass for it.
 - "Best possible" means that no reachable arrangement is better, and none as good reorders fewer products. Every recipe of up to four products, with up to four steps each, gets that. Up to 500 products of up to 10 steps each get an answer within 5 seconds.
 - A proposal lists its products in the order that they run now, and a position beside a name is the one that it has now. Long lines wrap. A step is named by its kind, with its settings if the product has several of that kind.
 - In a proposal, the branches at each fork run in the order of their products' present positions, unless one has to run last for the peak.
-- A recipe of over 500 products, or with a product of over 10 steps, gets a notice in place of a proposal.
+- A recipe of over 500 products, or with a product of over 10 steps, pinned or not, gets a notice in place of a proposal.
 - Nothing is rearranged unless I take a proposal. That's one change, which selects Source. Escape, or finding nothing better, changes nothing, not even what `r` would redo.
 - A step that moves up past a shared step takes its own copy of it, and the other branches keep theirs. A step can't move down into a fork.
 - Only siblings are offered a merge, so a run of matching steps is merged from the top, a step at a time. Nothing merges by itself.
