@@ -18,6 +18,7 @@ pub spec fn is_spliced(
       (now, was) = (after.branches[i].product, before.branches[i].product)
       if before.goes_through(i, node) {
         now.name == was.name
+          and now.is_pinned == was.is_pinned
           and 0 <= start <= end <= was.steps.size
           and now.steps == was.steps[..start] + added + was.steps[end..]
           and after.branches[i].shared
@@ -45,10 +46,12 @@ pub spec fn is_renamed(after: Recipe, before: Recipe, branch: Size, name: Name) 
     })
 }
 
-// Whether the branch has that name, and shares all the steps down to the node, and has no others.
+// Whether the branch has that name and no pin, and shares all the steps down to the node, and has
+// no others.
 pub spec fn branches_off(branch: Branch, name: Name, before: Recipe, node: Place) -> Bool {
   before.branches.get(node.branch) is some(from)
     and branch.product.name == name
+    and not branch.product.is_pinned
     and branch.product.steps == from.product.steps.first_items(node.depth)
     and branch.shared == branch.product.steps.size
 }

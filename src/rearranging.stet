@@ -18,12 +18,14 @@ spec fn is_safe_order(recipe: Recipe, steps: [Step], order: [Size]) -> Bool {
     }
 }
 
-// Whether the branch has the name and the steps of the route's product, in the route's order.
+// Whether the branch has the name, the pin and the steps of the route's product, in the route's
+// order.
 spec fn follows(branch: Branch, route: Route, before: Recipe) -> Bool {
   before.branches.get(route.branch) is some(was)
     and is_safe_order(before, was.product.steps, route.order)
     and branch.shared == route.shared
     and branch.product.name == was.product.name
+    and branch.product.is_pinned == was.product.is_pinned
     and branch.product.steps.size == route.order.size
     and every k in 0..route.order.size {
       branch.product.steps[k] == was.product.steps[route.order[k]]
@@ -57,10 +59,7 @@ fn Recipe.branch_along(self, route: Route) -> Branch? {
     }
   }
 
-  Branch {
-    product: Product { name: product.name, steps: order.map(at => steps[at]) },
-    shared: route.shared,
-  }
+  Branch { product: Product { ..product, steps: order.map(at => steps[at]) }, shared: route.shared }
 }
 
 // Runs the products in the order of the routes. Returns none unless the same could be done by hand:

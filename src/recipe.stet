@@ -17,7 +17,10 @@ pub type LimitMb = Int where 0 <= it <= max_limit_mb
 pub type Name = Text where not it.is_blank(), "can't be blank"
 
 pub data Source { width: Side, height: Side, bytes_per_pixel: PixelBytes, scenes: SceneCount }
-pub data Product { name: Name, steps: List<Step> }
+
+// A proposal leaves a pinned product's steps in their order.
+pub data Product { name: Name, steps: List<Step>, is_pinned: Bool = false }
+
 pub data Branch { product: Product, shared: Size }
 
 pub type Recipe {

@@ -9,7 +9,9 @@ import ./recipe { Branch, LimitMb, Name, Product, Recipe, Source }
 import ./step { Kind, Step }
 
 // `shared_steps` is how many of its first steps a product shares with the one before it.
-data SavedProduct { name: Name, shared_steps: Size = 0, steps: List<Step> }
+data SavedProduct { name: Name, pinned: Bool? = none, shared_steps: Size = 0, steps: List<Step> }
+
+SavedProduct is Json { null_is_none = false }
 
 data Saved {
   source: Source,
@@ -26,6 +28,7 @@ Saved is Json {
 fn to_saved(recipe: Recipe) -> Saved {
   products = recipe.branches.map(branch => SavedProduct {
     name: branch.product.name,
+    pinned: if branch.product.is_pinned { true } else { none },
     shared_steps: branch.shared,
     steps: branch.product.steps,
   })
@@ -42,7 +45,11 @@ fn from_saved(saved: Saved) -> Recipe {
   if saved.products.is_empty() { fail Refused { reason: "it has no products" } }
 
   branches = saved.products.map(product => Branch {
-    product: Product { name: product.name, steps: product.steps },
+    product: Product {
+      name: product.name,
+      steps: product.steps,
+      is_pinned: product.pinned else false,
+    },
     shared: product.shared_steps,
   })
 

@@ -23,9 +23,11 @@ test "a recipe comes back as it was saved" (
   source: Source,
   name: Name,
   limit: LimitMb,
+  pins: List<u8>,
 ) {
   var branches = copy sketched(scene, sketches).branches
   branches[0].product.name = name  // It may be another product's too.
+  for at in pins { branches[at % branches.size].product.is_pinned = true }
   var recipe = samples.recipe_of(branches, source)
   recipe.storage_limit_mb = limit
   for (a, b) in swaps { recipe.toggle_swap(a, b) }
@@ -85,6 +87,21 @@ test "a storage limit is saved, and is left out when there's none" {
 test "a file with a limit that the form would refuse is refused" {
   value = each("-1", "1.5", "6.0", "1e3", "1000000001", "null", "true", `"6"`)
   expect open_text(with_limit(value)) fails Refused { .. }
+}
+
+fn with_pin(value: Str) -> Text { by_hand.replace(`"B",`, `"B", "pinned": ` + value + ",") }
+
+test "a pin is saved in its product, and is left out otherwise" {
+  unpinned = open_text(by_hand)
+  expect open_text(with_pin("false")) == unpinned and not encode(unpinned).contains("pinned")
+
+  pinned = open_text(with_pin("true"))
+  expect pinned == samples.pinning(unpinned, [1])
+  expect encode(pinned) == encode(unpinned).replace(`"B",`, "\"B\",\n      \"pinned\": true,")
+}
+
+test "a file whose pin isn't true or false is refused" {
+  expect open_text(with_pin(each(`"yes"`, "null", `"true"`, "1", "0", "[]"))) fails Refused { .. }
 }
 
 test "a file with no products is refused" {

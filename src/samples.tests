@@ -34,6 +34,13 @@ pub fn declaring(take recipe: Recipe, swaps: [(Kind, Kind)]) -> Recipe {
   recipe
 }
 
+pub fn pinning(recipe: Recipe, positions: [Size]) -> Recipe {
+  var branches = copy recipe.branches
+  for at in positions { branches[at].product.is_pinned = true }
+  Recipe.of(recipe.source, branches, recipe.safe_swaps, recipe.storage_limit_mb)
+    else panic("it's the same tree")
+}
+
 pub fn all_declared(take recipe: Recipe) -> Recipe {
   declaring(recipe, Kind.all.flat_map(a => Kind.all.map(b => (a, b))))
 }

@@ -51,6 +51,7 @@ pub spec fn may_move_down(recipe: Recipe, place: Place) -> Bool {
 // Whether `after` is `before` with nothing changed but the order of steps `upper` and `upper + 1`.
 spec fn is_swapped(after: Product, before: Product, upper: Int) -> Bool {
   after.name == before.name
+    and after.is_pinned == before.is_pinned
     and after.steps.size == before.steps.size
     and every k in 0..before.steps.size {
       after.steps.get(k)

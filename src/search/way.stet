@@ -68,7 +68,7 @@ pub data Job { branch: Size, steps: List<Step>, waits_for: List<Bits>, scene: Gr
 // Every product has to have some pixels, as a night's do.
 pub fn jobs_of(recipe: Recipe) -> List<Job> {
   List.filled_by(recipe.branches.size, branch => {
-    Product { name, steps } = recipe.branches[branch].product
+    Product { name, steps, .. } = recipe.branches[branch].product
     crops = Product { name, steps: steps.filter(step => step is :crop(_)) }
     Job {
       branch,
