@@ -29,6 +29,7 @@ fn one_key_away(recipe: Recipe, place: Place) -> List<Recipe> {
 
 pub data Reached { branches: List<Branch>, totals: Totals }
 
+// What the keys can lead to, less whatever has a pinned product's steps in another order.
 pub fn reachable_from(start: Recipe) -> List<Reached> {
   var waiting: List<Recipe> = [start], seen = Set.of([start.branches]), reached = List<Reached>()
   while waiting.pop() is some(recipe) {
@@ -41,7 +42,8 @@ pub fn reachable_from(start: Recipe) -> List<Reached> {
     }
   }
 
-  reached
+  pinned = start.branches.map(branch => branch.product).filter(product => product.is_pinned)
+  reached.filter(end => pinned.all(product => end.branches.any(now => now.product == product)))
 }
 
 // The lower grade is the better one, and the last number only breaks ties. Names have to differ.

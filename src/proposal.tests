@@ -1,7 +1,9 @@
 import ./amounts
 import ./by_hand { Reached, limits_to_try, reachable_from }
 import ./recipe { LimitMb, Source }
-import ./samples { branch, crop, declaring, drawn, example, harbors, quarters, recipe_of }
+import ./samples {
+  branch, crop, declaring, drawn, example, harbors, partly_pinned, pinning, quarters, recipe_of,
+}
 
 fn answer_to(take recipe: Recipe, limit: LimitMb = 0) -> Answer {
   recipe.storage_limit_mb = limit
@@ -55,7 +57,8 @@ test "a tighter limit is met with more work, and one that can't be met with the 
   expect cropped.listed() == [0, 1, 2, 3, 4]
 }
 
-test "of two arrangements with the same figures, the one that reorders fewer products is proposed" {
+// They can all share two steps, if A takes the order of the others or they take A's.
+fn one_against_two() -> Recipe {
   recipe = recipe_of(
     [
       branch("A", 0, [:smooth(2), :calibrate(105)]),
@@ -64,13 +67,28 @@ test "of two arrangements with the same figures, the one that reorders fewer pro
     ],
     Source { width: 1000, height: 1000, bytes_per_pixel: 1, scenes: 1 },
   )
-  proposal = proposal_for(declaring(recipe, [
-    (:calibrate, :smooth),
-    (:calibrate, :sharpen),
-    (:smooth, :sharpen),
-  ]))
+  declaring(recipe, [(:calibrate, :smooth), (:calibrate, :sharpen), (:smooth, :sharpen)])
+}
+
+test "of two arrangements with the same figures, the one that reorders fewer products is proposed" {
+  proposal = proposal_for(one_against_two())
   expect proposal.shown() == "39.3 Mpx, 2.00 MB"
   expect proposal.reordered == [Reordered { branch: 0, steps: [:calibrate(105), :smooth(2)] }]
+}
+
+test "the other products are arranged around a pinned one" {
+  proposal = proposal_for(pinning(one_against_two(), [0]))
+  expect proposal.shown() == "39.3 Mpx, 2.00 MB" and proposal.is_best
+  expect proposal.reordered == [
+    Reordered { branch: 1, steps: [:smooth(2), :calibrate(105), :sharpen(1)] },
+    Reordered { branch: 2, steps: [:smooth(2), :calibrate(105), :shrink(2)] },
+  ]
+}
+
+test "with every product pinned, steps are still shared, as if no swap were declared" {
+  proposal = proposal_for(pinning(example(), [0, 1, 2]))
+  expect proposal.shown() == "3.81 Tpx, 2.35 GB" and proposal.listed() == []
+  expect answer_to(proposal.version.night.recipe) is :none_exists
 }
 
 test "a proposal is made just when the keys can reach something better, and is the best of that" (
@@ -78,6 +96,7 @@ test "a proposal is made just when the keys can reach something better, and is t
 ) {
   lengths: List<Size> = each([1], [3, 2], [2, 2, 2])
   var recipe = drawn(seed, lengths)
+  if each(false, true) { recipe = partly_pinned(seed, recipe) }
   reached = reachable_from(recipe)
   for limit in limits_to_try(reached) {
     recipe.storage_limit_mb = limit
@@ -122,4 +141,14 @@ test "210 tiles share what pays, or crop first if that's all that fits" {
 
   // From there, no one tile would gain by smoothing the whole scene.
   expect proposal_for(tight.version.night.recipe).figures() == free.figures()
+}
+
+test "the other tiles share the smoothing that a pinned one has to do" {
+  proposal = proposal_for(pinning(samples.tiles(), [0]))
+  expect proposal.shown() == "7.21 Tpx, 1.94 GB" and proposal.listed() == []
+}
+
+test "a pin holds even if nothing then fits, and the work is kept low at that peak" {
+  proposal = proposal_for(pinning(samples.tiles(), [1]), 1000)
+  expect proposal.shown() == "1.61 Tpx, 1.93 GB" and not proposal.listed().has(1)
 }

@@ -19,10 +19,11 @@ spec fn is_safe_order(recipe: Recipe, steps: [Step], order: [Size]) -> Bool {
 }
 
 // Whether the branch has the name, the pin and the steps of the route's product, in the route's
-// order.
+// order. If it's pinned, that's the order that they had.
 spec fn follows(branch: Branch, route: Route, before: Recipe) -> Bool {
   before.branches.get(route.branch) is some(was)
     and is_safe_order(before, was.product.steps, route.order)
+    and (not was.product.is_pinned or branch.product.steps == was.product.steps)
     and branch.shared == route.shared
     and branch.product.name == was.product.name
     and branch.product.is_pinned == was.product.is_pinned
@@ -59,11 +60,14 @@ fn Recipe.branch_along(self, route: Route) -> Branch? {
     }
   }
 
-  Branch { product: Product { ..product, steps: order.map(at => steps[at]) }, shared: route.shared }
+  moved = Product { ..product, steps: order.map(at => steps[at]) }
+  if product.is_pinned and moved.steps != steps { return none }
+  Branch { product: moved, shared: route.shared }
 }
 
 // Runs the products in the order of the routes. Returns none unless the same could be done by hand:
 // by unsharing every step, moving the steps, putting the branches in order and merging them again.
+// It also returns none if the steps of a pinned product would change order.
 pub fn Recipe.rearranged(self, routes: [Route]) -> Recipe? {
   claim if result is some(after) { is_rearranged(after, self, routes) }
 

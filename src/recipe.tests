@@ -181,3 +181,11 @@ test "a rearrangement that couldn't be made by hand is refused" {
   )
   expect before.rearranged(others + [wrong]) is none
 }
+
+test "a rearrangement may share and move a pinned product, but not reorder its steps" {
+  before = samples.pinning(samples.declaring(coast(), [(:crop, :smooth)]), [1])
+  others: List<Route> = [route(0, [0, 2, 1]), route(2, [0, 1])]
+  after = before.rearranged(others + [route(1, [0, 1, 2], 1)])
+  expect after?.branches[2] == Branch { ..before.branches[1], shared: 1 }
+  expect before.rearranged(others + [route(1, [0, 2, 1], 1)]) is none
+}

@@ -41,6 +41,13 @@ pub fn pinning(recipe: Recipe, positions: [Size]) -> Recipe {
     else panic("it's the same tree")
 }
 
+// Pins one of the products, and each of the others half of the time.
+pub fn partly_pinned(seed: u64, recipe: Recipe) -> Recipe {
+  var rng = random.new(~seed)
+  all = List.filled_by(recipe.branches.size, at => Size(at))
+  pinning(recipe, [Size(rng.below(all.size))] + all.filter(_ => rng.below(2) == 0))
+}
+
 pub fn all_declared(take recipe: Recipe) -> Recipe {
   declaring(recipe, Kind.all.flat_map(a => Kind.all.map(b => (a, b))))
 }

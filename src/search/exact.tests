@@ -1,11 +1,12 @@
 import ../by_hand { Reached, limits_to_try, reachable_from }
-import ../samples { drawn }
+import ../samples { drawn, partly_pinned }
 
 test "at any limit, it finds the best that the keys can reach, with the fewest products reordered" (
   seed: u64,
 ) {
   lengths: List<Size> = each([4], [4, 3], [3, 2, 3], [2, 0, 3], [2, 2, 1, 2])
   var recipe = drawn(seed, lengths)
+  if each(false, true) { recipe = partly_pinned(seed, recipe) }
   reached = reachable_from(recipe)
   for limit in limits_to_try(reached) {
     recipe.storage_limit_mb = limit

@@ -1,6 +1,6 @@
 import ../by_hand { Reached }
 import ../recipe { Source }
-import ../samples { drawn }
+import ../samples { drawn, partly_pinned, pinning }
 import ../step { Step }
 import ./exact
 
@@ -13,6 +13,7 @@ test "with any effort, what it finds can be reached, and is no worse than the re
   limit: u8,
 ) {
   var recipe = drawn(seed, [3, 5, 0, 4, 7, 4, 2, 4, 1, 4])
+  if each(false, true) { recipe = partly_pinned(seed, recipe) }
   recipe.storage_limit_mb = limit
   found = found_for(recipe, each(0, 30_000, Int.max_value()))
   expect found.grade(recipe) <= Reached.of(recipe).grade(recipe)
@@ -58,8 +59,17 @@ test "it finds a fit that takes moving many products, each in its own way" {
   expect found_for(recipe).totals.peak_storage <= 190_000_000
 }
 
+test "it finds the best for the samples, whichever product is pinned" {
+  sample = each(samples.example(), samples.harbors(), samples.quarters())
+  var recipe = pinning(sample, [each(0..sample.branches.size)])
+  recipe.storage_limit_mb = each(0, 1, 7, 8, 1000, 2000)
+  expect found_for(recipe).grade(recipe) == best_for(recipe).grade(recipe)
+}
+
 test "if anything fits it finds a fit, and else the lowest peak, in these recipes" {
-  var recipe = drawn(u64(each(0..60)), [3, 4, 2, 4, 3, 3])
+  seed = u64(each(0..60))
+  var recipe = drawn(seed, [3, 4, 2, 4, 3, 3])
+  if each(false, true) { recipe = partly_pinned(seed, recipe) }
   recipe.storage_limit_mb = 1
   lowest = best_for(recipe).totals.peak_storage
   expect found_for(recipe).totals.peak_storage == lowest

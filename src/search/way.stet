@@ -68,23 +68,29 @@ pub data Job { branch: Size, steps: List<Step>, waits_for: List<Bits>, scene: Gr
 // Every product has to have some pixels, as a night's do.
 pub fn jobs_of(recipe: Recipe) -> List<Job> {
   List.filled_by(recipe.branches.size, branch => {
-    Product { name, steps, .. } = recipe.branches[branch].product
+    Product { name, steps, is_pinned } = recipe.branches[branch].product
     crops = Product { name, steps: steps.filter(step => step is :crop(_)) }
     Job {
       branch,
       steps,
-      waits_for: List.filled_by(steps.size, at => blockers(recipe, steps[..at], steps[at])),
+      waits_for: List.filled_by(
+        steps.size,
+        at => blockers(recipe, steps[..at], steps[at], is_pinned),
+      ),
       scene: ground.scene_grid(recipe.source),
       kept: ground.product_area(recipe.source, crops) catch _ { panic("no product is empty") },
     }
   })
 }
 
-// Swapping two equal steps would change nothing, so they keep their order.
-fn blockers(recipe: Recipe, earlier: [Step], step: Step) -> Bits {
+// No step of a pinned product passes another. Swapping two equal steps would change nothing, so
+// they keep their order too.
+fn blockers(recipe: Recipe, earlier: [Step], step: Step, is_pinned: Bool) -> Bits {
   var found: Bits = 0
   for at, other in earlier {
-    if other == step or not recipe.is_safe_to_swap(other.kind(), step.kind()) { found |= bit(at) }
+    if is_pinned or other == step or not recipe.is_safe_to_swap(other.kind(), step.kind()) {
+      found |= bit(at)
+    }
   }
 
   found
