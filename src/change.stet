@@ -3,9 +3,9 @@ import ./ground
 import ./night { Night }
 import ./recipe {
   LimitMb, Name, Place, Position, Recipe, Refusal, Route, Source, are_twins, branches_off,
-  depth_of_new_step, has_extra_product, has_passed, is_free, is_joined, is_rearranged, is_renamed,
-  is_spliced, is_split_off, is_toggled, is_traded, keeps_names_apart, keeps_products, may_move_down,
-  may_move_up, may_rename, shares_step_above, was_passed,
+  depth_of_new_step, has_extra_product, has_passed, is_free, is_joined, is_pin_toggled,
+  is_rearranged, is_renamed, is_spliced, is_split_off, is_toggled, is_traded, keeps_names_apart,
+  keeps_products, may_move_down, may_move_up, may_rename, shares_step_above, was_passed,
 }
 import ./step { Kind, Step }
 import ./workload { Totals }
@@ -26,6 +26,7 @@ pub type Change =
   | remove_step
   | add_product(Name)
   | rename_product(Name)
+  | toggle_pin
   | remove_product
 
 // A night, and the row that's selected in it.
@@ -61,6 +62,7 @@ spec fn Change.leads_to(self, after: Recipe, to: Place, before: Recipe, from: Pl
     :add_product(name) => has_extra_product(after, before, to.branch)
       and branches_off(after.branches[to.branch], name, before, from)
     :rename_product(name) => is_renamed(after, before, from.branch, name)
+    :toggle_pin => is_pin_toggled(after, before, from.branch)
     :remove_product => has_extra_product(before, after, from.branch)
   }
 }
@@ -77,6 +79,7 @@ spec fn Change.is_allowed(self, recipe: Recipe, at: Place) -> Bool {
     :rearrange(routes) => recipe.rearranged(routes) is not none
     :add_product(name) => is_free(recipe, name)
     :rename_product(name) => may_rename(recipe, at.branch, name)
+    :toggle_pin => recipe.is_product(at)
     :remove_product => recipe.branches.size > 1
     else => true
   }
@@ -113,6 +116,7 @@ fn Change.apply(self, edit recipe: Recipe, place: Place) -> Place {
     :remove_step => recipe.remove_step(place)
     :add_product(name) => return recipe.add_product(place, name)
     :rename_product(name) => recipe.rename_product(place.branch, name)
+    :toggle_pin => recipe.toggle_pin(place)
     :remove_product => return recipe.remove_product(place.branch)
   }
 
@@ -129,7 +133,8 @@ proof fn Change.keeps_names(self, after: Recipe, to: Place, before: Recipe, from
     :move_down => recipe.trading_keeps_names(after, to.branch, before, from, from.depth - 1)
     :run_earlier | :run_later | :unshare | :merge(_) => recipe.reordering_keeps_names(after, before)
     :rearrange(routes) => recipe.rearranging_keeps_names(after, before, routes)
-    :add_step(_, _) | :set_step(_) | :remove_step => recipe.splicing_keeps_names(after, before)
+    :add_step(_, _) | :set_step(_) | :remove_step | :toggle_pin =>
+      recipe.splicing_keeps_names(after, before)
     :add_product(_) => recipe.extra_product_keeps_names(after, before, to.branch)
     :remove_product => recipe.extra_product_keeps_names(before, after, from.branch)
     :rename_product(name) => recipe.renaming_keeps_names(after, before, from.branch, name)

@@ -12,6 +12,7 @@ type Attempt =
   | merge(u8)
   | add(Position, Sample)
   | branch_off
+  | pin
   | remove
 
 // The rows on the way from the source to this one, not counting the source.
@@ -123,6 +124,14 @@ fn check(before: Version, tried: Attempt, declared: [(Kind, Kind)], turn: Int) -
       expect after.after(:remove_product).night.recipe == before.night.recipe
       after
     }
+    :pin => {
+      outcome = check_keeps_products(before, :toggle_pin, 0)
+      expect (outcome is not none) == (rows[at].item is :product(_))
+      after = try outcome
+      expect after.night.stages == before.night.stages
+      expect after.night.workload == before.night.workload
+      after
+    }
     :remove => match rows[at].item {
       :source => none
       :step(_) => before.after(:remove_step)
@@ -147,9 +156,17 @@ test "each change does what it says to the outline, and nothing else" (
   }
 
   var version = Version { night: Frozen.of(Night.of(start)), selected: 0 }
+  var pinned = Set<Text>()
   for turn, (row, tried) in attempts.first_items(30) {
     version.selected = row % version.night.rows.size
+    if tried is :pin and version.night.rows[version.selected].item is :product(name) {
+      if pinned.has(name) { _ = pinned.swap_remove(name) } else { _ = pinned.add(name) }
+    }
+
     if check(version, tried, declared, turn) is some(next) { version = next }
+    for branch in version.night.recipe.branches {
+      expect branch.product.is_pinned == pinned.has(branch.product.name)
+    }
 
     listed = Map.of(
       version.night.recipe.branches,

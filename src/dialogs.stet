@@ -212,6 +212,7 @@ const key_guide: [(Str, Str)] = [
   ("p", "unshare: give this branch its own copy of the step above"),
   ("[ ]", "run this branch earlier or later"),
   ("o", "propose the best arrangement that fits the limit"),
+  ("*", "pin or unpin a product, so o leaves its steps in order"),
   ("l", "set a limit on the peak storage"),
   ("a i", "add a step below this row, or insert one above it"),
   ("n", "start a new product from this row"),

@@ -1,4 +1,4 @@
-// Adds, changes and removes steps and products.
+// Adds, changes and removes steps and products, and pins products.
 part of recipe
 
 // Each product below the node has `added` in place of its steps `start..end`, and they share those
@@ -156,6 +156,27 @@ pub fn Recipe.rename_product(edit self, branch: Size, take name: Name) {
 
   if name != @branches[branch].product.name { @refuse_if_taken(name) }
   @branches[branch].product.name = name
+}
+
+// Nothing has changed but whether that one product is pinned.
+pub spec fn is_pin_toggled(after: Recipe, before: Recipe, branch: Size) -> Bool {
+  keeps_settings(after, before)
+    and before.branches.get(branch) is some(was)
+    and after.branches == before.branches.with_item_at(branch, Branch {
+      ..was,
+      product: Product { ..was.product, is_pinned: not was.product.is_pinned },
+    })
+}
+
+// Pins the product at that place, or unpins it.
+pub fn Recipe.toggle_pin(edit self, place: Place) {
+  require @has_node(place)
+
+  claim succeeds == (old self).is_product(place)
+  claim if succeeds { is_pin_toggled(self, old self, place.branch) }
+
+  if not @is_product(place) { fail Refusal.not_a_product }
+  @branches[place.branch].product.is_pinned = not @branches[place.branch].product.is_pinned
 }
 
 // The steps that no other product uses go with it. Returns the place of the node that its branch

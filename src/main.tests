@@ -250,6 +250,59 @@ test "a limit is saved with a proposal, and is left out once it's 0" with scenar
   })
 }
 
+test "a pin lasts through a proposal, a renaming and a save" with scenarios {
+  with_machine(() => {
+    write_file("r.json", recipe_file.encode(samples.example()))
+    first = start_on("r.json")
+    press(first, "\x1b[F*", "* ◆ Overview")
+    press(first, "o", "359 Gpx   2.30 GB")
+    expect ["2 products", "Harbor (", "Farmland ("].all(words => screen(first).contains(words))
+    press(first, "\r\x1b[FeBrowse\r", "* ◆ Browse")
+    expect_exit(first, "sq", 0)
+
+    saved = read_file("r.json") else panic("it was saved")
+    expect saved.count("pinned") == 1 and saved.contains("\"Browse\",\n      \"pinned\": true,")
+    second = start_on("r.json")
+    press(second, "\x1b[F", "* ◆ Browse")
+    expect ["│ ◆ Harbor", "│ ◆ Farmland"].all(row => screen(second).contains(row))
+  })
+}
+
+// Two products that nothing but a pin could tell apart. The second has these fields too.
+fn twins(fields: Str) -> Text {
+  `{"source": {"width": 9, "height": 9, "bytes_per_pixel": 1, "scenes": 1}, "products": [`
+    + `{"name": "Port", "steps": []}, {"name": "Port", `
+    + fields
+    + `"steps": []}]}`
+}
+
+test "a pin goes with its own product, and not with its name or to a new one" with scenarios {
+  with_machine(() => {
+    write_file("r.json", twins(""))
+    process = start_on("r.json")
+    press(process, "\x1b[F*[s", "Saved.")
+    saved = read_file("r.json") else panic("it was saved")
+    expect saved.split_text(`"Port"`).map(rest => rest.count("pinned")) == [0, 1, 0]
+    expect saved.contains(`"pinned": true`)
+
+    press(process, "nDock\r", "├ ◆ Dock")
+    expect screen(process).contains("├ * ◆ Port") and screen(process).count("*") == 1
+  })
+}
+
+test "a file's pin may be false, and any other value but true is refused" with scenarios {
+  with_machine(() => {
+    write_file("r.json", twins(`"pinned": false, `))
+    process = start_on("r.json")
+    expect not screen(process).contains("*") and not screen(process).contains("unsaved")
+    expect_exit(process, "q", 0)
+
+    write_file("r.json", twins(`"pinned": ` + each(`"yes"`, "null") + ", "))
+    refused = run_command("r.json")
+    expect refused.exit_code == 1 and refused.stderr.contains("isn't a valid recipe")
+  })
+}
+
 const two_ports = """
   \{"source": \{"width": 1000, "height": 1000, "bytes_per_pixel": 1, "scenes": 1},
    "products": [

@@ -95,6 +95,10 @@ pub fn Recipe.step_at(self, place: Place) -> Step? {
   @branches[place.branch].product.steps.get(place.depth - 1)
 }
 
+pub fn Recipe.is_product(self, place: Place) -> Bool {
+  @branches.get(place.branch) is some(branch) and place.depth == branch.product.steps.size + 1
+}
+
 // Whether all the branches in `first..end` go through one node at that depth.
 spec fn share_down_to(branches: [Branch], first: Int, end: Int, depth: Int) -> Bool {
   every i in first + 1..end { branches[i].shared >= depth }
@@ -213,6 +217,7 @@ pub type Refusal =
   | no_step_above
   | no_step_below
   | not_a_step
+  | not_a_product
   | forks_below
   | last_product
   | name_taken
@@ -228,6 +233,7 @@ pub fn Refusal.reason(self) -> Text {
     :no_step_above => "there's no step above this row"
     :no_step_below => "there's no step below this one"
     :not_a_step => "only a step can move"
+    :not_a_product => "only a product can be pinned"
     :forks_below => "the outline forks below this step, so move one of its branches up instead"
     :last_product => "a recipe needs at least one product"
     :name_taken => "another product has that name"

@@ -68,6 +68,7 @@ fn handle_keys(edit app: App) {
   if ui.is_pressed(:char('[')) { app.make(:run_earlier) }
   if ui.is_pressed(:char(']')) { app.make(:run_later) }
   if ui.is_pressed(:char('o')) { app.propose() }
+  if ui.is_pressed(:char('*')) { app.make(:toggle_pin) }
   if ui.is_pressed(:char('l')) { app.edit_limit() }
   if ui.is_pressed(:char('a'), help: "add") { app.open(:kinds(:below)) }
   if ui.is_pressed(:char('i')) { app.open(:kinds(:above)) }
@@ -132,6 +133,7 @@ fn cell(night: Night, at: Size, column: Column) -> List<Run> {
     :step => [
       Run { text: outline.guides(night.rows, at), style: muted },
       merge_mark(night, stage.row.place),
+      pin_mark(night, stage.row.place),
       Run { text: stage.row.item.title(), style: item_style(stage.row.item) },
     ]
     :must_read => [Run { text: size_text(stage.must_read) }]
@@ -144,6 +146,13 @@ fn cell(night: Night, at: Size, column: Column) -> List<Run> {
 fn merge_mark(night: Night, place: Place) -> Run {
   has_offer = not night.recipe.merge_offers(place).is_empty()
   Run { text: if has_offer { "≡ " } else { "" }, style: Style { color: :magenta, bold: true } }
+}
+
+// It goes before the name, which may be cut off.
+fn pin_mark(night: Night, place: Place) -> Run {
+  is_pinned =
+    night.recipe.is_product(place) and night.recipe.branches[place.branch].product.is_pinned
+  Run { text: if is_pinned { "* " } else { "" }, style: Style { color: :cyan, bold: true } }
 }
 
 // Draws the eye to where there's something to gain.

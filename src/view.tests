@@ -3,13 +3,15 @@ import extra/tui { Frame }
 import ./model
 import ./recipe { Recipe, Source }
 import ./samples {
-  Scene, Sketch, branch, coast, crop, example, pyramid, quarters, recipe_of, sketched, small_source,
+  Scene, Sketch, branch, coast, crop, example, pinning, pyramid, quarters, recipe_of, sketched,
+  small_source,
 }
 import ./step { Kind, Radius, Step, Window }
 
 const down = "\x1b[B"
 const up = "\x1b[A"
 const home = "\x1b[H"
+const last_row = "\x1b[F"
 const right = "\x1b[C"
 const escape = "\x1b"
 
@@ -595,6 +597,72 @@ test "a recipe that's too large to search gets a notice" {
   expect shows(press(edit app, ["o"]), "the most is 500 products of 10 steps each.")
 }
 
+// The names in the outline that have a pin's mark.
+fn marked(screen: Str) -> List<Text> {
+  screen.lines().filter_map(line => "{try (try line.cut_text("* ◆ ").1).words().first()}")
+}
+
+test "* pins a product or unpins it, which is unsaved, and can be undone and redone" {
+  var app = App.new(Night.of(example()))
+  screen = press(edit app, [last_row, "*"])
+  expect marked(screen) == ["Overview"] and screen.count("*") == 1 and screen.contains("unsaved")
+  expect shows(screen, "Now 3.85 Tpx 3.46 GB") and app.night().recipe == pinning(example(), [2])
+
+  (away, back) = each(("u", "r"), ("*", "u"))
+  unpinned = press(edit app, [away])
+  expect marked(unpinned) == [] and not unpinned.contains("unsaved")
+  expect app.night().recipe == example() and marked(press(edit app, [back])) == ["Overview"]
+}
+
+test "* on any other row gives a notice, and leaves undo and redo as they were" {
+  var app = App.new(Night.of(example()))
+  row = each(0, 1, 3, 5, 8, 11)
+  screen = press(edit app, [last_row, "*u", home, down.repeat(row), "*"])
+  expect shows(screen, "Not changed: only a product can be pinned.")
+  expect app.night().recipe == example() and shows(press(edit app, ["u"]), "nothing to undo")
+  expect marked(press(edit app, ["r"])) == ["Overview"]
+}
+
+test "a pinned product's steps move by hand, and o then arranges the others" {
+  var app = App.new(Night.of(example()))
+  expect shows(press(edit app, [down.repeat(4), "*", up]), "K up work ▼")
+  moved = press(edit app, ["K"])
+  expect shows(moved, "Now 1.16 Tpx 2.49 GB") and marked(moved) == ["Harbor"]
+
+  proposed = press(edit app, ["o"])
+  expect shows(proposed, "│ Proposed 359 Gpx 2.30 GB │") and shows(proposed, "of 1 product would")
+  expect shows(proposed, "│ Farmland (calibrate, crop, smooth, shrink) │")
+
+  undone = press(edit app, [escape, "uu"])
+  expect app.night().recipe == example() and marked(undone) == [] and not undone.contains("unsaved")
+}
+
+test "once a tile is unpinned, o proposes what it did before" {
+  var app = App.new(Night.of(samples.tiles()))
+  expect shows(press(edit app, [down.repeat(4), "*o"]), "Proposed 7.21 Tpx")
+  screen = press(edit app, [escape, "*o"])
+  expect shows(screen, "Proposed 1.61 Tpx") and shows(screen, "│ Tile 0 (")
+}
+
+test "a proposal says by how much a pin leaves the peak over the limit" {
+  var app = App.new(Night.of(samples.tiles()))
+  screen = press(edit app, ["l1000\r", down.repeat(8), "*o"])
+  expect shows(screen, "│ Proposed 1.61 Tpx 1.93 GB │") and shows(screen, "│ over by 929 MB │")
+  expect app.night().recipe.branches[1].product.is_pinned and not screen.contains("Tile 1 (")
+}
+
+test "a pin's mark shows however long the name is, however deep the row and large the scene" {
+  name = each("W", "港", "* ").repeat(each(1, 200))
+  var recipe = pyramid(each(1, 7, 120))
+  recipe.source = Source { ..small_source, width: 10_000_000, height: 10_000_000 }
+  var app = App.new(Night.of(recipe))
+  size = (each(80, 110), 24)
+  app.select(app.night().rows.size - 1)
+  app.make(:rename_product(name))
+  expect not press(edit app, [], size).contains("* ◆")
+  expect press(edit app, ["*"], size).count("* ◆") == 1
+}
+
 test "the hints at the bottom take one line of 80 columns" {
   var app = App.new(Night.of(coast()))
   hints = press(edit app, []).lines()[23]
@@ -606,6 +674,9 @@ test "? lists the keys" {
   screen = press(edit app, ["?"])
   expect shows(screen, "[ ] run this branch earlier or later") and shows(screen, "l set a limit")
   expect shows(screen, "o propose the best") and shows(screen, "escape close")
+  expect shows(screen, "* pin or unpin a product, so o leaves its steps in order │")
+  expect shows(screen, "↑ ↓ select a row") and shows(screen, "s q save, quit")
+  expect shows(screen, "Yellow marks a row") and shows(screen, "holds the peak storage.")
 }
 
 test "x removes a step or a product, but not the source" {
@@ -636,6 +707,7 @@ const keys_to_try: [Str] = [
   "]",
   "l",
   "o",
+  "*",
   "a",
   "i",
   "n",
