@@ -72,11 +72,22 @@ def take_proposal(title, recipe, verdict):
     with open("propose.json") as file:
         saved = json.load(file)
     assert steps_by_name(saved) == steps_by_name(recipe)
+    assert pinned_steps(saved) == pinned_steps(recipe)
     return saved
 
 
 def steps_by_name(recipe):
     return sorted((each["name"], sorted(map(str, each["steps"]))) for each in recipe["products"])
+
+
+def pinned_steps(recipe):
+    return {each["name"]: each["steps"] for each in recipe["products"] if each.get("pinned")}
+
+
+def pinning(recipe, stride):
+    for product in recipe["products"][::stride]:
+        product["pinned"] = True
+    return recipe
 
 
 wide = [crop(corner, SIDE - 100) for corner in range(9)]
@@ -96,3 +107,8 @@ for title, common, count, limit, verdict in [
 ]:
     products = [common + [own_crop()] for _ in range(count)]
     take_proposal(title, recipe_of(products, limit), verdict)
+
+for stride in [500, 2, 1]:
+    products = [shuffled(mixed) + [own_crop()] for _ in range(500)]
+    recipe = pinning(recipe_of(products, 1), stride)
+    take_proposal(f"500 products with {500 // stride} pinned", recipe, "Best found")
