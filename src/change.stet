@@ -5,7 +5,7 @@ import ./recipe {
   LimitMb, Name, Place, Position, Recipe, Refusal, Route, Source, are_twins, branches_off,
   depth_of_new_step, has_extra_product, has_passed, is_free, is_joined, is_pin_toggled,
   is_rearranged, is_renamed, is_spliced, is_split_off, is_toggled, is_traded, keeps_names_apart,
-  keeps_products, may_move_down, may_move_up, may_rename, shares_step_above, was_passed,
+  keeps_products, may_move_down, may_move_up, may_rename, pin_count, shares_step_above, was_passed,
 }
 import ./step { Kind, Step }
 import ./workload { Totals }
@@ -142,6 +142,23 @@ proof fn Change.keeps_names(self, after: Recipe, to: Place, before: Recipe, from
   }
 }
 
+proof fn Change.keeps_pins(self, after: Recipe, to: Place, before: Recipe, from: Place) {
+  require @leads_to(after, to, before, from)
+
+  claim self is :toggle_pin | :remove_product or pin_count(after) == pin_count(before)
+
+  match self {
+    :move_up => recipe.trading_keeps_pins(after, to.branch, before, from, from.depth - 2)
+    :move_down => recipe.trading_keeps_pins(after, to.branch, before, from, from.depth - 1)
+    :run_earlier | :run_later | :unshare | :merge(_) => recipe.reordering_keeps_pins(after, before)
+    :rearrange(routes) => recipe.rearranging_keeps_pins(after, before, routes)
+    :add_step(_, _) | :set_step(_) | :remove_step | :rename_product(_) =>
+      recipe.editing_keeps_pins(after, before)
+    :add_product(_) => recipe.pins_are_here_or_elsewhere(after, to.branch, 1)
+    :toggle_swap(_, _) | :set_source(_) | :set_limit(_) | :toggle_pin | :remove_product => {}
+  }
+}
+
 pub fn Version.place(self) -> Place { @night.rows[@selected].place }
 
 pub fn Version.after(self, change: Change) -> Version {
@@ -158,12 +175,19 @@ pub fn Version.after(self, change: Change) -> Version {
 
   claim if succeeds { keeps_names_apart(result.night.recipe, @night.recipe) }
 
+  // No pin comes or goes as a side effect.
+  claim if succeeds {
+    change is :toggle_pin | :remove_product
+      or pin_count(result.night.recipe) == pin_count(@night.recipe)
+  }
+
   var changed = copy @night.recipe
   place = change.apply(edit changed, @place()) catch refusal {
     fail Refused { reason: refusal.reason() }
   }
 
   proof change.keeps_names(changed, place, @night.recipe, @place())
+  proof change.keeps_pins(changed, place, @night.recipe, @place())
   next = Night.of(changed) catch empty { fail Refused { reason: empty.reason() } }
   Version { selected: next.row_at(place), night: Frozen.of(next) }
 }

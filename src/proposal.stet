@@ -3,7 +3,7 @@
 import ./change { Version }
 import ./goal { is_better }
 import ./night { Night }
-import ./recipe { Recipe, Route, is_rearranged }
+import ./recipe { Recipe, Route, is_rearranged, rearranging_spares_pinned }
 import ./search/exact
 import ./search/local
 import ./step { Step }
@@ -43,8 +43,19 @@ pub spec fn improves_on(proposal: Proposal, now: Night) -> Bool {
     and proposal.reordered == reordered_in(next.recipe, now.recipe, proposal.routes)
 }
 
+// Each pinned product is there just as it was, and I'm not asked to check it again.
+spec fn spares_pinned(proposal: Proposal, now: Recipe) -> Bool {
+  every at, was in now.branches {
+    if was.product.is_pinned {
+      (any branch in proposal.version.night.recipe.branches { branch.product == was.product })
+        and every listed in proposal.reordered { listed.branch != at }
+    }
+  }
+}
+
 pub fn propose(now: Version) -> Answer uses nothing {
   claim if result is :better(proposal) { improves_on(proposal, now.night.value) }
+  claim if result is :better(proposal) { spares_pinned(proposal, now.night.recipe) }
   claim (result is :too_large) == not is_within(now.night.recipe, 500, 10)
 
   recipe = now.night.recipe
@@ -64,6 +75,14 @@ pub fn propose(now: Version) -> Answer uses nothing {
     version.night.workload.totals, now.night.workload.totals, recipe.storage_limit_mb,
   ) {
     return if is_best { :none_exists } else { :none_found }
+  }
+
+  prove every at, was in recipe.branches {
+    if was.product.is_pinned {
+      any branch in version.night.recipe.branches { branch.product == was.product }
+    }
+  } by {
+    rearranging_spares_pinned(version.night.recipe, recipe, routes, at)
   }
 
   :better(Proposal {
@@ -88,6 +107,8 @@ fn reordered_in(after: Recipe, before: Recipe, routes: [Route]) -> List<Reordere
   claim every product in result {
     before.branches.get(product.branch) is some(was) and was.product.steps != product.steps
   }
+
+  claim every product in result { not before.branches[product.branch].product.is_pinned }
 
   var found = List<Reordered>()
   for at, route in routes {

@@ -208,6 +208,10 @@ pub spec fn keeps_names_apart(after: Recipe, before: Recipe) -> Bool {
   }
 }
 
+spec fn count_pinned(products: [Product]) -> Int { products.count(product => product.is_pinned) }
+
+pub spec fn pin_count(recipe: Recipe) -> Int { count_pinned(products_of(recipe.branches)) }
+
 // Why a recipe can't be changed in that way.
 pub type Refusal =
   | runs_first
