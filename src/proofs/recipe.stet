@@ -121,10 +121,6 @@ pub proof fn rearranging_spares_pinned(after: Recipe, before: Recipe, routes: [R
   claim if before.branches[at].product.is_pinned {
     any branch in after.branches { branch.product == before.branches[at].product }
   }
-
-  prove range_list(0, before.branches.size)[at] == at
-  prove routes.map(route => Int(route.branch)).has(at)
-  prove any k in 0..routes.size { routes[k].branch == at }
 }
 
 pub proof fn trading_keeps_pins(
@@ -138,6 +134,8 @@ pub proof fn trading_keeps_pins(
 
   claim pin_count(after) == pin_count(before)
 
+  // On both sides, a pin is on one of the products whose steps were traded, or on one of the
+  // others.
   count = before.end_of(node) - node.branch
   pins_are_here_or_elsewhere(after, first, count)
   pins_are_here_or_elsewhere(before, node.branch, count)
@@ -154,6 +152,4 @@ pub proof fn editing_keeps_pins(after: Recipe, before: Recipe) {
   }
 
   claim pin_count(after) == pin_count(before)
-
-  same_pins_count_alike(products_of(after.branches), products_of(before.branches))
 }
