@@ -27,6 +27,7 @@ Or press ↓ once and `m`, to share the two calibrations, or `o` to have the bes
 | `p` | Gives this branch its own copy of the shared step above |
 | `[` `]` | Runs this branch earlier or later, which can change the peak |
 | `o` | Proposes the best arrangement that fits the limit. Enter takes it, and Escape leaves the recipe as it is |
+| `*` | Pins the product, so that `o` leaves its steps in order, or unpins it. The outline marks it with * |
 | `l` | Sets a limit on the peak storage, in MB, or 0 for none. The night's panel says by how much the peak is over it |
 | `a` `i` `n` | Adds a step below, inserts one above, or starts a new product |
 | `e` `x` | Edits or removes the row. Edit Source to set the scenes' size and number |
@@ -48,11 +49,13 @@ A crop keeps the rectangle that its descendants need. Every other step works on 
 
 Work is multiplied by the scenes in a night. Scenes run one at a time, from the top of the outline to the bottom. A step holds its input and its output, and an image is dropped once its last reader has run. Products are written straight out, so their size is shown apart from the peak.
 
-The recipe is JSON, as in [examples/coast.json](examples/coast.json). Each product lists all of its steps, and `shared_steps` says how many of the first ones it shares with the product before it. A limit is saved as `storage_limit_mb`.
+The recipe is JSON, as in [examples/coast.json](examples/coast.json). Each product lists all of its steps, and `shared_steps` says how many of the first ones it shares with the product before it. A limit is saved as `storage_limit_mb`, and a pinned product has `"pinned": true`.
 
 ## Proposals
 
 `o` looks for the best arrangement that you could reach with `K`, `J`, `m`, `p`, `[` and `]`, under the swaps now declared. One that fits the storage limit is better than one that doesn't. Between two that fit, less work is better, and then a lower peak. Between two that don't, a lower peak is better, and then less work. Of the equally good ones that it finds, it takes one that reorders the steps of the fewest products, and it lists those for you to check again.
+
+Once a product is signed off, pin it with `*`. `o` then considers only the arrangements that leave its steps in order, even if none of those fits, and "best" and "better" mean among those. It may still share or unshare the steps, and run the branch earlier or later. The other keys work on a pinned product as on any other.
 
 - **"Best possible"** means that every arrangement was accounted for. That's always so for up to four products of up to four steps each, and usually for a dozen such products.
 - **"Best found"** comes from improving the recipe one move at a time, and something better may exist. On a large recipe, pressing `o` again after taking it may find more.
@@ -74,12 +77,13 @@ These hold for each change to a recipe:
 - Merging, unsharing and reordering keep every product, with the same steps in the same order. A merge that's offered is accepted, and leaves one step for just the products of the two. Unsharing is accepted exactly when the step above is shared, and gives the branch its own copy. Reordering moves it past just its neighbor.
 - Adding, changing or removing a step does just that to each product below the row, keeps shared what was shared, and leaves the others alone. A new product shares the steps down to its row. Adding, renaming or removing a product changes no other's steps.
 - No change gives a product another product's name. Adding or renaming one is refused exactly when another has that name, unless it's the product's own already, as in a file with two of one name. Trimming what's typed is only tested.
+- Pinning or unpinning is accepted exactly on a product's row, and changes nothing in the recipe but that product's pin. Every other change leaves each product's pin as it was, and a new product has none. That pinning changes no figure is only tested.
 - Setting the storage limit changes nothing else, and no change is refused for being over it. A peak counts as over exactly when there's a limit and it has more bytes than that, and by the difference.
 - Any of these is also refused if it would leave a product with no pixels.
 
-For a proposal, the figures are worked out from the proposed recipe, just as a night's are, and taking it makes that very night the current one, as one change. It lists each product whose steps change order, and no other. Asking for one changes only the dialog and the notice, and the search reads no clock or random number. A recipe is too large exactly when it's over the limit above. That a proposal can be reached, and is better, is checked on every call. That it's the best is only tested.
+For a proposal, the figures are worked out from the proposed recipe, just as a night's are, and taking it makes that very night the current one, as one change. It lists each product whose steps change order, and no other. A pinned product is in it with its pin and its steps in the same order, and is never listed. Asking for one changes only the dialog and the notice, and the search reads no clock or random number. A recipe is too large exactly when it's over the limit above. That a proposal can be reached, leaves pinned products in order, and is better, is checked on every call. That it's the best is only tested.
 
-For saving, the record that's written holds the whole recipe, and gives the same one back. A recipe counts as unsaved exactly when its scenes, its storage limit, its outline or the swaps that it allows differ from the saved one. Remembering the saved one is only tested. The program's only uses of files are to read one or look it up, to replace one with `io.update`, which is given a time limit for its turn, and to begin a save at the start that it never completes.
+For saving, the record that's written holds the whole recipe, and gives the same one back. A recipe counts as unsaved exactly when its scenes, its storage limit, its outline, its pins or the swaps that it allows differ from the saved one. Remembering the saved one is only tested. The program's only uses of files are to read one or look it up, to replace one with `io.update`, which is given a time limit for its turn, and to begin a save at the start that it never completes.
 
 The proofs stop at the screen, the keyboard and the JSON text. Apart from working out the areas, they're about calls that finish, and don't rule out a panic.
 
@@ -88,17 +92,17 @@ The proofs stop at the screen, the keyboard and the JSON text. Apart from workin
 - A number from a file or a form is checked against its limits.
 - A sum that overflowed would panic, and not wrap. That would take billions of rows.
 - A change checks that the selected row is a node of the recipe.
-- A proposal is checked to have every product once, with its name and its steps, to pass only steps that are declared safe to swap, to share only steps that match, and to change nothing else. It's then checked to be better than what you have. It's proved that none is shown without passing both checks.
+- A proposal is checked to have every product once, with its name, its pin and its steps, to pass only steps that are declared safe to swap and none of a pinned product's, to share only steps that match, and to change nothing else. It's then checked to be better than what you have. It's proved that none is shown without passing both checks.
 
 After a panic in the interface, the recipe is as it was before that key.
 
 ## What's only tested
 
-- **The screen.** Its areas, amounts, totals and previews are compared with a slow model, src/model.tests, which follows single pixels through generated recipes and scenes. Scenes of any size test that no figure is cut off. The rounding of amounts, the outline's lines, the map, the yellow marks and the names in the merge dialog have examples.
+- **The screen.** Its areas, amounts, totals and previews are compared with a slow model, src/model.tests, which follows single pixels through generated recipes and scenes. Scenes of any size test that no figure is cut off. The rounding of amounts, the outline's lines, the map, the yellow marks, a pin's mark and the names in the merge dialog have examples.
 - **The keys.** That each makes the change it should, at the selected row, is tested with chosen keys, as are the forms, the dialogs, scrolling a proposal, undo and Ctrl-C. Generated names test which ones the forms refuse. Random keys test that undo leads back to the start, and random changes are checked against the outline.
 - **Sharing.** Beyond what's listed above, the proofs don't say which steps are still shared after a move, a merge, an unshare, a reordering or a product's removal. Nor do they say when reordering is refused.
-- **"Best possible" and "No arrangement is better".** On small generated recipes, at every limit that matters, the answer is compared with src/by_hand.tests, which tries every key at every row until nothing new turns up. That also tests that the keys can reach it, and that it reorders the fewest products.
+- **"Best possible" and "No arrangement is better".** On small generated recipes, with pins and without, at every limit that matters, the answer is compared with src/by_hand.tests, which tries every key at every row until nothing new turns up. That also tests that the keys can reach it, and that it reorders the fewest products.
 - **"Best found".** Its costs are compared with the night's, and its answers with the best possible on recipes that have one. Nothing promises how close it comes, or that it finds a fit whenever there is one.
 - **Saving.** Generated recipes are written as JSON and read back, and so is a name with every character. Saves are tested with crashes, a failing disk and two engineers on one file, even if one of them is stuck. That nothing is saved or overwritten unasked is only tested.
 - **Starting.** That a new recipe opens just when it can be saved, and that finding out leaves nothing behind, is tested with missing, read-only and shut folders, links, a full disk, and someone else's save of that file.
-- **Size.** test/large.py runs a recipe of 52,000 rows, and test/propose.py times proposals for 500 products of 10 steps.
+- **Size.** test/large.py runs a recipe of 52,000 rows, and test/propose.py times proposals for 500 products of 10 steps, with pins and without.
