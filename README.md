@@ -72,18 +72,29 @@ These hold for the areas and costs of any recipe, as they're handed to the scree
 - Each row's work and storage, the night's work, its peak and the size of its products are exactly as "How it counts" says.
 
 These hold for each change to a recipe:
-- Moving a step is accepted exactly when there's a step above it, or a single one below it, and the two are declared safe to swap. It trades just those two steps, in just the products below the step that moves. The other products stay as they were. A new recipe declares no swaps, and declaring or withdrawing one affects no other pair.
+- A step may move up exactly when the step above is declared safe to swap with it. The same goes for moving down, unless the outline forks there. A move trades just those two steps, in just the products below the step that moves.
+- A new recipe declares no swaps, and declaring or withdrawing one affects no other pair.
 - A step is offered a merge with exactly those of its siblings that have the same settings, so the two match from the source down. No recipe, even one from an edited file, shares steps that don't.
-- Merging, unsharing and reordering keep every product, with the same steps in the same order. A merge that's offered is accepted, and leaves one step for just the products of the two. Unsharing is accepted exactly when the step above is shared, and gives the branch its own copy. Reordering moves it past just its neighbor.
+- Merging, unsharing and running a branch earlier or later keep every product, with the same steps in the same order. A merge that's offered is accepted, and leaves one step for just the products of the two. Unsharing is accepted exactly when the step above is shared, and gives the branch its own copy. Running a branch earlier or later moves it past just its neighbor.
 - Adding, changing or removing a step does just that to each product below the row, keeps shared what was shared, and leaves the others alone. A new product shares the steps down to its row. Adding, renaming or removing a product changes no other's steps.
-- No change gives a product another product's name. Adding or renaming one is refused exactly when another has that name, unless it's the product's own already, as in a file with two of one name. Trimming what's typed is only tested.
+- No change gives a product another product's name. Adding or renaming one is refused exactly when another has that name, but a product may always keep the name that it has. Names are compared exactly, so two may still look alike. Trimming what's typed is only tested.
 - Pinning or unpinning is accepted exactly on a product's row, and changes nothing in the recipe but that product's pin. Every other change leaves each product's pin as it was, and a new product has none. That pinning changes no figure is only tested.
-- Setting the storage limit changes nothing else, and no change is refused for being over it. A peak counts as over exactly when there's a limit and it has more bytes than that, and by the difference.
+- Setting the storage limit changes nothing else, and no change is refused for being over it. A peak counts as over exactly when there's a limit and the peak has more bytes. It's over by the difference.
 - Any of these is also refused if it would leave a product with no pixels.
 
-For a proposal, the figures are worked out from the proposed recipe, just as a night's are, and taking it makes that very night the current one, as one change. It lists each product whose steps change order, and no other. A pinned product is in it with its pin and its steps in the same order, and is never listed. Asking for one changes only the dialog and the notice, and the search reads no clock or random number. A recipe is too large exactly when it's over the limit above. That a proposal can be reached, leaves pinned products in order, and is better, is checked on every call. That it's the best is only tested.
+These hold for a proposal:
+- Its figures are worked out just as a night's are. Taking it gives exactly that recipe and those figures, as one change.
+- It lists every product whose steps change order, with the new order. That it lists no others is only tested.
+- A pinned product keeps its pin and the order of its steps, and is never listed.
+- Asking for one leaves the recipe, undo and redo as they were. The search reads no clock or random number.
+- A recipe is too large to search exactly when it has over 500 products, or a product of over 10 steps.
 
-For saving, the record that's written holds the whole recipe, and gives the same one back. A recipe counts as unsaved exactly when its scenes, its storage limit, its outline, its pins or the swaps that it allows differ from the saved one. Remembering the saved one is only tested. The program's only uses of files are to read one or look it up, to replace one with `io.update`, which is given a time limit for its turn, and to begin a save at the start that it never completes.
+The search itself isn't proved. Each answer is checked before it's shown, as the next section says. That the search finds a better arrangement when there is one, or the best, is only tested.
+
+These hold for saving:
+- The record that's turned into JSON holds the whole recipe, and gives the same one back.
+- A recipe counts as unsaved exactly when its scenes, its storage limit, its outline, its pins or the swaps that it allows differ from the saved one. Remembering the saved one is only tested.
+- The program does nothing with files but read one, look one up, replace one in a single step, and begin a trial save at the start, which it never completes. A save waits only a limited time for another to finish.
 
 The proofs stop at the screen, the keyboard and the JSON text. Apart from working out the areas, they're about calls that finish, and don't rule out a panic.
 
@@ -100,7 +111,7 @@ After a panic in the interface, the recipe is as it was before that key.
 
 - **The screen.** Its areas, amounts, totals and previews are compared with a slow model, src/model.tests, which follows single pixels through generated recipes and scenes. Scenes of any size test that no figure is cut off. The rounding of amounts, the outline's lines, the map, the yellow marks, a pin's mark and the names in the merge dialog have examples.
 - **The keys.** That each makes the change it should, at the selected row, is tested with chosen keys, as are the forms, the dialogs, scrolling a proposal, undo and Ctrl-C. Generated names test which ones the forms refuse. Random keys test that undo leads back to the start, and random changes are checked against the outline.
-- **Sharing.** Beyond what's listed above, the proofs don't say which steps are still shared after a move, a merge, an unshare, a reordering or a product's removal. Nor do they say when reordering is refused.
+- **Sharing.** Beyond what's listed above, the proofs don't say which steps are still shared after a move, a merge, an unshare, running a branch earlier or later, or a product's removal. Nor do they say when running a branch earlier or later is refused.
 - **"Best possible" and "No arrangement is better".** On small generated recipes, with pins and without, at every limit that matters, the answer is compared with src/by_hand.tests, which tries every key at every row until nothing new turns up. That also tests that the keys can reach it, and that it reorders the fewest products.
 - **"Best found".** Its costs are compared with the night's, and its answers with the best possible on recipes that have one. Nothing promises how close it comes, or that it finds a fit whenever there is one.
 - **Saving.** Generated recipes are written as JSON and read back, and so is a name with every character. Saves are tested with crashes, a failing disk and two engineers on one file, even if one of them is stuck. That nothing is saved or overwritten unasked is only tested.
