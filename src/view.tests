@@ -651,6 +651,30 @@ test "a proposal says by how much a pin leaves the peak over the limit" {
   expect app.night().recipe.branches[1].product.is_pinned and not screen.contains("Tile 1 (")
 }
 
+const pins_allow_nothing_better = "No arrangement that keeps to your pins is better than this one."
+
+test "o mentions the pins for as long as there are any" {
+  var app = App.new(Night.of(example()))
+  screen = press(edit app, [down.repeat(4), "*o"])
+  expect shows(screen, "Best possible with 1 pin ─") and shows(screen, "Proposed 3.04 Tpx 2.30 GB")
+  expect shows(press(edit app, ["\r", "o"]), pins_allow_nothing_better)
+  expect shows(press(edit app, [last_row, "*o"]), pins_allow_nothing_better)
+
+  unpinned = press(edit app, ["*", home, down.repeat(4), "*o"])
+  expect shows(unpinned, "Best possible ─") and shows(unpinned, "Proposed 359 Gpx")
+  expect shows(press(edit app, ["\r", "o"]), nothing_is_better)
+}
+
+test "an answer that isn't certain mentions the pins too" {
+  (pins, title, notice) = each(
+    (0, "Best found ─", "No better arrangement was found."),
+    (3, "Best found with 3 pins ─", "No better arrangement that keeps to your pins was found."),
+  )
+  recipe = recipe_of(List.filled(20, branch("A", 0, [:smooth(2)])))
+  var app = App.new(Night.of(pinning(recipe, List.filled_by(pins, at => Size(at)))))
+  expect shows(press(edit app, ["o"]), title) and shows(press(edit app, ["\r", "o"]), notice)
+}
+
 test "a pin's mark shows however long the name is, however deep the row and large the scene" {
   name = each("W", "港", "* ").repeat(each(1, 200))
   var recipe = pyramid(each(1, 7, 120))
