@@ -1,5 +1,6 @@
 // A Session runs the view with no terminal.
 import extra/tui { Frame }
+import ./by_hand { Reached, reachable_from }
 import ./model
 import ./recipe { Recipe, Source }
 import ./samples {
@@ -673,6 +674,26 @@ test "an answer that isn't certain mentions the pins too" {
   recipe = recipe_of(List.filled(20, branch("A", 0, [:smooth(2)])))
   var app = App.new(Night.of(pinning(recipe, List.filled_by(pins, at => Size(at)))))
   expect shows(press(edit app, ["o"]), title) and shows(press(edit app, ["\r", "o"]), notice)
+}
+
+test "unless o speaks of pins, what it calls the best is the best that the keys can reach" (
+  seed: u64,
+  limit: u8,
+) {
+  var free = samples.drawn(seed, [3, 2])
+  free.storage_limit_mb = limit
+  var app = App.new(Night.of(each(copy free, samples.partly_pinned(seed, free))))
+  pins = app.night().recipe.branches.count(each_branch => each_branch.product.is_pinned)
+  best = reachable_from(free).min_by(other => other.grade(free))?.totals
+
+  // The second o finds nothing better, whether or not the first did.
+  for _ in 0..2 {
+    screen = press(edit app, ["o"])
+    if app.dialog is not none { _ = press(edit app, ["\r"]) }
+    mentions_pins = shows(screen, "with {pins} pin") or shows(screen, "keeps to your pins")
+    expect mentions_pins or app.night().workload.totals == best
+    expect mentions_pins == (pins > 0)
+  }
 }
 
 test "a pin's mark shows however long the name is, however deep the row and large the scene" {
