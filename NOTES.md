@@ -15,7 +15,7 @@ None.
 9. Every recipe file that used to open still opens, with the same figures.
 10. A proposal is one that I could have reached by hand. Every product keeps its name and its steps, and nothing else in the recipe changes.
 11. A proposal is always better than what I have, and taking it gives exactly the figures that it showed.
-12. I'm told that nothing is better only when that's true of all the arrangements that my declarations and my pins allow.
+12. I'm told that nothing is better, with no word of pins, only when that's true of every arrangement that my declarations allow. With a word of pins, it's true of all those that keep to them.
 13. No proposal changes the order of a pinned product's steps.
 14. A product is pinned only if I pinned it, and stays so until I unpin it. Pinning changes no step and no figure.
 
@@ -27,7 +27,7 @@ None.
 - An arrangement fits if there's no limit, or its peak in exact bytes is at most the limit. The night's panel shows any limit, and by how much the peak is over it. No change is refused for being over.
 - An arrangement that fits is better than one that doesn't. Between two that fit, less work is better, and then a lower peak. Between two that don't, a lower peak is better, and then less work.
 - Of the equally good arrangements that it finds, a proposal is one that changes the order of steps in the fewest products. It may undo my own sharing. The same recipe always gives the same proposal, on any machine.
-- A pin binds only `o`, which may still share or unshare that product's steps, and run its branch earlier or later. An arrangement that reorders them doesn't count as reachable, even if nothing else fits the limit. The answers are worded as they are without pins.
+- A pin binds only `o`, which may still share or unshare that product's steps, and run its branch earlier or later. An arrangement that reorders them doesn't count as reachable, even if nothing else fits the limit. `o` mentions the pins whenever there are any, even if they made no difference, except to say that a recipe is too large.
 - A pin is part of the recipe, so pinning or unpinning can be undone and counts as unsaved. It stays with its product through every change. A new product isn't pinned, wherever it starts from, and `*` on a row that isn't a product's only gives a notice.
 - A pin is saved in its product as `"pinned": true`, and left out otherwise. A file with `false` there opens unpinned, and one with any other value is refused.
 - A pinned product's row has `*` before its ◆, so that no name can hide the mark or pass for it.

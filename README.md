@@ -55,7 +55,7 @@ The recipe is JSON, as in [examples/coast.json](examples/coast.json). Each produ
 
 `o` looks for the best arrangement that you could reach with `K`, `J`, `m`, `p`, `[` and `]`, under the swaps now declared. One that fits the storage limit is better than one that doesn't. Between two that fit, less work is better, and then a lower peak. Between two that don't, a lower peak is better, and then less work. Of the equally good ones that it finds, it takes one that reorders the steps of the fewest products, and it lists those for you to check again.
 
-Once a product is signed off, pin it with `*`. `o` then considers only the arrangements that leave its steps in order, even if none of those fits, and "best" and "better" mean among those. It may still share or unshare the steps, and run the branch earlier or later. The other keys work on a pinned product as on any other.
+Once a product is signed off, pin it with `*`. `o` then considers only the arrangements that leave its steps in order, even if none of those fits, and its answers say so, as in "Best possible with 1 pin" or "No arrangement that keeps to your pins is better than this one." It may still share or unshare the steps, and run the branch earlier or later. The other keys work on a pinned product as on any other.
 
 - **"Best possible"** means that every arrangement was accounted for. That's always so for up to four products of up to four steps each, and usually for a dozen such products.
 - **"Best found"** comes from improving the recipe one move at a time, and something better may exist. On a large recipe, pressing `o` again after taking it may find more.
@@ -112,7 +112,7 @@ After a panic in the interface, the recipe is as it was before that key.
 - **The screen.** Its areas, amounts, totals and previews are compared with a slow model, src/model.tests, which follows single pixels through generated recipes and scenes. Scenes of any size test that no figure is cut off. The rounding of amounts, the outline's lines, the map, the yellow marks, a pin's mark and the names in the merge dialog have examples.
 - **The keys.** That each makes the change it should, at the selected row, is tested with chosen keys, as are the forms, the dialogs, scrolling a proposal, undo and Ctrl-C. Generated names test which ones the forms refuse. Random keys test that undo leads back to the start, and random changes are checked against the outline.
 - **Sharing.** Beyond what's listed above, the proofs don't say which steps are still shared after a move, a merge, an unshare, running a branch earlier or later, or a product's removal. Nor do they say when running a branch earlier or later is refused.
-- **"Best possible" and "No arrangement is better".** On small generated recipes, with pins and without, at every limit that matters, the answer is compared with src/by_hand.tests, which tries every key at every row until nothing new turns up. That also tests that the keys can reach it, and that it reorders the fewest products.
+- **"Best possible" and "No arrangement is better".** On small generated recipes, with pins and without, at every limit that matters, the answer is compared with src/by_hand.tests, which tries every key at every row until nothing new turns up. That also tests that the keys can reach it, that it reorders the fewest products, and that the screen mentions pins just when there are some.
 - **"Best found".** Its costs are compared with the night's, and its answers with the best possible on recipes that have one. Nothing promises how close it comes, or that it finds a fit whenever there is one.
 - **Saving.** Generated recipes are written as JSON and read back, and so is a name with every character. Saves are tested with crashes, a failing disk and two engineers on one file, even if one of them is stuck. That nothing is saved or overwritten unasked is only tested.
 - **Starting.** That a new recipe opens just when it can be saved, and that finding out leaves nothing behind, is tested with missing, read-only and shut folders, links, a full disk, and someone else's save of that file.

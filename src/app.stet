@@ -83,10 +83,16 @@ fn App.advance_to(edit self, take next: Version) {
 pub fn App.propose(edit self) {
   claim identical(self, App { ..old self, dialog: @dialog, notice: @notice })
 
+  arrangement = if @night().recipe.pins() == 0 {
+    "arrangement"
+  } else {
+    "arrangement that keeps to your pins"
+  }
+
   match proposal.propose(@current) {
     :better(found) => @open(:proposal(Frozen.of(found)))
-    :none_exists => @notice = :news("No arrangement is better than this one.")
-    :none_found => @notice = :news("No better arrangement was found.")
+    :none_exists => @notice = :news("No {arrangement} is better than this one.")
+    :none_found => @notice = :news("No better {arrangement} was found.")
     :too_large => @notice = :problem(
       "Too large to search: the most is {max_products} products of {max_steps} steps each."
     )

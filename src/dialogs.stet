@@ -64,8 +64,14 @@ fn product_label(recipe: Recipe, branch: Size) {
   }))
 }
 
+fn proposal_title(proposal: Proposal) -> Text {
+  verdict = if proposal.is_best { "Best possible" } else { "Best found" }
+  pins = proposal.version.night.recipe.pins()
+  if pins == 0 { verdict } else { "{verdict} with {pins.with_noun("pin", "pins")}" }
+}
+
 fn proposal_dialog(edit app: App, proposal: Frozen<Proposal>) {
-  frame(edit app, if proposal.is_best { "Best possible" } else { "Best found" }, (edit state) => {
+  frame(edit app, proposal_title(proposal.value), (edit state) => {
     recipe = state.night().recipe
     (now, next) = (state.night().workload.totals, proposal.version.night.workload.totals)
     ui.column(() => {

@@ -99,6 +99,8 @@ pub fn Recipe.is_product(self, place: Place) -> Bool {
   @branches.get(place.branch) is some(branch) and place.depth == branch.product.steps.size + 1
 }
 
+pub fn Recipe.pins(self) -> Size { @branches.count(branch => branch.product.is_pinned) }
+
 // Whether all the branches in `first..end` go through one node at that depth.
 spec fn share_down_to(branches: [Branch], first: Int, end: Int, depth: Int) -> Bool {
   every i in first + 1..end { branches[i].shared >= depth }

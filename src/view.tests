@@ -654,14 +654,21 @@ test "a proposal says by how much a pin leaves the peak over the limit" {
 
 const pins_allow_nothing_better = "No arrangement that keeps to your pins is better than this one."
 
+fn keys_to_select(app: App, name: Str) -> Text {
+  row = app.night().rows.find_where(each_row => each_row.item == :product("{name}"))
+  home + down.repeat(row else panic("it's a product"))
+}
+
 test "o mentions the pins for as long as there are any" {
   var app = App.new(Night.of(example()))
   screen = press(edit app, [down.repeat(4), "*o"])
   expect shows(screen, "Best possible with 1 pin ─") and shows(screen, "Proposed 3.04 Tpx 2.30 GB")
   expect shows(press(edit app, ["\r", "o"]), pins_allow_nothing_better)
-  expect shows(press(edit app, [last_row, "*o"]), pins_allow_nothing_better)
+  overview = keys_to_select(app, "Overview")
+  harbor = keys_to_select(app, "Harbor")
+  expect shows(press(edit app, [overview, "*o"]), pins_allow_nothing_better)
 
-  unpinned = press(edit app, ["*", home, down.repeat(4), "*o"])
+  unpinned = press(edit app, ["*", harbor, "*o"])
   expect shows(unpinned, "Best possible ─") and shows(unpinned, "Proposed 359 Gpx")
   expect shows(press(edit app, ["\r", "o"]), nothing_is_better)
 }

@@ -111,4 +111,5 @@ for title, common, count, limit, verdict in [
 for stride in [500, 2, 1]:
     products = [shuffled(mixed) + [own_crop()] for _ in range(500)]
     recipe = pinning(recipe_of(products, 1), stride)
-    take_proposal(f"500 products with {500 // stride} pinned", recipe, "Best found")
+    pins = 500 // stride
+    take_proposal(f"500 products with {pins} pinned", recipe, f"Best found with {pins} pin")
