@@ -76,6 +76,33 @@ test "only a crop cuts an image down, and the other steps work on all that they 
   expect stages[1].gives.text() == expected
 }
 
+fn product_stage(side: step.Side, take steps: List<Step>) -> Stage {
+  stages = stages_of(recipe_of([branch("A", 0, steps)], Source {
+    ..small_source,
+    width: side,
+    height: side,
+  }))
+
+  stages[stages.size - 1]
+}
+
+test "a product's pixel is as wide as all of its shrinks multiplied together, however many" {
+  (count, factor, expected) = each(
+    (30, Step.shrink(1.01), "1487..2230"),
+    (700, Step.shrink(1.01), "1..3"),
+    (10_000, Step.shrink(1.01), "0..1"),
+    (10_000, Step.shrink(10_000), "0..1"),
+    (10_000, Step.shrink(1), "2005..3005"),
+  )
+  stage = product_stage(12_000, [crop(2005, 2005, 1000, 1000)] + List.filled(count, factor))
+  expect stage.gives.text() == "{expected} {expected}"
+}
+
+test "a product leaves out a pixel that it receives from beyond the scene's edge" {
+  stage = product_stage(999, [:shrink(2), :shrink(1.5)])
+  expect stage.gives.text() == "0..333 0..333" and stage.receives.text() == "0..334 0..334"
+}
+
 test "each row's areas are just those that following single pixels gives" (
   scene: Scene,
   sketches: List<Sketch>,

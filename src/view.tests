@@ -379,6 +379,18 @@ test "a crop moves up once that's declared safe, and the work falls" {
   expect shows(press(edit app, ["J"]), "Smooth radius 2 24×24 100×100")
 }
 
+test "a product is the same whichever of two shrinks comes first, though what's read isn't" {
+  recipe = recipe_of(
+    [branch("Tile", 0, [crop(2005, 2005, 1000, 1000), :shrink(2), :shrink(2.5)])],
+    example().source,
+  )
+  var app = App.new(Night.of(samples.declaring(recipe, [(:shrink, :shrink)])))
+  (keys, source_reads) = each(("", "1002×1002 at 2004,2004"), ("K", "1000×1000 at 2005,2005"))
+  screen = press(edit app, [last_row, up, keys, last_row])
+  expect shows(screen, "Gives 200×200 at 401,401") and shows(screen, "Products 76.8 MB in all")
+  expect shows(press(edit app, [home]), "Must read {source_reads}")
+}
+
 test "a recipe is built from nothing" {
   var app = App.new(Night.of(Recipe.new()))
   _ = press(edit app, ["e100\t100\t2\t10\r", "a5105\r", "a2\r", "a110\t10\t20\t20\r"])
