@@ -1,7 +1,6 @@
 // Makes random changes, and checks each against the outline that the engineer sees.
-import ./area { Area }
 import ./outline { Item, Row }
-import ./samples { Sample, Scene, Sketch, coast, sketched }
+import ./samples { Sample, Scene, Sketch, areas_by_product, coast, sketched }
 
 type Attempt =
   | up
@@ -41,12 +40,6 @@ fn steps_by_product(rows: [Row], traded: (Size, Size)? = none) -> Map<Text, List
   products
 }
 
-fn areas_by_product(night: Night) -> Map<Text, Area> {
-  Map.of_pairs(night.stages.filter_map(stage => {
-    if stage.row.item is :product(name) { (name, stage.gives) } else { none }
-  }))
-}
-
 fn children(rows: [Row], parent: Size) -> List<Size> {
   List.filled_by(rows.size, at => Size(at)).filter(at => at > 0 and rows[at].parent == parent)
 }
@@ -74,10 +67,7 @@ fn check_swap(
 
   // A step that was passed is copied only if another branch goes on using it.
   expect after.night.rows.size == rows.size + if children(rows, upper).size > 1 { 1 } else { 0 }
-  if kinds.has(:crop) {
-    expect areas_by_product(after.night.value) == areas_by_product(before.night.value)
-  }
-
+  expect areas_by_product(after.night.value) == areas_by_product(before.night.value)
   after
 }
 

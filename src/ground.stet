@@ -29,19 +29,26 @@ spec fn is_kept(source: Source, steps: [Step], axis: Axis, pixel: Int) -> Bool {
   }
 }
 
-// Whether a pixel of the image that the first `done` steps leave overlaps the ground that's kept.
-spec fn is_on_ground(source: Source, steps: [Step], done: Int, axis: Axis, pixel: Int) -> Bool {
-  if done <= 0 or done > steps.size { return is_kept(source, steps, axis, pixel) }
-  if steps[done - 1] is not :shrink(_) { return is_on_ground(source, steps, done - 1, axis, pixel) }
-  any finer in 0..max_side {
-    is_on_ground(source, steps, done - 1, axis, finer)
-      and reach.depends_on(steps[done - 1], pixel, finer)
-  }
+// The side of a pixel that the steps leave, if one of the scene's is 100 to the power of their
+// number. That's all of their factors multiplied together, in hundredths.
+spec fn pixel_side(steps: [Step]) -> Int {
+  claim result >= 1
+
+  last = steps.last() else return 1
+  pixel_side(steps[..steps.size - 1]) * hundredths_of(last)
 }
 
-spec fn is_ground_after(source: Source, steps: [Step], done: Int, area: Area) -> Bool {
-  every axis: Axis, pixel: Int {
-    area.along(axis).has(pixel) == is_on_ground(source, steps, done, axis, pixel)
+spec fn hundredths_of(step: Step) -> Int {
+  if step is :shrink(factor) { factor.units } else { 100 }
+}
+
+// Whether a pixel that the steps leave overlaps the ground that's kept, however slightly.
+spec fn is_on_ground(source: Source, steps: [Step], axis: Axis, pixel: Int) -> Bool {
+  (side, scene_side) = (pixel_side(steps), 100.power(steps.size))
+  any kept in 0..max_side {
+    is_kept(source, steps, axis, kept)
+      and pixel * side < (kept + 1) * scene_side
+      and kept * scene_side < (pixel + 1) * side
   }
 }
 
@@ -49,14 +56,16 @@ spec fn is_ground_after(source: Source, steps: [Step], done: Int, area: Area) ->
 pub spec fn is_area_of(source: Source, product: Product, area: Area) -> Bool {
   opaque
 
-  is_ground_after(source, product.steps, product.steps.size, area)
+  every axis: Axis, pixel: Int {
+    area.along(axis).has(pixel) == is_on_ground(source, product.steps, axis, pixel)
+  }
 }
 
 // Whether the product depends on a pixel of the image that its first `done` steps leave.
 spec fn is_needed(source: Source, steps: [Step], done: Int, axis: Axis, pixel: Int) -> Bool {
   decreases steps.size - done
 
-  if done < 0 or done >= steps.size { return is_on_ground(source, steps, steps.size, axis, pixel) }
+  if done < 0 or done >= steps.size { return is_on_ground(source, steps, axis, pixel) }
   grid_at(source, steps, done).area().along(axis).has(pixel) and any made in 0..max_side {
     is_needed(source, steps, done + 1, axis, made) and reach.depends_on(steps[done], made, pixel)
   }
@@ -90,11 +99,8 @@ pub fn product_area(source: Source, product: Product) -> Area {
   var area = inside_crops(source, product.steps) else fail EmptyProduct { name: product.name }
   prove every axis: Axis { is_kept(source, product.steps, axis, area.along(axis).start) }
   for done, step in product.steps {
-    // The area is the kept ground, at the resolution that the steps so far leave.
-    invariant is_ground_after(source, product.steps, done, area)
     invariant grid_at(source, product.steps, done).area().covers(area)
 
-    proof ground_follows_step(source, product.steps, done, area)
     area = reach.ground_after(step, area)
   }
 

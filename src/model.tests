@@ -1,5 +1,6 @@
 // A slow model of a night, written from README.md. It follows single pixels and does no rounding,
 // and it calls none of the program's code.
+import big { Integer }
 import ./area { Area, Span }
 import ./recipe { Branch, Place, Recipe }
 import ./step { Step, Window }
@@ -30,16 +31,29 @@ fn is_in(window: Window, axis: Axis, pixel: Int) -> Bool {
   }
 }
 
-// The pixels that lie on the same ground after the steps.
-fn same_ground(steps: [Step], pixels: [Int]) -> List<Int> {
-  var ground = copy pixels
+// The pixels of the whole image after the steps. Each shrink makes any that its input touches.
+fn whole_image(steps: [Step], scene: [Int]) -> List<Int> {
+  var image = copy scene
   for step in steps {
     if step is not :shrink(_) { continue }
-    ground = numbers(0, (ground.max() else 0) + 1)
-      .filter(made => ground.any(pixel => touches(step, made, pixel)))
+    image = image.filter(made => image.any(pixel => touches(step, made, pixel)))
   }
 
-  ground
+  image
+}
+
+// The pixels that overlap the ground, where a pixel's side is all the shrinks multiplied together.
+fn overlapping(steps: [Step], ground: Span) -> List<Int> {
+  var side = Integer.from_int(1), scene_side = Integer.from_int(1)
+  for step in steps {
+    :shrink(factor) = step else continue
+    (side, scene_side) = (side.mul_int(factor.units), scene_side.mul_int(100))
+  }
+
+  (start, end) = (scene_side.mul_int(ground.start), scene_side.mul_int(ground.end))
+  numbers(0, ground.end).filter(pixel => {
+    side.mul_int(pixel).compare(end) < 0 and side.mul_int(pixel + 1).compare(start) > 0
+  })
 }
 
 // The pixels that a product depends on, in the image that its first `done` steps leave.
@@ -48,9 +62,9 @@ fn needed_after(steps: [Step], done: Int, axis: Axis, scene: [Int]) -> List<Int>
     if step is :crop(window) { is_in(window, axis, pixel) } else { true }
   }))
 
-  var needed = same_ground(steps, inside)
+  var needed = overlapping(steps, span_of(inside))
   for at in reverse done..steps.size {
-    needed = same_ground(steps[..at], scene)
+    needed = whole_image(steps[..at], scene)
       .filter(pixel => needed.any(made => touches(steps[at], made, pixel)))
   }
 
@@ -82,8 +96,8 @@ fn pixels_of(recipe: Recipe, place: Place, axis: Axis, scene: [Int], receives: [
     some(:crop(_)) => copy must_read
     some(step) => {
       missing =
-        same_ground(steps[..place.depth - 1], scene).filter(pixel => not receives.has(pixel))
-      same_ground(steps[..place.depth], scene)
+        whole_image(steps[..place.depth - 1], scene).filter(pixel => not receives.has(pixel))
+      whole_image(steps[..place.depth], scene)
         .filter(made => not missing.any(pixel => touches(step, made, pixel)))
     }
   }

@@ -2,7 +2,8 @@ import ./amounts
 import ./by_hand { Reached, limits_to_try, reachable_from }
 import ./recipe { LimitMb, Source }
 import ./samples {
-  branch, crop, declaring, drawn, example, harbors, partly_pinned, pinning, quarters, recipe_of,
+  areas_by_product, branch, crop, declaring, drawn, example, harbors, partly_pinned, pinning,
+  quarters, recipe_of,
 }
 
 fn answer_to(take recipe: Recipe, limit: LimitMb = 0) -> Answer {
@@ -151,4 +152,15 @@ test "the other tiles share the smoothing that a pinned one has to do" {
 test "a pin holds even if nothing then fits, and the work is kept low at that peak" {
   proposal = proposal_for(pinning(samples.tiles(), [1]), 1000)
   expect proposal.shown() == "1.61 Tpx, 1.93 GB" and not proposal.listed().has(1)
+}
+
+test "a proposal leaves every product the same size and in the same place" (seed: u64) {
+  // Two products are searched in full, and fifteen aren't.
+  branches = drawn(seed, List.filled(each(2, 15), 2)).branches.map(each_one => {
+    branch(each_one.product.name, 0, each_one.product.steps + [:shrink(1.5), :shrink(2.5)])
+  })
+
+  recipe = samples.all_declared(recipe_of(branches))
+  :better(proposal) = answer_to(recipe) else return
+  expect areas_by_product(proposal.version.night.value) == areas_by_product(Night.of(recipe))
 }

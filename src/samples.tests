@@ -1,5 +1,7 @@
 // Recipes that several modules' tests use.
 import random
+import ./area { Area }
+import ./night { Night }
 import ./recipe { Branch, Name, PixelBytes, Product, Recipe, SceneCount, Source }
 import ./step { Kind, Offset, Side, Step, Window }
 
@@ -50,6 +52,12 @@ pub fn partly_pinned(seed: u64, recipe: Recipe) -> Recipe {
 
 pub fn all_declared(take recipe: Recipe) -> Recipe {
   declaring(recipe, Kind.all.flat_map(a => Kind.all.map(b => (a, b))))
+}
+
+pub fn areas_by_product(night: Night) -> Map<Text, Area> {
+  Map.of_pairs(night.stages.filter_map(stage => {
+    if stage.row.item is :product(name) { (name, stage.gives) } else { none }
+  }))
 }
 
 // The recipe in examples/coast.json.

@@ -1,12 +1,6 @@
 // Lemmas that follow a product through one step at a time.
 part of ground
 
-proof fn ground_follows_step(source: Source, steps: [Step], done: Int, area: Area) {
-  require 0 <= done < steps.size, is_ground_after(source, steps, done, area)
-
-  claim is_ground_after(source, steps, done + 1, reach.ground_after(steps[done], area))
-}
-
 pub proof fn product_needs_its_area(source: Source, product: Product, area: Area) {
   require is_area_of(source, product, area)
 
