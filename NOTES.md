@@ -12,12 +12,13 @@ None.
 6. A saved recipe comes back as I left it, and a file is never half written or overwritten behind my back.
 7. Starting the program and quitting without saving leaves my files and folders as they were.
 8. Nothing that I type gives a product another product's name.
-9. Every recipe file that used to open still opens, with the same figures.
+9. Every recipe file that used to open still opens, with the same figures. The one exception is a product with several shrinks that used to be given a rim outside its ground, and what follows from its size.
 10. A proposal is one that I could have reached by hand. Every product keeps its name and its steps, and nothing else in the recipe changes.
 11. A proposal is always better than what I have, and taking it gives exactly the figures that it showed.
 12. I'm told that nothing is better, with no word of pins, only when that's true of every arrangement that my declarations allow. With a word of pins, it's true of all those that keep to them.
 13. No proposal changes the order of a pinned product's steps.
 14. A product is pinned only if I pinned it, and stays so until I unpin it. Pinning changes no step and no figure.
+15. Moving a step, by hand or in a proposal, never changes the size or place of any product.
 
 ## Other rules
 - Settled by the owner: a step works on all that it receives, and work and running order are as README.md gives them.

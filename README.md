@@ -38,7 +38,7 @@ Nothing is saved until you ask, and there's no recovery file. Unsaved changes ar
 
 ## How it counts
 
-A crop keeps the rectangle that its descendants need. Every other step works on all that it receives. A crop's window is in the scene's own pixels wherever the crop is, so moving it never changes a product's area.
+A crop keeps the rectangle that its descendants need. Every other step works on all that it receives. A crop's window is in the scene's own pixels wherever the crop is, and a product's pixel is as wide as all of its shrinks multiplied together, so moving a step never changes a product's area. What a step reads and makes is rounded at every step, so a product may receive a rim of pixels that it doesn't keep.
 
 | Row | To make an area, it must read | Work, in pixels read |
 |-|-|-|
@@ -66,7 +66,7 @@ A search takes a second or two at most, and gives the same answer on any machine
 
 These hold for the areas and costs of any recipe, as they're handed to the screen:
 - The rows are the recipe's own steps and products, in the order that they run, with none left out.
-- A product is exactly the pixels that overlap the ground inside all of its crops, on a scene of any shape. Working out the areas fails only when a product would have none, always fails then, and never panics.
+- A product is exactly the pixels that overlap the ground inside all of its crops, on a scene of any shape and after any number of shrinks. Working out the areas fails only when a product would have none, always fails then, and never panics.
 - No step is short of pixels. Each receives its parent's output, and both that and what it must read have every pixel that a product below it depends on.
 - What a step must read has no spare border. A crop gives just that, and every other step makes all that it can of what it receives.
 - Each row's work and storage, the night's work, its peak and the size of its products are exactly as "How it counts" says.

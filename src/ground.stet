@@ -1,9 +1,10 @@
 // Works out which pixels a product is made of, from its own crops and shrinks.
 part proofs/ground
 
-import ./area { Area, Axis, Grid }
+import ./area { Area, Axis, Grid, Span }
 import ./reach
 import ./recipe { Product, Source }
+import ./scale { just_covers, pixel_side }
 import ./step { Step, max_side }
 
 // The product's crops leave no pixel of the scene.
@@ -29,27 +30,17 @@ spec fn is_kept(source: Source, steps: [Step], axis: Axis, pixel: Int) -> Bool {
   }
 }
 
-// The side of a pixel that the steps leave, if one of the scene's is 100 to the power of their
-// number. That's all of their factors multiplied together, in hundredths.
-spec fn pixel_side(steps: [Step]) -> Int {
-  claim result >= 1
-
-  last = steps.last() else return 1
-  pixel_side(steps[..steps.size - 1]) * hundredths_of(last)
-}
-
-spec fn hundredths_of(step: Step) -> Int {
-  if step is :shrink(factor) { factor.units } else { 100 }
-}
-
-// Whether a pixel that the steps leave overlaps the ground that's kept, however slightly.
+// Whether a pixel that the steps leave overlaps the ground that's kept.
 spec fn is_on_ground(source: Source, steps: [Step], axis: Axis, pixel: Int) -> Bool {
   (side, scene_side) = (pixel_side(steps), 100.power(steps.size))
   any kept in 0..max_side {
-    is_kept(source, steps, axis, kept)
-      and pixel * side < (kept + 1) * scene_side
-      and kept * scene_side < (pixel + 1) * side
+    is_kept(source, steps, axis, kept) and overlap(pixel, side, kept, scene_side)
   }
+}
+
+// Whether two pixels of different sizes have any ground in common.
+spec fn overlap(a: Int, a_side: Int, b: Int, b_side: Int) -> Bool {
+  a * a_side < (b + 1) * b_side and b * b_side < (a + 1) * a_side
 }
 
 // Whether the area has all of the product's pixels, and no others.
@@ -88,7 +79,8 @@ pub spec fn is_empty(source: Source, product: Product) -> Bool {
 }
 
 // A product is the ground inside all of its crops, at the resolution that its shrinks leave. The
-// crops are taken first, so that moving one never changes the product.
+// crops are taken first and the shrinks all at once, so that moving a step never changes the
+// product.
 pub fn product_area(source: Source, product: Product) -> Area {
   claim fails == is_empty(source, product)
   claim if succeeds { is_area_of(source, product, result) }
@@ -96,14 +88,11 @@ pub fn product_area(source: Source, product: Product) -> Area {
     grid_at(source, product.steps, product.steps.size).area().covers(result)
   }
 
-  var area = inside_crops(source, product.steps) else fail EmptyProduct { name: product.name }
-  prove every axis: Axis { is_kept(source, product.steps, axis, area.along(axis).start) }
-  for done, step in product.steps {
-    invariant grid_at(source, product.steps, done).area().covers(area)
-
-    area = reach.ground_after(step, area)
-  }
-
+  kept = inside_crops(source, product.steps) else fail EmptyProduct { name: product.name }
+  prove every axis: Axis { is_kept(source, product.steps, axis, kept.along(axis).start) }
+  area = scale.shrunk_by(product.steps, kept)
+  proof covering_pixels_are_on_ground(source, product.steps, :x, kept.x, area.x)
+  proof covering_pixels_are_on_ground(source, product.steps, :y, kept.y, area.y)
   area
 }
 

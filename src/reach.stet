@@ -1,7 +1,7 @@
 // How far each step reaches: which pixels it must read to make an area, and which it can make from
 // an area. Both axes work alike, so each rule is written for one.
 import ./area { Area, Border, Grid, Span }
-import ./step { Factor, Side, Step }
+import ./step { Side, Step }
 
 // Whether a pixel that the step makes depends on a pixel that it receives.
 pub spec fn depends_on(step: Step, made: Int, received: Int) -> Bool {
@@ -44,58 +44,22 @@ pub spec fn is_all(step: Step, grid: Grid, input: Area, output: Area) -> Bool {
     and is_all_along(step, grid.height, input.y, output.y)
 }
 
-// Whether a pixel of a shrunken image overlaps any pixel of the span.
-pub spec fn overlaps(factor: Factor, made: Int, span: Span) -> Bool {
-  any received in span.start..span.end { depends_on(:shrink(factor), made, received) }
-}
-
-// The pixels of a shrunken image that overlap the span, so that no ground is lost.
-fn shrunk(span: Span, factor: Factor) -> Span {
-  claim result.start * factor.units <= span.start * 100
-  claim result.end * factor.units >= span.end * 100
-  claim every made: Int { result.has(made) == overlaps(factor, made, span) } by {
-    shrunk_pixels_overlap(span, factor)
-  }
-
-  Span { start: span.start * 100 / factor.units, end: (span.end * 100).ceil_div(factor.units) }
-}
-
-proof fn shrunk_pixels_overlap(span: Span, factor: Factor) {
-  claim every made: Int {
-    overlaps(factor, made, span)
-      == (made * factor.units < span.end * 100 and span.start * 100 < (made + 1) * factor.units)
-  }
-
-  prove every made: Int {
-    if made * factor.units < span.end * 100 and span.start * 100 < (made + 1) * factor.units {
-      received = max(span.start, made * factor.units / 100)
-      span.has(received) and depends_on(:shrink(factor), made, received)
-    }
-  }
-}
-
-// Where the same ground is in the step's output, rounded outward.
-pub fn ground_after(step: Step, area: Area) -> Area {
-  claim never panics
-
-  :shrink(factor) = step else return area
-  Area { x: shrunk(area.x, factor), y: shrunk(area.y, factor) }
-}
-
 // A pixel that hangs over the scene's edge counts.
+spec fn is_side_after(step: Step, side: Int, after: Int) -> Bool {
+  :shrink(factor) = step else return after == side
+  depends_on(step, after - 1, side - 1) and after * factor.units >= side * 100
+}
+
 fn side_after(step: Step, side: Side) -> Side {
-  claim if step is :shrink(factor) {
-    depends_on(step, result - 1, side - 1) and result * factor.units >= side * 100
-  } else {
-    result == side
-  }
+  claim is_side_after(step, side, result)
 
   if step is :shrink(factor) { (side * 100).ceil_div(factor.units) } else { side }
 }
 
 pub fn grid_after(step: Step, grid: Grid) -> Grid {
   claim never panics
-  claim result.area() == ground_after(step, grid.area())
+  claim is_side_after(step, grid.width, result.width)
+    and is_side_after(step, grid.height, result.height)
 
   Grid { width: side_after(step, grid.width), height: side_after(step, grid.height) }
 }

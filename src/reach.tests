@@ -27,7 +27,6 @@ test "shrinking makes only the pixels that it has all of" {
 }
 
 test "a shrink loses no ground" {
-  expect shrunk(span(6, 14), 2.5) == span(2, 6)
   expect grid_after(:shrink(3), Grid { width: 100, height: 1 }) == Grid { width: 34, height: 1 }
   expect grid_after(:smooth(3), Grid { width: 100, height: 1 }) == Grid { width: 100, height: 1 }
 }

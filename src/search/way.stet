@@ -6,7 +6,7 @@ import ../area { Area, Grid }
 import ../goal
 import ../ground
 import ../reach
-import ../recipe { Product, Recipe, Route }
+import ../recipe { Recipe, Route }
 import ../step { Step }
 import ../workload
 
@@ -62,23 +62,23 @@ pub type Bits = Int where it >= 0
 pub fn bit(position: Size) -> Bits { 1 << position }
 
 // A product that's to be arranged. `waits_for` has, for each step, the earlier ones that it can't
-// pass. `kept` is the part of the scene that's inside its crops.
-pub data Job { branch: Size, steps: List<Step>, waits_for: List<Bits>, scene: Grid, kept: Area }
+// pass. `product` is its area, which is the same in any order.
+pub data Job { branch: Size, steps: List<Step>, waits_for: List<Bits>, scene: Grid, product: Area }
 
 // Every product has to have some pixels, as a night's do.
 pub fn jobs_of(recipe: Recipe) -> List<Job> {
   List.filled_by(recipe.branches.size, branch => {
-    Product { name, steps, is_pinned } = recipe.branches[branch].product
-    crops = Product { name, steps: steps.filter(step => step is :crop(_)) }
+    product = recipe.branches[branch].product
+    steps = product.steps
     Job {
       branch,
       steps,
       waits_for: List.filled_by(
         steps.size,
-        at => blockers(recipe, steps[..at], steps[at], is_pinned),
+        at => blockers(recipe, steps[..at], steps[at], product.is_pinned),
       ),
       scene: ground.scene_grid(recipe.source),
-      kept: ground.product_area(recipe.source, crops) catch _ { panic("no product is empty") },
+      product: ground.product_area(recipe.source, product) catch _ { panic("no product is empty") },
     }
   })
 }
@@ -120,13 +120,10 @@ pub data Way { branch: Size, order: List<Size>, steps: List<Step>, needs: List<A
 
 pub fn Job.way(self, take order: List<Size>) -> Way {
   steps = order.map(at => @steps[at])
-  var grids = List.filled(steps.size + 1, @scene), product = @kept
-  for depth, step in steps {
-    grids[depth + 1] = reach.grid_after(step, grids[depth])
-    product = reach.ground_after(step, product)
-  }
+  var grids = List.filled(steps.size + 1, @scene)
+  for depth, step in steps { grids[depth + 1] = reach.grid_after(step, grids[depth]) }
 
-  var needs = List.filled(steps.size + 1, product)
+  var needs = List.filled(steps.size + 1, @product)
   for depth, step in reverse steps {
     needs[depth] = reach.must_read(step, grids[depth], needs[depth + 1])
   }
