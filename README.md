@@ -73,6 +73,7 @@ These hold for the areas and costs of any recipe, as they're handed to the scree
 
 These hold for each change to a recipe:
 - A step may move up exactly when the step above is declared safe to swap with it. The same goes for moving down, unless the outline forks there. A move trades just those two steps, in just the products below the step that moves.
+- Moving a step, by hand or in a proposal, changes no product's size or place.
 - A new recipe declares no swaps, and declaring or withdrawing one affects no other pair.
 - A step is offered a merge with exactly those of its siblings that have the same settings, so the two match from the source down. No recipe, even one from an edited file, shares steps that don't.
 - Merging, unsharing and running a branch earlier or later keep every product, with the same steps in the same order. A merge that's offered is accepted, and leaves one step for just the products of the two. Unsharing is accepted exactly when the step above is shared, and gives the branch its own copy. Running a branch earlier or later moves it past just its neighbor.

@@ -159,6 +159,35 @@ proof fn Change.keeps_pins(self, after: Recipe, to: Place, before: Recipe, from:
   }
 }
 
+// Each product has the name, the size and the place of one that was there before.
+spec fn keeps_areas(after: Recipe, before: Recipe) -> Bool {
+  after.source == before.source and every now in after.branches {
+    any was in before.branches {
+      now.product.name == was.product.name
+        and ground.has_same_area(before.source, now.product, was.product)
+    }
+  }
+}
+
+proof fn Change.moves_keep_areas(self, after: Recipe, to: Place, before: Recipe, from: Place) {
+  require @leads_to(after, to, before, from)
+
+  claim self is not :move_up | :move_down | :rearrange(_) or keeps_areas(after, before)
+
+  match self {
+    :move_up => recipe.trading_only_reorders(after, to.branch, before, from, from.depth - 2)
+    :move_down => recipe.trading_only_reorders(after, to.branch, before, from, from.depth - 1)
+    :rearrange(routes) => recipe.rearranging_only_reorders(after, before, routes)
+    else => {}
+  }
+
+  prove every a: recipe.Product, b: recipe.Product {
+    if is_permutation(a.steps, b.steps) { ground.has_same_area(before.source, a, b) }
+  } by {
+    ground.order_keeps_area(before.source, a, b)
+  }
+}
+
 pub fn Version.place(self) -> Place { @night.rows[@selected].place }
 
 pub fn Version.after(self, change: Change) -> Version {
@@ -181,6 +210,11 @@ pub fn Version.after(self, change: Change) -> Version {
       or pin_count(result.night.recipe) == pin_count(@night.recipe)
   }
 
+  // Moving steps, by hand or in a proposal, changes no product's size or place.
+  claim if succeeds and change is :move_up | :move_down | :rearrange(_) {
+    keeps_areas(result.night.recipe, @night.recipe)
+  }
+
   var changed = copy @night.recipe
   place = change.apply(edit changed, @place()) catch refusal {
     fail Refused { reason: refusal.reason() }
@@ -188,6 +222,7 @@ pub fn Version.after(self, change: Change) -> Version {
 
   proof change.keeps_names(changed, place, @night.recipe, @place())
   proof change.keeps_pins(changed, place, @night.recipe, @place())
+  proof change.moves_keep_areas(changed, place, @night.recipe, @place())
   next = Night.of(changed) catch empty { fail Refused { reason: empty.reason() } }
   Version { selected: next.row_at(place), night: Frozen.of(next) }
 }

@@ -52,6 +52,12 @@ pub spec fn is_area_of(source: Source, product: Product, area: Area) -> Bool {
   }
 }
 
+pub spec fn has_same_area(source: Source, a: Product, b: Product) -> Bool {
+  opaque
+
+  every area: Area { is_area_of(source, a, area) == is_area_of(source, b, area) }
+}
+
 // Whether the product depends on a pixel of the image that its first `done` steps leave.
 spec fn is_needed(source: Source, steps: [Step], done: Int, axis: Axis, pixel: Int) -> Bool {
   decreases steps.size - done

@@ -57,6 +57,19 @@ proof fn covering_pixels_are_on_ground(
   }
 }
 
+pub proof fn order_keeps_area(source: Source, a: Product, b: Product) {
+  require is_permutation(a.steps, b.steps)
+
+  claim has_same_area(source, a, b)
+
+  permutation_size(a.steps, b.steps)
+  permutation_has_same_items(a.steps, b.steps)
+  scale.order_keeps_pixel_side(a.steps, b.steps)
+  prove every axis: Axis, pixel: Int {
+    is_kept(source, a.steps, axis, pixel) == is_kept(source, b.steps, axis, pixel)
+  }
+}
+
 pub proof fn product_needs_its_area(source: Source, product: Product, area: Area) {
   require is_area_of(source, product, area)
 

@@ -1,4 +1,5 @@
-// Why each kind of change keeps the products' names apart, and keeps their pins.
+// Why each kind of change keeps the products' names apart and keeps their pins, and why moving
+// steps neither adds nor loses one.
 part of recipe
 
 proof fn same_names_count_alike(a: [Product], b: [Product]) {
@@ -152,4 +153,82 @@ pub proof fn editing_keeps_pins(after: Recipe, before: Recipe) {
   }
 
   claim pin_count(after) == pin_count(before)
+}
+
+// Each product has the name of one that was there before, and the same steps in some order.
+pub spec fn only_reorders(after: Recipe, before: Recipe) -> Bool {
+  after.source == before.source and every now in after.branches {
+    any was in before.branches {
+      now.product.name == was.product.name and is_permutation(now.product.steps, was.product.steps)
+    }
+  }
+}
+
+pub proof fn trading_only_reorders(
+  after: Recipe,
+  first: Size,
+  before: Recipe,
+  node: Place,
+  upper: Int,
+) {
+  require is_traded(after, first, before, node, upper)
+
+  claim only_reorders(after, before)
+
+  count = before.end_of(node) - node.branch
+  prove every i, now in after.branches {
+    any was in before.branches {
+      now.product.name == was.product.name and is_permutation(now.product.steps, was.product.steps)
+    }
+  } by {
+    if first <= i < first + count {
+      was = before.branches[node.branch + (i - first)].product
+      permutation_swapped(was.steps, upper, upper + 1)
+      prove now.product.steps == was.steps.swapped(upper, upper + 1)
+    } else {
+      k = if i < first { i } else { i - count }
+      prove now.product == other_products(after, first, count)[k]
+      prove now.product == before.branches[if k < node.branch { k } else { k + count }].product
+    }
+  }
+}
+
+proof fn each_once_is_permutation(order: [Int]) {
+  require every at in order { 0 <= at < order.size }
+  require order.all_distinct(at => at)
+
+  claim is_permutation(order, range_list(0, order.size))
+
+  pigeonhole_in_range(order, at => at, 0, order.size)
+  if order.find(order.size - 1) is some(at) {
+    each_once_is_permutation(order.without(at))
+    prove range_list(0, order.size) == range_list(0, order.size - 1) + [order.size - 1]
+  }
+}
+
+proof fn following_only_reorders(branch: Branch, route: Route, before: Recipe) {
+  require follows(branch, route, before)
+
+  spec steps = before.branches[route.branch].product.steps
+  claim is_permutation(branch.product.steps, steps)
+
+  if steps.size > 0 {
+    (order, all) = (route.order.map(at => Int(at)), range_list(0, steps.size))
+    each_once_is_permutation(order)
+    permutation_map(order, all, at => steps.get(at) else steps[0])
+    prove all.map(at => steps.get(at) else steps[0]) == steps
+    prove order.map(at => steps.get(at) else steps[0]) == branch.product.steps
+  }
+}
+
+pub proof fn rearranging_only_reorders(after: Recipe, before: Recipe, routes: [Route]) {
+  require is_rearranged(after, before, routes)
+
+  claim only_reorders(after, before)
+
+  prove every at, now in after.branches {
+    is_permutation(now.product.steps, before.branches[routes[at].branch].product.steps)
+  } by {
+    following_only_reorders(now, routes[at], before)
+  }
 }

@@ -53,3 +53,32 @@ proof fn scale_rounds_alike(scale: Scale, steps: [Step], made: Span, span: Span)
     prove made.start == 0 and made.end == 1
   }
 }
+
+proof fn pixel_side_without(steps: [Step], at: Int) {
+  require 0 <= at < steps.size
+
+  claim pixel_side(steps) == pixel_side(steps.without(at)) * hundredths_of(steps[at])
+
+  last = steps.size - 1
+  if at < last {
+    pixel_side_without(steps[..last], at)
+    prove steps.without(at)[..last - 1] == steps[..last].without(at)
+    prove pixel_side(steps.without(at))
+      == pixel_side(steps[..last].without(at)) * hundredths_of(steps[last])
+  } else {
+    prove steps.without(at) == steps[..last]
+  }
+}
+
+pub proof fn order_keeps_pixel_side(a: [Step], b: [Step]) {
+  require is_permutation(a, b)
+
+  claim pixel_side(a) == pixel_side(b)
+
+  permutation_size(a, b)
+  permutation_has_same_items(a, b)
+  if a.last() is some(last) and b.find(last) is some(at) {
+    pixel_side_without(b, at)
+    order_keeps_pixel_side(a[..a.size - 1], b.without(at))
+  }
+}
