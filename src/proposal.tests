@@ -144,6 +144,12 @@ test "210 tiles share what pays, or crop first if that's all that fits" {
   expect proposal_for(tight.version.night.recipe).figures() == free.figures()
 }
 
+test "many products on one pattern come within a tenth of giving them all one order" {
+  set_time_limit(120s)
+  (count, most_gpx) = each((100, 467), (200, 755), (500, 1740))
+  expect proposal_for(samples.patterned(count)).figures().0 <= most_gpx * 1_000_000_000
+}
+
 test "the other tiles share the smoothing that a pinned one has to do" {
   proposal = proposal_for(pinning(samples.tiles(), [0]))
   expect proposal.shown() == "7.21 Tpx, 1.94 GB" and proposal.listed() == []

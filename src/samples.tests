@@ -118,6 +118,23 @@ pub fn tiles() -> Recipe {
   declaring(recipe_of(branches, large_source), [(:crop, :smooth), (:crop, :calibrate)])
 }
 
+// Products on one pattern of ten steps, of which six are the same for all of them.
+pub fn patterned(count: Size) -> Recipe {
+  branches = List.filled_by(count, i => branch("P{i}", 0, [
+    :calibrate(102),
+    :smooth(2 + i % 2),
+    :sharpen(1),
+    :shrink(2),
+    crop(10 * i, 10 * i, 4000, 4000),
+    :calibrate(95 + i % 11),
+    :smooth(1),
+    :sharpen(1 + i % 3),
+    :shrink(1.5),
+    crop(50, 50, 10_880, 10_880),
+  ]))
+  all_declared(recipe_of(branches, large_source))
+}
+
 // Five products smooth one scene, each for itself, and then keep a quarter of it.
 pub fn quarters() -> Recipe {
   corners: List<(Text, Offset, Offset)> = [
