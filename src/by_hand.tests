@@ -1,7 +1,7 @@
 // A slow model of a proposal, written from the ticket. It tries every key at every row, until that
 // leads to nothing new, and calls none of the search's code.
 import ./night { Night }
-import ./recipe { Branch, LimitMb, Place, Recipe }
+import ./recipe { Branch, LimitMb, Place, Recipe, Route }
 import ./workload { Totals }
 
 // The recipes that K, J, p, [, ] and m lead to at one row.
@@ -69,4 +69,31 @@ pub fn limits_to_try(reached: [Reached]) -> List<LimitMb> {
         .flat_map(peak => [LimitMb(peak.ceil_div(1_000_000)), LimitMb((peak - 1) / 1_000_000)])
       + [0]
   ).keys()
+}
+
+fn orders_of(length: Size) -> List<List<Size>> {
+  if length == 0 { return [[]] }
+  orders_of(length - 1).flat_map(
+    order => List.filled_by(length, at => order[..at] + [Size(length - 1)] + order[at..])
+  )
+}
+
+// Every product has its steps in that order, and shares all that match. None if that's not allowed.
+fn plain_arrangement(recipe: Recipe, order: List<Size>) -> Recipe? {
+  titles = recipe.branches.map(branch => order.map(at => branch.product.steps[at].title()))
+  var routes = List<Route>(), above = List<Text>()
+  for branch in List.filled_by(titles.size, at => Size(at)).sorted_by(at => copy titles[at]) {
+    var shared = 0
+    while shared < above.size and above[shared] == titles[branch][shared] { shared += 1 }
+    routes.push(Route { branch, order, shared })
+    above = titles[branch]
+  }
+
+  recipe.rearranged(routes)
+}
+
+// The plain arrangements of products that all have the same number of steps.
+pub fn plain_arrangements(recipe: Recipe) -> List<Reached> {
+  orders_of(recipe.branches[0].product.steps.size)
+    .filter_map(order => Reached.of(try plain_arrangement(recipe, order)))
 }

@@ -223,6 +223,10 @@ pub fn drawn(seed: u64, lengths: [Size]) -> Recipe {
     scenes: 3,
   }
 
+  declaring(recipe_of(branches, source), most_swaps(edit rng))
+}
+
+fn most_swaps(edit rng: random.Rng) -> List<(Kind, Kind)> {
   var swaps = List<(Kind, Kind)>()
   for first, a in Kind.all {
     for b in Kind.all[first..] {
@@ -230,5 +234,30 @@ pub fn drawn(seed: u64, lengths: [Size]) -> Recipe {
     }
   }
 
-  declaring(recipe_of(branches, source), swaps)
+  swaps
+}
+
+// One step of a pattern for each of `count` products, which take turns at some number of settings.
+fn drawn_column(edit rng: random.Rng, count: Size) -> List<Step> {
+  settings = [1, 1, 1, 2, 3, 11, count][rng.below(7)]
+  (kind, size) = (Kind.all[rng.below(Kind.all.size)], 1 + rng.below(3))
+  List.filled_by(count, i => {
+    turn = i % settings
+    (corner, side) = (50 + 3000 * turn / settings, 3500 * size)
+    match kind {
+      :crop => crop(corner, corner, side, side)
+      :smooth => :smooth(size + turn % 5)
+      :sharpen => :sharpen(size + turn % 5)
+      :shrink => :shrink([step.Factor(1.5), 2, 2.5, 4][(size + turn) % 4])
+      :calibrate => :calibrate(90 + size + turn)
+    }
+  })
+}
+
+// Products on one pattern that's drawn from the seed, with nothing shared and most swaps declared.
+pub fn drawn_pattern(seed: u64, count: Size, length: Size) -> Recipe {
+  var rng = random.new(seed)
+  columns = List.filled_by(length, _ => drawn_column(edit rng, count))
+  branches = List.filled_by(count, i => branch("P{i}", 0, columns.map(column => column[i])))
+  declaring(recipe_of(branches, large_source), most_swaps(edit rng))
 }

@@ -1,4 +1,4 @@
-import ../by_hand { Reached }
+import ../by_hand { Reached, plain_arrangements }
 import ../recipe { Source }
 import ../samples { drawn, partly_pinned, pinning }
 import ../step { Step }
@@ -76,4 +76,15 @@ test "if anything fits it finds a fit, and else the lowest peak, in these recipe
 
   recipe.storage_limit_mb = Int(lowest).ceil_div(1_000_000)
   expect found_for(recipe).totals.peak_storage <= recipe.storage_limit_mb * 1_000_000
+}
+
+test "on one pattern, it comes within a tenth of the best way to give every product one order" {
+  set_time_limit(120s)
+  var recipe = samples.drawn_pattern(u64(each(0..40)), 40, 5)
+  if each(false, true) { recipe = samples.all_declared(recipe) }
+  least = plain_arrangements(recipe).map(plain => plain.totals.work).min()
+    else panic("it has its own order")
+
+  // There's as much effort for each product as there is with 500 of them.
+  expect found_for(recipe, 8_000_000).totals.work * 10 <= least * 11
 }
