@@ -33,6 +33,7 @@ None.
 - A pin is saved in its product as `"pinned": true`, and left out otherwise. A file with `false` there opens unpinned, and one with any other value is refused.
 - A pinned product's row has `*` before its ◆, so that no name can hide the mark or pass for it.
 - "Best possible" means that no reachable arrangement is better, and none as good reorders fewer products. Every recipe of up to four products, with up to four steps each, gets that. Up to 500 products of up to 10 steps each get an answer within 5 seconds.
+- For many products on one pattern, the first proposal should come within a tenth of the work of giving them all one order and sharing all that match. Settled by the owner: "Best found" needn't be the best, and may miss a fit.
 - A proposal lists its products in the order that they run now, and a position beside a name is the one that it has now. Long lines wrap. A step is named by its kind, with its settings if the product has several of that kind.
 - In a proposal, the branches at each fork run in the order of their products' present positions, unless one has to run last for the peak.
 - A recipe of over 500 products, or with a product of over 10 steps, pinned or not, gets a notice in place of a proposal.
@@ -41,7 +42,7 @@ None.
 - Only siblings are offered a merge, so a run of matching steps is merged from the top, a step at a time. Nothing merges by itself.
 - Merging or unsharing may change the order in which branches run, and so the peak.
 - Editing or removing a shared step does so for every product below it. Removing a product removes the steps that only it used, and the last product can't be removed.
-- A form refuses a name that another product has. Names are compared exactly, once what I typed is trimmed. Giving a product its own name is never refused, and changes nothing.
+- A form refuses a name that another product has. Names are compared exactly, once what I typed is trimmed, and the owner has settled that two may look alike. Giving a product its own name is never refused, and changes nothing.
 - A file may have two products with one name. It opens, can be rearranged and saves with those names, and undo can bring them back after a renaming.
 - In the merge dialog, a name that several products of the recipe have is followed by that product's position from the top, as in "Port (product 3)". A long name is cut off, and the position isn't.
 - The name that's suggested for a new product is one that no other has.

@@ -58,9 +58,13 @@ The recipe is JSON, as in [examples/coast.json](examples/coast.json). Each produ
 Once a product is signed off, pin it with `*`. `o` then considers only the arrangements that leave its steps in order, even if none of those fits, and its answers say so, as in "Best possible with 1 pin" or "No arrangement that keeps to your pins is better than this one." It may still share or unshare the steps, and run the branch earlier or later. The other keys work on a pinned product as on any other.
 
 - **"Best possible"** means that every arrangement was accounted for. That's always so for up to four products of up to four steps each, and usually for a dozen such products.
-- **"Best found"** comes from improving the recipe one move at a time, and something better may exist. On a large recipe, pressing `o` again after taking it may find more.
+- **"Best found"** comes from improving three arrangements one move at a time: yours, one with a low peak, and a plain one that gives every product the same order and shares all that match. Something better may exist, with no bound on how much. It can miss:
+  - a better order for the plain arrangement, since it moves one step at a time from a few starting orders;
+  - an arrangement in which large groups of products each need an order of their own, or should leave a matching step unshared;
+  - an arrangement that fits the limit, or the least work among those that do;
+  - gains for single products of a large recipe, which it stops before reaching. Pressing `o` again after taking it may find those.
 
-A search takes a second or two at most, and gives the same answer on any machine. The limit is 500 products of up to 10 steps each, and a larger recipe gets a notice.
+A search takes up to about three seconds, and gives the same answer on any machine. The limit is 500 products of up to 10 steps each, and a larger recipe gets a notice.
 
 ## What's proved
 
@@ -114,7 +118,7 @@ After a panic in the interface, the recipe is as it was before that key.
 - **The keys.** That each makes the change it should, at the selected row, is tested with chosen keys, as are the forms, the dialogs, scrolling a proposal, undo and Ctrl-C. Generated names test which ones the forms refuse. Random keys test that undo leads back to the start, and random changes are checked against the outline.
 - **Sharing.** Beyond what's listed above, the proofs don't say which steps are still shared after a move, a merge, an unshare, running a branch earlier or later, or a product's removal. Nor do they say when running a branch earlier or later is refused.
 - **"Best possible" and "No arrangement is better".** On small generated recipes, with pins and without, at every limit that matters, the answer is compared with src/by_hand.tests, which tries every key at every row until nothing new turns up. That also tests that the keys can reach it, that it reorders the fewest products, and that the screen mentions pins just when there are some.
-- **"Best found".** Its costs are compared with the night's, and its answers with the best possible on recipes that have one. Nothing promises how close it comes, or that it finds a fit whenever there is one.
+- **"Best found".** Its costs are compared with the night's, and its answers with the best possible on recipes that have one. With 40 products on a drawn pattern of five steps, it's tested to come within a tenth of the best plain arrangement, and with up to 500 on one pattern of ten, within a tenth of a good one. Nothing else promises how close it comes, or that it finds a fit whenever there is one.
 - **Saving.** Generated recipes are written as JSON and read back, and so is a name with every character. Saves are tested with crashes, a failing disk and two engineers on one file, even if one of them is stuck. That nothing is saved or overwritten unasked is only tested.
 - **Starting.** That a new recipe opens just when it can be saved, and that finding out leaves nothing behind, is tested with missing, read-only and shut folders, links, a full disk, and someone else's save of that file.
 - **Size.** test/large.py runs a recipe of 52,000 rows, and test/propose.py times proposals for 500 products of 10 steps, with pins and without.

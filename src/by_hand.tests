@@ -73,9 +73,8 @@ pub fn limits_to_try(reached: [Reached]) -> List<LimitMb> {
 
 fn orders_of(length: Size) -> List<List<Size>> {
   if length == 0 { return [[]] }
-  orders_of(length - 1).flat_map(
-    order => List.filled_by(length, at => order[..at] + [Size(length - 1)] + order[at..])
-  )
+  orders_of(length - 1)
+    .flat_map(order => List.filled_by(length, at => order[..at] + [Size(length - 1)] + order[at..]))
 }
 
 // Every product has its steps in that order, and shares all that match. None if that's not allowed.

@@ -12,7 +12,7 @@ import ./step { Step }
 pub const max_products = 500
 pub const max_steps = 10
 
-// Each takes about a second at most, which leaves room for a slower machine. test/propose.py times
+// Each takes a second or two at most, which leaves room for a slower machine. test/propose.py times
 // them.
 const exact_effort = 200_000_000
 const local_effort = 100_000_000

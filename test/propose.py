@@ -113,3 +113,16 @@ for stride in [500, 2, 1]:
     recipe = pinning(recipe_of(products, 1), stride)
     pins = 500 // stride
     take_proposal(f"500 products with {pins} pinned", recipe, f"Best found with {pins} pin")
+
+# src/proposal.tests checks the work that's proposed for these.
+patterned = recipe_of(
+    [
+        [{"calibrate": 102}, {"smooth": 2 + i % 2}, {"sharpen": 1}, {"shrink": 2}]
+        + [crop(10 * i, 4000), {"calibrate": 95 + i % 11}, {"smooth": 1}, {"sharpen": 1 + i % 3}]
+        + [{"shrink": 1.5}, crop(50, 10_880)]
+        for i in range(500)
+    ],
+    0,
+)
+patterned["source"] = {"width": 10_980, "height": 10_980, "bytes_per_pixel": 8, "scenes": 300}
+take_proposal("500 products on one pattern", patterned, "Best found")

@@ -1,10 +1,10 @@
 // Finds a good arrangement of any number of products, by making one improvement after another.
-part groups, trunk
+part groups, plain, trunk
 
 import ../area { Area }
 import ../recipe { Recipe, Route }
-import ../step { Step }
-import ./orders { completed, patterns_of, polished }
+import ../step { Kind, Step }
+import ./orders { completed, nearest_allowed, patterns_of, polished }
 import ./tree { Tree, share_alone }
 import ./way { Cost, Effort, Image, Job, Spent, ceiling_of, jobs_of, routes_as_written }
 
@@ -93,6 +93,12 @@ pub fn good_routes(recipe: Recipe, allowed: Int) -> List<Route> {
     problem.improve(edit tree, edit effort) catch Spent(_) { break }
   }
 
+  // A plain arrangement has effort of its own, so that it never crowds out those two.
+  var plain = problem.plain_tree(allowed / 3)
+  effort = Effort { left: allowed / 10 }
+  problem.improve(edit plain, edit effort) catch Spent(_) {}
+
   problem.keep_better(edit trees[0], trees[1])
+  problem.keep_better(edit trees[0], plain)
   trees[0].routes()
 }

@@ -1,3 +1,4 @@
+import random
 import ../by_hand { Reached, plain_arrangements }
 import ../recipe { Source }
 import ../samples { drawn, partly_pinned, pinning }
@@ -87,4 +88,12 @@ test "on one pattern, it comes within a tenth of the best way to give every prod
 
   // There's as much effort for each product as there is with 500 of them.
   expect found_for(recipe, 8_000_000).totals.work * 10 <= least * 11
+}
+
+test "products with the same steps in common needn't be written in one order" {
+  var rng = random.new(u64(each(0..3))), branches = copy samples.patterned(40).branches
+  for edit each_one in branches { rng.shuffle(edit each_one.product.steps) }
+  recipe = samples.all_declared(samples.recipe_of(branches, samples.patterned(1).source))
+  expect found_for(recipe, 8_000_000).totals.work * 10
+    <= found_for(samples.patterned(40), 8_000_000).totals.work * 11
 }

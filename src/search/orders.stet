@@ -9,6 +9,16 @@ pub fn completed(begun: [Size], pattern: [Size]) -> List<Size> {
   order
 }
 
+// The steps in the wanted order, except that each waits for those that it can't pass.
+pub fn nearest_allowed(job: Job, wanted: [Size]) -> List<Size> {
+  var done: Bits = 0
+  List.filled_by(wanted.size, _ => {
+    next = wanted.first_where(at => job.is_ready(at, done)) else panic("some step is ready")
+    done |= bit(next)
+    next
+  })
+}
+
 // Brings the step at `from` up to `to`, along with those in between that it can't pass.
 fn hoisted(job: Job, order: [Size], from: Size, to: Size) -> List<Size> {
   var moving: Bits = bit(order[from])
@@ -45,7 +55,7 @@ pub fn polished<K: Ordered + Copy + Owned, E>(
 // The orders that suit a product that shares nothing: for its work, for the peak if it runs early,
 // and for the peak if it runs last. Then its own order, which costs the engineer no checking.
 pub fn patterns_of(job: Job, scene: Image) -> List<List<Size>> {
-  own = List.filled_by(job.steps.size, at => Size(at))
+  own = job.own_order()
   var patterns = List<List<Size>>(), order = copy own
   for aim in [Aim.work, :early, :last] {
     order = polished(job, order, 0, tried => {

@@ -157,6 +157,33 @@ pub fn Tree.of(scene: Image, jobs: [Job], routes: [Route]) -> Tree {
   tree
 }
 
+// The products share every step that they can, in these orders.
+pub fn Tree.sharing_all(scene: Image, ways: [Frozen<Way>]) -> Tree {
+  Tree { source: Node.sharing_all(scene, ways, 0) }
+}
+
+fn Node.sharing_all(image: Image, ways: [Frozen<Way>], depth: Size) -> Node {
+  var node = Node { image, wanted: needed_by(ways, depth) }
+  for way in ways { node.members.add(way.branch) }
+  for next, taking in ways.group_by(way => way.steps.get(depth)) {
+    if next is some(step) {
+      below = Node.sharing_all(image.after(step, needed_by(taking, depth + 1)), taking, depth + 1)
+      node.links.push(Link { step, node: Frozen.of(below) })
+    } else {
+      node.ends = taking
+    }
+  }
+
+  node.add_up()
+  node
+}
+
+fn needed_by(ways: [Frozen<Way>], depth: Size) -> Area {
+  var wanted = ways[0].needs[depth]
+  for way in ways { wanted = wanted.hull(way.needs[depth]) }
+  wanted
+}
+
 fn newest_links(node: Node, count: Size) -> List<Size> {
   if count == 0 { return [] }
   at = Size(node.links.size - 1)
@@ -165,6 +192,10 @@ fn newest_links(node: Node, count: Size) -> List<Size> {
 
 // This leaves out the work of reading the scene, which is the same for any arrangement.
 pub fn Tree.cost(self) -> Cost { @source.load.cost(@source.image) }
+
+pub fn Tree.step_count(self) -> Int { @source.steps_below() }
+
+fn Node.steps_below(self) -> Int { @links.sum(link => 1 + link.node.steps_below()) }
 
 // Adds a product that shares its first steps. `joins` has the position of the branch that it takes
 // at each of them.

@@ -30,6 +30,17 @@ test "a tree's cost is that of its routes, and is no more than the recipe's" (
   if after.peak_storage == before.peak_storage { expect ordered == recipe }
 }
 
+test "a tree that shares all it can leaves nothing to merge, and costs what its routes do" (
+  seed: u64,
+) {
+  recipe = drawn(seed, [3, 4, 0, 2, 4, 4, 3, 4])
+  ways = jobs_of(recipe).map(job => Frozen.of(job.way(job.own_order())))
+  tree = Tree.sharing_all(Image.of_scene(recipe), ways)
+  night = Night.of(recipe.rearranged(tree.routes()) else panic("it can be reached"))
+  expect night.rows.all(row => night.recipe.merge_offers(row.place).is_empty())
+  expect figures(tree, recipe) == (night.workload.totals.work, night.workload.totals.peak_storage)
+}
+
 test "once products are removed, a tree costs what it would have without them" (
   scene: Scene,
   sketches: List<Sketch>,

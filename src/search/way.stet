@@ -96,12 +96,19 @@ fn blockers(recipe: Recipe, earlier: [Step], step: Step, is_pinned: Bool) -> Bit
   found
 }
 
+pub fn Job.own_order(self) -> List<Size> { List.filled_by(@steps.size, at => Size(at)) }
+
+// Whether a step may come next, after those that are done.
+pub fn Job.is_ready(self, at: Size, done: Bits) -> Bool {
+  (done & bit(at)) == 0 and (@waits_for[at] & ~done) == 0
+}
+
 // The steps that may come next.
 pub fn Job.ready_after(self, begun: [Size]) -> List<Size> {
   var done: Bits = 0, ready = List<Size>()
   for at in begun { done |= bit(at) }
-  for at, awaited in @waits_for {
-    if (done & bit(at)) == 0 and (awaited & ~done) == 0 { ready.push(at) }
+  for at in 0..@steps.size {
+    if @is_ready(at, done) { ready.push(at) }
   }
 
   ready
