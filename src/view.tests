@@ -1,6 +1,7 @@
 // A Session runs the view with no terminal.
 import extra/tui { Frame }
 import ./by_hand { Reached, reachable_from }
+import ./change { Version }
 import ./model
 import ./recipe { Recipe, Source }
 import ./samples {
@@ -792,6 +793,31 @@ test "whatever is pressed, undo leads back to the start" (choices: List<u8>) {
   _ = press(edit app, choices.first_items(60).map(choice => keys_to_try[choice % keys_to_try.size]))
   while app.totals_before_last_change() is not none { app.undo() }
   expect app.night().recipe == coast()
+}
+
+test "undo and redo bring back each night just as it was left, with its selected row" (
+  choices: List<u8>,
+) {
+  var app = App.new(Night.of(samples.all_declared(coast()))), left = List<Version>()
+  for choice in choices.first_items(40) {
+    (before, key) = (copy app.current, keys_to_try[choice % keys_to_try.size])
+    if key is "u" | "r" { continue }
+    _ = press(edit app, [key])
+    if app.night().recipe != before.night.recipe { left.push(before) }
+  }
+
+  last = copy app.current
+  for earlier in reverse left {
+    expect app.totals_before_last_change() == earlier.night.workload.totals
+    app.undo()
+    expect app.current == earlier
+  }
+
+  expect app.totals_before_last_change() is none
+  for later in (left + [last])[1..] {
+    app.redo()
+    expect app.current == later
+  }
 }
 
 test "a screen of any size can be drawn" (columns: u8, rows: u8) {

@@ -12,7 +12,8 @@ import sys
 import termios
 
 KINDS = ["crop", "smooth", "sharpen", "shrink", "calibrate"]
-DOWN, END = "\x1b[B", "\x1b[F"
+UP, DOWN, END = "\x1b[A", "\x1b[B", "\x1b[F"
+ESCAPE = "\x1b[27u"  # A bare one would be taken for Alt with the next key.
 
 
 def crop(corner, side):
@@ -33,10 +34,10 @@ RECIPE = {
 }
 
 
-def sitting(title, keys):
+def sitting(title, keys, recipe=RECIPE):
     """Types the keys, and returns the recipe that's then saved."""
     with open("memory.json", "w") as file:
-        json.dump(RECIPE, file)
+        json.dump(recipe, file)
 
     keyboard, terminal = pty.openpty()
     fcntl.ioctl(terminal, termios.TIOCSWINSZ, struct.pack("4H", 24, 80, 0, 0))
@@ -74,3 +75,22 @@ assert sitting("301 pins, undone", pins + "u" * 301) == RECIPE
 redone = sitting("301 pins, undone and redone", pins + "u" * 301 + "r" * 301)
 assert [each["name"] for each in redone["products"] if each.get("pinned")] == ["P499"]
 assert sitting("300 moves", DOWN * 2 + "KJ" * 150) == RECIPE
+
+# Here all the products share their first step, so a change to that one touches every one of them.
+shared = {**RECIPE, "products": [{**product(i), "shared_steps": min(i, 1)} for i in range(500)]}
+
+# Every other kind of change is made 300 times. Undoing all but the first shows that none was refused.
+for title, recipe, start, two_changes in [
+    ("running a branch later and earlier", RECIPE, DOWN, "]["),
+    ("merging and unsharing", RECIPE, DOWN, "m\r" + DOWN + "p" + UP),
+    ("declaring swaps", RECIPE, "", "d  " + ESCAPE),
+    ("setting the limit", RECIPE, "", "l5\rl0\r"),
+    ("editing the source", RECIPE, "", "e11000\re10980\r"),
+    ("renaming", RECIPE, END, "eLast\reP499\r"),
+    ("adding and removing a product", RECIPE, "", "n\rx"),
+    ("adding and removing a step", RECIPE, DOWN, "i2\rx"),
+    ("editing a step of every product", shared, DOWN, "e90\re102\r"),
+    ("adding a step to every product", shared, DOWN, "i2\rx"),
+]:
+    changes = start + two_changes * 150
+    assert sitting(title, changes + "u" * 299, recipe) != recipe
