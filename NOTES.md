@@ -52,6 +52,7 @@ None.
 - Sides go up to 10,000,000 pixels, and scenes to 1,000,000 a night. A radius, a factor, a gain and the bytes in a pixel go up to 10,000. A factor is at least 1, with two decimals at most. These limits keep the sums exact.
 - No step changes the bytes in a pixel. A kB is 1,000 bytes. Amounts are shown to three significant digits, however large they are, and a change is never rounded to nothing. A rise to 100 times as much or more is shown as a multiple, such as 181k×.
 - The screen needs 80 columns and 24 rows to show every figure. A row that's below more than six forks isn't indented further, and shows their number.
+- Undo has no limit. With 500 products of 10 steps, 300 changes by hand keep the program under 100 MB.
 - Nothing is saved unasked. Quitting or Ctrl-C with unsaved changes asks first. If a signal or a second Ctrl-C ends the program, the unsaved recipe is printed.
 - Ctrl-C works over any dialog. It counts as the second whenever the question is on the screen, even after `q`.
 - A save asks before it replaces a file that something else has changed, unless that's gone or already holds the same. A file that isn't a valid recipe, or has an unknown field, is refused and left alone.

@@ -34,7 +34,7 @@ Or press ↓ once and `m`, to share the two calibrations, or `o` to have the bes
 | `u` `r` | Undoes, redoes |
 | `s` `q` `?` | Saves, quits, lists the keys |
 
-Nothing is saved until you ask, and there's no recovery file. Unsaved changes are lost if the terminal closes.
+Nothing is saved until you ask, and there's no recovery file. Unsaved changes are lost if the terminal closes. Undo goes back to the start of the sitting, and a change by hand adds about 16 bytes to it for each product.
 
 ## How it counts
 
@@ -96,6 +96,9 @@ These hold for a proposal:
 
 The search itself isn't proved. Each answer is checked before it's shown, as the next section says. That the search finds a better arrangement when there is one, or the best, is only tested.
 
+These hold for undo and redo:
+- What's kept of a night has its whole recipe and its selected row, and gives just those back. That the keys bring them back in the right order is only tested.
+
 These hold for saving:
 - The record that's turned into JSON holds the whole recipe, and gives the same one back.
 - A recipe counts as unsaved exactly when its scenes, its storage limit, its outline, its pins or the swaps that it allows differ from the saved one. Remembering the saved one is only tested.
@@ -121,4 +124,4 @@ After a panic in the interface, the recipe is as it was before that key.
 - **"Best found".** Its costs are compared with the night's, and its answers with the best possible on recipes that have one. With 40 products on a drawn pattern of five steps, it's tested to come within a tenth of the best plain arrangement, and with up to 500 on one pattern of ten, within a tenth of a good one. Nothing else promises how close it comes, or that it finds a fit whenever there is one.
 - **Saving.** Generated recipes are written as JSON and read back, and so is a name with every character. Saves are tested with crashes, a failing disk and two engineers on one file, even if one of them is stuck. That nothing is saved or overwritten unasked is only tested.
 - **Starting.** That a new recipe opens just when it can be saved, and that finding out leaves nothing behind, is tested with missing, read-only and shut folders, links, a full disk, and someone else's save of that file.
-- **Size.** test/large.py runs a recipe of 52,000 rows, and test/propose.py times proposals for 500 products of 10 steps, with pins and without.
+- **Size.** test/large.py runs a recipe of 52,000 rows, and test/propose.py times proposals for 500 products of 10 steps, with pins and without. test/memory.py checks that 300 changes of each kind to that many products stay under 100 MB.

@@ -5,6 +5,7 @@ import ./night { Night }
 import ./plan { Stage }
 import ./proposal { Proposal, max_products, max_steps }
 import ./recipe { Position, Recipe, Refusal }
+import ./snapshot { Snapshot }
 import ./step { Kind }
 import ./workload { Totals }
 
@@ -30,8 +31,8 @@ pub type App {
   pub readonly current: Version,
   pub readonly previews: List<Preview> = [],
   pub readonly saved: Frozen<Night>,
-  past: List<Version> = [],
-  undone: List<Version> = [],
+  past: List<Frozen<Snapshot>> = [],
+  undone: List<Frozen<Snapshot>> = [],
   pub dialog: Dialog? = none,
   pub notice: Notice? = none,
   pub save_request: SaveRequest? = none,
@@ -46,7 +47,7 @@ pub fn App.night(self) -> read Night { @current.night.value }
 
 pub fn App.stage(self) -> read Stage { @night().stages[@current.selected] }
 
-pub fn App.totals_before_last_change(self) -> Totals? { (try @past.last()).night.workload.totals }
+pub fn App.totals_before_last_change(self) -> Totals? { (try @past.last()).totals }
 
 pub fn App.select(edit self, row: Size) {
   if row != @current.selected { @show(Version { ..@current, selected: row }) }
@@ -74,7 +75,7 @@ pub fn App.make(edit self, change: Change) {
 }
 
 fn App.advance_to(edit self, take next: Version) {
-  @past.push(@current)
+  @past.push(Snapshot.of(@current, @past.last()))
   @undone.clear()
   @show(next)
 }
@@ -101,7 +102,11 @@ pub fn App.propose(edit self) {
 
 pub fn App.take_proposal(edit self, taken: Proposal) {
   // The night that was shown is the one that's taken, as one change.
-  claim identical(@current, taken.version) and identical(@past, old @past + [old @current])
+  claim identical(@current, taken.version)
+  claim @past.last() is some(left)
+    and identical(@past, old @past + [left])
+    and left.holds(old @current)
+    and left.totals == (old @current).night.workload.totals
 
   @advance_to(taken.version)
 }
@@ -112,8 +117,8 @@ pub fn App.undo(edit self) {
     return
   }
 
-  @undone.push(@current)
-  @show(earlier)
+  @undone.push(Snapshot.of(@current, earlier))
+  @show(earlier.restored())
 }
 
 pub fn App.redo(edit self) {
@@ -122,8 +127,8 @@ pub fn App.redo(edit self) {
     return
   }
 
-  @past.push(@current)
-  @show(later)
+  @past.push(Snapshot.of(@current, later))
+  @show(later.restored())
 }
 
 // Merges the selected step with its match, or asks which one if it has several.

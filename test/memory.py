@@ -76,21 +76,29 @@ redone = sitting("301 pins, undone and redone", pins + "u" * 301 + "r" * 301)
 assert [each["name"] for each in redone["products"] if each.get("pinned")] == ["P499"]
 assert sitting("300 moves", DOWN * 2 + "KJ" * 150) == RECIPE
 
-# Here all the products share their first step, so a change to that one touches every one of them.
-shared = {**RECIPE, "products": [{**product(i), "shared_steps": min(i, 1)} for i in range(500)]}
 
-# Every other kind of change is made 300 times. Undoing all but the first shows that none was refused.
-for title, recipe, start, two_changes in [
-    ("running a branch later and earlier", RECIPE, DOWN, "]["),
-    ("merging and unsharing", RECIPE, DOWN, "m\r" + DOWN + "p" + UP),
-    ("declaring swaps", RECIPE, "", "d  " + ESCAPE),
-    ("setting the limit", RECIPE, "", "l5\rl0\r"),
-    ("editing the source", RECIPE, "", "e11000\re10980\r"),
-    ("renaming", RECIPE, END, "eLast\reP499\r"),
-    ("adding and removing a product", RECIPE, "", "n\rx"),
-    ("adding and removing a step", RECIPE, DOWN, "i2\rx"),
-    ("editing a step of every product", shared, DOWN, "e90\re102\r"),
-    ("adding a step to every product", shared, DOWN, "i2\rx"),
+def in_groups(size):
+    """Each group shares its first step, so that a change to that one touches all of its products."""
+    products = [{**product(i), "shared_steps": min(i % size, 1)} for i in range(500)]
+    return {**RECIPE, "products": products}
+
+
+shared, halves = in_groups(500), in_groups(250)
+
+# Every other kind of change is made 300 times, and then all but the first are undone.
+for title, recipe, start, there, back in [
+    ("running a branch later and earlier", RECIPE, DOWN, "]", "["),
+    ("merging and unsharing", RECIPE, DOWN, "m\r", DOWN + "p" + UP),
+    ("declaring swaps", RECIPE, "", "d " + ESCAPE, "d " + ESCAPE),
+    ("setting the limit", RECIPE, "", "l5\r", "l0\r"),
+    ("editing the source", RECIPE, "", "e11000\r", "e10980\r"),
+    ("renaming", RECIPE, END, "eLast\r", "eP499\r"),
+    ("adding and removing a product", RECIPE, "", "n\r", "x"),
+    ("adding and removing a step", RECIPE, DOWN, "i2\r", "x"),
+    ("running half of the branches later and earlier", halves, DOWN, "]", "["),
+    ("moving a step of every product", shared, DOWN + "i2\r", "J", "K"),
+    ("editing a step of every product", shared, DOWN, "e90\r", "e102\r"),
+    ("adding a step to every product", shared, DOWN, "i2\r", "x"),
 ]:
-    changes = start + two_changes * 150
-    assert sitting(title, changes + "u" * 299, recipe) != recipe
+    undone = sitting(title, start + (there + back) * 150 + "u" * 299, recipe)
+    assert undone == sitting("the first of those", start + there, recipe) != recipe

@@ -1,0 +1,113 @@
+// What undo and redo keep of a version. Its areas and costs take far more room than its recipe, so
+// they're worked out again, and it shares what it can of the recipe with a snapshot that's like it.
+import ./change { Version }
+import ./night { Night }
+import ./recipe { Branch, LimitMb, Product, Recipe, Source }
+import ./step { Kind, Step }
+import ./workload { Totals }
+
+// A branch whose product has just the steps that come after the shared ones. So a step is in one
+// twig however many products are below it, and a change by hand leaves nearly every `product` as
+// it was.
+data Twig { product: Frozen<Product>, shared: Size }
+
+pub type Snapshot {
+  source: Source,
+  storage_limit_mb: LimitMb,
+  safe_swaps: List<(Kind, Kind)>,
+  twigs: List<Twig>,
+  selected: Size,
+  pub readonly totals: Totals,
+}
+
+spec fn is_twig_of(twig: Twig, branch: Branch) -> Bool {
+  twig.shared == branch.shared
+    and twig.product.name == branch.product.name
+    and twig.product.is_pinned == branch.product.is_pinned
+    and branch.shared <= branch.product.steps.size
+    and twig.product.steps == branch.product.steps[branch.shared..]
+}
+
+// Whether it has all of the version's recipe, and its selected row.
+pub spec fn Snapshot.holds(self, version: Version) -> Bool {
+  recipe = version.night.recipe
+  recipe.source == @source
+    and recipe.storage_limit_mb == @storage_limit_mb
+    and recipe.safe_swaps == @safe_swaps
+    and version.selected == @selected
+    and recipe.branches.size == @twigs.size
+    and every at, twig in @twigs { is_twig_of(twig, recipe.branches[at]) }
+}
+
+// `similar` only saves memory. It should be of the version before this one, or after it.
+pub fn Snapshot.of(version: Version, similar: Frozen<Snapshot>?) -> Frozen<Snapshot> {
+  claim result.holds(version) and result.totals == version.night.workload.totals
+
+  var known = Map<Frozen<Product>, Frozen<Product>>()
+  if similar is some(other) {
+    for twig in other.twigs {
+      invariant every key, product in known { key == product }
+
+      known[twig.product] = twig.product
+    }
+  }
+
+  recipe = version.night.recipe
+  twigs = recipe.branches.map(branch => {
+    Product { name, steps, is_pinned } = branch.product
+    own = Frozen.of(Product { name, steps: copy steps[branch.shared..], is_pinned })
+    Twig { product: known.get(own) else own, shared: branch.shared }
+  })
+
+  Frozen.of(Snapshot {
+    source: recipe.source,
+    storage_limit_mb: recipe.storage_limit_mb,
+    safe_swaps: recipe.safe_swaps,
+    twigs,
+    selected: version.selected,
+    totals: version.night.workload.totals,
+  })
+}
+
+pub fn Snapshot.restored(self) -> Version {
+  claim @holds(result)
+
+  var branches = List<Branch>(), steps = List<Step>()
+  for twig in @twigs {
+    steps = steps[..twig.shared] + twig.product.steps
+    branches.push(Branch {
+      product: Product { name: twig.product.name, steps, is_pinned: twig.product.is_pinned },
+      shared: twig.shared,
+    })
+  }
+
+  recipe = Recipe.of(@source, branches, @safe_swaps, @storage_limit_mb)
+    else panic("it was a recipe before")
+  night = Night.of(recipe) catch _ { panic("no product was empty before") }
+  Version { night: Frozen.of(night), selected: @selected }
+}
+
+// So a snapshot gives back the very recipe that it was made of.
+pub proof fn snapshot_holds_one_recipe(snapshot: Snapshot, a: Version, b: Version) {
+  require snapshot.holds(a), snapshot.holds(b)
+
+  claim a.night.recipe == b.night.recipe and a.selected == b.selected
+
+  same_twigs_same_branches(snapshot.twigs, a.night.recipe, b.night.recipe, snapshot.twigs.size)
+}
+
+proof fn same_twigs_same_branches(twigs: [Twig], a: Recipe, b: Recipe, count: Int) {
+  require 0 <= count <= twigs.size, a.branches.size == twigs.size, b.branches.size == twigs.size
+  require every at, twig in twigs {
+    is_twig_of(twig, a.branches[at]) and is_twig_of(twig, b.branches[at])
+  }
+
+  claim every at in 0..count { a.branches[at] == b.branches[at] }
+
+  if count > 0 {
+    same_twigs_same_branches(twigs, a, b, count - 1)
+    (one, other) = (a.branches[count - 1], b.branches[count - 1])
+    prove one.product.steps[..one.shared] == other.product.steps[..one.shared]
+    prove one.product.steps == other.product.steps
+  }
+}
