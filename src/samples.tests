@@ -78,7 +78,7 @@ pub fn example() -> Recipe {
   declaring(recipe, [(:crop, :smooth), (:crop, :shrink), (:crop, :calibrate)])
 }
 
-const large_source = Source { width: 10_980, height: 10_980, bytes_per_pixel: 8, scenes: 300 }
+pub const large_source = Source { width: 10_980, height: 10_980, bytes_per_pixel: 8, scenes: 300 }
 
 // Six products that all begin alike, though sharing all that they can is far from the best.
 pub fn harbors() -> Recipe {

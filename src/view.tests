@@ -551,6 +551,28 @@ test "a proposal says by how much it's over the limit, if it is" {
   expect shows(over, "Best possible") and shows(over, "│ Center (crop, smooth) │")
 }
 
+test "a proposal shows a gain that's too small for its figures" {
+  recipe = recipe_of(
+    [
+      branch("Port", 0, [crop(800, 9000, 1500, 1200), :smooth(2)]),
+      branch("Scene", 0, [:smooth(2), :calibrate(102), crop(10, 10, 10_960, 10_960)]),
+    ],
+    samples.large_source,
+  )
+  var app = App.new(Night.of(samples.declaring(recipe, [(:crop, :calibrate)])))
+  screen = press(edit app, ["o"])
+  expect shows(screen, "│ Now 1.06 Tpx 1.93 GB │")
+    and shows(screen, "│ Proposed 1.06 Tpx 1.93 GB │")
+  expect shows(screen, "│ Change ▼ <0.1% same │")
+}
+
+test "a proposal shows the work that it adds in order to fit" {
+  var app = App.new(Night.of(quarters()))
+  screen = press(edit app, ["o\r", "l7\r", "o"])
+  expect shows(screen, "│ Now 114 Mpx 8.00 MB │") and shows(screen, "│ Proposed 139 Mpx 6.00 MB │")
+  expect shows(screen, "│ Change ▲ 22% ▼ 24.9% │")
+}
+
 test "a proposal tells equal names apart, and steps of one kind" {
   recipe = recipe_of([
     branch("Port", 0, []),
@@ -665,6 +687,17 @@ test "a proposal says by how much a pin leaves the peak over the limit" {
   expect app.night().recipe.branches[1].product.is_pinned and not screen.contains("Tile 1 (")
 }
 
+test "a proposal with pins, a limit that isn't met and a long list fits 80×24" {
+  var app = App.new(Night.of(pinning(samples.tiles(), [1, 2])))
+  screen = press(edit app, ["l1000\r", "o"])
+  expect shows(screen, "with 2 pins ─") and shows(screen, "│ Proposed 1.61 Tpx 1.93 GB │")
+  expect shows(screen, "│ Change ▼ 99.4% ▼ 33.3% │")
+  expect shows(screen, "│ Limit 1.00 GB │") and shows(screen, "│ over by 929 MB │")
+  expect shows(screen, "│ Tile 0 (")
+    and shows(screen, "enter take it")
+    and shows(screen, "escape close")
+}
+
 const pins_allow_nothing_better = "No arrangement that keeps to your pins is better than this one."
 
 fn keys_to_select(app: App, name: Str) -> Text {
@@ -676,6 +709,7 @@ test "o mentions the pins for as long as there are any" {
   var app = App.new(Night.of(example()))
   screen = press(edit app, [down.repeat(4), "*o"])
   expect shows(screen, "Best possible with 1 pin ─") and shows(screen, "Proposed 3.04 Tpx 2.30 GB")
+  expect shows(screen, "│ Change ▼ 20.9% ▼ 33.3% │")
   expect shows(press(edit app, ["\r", "o"]), pins_allow_nothing_better)
   overview = keys_to_select(app, "Overview")
   harbor = keys_to_select(app, "Harbor")
