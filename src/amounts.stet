@@ -55,6 +55,9 @@ fn multiple(amount: i128, of: i128) -> Text {
 // A rise to 100 times as much or more is a multiple, since its percentage could be too long to
 // show.
 pub fn change(before: i128, after: i128) -> Text {
+  // No change is too small to show.
+  claim (result == "same") == (after == before)
+
   if after < before {
     "▼ {percent(before - after, before)}"
   } else if after / before >= 100 {

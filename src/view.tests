@@ -573,6 +573,31 @@ test "a proposal shows the work that it adds in order to fit" {
   expect shows(screen, "│ Change ▲ 22% ▼ 24.9% │")
 }
 
+test "right under a proposal's figures is how they change, and that's never nothing" (
+  seed: u64,
+  limit: u8,
+) {
+  var recipe = samples.drawn(seed, [3, 2, 3])
+  recipe.storage_limit_mb = limit
+
+  // On the larger scene, reading it dwarfs what there is to gain.
+  if each(false, true) {
+    recipe.source = Source { ..recipe.source, width: 1_000_000, height: 1_000_000 }
+  }
+
+  var app = App.new(Night.of(recipe))
+  lines = press(edit app, ["o"]).lines().map(line => "{line}")
+  proposed = lines.find_where(line => shows(line, "│ Proposed ")) else return
+  _ = press(edit app, ["\r"])
+
+  (was, now) = (app.saved.workload.totals, app.night().workload.totals)
+  (work, peak) = changes(was, now)
+  expect shows(lines[proposed + 1], "│ Change {work} {peak} │")
+  expect (work == "same") == (was.work == now.work)
+  expect (peak == "same") == (was.peak_storage == now.peak_storage)
+  expect (work, peak) != ("same", "same")
+}
+
 test "a proposal tells equal names apart, and steps of one kind" {
   recipe = recipe_of([
     branch("Port", 0, []),
