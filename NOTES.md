@@ -19,6 +19,7 @@ None.
 13. No proposal changes the order of a pinned product's steps.
 14. A product is pinned only if I pinned it, and stays so until I unpin it. Pinning changes no step and no figure.
 15. Moving a step, by hand or in a proposal, never changes the size or place of any product.
+16. A proposal never shows a change as none.
 
 ## Other rules
 - Settled by the owner: a step works on all that it receives, and work and running order are as README.md gives them.

@@ -53,7 +53,7 @@ The recipe is JSON, as in [examples/coast.json](examples/coast.json). Each produ
 
 ## Proposals
 
-`o` looks for the best arrangement that you could reach with `K`, `J`, `m`, `p`, `[` and `]`, under the swaps now declared. One that fits the storage limit is better than one that doesn't. Between two that fit, less work is better, and then a lower peak. Between two that don't, a lower peak is better, and then less work. Of the equally good ones that it finds, it takes one that reorders the steps of the fewest products, and it lists those for you to check again.
+`o` looks for the best arrangement that you could reach with `K`, `J`, `m`, `p`, `[` and `]`, under the swaps now declared. One that fits the storage limit is better than one that doesn't. Between two that fit, less work is better, and then a lower peak. Between two that don't, a lower peak is better, and then less work. Of the equally good ones that it finds, it takes one that reorders the steps of the fewest products, and it lists those for you to check again. Under its figures, the line Change has the change in work and in peak, however small.
 
 Once a product is signed off, pin it with `*`. `o` then considers only the arrangements that leave its steps in order, even if none of those fits, and its answers say so, as in "Best possible with 1 pin" or "No arrangement that keeps to your pins is better than this one." It may still share or unshare the steps, and run the branch earlier or later. The other keys work on a pinned product as on any other.
 
@@ -89,6 +89,7 @@ These hold for each change to a recipe:
 
 These hold for a proposal:
 - Its figures are worked out just as a night's are. Taking it gives exactly that recipe and those figures, as one change.
+- A change in an amount is written as "same" exactly when there's none. That the Change line is given the right amounts is only tested.
 - It lists every product whose steps change order, with the new order. That it lists no others is only tested.
 - A pinned product keeps its pin and the order of its steps, and is never listed.
 - Asking for one leaves the recipe, undo and redo as they were. The search reads no clock or random number.

@@ -78,6 +78,7 @@ fn proposal_dialog(edit app: App, proposal: Frozen<Proposal>) {
       look.totals_heading()
       look.totals_line("Now", now)
       look.totals_line("Proposed", next)
+      look.change_line("Change", now, next)
       look.limit_lines(next, recipe.storage_limit_mb)
     })
 

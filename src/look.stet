@@ -11,7 +11,7 @@ pub const strong = Style { bold: true }
 pub const alarm = Style { color: :red, bold: true }
 
 // How an amount changes, in green if it falls and in red if it rises.
-pub fn trend(before: i128, after: i128, width: Size = 0) -> Run {
+fn trend(before: i128, after: i128, width: Size = 0) -> Run {
   color: tui.Color = if after < before { :green } else if after > before { :red } else { :usual }
   Run { text: amounts.change(before, after).pad_start(width), style: Style { color } }
 }
@@ -29,6 +29,15 @@ pub fn totals_heading() { table_line("", "Work", "Peak", muted) }
 
 pub fn totals_line(name: Str, totals: Totals) {
   table_line(name, amounts.pixels(totals.work), amounts.bytes(totals.peak_storage), strong)
+}
+
+pub fn change_line(name: Str, before: Totals, after: Totals) {
+  runs: List<Run> = [
+    Run { text: name.pad_end(12), style: muted },
+    trend(before.work, after.work, 10),
+    trend(before.peak_storage, after.peak_storage, 10),
+  ]
+  ui.styled_text(runs, wraps: false)
 }
 
 // The limit, if there is one, and by how much the peak is over it, if it is.

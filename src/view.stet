@@ -5,7 +5,7 @@ import ./amounts
 import ./app { App, Notice, SaveRequest }
 import ./area { Area }
 import ./dialogs
-import ./look { muted, strong, trend }
+import ./look { muted, strong }
 import ./night { Night }
 import ./outline { Item }
 import ./recipe { Place }
@@ -201,20 +201,17 @@ fn totals_panel(app: App) {
     look.totals_heading()
     look.totals_line("Now", totals)
     look.limit_lines(totals, app.night().recipe.storage_limit_mb)
-    if app.totals_before_last_change() is some(before) { comparison("Last change", before, totals) }
-    if app.has_unsaved_changes() { comparison("Since saved", app.saved.workload.totals, totals) }
+    if app.totals_before_last_change() is some(before) {
+      look.change_line("Last change", before, totals)
+    }
+
+    if app.has_unsaved_changes() {
+      look.change_line("Since saved", app.saved.workload.totals, totals)
+    }
+
     ui.spacer()
     fact("Products", "{amounts.bytes(totals.delivered)} in all")
   })
-}
-
-fn comparison(name: Str, before: Totals, after: Totals) {
-  runs: List<Run> = [
-    Run { text: name.pad_end(12), style: muted },
-    trend(before.work, after.work, 10),
-    trend(before.peak_storage, after.peak_storage, 10),
-  ]
-  ui.styled_text(runs, wraps: false)
 }
 
 fn notice_line(notice: Notice?) {
