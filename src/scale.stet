@@ -43,6 +43,7 @@ fn Scale.of(steps: [Step]) -> Scale {
 
   var scale = Scale { side: Integer.from_int(1), scene_side: Integer.from_int(1) }
   for done, step in steps {
+    // The scale stands for the steps so far.
     invariant scale.stands_for(steps[..done])
 
     spec before = scale
@@ -93,6 +94,8 @@ pub fn shrunk_by(steps: [Step], area: Area) -> Area {
 
   scale = Scale.of(steps)
   made = Area { x: scale.shrunk(area.x), y: scale.shrunk(area.y) }
+
+  // The same reason holds for both axes.
   proof scale_rounds_alike(scale, steps, made.x, area.x)
   proof scale_rounds_alike(scale, steps, made.y, area.y)
   made

@@ -104,10 +104,5 @@ proof fn same_twigs_same_branches(twigs: [Twig], a: Recipe, b: Recipe, count: In
 
   claim every at in 0..count { a.branches[at] == b.branches[at] }
 
-  if count > 0 {
-    same_twigs_same_branches(twigs, a, b, count - 1)
-    (one, other) = (a.branches[count - 1], b.branches[count - 1])
-    prove one.product.steps[..one.shared] == other.product.steps[..one.shared]
-    prove one.product.steps == other.product.steps
-  }
+  if count > 0 { same_twigs_same_branches(twigs, a, b, count - 1) }
 }

@@ -13,9 +13,6 @@ proof fn grid_covers_scene(source: Source, steps: [Step], done: Int, axis: Axis)
     before = grid_at(source, steps, done - 1).area().along(axis).end
     after = grid_at(source, steps, done).area().along(axis).end
     (factor, side) = (scale.hundredths_of(steps[done - 1]), pixel_side(steps[..done - 1]))
-    prove steps[..done][..done - 1] == steps[..done - 1]
-    prove pixel_side(steps[..done]) == side * factor
-      and 100.power(done) == 100.power(done - 1) * 100
     mul_monotonic(before * 100, after * factor, side)
   }
 }
@@ -26,12 +23,8 @@ proof fn covering_pixels_overlap(made: Span, side: Int, span: Span, scene_side: 
   claim made.has(pixel)
     == any kept in span.start..span.end { overlap(pixel, side, kept, scene_side) }
 
-  prove made.has(pixel)
-    == (pixel * side < span.end * scene_side and span.start * scene_side < (pixel + 1) * side)
-
   if made.has(pixel) {
     kept = max(span.start, pixel * side / scene_side)
-    prove span.has(kept)
     prove overlap(pixel, side, kept, scene_side)
   }
 }
@@ -53,7 +46,6 @@ proof fn covering_pixels_are_on_ground(
   claim made.end <= grid_at(source, steps, steps.size).area().along(axis).end by {
     prove is_kept(source, steps, axis, kept.end - 1)
     grid_covers_scene(source, steps, steps.size, axis)
-    mul_monotonic(kept.end, scene_grid(source).area().along(axis).end, 100.power(steps.size))
   }
 }
 
@@ -63,7 +55,6 @@ pub proof fn order_keeps_area(source: Source, a: Product, b: Product) {
   claim has_same_area(source, a, b)
 
   permutation_size(a.steps, b.steps)
-  permutation_has_same_items(a.steps, b.steps)
   scale.order_keeps_pixel_side(a.steps, b.steps)
   prove every axis: Axis, pixel: Int {
     is_kept(source, a.steps, axis, pixel) == is_kept(source, b.steps, axis, pixel)

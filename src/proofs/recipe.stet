@@ -183,11 +183,9 @@ pub proof fn trading_only_reorders(
   } by {
     if first <= i < first + count {
       was = before.branches[node.branch + (i - first)].product
-      permutation_swapped(was.steps, upper, upper + 1)
       prove now.product.steps == was.steps.swapped(upper, upper + 1)
     } else {
       k = if i < first { i } else { i - count }
-      prove now.product == other_products(after, first, count)[k]
       prove now.product == before.branches[if k < node.branch { k } else { k + count }].product
     }
   }
@@ -200,10 +198,7 @@ proof fn each_once_is_permutation(order: [Int]) {
   claim is_permutation(order, range_list(0, order.size))
 
   pigeonhole_in_range(order, at => at, 0, order.size)
-  if order.find(order.size - 1) is some(at) {
-    each_once_is_permutation(order.without(at))
-    prove range_list(0, order.size) == range_list(0, order.size - 1) + [order.size - 1]
-  }
+  if order.find(order.size - 1) is some(at) { each_once_is_permutation(order.without(at)) }
 }
 
 proof fn following_only_reorders(branch: Branch, route: Route, before: Recipe) {
@@ -215,7 +210,6 @@ proof fn following_only_reorders(branch: Branch, route: Route, before: Recipe) {
   if steps.size > 0 {
     (order, all) = (route.order.map(at => Int(at)), range_list(0, steps.size))
     each_once_is_permutation(order)
-    permutation_map(order, all, at => steps.get(at) else steps[0])
     prove all.map(at => steps.get(at) else steps[0]) == steps
     prove order.map(at => steps.get(at) else steps[0]) == branch.product.steps
   }

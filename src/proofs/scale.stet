@@ -1,4 +1,4 @@
-// Why a Scale stands for all of a product's shrinks.
+// Why a Scale stands for all of a product's shrinks, and why their order doesn't matter.
 part of scale
 
 proof fn scale_follows_step(before: Scale, after: Scale, steps: [Step]) {
@@ -17,21 +17,8 @@ proof fn scale_follows_step(before: Scale, after: Scale, steps: [Step]) {
 
   (side, scene_side) = (pixel_side(steps[..steps.size - 1]), 100.power(steps.size - 1))
   prove pixel_side(steps) == side * factor and 100.power(steps.size) == scene_side * 100
-  (a, b) = (before.side.value(), before.scene_side.value())
-  if a * scene_side == b * side {
-    equal_fractions_compare_alike(a, b, side, scene_side, 1, max_side)
-    multiply_both_sides(a * scene_side, b * side, factor)
-  }
 
   mul_monotonic(100, factor, side)
-}
-
-proof fn equal_fractions_compare_alike(a: Int, b: Int, c: Int, d: Int, m: Int, n: Int) {
-  require b >= 1, d >= 1, a * d == b * c
-
-  claim (m * a < n * b) == (m * c < n * d) and (m * a <= n * b) == (m * c <= n * d)
-
-  prove (m * a - n * b) * d == (m * c - n * d) * b by { multiply_both_sides(a * d, b * c, m) }
 }
 
 proof fn scale_rounds_alike(scale: Scale, steps: [Step], made: Span, span: Span) {
@@ -40,17 +27,10 @@ proof fn scale_rounds_alike(scale: Scale, steps: [Step], made: Span, span: Span)
 
   claim just_covers(made, pixel_side(steps), span, 100.power(steps.size))
 
-  (a, b) = (scale.side.value(), scale.scene_side.value())
-  (c, d) = (pixel_side(steps), 100.power(steps.size))
-  if a * d == b * c {
-    equal_fractions_compare_alike(a, b, c, d, made.start, span.start)
-    equal_fractions_compare_alike(a, b, c, d, made.start + 1, span.start)
-    equal_fractions_compare_alike(a, b, c, d, made.end - 1, span.end)
-    equal_fractions_compare_alike(a, b, c, d, made.end, span.end)
-  } else {
-    mul_monotonic(span.end, max_side, b)
-    mul_monotonic(span.end, max_side, d)
-    prove made.start == 0 and made.end == 1
+  // If the fraction isn't exact, the first pixel covers the whole span.
+  (side, scene_side) = (scale.side.value(), scale.scene_side.value())
+  if side * 100.power(steps.size) != scene_side * pixel_side(steps) {
+    mul_monotonic(span.end, max_side, scene_side)
   }
 }
 
@@ -60,14 +40,7 @@ proof fn pixel_side_without(steps: [Step], at: Int) {
   claim pixel_side(steps) == pixel_side(steps.without(at)) * hundredths_of(steps[at])
 
   last = steps.size - 1
-  if at < last {
-    pixel_side_without(steps[..last], at)
-    prove steps.without(at)[..last - 1] == steps[..last].without(at)
-    prove pixel_side(steps.without(at))
-      == pixel_side(steps[..last].without(at)) * hundredths_of(steps[last])
-  } else {
-    prove steps.without(at) == steps[..last]
-  }
+  if at < last { pixel_side_without(steps[..last], at) }
 }
 
 pub proof fn order_keeps_pixel_side(a: [Step], b: [Step]) {
@@ -75,8 +48,6 @@ pub proof fn order_keeps_pixel_side(a: [Step], b: [Step]) {
 
   claim pixel_side(a) == pixel_side(b)
 
-  permutation_size(a, b)
-  permutation_has_same_items(a, b)
   if a.last() is some(last) and b.find(last) is some(at) {
     pixel_side_without(b, at)
     order_keeps_pixel_side(a[..a.size - 1], b.without(at))
