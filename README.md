@@ -125,4 +125,4 @@ After a panic in the interface, the recipe is as it was before that key.
 - **"Best found".** Its costs are compared with the night's, and its answers with the best possible on recipes that have one. With 40 products on a drawn pattern of five steps, it's tested to come within a tenth of the best plain arrangement, and with up to 500 on one pattern of ten, within a tenth of a good one. Nothing else promises how close it comes, or that it finds a fit whenever there is one.
 - **Saving.** Generated recipes are written as JSON and read back, and so is a name with every character. Saves are tested with crashes, a failing disk and two engineers on one file, even if one of them is stuck. That nothing is saved or overwritten unasked is only tested.
 - **Starting.** That a new recipe opens just when it can be saved, and that finding out leaves nothing behind, is tested with missing, read-only and shut folders, links, a full disk, and someone else's save of that file.
-- **Size.** test/large.py runs a recipe of 52,000 rows, and test/propose.py times proposals for 500 products of 10 steps, with pins and without. test/memory.py checks that 300 changes of each kind to that many products stay under 100 MB.
+- **Size.** test/large.py runs a recipe of 52,000 rows, and test/propose.py times proposals for 500 products of 10 steps, with pins and without. test/memory.py checks that the program stays under 100 MB while each kind of change is made to that many products, by hand, 300 times.

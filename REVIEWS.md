@@ -1,4 +1,5 @@
 # Reviews
+The bug and the four questions below have all been dealt with since. README.md and NOTES.md say what holds today.
 
 ## 2027-01-07, after pins (9ec3d6e)
 **No bug was found.** Three things are left for the owner to decide.
