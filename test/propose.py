@@ -117,7 +117,7 @@ for stride in [500, 2, 1]:
 # src/proposal.tests checks the work that's proposed for these.
 patterned = recipe_of(
     [
-        [{"calibrate": 102}, {"smooth": 2 + i % 2}, {"sharpen": 1}, {"shrink": 2}]
+        [{"calibrate": 102}, {"smooth": 2 + i % 2}, {"sharpen": 1}, {"shrink": 2.0}]
         + [crop(10 * i, 4000), {"calibrate": 95 + i % 11}, {"smooth": 1}, {"sharpen": 1 + i % 3}]
         + [{"shrink": 1.5}, crop(50, 10_880)]
         for i in range(500)
