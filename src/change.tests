@@ -1,6 +1,6 @@
 // Makes random changes, and checks each against the outline that the engineer sees.
 import ./outline { Item, Row }
-import ./samples { Sample, Scene, Sketch, areas_by_product, coast, sketched }
+import ./samples { Sample, Scene, Sketch, areas_by_product, forked, sketched }
 
 type Attempt =
   | up
@@ -167,7 +167,7 @@ test "each change does what it says to the outline, and nothing else" (
 }
 
 test "a shared crop that misses one of its products is refused" {
-  version = Version { night: Frozen.of(Night.of(coast())), selected: 0 }
+  version = Version { night: Frozen.of(Night.of(forked())), selected: 0 }
   expect version.after(:add_step(:below, Sample.corner_crop.step)) fails Refused {
     reason: "the crops of Farm leave nothing of the scene",
   }

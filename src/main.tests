@@ -9,15 +9,15 @@ import server/scenarios {
   HostProcess, becomes_true, main_host, read_file, run_command, set_disk_fault, start_command, wait,
   write_file,
 }
-import ./samples { coast }
+import ./samples { forked }
 import ./recipe
 
-// Runs a scene on a machine where r.json holds the coast recipe.
+// Runs a scene on a machine where r.json holds the forked recipe.
 fn with_machine(scene: fn()) {
   scenarios.run(
     main,
     autostart: false,
-    files: [("r.json", recipe_file.encode(coast()).bytes)],
+    files: [("r.json", recipe_file.encode(forked()).bytes)],
     scene,
   )
 }
@@ -45,7 +45,7 @@ fn set_scenes(process: HostProcess, scenes: Int) {
 }
 
 fn with_scenes(scenes: recipe.SceneCount) -> Text {
-  var changed = coast()
+  var changed = forked()
   changed.source.scenes = scenes
   recipe_file.encode(changed)
 }
@@ -252,7 +252,7 @@ test "a limit is saved with a proposal, and is left out once it's 0" with scenar
 
 test "a pin lasts through a proposal, a renaming and a save" with scenarios {
   with_machine(() => {
-    write_file("r.json", recipe_file.encode(samples.example()))
+    write_file("r.json", recipe_file.encode(samples.coast()))
     first = start_on("r.json")
     press(first, "\x1b[F*", "* ◆ Overview")
     press(first, "o", "359 Gpx   2.30 GB")

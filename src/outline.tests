@@ -1,7 +1,7 @@
-import ./samples { branch, coast, pyramid, recipe_of }
+import ./samples { branch, forked, pyramid, recipe_of }
 
 test "a shared step is one row, and the outline is indented where it forks" {
-  rows = rows_of(coast())
+  rows = rows_of(forked())
   lines = List.filled_by(rows.size, at => guides(rows, at) + rows[at].item.title())
   expect lines.join("\n") == """
     Source

@@ -1,6 +1,6 @@
 import ./ground { EmptyProduct }
 import ./model
-import ./samples { Scene, Sketch, branch, coast, crop, recipe_of, sketched, small_source }
+import ./samples { Scene, Sketch, branch, crop, forked, recipe_of, sketched, small_source }
 import ./step { Step }
 
 fn Area.text(self) -> Text { "{@x.start}..{@x.end} {@y.start}..{@y.end}" }
@@ -11,7 +11,7 @@ fn inputs(recipe: Recipe) -> List<Text> {
 }
 
 test "a shared step must read the rectangle around all that its branches need" {
-  expect inputs(coast()) == [
+  expect inputs(forked()) == [
     "0..100 0..100 of 0..100 0..100",
     "8..82 8..52 of 0..100 0..100",
     "8..82 8..52 of 0..100 0..100",

@@ -2,7 +2,7 @@ import ./amounts
 import ./by_hand { Reached, limits_to_try, reachable_from }
 import ./recipe { LimitMb, Source }
 import ./samples {
-  areas_by_product, branch, crop, declaring, drawn, example, harbors, partly_pinned, pinning,
+  areas_by_product, branch, coast, crop, declaring, drawn, harbors, partly_pinned, pinning,
   quarters, recipe_of,
 }
 
@@ -27,16 +27,16 @@ fn Proposal.shown(self) -> Text {
 
 fn Proposal.listed(self) -> List<Size> { @reordered.map(product => product.branch) }
 
-test "the example's best arrangement depends on what's declared" {
-  proposal = proposal_for(example())
+test "the coast's best arrangement depends on what's declared" {
+  proposal = proposal_for(coast())
   expect proposal.figures().0 == 359_064_406_080 and proposal.shown() == "359 Gpx, 2.30 GB"
   expect proposal.listed() == [0, 1] and proposal.is_best
   expect answer_to(proposal.version.night.recipe) is :none_exists
 
-  freer = proposal_for(declaring(example(), [(:calibrate, :shrink)]))
+  freer = proposal_for(declaring(coast(), [(:calibrate, :shrink)]))
   expect freer.shown() == "331 Gpx, 1.31 GB" and freer.listed() == [0, 1, 2]
 
-  fixed = proposal_for(recipe_of(example().branches, example().source))
+  fixed = proposal_for(recipe_of(coast().branches, coast().source))
   expect fixed.shown() == "3.81 Tpx, 2.35 GB" and fixed.listed() == []
 }
 
@@ -87,7 +87,7 @@ test "the other products are arranged around a pinned one" {
 }
 
 test "with every product pinned, steps are still shared, as if no swap were declared" {
-  proposal = proposal_for(pinning(example(), [0, 1, 2]))
+  proposal = proposal_for(pinning(coast(), [0, 1, 2]))
   expect proposal.shown() == "3.81 Tpx, 2.35 GB" and proposal.listed() == []
   expect answer_to(proposal.version.night.recipe) is :none_exists
 }

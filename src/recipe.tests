@@ -1,4 +1,4 @@
-import ./samples { branch, coast, recipe_of, small_source }
+import ./samples { branch, forked, recipe_of, small_source }
 
 fn at(branch_index: Size, depth: Size) -> Place { Place { branch: branch_index, depth } }
 
@@ -18,13 +18,13 @@ test "branches can't share steps that differ, or that aren't there" {
 }
 
 test "a branch passes its neighbor with all that's below it" {
-  var recipe = coast()
+  var recipe = forked()
   expect recipe.run_later(at(0, 1)) == at(1, 1) and sharing(recipe) == "Map 0, Port 0, Farm 2"
   expect recipe.run_earlier(at(2, 3)) == at(1, 3) and sharing(recipe) == "Map 0, Farm 0, Port 2"
 }
 
 test "a branch stays under its parent" {
-  var recipe = coast()
+  var recipe = forked()
   expect recipe.run_later(at(1, 3)) fails :runs_last
   expect recipe.run_earlier(at(0, 3)) fails :runs_first
   expect recipe.run_earlier(at(2, 2)) fails :runs_first
@@ -72,7 +72,7 @@ fn kinds(recipe: Recipe, index: Size) -> List<Kind> {
 }
 
 test "steps pass each other only while that's declared safe, in either direction" {
-  var recipe = coast()
+  var recipe = forked()
   recipe.toggle_swap(:crop, :smooth)
   expect recipe.move_up(at(0, 2)) fails :not_declared(:calibrate, :smooth)
   expect recipe.move_down(at(0, 1)) fails :not_declared(:calibrate, :smooth)
@@ -80,14 +80,14 @@ test "steps pass each other only while that's declared safe, in either direction
   recipe.toggle_swap(:smooth, :calibrate)
   expect recipe.move_down(at(0, 1)) == at(0, 2)
   expect kinds(recipe, each(0, 1)) == [:smooth, :calibrate, :crop]
-  expect recipe.move_up(at(0, 2)) == at(0, 1) and recipe.branches == coast().branches
+  expect recipe.move_up(at(0, 2)) == at(0, 1) and recipe.branches == forked().branches
 
   recipe.toggle_swap(:calibrate, :smooth)
   expect recipe.move_up(at(0, 2)) fails :not_declared(:calibrate, :smooth)
 }
 
 test "a step that passes a shared one leaves the other branches as they were" {
-  var recipe = coast()
+  var recipe = forked()
   recipe.toggle_swap(:crop, :smooth)
   expect recipe.move_up(at(1, 3)) == at(1, 2) and sharing(recipe) == "Port 0, Farm 1, Map 0"
   expect kinds(recipe, 0) == [:calibrate, :smooth, :crop]
@@ -95,7 +95,7 @@ test "a step that passes a shared one leaves the other branches as they were" {
 }
 
 test "only steps move, and only past one step" {
-  var recipe = coast()
+  var recipe = forked()
   expect recipe.move_up(each(at(0, 0), at(0, 4))) fails :not_a_step
   expect recipe.move_down(each(at(0, 0), at(0, 4))) fails :not_a_step
   expect recipe.move_up(at(0, 1)) fails :no_step_above
@@ -104,7 +104,7 @@ test "only steps move, and only past one step" {
 }
 
 test "a step that's added below a fork is shared, and one that's added above a branch isn't" {
-  var recipe = coast()
+  var recipe = forked()
   expect recipe.add_step(at(0, 2), :below, :shrink(2)) == at(0, 3)
   expect sharing(recipe) == "Port 0, Farm 3, Map 0"
   expect recipe.add_step(at(0, 4), :above, :sharpen(1)) == at(0, 4)
@@ -113,7 +113,7 @@ test "a step that's added below a fork is shared, and one that's added above a b
 }
 
 test "no step goes before the source or after a product" {
-  var recipe = coast()
+  var recipe = forked()
   position = each(Position.all)
   expect recipe.add_step(at(2, 3), position, :smooth(1)) == at(2, 3)
   expect recipe.add_step(at(0, 0), position, :sharpen(1)) == at(0, 1)
@@ -122,7 +122,7 @@ test "no step goes before the source or after a product" {
 }
 
 test "changing or removing a shared step does so for all that share it" {
-  var recipe = coast()
+  var recipe = forked()
   recipe.set_step(at(0, 1), :calibrate(90))
   expect recipe.branches.map(each_branch => each_branch.product.steps[0])
     == [:calibrate(90), :calibrate(90), :calibrate(105)]
@@ -133,7 +133,7 @@ test "changing or removing a shared step does so for all that share it" {
 }
 
 test "a product branches off from any node" {
-  var recipe = coast()
+  var recipe = forked()
   expect recipe.add_product(at(0, 0), "Raw") == at(3, 1)
   expect recipe.add_product(at(0, 1), "Even") == at(2, 2)
   expect recipe.add_product(at(0, 4), "Twin") == at(1, 4)
@@ -141,9 +141,9 @@ test "a product branches off from any node" {
 }
 
 test "a removed product leaves the steps that others use, and the last one stays" {
-  var recipe = coast()
+  var recipe = forked()
   _ = recipe.remove_product(0)
-  expect recipe.branches == [Branch { ..coast().branches[1], shared: 0 }, coast().branches[2]]
+  expect recipe.branches == [Branch { ..forked().branches[1], shared: 0 }, forked().branches[2]]
   expect recipe.remove_product(1) == at(0, 0)
   expect recipe.remove_product(0) fails :last_product
 }
@@ -153,7 +153,7 @@ fn route(from: Size, take order: List<Size>, shared: Size = 0) -> Route {
 }
 
 test "a recipe is rearranged all at once" {
-  var before = samples.declaring(coast(), [(:crop, :smooth)])
+  var before = samples.declaring(forked(), [(:crop, :smooth)])
   before.storage_limit_mb = 7
   after = before.rearranged([route(2, [0, 1]), route(0, [0, 2, 1], 1), route(1, [0, 1, 2])])
   branches: List<Branch> = [
@@ -165,7 +165,7 @@ test "a recipe is rearranged all at once" {
 }
 
 test "a rearrangement that couldn't be made by hand is refused" {
-  before = samples.declaring(coast(), [(:crop, :smooth)])
+  before = samples.declaring(forked(), [(:crop, :smooth)])
   others: List<Route> = [route(0, [0, 1, 2]), route(2, [0, 1])]
   expect before.rearranged(others + [route(1, [0, 2, 1], 1)]) is not none
   expect before.rearranged(others) is none
@@ -183,7 +183,7 @@ test "a rearrangement that couldn't be made by hand is refused" {
 }
 
 test "a rearrangement may share and move a pinned product, but not reorder its steps" {
-  before = samples.pinning(samples.declaring(coast(), [(:crop, :smooth)]), [1])
+  before = samples.pinning(samples.declaring(forked(), [(:crop, :smooth)]), [1])
   others: List<Route> = [route(0, [0, 2, 1]), route(2, [0, 1])]
   after = before.rearranged(others + [route(1, [0, 1, 2], 1)])
   expect after?.branches[2] == Branch { ..before.branches[1], shared: 1 }

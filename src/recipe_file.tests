@@ -1,5 +1,5 @@
 import system { FakeDisk }
-import ./samples { Scene, Sketch, coast, sketched }
+import ./samples { Scene, Sketch, forked, sketched }
 
 with Fs, Disk, FileInfo, FileControl = FakeDisk.new()
 
@@ -40,11 +40,17 @@ test "whatever a name holds, the recipe's text is safe to print, and reads back"
     if Char.of(u32(code)) is some(char) { every_char.push_char(char) }
   }
 
-  var recipe = coast()
+  var recipe = forked()
   recipe.rename_product(0, every_char)
   text = encode(recipe)
   expect text.char_list().count(char => char != '\n' and char.is_unsafe_to_print()) == 0
   expect decode(text) == recipe
+}
+
+const coast_file: [u8] = embed "../examples/coast.json"
+
+test "the coast that the tests use is examples/coast.json" {
+  expect decode(coast_file) == samples.coast()
 }
 
 test "a file can be written by hand" {
@@ -111,8 +117,8 @@ test "a file with no products is refused" {
 
 test "a change of one letter in the file is noticed, even after a save" {
   var file = open("r.json").0
-  file.save(coast(), overwrites: false)
-  theirs = encode(coast()).replace("Port", "Fort")
+  file.save(forked(), overwrites: false)
+  theirs = encode(forked()).replace("Port", "Fort")
   Fs.files["r.json"] = copy theirs.bytes
   for _ in 0..2 {
     expect file.save(Recipe.new(), overwrites: false) fails ChangedElsewhere {}
@@ -124,20 +130,20 @@ test "a change of one letter in the file is noticed, even after a save" {
 test "a save doesn't ask if the file is gone, or already holds the same" {
   Fs.files["r.json"] = copy by_hand.bytes
   var file = open("r.json").0
-  if each(true, false) { io.remove("r.json") } else { io.save("r.json", encode(coast())) }
-  file.save(coast(), overwrites: false)
-  expect open("r.json").1.recipe == coast()
+  if each(true, false) { io.remove("r.json") } else { io.save("r.json", encode(forked())) }
+  file.save(forked(), overwrites: false)
+  expect open("r.json").1.recipe == forked()
 }
 
 test "a file that has changed is only overwritten on request" {
   if each(true, false) { Fs.files["r.json"] = copy by_hand.bytes }
   var file = open("r.json").0
   Fs.files["r.json"] = copy "someone else's".bytes
-  expect file.save(coast(), overwrites: false) fails ChangedElsewhere {}
+  expect file.save(forked(), overwrites: false) fails ChangedElsewhere {}
   expect Fs.files["r.json"] == "someone else's"
 
-  file.save(coast(), overwrites: true)
-  expect open("r.json").1.recipe == coast()
+  file.save(forked(), overwrites: true)
+  expect open("r.json").1.recipe == forked()
   file.save(Recipe.new(), overwrites: false)
   expect open("r.json").1.recipe == Recipe.new()
 }

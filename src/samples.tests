@@ -20,7 +20,7 @@ pub fn recipe_of(take branches: List<Branch>, source: Source = small_source) -> 
 }
 
 // Port and Farm share their smoothing. Map repeats their calibration for itself.
-pub fn coast() -> Recipe {
+pub fn forked() -> Recipe {
   recipe_of([
     branch("Port", 0, [:calibrate(105), :smooth(2), crop(10, 10, 20, 20)]),
     branch("Farm", 2, [:calibrate(105), :smooth(2), crop(50, 40, 30, 10)]),
@@ -61,7 +61,7 @@ pub fn areas_by_product(night: Night) -> Map<Text, Area> {
 }
 
 // The recipe in examples/coast.json.
-pub fn example() -> Recipe {
+pub fn coast() -> Recipe {
   recipe = recipe_of(
     [
       branch("Harbor", 0, [:calibrate(105), :smooth(4), crop(2000, 7000, 3000, 2000)]),

@@ -5,7 +5,7 @@ import ./change { Version }
 import ./model
 import ./recipe { Recipe, Source }
 import ./samples {
-  Scene, Sketch, branch, coast, crop, example, pinning, pyramid, quarters, recipe_of, sketched,
+  Scene, Sketch, branch, coast, crop, forked, pinning, pyramid, quarters, recipe_of, sketched,
   small_source,
 }
 import ./step { Kind, Radius, Step, Window }
@@ -38,7 +38,7 @@ fn shows(screen: Str, words: Str) -> Bool {
 }
 
 test "the screen shows each row's areas and costs, and the night's totals" {
-  var app = App.new(Night.of(coast()))
+  var app = App.new(Night.of(forked()))
   screen = press(edit app, [down, down])
   expect shows(screen, "│ Smooth radius 2 74×44 100×100 2.50 Mpx 60.0 kB")
   expect shows(screen, "Must read 74×44 at 8,8")
@@ -198,12 +198,12 @@ test "a key is previewed just when it would work, and then does what the preview
 }
 
 test "the totals are compared with those before the last change, and with the saved ones" {
-  var app = App.new(Night.of(coast()))
+  var app = App.new(Night.of(forked()))
   _ = press(edit app, [down, "m"])
   merged = copy app.night().recipe
   screen = press(edit app, [down, "x"])
 
-  (last, saved) = (trends(merged, app.night().recipe), trends(coast(), app.night().recipe))
+  (last, saved) = (trends(merged, app.night().recipe), trends(forked(), app.night().recipe))
   expect last != saved
   expect shows(screen, "Last change {last.0} {last.1}")
   expect shows(screen, "Since saved {saved.0} {saved.1}") and screen.contains("unsaved")
@@ -215,26 +215,26 @@ test "the totals are compared with those before the last change, and with the sa
 
 // With Map first, the peak is at its shrink: two whole images and 25×25 pixels, or 41,250 bytes.
 test "running a branch later changes the peak, and that can be undone and redone" {
-  var app = App.new(Night.of(coast()))
+  var app = App.new(Night.of(forked()))
   screen = press(edit app, [down, "]"])
   expect shows(screen, "Last change same ▼ 31.3%") and app.current.selected == 4
   expect shows(press(edit app, ["]"]), "Not changed: no branch beside this one runs after it.")
 
   expect shows(press(edit app, ["uu"]), "There's nothing to undo.")
-  expect app.night().recipe == coast() and app.current.selected == 1
+  expect app.night().recipe == forked() and app.current.selected == 1
   expect shows(press(edit app, ["r"]), "Now 2.92 Mpx 41.3 kB")
 }
 
 test "[ takes back what ] did" {
-  var app = App.new(Night.of(coast()))
+  var app = App.new(Night.of(forked()))
   expect shows(press(edit app, [down, "]["]), "Now 2.92 Mpx 60.0 kB")
-  expect app.night().recipe == coast() and not app.has_unsaved_changes()
+  expect app.night().recipe == forked() and not app.has_unsaved_changes()
 }
 
 test "what's redone can be undone again, and a form that changed nothing isn't a step to undo" {
-  var app = App.new(Night.of(coast()))
+  var app = App.new(Night.of(forked()))
   _ = press(edit app, [down, "]ur", "e\r", "u"])
-  expect app.night().recipe == coast()
+  expect app.night().recipe == forked()
 }
 
 test "yellow marks spare pixels, a quarter or more of the work, and the peak" {
@@ -250,7 +250,7 @@ test "yellow marks spare pixels, a quarter or more of the work, and the peak" {
 }
 
 test "a wide screen has a map of the selected row" {
-  var app = App.new(Night.of(coast()))
+  var app = App.new(Night.of(forked()))
   expect not press(edit app, [], (109, 24)).contains("cut off")
   expect press(edit app, [], (110, 24)).contains("████████")
 
@@ -259,12 +259,12 @@ test "a wide screen has a map of the selected row" {
 }
 
 test "a new change leaves nothing to redo" {
-  var app = App.new(Night.of(coast()))
+  var app = App.new(Night.of(forked()))
   expect shows(press(edit app, [down, "]u]r"]), "There's nothing to redo.")
 }
 
 test "matching steps are marked, and a merge is previewed before it's made" {
-  var app = App.new(Night.of(coast()))
+  var app = App.new(Night.of(forked()))
   screen = press(edit app, [down])
   expect shows(screen, "├ ≡ Calibrate 105%") and shows(screen, "└ ≡ Calibrate 105%")
   expect shows(screen, "m merge work ▼ 3.4%, peak ▼ 32%")
@@ -275,7 +275,7 @@ test "matching steps are marked, and a merge is previewed before it's made" {
 
   expect shows(press(edit app, [down]), "p unshare work ▲ 3.5%")
   _ = press(edit app, ["p"])
-  expect app.night().recipe == coast()
+  expect app.night().recipe == forked()
 }
 
 test "with several matches, a dialog asks which to merge with" {
@@ -330,7 +330,7 @@ test "a name of any length leaves room for its position in the merge dialog" {
 
 test "each cell of the grid declares the pair of its row and column, and no other" {
   (row, column) = (each(0..Kind.all.size), each(0..Kind.all.size))
-  var app = App.new(Night.of(coast()))
+  var app = App.new(Night.of(forked()))
   screen = press(edit app, ["d", down.repeat(row) + right.repeat(column), " "])
   expect shows(screen, "Crop Smooth Sharpen Shrink Calibrate")
   for i, a in Kind.all {
@@ -345,11 +345,11 @@ test "each cell of the grid declares the pair of its row and column, and no othe
   }
 
   _ = press(edit app, ["\r"])
-  expect app.night().recipe == coast()
+  expect app.night().recipe == forked()
 }
 
 test "withdrawing a swap and declaring it again leaves nothing to save" {
-  var recipe = coast()
+  var recipe = forked()
   recipe.toggle_swap(:crop, :smooth)
   recipe.toggle_swap(:crop, :shrink)
   var app = App.new(Night.of(recipe))
@@ -383,7 +383,7 @@ test "a crop moves up once that's declared safe, and the work falls" {
 test "a product is the same whichever of two shrinks comes first, though what's read isn't" {
   recipe = recipe_of(
     [branch("Tile", 0, [crop(2005, 2005, 1000, 1000), :shrink(2), :shrink(2.5)])],
-    example().source,
+    coast().source,
   )
   var app = App.new(Night.of(samples.declaring(recipe, [(:shrink, :shrink)])))
   (keys, source_reads) = each(("", "1002×1002 at 2004,2004"), ("K", "1000×1000 at 2005,2005"))
@@ -397,7 +397,7 @@ test "a recipe is built from nothing" {
   _ = press(edit app, ["e100\t100\t2\t10\r", "a5105\r", "a2\r", "a110\t10\t20\t20\r"])
   _ = press(edit app, [down, "ePort\r", up, up, "nFarm\r", "a150\t40\t30\t10\r"])
   _ = press(edit app, [home, "nMap\r", "i44\r", "i5105\r"])
-  expect app.night().recipe == coast()
+  expect app.night().recipe == forked()
 }
 
 fn names(app: App) -> List<Text> {
@@ -420,7 +420,7 @@ test "a suggested name is never another product's" (numbers: List<u8>) {
 const name_is_taken = "Not changed: another product has that name."
 
 test "a new product can't have another's name, though it may differ just in case" {
-  var app = App.new(Night.of(example()))
+  var app = App.new(Night.of(coast()))
   screen = press(edit app, ["nHarbor\r"])
   expect shows(screen, name_is_taken) and shows(screen, "New product")
   expect not app.has_unsaved_changes()
@@ -430,15 +430,15 @@ test "a new product can't have another's name, though it may differ just in case
 }
 
 test "a product can't be given another's name until that one is removed" {
-  var app = App.new(Night.of(example()))
+  var app = App.new(Night.of(coast()))
   expect shows(press(edit app, [down.repeat(9), "e Harbor \r"]), name_is_taken)
-  expect app.dialog is some(:form(_)) and app.night().recipe == example()
+  expect app.dialog is some(:form(_)) and app.night().recipe == coast()
 
   _ = press(edit app, [escape, up.repeat(5), "x", down.repeat(5), "e Harbor \r"])
   expect names(app) == ["Harbor", "Overview"] and app.dialog is none
 
   _ = press(edit app, ["uu"])
-  expect app.night().recipe == example()
+  expect app.night().recipe == coast()
 }
 
 // There are few, so that they often match.
@@ -463,10 +463,10 @@ test "a typed name is refused just when it's another product's, and not this one
 }
 
 test "a form stays open until its values are acceptable" {
-  var app = App.new(Night.of(coast()))
+  var app = App.new(Night.of(forked()))
   expect shows(press(edit app, ["e0\r"]), "Width must be a whole number from 1 to 10000000.")
   expect shows(press(edit app, ["\x7f50\r"]), "the crops of Farm leave nothing of the scene.")
-  expect app.night().recipe == coast()
+  expect app.night().recipe == forked()
 
   _ = press(edit app, ["\x7f1\r"])
   expect app.night().recipe.source.width == 51 and app.dialog is none
@@ -510,7 +510,7 @@ test "the limit's form stays open until it has a whole number in range" {
 const nothing_is_better = "No arrangement is better than this one."
 
 test "a proposal shows its figures and the products to check again, and Escape changes nothing" {
-  var app = App.new(Night.of(example()))
+  var app = App.new(Night.of(coast()))
   screen = press(edit app, [down, "o"])
   expect shows(screen, "│ Now 3.85 Tpx 3.46 GB │") and shows(screen, "│ Proposed 359 Gpx 2.30 GB │")
   expect shows(screen, "Best possible") and not screen.contains("over by")
@@ -519,23 +519,23 @@ test "a proposal shows its figures and the products to check again, and Escape c
   expect not screen.contains("Overview (")
 
   expect not press(edit app, [escape]).contains("unsaved") and app.dialog is none
-  expect app.night().recipe == example() and app.current.selected == 1
+  expect app.night().recipe == coast() and app.current.selected == 1
   expect shows(press(edit app, ["u"]), "There's nothing to undo.")
 }
 
 test "a proposal is taken as one change, which selects Source" {
-  var app = App.new(Night.of(example()))
+  var app = App.new(Night.of(coast()))
   expect shows(press(edit app, [down, down, "o", "\r"]), "Now 359 Gpx 2.30 GB")
   expect app.night().workload.totals.work == 359_064_406_080 and app.current.selected == 0
   expect app.night().rows.count(row => row.item is :step(:calibrate(_))) == 1
   expect shows(press(edit app, ["o"]), nothing_is_better) and app.dialog is none
 
   _ = press(edit app, ["u"])
-  expect app.night().recipe == example() and app.current.selected == 2
+  expect app.night().recipe == coast() and app.current.selected == 2
 }
 
 test "neither finding nothing nor closing a proposal loses what there is to redo" {
-  var app = App.new(Night.of(example()))
+  var app = App.new(Night.of(coast()))
   expect shows(press(edit app, ["o\r", "l5\r", "uu", "o", escape, "r", "o"]), nothing_is_better)
   expect shows(press(edit app, ["r"]), "Limit 5.00 MB")
 }
@@ -664,28 +664,28 @@ fn marked(screen: Str) -> List<Text> {
 }
 
 test "* pins a product or unpins it, which is unsaved, and can be undone and redone" {
-  var app = App.new(Night.of(example()))
+  var app = App.new(Night.of(coast()))
   screen = press(edit app, [last_row, "*"])
   expect marked(screen) == ["Overview"] and screen.count("*") == 1 and screen.contains("unsaved")
-  expect shows(screen, "Now 3.85 Tpx 3.46 GB") and app.night().recipe == pinning(example(), [2])
+  expect shows(screen, "Now 3.85 Tpx 3.46 GB") and app.night().recipe == pinning(coast(), [2])
 
   (away, back) = each(("u", "r"), ("*", "u"))
   unpinned = press(edit app, [away])
   expect marked(unpinned) == [] and not unpinned.contains("unsaved")
-  expect app.night().recipe == example() and marked(press(edit app, [back])) == ["Overview"]
+  expect app.night().recipe == coast() and marked(press(edit app, [back])) == ["Overview"]
 }
 
 test "* on any other row gives a notice, and leaves undo and redo as they were" {
-  var app = App.new(Night.of(example()))
+  var app = App.new(Night.of(coast()))
   row = each(0, 1, 3, 5, 8, 11)
   screen = press(edit app, [last_row, "*u", home, down.repeat(row), "*"])
   expect shows(screen, "Not changed: only a product can be pinned.")
-  expect app.night().recipe == example() and shows(press(edit app, ["u"]), "nothing to undo")
+  expect app.night().recipe == coast() and shows(press(edit app, ["u"]), "nothing to undo")
   expect marked(press(edit app, ["r"])) == ["Overview"]
 }
 
 test "a pinned product's steps move by hand, and o then arranges the others" {
-  var app = App.new(Night.of(example()))
+  var app = App.new(Night.of(coast()))
   expect shows(press(edit app, [down.repeat(4), "*", up]), "K up work ▼")
   moved = press(edit app, ["K"])
   expect shows(moved, "Now 1.16 Tpx 2.49 GB") and marked(moved) == ["Harbor"]
@@ -695,7 +695,7 @@ test "a pinned product's steps move by hand, and o then arranges the others" {
   expect shows(proposed, "│ Farmland (calibrate, crop, smooth, shrink) │")
 
   undone = press(edit app, [escape, "uu"])
-  expect app.night().recipe == example() and marked(undone) == [] and not undone.contains("unsaved")
+  expect app.night().recipe == coast() and marked(undone) == [] and not undone.contains("unsaved")
 }
 
 test "once a tile is unpinned, o proposes what it did before" {
@@ -731,7 +731,7 @@ fn keys_to_select(app: App, name: Str) -> Text {
 }
 
 test "o mentions the pins for as long as there are any" {
-  var app = App.new(Night.of(example()))
+  var app = App.new(Night.of(coast()))
   screen = press(edit app, [down.repeat(4), "*o"])
   expect shows(screen, "Best possible with 1 pin ─") and shows(screen, "Proposed 3.04 Tpx 2.30 GB")
   expect shows(screen, "│ Change ▼ 20.9% ▼ 33.3% │")
@@ -788,13 +788,13 @@ test "a pin's mark shows however long the name is, however deep the row and larg
 }
 
 test "the hints at the bottom take one line of 80 columns" {
-  var app = App.new(Night.of(coast()))
+  var app = App.new(Night.of(forked()))
   hints = press(edit app, []).lines()[23]
   expect hints.starts_with("? keys") and hints.ends_with("q quit")
 }
 
 test "? lists the keys" {
-  var app = App.new(Night.of(coast()))
+  var app = App.new(Night.of(forked()))
   screen = press(edit app, ["?"])
   expect shows(screen, "[ ] run this branch earlier or later") and shows(screen, "l set a limit")
   expect shows(screen, "o propose the best") and shows(screen, "escape close")
@@ -804,7 +804,7 @@ test "? lists the keys" {
 }
 
 test "x removes a step or a product, but not the source" {
-  var app = App.new(Night.of(coast()))
+  var app = App.new(Night.of(forked()))
   expect shows(press(edit app, ["x"]), "the source can't be removed")
   expect not press(edit app, [down, down, "x"]).contains("Smooth")
   expect not press(edit app, [down, "x"]).contains("Port")
@@ -848,16 +848,16 @@ const keys_to_try: [Str] = [
 ]
 
 test "whatever is pressed, undo leads back to the start" (choices: List<u8>) {
-  var app = App.new(Night.of(coast()))
+  var app = App.new(Night.of(forked()))
   _ = press(edit app, choices.first_items(60).map(choice => keys_to_try[choice % keys_to_try.size]))
   while app.totals_before_last_change() is not none { app.undo() }
-  expect app.night().recipe == coast()
+  expect app.night().recipe == forked()
 }
 
 test "undo and redo bring back each night just as it was left, with its selected row" (
   choices: List<u8>,
 ) {
-  var app = App.new(Night.of(samples.all_declared(coast()))), left = List<Version>()
+  var app = App.new(Night.of(samples.all_declared(forked()))), left = List<Version>()
   for choice in choices.first_items(40) {
     (before, key) = (copy app.current, keys_to_try[choice % keys_to_try.size])
     if key is "u" | "r" { continue }
@@ -880,6 +880,6 @@ test "undo and redo bring back each night just as it was left, with its selected
 }
 
 test "a screen of any size can be drawn" (columns: u8, rows: u8) {
-  var app = App.new(Night.of(coast())), session = ui.Session.new((Int(columns), Int(rows)))
+  var app = App.new(Night.of(forked())), session = ui.Session.new((Int(columns), Int(rows)))
   _ = render(edit session, edit app)
 }

@@ -1,12 +1,12 @@
 import ./model
 import ./recipe { Recipe, max_pixel_bytes, max_scenes }
-import ./samples { Scene, Sketch, branch, coast, crop, recipe_of, sketched, small_source }
+import ./samples { Scene, Sketch, branch, crop, forked, recipe_of, sketched, small_source }
 import ./step { Step, max_radius, max_side }
 
 fn workload_of(recipe: Recipe) -> Workload { add_up(recipe.source, plan.stages_of(recipe)) }
 
 test "a night of ten scenes, added up by hand" {
-  workload = workload_of(coast())
+  workload = workload_of(forked())
   expect workload.costs.map(cost => cost.work / 10)
     == [10_000, 10_000, 250_000, 400, 400, 300, 300, 10_000, 10_000, 625]
 

@@ -39,7 +39,7 @@ fn best_for(recipe: Recipe) -> Reached {
 }
 
 test "it finds the best for the samples that can be searched in full" {
-  var recipe = each(samples.example(), samples.harbors(), samples.quarters())
+  var recipe = each(samples.coast(), samples.harbors(), samples.quarters())
   recipe.storage_limit_mb = each(0, 1, 7, 8, 1000, 2000)
   expect found_for(recipe).grade(recipe) == best_for(recipe).grade(recipe)
 }
@@ -61,7 +61,7 @@ test "it finds a fit that takes moving many products, each in its own way" {
 }
 
 test "it finds the best for the samples, whichever product is pinned" {
-  sample = each(samples.example(), samples.harbors(), samples.quarters())
+  sample = each(samples.coast(), samples.harbors(), samples.quarters())
   var recipe = pinning(sample, [each(0..sample.branches.size)])
   recipe.storage_limit_mb = each(0, 1, 7, 8, 1000, 2000)
   expect found_for(recipe).grade(recipe) == best_for(recipe).grade(recipe)
