@@ -1,5 +1,5 @@
-// A slow model of a proposal, written from the ticket. It tries every key at every row, until that
-// leads to nothing new, and calls none of the search's code.
+// A slow model of a proposal, as "Proposals" in README.md describes one. It tries every key at
+// every row, until that leads to nothing new, and calls none of the search's code.
 import ./night { Night }
 import ./recipe { Branch, LimitMb, Place, Recipe, Route }
 import ./workload { Totals }

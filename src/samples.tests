@@ -2,7 +2,7 @@
 import random
 import ./area { Area }
 import ./night { Night }
-import ./recipe { Branch, Name, PixelBytes, Product, Recipe, SceneCount, Source }
+import ./recipe { Branch, Name, PixelBytes, Product, Recipe, Route, SceneCount, Source }
 import ./step { Kind, Offset, Side, Step, Window }
 
 pub const small_source = Source { width: 100, height: 100, bytes_per_pixel: 2, scenes: 10 }
@@ -52,6 +52,11 @@ pub fn partly_pinned(seed: u64, recipe: Recipe) -> Recipe {
 
 pub fn all_declared(take recipe: Recipe) -> Recipe {
   declaring(recipe, Kind.all.flat_map(a => Kind.all.map(b => (a, b))))
+}
+
+// The recipe as a search would have it. This fails the test if the keys couldn't lead there.
+pub fn arranged(recipe: Recipe, routes: [Route]) -> Recipe {
+  recipe.rearranged(routes) else panic("it can be reached")
 }
 
 pub fn areas_by_product(night: Night) -> Map<Text, Area> {

@@ -1,5 +1,5 @@
 import ../by_hand { Reached, limits_to_try, reachable_from }
-import ../samples { drawn, partly_pinned }
+import ../samples { arranged, drawn, partly_pinned }
 
 test "at any limit, it finds the best that the keys can reach, with the fewest products reordered" (
   seed: u64,
@@ -11,7 +11,7 @@ test "at any limit, it finds the best that the keys can reach, with the fewest p
   for limit in limits_to_try(reached) {
     recipe.storage_limit_mb = limit
     routes = best_routes(recipe, Int.max_value()) else panic("it has no limit")
-    found = Reached.of(recipe.rearranged(routes) else panic("it can be reached"))
+    found = Reached.of(arranged(recipe, routes))
     expect reached.has(found)
     expect found.grade(recipe) == reached.map(other => other.grade(recipe)).min()
   }

@@ -1,12 +1,12 @@
 import random
 import ../by_hand { Reached, plain_arrangements }
 import ../recipe { Source }
-import ../samples { drawn, partly_pinned, pinning }
+import ../samples { arranged, drawn, partly_pinned, pinning }
 import ../step { Step }
 import ./exact
 
 fn found_for(recipe: Recipe, allowed: Int = Int.max_value()) -> Reached {
-  Reached.of(recipe.rearranged(good_routes(recipe, allowed)) else panic("it can be reached"))
+  Reached.of(arranged(recipe, good_routes(recipe, allowed)))
 }
 
 test "with any effort, what it finds can be reached, and is no worse than the recipe" (
@@ -35,7 +35,7 @@ test "a product with 720 orders is given the best of them" {
 
 fn best_for(recipe: Recipe) -> Reached {
   routes = exact.best_routes(recipe, Int.max_value()) else panic("it has no limit")
-  Reached.of(recipe.rearranged(routes) else panic("it can be reached"))
+  Reached.of(arranged(recipe, routes))
 }
 
 test "it finds the best for the samples that can be searched in full" {

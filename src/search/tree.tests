@@ -1,6 +1,6 @@
 import ../night { Night }
 import ../recipe { Recipe }
-import ../samples { Scene, Sketch, drawn, sketched }
+import ../samples { Scene, Sketch, arranged, drawn, sketched }
 import ./orders
 import ./way { jobs_of, routes_as_written }
 
@@ -21,7 +21,7 @@ test "a tree's cost is that of its routes, and is no more than the recipe's" (
 ) {
   recipe = sketched(scene, sketches)
   (tree, before) = (tree_of(recipe), Night.of(recipe).workload.totals)
-  ordered = recipe.rearranged(tree.routes()) else panic("it can be reached")
+  ordered = arranged(recipe, tree.routes())
   after = Night.of(ordered).workload.totals
   expect figures(tree, recipe) == (after.work, after.peak_storage)
   expect after.work == before.work and after.peak_storage <= before.peak_storage
@@ -36,7 +36,7 @@ test "a tree that shares all it can leaves nothing to merge, and costs what its 
   recipe = drawn(seed, [3, 4, 0, 2, 4, 4, 3, 4])
   ways = jobs_of(recipe).map(job => Frozen.of(job.way(job.own_order())))
   tree = Tree.sharing_all(Image.of_scene(recipe), ways)
-  night = Night.of(recipe.rearranged(tree.routes()) else panic("it can be reached"))
+  night = Night.of(arranged(recipe, tree.routes()))
   expect night.rows.all(row => night.recipe.merge_offers(row.place).is_empty())
   expect figures(tree, recipe) == (night.workload.totals.work, night.workload.totals.peak_storage)
 }
@@ -70,8 +70,7 @@ test "a product costs what was foreseen, wherever it joins" (seed: u64) {
       trial.add(way, entry.joins)
       expect trial.cost() == tree.cost_with(way, entry.joins, edit effort)
 
-      totals =
-        Night.of(recipe.rearranged(trial.routes()) else panic("it can be reached")).workload.totals
+      totals = Night.of(arranged(recipe, trial.routes())).workload.totals
       expect figures(trial, recipe) == (totals.work, totals.peak_storage)
       trials.push(trial)
     }
