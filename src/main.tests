@@ -9,8 +9,9 @@ import server/scenarios {
   HostProcess, becomes_true, main_host, read_file, run_command, set_disk_fault, start_command, wait,
   write_file,
 }
-import ./samples { forked }
+import ./keyboard { backspace, ctrl_c, down, end, escape, home }
 import ./recipe
+import ./samples { forked }
 
 // Runs a scene on a machine where r.json holds the forked recipe.
 fn with_machine(scene: fn()) {
@@ -87,7 +88,7 @@ test "a notice says that a recipe is new, until its file has been saved" with sc
 }
 
 test "the notice of a new recipe goes at a move, a dialog or another notice" with scenarios {
-  (keys, words) = each(("\x1b[B", "╭ ◆ Full scene"), ("?", "select a row"), ("s", "Saved."))
+  (keys, words) = each((down, "╭ ◆ Full scene"), ("?", "select a row"), ("s", "Saved."))
   with_machine(() => {
     process = start_on("night.json")
     press(process, keys, words)
@@ -96,7 +97,7 @@ test "the notice of a new recipe goes at a move, a dialog or another notice" wit
 }
 
 test "quitting asks about unsaved changes" with scenarios {
-  (quit, (answer, scenes)) = (each("q", "\x03"), each(("s", 7), ("n", 10)))
+  (quit, (answer, scenes)) = (each("q", ctrl_c), each(("s", 7), ("n", 10)))
   with_machine(() => {
     process = start_on("r.json")
     set_scenes(process, 7)
@@ -177,11 +178,11 @@ test "saving on the way out doesn't overwrite someone else's change either" with
 
 // A declaration and a name change no area and no cost.
 test "any change counts as unsaved, and the file is left alone until it's saved" with scenarios {
-  keys = each("d ", "\x1b[FeAtlas\r", "\x1b[B]", "\x1b[Bm")
+  keys = each("d ", "{end}eAtlas\r", "{down}]", "{down}m")
   with_machine(() => {
     process = start_on("r.json")
     press(process, keys, "unsaved")
-    press(process, "\x03", "has unsaved changes")
+    press(process, ctrl_c, "has unsaved changes")
     expect read_file("r.json") == with_scenes(10)
 
     expect_exit(process, "s", 0)
@@ -254,16 +255,16 @@ test "a pin lasts through a proposal, a renaming and a save" with scenarios {
   with_machine(() => {
     write_file("r.json", recipe_file.encode(samples.coast()))
     first = start_on("r.json")
-    press(first, "\x1b[F*", "* ◆ Overview")
+    press(first, "{end}*", "* ◆ Overview")
     press(first, "o", "359 Gpx   2.30 GB")
     expect ["2 products", "Harbor (", "Farmland ("].all(words => screen(first).contains(words))
-    press(first, "\r\x1b[FeBrowse\r", "* ◆ Browse")
+    press(first, "\r{end}eBrowse\r", "* ◆ Browse")
     expect_exit(first, "sq", 0)
 
     saved = read_file("r.json") else panic("it was saved")
     expect saved.count("pinned") == 1 and saved.contains("\"Browse\",\n      \"pinned\": true,")
     second = start_on("r.json")
-    press(second, "\x1b[F", "* ◆ Browse")
+    press(second, end, "* ◆ Browse")
     expect ["│ ◆ Harbor", "│ ◆ Farmland"].all(row => screen(second).contains(row))
   })
 }
@@ -280,7 +281,7 @@ test "a pin goes with its own product, and not with its name or to a new one" wi
   with_machine(() => {
     write_file("r.json", twins(""))
     process = start_on("r.json")
-    press(process, "\x1b[F*[s", "Saved.")
+    press(process, "{end}*[s", "Saved.")
     saved = read_file("r.json") else panic("it was saved")
     expect saved.split_text(`"Port"`).map(rest => rest.count("pinned")) == [0, 1, 0]
     expect saved.contains(`"pinned": true`)
@@ -316,9 +317,9 @@ test "a file with two products of one name is opened, rearranged and saved" with
     write_file("r.json", two_ports)
     first = start_on("r.json")
     expect screen(first).contains("32.3 Mpx")
-    press(first, "\x1b[Bm", "Port (product 2)")
+    press(first, "{down}m", "Port (product 2)")
     expect screen(first).contains("Port (product 3)")
-    press(first, "\x1b[B\r", "unsaved")
+    press(first, "{down}\r", "unsaved")
     expect_exit(first, "sq", 0)
 
     second = screen(start_on("r.json"))
@@ -331,14 +332,14 @@ test "of two products with one name, one may keep it or take a free one" with sc
   with_machine(() => {
     write_file("r.json", two_ports)
     process = start_on("r.json")
-    press(process, "\x1b[Fe", "Tab moves on")
+    press(process, "{end}e", "Tab moves on")
     process.type_text("Port\r")
     expect becomes_true(1s, () => not screen(process).contains("Tab moves on"))
     expect not screen(process).contains("unsaved")
 
     press(process, "eA\r", "Not changed: another product has that name.")
-    press(process, "\x7fPort small\r", "unsaved")
-    press(process, "\x1b[H\x1b[Bm", "│ Port small  ")
+    press(process, "{backspace}Port small\r", "unsaved")
+    press(process, "{home}{down}m", "│ Port small  ")
     expect screen(process).contains("│ Port  ") and not screen(process).contains("(product")
   })
 }
@@ -349,14 +350,14 @@ test "a name in someone else's file can't send a command to my terminal" with sc
     write_file("r.json", with_scenes(10).replace("Port", `\u009d0;Hello\u009c`))
     process = start_on("r.json")
     set_scenes(process, 7)
-    expect_exit(process, "\x03\x03", 130)
+    expect_exit(process, "{ctrl_c}{ctrl_c}", 130)
     expect not process.terminal_output().contains("\u{9d}")
     expect process.terminal_output().contains(`"name": "\u009d0;Hello\u009c"`)
   })
 }
 
 test "Ctrl-C isn't a success" with scenarios {
-  with_machine(() => expect_exit(start_on("r.json"), "\x03", 130))
+  with_machine(() => expect_exit(start_on("r.json"), ctrl_c, 130))
 }
 
 // The keys that lead to a screen, and some words that it shows.
@@ -381,8 +382,8 @@ test "on any screen, Ctrl-C asks about changes, and a second one prints them" wi
     process = start_on("r.json")
     set_scenes(process, 7)
     press(process, keys, words)
-    press(process, "\x03", "has unsaved changes")
-    expect_exit(process, "\x03", 130)
+    press(process, ctrl_c, "has unsaved changes")
+    expect_exit(process, ctrl_c, 130)
     expect_printed_and_not_saved(process, 7)
   })
 }
@@ -392,13 +393,13 @@ test "on any screen, one Ctrl-C is enough if nothing has changed" with scenarios
   with_machine(() => {
     process = start_on("r.json")
     press(process, keys, words)
-    expect_exit(process, "\x03", 130)
+    expect_exit(process, ctrl_c, 130)
     expect not process.terminal_output().contains(`"scenes"`)
   })
 }
 
 test "Ctrl-C ends the program however the question came up" with scenarios {
-  keys = each("\x03\x03", "q\x03")
+  keys = each("{ctrl_c}{ctrl_c}", "q{ctrl_c}")
   with_machine(() => {
     process = start_on("r.json")
     set_scenes(process, 7)
@@ -411,10 +412,10 @@ test "Ctrl-C asks again once the question has been closed" with scenarios {
   with_machine(() => {
     process = start_on("r.json")
     set_scenes(process, 7)
-    press(process, "\x03", "has unsaved changes")
-    process.type_text("\x1b")
+    press(process, ctrl_c, "has unsaved changes")
+    process.type_text(escape)
     expect becomes_true(1s, () => not screen(process).contains("has unsaved changes"))
-    press(process, "\x03", "has unsaved changes")
+    press(process, ctrl_c, "has unsaved changes")
     expect_exit(process, "s", 0)
     expect read_file("r.json") == with_scenes(7)
   })

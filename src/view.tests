@@ -2,6 +2,7 @@
 import extra/tui { Frame }
 import ./by_hand { Reached, reachable_from }
 import ./change { Version }
+import ./keyboard { backspace, delete, down, end, escape, home, right, shift_down, shift_up, up }
 import ./model
 import ./recipe { Recipe, Source }
 import ./samples {
@@ -9,13 +10,6 @@ import ./samples {
   small_source,
 }
 import ./step { Kind, Radius, Step, Window }
-
-const down = "\x1b[B"
-const up = "\x1b[A"
-const home = "\x1b[H"
-const last_row = "\x1b[F"
-const right = "\x1b[C"
-const escape = "\x1b"
 
 fn render(edit session: ui.Session, edit app: App) -> Frame {
   session.render((edit provider) => with ui.View = edit provider { show(edit app, "r.json") })
@@ -357,7 +351,7 @@ test "withdrawing a swap and declaring it again leaves nothing to save" {
 }
 
 test "Shift with an arrow, Enter and Delete do the same as K, J, e and x" {
-  (key, letter) = each(("\x1b[1;2A", "K"), ("\x1b[1;2B", "J"), ("\r3\r", "e3\r"), ("\x1b[3~", "x"))
+  (key, letter) = each((shift_up, "K"), (shift_down, "J"), ("\r3\r", "e3\r"), (delete, "x"))
   var recipe = recipe_of([branch("A", 0, [:shrink(2), :smooth(2), :shrink(3)])])
   recipe.toggle_swap(:smooth, :shrink)
   var by_key = App.new(Night.of(recipe)), by_letter = App.new(Night.of(recipe))
@@ -387,7 +381,7 @@ test "a product is the same whichever of two shrinks comes first, though what's 
   )
   var app = App.new(Night.of(samples.declaring(recipe, [(:shrink, :shrink)])))
   (keys, source_reads) = each(("", "1002×1002 at 2004,2004"), ("K", "1000×1000 at 2005,2005"))
-  screen = press(edit app, [last_row, up, keys, last_row])
+  screen = press(edit app, [end, up, keys, end])
   expect shows(screen, "Gives 200×200 at 401,401") and shows(screen, "Products 76.8 MB in all")
   expect shows(press(edit app, [home]), "Must read {source_reads}")
 }
@@ -465,10 +459,13 @@ test "a typed name is refused just when it's another product's, and not this one
 test "a form stays open until its values are acceptable" {
   var app = App.new(Night.of(forked()))
   expect shows(press(edit app, ["e0\r"]), "Width must be a whole number from 1 to 10000000.")
-  expect shows(press(edit app, ["\x7f50\r"]), "the crops of Farm leave nothing of the scene.")
+  expect shows(
+    press(edit app, ["{backspace}50\r"]),
+    "the crops of Farm leave nothing of the scene.",
+  )
   expect app.night().recipe == forked()
 
-  _ = press(edit app, ["\x7f1\r"])
+  _ = press(edit app, ["{backspace}1\r"])
   expect app.night().recipe.source.width == 51 and app.dialog is none
 }
 
@@ -635,7 +632,7 @@ test "all of a proposal can be read by scrolling, however long the names are" {
 
 test "the last of 210 products in a proposal can be read" {
   var app = App.new(Night.of(samples.tiles()))
-  screen = press(edit app, ["l1000\r", "o", "\x1b[F"])
+  screen = press(edit app, ["l1000\r", "o", end])
   expect shows(screen, "Best found") and shows(screen, "Proposed 2.23 Tpx 981 MB")
   expect shows(screen, "│ Tile 209 (crop, ") and shows(screen, "enter take it")
 }
@@ -645,8 +642,8 @@ fn listed_lines(screen: Str) -> List<Text> {
   lines = screen.lines()
   first =
     (lines.find_where(line => line.contains("would change order")) else panic("it has a list")) + 1
-  end = (lines.find_where(line => line.contains("take it")) else panic("it has keys")) - 1
-  lines[first..end].map(
+  past_last = (lines.find_where(line => line.contains("take it")) else panic("it has keys")) - 1
+  lines[first..past_last].map(
     line => (line.split_text("│").list().max_by(part => part.size) else "")
       .replace(" ", "")
       .replace("┃", "")
@@ -665,7 +662,7 @@ fn marked(screen: Str) -> List<Text> {
 
 test "* pins a product or unpins it, which is unsaved, and can be undone and redone" {
   var app = App.new(Night.of(coast()))
-  screen = press(edit app, [last_row, "*"])
+  screen = press(edit app, [end, "*"])
   expect marked(screen) == ["Overview"] and screen.count("*") == 1 and screen.contains("unsaved")
   expect shows(screen, "Now 3.85 Tpx 3.46 GB") and app.night().recipe == pinning(coast(), [2])
 
@@ -678,7 +675,7 @@ test "* pins a product or unpins it, which is unsaved, and can be undone and red
 test "* on any other row gives a notice, and leaves undo and redo as they were" {
   var app = App.new(Night.of(coast()))
   row = each(0, 1, 3, 5, 8, 11)
-  screen = press(edit app, [last_row, "*u", home, down.repeat(row), "*"])
+  screen = press(edit app, [end, "*u", home, down.repeat(row), "*"])
   expect shows(screen, "Not changed: only a product can be pinned.")
   expect app.night().recipe == coast() and shows(press(edit app, ["u"]), "nothing to undo")
   expect marked(press(edit app, ["r"])) == ["Overview"]
