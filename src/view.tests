@@ -1,7 +1,6 @@
-// A Session runs the view with no terminal.
-import extra/tui { Frame }
 import ./by_hand { Reached, reachable_from }
 import ./change { Version }
+import ./interface/driver { app_for, changes, press, render, shows, tall, trends }
 import ./keyboard { backspace, delete, down, end, escape, home, right, shift_down, shift_up, up }
 import ./model
 import ./recipe { Recipe, Source }
@@ -11,28 +10,8 @@ import ./samples {
 }
 import ./step { Kind, Radius, Step, Window }
 
-fn render(edit session: ui.Session, edit app: App) -> Frame {
-  session.render((edit provider) => with ui.View = edit provider { show(edit app, "r.json") })
-}
-
-// Types each group of keys in turn, and returns the last screen.
-fn press(edit app: App, groups: [Str], size: (Int, Int) = (80, 24)) -> Text {
-  var session = ui.Session.new(size)
-  for keys in groups {
-    _ = render(edit session, edit app)
-    session.send_keys(keys)
-  }
-
-  render(edit session, edit app).text()
-}
-
-// Whether a line of the screen has these words, however they're spaced.
-fn shows(screen: Str, words: Str) -> Bool {
-  screen.lines().any(line => line.words().list().join(" ").contains(words))
-}
-
 test "the screen shows each row's areas and costs, and the night's totals" {
-  var app = App.new(Night.of(forked()))
+  var app = app_for(forked())
   screen = press(edit app, [down, down])
   expect shows(screen, "│ Smooth radius 2 74×44 100×100 2.50 Mpx 60.0 kB")
   expect shows(screen, "Must read 74×44 at 8,8")
@@ -43,7 +22,7 @@ test "the screen shows each row's areas and costs, and the night's totals" {
 
 test "the outline shows sides of more than five digits" {
   source = Source { ..small_source, width: 250_000, height: 120_000 }
-  var app = App.new(Night.of(recipe_of([branch("A", 0, [])], source)))
+  var app = app_for(recipe_of([branch("A", 0, [])], source))
   expect shows(press(edit app, []), "◆ A 250000×120000 250000×120000 300 Gpx")
 }
 
@@ -55,18 +34,18 @@ test "the panel says how much is needed of an image that has been cropped" {
     height: 12_000,
   })
 
-  var app = App.new(Night.of(recipe))
+  var app = app_for(recipe)
   screen = press(edit app, [down, down])
   expect shows(screen, "Receives 10000×10000 at 1000,1000") and shows(screen, "Needs 25% of that")
 }
 
 test "a huge rise in the work leaves room for the change in the peak" {
-  var app = App.new(Night.of(Recipe.new()))
+  var app = app_for(Recipe.new())
   expect shows(press(edit app, ["a2300\r"]), "Last change ▲ 181k× ▲ 100%")
 }
 
 test "the last level of a pyramid can be read in the outline" {
-  var app = App.new(Night.of(pyramid(16)))
+  var app = app_for(pyramid(16))
   expect shows(press(edit app, [down.repeat(31)]), "◆ Level 15 1×1 1×1")
 }
 
@@ -74,16 +53,13 @@ test "however deep a row is, the outline has room for a title of 20 characters" 
   levels: u8,
   choice: u16,
 ) {
-  var app = App.new(Night.of(pyramid(Int(levels) + 1)))
+  var app = app_for(pyramid(Int(levels) + 1))
   app.select(Int(choice) % app.night().rows.size)
   if app.stage().row.item is :product(_) { app.make(:rename_product("Eighteen character")) }
 
   areas = "{size_words(app.stage().must_read)} {size_words(app.stage().receives)}"
   expect shows(press(edit app, []), "{app.stage().row.item.title()} {areas}")
 }
-
-// A generated recipe has at most 91 rows, and they all fit here.
-const tall = (100, 106)
 
 fn size_words(area: Area) -> Text { "{area.x.end - area.x.start}×{area.y.end - area.y.start}" }
 
@@ -96,7 +72,7 @@ test "the areas and amounts on the screen are the model's" (
 ) {
   recipe = sketched(scene, sketches)
   (rows, workload) = (model.rows_of(recipe), model.workload_of(recipe))
-  var app = App.new(Night.of(recipe))
+  var app = app_for(recipe)
   screen = press(edit app, [down.repeat(choice % rows.size)], tall)
 
   // The title and the headings come first.
@@ -130,7 +106,7 @@ test "at any size, every figure is shown in full" (
   var recipe = recipe_of([branch("A", 0, []), branch("B", 0, [])], saved)
   recipe.toggle_swap(:crop, :smooth)
   recipe.toggle_swap(:smooth, :shrink)
-  var app = App.new(Night.of(recipe))
+  var app = app_for(recipe)
   app.make(:set_source(source))
   for step in steps { app.make(:add_step(:below, step)) }
   app.select(choice % app.night().rows.size)
@@ -157,27 +133,14 @@ test "at any size, every figure is shown in full" (
   }
 }
 
-fn changes(was: Totals, now: Totals) -> (Text, Text) {
-  (amounts.change(was.work, now.work), amounts.change(was.peak_storage, now.peak_storage))
-}
-
-// How the work and the peak differ between two recipes, by the model.
-fn trends(before: Recipe, after: Recipe) -> (Text, Text) {
-  changes(model.workload_of(before).totals, model.workload_of(after).totals)
-}
-
 test "a key is previewed just when it would work, and then does what the preview said" (
   scene: Scene,
   sketches: List<Sketch>,
   choice: u8,
 ) {
   (key, title) = each(("K", "K up"), ("J", "J down"), ("p", "p unshare"), ("m", "m merge"))
-  var recipe = sketched(scene, sketches)
-  for first, a in Kind.all {
-    for b in Kind.all[first..] { recipe.toggle_swap(a, b) }
-  }
-
-  var app = App.new(Night.of(recipe))
+  recipe = samples.all_declared(sketched(scene, sketches))
+  var app = app_for(recipe)
   before = press(edit app, [down.repeat(choice % app.night().rows.size)], tall)
   var after = press(edit app, [key], tall)
   if app.dialog is some(:merge(_)) { after = press(edit app, ["\r"], tall) }
@@ -192,7 +155,7 @@ test "a key is previewed just when it would work, and then does what the preview
 }
 
 test "the totals are compared with those before the last change, and with the saved ones" {
-  var app = App.new(Night.of(forked()))
+  var app = app_for(forked())
   _ = press(edit app, [down, "m"])
   merged = copy app.night().recipe
   screen = press(edit app, [down, "x"])
@@ -209,7 +172,7 @@ test "the totals are compared with those before the last change, and with the sa
 
 // With Map first, the peak is at its shrink: two whole images and 25×25 pixels, or 41,250 bytes.
 test "running a branch later changes the peak, and that can be undone and redone" {
-  var app = App.new(Night.of(forked()))
+  var app = app_for(forked())
   screen = press(edit app, [down, "]"])
   expect shows(screen, "Last change same ▼ 31.3%") and app.current.selected == 4
   expect shows(press(edit app, ["]"]), "Not changed: no branch beside this one runs after it.")
@@ -220,13 +183,13 @@ test "running a branch later changes the peak, and that can be undone and redone
 }
 
 test "[ takes back what ] did" {
-  var app = App.new(Night.of(forked()))
+  var app = app_for(forked())
   expect shows(press(edit app, [down, "]["]), "Now 2.92 Mpx 60.0 kB")
   expect app.night().recipe == forked() and not app.has_unsaved_changes()
 }
 
 test "what's redone can be undone again, and a form that changed nothing isn't a step to undo" {
-  var app = App.new(Night.of(forked()))
+  var app = app_for(forked())
   _ = press(edit app, [down, "]ur", "e\r", "u"])
   expect app.night().recipe == forked()
 }
@@ -244,7 +207,7 @@ test "yellow marks spare pixels, a quarter or more of the work, and the peak" {
 }
 
 test "a wide screen has a map of the selected row" {
-  var app = App.new(Night.of(forked()))
+  var app = app_for(forked())
   expect not press(edit app, [], (109, 24)).contains("cut off")
   expect press(edit app, [], (110, 24)).contains("████████")
 
@@ -253,12 +216,12 @@ test "a wide screen has a map of the selected row" {
 }
 
 test "a new change leaves nothing to redo" {
-  var app = App.new(Night.of(forked()))
+  var app = app_for(forked())
   expect shows(press(edit app, [down, "]u]r"]), "There's nothing to redo.")
 }
 
 test "matching steps are marked, and a merge is previewed before it's made" {
-  var app = App.new(Night.of(forked()))
+  var app = app_for(forked())
   screen = press(edit app, [down])
   expect shows(screen, "├ ≡ Calibrate 105%") and shows(screen, "└ ≡ Calibrate 105%")
   expect shows(screen, "m merge work ▼ 3.4%, peak ▼ 32%")
@@ -274,7 +237,7 @@ test "matching steps are marked, and a merge is previewed before it's made" {
 
 test "with several matches, a dialog asks which to merge with" {
   recipe = recipe_of(["A", "B", "C"].map(name => branch(name, 0, [:smooth(1)])))
-  var app = App.new(Night.of(recipe))
+  var app = app_for(recipe)
   _ = press(edit app, [down, "m", escape])
   expect app.night().recipe == recipe and app.dialog is none
 
@@ -289,7 +252,7 @@ test "the merge dialog names each match, and previews the one that's chosen" {
     branch("Farm", 0, [crop(0, 0, 50, 50), crop(40, 40, 10, 10)]),
     branch("Town", 0, [crop(0, 0, 50, 50), crop(0, 0, 10, 10)]),
   ])
-  var app = App.new(Night.of(recipe))
+  var app = app_for(recipe)
   choice = each(0, 1)
   screen = press(edit app, [down, "m", down.repeat(choice)])
   expect shows(screen, "│ Farm │") and shows(screen, "│ Town │") and not shows(screen, "│ Port │")
@@ -310,21 +273,21 @@ test "the merge dialog gives a position just for a name that's on several produc
     branch("Port", 0, [:smooth(1)]),
     branch("port", 0, [:smooth(1)]),
   ])
-  var app = App.new(Night.of(recipe))
+  var app = app_for(recipe)
   screen = press(edit app, [down.repeat(3), "m"])
   expect shows(screen, each("│ Farm (product 3) │", "│ Port (product 5) │", "│ port │"))
 }
 
 test "a name of any length leaves room for its position in the merge dialog" {
   name = each("Port", "港").repeat(each(1, 13, 14, 27, 100))
-  var app = App.new(Night.of(recipe_of(List.filled(3, branch(name, 0, [:smooth(1)])))))
+  var app = app_for(recipe_of(List.filled(3, branch(name, 0, [:smooth(1)]))))
   screen = press(edit app, [down, "m"])
   expect shows(screen, " (product 2) │") and shows(screen, " (product 3) │")
 }
 
 test "each cell of the grid declares the pair of its row and column, and no other" {
   (row, column) = (each(0..Kind.all.size), each(0..Kind.all.size))
-  var app = App.new(Night.of(forked()))
+  var app = app_for(forked())
   screen = press(edit app, ["d", down.repeat(row) + right.repeat(column), " "])
   expect shows(screen, "Crop Smooth Sharpen Shrink Calibrate")
   for i, a in Kind.all {
@@ -346,7 +309,7 @@ test "withdrawing a swap and declaring it again leaves nothing to save" {
   var recipe = forked()
   recipe.toggle_swap(:crop, :smooth)
   recipe.toggle_swap(:crop, :shrink)
-  var app = App.new(Night.of(recipe))
+  var app = app_for(recipe)
   expect not press(edit app, ["d", right, "  ", escape]).contains("unsaved")
 }
 
@@ -354,14 +317,14 @@ test "Shift with an arrow, Enter and Delete do the same as K, J, e and x" {
   (key, letter) = each((shift_up, "K"), (shift_down, "J"), ("\r3\r", "e3\r"), (delete, "x"))
   var recipe = recipe_of([branch("A", 0, [:shrink(2), :smooth(2), :shrink(3)])])
   recipe.toggle_swap(:smooth, :shrink)
-  var by_key = App.new(Night.of(recipe)), by_letter = App.new(Night.of(recipe))
+  var by_key = app_for(recipe), by_letter = app_for(recipe)
   _ = press(edit by_key, [down, down, key])
   _ = press(edit by_letter, [down, down, letter])
   expect by_key.night().recipe == by_letter.night().recipe and by_key.has_unsaved_changes()
 }
 
 test "a crop moves up once that's declared safe, and the work falls" {
-  var app = App.new(Night.of(recipe_of([branch("A", 0, [:smooth(2), crop(10, 10, 20, 20)])])))
+  var app = app_for(recipe_of([branch("A", 0, [:smooth(2), crop(10, 10, 20, 20)])]))
   refused = press(edit app, [down, down, "K"])
   expect shows(refused, "smooth and crop aren't declared safe")
     and not refused.contains("K up work")
@@ -379,7 +342,7 @@ test "a product is the same whichever of two shrinks comes first, though what's 
     [branch("Tile", 0, [crop(2005, 2005, 1000, 1000), :shrink(2), :shrink(2.5)])],
     coast().source,
   )
-  var app = App.new(Night.of(samples.declaring(recipe, [(:shrink, :shrink)])))
+  var app = app_for(samples.declaring(recipe, [(:shrink, :shrink)]))
   (keys, source_reads) = each(("", "1002×1002 at 2004,2004"), ("K", "1000×1000 at 2005,2005"))
   screen = press(edit app, [end, up, keys, end])
   expect shows(screen, "Gives 200×200 at 401,401") and shows(screen, "Products 76.8 MB in all")
@@ -387,7 +350,7 @@ test "a product is the same whichever of two shrinks comes first, though what's 
 }
 
 test "a recipe is built from nothing" {
-  var app = App.new(Night.of(Recipe.new()))
+  var app = app_for(Recipe.new())
   _ = press(edit app, ["e100\t100\t2\t10\r", "a5105\r", "a2\r", "a110\t10\t20\t20\r"])
   _ = press(edit app, [down, "ePort\r", up, up, "nFarm\r", "a150\t40\t30\t10\r"])
   _ = press(edit app, [home, "nMap\r", "i44\r", "i5105\r"])
@@ -399,14 +362,14 @@ fn names(app: App) -> List<Text> {
 }
 
 test "after a product is removed, the next one isn't given a name that's taken" {
-  var app = App.new(Night.of(Recipe.new()))
+  var app = app_for(Recipe.new())
   _ = press(edit app, ["n\r", "n\r", home, down, "x", "n\r"])
   expect names(app) == ["Product 2", "Product 3", "Product 4"]
 }
 
 test "a suggested name is never another product's" (numbers: List<u8>) {
   taken: List<Text> = ["A"] + numbers.map(number => "Product {number % 12}")
-  var app = App.new(Night.of(recipe_of(taken.map(name => branch(name, 0, [])))))
+  var app = app_for(recipe_of(taken.map(name => branch(name, 0, []))))
   _ = press(edit app, ["n\r"])
   expect names(app)[..taken.size] == taken and not taken.has(names(app)[taken.size])
 }
@@ -414,7 +377,7 @@ test "a suggested name is never another product's" (numbers: List<u8>) {
 const name_is_taken = "Not changed: another product has that name."
 
 test "a new product can't have another's name, though it may differ just in case" {
-  var app = App.new(Night.of(coast()))
+  var app = app_for(coast())
   screen = press(edit app, ["nHarbor\r"])
   expect shows(screen, name_is_taken) and shows(screen, "New product")
   expect not app.has_unsaved_changes()
@@ -424,7 +387,7 @@ test "a new product can't have another's name, though it may differ just in case
 }
 
 test "a product can't be given another's name until that one is removed" {
-  var app = App.new(Night.of(coast()))
+  var app = app_for(coast())
   expect shows(press(edit app, [down.repeat(9), "e Harbor \r"]), name_is_taken)
   expect app.dialog is some(:form(_)) and app.night().recipe == coast()
 
@@ -446,7 +409,7 @@ test "a typed name is refused just when it's another product's, and not this one
   (key, padding) = (each("n", "e"), each("", " "))
   before = (others.first_items(4) + [own]).map(at => "{names_to_try[at % names_to_try.size]}")
   name = names_to_try[choice % names_to_try.size]
-  var app = App.new(Night.of(recipe_of(before.map(each_name => branch(each_name, 0, [])))))
+  var app = app_for(recipe_of(before.map(each_name => branch(each_name, 0, []))))
   screen = press(edit app, [down.repeat(before.size), "{key}{padding}{name}{padding}\r"])
 
   is_refused = before.has(name) and not (key == "e" and before[before.size - 1] == name)
@@ -457,7 +420,7 @@ test "a typed name is refused just when it's another product's, and not this one
 }
 
 test "a form stays open until its values are acceptable" {
-  var app = App.new(Night.of(forked()))
+  var app = app_for(forked())
   expect shows(press(edit app, ["e0\r"]), "Width must be a whole number from 1 to 10000000.")
   expect shows(
     press(edit app, ["{backspace}50\r"]),
@@ -470,7 +433,7 @@ test "a form stays open until its values are acceptable" {
 }
 
 test "the panel shows any limit, and by how much the peak is over it" {
-  var app = App.new(Night.of(quarters()))
+  var app = app_for(quarters())
   screen = press(edit app, [])
   expect shows(screen, "Now 514 Mpx 9.00 MB") and not screen.contains("Limit")
 
@@ -486,19 +449,19 @@ test "the panel shows any limit, and by how much the peak is over it" {
 }
 
 test "a change of the limit is unsaved, and can be undone" {
-  var app = App.new(Night.of(quarters()))
+  var app = app_for(quarters())
   expect press(edit app, [down, "l8\r", "l\r"]).contains("unsaved") and app.current.selected == 1
   expect not press(edit app, ["u"]).contains("unsaved") and app.night().recipe == quarters()
   expect shows(press(edit app, ["r"]), "Limit 8.00 MB")
 }
 
 test "no change is refused for being over the limit" {
-  var app = App.new(Night.of(quarters()))
+  var app = app_for(quarters())
   expect shows(press(edit app, ["l9\r", "e\t\t2\r"]), "over by 9.00 MB")
 }
 
 test "the limit's form stays open until it has a whole number in range" {
-  var app = App.new(Night.of(quarters()))
+  var app = app_for(quarters())
   screen = press(edit app, ["l{each("1.5", "-1", "1000000001", "6.0", "1e3")}\r"])
   expect shows(screen, "must be a whole number from 0 to 1000000000")
   expect app.dialog is some(:form(_)) and app.night().recipe == quarters()
@@ -507,7 +470,7 @@ test "the limit's form stays open until it has a whole number in range" {
 const nothing_is_better = "No arrangement is better than this one."
 
 test "a proposal shows its figures and the products to check again, and Escape changes nothing" {
-  var app = App.new(Night.of(coast()))
+  var app = app_for(coast())
   screen = press(edit app, [down, "o"])
   expect shows(screen, "│ Now 3.85 Tpx 3.46 GB │") and shows(screen, "│ Proposed 359 Gpx 2.30 GB │")
   expect shows(screen, "Best possible") and not screen.contains("over by")
@@ -521,7 +484,7 @@ test "a proposal shows its figures and the products to check again, and Escape c
 }
 
 test "a proposal is taken as one change, which selects Source" {
-  var app = App.new(Night.of(coast()))
+  var app = app_for(coast())
   expect shows(press(edit app, [down, down, "o", "\r"]), "Now 359 Gpx 2.30 GB")
   expect app.night().workload.totals.work == 359_064_406_080 and app.current.selected == 0
   expect app.night().rows.count(row => row.item is :step(:calibrate(_))) == 1
@@ -532,13 +495,13 @@ test "a proposal is taken as one change, which selects Source" {
 }
 
 test "neither finding nothing nor closing a proposal loses what there is to redo" {
-  var app = App.new(Night.of(coast()))
+  var app = app_for(coast())
   expect shows(press(edit app, ["o\r", "l5\r", "uu", "o", escape, "r", "o"]), nothing_is_better)
   expect shows(press(edit app, ["r"]), "Limit 5.00 MB")
 }
 
 test "a proposal says by how much it's over the limit, if it is" {
-  var app = App.new(Night.of(quarters()))
+  var app = app_for(quarters())
   fitting = press(edit app, ["l8\r", "o"])
   expect shows(fitting, "│ Proposed 114 Mpx 8.00 MB │") and not shows(fitting, "│ over by")
   expect shows(fitting, "No product's steps would change order.")
@@ -556,7 +519,7 @@ test "a proposal shows a gain that's too small for its figures" {
     ],
     samples.large_source,
   )
-  var app = App.new(Night.of(samples.declaring(recipe, [(:crop, :calibrate)])))
+  var app = app_for(samples.declaring(recipe, [(:crop, :calibrate)]))
   screen = press(edit app, ["o"])
   expect shows(screen, "│ Now 1.06 Tpx 1.93 GB │")
     and shows(screen, "│ Proposed 1.06 Tpx 1.93 GB │")
@@ -564,7 +527,7 @@ test "a proposal shows a gain that's too small for its figures" {
 }
 
 test "a proposal shows the work that it adds in order to fit" {
-  var app = App.new(Night.of(quarters()))
+  var app = app_for(quarters())
   screen = press(edit app, ["o\r", "l7\r", "o"])
   expect shows(screen, "│ Now 114 Mpx 8.00 MB │") and shows(screen, "│ Proposed 139 Mpx 6.00 MB │")
   expect shows(screen, "│ Change ▲ 22% ▼ 24.9% │")
@@ -582,7 +545,7 @@ test "right under a proposal's figures is how they change, and that's never noth
     recipe.source = Source { ..recipe.source, width: 1_000_000, height: 1_000_000 }
   }
 
-  var app = App.new(Night.of(recipe))
+  var app = app_for(recipe)
   lines = press(edit app, ["o"]).lines().map(line => "{line}")
   proposed = lines.find_where(line => shows(line, "│ Proposed ")) else return
   _ = press(edit app, ["\r"])
@@ -600,7 +563,7 @@ test "a proposal tells equal names apart, and steps of one kind" {
     branch("Port", 0, []),
     branch("Port", 0, [:smooth(3), :smooth(1), crop(10, 10, 20, 20)]),
   ])
-  var app = App.new(Night.of(samples.all_declared(recipe)))
+  var app = app_for(samples.all_declared(recipe))
   expect shows(press(edit app, ["o"]), "Port (product 2) (crop, smooth radius 1, smooth radius 3)")
 }
 
@@ -612,7 +575,7 @@ test "all of a proposal can be read by scrolling, however long the names are" {
     branch("{name}", 0, steps),
     branch("{name} end", 0, steps),
   ])
-  var app = App.new(Night.of(samples.all_declared(recipe))), session = ui.Session.new((80, 24))
+  var app = app_for(samples.all_declared(recipe)), session = ui.Session.new((80, 24))
   _ = press(edit app, ["l1\r", "e\t\t10000\r", "o"])
 
   // Each press of ↓ brings in one more line at the bottom of the list, until the last.
@@ -631,7 +594,7 @@ test "all of a proposal can be read by scrolling, however long the names are" {
 }
 
 test "the last of 210 products in a proposal can be read" {
-  var app = App.new(Night.of(samples.tiles()))
+  var app = app_for(samples.tiles())
   screen = press(edit app, ["l1000\r", "o", end])
   expect shows(screen, "Best found") and shows(screen, "Proposed 2.23 Tpx 981 MB")
   expect shows(screen, "│ Tile 209 (crop, ") and shows(screen, "enter take it")
@@ -651,7 +614,7 @@ fn listed_lines(screen: Str) -> List<Text> {
 }
 
 test "a recipe that's too large to search gets a notice" {
-  var app = App.new(Night.of(pyramid(12)))
+  var app = app_for(pyramid(12))
   expect shows(press(edit app, ["o"]), "the most is 500 products of 10 steps each.")
 }
 
@@ -661,7 +624,7 @@ fn marked(screen: Str) -> List<Text> {
 }
 
 test "* pins a product or unpins it, which is unsaved, and can be undone and redone" {
-  var app = App.new(Night.of(coast()))
+  var app = app_for(coast())
   screen = press(edit app, [end, "*"])
   expect marked(screen) == ["Overview"] and screen.count("*") == 1 and screen.contains("unsaved")
   expect shows(screen, "Now 3.85 Tpx 3.46 GB") and app.night().recipe == pinning(coast(), [2])
@@ -673,7 +636,7 @@ test "* pins a product or unpins it, which is unsaved, and can be undone and red
 }
 
 test "* on any other row gives a notice, and leaves undo and redo as they were" {
-  var app = App.new(Night.of(coast()))
+  var app = app_for(coast())
   row = each(0, 1, 3, 5, 8, 11)
   screen = press(edit app, [end, "*u", home, down.repeat(row), "*"])
   expect shows(screen, "Not changed: only a product can be pinned.")
@@ -682,7 +645,7 @@ test "* on any other row gives a notice, and leaves undo and redo as they were" 
 }
 
 test "a pinned product's steps move by hand, and o then arranges the others" {
-  var app = App.new(Night.of(coast()))
+  var app = app_for(coast())
   expect shows(press(edit app, [down.repeat(4), "*", up]), "K up work ▼")
   moved = press(edit app, ["K"])
   expect shows(moved, "Now 1.16 Tpx 2.49 GB") and marked(moved) == ["Harbor"]
@@ -696,21 +659,21 @@ test "a pinned product's steps move by hand, and o then arranges the others" {
 }
 
 test "once a tile is unpinned, o proposes what it did before" {
-  var app = App.new(Night.of(samples.tiles()))
+  var app = app_for(samples.tiles())
   expect shows(press(edit app, [down.repeat(4), "*o"]), "Proposed 7.21 Tpx")
   screen = press(edit app, [escape, "*o"])
   expect shows(screen, "Proposed 1.61 Tpx") and shows(screen, "│ Tile 0 (")
 }
 
 test "a proposal says by how much a pin leaves the peak over the limit" {
-  var app = App.new(Night.of(samples.tiles()))
+  var app = app_for(samples.tiles())
   screen = press(edit app, ["l1000\r", down.repeat(8), "*o"])
   expect shows(screen, "│ Proposed 1.61 Tpx 1.93 GB │") and shows(screen, "│ over by 929 MB │")
   expect app.night().recipe.branches[1].product.is_pinned and not screen.contains("Tile 1 (")
 }
 
 test "a proposal with pins, a limit that isn't met and a long list fits 80×24" {
-  var app = App.new(Night.of(pinning(samples.tiles(), [1, 2])))
+  var app = app_for(pinning(samples.tiles(), [1, 2]))
   screen = press(edit app, ["l1000\r", "o"])
   expect shows(screen, "with 2 pins ─") and shows(screen, "│ Proposed 1.61 Tpx 1.93 GB │")
   expect shows(screen, "│ Change ▼ 99.4% ▼ 33.3% │")
@@ -728,7 +691,7 @@ fn keys_to_select(app: App, name: Str) -> Text {
 }
 
 test "o mentions the pins for as long as there are any" {
-  var app = App.new(Night.of(coast()))
+  var app = app_for(coast())
   screen = press(edit app, [down.repeat(4), "*o"])
   expect shows(screen, "Best possible with 1 pin ─") and shows(screen, "Proposed 3.04 Tpx 2.30 GB")
   expect shows(screen, "│ Change ▼ 20.9% ▼ 33.3% │")
@@ -748,7 +711,7 @@ test "an answer that isn't certain mentions the pins too" {
     (3, "Best found with 3 pins ─", "No better arrangement that keeps to your pins was found."),
   )
   recipe = recipe_of(List.filled(20, branch("A", 0, [:smooth(2)])))
-  var app = App.new(Night.of(pinning(recipe, List.filled_by(pins, at => Size(at)))))
+  var app = app_for(pinning(recipe, List.filled_by(pins, at => Size(at))))
   expect shows(press(edit app, ["o"]), title) and shows(press(edit app, ["\r", "o"]), notice)
 }
 
@@ -758,7 +721,7 @@ test "unless o speaks of pins, what it calls the best is the best that the keys 
 ) {
   var free = samples.drawn(seed, [3, 2])
   free.storage_limit_mb = limit
-  var app = App.new(Night.of(each(copy free, samples.partly_pinned(seed, free))))
+  var app = app_for(each(copy free, samples.partly_pinned(seed, free)))
   pins = app.night().recipe.branches.count(each_branch => each_branch.product.is_pinned)
   best = reachable_from(free).min_by(other => other.grade(free))?.totals
 
@@ -776,7 +739,7 @@ test "a pin's mark shows however long the name is, however deep the row and larg
   name = each("W", "港", "* ").repeat(each(1, 200))
   var recipe = pyramid(each(1, 7, 120))
   recipe.source = Source { ..small_source, width: 10_000_000, height: 10_000_000 }
-  var app = App.new(Night.of(recipe))
+  var app = app_for(recipe)
   size = (each(80, 110), 24)
   app.select(app.night().rows.size - 1)
   app.make(:rename_product(name))
@@ -785,13 +748,13 @@ test "a pin's mark shows however long the name is, however deep the row and larg
 }
 
 test "the hints at the bottom take one line of 80 columns" {
-  var app = App.new(Night.of(forked()))
+  var app = app_for(forked())
   hints = press(edit app, []).lines()[23]
   expect hints.starts_with("? keys") and hints.ends_with("q quit")
 }
 
 test "? lists the keys" {
-  var app = App.new(Night.of(forked()))
+  var app = app_for(forked())
   screen = press(edit app, ["?"])
   expect shows(screen, "[ ] run this branch earlier or later") and shows(screen, "l set a limit")
   expect shows(screen, "o propose the best") and shows(screen, "escape close")
@@ -801,7 +764,7 @@ test "? lists the keys" {
 }
 
 test "x removes a step or a product, but not the source" {
-  var app = App.new(Night.of(forked()))
+  var app = app_for(forked())
   expect shows(press(edit app, ["x"]), "the source can't be removed")
   expect not press(edit app, [down, down, "x"]).contains("Smooth")
   expect not press(edit app, [down, "x"]).contains("Port")
@@ -845,7 +808,7 @@ const keys_to_try: [Str] = [
 ]
 
 test "whatever is pressed, undo leads back to the start" (choices: List<u8>) {
-  var app = App.new(Night.of(forked()))
+  var app = app_for(forked())
   _ = press(edit app, choices.first_items(60).map(choice => keys_to_try[choice % keys_to_try.size]))
   while app.totals_before_last_change() is not none { app.undo() }
   expect app.night().recipe == forked()
@@ -854,7 +817,7 @@ test "whatever is pressed, undo leads back to the start" (choices: List<u8>) {
 test "undo and redo bring back each night just as it was left, with its selected row" (
   choices: List<u8>,
 ) {
-  var app = App.new(Night.of(samples.all_declared(forked()))), left = List<Version>()
+  var app = app_for(samples.all_declared(forked())), left = List<Version>()
   for choice in choices.first_items(40) {
     (before, key) = (copy app.current, keys_to_try[choice % keys_to_try.size])
     if key is "u" | "r" { continue }
@@ -877,6 +840,6 @@ test "undo and redo bring back each night just as it was left, with its selected
 }
 
 test "a screen of any size can be drawn" (columns: u8, rows: u8) {
-  var app = App.new(Night.of(forked())), session = ui.Session.new((Int(columns), Int(rows)))
+  var app = app_for(forked()), session = ui.Session.new((Int(columns), Int(rows)))
   _ = render(edit session, edit app)
 }
