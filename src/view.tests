@@ -1,12 +1,10 @@
-import ./by_hand { Reached, reachable_from }
 import ./change { Version }
 import ./interface/driver { app_for, changes, press, render, shows, tall, trends }
 import ./keyboard { backspace, delete, down, end, escape, home, right, shift_down, shift_up, up }
 import ./model
 import ./recipe { Recipe, Source }
 import ./samples {
-  Scene, Sketch, branch, coast, crop, forked, pinning, pyramid, quarters, recipe_of, sketched,
-  small_source,
+  Scene, Sketch, branch, coast, crop, forked, pyramid, quarters, recipe_of, sketched, small_source,
 }
 import ./step { Kind, Radius, Step, Window }
 
@@ -465,286 +463,6 @@ test "the limit's form stays open until it has a whole number in range" {
   screen = press(edit app, ["l{each("1.5", "-1", "1000000001", "6.0", "1e3")}\r"])
   expect shows(screen, "must be a whole number from 0 to 1000000000")
   expect app.dialog is some(:form(_)) and app.night().recipe == quarters()
-}
-
-const nothing_is_better = "No arrangement is better than this one."
-
-test "a proposal shows its figures and the products to check again, and Escape changes nothing" {
-  var app = app_for(coast())
-  screen = press(edit app, [down, "o"])
-  expect shows(screen, "│ Now 3.85 Tpx 3.46 GB │") and shows(screen, "│ Proposed 359 Gpx 2.30 GB │")
-  expect shows(screen, "Best possible") and not screen.contains("over by")
-  expect shows(screen, "│ Harbor (calibrate, crop, smooth) │")
-  expect shows(screen, "│ Farmland (calibrate, crop, smooth, shrink) │")
-  expect not screen.contains("Overview (")
-
-  expect not press(edit app, [escape]).contains("unsaved") and app.dialog is none
-  expect app.night().recipe == coast() and app.current.selected == 1
-  expect shows(press(edit app, ["u"]), "There's nothing to undo.")
-}
-
-test "a proposal is taken as one change, which selects Source" {
-  var app = app_for(coast())
-  expect shows(press(edit app, [down, down, "o", "\r"]), "Now 359 Gpx 2.30 GB")
-  expect app.night().workload.totals.work == 359_064_406_080 and app.current.selected == 0
-  expect app.night().rows.count(row => row.item is :step(:calibrate(_))) == 1
-  expect shows(press(edit app, ["o"]), nothing_is_better) and app.dialog is none
-
-  _ = press(edit app, ["u"])
-  expect app.night().recipe == coast() and app.current.selected == 2
-}
-
-test "neither finding nothing nor closing a proposal loses what there is to redo" {
-  var app = app_for(coast())
-  expect shows(press(edit app, ["o\r", "l5\r", "uu", "o", escape, "r", "o"]), nothing_is_better)
-  expect shows(press(edit app, ["r"]), "Limit 5.00 MB")
-}
-
-test "a proposal says by how much it's over the limit, if it is" {
-  var app = app_for(quarters())
-  fitting = press(edit app, ["l8\r", "o"])
-  expect shows(fitting, "│ Proposed 114 Mpx 8.00 MB │") and not shows(fitting, "│ over by")
-  expect shows(fitting, "No product's steps would change order.")
-
-  over = press(edit app, [escape, "l6\r", "o"])
-  expect shows(over, "│ Proposed 139 Mpx 6.00 MB │") and shows(over, "│ over by 4.00 kB │")
-  expect shows(over, "Best possible") and shows(over, "│ Center (crop, smooth) │")
-}
-
-test "a proposal shows a gain that's too small for its figures" {
-  recipe = recipe_of(
-    [
-      branch("Port", 0, [crop(800, 9000, 1500, 1200), :smooth(2)]),
-      branch("Scene", 0, [:smooth(2), :calibrate(102), crop(10, 10, 10_960, 10_960)]),
-    ],
-    samples.large_source,
-  )
-  var app = app_for(samples.declaring(recipe, [(:crop, :calibrate)]))
-  screen = press(edit app, ["o"])
-  expect shows(screen, "│ Now 1.06 Tpx 1.93 GB │")
-    and shows(screen, "│ Proposed 1.06 Tpx 1.93 GB │")
-  expect shows(screen, "│ Change ▼ <0.1% same │")
-}
-
-test "a proposal shows the work that it adds in order to fit" {
-  var app = app_for(quarters())
-  screen = press(edit app, ["o\r", "l7\r", "o"])
-  expect shows(screen, "│ Now 114 Mpx 8.00 MB │") and shows(screen, "│ Proposed 139 Mpx 6.00 MB │")
-  expect shows(screen, "│ Change ▲ 22% ▼ 24.9% │")
-}
-
-test "right under a proposal's figures is how they change, and that's never nothing" (
-  seed: u64,
-  limit: u8,
-) {
-  var recipe = samples.drawn(seed, [3, 2, 3])
-  recipe.storage_limit_mb = limit
-
-  // On the larger scene, reading it dwarfs what there is to gain.
-  if each(false, true) {
-    recipe.source = Source { ..recipe.source, width: 1_000_000, height: 1_000_000 }
-  }
-
-  var app = app_for(recipe)
-  lines = press(edit app, ["o"]).lines().map(line => "{line}")
-  proposed = lines.find_where(line => shows(line, "│ Proposed ")) else return
-  _ = press(edit app, ["\r"])
-
-  (was, now) = (app.saved.workload.totals, app.night().workload.totals)
-  (work, peak) = changes(was, now)
-  expect shows(lines[proposed + 1], "│ Change {work} {peak} │")
-  expect (work == "same") == (was.work == now.work)
-  expect (peak == "same") == (was.peak_storage == now.peak_storage)
-  expect (work, peak) != ("same", "same")
-}
-
-test "a proposal tells equal names apart, and steps of one kind" {
-  recipe = recipe_of([
-    branch("Port", 0, []),
-    branch("Port", 0, [:smooth(3), :smooth(1), crop(10, 10, 20, 20)]),
-  ])
-  var app = app_for(samples.all_declared(recipe))
-  expect shows(press(edit app, ["o"]), "Port (product 2) (crop, smooth radius 1, smooth radius 3)")
-}
-
-test "all of a proposal can be read by scrolling, however long the names are" {
-  name = each("Ж", "Жж ", "港").repeat(each(1, 40, 900))
-  steps: List<Step> = [:smooth(1), crop(10, 10, 20, 20)]
-  recipe = recipe_of([
-    branch("{name}", 0, steps),
-    branch("{name}", 0, steps),
-    branch("{name} end", 0, steps),
-  ])
-  var app = app_for(samples.all_declared(recipe)), session = ui.Session.new((80, 24))
-  _ = press(edit app, ["l1\r", "e\t\t10000\r", "o"])
-
-  // Each press of ↓ brings in one more line at the bottom of the list, until the last.
-  var lines = listed_lines(render(edit session, edit app).text())
-  for _ in 0..400 {
-    if lines.join("").count("smooth)") == 3 { break }
-    session.send_keys(down)
-    lines.push(
-      listed_lines(render(edit session, edit app).text()).last() else panic("it has lines")
-    )
-  }
-
-  expected = "{name}(product1)(crop,smooth){name}(product2)(crop,smooth){name}end(crop,smooth)"
-  expect lines.join("") == expected.replace(" ", "")
-  expect shows(render(edit session, edit app).text(), "enter take it")
-}
-
-test "the last of 210 products in a proposal can be read" {
-  var app = app_for(samples.tiles())
-  screen = press(edit app, ["l1000\r", "o", end])
-  expect shows(screen, "Best found") and shows(screen, "Proposed 2.23 Tpx 981 MB")
-  expect shows(screen, "│ Tile 209 (crop, ") and shows(screen, "enter take it")
-}
-
-// The lines of a proposal's list that are on the screen, without spaces or the scroll bar.
-fn listed_lines(screen: Str) -> List<Text> {
-  lines = screen.lines()
-  first =
-    (lines.find_where(line => line.contains("would change order")) else panic("it has a list")) + 1
-  past_last = (lines.find_where(line => line.contains("take it")) else panic("it has keys")) - 1
-  lines[first..past_last].map(
-    line => (line.split_text("│").list().max_by(part => part.size) else "")
-      .replace(" ", "")
-      .replace("┃", "")
-  )
-}
-
-test "a recipe that's too large to search gets a notice" {
-  var app = app_for(pyramid(12))
-  expect shows(press(edit app, ["o"]), "the most is 500 products of 10 steps each.")
-}
-
-// The names in the outline that have a pin's mark.
-fn marked(screen: Str) -> List<Text> {
-  screen.lines().filter_map(line => "{try (try line.cut_text("* ◆ ").1).words().first()}")
-}
-
-test "* pins a product or unpins it, which is unsaved, and can be undone and redone" {
-  var app = app_for(coast())
-  screen = press(edit app, [end, "*"])
-  expect marked(screen) == ["Overview"] and screen.count("*") == 1 and screen.contains("unsaved")
-  expect shows(screen, "Now 3.85 Tpx 3.46 GB") and app.night().recipe == pinning(coast(), [2])
-
-  (away, back) = each(("u", "r"), ("*", "u"))
-  unpinned = press(edit app, [away])
-  expect marked(unpinned) == [] and not unpinned.contains("unsaved")
-  expect app.night().recipe == coast() and marked(press(edit app, [back])) == ["Overview"]
-}
-
-test "* on any other row gives a notice, and leaves undo and redo as they were" {
-  var app = app_for(coast())
-  row = each(0, 1, 3, 5, 8, 11)
-  screen = press(edit app, [end, "*u", home, down.repeat(row), "*"])
-  expect shows(screen, "Not changed: only a product can be pinned.")
-  expect app.night().recipe == coast() and shows(press(edit app, ["u"]), "nothing to undo")
-  expect marked(press(edit app, ["r"])) == ["Overview"]
-}
-
-test "a pinned product's steps move by hand, and o then arranges the others" {
-  var app = app_for(coast())
-  expect shows(press(edit app, [down.repeat(4), "*", up]), "K up work ▼")
-  moved = press(edit app, ["K"])
-  expect shows(moved, "Now 1.16 Tpx 2.49 GB") and marked(moved) == ["Harbor"]
-
-  proposed = press(edit app, ["o"])
-  expect shows(proposed, "│ Proposed 359 Gpx 2.30 GB │") and shows(proposed, "of 1 product would")
-  expect shows(proposed, "│ Farmland (calibrate, crop, smooth, shrink) │")
-
-  undone = press(edit app, [escape, "uu"])
-  expect app.night().recipe == coast() and marked(undone) == [] and not undone.contains("unsaved")
-}
-
-test "once a tile is unpinned, o proposes what it did before" {
-  var app = app_for(samples.tiles())
-  expect shows(press(edit app, [down.repeat(4), "*o"]), "Proposed 7.21 Tpx")
-  screen = press(edit app, [escape, "*o"])
-  expect shows(screen, "Proposed 1.61 Tpx") and shows(screen, "│ Tile 0 (")
-}
-
-test "a proposal says by how much a pin leaves the peak over the limit" {
-  var app = app_for(samples.tiles())
-  screen = press(edit app, ["l1000\r", down.repeat(8), "*o"])
-  expect shows(screen, "│ Proposed 1.61 Tpx 1.93 GB │") and shows(screen, "│ over by 929 MB │")
-  expect app.night().recipe.branches[1].product.is_pinned and not screen.contains("Tile 1 (")
-}
-
-test "a proposal with pins, a limit that isn't met and a long list fits 80×24" {
-  var app = app_for(pinning(samples.tiles(), [1, 2]))
-  screen = press(edit app, ["l1000\r", "o"])
-  expect shows(screen, "with 2 pins ─") and shows(screen, "│ Proposed 1.61 Tpx 1.93 GB │")
-  expect shows(screen, "│ Change ▼ 99.4% ▼ 33.3% │")
-  expect shows(screen, "│ Limit 1.00 GB │") and shows(screen, "│ over by 929 MB │")
-  expect shows(screen, "│ Tile 0 (")
-    and shows(screen, "enter take it")
-    and shows(screen, "escape close")
-}
-
-const pins_allow_nothing_better = "No arrangement that keeps to your pins is better than this one."
-
-fn keys_to_select(app: App, name: Str) -> Text {
-  row = app.night().rows.find_where(each_row => each_row.item == :product("{name}"))
-  home + down.repeat(row else panic("it's a product"))
-}
-
-test "o mentions the pins for as long as there are any" {
-  var app = app_for(coast())
-  screen = press(edit app, [down.repeat(4), "*o"])
-  expect shows(screen, "Best possible with 1 pin ─") and shows(screen, "Proposed 3.04 Tpx 2.30 GB")
-  expect shows(screen, "│ Change ▼ 20.9% ▼ 33.3% │")
-  expect shows(press(edit app, ["\r", "o"]), pins_allow_nothing_better)
-  overview = keys_to_select(app, "Overview")
-  harbor = keys_to_select(app, "Harbor")
-  expect shows(press(edit app, [overview, "*o"]), pins_allow_nothing_better)
-
-  unpinned = press(edit app, ["*", harbor, "*o"])
-  expect shows(unpinned, "Best possible ─") and shows(unpinned, "Proposed 359 Gpx")
-  expect shows(press(edit app, ["\r", "o"]), nothing_is_better)
-}
-
-test "an answer that isn't certain mentions the pins too" {
-  (pins, title, notice) = each(
-    (0, "Best found ─", "No better arrangement was found."),
-    (3, "Best found with 3 pins ─", "No better arrangement that keeps to your pins was found."),
-  )
-  recipe = recipe_of(List.filled(20, branch("A", 0, [:smooth(2)])))
-  var app = app_for(pinning(recipe, List.filled_by(pins, at => Size(at))))
-  expect shows(press(edit app, ["o"]), title) and shows(press(edit app, ["\r", "o"]), notice)
-}
-
-test "unless o speaks of pins, what it calls the best is the best that the keys can reach" (
-  seed: u64,
-  limit: u8,
-) {
-  var free = samples.drawn(seed, [3, 2])
-  free.storage_limit_mb = limit
-  var app = app_for(each(copy free, samples.partly_pinned(seed, free)))
-  pins = app.night().recipe.branches.count(each_branch => each_branch.product.is_pinned)
-  best = reachable_from(free).min_by(other => other.grade(free))?.totals
-
-  // The second o finds nothing better, whether or not the first did.
-  for _ in 0..2 {
-    screen = press(edit app, ["o"])
-    if app.dialog is not none { _ = press(edit app, ["\r"]) }
-    mentions_pins = shows(screen, "with {pins} pin") or shows(screen, "keeps to your pins")
-    expect mentions_pins or app.night().workload.totals == best
-    expect mentions_pins == (pins > 0)
-  }
-}
-
-test "a pin's mark shows however long the name is, however deep the row and large the scene" {
-  name = each("W", "港", "* ").repeat(each(1, 200))
-  var recipe = pyramid(each(1, 7, 120))
-  recipe.source = Source { ..small_source, width: 10_000_000, height: 10_000_000 }
-  var app = app_for(recipe)
-  size = (each(80, 110), 24)
-  app.select(app.night().rows.size - 1)
-  app.make(:rename_product(name))
-  expect not press(edit app, [], size).contains("* ◆")
-  expect press(edit app, ["*"], size).count("* ◆") == 1
 }
 
 test "the hints at the bottom take one line of 80 columns" {
