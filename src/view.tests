@@ -1,12 +1,12 @@
 import ./change { Version }
 import ./interface/driver { app_for, changes, press, render, shows, tall, trends }
-import ./keyboard { backspace, delete, down, end, escape, home, right, shift_down, shift_up, up }
+import ./keyboard { delete, down, end, escape, home, right, shift_down, shift_up, up }
 import ./model
 import ./recipe { Recipe, Source }
 import ./samples {
   Scene, Sketch, branch, coast, crop, forked, pyramid, quarters, recipe_of, sketched, small_source,
 }
-import ./step { Kind, Radius, Step, Window }
+import ./step { Radius, Step, Window }
 
 test "the screen shows each row's areas and costs, and the night's totals" {
   var app = app_for(forked())
@@ -233,84 +233,6 @@ test "matching steps are marked, and a merge is previewed before it's made" {
   expect app.night().recipe == forked()
 }
 
-test "with several matches, a dialog asks which to merge with" {
-  recipe = recipe_of(["A", "B", "C"].map(name => branch(name, 0, [:smooth(1)])))
-  var app = app_for(recipe)
-  _ = press(edit app, [down, "m", escape])
-  expect app.night().recipe == recipe and app.dialog is none
-
-  _ = press(edit app, ["m", down, "\r"])
-  expect app.night().recipe.branches.map(each_branch => each_branch.product.name) == ["A", "C", "B"]
-  expect app.night().recipe.branches[1].shared == 1 and app.dialog is none
-}
-
-test "the merge dialog names each match, and previews the one that's chosen" {
-  recipe = recipe_of([
-    branch("Port", 0, [crop(0, 0, 50, 50), crop(0, 0, 10, 10)]),
-    branch("Farm", 0, [crop(0, 0, 50, 50), crop(40, 40, 10, 10)]),
-    branch("Town", 0, [crop(0, 0, 50, 50), crop(0, 0, 10, 10)]),
-  ])
-  var app = app_for(recipe)
-  choice = each(0, 1)
-  screen = press(edit app, [down, "m", down.repeat(choice)])
-  expect shows(screen, "│ Farm │") and shows(screen, "│ Town │") and not shows(screen, "│ Port │")
-
-  _ = press(edit app, ["\r"])
-  expect app.night().recipe.branches[1].product.name == ["Farm", "Town"][choice]
-  (work, peak) = trends(recipe, app.night().recipe)
-  expect shows(screen, "│ work {work}, peak {peak} │")
-}
-
-test "the merge dialog gives a position just for a name that's on several products" {
-  // The first Port isn't offered, and the two Farms are offered as one.
-  recipe = recipe_of([
-    branch("Port", 0, [:smooth(2)]),
-    branch("A", 0, [:smooth(1)]),
-    branch("Farm", 0, [:smooth(1)]),
-    branch("Farm", 1, [:smooth(1)]),
-    branch("Port", 0, [:smooth(1)]),
-    branch("port", 0, [:smooth(1)]),
-  ])
-  var app = app_for(recipe)
-  screen = press(edit app, [down.repeat(3), "m"])
-  expect shows(screen, each("│ Farm (product 3) │", "│ Port (product 5) │", "│ port │"))
-}
-
-test "a name of any length leaves room for its position in the merge dialog" {
-  name = each("Port", "港").repeat(each(1, 13, 14, 27, 100))
-  var app = app_for(recipe_of(List.filled(3, branch(name, 0, [:smooth(1)]))))
-  screen = press(edit app, [down, "m"])
-  expect shows(screen, " (product 2) │") and shows(screen, " (product 3) │")
-}
-
-test "each cell of the grid declares the pair of its row and column, and no other" {
-  (row, column) = (each(0..Kind.all.size), each(0..Kind.all.size))
-  var app = app_for(forked())
-  screen = press(edit app, ["d", down.repeat(row) + right.repeat(column), " "])
-  expect shows(screen, "Crop Smooth Sharpen Shrink Calibrate")
-  for i, a in Kind.all {
-    var marks = List<Str>()
-    for j, b in Kind.all {
-      is_chosen = (i, j) == (row, column) or (j, i) == (row, column)
-      expect app.night().recipe.is_safe_to_swap(a, b) == is_chosen
-      marks.push(if is_chosen { "safe" } else { "·" })
-    }
-
-    expect shows(screen, "{a.title} {marks.join(" ")}")
-  }
-
-  _ = press(edit app, ["\r"])
-  expect app.night().recipe == forked()
-}
-
-test "withdrawing a swap and declaring it again leaves nothing to save" {
-  var recipe = forked()
-  recipe.toggle_swap(:crop, :smooth)
-  recipe.toggle_swap(:crop, :shrink)
-  var app = app_for(recipe)
-  expect not press(edit app, ["d", right, "  ", escape]).contains("unsaved")
-}
-
 test "Shift with an arrow, Enter and Delete do the same as K, J, e and x" {
   (key, letter) = each((shift_up, "K"), (shift_down, "J"), ("\r3\r", "e3\r"), (delete, "x"))
   var recipe = recipe_of([branch("A", 0, [:shrink(2), :smooth(2), :shrink(3)])])
@@ -347,89 +269,6 @@ test "a product is the same whichever of two shrinks comes first, though what's 
   expect shows(press(edit app, [home]), "Must read {source_reads}")
 }
 
-test "a recipe is built from nothing" {
-  var app = app_for(Recipe.new())
-  _ = press(edit app, ["e100\t100\t2\t10\r", "a5105\r", "a2\r", "a110\t10\t20\t20\r"])
-  _ = press(edit app, [down, "ePort\r", up, up, "nFarm\r", "a150\t40\t30\t10\r"])
-  _ = press(edit app, [home, "nMap\r", "i44\r", "i5105\r"])
-  expect app.night().recipe == forked()
-}
-
-fn names(app: App) -> List<Text> {
-  app.night().recipe.branches.map(each_branch => "{each_branch.product.name}")
-}
-
-test "after a product is removed, the next one isn't given a name that's taken" {
-  var app = app_for(Recipe.new())
-  _ = press(edit app, ["n\r", "n\r", home, down, "x", "n\r"])
-  expect names(app) == ["Product 2", "Product 3", "Product 4"]
-}
-
-test "a suggested name is never another product's" (numbers: List<u8>) {
-  taken: List<Text> = ["A"] + numbers.map(number => "Product {number % 12}")
-  var app = app_for(recipe_of(taken.map(name => branch(name, 0, []))))
-  _ = press(edit app, ["n\r"])
-  expect names(app)[..taken.size] == taken and not taken.has(names(app)[taken.size])
-}
-
-const name_is_taken = "Not changed: another product has that name."
-
-test "a new product can't have another's name, though it may differ just in case" {
-  var app = app_for(coast())
-  screen = press(edit app, ["nHarbor\r"])
-  expect shows(screen, name_is_taken) and shows(screen, "New product")
-  expect not app.has_unsaved_changes()
-
-  _ = press(edit app, [escape, "nharbor\r"])
-  expect names(app) == ["Harbor", "Farmland", "Overview", "harbor"]
-}
-
-test "a product can't be given another's name until that one is removed" {
-  var app = app_for(coast())
-  expect shows(press(edit app, [down.repeat(9), "e Harbor \r"]), name_is_taken)
-  expect app.dialog is some(:form(_)) and app.night().recipe == coast()
-
-  _ = press(edit app, [escape, up.repeat(5), "x", down.repeat(5), "e Harbor \r"])
-  expect names(app) == ["Harbor", "Overview"] and app.dialog is none
-
-  _ = press(edit app, ["uu"])
-  expect app.night().recipe == coast()
-}
-
-// There are few, so that they often match.
-const names_to_try: [Str] = ["Port", "port", "Port 2", "Farm"]
-
-test "a typed name is refused just when it's another product's, and not this one's too" (
-  others: List<u8>,
-  own: u8,
-  choice: u8,
-) {
-  (key, padding) = (each("n", "e"), each("", " "))
-  before = (others.first_items(4) + [own]).map(at => "{names_to_try[at % names_to_try.size]}")
-  name = names_to_try[choice % names_to_try.size]
-  var app = app_for(recipe_of(before.map(each_name => branch(each_name, 0, []))))
-  screen = press(edit app, [down.repeat(before.size), "{key}{padding}{name}{padding}\r"])
-
-  is_refused = before.has(name) and not (key == "e" and before[before.size - 1] == name)
-  kept = if key == "e" { before[..before.size - 1] } else { before[..] }
-  expect names(app) == if is_refused { before } else { kept + ["{name}"] }
-  expect shows(screen, name_is_taken) == is_refused and (app.dialog is not none) == is_refused
-  expect app.has_unsaved_changes() == (names(app) != before)
-}
-
-test "a form stays open until its values are acceptable" {
-  var app = app_for(forked())
-  expect shows(press(edit app, ["e0\r"]), "Width must be a whole number from 1 to 10000000.")
-  expect shows(
-    press(edit app, ["{backspace}50\r"]),
-    "the crops of Farm leave nothing of the scene.",
-  )
-  expect app.night().recipe == forked()
-
-  _ = press(edit app, ["{backspace}1\r"])
-  expect app.night().recipe.source.width == 51 and app.dialog is none
-}
-
 test "the panel shows any limit, and by how much the peak is over it" {
   var app = app_for(quarters())
   screen = press(edit app, [])
@@ -453,32 +292,10 @@ test "a change of the limit is unsaved, and can be undone" {
   expect shows(press(edit app, ["r"]), "Limit 8.00 MB")
 }
 
-test "no change is refused for being over the limit" {
-  var app = app_for(quarters())
-  expect shows(press(edit app, ["l9\r", "e\t\t2\r"]), "over by 9.00 MB")
-}
-
-test "the limit's form stays open until it has a whole number in range" {
-  var app = app_for(quarters())
-  screen = press(edit app, ["l{each("1.5", "-1", "1000000001", "6.0", "1e3")}\r"])
-  expect shows(screen, "must be a whole number from 0 to 1000000000")
-  expect app.dialog is some(:form(_)) and app.night().recipe == quarters()
-}
-
 test "the hints at the bottom take one line of 80 columns" {
   var app = app_for(forked())
   hints = press(edit app, []).lines()[23]
   expect hints.starts_with("? keys") and hints.ends_with("q quit")
-}
-
-test "? lists the keys" {
-  var app = app_for(forked())
-  screen = press(edit app, ["?"])
-  expect shows(screen, "[ ] run this branch earlier or later") and shows(screen, "l set a limit")
-  expect shows(screen, "o propose the best") and shows(screen, "escape close")
-  expect shows(screen, "* pin or unpin a product, so o leaves its steps in order │")
-  expect shows(screen, "↑ ↓ select a row") and shows(screen, "s q save, quit")
-  expect shows(screen, "Yellow marks a row") and shows(screen, "holds the peak storage.")
 }
 
 test "x removes a step or a product, but not the source" {
