@@ -1,0 +1,92 @@
+// Undo and redo.
+import ../change { Version }
+import ../keyboard { down, escape, right, up }
+import ../samples { forked, quarters }
+import ./driver { app_for, press, shows }
+
+// Keys that are pressed at random: the shortcuts, the arrows, and digits for the forms.
+const keys_to_try: [Str] = [
+  down,
+  down,
+  down,
+  up,
+  right,
+  escape,
+  "\r",
+  "\r",
+  "\t",
+  " ",
+  "K",
+  "J",
+  "d",
+  "m",
+  "p",
+  "[",
+  "]",
+  "l",
+  "o",
+  "*",
+  "a",
+  "i",
+  "n",
+  "e",
+  "x",
+  "u",
+  "r",
+  "0",
+  "1",
+  "2",
+  "3",
+  "4",
+  "5",
+]
+
+test "what's redone can be undone again, and a form that changed nothing isn't a step to undo" {
+  var app = app_for(forked())
+  _ = press(edit app, [down, "]ur", "e\r", "u"])
+  expect app.night().recipe == forked()
+}
+
+test "a new change leaves nothing to redo" {
+  var app = app_for(forked())
+  expect shows(press(edit app, [down, "]u]r"]), "There's nothing to redo.")
+}
+
+test "a change of the limit is unsaved, and can be undone" {
+  var app = app_for(quarters())
+  expect press(edit app, [down, "l8\r", "l\r"]).contains("unsaved") and app.current.selected == 1
+  expect not press(edit app, ["u"]).contains("unsaved") and app.night().recipe == quarters()
+  expect shows(press(edit app, ["r"]), "Limit 8.00 MB")
+}
+
+test "whatever is pressed, undo leads back to the start" (choices: List<u8>) {
+  var app = app_for(forked())
+  _ = press(edit app, choices.first_items(60).map(choice => keys_to_try[choice % keys_to_try.size]))
+  while app.totals_before_last_change() is not none { app.undo() }
+  expect app.night().recipe == forked()
+}
+
+test "undo and redo bring back each night just as it was left, with its selected row" (
+  choices: List<u8>,
+) {
+  var app = app_for(samples.all_declared(forked())), left = List<Version>()
+  for choice in choices.first_items(40) {
+    (before, key) = (copy app.current, keys_to_try[choice % keys_to_try.size])
+    if key is "u" | "r" { continue }
+    _ = press(edit app, [key])
+    if app.night().recipe != before.night.recipe { left.push(before) }
+  }
+
+  last = copy app.current
+  for earlier in reverse left {
+    expect app.totals_before_last_change() == earlier.night.workload.totals
+    app.undo()
+    expect app.current == earlier
+  }
+
+  expect app.totals_before_last_change() is none
+  for later in (left + [last])[1..] {
+    app.redo()
+    expect app.current == later
+  }
+}
