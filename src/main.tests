@@ -9,7 +9,7 @@ import server/scenarios {
   HostProcess, becomes_true, main_host, read_file, run_command, set_disk_fault, start_command, wait,
   write_file,
 }
-import ./keyboard { backspace, ctrl_c, down, end, escape, home }
+import ./keyboard { backspace, ctrl_c, down, end, escape, home, right }
 import ./recipe
 import ./samples { forked }
 
@@ -33,6 +33,12 @@ fn screen(process: HostProcess) -> Text {
 fn press(process: HostProcess, keys: Str, expected: Str) {
   process.type_text(keys)
   expect becomes_true(1s, () => screen(process).contains(expected))
+}
+
+// Presses Escape, and waits for the dialog with those words to go.
+fn close_dialog(process: HostProcess, words: Str) {
+  process.type_text(escape)
+  expect becomes_true(1s, () => not screen(process).contains(words))
 }
 
 fn start_on(file_name: Str) -> HostProcess {
@@ -269,6 +275,59 @@ test "a pin lasts through a proposal, a renaming and a save" with scenarios {
   })
 }
 
+// The names of the JSON fields that are indented that far, in their order.
+fn fields_in(text: Str, indent: Size) -> List<Text> {
+  start = " ".repeat(indent) + "\""
+  text.lines().filter_map(line => "{(try line.strip_prefix(start)).cut('"').0}")
+}
+
+test "a saved file has its fields in a fixed order" with scenarios {
+  with_machine(() => {
+    write_file("r.json", recipe_file.encode(samples.coast()))
+    process = start_on("r.json")
+    press(process, "{end}*l2000\rd{down.repeat(4)}{right.repeat(3)} ", "safe to swap?")
+    close_dialog(process, "safe to swap?")
+    press(process, "o", "Best possible with 1 pin")
+    expect_exit(process, "\rsq", 0)
+
+    saved = read_file("r.json") else panic("it was saved")
+    expect fields_in(saved, 2) == ["source", "storage_limit_mb", "safe_swaps", "products"]
+    last_product = saved.split_text("\n    \{").last() else panic("it has products")
+    expect fields_in(last_product, 6) == ["name", "pinned", "shared_steps", "steps"]
+    expect last_product.contains(`"Overview"`) and last_product.contains(`"shared_steps": 1,`)
+  })
+}
+
+// Saves, and expects the file to declare just these swaps. They're written with no spaces.
+fn expect_saved_swaps(process: HostProcess, swaps: Str) {
+  press(process, "s", "Saved.")
+  saved = read_file("r.json") else panic("it was saved")
+  expect saved.words().list().join("").contains(`"safe_swaps":` + swaps + ",")
+}
+
+test "a file's swaps are saved as they were written, until they're withdrawn" with scenarios {
+  swaps = `[["smooth","crop"],["crop","smooth"],["shrink","crop"]]`
+  with_machine(() => {
+    write_file(
+      "r.json",
+      `{"source": {"width": 9, "height": 9, "bytes_per_pixel": 1, "scenes": 1}, "safe_swaps": `
+        + swaps
+        + `, "products": [{"name": "A", "steps": [{"smooth": 2}, `
+        + `{"crop": {"x": 1, "y": 1, "width": 3, "height": 3}}]}]}`,
+    )
+    process = start_on("r.json")
+    expect_saved_swaps(process, swaps)
+
+    press(process, "d{right} ", "unsaved")
+    close_dialog(process, "safe to swap?")
+    press(process, "{down}{down}K", "smooth and crop aren't declared safe")
+    expect_saved_swaps(process, `[["shrink","crop"]]`)
+
+    press(process, "u", "unsaved")
+    expect_saved_swaps(process, swaps)
+  })
+}
+
 // Two products that nothing but a pin could tell apart. The second has these fields too.
 fn twins(fields: Str) -> Text {
   `{"source": {"width": 9, "height": 9, "bytes_per_pixel": 1, "scenes": 1}, "products": [`
@@ -413,8 +472,7 @@ test "Ctrl-C asks again once the question has been closed" with scenarios {
     process = start_on("r.json")
     set_scenes(process, 7)
     press(process, ctrl_c, "has unsaved changes")
-    process.type_text(escape)
-    expect becomes_true(1s, () => not screen(process).contains("has unsaved changes"))
+    close_dialog(process, "has unsaved changes")
     press(process, ctrl_c, "has unsaved changes")
     expect_exit(process, "s", 0)
     expect read_file("r.json") == with_scenes(7)

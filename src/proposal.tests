@@ -146,8 +146,16 @@ test "210 tiles share what pays, or crop first if that's all that fits" {
 
 test "many products on one pattern come within a tenth of giving them all one order" {
   set_time_limit(120s)
-  (count, most_gpx) = each((100, 467), (200, 755), (500, 1740))
-  expect proposal_for(samples.patterned(count)).figures().0 <= most_gpx * 1_000_000_000
+  (count, most_gpx, work, peak) = each(
+    (100, 467, 424_574_853_300, 1_163_364_768),
+    (200, 755, 657_598_699_200, 1_251_332_352),
+    (500, 1740, 1_485_984_436_800, 1_205_604_000),
+  )
+  found = proposal_for(samples.patterned(count)).figures()
+  expect found.0 <= most_gpx * 1_000_000_000
+
+  // The exact figures show any change in how the search spends its effort.
+  expect found.0 == work and found.1 == peak
 }
 
 test "the other tiles share the smoothing that a pinned one has to do" {

@@ -13,6 +13,8 @@ import ../workload { Totals }
 // A generated recipe has at most 91 rows, and they all fit on a screen of this size.
 pub const tall = (100, 106)
 
+pub const nothing_is_better = "No arrangement is better than this one."
+
 // The interface as it is when the recipe has just been opened.
 pub fn app_for(take recipe: Recipe) -> App { App.new(Night.of(recipe)) }
 

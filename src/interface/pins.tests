@@ -4,7 +4,8 @@ import ../by_hand { reachable_from }
 import ../keyboard { down, end, escape, home, up }
 import ../recipe { Source }
 import ../samples { branch, coast, pinning, pyramid, recipe_of, small_source }
-import ./driver { app_for, press, shows }
+import ../step { Step }
+import ./driver { app_for, nothing_is_better, press, shows }
 
 // The names in the outline that have a pin's mark.
 fn marked(screen: Str) -> List<Text> {
@@ -15,8 +16,6 @@ fn keys_to_select(app: App, name: Str) -> Text {
   row = app.night().rows.find_where(each_row => each_row.item == :product("{name}"))
   home + down.repeat(row else panic("it's a product"))
 }
-
-const nothing_is_better = "No arrangement is better than this one."
 
 const pins_allow_nothing_better = "No arrangement that keeps to your pins is better than this one."
 
@@ -74,6 +73,14 @@ test "once a tile is unpinned, o proposes what it did before" {
   expect shows(screen, "Proposed 1.61 Tpx") and shows(screen, "│ Tile 0 (")
 }
 
+test "99 products on one pattern are arranged around a pinned one" {
+  set_time_limit(120s)
+  var app = app_for(pinning(samples.patterned(100), [0]))
+  screen = press(edit app, ["o"])
+  expect shows(screen, "Best found with 1 pin ─") and shows(screen, "│ Proposed 1.75 Tpx 1.93 GB │")
+  expect shows(screen, "The steps of 99 products would change order")
+}
+
 test "a proposal says by how much a pin leaves the peak over the limit" {
   var app = app_for(samples.tiles())
   screen = press(edit app, ["l1000\r", down.repeat(8), "*o"])
@@ -115,6 +122,13 @@ test "an answer that isn't certain mentions the pins too" {
   recipe = recipe_of(List.filled(20, branch("A", 0, [:smooth(2)])))
   var app = app_for(pinning(recipe, List.filled_by(pins, at => Size(at))))
   expect shows(press(edit app, ["o"]), title) and shows(press(edit app, ["\r", "o"]), notice)
+}
+
+test "the notice that a recipe is too large has no word of pins" {
+  var app = app_for(pinning(recipe_of([branch("A", 0, List.filled(11, Step.smooth(1)))]), [0]))
+  notice = "Too large to search: the most is 500 products of 10 steps each."
+  screen = press(edit app, ["o"])
+  expect shows(screen, notice) and not screen.contains("pin")
 }
 
 test "unless o speaks of pins, what it calls the best is the best that the keys can reach" (

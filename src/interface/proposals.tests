@@ -4,7 +4,7 @@ import ../keyboard { down, end, escape }
 import ../recipe { Source }
 import ../samples { branch, coast, crop, pyramid, quarters, recipe_of }
 import ../step { Step }
-import ./driver { app_for, changes, press, render, shows }
+import ./driver { app_for, changes, nothing_is_better, press, render, shows }
 
 // The lines of a proposal's list that are on the screen, without spaces or the scroll bar.
 fn listed_lines(screen: Str) -> List<Text> {
@@ -18,8 +18,6 @@ fn listed_lines(screen: Str) -> List<Text> {
       .replace("┃", "")
   )
 }
-
-const nothing_is_better = "No arrangement is better than this one."
 
 test "a proposal shows its figures and the products to check again, and Escape changes nothing" {
   var app = app_for(coast())
@@ -52,6 +50,19 @@ test "neither finding nothing nor closing a proposal loses what there is to redo
   expect shows(press(edit app, ["r"]), "Limit 5.00 MB")
 }
 
+test "14 products can get the best possible, and 15 only the best found" {
+  (count, now, title, proposed, notice) = each(
+    (14, "29.0 Mpx", "Best possible ─", "16.0 Mpx", nothing_is_better),
+    (15, "31.0 Mpx", "Best found ─", "17.0 Mpx", "No better arrangement was found."),
+  )
+  branches = List.filled_by(count, at => branch("P{at}", 0, [:calibrate(100)]))
+  source = Source { width: 1000, height: 1000, bytes_per_pixel: 1, scenes: 1 }
+  var app = app_for(recipe_of(branches, source))
+  screen = press(edit app, ["o"])
+  expect shows(screen, title) and shows(screen, "│ Now {now}")
+  expect shows(screen, "│ Proposed {proposed}") and shows(press(edit app, ["\r", "o"]), notice)
+}
+
 test "a recipe that's too large to search gets a notice" {
   var app = app_for(pyramid(12))
   expect shows(press(edit app, ["o"]), "the most is 500 products of 10 steps each.")
@@ -66,6 +77,14 @@ test "a proposal says by how much it's over the limit, if it is" {
   over = press(edit app, [escape, "l6\r", "o"])
   expect shows(over, "│ Proposed 139 Mpx 6.00 MB │") and shows(over, "│ over by 4.00 kB │")
   expect shows(over, "Best possible") and shows(over, "│ Center (crop, smooth) │")
+}
+
+test "100 products on one pattern get the lowest peak that's found, if none fits" {
+  set_time_limit(120s)
+  var app = app_for(samples.patterned(100))
+  screen = press(edit app, ["l1100\r", "o"])
+  expect shows(screen, "Best found ─") and shows(screen, "│ Proposed 5.32 Tpx 1.13 GB │")
+  expect shows(screen, "│ over by 27.2 MB │")
 }
 
 test "a proposal shows a gain that's too small for its figures" {

@@ -1,7 +1,7 @@
 // Undo and redo.
 import ../change { Version }
-import ../keyboard { down, escape, right, up }
-import ../samples { forked, quarters }
+import ../keyboard { down, end, escape, right, up }
+import ../samples { coast, forked, pinning, quarters }
 import ./driver { app_for, press, shows }
 
 // Keys that are pressed at random: the shortcuts, the arrows, and digits for the forms.
@@ -57,6 +57,35 @@ test "a change of the limit is unsaved, and can be undone" {
   expect press(edit app, [down, "l8\r", "l\r"]).contains("unsaved") and app.current.selected == 1
   expect not press(edit app, ["u"]).contains("unsaved") and app.night().recipe == quarters()
   expect shows(press(edit app, ["r"]), "Limit 8.00 MB")
+}
+
+test "a pin, a limit, a declaration and a proposal are undone in turn, even after a save" {
+  var app = app_for(coast())
+  declare = "d" + down.repeat(4) + right.repeat(3) + " "  // calibrate with shrink
+  proposed = press(edit app, [end, "*", "l2000\r", declare, escape, "o"])
+  expect shows(proposed, "Best possible with 1 pin") and shows(proposed, "│ over by 304 MB │")
+  expect shows(proposed, "│ Proposed 359 Gpx 2.30 GB │")
+  _ = press(edit app, ["\r"])
+  app.mark_saved()
+
+  undone = press(edit app, ["u"])
+  expect shows(undone, "Now 3.85 Tpx") and undone.contains("unsaved")
+  expect shows(undone, "Since saved ▲ 971.1% ▲ 50%")
+
+  pinned = pinning(coast(), [2])
+  var limited = copy pinned
+  limited.storage_limit_mb = 2000
+  expect app.night().recipe == samples.declaring(limited, [(:calibrate, :shrink)])
+  for earlier in [limited, pinned, coast()] {
+    _ = press(edit app, ["u"])
+    expect app.night().recipe == earlier
+  }
+
+  expect shows(press(edit app, ["u"]), "There's nothing to undo.")
+
+  redone = press(edit app, ["rrrr", end])  // Overview is below the first screenful.
+  expect shows(redone, "Now 359 Gpx") and shows(redone, "Limit 2.00 GB")
+  expect shows(redone, "* ◆ Overview") and not redone.contains("unsaved")
 }
 
 test "whatever is pressed, undo leads back to the start" (choices: List<u8>) {
