@@ -1,28 +1,15 @@
 #!/usr/bin/env python3
 """Presses o in the built program, $PROGRAM, on the recipes that are the most work to search."""
-import fcntl
-import itertools
-import json
-import os
-import pty
 import random
-import select
-import struct
-import subprocess
-import termios
-import time
 
-SIDE = 10_000_000
-KINDS = ["crop", "smooth", "sharpen", "shrink", "calibrate"]
+from recipes import EVERY_SWAP, MAX_SIDE, PATTERNED, crop
+from terminal import Sitting
+
 rng = random.Random(1)
 
 
-def crop(corner, side):
-    return {"crop": {"x": corner, "y": corner, "width": side, "height": side}}
-
-
 def own_crop():
-    return crop(1000 + rng.randrange(SIDE // 2), SIDE // 3)
+    return crop(1000 + rng.randrange(MAX_SIDE // 2), MAX_SIDE // 3)
 
 
 def shuffled(steps):
@@ -31,46 +18,23 @@ def shuffled(steps):
 
 def recipe_of(products, limit):
     return {
-        "source": {"width": SIDE, "height": SIDE, "bytes_per_pixel": 1, "scenes": 1_000_000},
+        "source": {"width": MAX_SIDE, "height": MAX_SIDE, "bytes_per_pixel": 1, "scenes": 1_000_000},
         "storage_limit_mb": limit,
-        "safe_swaps": list(itertools.combinations_with_replacement(KINDS, 2)),
+        "safe_swaps": EVERY_SWAP,
         "products": [{"name": f"P{n}", "steps": steps} for n, steps in enumerate(products)],
     }
 
 
 def take_proposal(title, recipe, verdict):
     """Returns the recipe that's saved."""
-    with open("propose.json", "w") as file:
-        json.dump(recipe, file)
-
-    keyboard, terminal = pty.openpty()
-    fcntl.ioctl(terminal, termios.TIOCSWINSZ, struct.pack("4H", 24, 80, 0, 0))
-    command = [os.environ["PROGRAM"], "propose.json"]
-    program = subprocess.Popen(command, stdin=terminal, stdout=terminal)
-    os.close(terminal)
-
-    def press(keys, expected):
-        started = time.monotonic()
-        os.write(keyboard, keys)
-        output = b""
-        while expected.encode() not in output:
-            assert select.select([keyboard], [], [], 30)[0], f"{title}: it didn't show {expected}"
-            output += os.read(keyboard, 65536)
-        return time.monotonic() - started
-
-    try:
-        press(b"", "Source")
-        seconds = press(b"o", verdict)
+    with Sitting(title, recipe) as sitting:
+        sitting.press("", "Source")
+        seconds = sitting.press("o", verdict)
         print(f"{seconds:.2f} s for {title}")
         assert seconds < 5
-        press(b"\rs", "Saved.")
-    finally:
-        program.kill()
-        program.wait()
-        os.close(keyboard)
+        sitting.press("\rs", "Saved.")
 
-    with open("propose.json") as file:
-        saved = json.load(file)
+    saved = sitting.saved()
     assert steps_by_name(saved) == steps_by_name(recipe)
     assert pinned_steps(saved) == pinned_steps(recipe)
     return saved
@@ -90,7 +54,7 @@ def pinning(recipe, stride):
     return recipe
 
 
-wide = [crop(corner, SIDE - 100) for corner in range(9)]
+wide = [crop(corner, MAX_SIDE - 100) for corner in range(9)]
 mixed = wide[:2] + [{"smooth": 1}, {"smooth": 2}, {"sharpen": 1}, {"sharpen": 10_000}]
 mixed += [{"shrink": 1.01}, {"shrink": 1.37}, {"calibrate": 99}]
 
@@ -115,14 +79,4 @@ for stride in [500, 2, 1]:
     take_proposal(f"500 products with {pins} pinned", recipe, f"Best found with {pins} pin")
 
 # src/proposal.tests checks the work that's proposed for these.
-patterned = recipe_of(
-    [
-        [{"calibrate": 102}, {"smooth": 2 + i % 2}, {"sharpen": 1}, {"shrink": 2.0}]
-        + [crop(10 * i, 4000), {"calibrate": 95 + i % 11}, {"smooth": 1}, {"sharpen": 1 + i % 3}]
-        + [{"shrink": 1.5}, crop(50, 10_880)]
-        for i in range(500)
-    ],
-    0,
-)
-patterned["source"] = {"width": 10_980, "height": 10_980, "bytes_per_pixel": 8, "scenes": 300}
-take_proposal("500 products on one pattern", patterned, "Best found")
+take_proposal("500 products on one pattern", PATTERNED, "Best found")
