@@ -73,6 +73,14 @@ pub fn Area.overlaps(self, other: Area) -> Bool { @x.overlaps(other.x) and @y.ov
 // The smallest rectangle that covers both.
 pub fn Area.hull(self, other: Area) -> Area { Area { x: @x.hull(other.x), y: @y.hull(other.y) } }
 
+// Gathers the smallest rectangle around several areas, one at a time. `gathered` is none before the
+// first. Returns the rectangle so far.
+pub fn widen(edit gathered: Area?, more: Area) -> ignorable Area {
+  around = more.hull(gathered else more)
+  gathered = around
+  around
+}
+
 // The part that's inside the window, or none if no pixel is.
 pub fn Area.inside(self, window: Window) -> Area? {
   Area { x: try @x.inside(window.x, window.width), y: try @y.inside(window.y, window.height) }

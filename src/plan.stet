@@ -2,7 +2,7 @@
 // read, and then forward from the source, what each one receives.
 part proofs/plan, supply
 
-import ./area { Area, Border, Grid }
+import ./area { Area, Border, Grid, widen }
 import ./ground { product_area, scene_grid }
 import ./outline { Item, Row }
 import ./reach
@@ -126,8 +126,6 @@ fn needs_of(rows: [Row], grids: [Grid], products: [Area]) -> List<Need> {
 
   needs
 }
-
-fn widen(edit asked: Area?, more: Area) { asked = more.hull(asked else more) }
 
 // Each border of the area is that of what a child of `parent`, from `first` on, must read.
 spec fn is_asked_for(rows: [Row], needs: [Need], parent: Int, first: Int, area: Area) -> Bool {

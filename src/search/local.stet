@@ -1,7 +1,7 @@
 // Finds a good arrangement of any number of products, by making one improvement after another.
 part groups, plain, trunk
 
-import ../area { Area }
+import ../area { Area, widen }
 import ../recipe { Recipe, Route }
 import ../step { Kind, Step }
 import ./orders { completed, nearest_allowed, patterns_of, polished }

@@ -5,7 +5,7 @@
 part joining
 
 import bitset { BitSet }
-import ../area { Area }
+import ../area { Area, widen }
 import ../reach
 import ../recipe { Route }
 import ../step { Step }
@@ -142,8 +142,6 @@ fn Node.remove(edit self, leaving: BitSet) {
   @add_up()
 }
 
-fn widen(edit wanted: Area?, more: Area) { wanted = more.hull(wanted else more) }
-
 pub type Tree { source: Node }
 
 pub fn Tree.new(scene: Image) -> Tree { Tree { source: Node { image: scene, wanted: scene.area } } }
@@ -179,9 +177,9 @@ fn Node.sharing_all(image: Image, ways: [Frozen<Way>], depth: Size) -> Node {
 }
 
 fn needed_by(ways: [Frozen<Way>], depth: Size) -> Area {
-  var wanted = ways[0].needs[depth]
-  for way in ways { wanted = wanted.hull(way.needs[depth]) }
-  wanted
+  var wanted: Area? = none
+  for way in ways { widen(edit wanted, way.needs[depth]) }
+  wanted else panic("a node leads to a product")
 }
 
 fn newest_links(node: Node, count: Size) -> List<Size> {

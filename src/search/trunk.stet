@@ -48,8 +48,7 @@ fn Problem.extension(
     begun = @begun_with(rider, step) else break
     way = @jobs[rider.exit.route.branch].way(completed(begun, rider.exit.route.order))
     input = input.widened(way.needs[begun.size - 1])
-    kept = way.needs[begun.size].hull(wanted else way.needs[begun.size])
-    wanted = kept
+    kept = widen(edit wanted, way.needs[begun.size])
 
     output = input.after(step, kept)
     left_behind = riders.get(at + 1)?.exit.cost.peak else 0
