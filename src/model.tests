@@ -4,7 +4,7 @@ import big { Integer }
 import ./area { Area, Span }
 import ./recipe { Branch, Place, Recipe }
 import ./step { Step, Window }
-import ./workload { Cost, Totals, Workload }
+import ./workload { RowCost, Totals, Workload }
 
 type Axis = x | y
 
@@ -174,10 +174,10 @@ fn pixels_held(rows: [ModelRow], now: Size) -> i128 {
 
 pub fn workload_of(recipe: Recipe) -> Workload {
   (source, rows) = (recipe.source, rows_of(recipe))
-  var costs = List<Cost>(), delivered: i128 = 0
+  var costs = List<RowCost>(), delivered: i128 = 0
   for at, row in rows {
     steps = recipe.branches[row.place.branch].product.steps
-    costs.push(Cost {
+    costs.push(RowCost {
       work: pixels_read(steps.get(row.place.depth - 1), row) * source.scenes,
       storage: pixels_held(rows, at) * source.bytes_per_pixel,
     })

@@ -11,12 +11,12 @@ import ./step { Step }
 
 // `work` is the pixels that a row reads over the whole night. `storage` is the bytes of all the
 // images that are held while it runs.
-pub data Cost { work: i128, storage: i128 }
+pub data RowCost { work: i128, storage: i128 }
 
 // `delivered` is the bytes of all the night's products.
 pub data Totals { work: i128, peak_storage: i128, delivered: i128 }
 
-pub data Workload { costs: List<Cost>, totals: Totals }
+pub data Workload { costs: List<RowCost>, totals: Totals }
 
 spec fn pixels_in(area: Area) -> Int { (area.x.end - area.x.start) * (area.y.end - area.y.start) }
 
@@ -43,7 +43,7 @@ spec fn pixels_delivered(stages: [Stage]) -> Int {
   stages.sum(stage => if stage.row.item is :product(_) { pixels_in(stage.gives) } else { 0 })
 }
 
-spec fn is_cost_of(source: Source, stages: [Stage], at: Int, cost: Cost) -> Bool {
+spec fn is_cost_of(source: Source, stages: [Stage], at: Int, cost: RowCost) -> Bool {
   0 <= at < stages.size
     and cost.work == pixels_read(stages[at]) * source.scenes
     and cost.storage == pixels_held(stages, at + 1, at) * source.bytes_per_pixel
@@ -89,7 +89,7 @@ pub fn add_up(source: Source, stages: [Stage]) -> Workload {
 
   claim adds_up(source, stages, result)
 
-  var costs = List<Cost>(), held: i128 = 0
+  var costs = List<RowCost>(), held: i128 = 0
   var totals = Totals { work: 0, peak_storage: 0, delivered: 0 }
   for at, stage in stages {
     invariant costs.size == at and every i, cost in costs { is_cost_of(source, stages, i, cost) }
@@ -112,7 +112,7 @@ pub fn add_up(source: Source, stages: [Stage]) -> Workload {
       held += output_bytes
     }
 
-    cost = Cost { work: work_per_scene(stage) * source.scenes, storage: held }
+    cost = RowCost { work: work_per_scene(stage) * source.scenes, storage: held }
     costs.push(cost)
     totals.work += cost.work
     totals.peak_storage = max(totals.peak_storage, cost.storage)

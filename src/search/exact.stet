@@ -7,8 +7,9 @@ import ../recipe { Recipe, Route }
 import ./tree { Tree }
 import ./way { Bits, Cost, Effort, Image, Job, Spent, Way, bit, ceiling_of, jobs_of }
 
-// With more, it would take too long just to split each group of products in every way.
-const max_products = 14
+// The most products that this search takes on. With more, it would take too long just to split
+// each group of them in every way.
+const max_group_size = 14
 
 // A product's way, by its position in the search's list, and how many steps it shares.
 data Leg { way: Size, shared: Size }
@@ -164,7 +165,7 @@ fn joined(head: [Leg], tail: [Leg], depth: Size) -> List<Leg> {
 // The best of all the arrangements that can be reached, and of those one that reorders the fewest
 // products. Returns none if finding it would take more than that effort.
 pub fn best_routes(recipe: Recipe, allowed: Int) -> List<Route>? {
-  if recipe.branches.size > max_products { return none }
+  if recipe.branches.size > max_group_size { return none }
 
   (scene, jobs) = (Image.of_scene(recipe), jobs_of(recipe))
   var ways = List<Way>(), effort = Effort { left: allowed }

@@ -12,7 +12,7 @@ fn Problem.peak_allowed(self, tree: Tree) -> Int { max(@ceiling, tree.cost().pea
 fn Problem.disband(self, edit tree: Tree, group: [Size], edit effort: Effort) {
   var trial = @without(tree, group, edit effort)
   for branch in group {
-    spot = best_spot(trial, @jobs[branch], @patterns[branch], @peak_allowed(tree), edit effort)
+    spot = best_spot(trial, @jobs[branch], @candidates[branch], @peak_allowed(tree), edit effort)
     trial.add(@jobs[branch].way(spot.order), spot.joins)
   }
 
@@ -32,7 +32,7 @@ fn Problem.regrouped(
     job = @jobs[member.branch]
     var spot = best_spot(trial, job.fixed_in(member.order), [member.order], allowed, edit effort)
     if spot.cost.peak > allowed {
-      spot = best_spot(trial, job, @patterns[job.branch], allowed, edit effort)
+      spot = best_spot(trial, job, @candidates[job.branch], allowed, edit effort)
     }
 
     trial.add(job.way(spot.order), spot.joins)

@@ -4,28 +4,28 @@ part groups, plain, trunk
 import ../area { Area, widen }
 import ../recipe { Recipe, Route }
 import ../step { Kind, Step }
-import ./orders { completed, nearest_allowed, patterns_of, polished }
+import ./orders { completed, nearest_allowed, candidate_orders, polished }
 import ./tree { Tree, share_alone }
 import ./way { Cost, Effort, Image, Job, Spent, ceiling_of, jobs_of, routes_as_written }
 
-// What stays the same during a search. `patterns` has the orders that are tried for each job.
-data Problem { scene: Image, ceiling: Int, jobs: List<Job>, patterns: List<List<List<Size>>> }
+// What stays the same during a search. `candidates` has the orders that are tried for each job.
+data Problem { scene: Image, ceiling: Int, jobs: List<Job>, candidates: List<List<List<Size>>> }
 
 // A place for a product, and the tree's cost with it there.
 data Spot { order: List<Size>, joins: List<Size>, cost: Cost }
 
-// The product shares some steps, and does the rest for itself in the order of one of the patterns.
+// The product shares some steps, and does the rest for itself in one of the candidate orders.
 fn best_spot(
   tree: Tree,
   job: Job,
-  patterns: [List<Size>],
+  candidates: [List<Size>],
   ceiling: Int,
   edit effort: Effort,
 ) -> Spot {
   var best: Spot? = none
   for entry in tree.entries(job, edit effort) {
     var tried = List<List<Size>>()
-    for pattern in patterns { tried.push_unique(completed(entry.begun, pattern)) }
+    for candidate in candidates { tried.push_unique(completed(entry.begun, candidate)) }
     for order in tried {
       cost = tree.cost_with(job.way(order), entry.joins, edit effort)
       if best is some(known) and known.cost.rank(ceiling) <= cost.rank(ceiling) { continue }
@@ -51,8 +51,8 @@ fn Problem.without(self, tree: Tree, group: [Size], edit effort: Effort) -> Tree
 // Moves one product to its best spot, and polishes the steps that it has to itself there.
 fn Problem.move_one(self, edit tree: Tree, job: Job, edit effort: Effort) {
   var trial = @without(tree, [job.branch], edit effort)
-  patterns = @patterns[job.branch] + [tree.order_of(job.branch)]
-  spot = best_spot(trial, job, patterns, @ceiling, edit effort)
+  candidates = @candidates[job.branch] + [tree.order_of(job.branch)]
+  spot = best_spot(trial, job, candidates, @ceiling, edit effort)
   order = polished(
     job,
     spot.order,
@@ -78,8 +78,8 @@ fn Problem.improve(self, edit tree: Tree, edit effort: Effort) {
 // recipe's.
 pub fn good_routes(recipe: Recipe, allowed: Int) -> List<Route> {
   (scene, jobs) = (Image.of_scene(recipe), jobs_of(recipe))
-  patterns = jobs.map(job => patterns_of(job, scene))
-  problem = Problem { scene, ceiling: ceiling_of(recipe), jobs, patterns }
+  candidates = jobs.map(job => candidate_orders(job, scene))
+  problem = Problem { scene, ceiling: ceiling_of(recipe), jobs, candidates }
 
   // It starts from the recipe and from a low peak. The better goes first, as it may take all the
   // effort.

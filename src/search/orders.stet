@@ -2,10 +2,10 @@
 import ./tree { share_alone }
 import ./way { Bits, Image, Job, bit }
 
-// Goes on from the steps that have begun, with the others in the order of the pattern.
-pub fn completed(begun: [Size], pattern: [Size]) -> List<Size> {
+// Goes on from the steps that have begun, with the others as they come in `preferred`.
+pub fn completed(begun: [Size], preferred: [Size]) -> List<Size> {
   var order = copy begun
-  for at in pattern { order.push_unique(at) }
+  for at in preferred { order.push_unique(at) }
   order
 }
 
@@ -54,9 +54,9 @@ pub fn polished<K: Ordered + Copy + Owned, E>(
 
 // The orders that suit a product that shares nothing: for its work, for the peak if it runs early,
 // and for the peak if it runs last. Then its own order, which costs the engineer no checking.
-pub fn patterns_of(job: Job, scene: Image) -> List<List<Size>> {
+pub fn candidate_orders(job: Job, scene: Image) -> List<List<Size>> {
   own = job.own_order()
-  var patterns = List<List<Size>>(), order = copy own
+  var candidates = List<List<Size>>(), order = copy own
   for aim in [Aim.work, :early, :last] {
     order = polished(job, order, 0, tried => {
       share = share_alone(job.way(tried), 0, scene)
@@ -69,11 +69,11 @@ pub fn patterns_of(job: Job, scene: Image) -> List<List<Size>> {
       (first, share.cost.work, share.cost.reordered)
     })
 
-    patterns.push_unique(order)
+    candidates.push_unique(order)
   }
 
-  patterns.push_unique(own)
-  patterns
+  candidates.push_unique(own)
+  candidates
 }
 
 type Aim = work | early | last

@@ -40,7 +40,7 @@ fn Problem.lineups(self, take casting: Casting) -> List<Lineup> {
   for job in @jobs {
     own = casting[job.branch]
     for at, step in job.steps { settings.get_or_insert(own[at], Set()).add(step) }
-    for at in @patterns[job.branch][0] { alone.push_unique(own[at]) }
+    for at in @candidates[job.branch][0] { alone.push_unique(own[at]) }
   }
 
   orders = Set.of([copy alone, alone.sorted_by(role => settings[role].size), settings.keys()])

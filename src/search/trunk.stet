@@ -17,13 +17,13 @@ data Extension { step: Step, count: Size, output: Image, floor: Int }
 data Trunk { peak: Int, routes: List<Route> }
 
 fn Problem.exit_at(self, image: Image, job: Job, begun: [Size], floor: Int) -> Exit {
-  exits = @patterns[job.branch].map(pattern => {
-    way = job.way(completed(begun, pattern))
+  exits = @candidates[job.branch].map(candidate => {
+    way = job.way(completed(begun, candidate))
     cost = share_alone(way, begun.size, image.widened(way.needs[begun.size])).cost
     Exit { route: way.route(begun.size), cost: Cost { ..cost, peak: image.size() + cost.peak } }
   })
 
-  exits.min_by(exit => exit.cost.rank(floor)) else panic("a job has a pattern")
+  exits.min_by(exit => exit.cost.rank(floor)) else panic("a job has a candidate order")
 }
 
 // The steps that the rider has begun once it takes this one, or none if it can't.
