@@ -4,8 +4,10 @@
 // one, it works out the best ways to make each group of products from it, and builds on those.
 import ../area { Area }
 import ../recipe { Recipe, Route }
+import ./effort { Effort, Spent }
+import ./prices
 import ./tree { Tree }
-import ./way { Bits, Cost, Effort, Image, Job, Spent, Way, bit, ceiling_of, jobs_of }
+import ./way { Bits, Cost, Image, Job, Way, bit, ceiling_of, jobs_of }
 
 // The most products that this search takes on. With more, it would take too long just to split
 // each group of them in every way.
@@ -38,7 +40,7 @@ fn Choices.offer(edit self, group: Bits, cost: Cost, legs: [Leg]) {
 
 // Adds every way that begins with `order`.
 fn list_ways(job: Job, order: [Size], edit ways: List<Way>, edit effort: Effort) fails Spent {
-  effort.spend(1000)  // Ways are quick to list, but they take memory.
+  effort.spend(prices.listed_order)
   if order.size == job.steps.size { ways.push(job.way(order)) }
   for at in job.ready_after(order) { list_ways(job, order + [at], edit ways, edit effort) }
 }
@@ -51,7 +53,7 @@ fn areas_to_keep(ways: [Way], taking: [Size], depth: Size, edit effort: Effort) 
   for own in taking.chunks_by(at => ways[at].branch) {
     others = areas.keys()
     for need in Set.of(own.map(at => ways[at].needs[depth])) {
-      effort.spend(5 * others.size)
+      effort.spend(prices.widened_area * others.size)
       areas.add(need)
       for area in others { areas.add(area.hull(need)) }
     }
@@ -69,7 +71,7 @@ fn choices_from(
   present: [Size],
   edit effort: Effort,
 ) -> Choices fails Spent {
-  effort.spend(50 + 5 * present.size)
+  effort.spend(prices.visited_image + prices.way_at_image * present.size)
 
   // These have one branch each. The image is held all through one that runs early.
   var early = Choices {}, last = Choices {}
@@ -93,10 +95,10 @@ fn choices_from(
 
     for area in wanted {
       output = image.after(step, area)
-      effort.spend(taking.size)
+      effort.spend(prices.tested_way * taking.size)
       served = taking.filter(at => output.area.covers(ways[at].needs[depth + 1]))
       for group, choices in choices_from(output, depth + 1, ways, served, edit effort).by_group {
-        effort.spend(20 * choices.size)
+        effort.spend(prices.extended_choice * choices.size)
         for choice in choices {
           cost = Cost { ..choice.cost, work: choice.cost.work + image.work_to_make(step, output) }
           early.offer(group, Cost { ..cost, peak: image.size() + cost.peak }, choice.legs)
@@ -124,10 +126,11 @@ fn combine(early: Choices, take last: Choices, depth: Size, edit effort: Effort)
     var kept = last.by_group.swap_remove(group) else List<Choice>()
     var first = next_subset(0, group)
     while first != group {
-      effort.spend(2)
+      effort.spend(prices.split_group)
       if early.by_group.get(first) is some(heads)
           and last.by_group.get(group - first) is some(tails) {
-        effort.spend(heads.size * tails.size * (2 + kept.size))
+        per_pair = prices.paired_choices + prices.compared_choice * kept.size
+        effort.spend(heads.size * tails.size * per_pair)
         for head in heads {
           for tail in tails {
             offer(

@@ -48,7 +48,7 @@ fn Problem.takers(self, members: [Member], depth: Size, edit effort: Effort) -> 
   for member in members {
     (job, begun) = (@jobs[member.branch], member.order[..depth])
     for next in job.ready_after(begun) {
-      effort.spend(30)
+      effort.spend(prices.hoisted_step)
       taker = Member { ..member, order: completed(begun + [next], member.order) }
       by_step.get_or_insert(job.steps[next], []).push(taker)
     }

@@ -14,7 +14,7 @@ pub fn Tree.entries(self, job: Job, edit effort: Effort) -> List<Entry> {
 fn Node.list_entries(self, job: Job, take here: Entry, edit found: List<Entry>, edit effort: Effort)
     fails Spent {
   for next in job.ready_after(here.begun) {
-    effort.spend(@links.size / 4)
+    effort.spend(@links.size / prices.links_per_unit)
     for at, link in @links {
       if link.step != job.steps[next] { continue }
       below = Entry { begun: here.begun + [next], joins: here.joins + [at] }
@@ -22,13 +22,13 @@ fn Node.list_entries(self, job: Job, take here: Entry, edit found: List<Entry>, 
     }
   }
 
-  effort.spend(20)
+  effort.spend(prices.entry)
   found.push(here)
 }
 
 // What the tree would cost after `add`.
 pub fn Tree.cost_with(self, way: Way, joins: [Size], edit effort: Effort) -> Cost {
-  effort.spend(15 + 5 * way.steps.size)
+  effort.spend(prices.costed_product + prices.costed_step * way.steps.size)
   @source.load_with(@source.image, way, joins, 0, edit effort).cost(@source.image)
 }
 
@@ -57,7 +57,7 @@ fn Node.load_with(
 fn Node.load_on(self, image: Image, edit effort: Effort) -> Load fails Spent {
   if image == @image { return @load }
 
-  effort.spend(5 * (@links.size + @ends.size))
+  effort.spend(prices.recosted_branch * (@links.size + @ends.size))
   var load = Load {}
   for end in @ends { load.add(Share { cost: end.delivery() }) }
   for link in @links { load.add(link.share_on(image, edit effort)) }

@@ -4,9 +4,11 @@ part groups, plain, trunk
 import ../area { Area, widen }
 import ../recipe { Recipe, Route }
 import ../step { Kind, Step }
+import ./effort { Effort, Spent }
 import ./orders { completed, nearest_allowed, candidate_orders, polished }
+import ./prices
 import ./tree { Tree, share_alone }
-import ./way { Cost, Effort, Image, Job, Spent, ceiling_of, jobs_of, routes_as_written }
+import ./way { Cost, Image, Job, ceiling_of, jobs_of, routes_as_written }
 
 // What stays the same during a search. `candidates` has the orders that are tried for each job.
 data Problem { scene: Image, ceiling: Int, jobs: List<Job>, candidates: List<List<List<Size>>> }
@@ -42,7 +44,7 @@ fn Problem.keep_better(self, edit tree: Tree, trial: Tree) {
 
 // This also pays for putting the products back.
 fn Problem.without(self, tree: Tree, group: [Size], edit effort: Effort) -> Tree {
-  effort.spend(3 * @jobs.size + 300 * group.size)
+  effort.spend(prices.copied_product * @jobs.size + prices.moved_product * group.size)
   var rest = copy tree
   rest.remove(group)
   rest

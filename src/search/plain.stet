@@ -71,7 +71,9 @@ fn Problem.polish_lineup(self, take lineup: Lineup, edit best: Tree, edit effort
         role = other.order.remove(from)
         other.order.insert(to, role)
         tree = @lined_up(other)
-        effort.spend(100 * @jobs.size + 30 * tree.step_count())
+        effort.spend(
+          prices.lined_up_product * @jobs.size + prices.lined_up_step * tree.step_count()
+        )
         if tree.cost().rank(@ceiling) < rank {
           (lineup, rank) = (other, tree.cost().rank(@ceiling))
           @keep_better(edit best, tree)

@@ -9,7 +9,9 @@ import ../area { Area, widen }
 import ../reach
 import ../recipe { Route }
 import ../step { Step }
-import ./way { Cost, Effort, Image, Job, Spent, Way }
+import ./effort { Effort, Spent }
+import ./prices
+import ./way { Cost, Image, Job, Way }
 
 // What one branch adds to the node that it starts from. `size` is that of its first image, and the
 // peak counts no image above that.

@@ -44,7 +44,7 @@ fn Problem.extension(
 ) -> Extension {
   var best: Extension? = none, input = image, wanted: Area? = none
   for at, rider in riders {
-    effort.spend(100)
+    effort.spend(prices.tried_on_trunk)
     begun = @begun_with(rider, step) else break
     way = @jobs[rider.exit.route.branch].way(completed(begun, rider.exit.route.order))
     input = input.widened(way.needs[begun.size - 1])
@@ -84,7 +84,7 @@ fn Problem.extend(
     .map(at => @extension(image, riders, job.steps[at], floor, edit effort))
   for next in extensions.sorted_by(each_one => (each_one.floor, each_one.output.size())) {
     if next.floor >= best.peak { return }
-    effort.spend(400 * next.count + 10 * @jobs.size)
+    effort.spend(prices.moved_on_trunk * next.count + prices.copied_route * @jobs.size)
     staying = riders[..next.count].map(rider => {
       begun = @begun_with(rider, next.step) else panic("it took the step")
       exit = @exit_at(next.output, @jobs[rider.exit.route.branch], begun, next.floor)

@@ -46,16 +46,6 @@ pub fn ceiling_of(recipe: Recipe) -> Int {
   goal.bytes_in(recipe.storage_limit_mb) / recipe.source.bytes_per_pixel
 }
 
-// A search counts what it does, and not the time, so that it gives one answer on every machine.
-pub data Effort { left: Int }
-
-pub data Spent {}
-
-pub fn Effort.spend(edit self, units: Int) {
-  if units > @left { fail Spent {} }
-  @left -= units
-}
-
 // A set of a product's steps, or of a few products, with a bit for each position.
 pub type Bits = Int where it >= 0
 
