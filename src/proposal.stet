@@ -12,10 +12,10 @@ import ./step { Step }
 pub const max_products = 500
 pub const max_steps = 10
 
-// Each takes a second or two at most, which leaves room for a slower machine. test/propose.py times
-// them.
+// These are in the units of search/prices.stet. Each lasts a second or two, which leaves room for a
+// slower machine. test/propose.py times them.
 const exact_effort = 200_000_000
-const local_effort = 100_000_000
+const local_budget = local.Budget.around(100_000_000)
 
 // A product whose steps would change order: its position now, and its steps as proposed.
 pub data Reordered { branch: Size, steps: List<Step> }
@@ -65,7 +65,7 @@ pub fn propose(now: Version) -> Answer uses nothing {
   effort = if is_within(recipe, 4, 4) { Int.max_value() } else { exact_effort }
   best = exact.best_routes(recipe, effort)
   is_best = best is not none
-  routes = best else local.good_routes(recipe, local_effort)
+  routes = best else local.good_routes(recipe, local_budget)
 
   version = now.after(:rearrange(routes)) catch refused {
     panic("the search went wrong: {refused.reason}")

@@ -13,6 +13,12 @@ import ./way { Cost, Image, Job, ceiling_of, jobs_of, routes_as_written }
 // What stays the same during a search. `candidates` has the orders that are tried for each job.
 data Problem { scene: Image, ceiling: Int, jobs: List<Job>, candidates: List<List<List<Size>>> }
 
+fn Problem.of(recipe: Recipe) -> Problem {
+  (scene, jobs) = (Image.of_scene(recipe), jobs_of(recipe))
+  candidates = jobs.map(job => candidate_orders(job, scene))
+  Problem { scene, ceiling: ceiling_of(recipe), jobs, candidates }
+}
+
 // A place for a product, and the tree's cost with it there.
 data Spot { order: List<Size>, joins: List<Size>, cost: Cost }
 
@@ -76,31 +82,44 @@ fn Problem.improve(self, edit tree: Tree, edit effort: Effort) {
   }
 }
 
-// The best arrangement that it finds with about that effort, which is never worse than the
-// recipe's.
-pub fn good_routes(recipe: Recipe, allowed: Int) -> List<Route> {
-  (scene, jobs) = (Image.of_scene(recipe), jobs_of(recipe))
-  candidates = jobs.map(job => candidate_orders(job, scene))
-  problem = Problem { scene, ceiling: ceiling_of(recipe), jobs, candidates }
-
-  // It starts from the recipe and from a low peak. The better goes first, as it may take all the
-  // effort.
-  var trees = [
-    Tree.of(scene, problem.jobs, routes_as_written(recipe)),
-    problem.low_peak_tree(allowed / 5),
-  ]
-  trees.sort_by(tree => tree.cost().rank(problem.ceiling))
+// Improves each of the trees, and returns the best. The one that's best to begin with goes first,
+// as it may take all the effort.
+fn Problem.best_improved(self, take starts: List<Tree>, allowed: Int) -> Tree {
+  starts.sort_by(tree => tree.cost().rank(@ceiling))
   var effort = Effort { left: allowed }
-  for edit tree in trees {
-    problem.improve(edit tree, edit effort) catch Spent(_) { break }
+  for edit tree in starts {
+    @improve(edit tree, edit effort) catch Spent(_) { break }
   }
 
-  // A plain arrangement has effort of its own, so that it never crowds out those two.
-  var plain = problem.plain_tree(allowed / 3)
-  effort = Effort { left: allowed / 10 }
-  problem.improve(edit plain, edit effort) catch Spent(_) {}
+  starts.min_by(tree => tree.cost().rank(@ceiling)) else panic("there's a tree to start from")
+}
 
-  problem.keep_better(edit trees[0], trees[1])
-  problem.keep_better(edit trees[0], plain)
-  trees[0].routes()
+// The most effort that each stage may spend. None can borrow from another, so that a plain
+// arrangement never crowds out the other two starts.
+pub data Budget { finding_low_peak: Int, improving: Int, finding_plain: Int, improving_plain: Int }
+
+// The other stages come on top of `improving`, so the whole is about 1.63 times that. Their shares
+// are a matter of judgment: small enough that the whole answers in time, and large enough for the
+// tests of how close it comes. A plain arrangement gains most while its one order is being chosen,
+// since that moves every product at once, so less goes to improving it afterward.
+pub fn Budget.around(improving: Int) -> Budget {
+  Budget {
+    finding_low_peak: improving / 5,
+    improving,
+    finding_plain: improving / 3,
+    improving_plain: improving / 10,
+  }
+}
+
+// The best arrangement that it finds from three starts: the recipe as it's written, one with a low
+// peak, and a plain one. So it's never worse than the recipe's.
+pub fn good_routes(recipe: Recipe, budget: Budget) -> List<Route> {
+  problem = Problem.of(recipe)
+  written = Tree.of(problem.scene, problem.jobs, routes_as_written(recipe))
+  low_peak = problem.low_peak_tree(budget.finding_low_peak)
+  plain = problem.plain_tree(budget.finding_plain)
+
+  var best = problem.best_improved([written, low_peak], budget.improving)
+  problem.keep_better(edit best, problem.best_improved([plain], budget.improving_plain))
+  best.routes()
 }

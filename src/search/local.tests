@@ -5,8 +5,8 @@ import ../samples { arranged, drawn, partly_pinned, pinning }
 import ../step { Step }
 import ./exact
 
-fn found_for(recipe: Recipe, allowed: Int = Int.max_value()) -> Reached {
-  Reached.of(arranged(recipe, good_routes(recipe, allowed)))
+fn found_for(recipe: Recipe, improving: Int = Int.max_value()) -> Reached {
+  Reached.of(arranged(recipe, good_routes(recipe, Budget.around(improving))))
 }
 
 test "with any effort, what it finds can be reached, and is no worse than the recipe" (
