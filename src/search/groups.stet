@@ -13,7 +13,7 @@ fn Problem.disband(self, edit tree: Tree, group: [Size], edit effort: Effort) {
   var trial = @without(tree, group, edit effort)
   for branch in group {
     spot = best_spot(trial, @jobs[branch], @candidates[branch], @peak_allowed(tree), edit effort)
-    trial.add(@jobs[branch].way(spot.order), spot.joins)
+    trial.add(@jobs[branch].chain(spot.order), spot.joins)
   }
 
   @keep_better(edit tree, trial)
@@ -35,7 +35,7 @@ fn Problem.regrouped(
       spot = best_spot(trial, job, @candidates[job.branch], allowed, edit effort)
     }
 
-    trial.add(job.way(spot.order), spot.joins)
+    trial.add(job.chain(spot.order), spot.joins)
   }
 
   trial

@@ -27,15 +27,15 @@ fn Node.list_entries(self, job: Job, take here: Entry, edit found: List<Entry>, 
 }
 
 // What the tree would cost after `add`.
-pub fn Tree.cost_with(self, way: Way, joins: [Size], edit effort: Effort) -> Cost {
-  effort.spend(prices.costed_product + prices.costed_step * way.steps.size)
-  @source.load_with(@source.image, way, joins, 0, edit effort).cost(@source.image)
+pub fn Tree.cost_with(self, chain: Chain, joins: [Size], edit effort: Effort) -> Cost {
+  effort.spend(prices.costed_product + prices.costed_step * chain.steps.size)
+  @source.load_with(@source.image, chain, joins, 0, edit effort).cost(@source.image)
 }
 
 fn Node.load_with(
   self,
   image: Image,
-  way: Way,
+  chain: Chain,
   joins: [Size],
   depth: Size,
   edit effort: Effort,
@@ -43,11 +43,11 @@ fn Node.load_with(
   var load = @load_on(image, edit effort)
   if joins.get(depth) is some(at) {
     link = @links[at]
-    output = image.after(link.step, link.node.wanted.hull(way.needs[depth + 1]))
-    grown = link.node.load_with(output, way, joins, depth + 1, edit effort)
+    output = image.after(link.step, link.node.wanted.hull(chain.needs[depth + 1]))
+    grown = link.node.load_with(output, chain, joins, depth + 1, edit effort)
     load.grow(link.share_on(image, edit effort), grown.behind(link.step, image, output))
   } else {
-    load.add(share_alone(way, depth, image))
+    load.add(share_alone(chain, depth, image))
   }
 
   load
@@ -70,10 +70,10 @@ fn Link.share_on(self, input: Image, edit effort: Effort) -> Share fails Spent {
 }
 
 // The share of a product that takes the image at this depth, and does the rest for itself.
-pub fn share_alone(way: Way, depth: Size, input: Image) -> Share {
-  step = way.steps.get(depth) else return Share { cost: way.delivery() }
-  output = input.after(step, way.needs[depth + 1])
+pub fn share_alone(chain: Chain, depth: Size, input: Image) -> Share {
+  step = chain.steps.get(depth) else return Share { cost: chain.delivery() }
+  output = input.after(step, chain.needs[depth + 1])
   var load = Load {}
-  load.add(share_alone(way, depth + 1, output))
+  load.add(share_alone(chain, depth + 1, output))
   load.behind(step, input, output)
 }

@@ -4,11 +4,12 @@ part groups, plain, trunk
 import ../area { Area, widen }
 import ../recipe { Recipe, Route }
 import ../step { Kind, Step }
+import ./cost { Cost, Image, ceiling_of }
 import ./effort { Effort, Spent }
+import ./job { Job, jobs_of, routes_as_written }
 import ./orders { completed, nearest_allowed, candidate_orders, polished }
 import ./prices
 import ./tree { Tree, share_alone }
-import ./way { Cost, Image, Job, ceiling_of, jobs_of, routes_as_written }
 
 // What stays the same during a search. `candidates` has the orders that are tried for each job.
 data Problem { scene: Image, ceiling: Int, jobs: List<Job>, candidates: List<List<List<Size>>> }
@@ -35,7 +36,7 @@ fn best_spot(
     var tried = List<List<Size>>()
     for candidate in candidates { tried.push_unique(completed(entry.begun, candidate)) }
     for order in tried {
-      cost = tree.cost_with(job.way(order), entry.joins, edit effort)
+      cost = tree.cost_with(job.chain(order), entry.joins, edit effort)
       if best is some(known) and known.cost.rank(ceiling) <= cost.rank(ceiling) { continue }
       best = Spot { order, joins: entry.joins, cost }
     }
@@ -65,9 +66,9 @@ fn Problem.move_one(self, edit tree: Tree, job: Job, edit effort: Effort) {
     job,
     spot.order,
     spot.joins.size,
-    tried => trial.cost_with(job.way(tried), spot.joins, edit effort).rank(@ceiling),
+    tried => trial.cost_with(job.chain(tried), spot.joins, edit effort).rank(@ceiling),
   )
-  trial.add(job.way(order), spot.joins)
+  trial.add(job.chain(order), spot.joins)
   @keep_better(edit tree, trial)
 }
 

@@ -1,6 +1,7 @@
 // Good orders for one product's steps, where there are too many to try them all.
+import ./cost { Image }
+import ./job { Bits, Job, bit }
 import ./tree { share_alone }
-import ./way { Bits, Image, Job, bit }
 
 // Goes on from the steps that have begun, with the others as they come in `preferred`.
 pub fn completed(begun: [Size], preferred: [Size]) -> List<Size> {
@@ -59,7 +60,7 @@ pub fn candidate_orders(job: Job, scene: Image) -> List<List<Size>> {
   var candidates = List<List<Size>>(), order = copy own
   for aim in [Aim.work, :early, :last] {
     order = polished(job, order, 0, tried => {
-      share = share_alone(job.way(tried), 0, scene)
+      share = share_alone(job.chain(tried), 0, scene)
       first = match aim {
         :work => 0
         :early => share.cost.peak

@@ -52,7 +52,7 @@ fn Problem.lineups(self, take casting: Casting) -> List<Lineup> {
 fn Problem.lined_up(self, lineup: Lineup) -> Tree {
   Tree.sharing_all(@scene, @jobs.map(job => {
     own = lineup.casting.value[job.branch]
-    Frozen.of(job.way(nearest_allowed(job, lineup.order.filter_map(role => own.find(role)))))
+    Frozen.of(job.chain(nearest_allowed(job, lineup.order.filter_map(role => own.find(role)))))
   }))
 }
 

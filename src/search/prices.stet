@@ -13,12 +13,12 @@ pub const listed_order = 1000
 // Widening one of the areas that a crop might keep.
 pub const widened_area = 5
 
-// Visiting an image, and then sorting each way that leads to it by its next step.
+// Visiting an image, and then sorting each chain that leads to it by its next step.
 pub const visited_image = 50
-pub const way_at_image = 5
+pub const chain_at_image = 5
 
-// Testing whether an image has all that one way needs.
-pub const tested_way = 1
+// Testing whether an image has all that one chain needs.
+pub const tested_chain = 1
 
 // Putting a step in front of one choice.
 pub const extended_choice = 20

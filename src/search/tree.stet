@@ -9,9 +9,10 @@ import ../area { Area, widen }
 import ../reach
 import ../recipe { Route }
 import ../step { Step }
+import ./cost { Cost, Image }
 import ./effort { Effort, Spent }
+import ./job { Chain, Job }
 import ./prices
-import ./way { Cost, Image, Job, Way }
 
 // What one branch adds to the node that it starts from. `size` is that of its first image, and the
 // peak counts no image above that.
@@ -69,7 +70,7 @@ type Node {
   image: Image,
   wanted: Area,
   members: BitSet = BitSet.new(),
-  ends: List<Frozen<Way>> = [],
+  ends: List<Frozen<Chain>> = [],
   links: List<Link> = [],
   load: Load = Load {},
 }
@@ -96,28 +97,28 @@ fn Node.resize(edit self, image: Image) {
 }
 
 // `image` is the node's image with the new product's needs allowed for.
-fn Node.add(edit self, image: Image, way: Frozen<Way>, joins: [Size], depth: Size) {
+fn Node.add(edit self, image: Image, chain: Frozen<Chain>, joins: [Size], depth: Size) {
   if image != @image { @resize(image) }
-  @wanted = if @members.is_empty() { way.needs[depth] } else { @wanted.hull(way.needs[depth]) }
-  @members.add(way.branch)
+  @wanted = if @members.is_empty() { chain.needs[depth] } else { @wanted.hull(chain.needs[depth]) }
+  @members.add(chain.branch)
 
-  step = way.steps.get(depth) else {
-    @ends.push(copy way)
-    return @load.add(Share { cost: way.delivery() })
+  step = chain.steps.get(depth) else {
+    @ends.push(copy chain)
+    return @load.add(Share { cost: chain.delivery() })
   }
 
-  need = way.needs[depth + 1]
+  need = chain.needs[depth + 1]
   if joins.get(depth) is some(at) {
     edit link = @links[at]
     was = link.share(image)
     link.node.edit_value(
-      node => node.add(image.after(step, node.wanted.hull(need)), way, joins, depth + 1)
+      node => node.add(image.after(step, node.wanted.hull(need)), chain, joins, depth + 1)
     )
     @load.grow(was, link.share(image))
   } else {
     output = image.after(step, need)
     var node = Node { image: output, wanted: need }
-    node.add(output, way, joins, depth + 1)
+    node.add(output, chain, joins, depth + 1)
     @load.add(node.load.behind(step, image, output))
     @links.push(Link { step, node: Frozen.of(node) })
   }
@@ -151,21 +152,21 @@ pub fn Tree.new(scene: Image) -> Tree { Tree { source: Node { image: scene, want
 pub fn Tree.of(scene: Image, jobs: [Job], routes: [Route]) -> Tree {
   var tree = Tree.new(scene)
   for route in routes {
-    tree.add(jobs[route.branch].way(route.order), newest_links(tree.source, route.shared))
+    tree.add(jobs[route.branch].chain(route.order), newest_links(tree.source, route.shared))
   }
 
   tree
 }
 
 // The products share every step that they can, in these orders.
-pub fn Tree.sharing_all(scene: Image, ways: [Frozen<Way>]) -> Tree {
-  Tree { source: Node.sharing_all(scene, ways, 0) }
+pub fn Tree.sharing_all(scene: Image, chains: [Frozen<Chain>]) -> Tree {
+  Tree { source: Node.sharing_all(scene, chains, 0) }
 }
 
-fn Node.sharing_all(image: Image, ways: [Frozen<Way>], depth: Size) -> Node {
-  var node = Node { image, wanted: needed_by(ways, depth) }
-  for way in ways { node.members.add(way.branch) }
-  for next, taking in ways.group_by(way => way.steps.get(depth)) {
+fn Node.sharing_all(image: Image, chains: [Frozen<Chain>], depth: Size) -> Node {
+  var node = Node { image, wanted: needed_by(chains, depth) }
+  for chain in chains { node.members.add(chain.branch) }
+  for next, taking in chains.group_by(chain => chain.steps.get(depth)) {
     if next is some(step) {
       below = Node.sharing_all(image.after(step, needed_by(taking, depth + 1)), taking, depth + 1)
       node.links.push(Link { step, node: Frozen.of(below) })
@@ -178,9 +179,9 @@ fn Node.sharing_all(image: Image, ways: [Frozen<Way>], depth: Size) -> Node {
   node
 }
 
-fn needed_by(ways: [Frozen<Way>], depth: Size) -> Area {
+fn needed_by(chains: [Frozen<Chain>], depth: Size) -> Area {
   var wanted: Area? = none
-  for way in ways { widen(edit wanted, way.needs[depth]) }
+  for chain in chains { widen(edit wanted, chain.needs[depth]) }
   wanted else panic("a node leads to a product")
 }
 
@@ -199,13 +200,13 @@ fn Node.steps_below(self) -> Int { @links.sum(link => 1 + link.node.steps_below(
 
 // Adds a product that shares its first steps. `joins` has the position of the branch that it takes
 // at each of them.
-pub fn Tree.add(edit self, take way: Way, joins: [Size]) {
-  @source.add(@source.image, Frozen.of(way), joins, 0)
+pub fn Tree.add(edit self, take chain: Chain, joins: [Size]) {
+  @source.add(@source.image, Frozen.of(chain), joins, 0)
 }
 
 pub fn Tree.remove(edit self, leaving: [Size]) { @source.remove(BitSet.of(leaving)) }
 
-pub fn Tree.order_of(self, product: Size) -> List<Size> { @source.way_of(product).order }
+pub fn Tree.order_of(self, product: Size) -> List<Size> { @source.chain_of(product).order }
 
 // The products of each node at that depth that has several.
 pub fn Tree.groups_at(self, depth: Size) -> List<List<Size>> { @source.groups_at(depth) }
@@ -239,7 +240,7 @@ fn Node.routes(self, depth: Size, room: Int) -> List<Route> {
         link.node.routes(depth + 1, if turn + 1 == turns.size { room } else { room_if_early })
       )
     } else {
-      routes.push(@way_of(product).route(0))
+      routes.push(@chain_of(product).route(0))
     }
 
     if turn > 0 { routes[start].shared = depth }
@@ -252,8 +253,8 @@ fn Node.first_member(self) -> Size {
   @members.first_from(0) else panic("a step leads to a product")
 }
 
-fn Node.way_of(self, product: Size) -> read Way {
+fn Node.chain_of(self, product: Size) -> read Chain {
   if @ends.first_where(end => end.branch == product) is some(end) { return end.value }
   link = @links.first_where(link => link.node.members.has(product)) else panic("it's a member")
-  link.node.way_of(product)
+  link.node.chain_of(product)
 }

@@ -1,8 +1,8 @@
 import ../night { Night }
 import ../recipe { Recipe }
 import ../samples { Scene, Sketch, arranged, drawn, sketched }
+import ./job { jobs_of, routes_as_written }
 import ./orders
-import ./way { jobs_of, routes_as_written }
 
 fn tree_of(recipe: Recipe) -> Tree {
   Tree.of(Image.of_scene(recipe), jobs_of(recipe), routes_as_written(recipe))
@@ -34,8 +34,8 @@ test "a tree that shares all it can leaves nothing to merge, and costs what its 
   seed: u64,
 ) {
   recipe = drawn(seed, [3, 4, 0, 2, 4, 4, 3, 4])
-  ways = jobs_of(recipe).map(job => Frozen.of(job.way(job.own_order())))
-  tree = Tree.sharing_all(Image.of_scene(recipe), ways)
+  chains = jobs_of(recipe).map(job => Frozen.of(job.chain(job.own_order())))
+  tree = Tree.sharing_all(Image.of_scene(recipe), chains)
   night = Night.of(arranged(recipe, tree.routes()))
   expect night.rows.all(row => night.recipe.merge_offers(row.place).is_empty())
   expect figures(tree, recipe) == (night.workload.totals.work, night.workload.totals.peak_storage)
@@ -65,10 +65,10 @@ test "a product costs what was foreseen, wherever it joins" (seed: u64) {
     tree.remove([job.branch])
     var trials = List<Tree>()
     for entry in tree.entries(job, edit effort) {
-      way = job.way(orders.completed(entry.begun, routes_as_written(recipe)[job.branch].order))
+      chain = job.chain(orders.completed(entry.begun, routes_as_written(recipe)[job.branch].order))
       var trial = copy tree
-      trial.add(way, entry.joins)
-      expect trial.cost() == tree.cost_with(way, entry.joins, edit effort)
+      trial.add(chain, entry.joins)
+      expect trial.cost() == tree.cost_with(chain, entry.joins, edit effort)
 
       totals = Night.of(arranged(recipe, trial.routes())).workload.totals
       expect figures(trial, recipe) == (totals.work, totals.peak_storage)

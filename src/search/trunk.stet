@@ -18,9 +18,9 @@ data Trunk { peak: Int, routes: List<Route> }
 
 fn Problem.exit_at(self, image: Image, job: Job, begun: [Size], floor: Int) -> Exit {
   exits = @candidates[job.branch].map(candidate => {
-    way = job.way(completed(begun, candidate))
-    cost = share_alone(way, begun.size, image.widened(way.needs[begun.size])).cost
-    Exit { route: way.route(begun.size), cost: Cost { ..cost, peak: image.size() + cost.peak } }
+    chain = job.chain(completed(begun, candidate))
+    cost = share_alone(chain, begun.size, image.widened(chain.needs[begun.size])).cost
+    Exit { route: chain.route(begun.size), cost: Cost { ..cost, peak: image.size() + cost.peak } }
   })
 
   exits.min_by(exit => exit.cost.rank(floor)) else panic("a job has a candidate order")
@@ -46,9 +46,9 @@ fn Problem.extension(
   for at, rider in riders {
     effort.spend(prices.tried_on_trunk)
     begun = @begun_with(rider, step) else break
-    way = @jobs[rider.exit.route.branch].way(completed(begun, rider.exit.route.order))
-    input = input.widened(way.needs[begun.size - 1])
-    kept = widen(edit wanted, way.needs[begun.size])
+    chain = @jobs[rider.exit.route.branch].chain(completed(begun, rider.exit.route.order))
+    input = input.widened(chain.needs[begun.size - 1])
+    kept = widen(edit wanted, chain.needs[begun.size])
 
     output = input.after(step, kept)
     left_behind = riders.get(at + 1)?.exit.cost.peak else 0

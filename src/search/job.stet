@@ -1,58 +1,20 @@
-// What the searches have in common: the orders that one product's steps may take, and what they
-// cost.
-//
-// Costs here are in pixels, for one scene.
+// One product as the searches see it: the orders that its steps may take, and the areas that it
+// needs in each.
 import ../area { Area, Grid }
-import ../goal
 import ../ground
 import ../reach
 import ../recipe { Recipe, Route }
 import ../step { Step }
-import ../workload
-
-// What a row gives. `grid` is the whole scene at that resolution.
-pub data Image { grid: Grid, area: Area } where grid.area().covers(area)
-
-pub fn Image.of_scene(recipe: Recipe) -> Image {
-  grid = ground.scene_grid(recipe.source)
-  Image { grid, area: grid.area() }
-}
-
-pub fn Image.size(self) -> Int { @area.pixels() }
-
-pub fn Image.widened(self, more: Area) -> Image { Image { ..self, area: @area.hull(more) } }
-
-// What a step makes of this image, if the rows below it must read `wanted`.
-pub fn Image.after(self, step: Step, wanted: Area) -> Image {
-  area = if step is :crop(_) { wanted } else { reach.can_make(step, @grid, @area) }
-  Image { grid: reach.grid_after(step, @grid), area }
-}
-
-pub fn Image.work_to_make(self, step: Step, output: Image) -> i128 {
-  workload.work_of_step(step, @area, output.area)
-}
-
-// `reordered` is the number of products whose steps have changed order.
-pub data Cost { work: i128, peak: Int, reordered: Int }
-
-// The lower rank is the better one. Peaks up to the ceiling all fit.
-pub fn Cost.rank(self, ceiling: Int) -> (Int, i128, Int, Int) {
-  (max(@peak, ceiling), @work, @peak, @reordered)
-}
-
-// The highest peak that fits.
-pub fn ceiling_of(recipe: Recipe) -> Int {
-  if recipe.storage_limit_mb == 0 { return Int.max_value() }
-  goal.bytes_in(recipe.storage_limit_mb) / recipe.source.bytes_per_pixel
-}
+import ./cost { Cost }
 
 // A set of a product's steps, or of a few products, with a bit for each position.
 pub type Bits = Int where it >= 0
 
 pub fn bit(position: Size) -> Bits { 1 << position }
 
-// A product that's to be arranged. `waits_for` has, for each step, the earlier ones that it can't
-// pass. `product` is its area, which is the same in any order.
+// A product that's to be arranged, in an order that's still open. `branch` is its position in the
+// recipe, by which every part of the search knows it. `waits_for` has, for each step, the earlier
+// ones that it can't pass. `product` is its area, which is the same in any order.
 pub data Job { branch: Size, steps: List<Step>, waits_for: List<Bits>, scene: Grid, product: Area }
 
 // Every product has to have some pixels, as a night's do.
@@ -111,11 +73,11 @@ pub fn Job.fixed_in(self, order: [Size]) -> Job {
   fixed
 }
 
-// One order of a product's steps. `needs` has what it must read of the image at each depth, from
-// the scene down to the product itself.
-pub data Way { branch: Size, order: List<Size>, steps: List<Step>, needs: List<Area> }
+// A job with its steps in one order, which `order` gives as their written positions. `needs` has
+// what it must read of the image at each depth, from the scene down to the product itself.
+pub data Chain { branch: Size, order: List<Size>, steps: List<Step>, needs: List<Area> }
 
-pub fn Job.way(self, take order: List<Size>) -> Way {
+pub fn Job.chain(self, take order: List<Size>) -> Chain {
   steps = order.map(at => @steps[at])
   var grids = List.filled(steps.size + 1, @scene)
   for depth, step in steps { grids[depth + 1] = reach.grid_after(step, grids[depth]) }
@@ -125,15 +87,15 @@ pub fn Job.way(self, take order: List<Size>) -> Way {
     needs[depth] = reach.must_read(step, grids[depth], needs[depth + 1])
   }
 
-  Way { branch: @branch, order, steps, needs }
+  Chain { branch: @branch, order, steps, needs }
 }
 
 // The cost of the product's own row, which holds no image.
-pub fn Way.delivery(self) -> Cost {
+pub fn Chain.delivery(self) -> Cost {
   Cost { work: @needs[@steps.size].pixels(), peak: 0, reordered: Int(not @order.is_sorted()) }
 }
 
-pub fn Way.route(self, shared: Size) -> Route { Route { branch: @branch, order: @order, shared } }
+pub fn Chain.route(self, shared: Size) -> Route { Route { branch: @branch, order: @order, shared } }
 
 // The arrangement that the recipe has now.
 pub fn routes_as_written(recipe: Recipe) -> List<Route> {
