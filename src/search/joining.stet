@@ -1,28 +1,33 @@
 // Where a product could join a tree, and what that would cost. Nothing here changes the tree.
 part of tree
 
-// A node that a product can get to. `begun` has its steps on the way there, and `joins` is as for
-// `Tree.add`.
-pub data Entry { begun: List<Size>, joins: List<Size> }
+// A node that a product can get to by sharing steps. `begun` has the positions of those steps in
+// the product, and `joins` has the link that it takes at each node, as for `Tree.add`.
+pub data JoinPoint { begun: List<Size>, joins: List<Size> }
 
-pub fn Tree.entries(self, job: Job, edit effort: Effort) -> List<Entry> {
-  var found = List<Entry>()
-  @source.list_entries(job, Entry { begun: [], joins: [] }, edit found, edit effort)
+pub fn Tree.join_points(self, job: Job, edit effort: Effort) -> List<JoinPoint> {
+  var found = List<JoinPoint>()
+  @source.list_join_points(job, JoinPoint { begun: [], joins: [] }, edit found, edit effort)
   found
 }
 
-fn Node.list_entries(self, job: Job, take here: Entry, edit found: List<Entry>, edit effort: Effort)
-    fails Spent {
+fn Node.list_join_points(
+  self,
+  job: Job,
+  take here: JoinPoint,
+  edit found: List<JoinPoint>,
+  edit effort: Effort,
+) fails Spent {
   for next in job.ready_after(here.begun) {
     effort.spend(@links.size / prices.links_per_unit)
     for at, link in @links {
       if link.step != job.steps[next] { continue }
-      below = Entry { begun: here.begun + [next], joins: here.joins + [at] }
-      link.node.list_entries(job, below, edit found, edit effort)
+      below = JoinPoint { begun: here.begun + [next], joins: here.joins + [at] }
+      link.node.list_join_points(job, below, edit found, edit effort)
     }
   }
 
-  effort.spend(prices.entry)
+  effort.spend(prices.join_point)
   found.push(here)
 }
 
@@ -45,9 +50,9 @@ fn Node.load_with(
     link = @links[at]
     output = image.after(link.step, link.node.wanted.hull(chain.needs[depth + 1]))
     grown = link.node.load_with(output, chain, joins, depth + 1, edit effort)
-    load.grow(link.share_on(image, edit effort), grown.behind(link.step, image, output))
+    load.grow(link.branch_cost_on(image, edit effort), grown.behind(link.step, image, output))
   } else {
-    load.add(share_alone(chain, depth, image))
+    load.add(cost_alone(chain, depth, image))
   }
 
   load
@@ -59,21 +64,21 @@ fn Node.load_on(self, image: Image, edit effort: Effort) -> Load fails Spent {
 
   effort.spend(prices.recosted_branch * (@links.size + @ends.size))
   var load = Load {}
-  for end in @ends { load.add(Share { cost: end.delivery() }) }
-  for link in @links { load.add(link.share_on(image, edit effort)) }
+  for end in @ends { load.add(BranchCost { cost: end.delivery() }) }
+  for link in @links { load.add(link.branch_cost_on(image, edit effort)) }
   load
 }
 
-fn Link.share_on(self, input: Image, edit effort: Effort) -> Share fails Spent {
+fn Link.branch_cost_on(self, input: Image, edit effort: Effort) -> BranchCost fails Spent {
   output = input.after(@step, @node.wanted)
   @node.load_on(output, edit effort).behind(@step, input, output)
 }
 
-// The share of a product that takes the image at this depth, and does the rest for itself.
-pub fn share_alone(chain: Chain, depth: Size, input: Image) -> Share {
-  step = chain.steps.get(depth) else return Share { cost: chain.delivery() }
+// The branch of a product that takes the image at this depth, and does the rest for itself.
+pub fn cost_alone(chain: Chain, depth: Size, input: Image) -> BranchCost {
+  step = chain.steps.get(depth) else return BranchCost { cost: chain.delivery() }
   output = input.after(step, chain.needs[depth + 1])
   var load = Load {}
-  load.add(share_alone(chain, depth + 1, output))
+  load.add(cost_alone(chain, depth + 1, output))
   load.behind(step, input, output)
 }

@@ -9,7 +9,7 @@ import ./effort { Effort, Spent }
 import ./job { Job, jobs_of, routes_as_written }
 import ./orders { completed, nearest_allowed, candidate_orders, polished }
 import ./prices
-import ./tree { Tree, share_alone }
+import ./tree { Tree, cost_alone }
 
 // What stays the same during a search. `candidates` has the orders that are tried for each job.
 data Problem { scene: Image, ceiling: Int, jobs: List<Job>, candidates: List<List<List<Size>>> }
@@ -20,25 +20,26 @@ fn Problem.of(recipe: Recipe) -> Problem {
   Problem { scene, ceiling: ceiling_of(recipe), jobs, candidates }
 }
 
-// A place for a product, and the tree's cost with it there.
-data Spot { order: List<Size>, joins: List<Size>, cost: Cost }
+// A join point for a product, with an order for all of its steps, and the tree's cost with it
+// there.
+data Placement { order: List<Size>, joins: List<Size>, cost: Cost }
 
 // The product shares some steps, and does the rest for itself in one of the candidate orders.
-fn best_spot(
+fn best_placement(
   tree: Tree,
   job: Job,
   candidates: [List<Size>],
   ceiling: Int,
   edit effort: Effort,
-) -> Spot {
-  var best: Spot? = none
-  for entry in tree.entries(job, edit effort) {
+) -> Placement {
+  var best: Placement? = none
+  for point in tree.join_points(job, edit effort) {
     var tried = List<List<Size>>()
-    for candidate in candidates { tried.push_unique(completed(entry.begun, candidate)) }
+    for candidate in candidates { tried.push_unique(completed(point.begun, candidate)) }
     for order in tried {
-      cost = tree.cost_with(job.chain(order), entry.joins, edit effort)
+      cost = tree.cost_with(job.chain(order), point.joins, edit effort)
       if best is some(known) and known.cost.rank(ceiling) <= cost.rank(ceiling) { continue }
-      best = Spot { order, joins: entry.joins, cost }
+      best = Placement { order, joins: point.joins, cost }
     }
   }
 
@@ -57,18 +58,18 @@ fn Problem.without(self, tree: Tree, group: [Size], edit effort: Effort) -> Tree
   rest
 }
 
-// Moves one product to its best spot, and polishes the steps that it has to itself there.
+// Moves one product to its best placement, and polishes the steps that it has to itself there.
 fn Problem.move_one(self, edit tree: Tree, job: Job, edit effort: Effort) {
   var trial = @without(tree, [job.branch], edit effort)
   candidates = @candidates[job.branch] + [tree.order_of(job.branch)]
-  spot = best_spot(trial, job, candidates, @ceiling, edit effort)
+  placement = best_placement(trial, job, candidates, @ceiling, edit effort)
   order = polished(
     job,
-    spot.order,
-    spot.joins.size,
-    tried => trial.cost_with(job.chain(tried), spot.joins, edit effort).rank(@ceiling),
+    placement.order,
+    placement.joins.size,
+    tried => trial.cost_with(job.chain(tried), placement.joins, edit effort).rank(@ceiling),
   )
-  trial.add(job.chain(order), spot.joins)
+  trial.add(job.chain(order), placement.joins)
   @keep_better(edit tree, trial)
 }
 

@@ -1,7 +1,7 @@
 // Good orders for one product's steps, where there are too many to try them all.
 import ./cost { Image }
 import ./job { Bits, Job, bit }
-import ./tree { share_alone }
+import ./tree { cost_alone }
 
 // Goes on from the steps that have begun, with the others as they come in `preferred`.
 pub fn completed(begun: [Size], preferred: [Size]) -> List<Size> {
@@ -60,14 +60,14 @@ pub fn candidate_orders(job: Job, scene: Image) -> List<List<Size>> {
   var candidates = List<List<Size>>(), order = copy own
   for aim in [Aim.work, :early, :last] {
     order = polished(job, order, 0, tried => {
-      share = share_alone(job.chain(tried), 0, scene)
+      branch = cost_alone(job.chain(tried), 0, scene)
       first = match aim {
         :work => 0
-        :early => share.cost.peak
-        :last => share.size
+        :early => branch.cost.peak
+        :last => branch.size
       }
 
-      (first, share.cost.work, share.cost.reordered)
+      (first, branch.cost.work, branch.cost.reordered)
     })
 
     candidates.push_unique(order)

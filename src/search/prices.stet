@@ -32,7 +32,7 @@ pub const compared_choice = 1
 // In a tree:
 
 // Finding one node that a product could join. Looking among a node's links takes under a unit each.
-pub const entry = 20
+pub const join_point = 20
 pub const links_per_unit = 4
 
 // Costing a product at one such node, and then each of its steps.

@@ -16,7 +16,7 @@ import ./prices
 
 // What one branch adds to the node that it starts from. `size` is that of its first image, and the
 // peak counts no image above that.
-pub data Share { cost: Cost, size: Int = 0 }
+pub data BranchCost { cost: Cost, size: Int = 0 }
 
 // The sum of a node's branches, with their largest first image and their two highest peaks.
 data Load {
@@ -27,16 +27,16 @@ data Load {
   second: Int = 0,
 }
 
-fn Load.add(edit self, share: Share) {
-  @work += share.cost.work
-  @reordered += share.cost.reordered
-  @largest = max(@largest, share.size)
-  @second = max(@second, min(@highest, share.cost.peak))
-  @highest = max(@highest, share.cost.peak)
+fn Load.add(edit self, branch: BranchCost) {
+  @work += branch.cost.work
+  @reordered += branch.cost.reordered
+  @largest = max(@largest, branch.size)
+  @second = max(@second, min(@highest, branch.cost.peak))
+  @highest = max(@highest, branch.cost.peak)
 }
 
 // One of the branches has gained a product, which never lowers its peak or its size.
-fn Load.grow(edit self, was: Share, now: Share) {
+fn Load.grow(edit self, was: BranchCost, now: BranchCost) {
   @work -= was.cost.work
   @reordered -= was.cost.reordered
   if was.cost.peak == @highest { @highest = @second }
@@ -52,16 +52,17 @@ fn Load.cost(self, image: Image) -> Cost {
   }
 }
 
-// The share of a branch that begins with a step, whose output has this load.
-fn Load.behind(self, step: Step, input: Image, output: Image) -> Share {
+// The cost of a branch that begins with a step, whose output has this load.
+fn Load.behind(self, step: Step, input: Image, output: Image) -> BranchCost {
   cost = @cost(output)
-  Share {
+  BranchCost {
     cost: Cost { ..cost, work: cost.work + input.work_to_make(step, output) },
     size: output.size(),
   }
 }
 
-// A copy of a tree shares its nodes until they change, so a move is cheap to try.
+// A step, and the node that it makes. A copy of a tree shares its nodes until they change, so a
+// move is cheap to try.
 data Link { step: Step, node: Frozen<Node> }
 
 // An image and all that's made from it. `members` has every product below it, `wanted` is what they
@@ -75,12 +76,14 @@ type Node {
   load: Load = Load {},
 }
 
-fn Link.share(self, input: Image) -> Share { @node.load.behind(@step, input, @node.image) }
+fn Link.branch_cost(self, input: Image) -> BranchCost {
+  @node.load.behind(@step, input, @node.image)
+}
 
 fn Node.add_up(edit self) {
   var load = Load {}
-  for end in @ends { load.add(Share { cost: end.delivery() }) }
-  for link in @links { load.add(link.share(@image)) }
+  for end in @ends { load.add(BranchCost { cost: end.delivery() }) }
+  for link in @links { load.add(link.branch_cost(@image)) }
   @load = load
 }
 
@@ -104,17 +107,17 @@ fn Node.add(edit self, image: Image, chain: Frozen<Chain>, joins: [Size], depth:
 
   step = chain.steps.get(depth) else {
     @ends.push(copy chain)
-    return @load.add(Share { cost: chain.delivery() })
+    return @load.add(BranchCost { cost: chain.delivery() })
   }
 
   need = chain.needs[depth + 1]
   if joins.get(depth) is some(at) {
     edit link = @links[at]
-    was = link.share(image)
+    was = link.branch_cost(image)
     link.node.edit_value(
       node => node.add(image.after(step, node.wanted.hull(need)), chain, joins, depth + 1)
     )
-    @load.grow(was, link.share(image))
+    @load.grow(was, link.branch_cost(image))
   } else {
     output = image.after(step, need)
     var node = Node { image: output, wanted: need }
@@ -229,8 +232,9 @@ fn Node.routes(self, depth: Size, room: Int) -> List<Route> {
   room_if_early = room - @image.size()
 
   // Each branch is known by its first product.
-  links =
-    @links.map(link => (link.share(@image).cost.peak > room_if_early, link.node.first_member()))
+  links = @links.map(
+    link => (link.branch_cost(@image).cost.peak > room_if_early, link.node.first_member())
+  )
   turns = (links + @ends.map(end => (false, end.branch))).sorted()
   var routes = List<Route>()
   for turn, (_, product) in turns {

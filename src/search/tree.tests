@@ -64,11 +64,11 @@ test "a product costs what was foreseen, wherever it joins" (seed: u64) {
   for job in jobs_of(recipe) {
     tree.remove([job.branch])
     var trials = List<Tree>()
-    for entry in tree.entries(job, edit effort) {
-      chain = job.chain(orders.completed(entry.begun, routes_as_written(recipe)[job.branch].order))
+    for point in tree.join_points(job, edit effort) {
+      chain = job.chain(orders.completed(point.begun, routes_as_written(recipe)[job.branch].order))
       var trial = copy tree
-      trial.add(chain, entry.joins)
-      expect trial.cost() == tree.cost_with(chain, entry.joins, edit effort)
+      trial.add(chain, point.joins)
+      expect trial.cost() == tree.cost_with(chain, point.joins, edit effort)
 
       totals = Night.of(arranged(recipe, trial.routes())).workload.totals
       expect figures(trial, recipe) == (totals.work, totals.peak_storage)
