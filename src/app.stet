@@ -4,7 +4,7 @@ import ./form { Form }
 import ./night { Night }
 import ./plan { Stage }
 import ./proposal { Proposal, max_products, max_steps }
-import ./recipe { Position, Recipe, Refusal }
+import ./recipe { Position, Recipe, Refusal, Settings }
 import ./snapshot { Snapshot }
 import ./step { Kind }
 import ./workload { Totals }
@@ -142,15 +142,15 @@ pub fn App.merge(edit self) {
 
 // Opens a form with the selected row's settings.
 pub fn App.edit_row(edit self) {
-  @open(:form(Form.to_edit(@stage().row.item, @night().recipe.source)))
+  @open(:form(Form.to_edit(@stage().row.item, @night().recipe.settings.source)))
 }
 
 pub fn App.edit_limit(edit self) {
-  @open(:form(Form.to_set_limit(@night().recipe.storage_limit_mb)))
+  @open(:form(Form.to_set_limit(@night().recipe.settings.storage_limit_mb)))
 }
 
 pub fn App.start_step(edit self, position: Position, kind: Kind) {
-  @open(:form(Form.to_add_step(position, kind, @night().recipe.source)))
+  @open(:form(Form.to_add_step(position, kind, @night().recipe.settings.source)))
 }
 
 pub fn App.start_product(edit self) {
@@ -179,15 +179,11 @@ pub fn App.has_unsaved_changes(self) -> Bool {
   claim result == not is_same_recipe(@current.night.recipe, @saved.recipe)
 
   (now, was) = (@night().recipe, @saved.recipe)
-  now.source != was.source
-    or now.storage_limit_mb != was.storage_limit_mb
-    or now.branches != was.branches
-    or not now.allows_same_swaps(was)
+  not now.has_same_settings(was) or now.branches != was.branches
 }
 
 spec fn is_same_recipe(now: Recipe, was: Recipe) -> Bool {
-  now.source == was.source
-    and now.storage_limit_mb == was.storage_limit_mb
+  now.settings == Settings { ..was.settings, safe_swaps: now.settings.safe_swaps }
     and now.branches == was.branches
     and every a: Kind, b: Kind { now.is_safe_to_swap(a, b) == was.is_safe_to_swap(a, b) }
 }

@@ -50,7 +50,7 @@ pub fn reachable_from(start: Recipe) -> List<Reached> {
 pub fn Reached.grade(self, start: Recipe) -> (Bool, i128, i128, Int) {
   (work, peak) = (@totals.work, @totals.peak_storage)
   reordered = @branches.count(now => start.branches.all(was => was.product != now.product))
-  if start.storage_limit_mb == 0 or peak <= start.storage_limit_mb * 1_000_000 {
+  if start.settings.storage_limit_mb == 0 or peak <= start.settings.storage_limit_mb * 1_000_000 {
     (false, work, peak, reordered)
   } else {
     (true, peak, work, reordered)

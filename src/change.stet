@@ -2,7 +2,7 @@
 import ./ground
 import ./night { Night }
 import ./recipe {
-  LimitMb, Name, Place, Position, Recipe, Refusal, Route, Source, are_twins, branches_off,
+  LimitMb, Name, Place, Position, Recipe, Refusal, Route, Settings, Source, are_twins, branches_off,
   depth_of_new_step, has_extra_product, has_passed, is_free, is_joined, is_pin_toggled,
   is_rearranged, is_renamed, is_spliced, is_split_off, is_toggled, is_traded, keeps_names_apart,
   keeps_products, may_move_down, may_move_up, may_rename, pin_count, shares_step_above, was_passed,
@@ -47,13 +47,9 @@ spec fn Change.leads_to(self, after: Recipe, to: Place, before: Recipe, from: Pl
     :merge(other) => keeps_products(after, before) and is_joined(after, to, before, from, other)
     :rearrange(routes) => is_rearranged(after, before, routes)
       and to == Place { branch: 0, depth: 0 }
-    :set_source(source) => after.source == source
-      and after.storage_limit_mb == before.storage_limit_mb
-      and after.safe_swaps == before.safe_swaps
-      and after.branches == before.branches
-    :set_limit(limit) => after.storage_limit_mb == limit
-      and after.source == before.source
-      and after.safe_swaps == before.safe_swaps
+    :set_source(source) =>
+      after.settings == Settings { ..before.settings, source } and after.branches == before.branches
+    :set_limit(limit) => after.settings == Settings { ..before.settings, storage_limit_mb: limit }
       and after.branches == before.branches
     :add_step(position, step) => to.depth == depth_of_new_step(before, from, position)
       and is_spliced(after, before, from, to.depth - 1, to.depth - 1, [step])
@@ -88,7 +84,7 @@ spec fn Change.is_allowed(self, recipe: Recipe, at: Place) -> Bool {
 spec fn Change.empties_a_product(self, before: Recipe, from: Place) -> Bool {
   any after: Recipe, to: Place {
     @leads_to(after, to, before, from)
-      and any branch in after.branches { ground.is_empty(after.source, branch.product) }
+      and any branch in after.branches { ground.is_empty(after.settings.source, branch.product) }
   }
 }
 
@@ -109,8 +105,8 @@ fn Change.apply(self, edit recipe: Recipe, place: Place) -> Place {
       recipe = recipe.rearranged(routes) else fail Refusal.out_of_reach
       return Place { branch: 0, depth: 0 }
     }
-    :set_source(source) => recipe.source = source
-    :set_limit(limit) => recipe.storage_limit_mb = limit
+    :set_source(source) => recipe.settings.source = source
+    :set_limit(limit) => recipe.settings.storage_limit_mb = limit
     :add_step(position, step) => return recipe.add_step(place, position, step)
     :set_step(step) => recipe.set_step(place, step)
     :remove_step => recipe.remove_step(place)
@@ -161,10 +157,10 @@ proof fn Change.keeps_pins(self, after: Recipe, to: Place, before: Recipe, from:
 
 // Each product has the name, the size and the place of one that was there before.
 spec fn keeps_areas(after: Recipe, before: Recipe) -> Bool {
-  after.source == before.source and every now in after.branches {
+  after.settings.source == before.settings.source and every now in after.branches {
     any was in before.branches {
       now.product.name == was.product.name
-        and ground.has_same_area(before.source, now.product, was.product)
+        and ground.has_same_area(before.settings.source, now.product, was.product)
     }
   }
 }
@@ -182,9 +178,9 @@ proof fn Change.moves_keep_areas(self, after: Recipe, to: Place, before: Recipe,
   }
 
   prove every a: recipe.Product, b: recipe.Product {
-    if is_permutation(a.steps, b.steps) { ground.has_same_area(before.source, a, b) }
+    if is_permutation(a.steps, b.steps) { ground.has_same_area(before.settings.source, a, b) }
   } by {
-    ground.order_keeps_area(before.source, a, b)
+    ground.order_keeps_area(before.settings.source, a, b)
   }
 }
 

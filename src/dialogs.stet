@@ -79,7 +79,7 @@ fn proposal_dialog(edit app: App, proposal: Frozen<Proposal>) {
       look.totals_line("Now", now)
       look.totals_line("Proposed", next)
       look.change_line("Change", now, next)
-      look.limit_lines(next, recipe.storage_limit_mb)
+      look.limit_lines(next, recipe.settings.storage_limit_mb)
     })
 
     count = proposal.reordered.size

@@ -53,7 +53,7 @@ fn set_scenes(process: HostProcess, scenes: Int) {
 
 fn with_scenes(scenes: recipe.SceneCount) -> Text {
   var changed = forked()
-  changed.source.scenes = scenes
+  changed.settings.source.scenes = scenes
   recipe_file.encode(changed)
 }
 

@@ -123,7 +123,10 @@ fn parent_of(places: [Place], at: Size) -> Size? {
 }
 
 fn along(recipe: Recipe, places: [Place], axis: Axis) -> List<Pixels> {
-  scene = numbers(0, if axis is :x { recipe.source.width } else { recipe.source.height })
+  scene = numbers(
+    0,
+    if axis is :x { recipe.settings.source.width } else { recipe.settings.source.height },
+  )
   var rows = List<Pixels>()
   for at, place in places {
     receives = if parent_of(places, at) is some(parent) { rows[parent].gives } else { scene }
@@ -173,7 +176,7 @@ fn pixels_held(rows: [ModelRow], now: Size) -> i128 {
 }
 
 pub fn workload_of(recipe: Recipe) -> Workload {
-  (source, rows) = (recipe.source, rows_of(recipe))
+  (source, rows) = (recipe.settings.source, rows_of(recipe))
   var costs = List<RowCost>(), delivered: i128 = 0
   for at, row in rows {
     steps = recipe.branches[row.place.branch].product.steps

@@ -13,18 +13,19 @@ pub type Night {
 }
   // Whatever is shown was worked out from this very recipe.
   claim plan.is_plan_of(@recipe, @stages) and @rows == plan.rows_in(@stages)
-  claim adds_up(@recipe.source, @stages, @workload)
+  claim adds_up(@recipe.settings.source, @stages, @workload)
 
 // Fails if one of the products would be empty.
 pub fn Night.of(take recipe: Recipe) -> Night {
   claim if succeeds { result.recipe == old recipe }
-  claim fails
-    == any branch in (old recipe).branches { ground.is_empty((old recipe).source, branch.product) }
+  claim fails == any branch in (old recipe).branches {
+    ground.is_empty((old recipe).settings.source, branch.product)
+  }
 
   stages = plan.stages_of(recipe)
   Night {
     rows: stages.map(stage => stage.row),
-    workload: workload.add_up(recipe.source, stages),
+    workload: workload.add_up(recipe.settings.source, stages),
     recipe,
     stages,
   }

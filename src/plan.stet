@@ -148,14 +148,15 @@ fn plan_rows(recipe: Recipe, rows: [Row], products: [Area]) -> List<Stage> {
   proved require outline.lays_out(recipe, rows) and outline.is_tree_shaped(rows)
   proved require products.size == recipe.branches.size and every i, branch in recipe.branches {
     steps = branch.product.steps
-    ground.grid_at(recipe.source, steps, steps.size).area().covers(products[i])
+    ground.grid_at(recipe.settings.source, steps, steps.size).area().covers(products[i])
   }
 
   claim never panics
 
   // No step is short of pixels, and every product is made in full.
   claim result.size == rows.size and every at in 0..rows.size { result[at].row == rows[at] }
-  claim result[0].grid == scene_grid(recipe.source) and result[0].receives == result[0].grid.area()
+  claim result[0].grid == scene_grid(recipe.settings.source)
+    and result[0].receives == result[0].grid.area()
   claim every stage in result { gives_its_due(stage) }
   claim every at in 0..rows.size { reads_nothing_spare(result, at) }
   claim every at in 1..rows.size { is_supplied(result[at], result[rows[at].parent]) }
@@ -163,7 +164,7 @@ fn plan_rows(recipe: Recipe, rows: [Row], products: [Area]) -> List<Stage> {
     if rows[at].item is :product(_) { result[at].gives == products[rows[at].place.branch] }
   }
 
-  grids = grids_of(recipe.source, rows)
+  grids = grids_of(recipe.settings.source, rows)
   prove every at in 0..rows.size {
     has_grid_of(recipe, rows[at].place.branch, rows[at], grids[at])
   } by {
@@ -206,8 +207,9 @@ pub fn stages_of(recipe: Recipe) -> List<Stage> {
   claim never panics
   claim if succeeds { is_plan_of(recipe, result) }
 
-  claim fails == any branch in recipe.branches { ground.is_empty(recipe.source, branch.product) }
+  claim fails
+    == any branch in recipe.branches { ground.is_empty(recipe.settings.source, branch.product) }
 
-  products = recipe.branches.map(branch => product_area(recipe.source, branch.product))
+  products = recipe.branches.map(branch => product_area(recipe.settings.source, branch.product))
   plan_rows(recipe, outline.rows_of(recipe), products)
 }

@@ -38,7 +38,7 @@ fn is_within(recipe: Recipe, products: Int, steps: Int) -> Bool {
 pub spec fn improves_on(proposal: Proposal, now: Night) -> Bool {
   next = proposal.version.night
   is_rearranged(next.recipe, now.recipe, proposal.routes)
-    and is_better(next.workload.totals, now.workload.totals, now.recipe.storage_limit_mb)
+    and is_better(next.workload.totals, now.workload.totals, now.recipe.settings.storage_limit_mb)
     and proposal.version.place().depth == 0
     and proposal.reordered == reordered_in(next.recipe, now.recipe, proposal.routes)
 }
@@ -72,7 +72,7 @@ pub fn propose(now: Version) -> Answer uses nothing {
   }
 
   if not is_better(
-    version.night.workload.totals, now.night.workload.totals, recipe.storage_limit_mb,
+    version.night.workload.totals, now.night.workload.totals, recipe.settings.storage_limit_mb,
   ) {
     return if is_best { :none_exists } else { :none_found }
   }

@@ -7,7 +7,7 @@ import ./samples {
 }
 
 fn answer_to(take recipe: Recipe, limit: LimitMb = 0) -> Answer {
-  recipe.storage_limit_mb = limit
+  recipe.settings.storage_limit_mb = limit
   propose(Version { night: Frozen.of(Night.of(recipe)), selected: 0 })
 }
 
@@ -36,7 +36,7 @@ test "the coast's best arrangement depends on what's declared" {
   freer = proposal_for(declaring(coast(), [(:calibrate, :shrink)]))
   expect freer.shown() == "331 Gpx, 1.31 GB" and freer.listed() == [0, 1, 2]
 
-  fixed = proposal_for(recipe_of(coast().branches, coast().source))
+  fixed = proposal_for(recipe_of(coast().branches, coast().settings.source))
   expect fixed.shown() == "3.81 Tpx, 2.35 GB" and fixed.listed() == []
 }
 
@@ -100,7 +100,7 @@ test "a proposal is made just when the keys can reach something better, and is t
   if each(false, true) { recipe = partly_pinned(seed, recipe) }
   reached = reachable_from(recipe)
   for limit in limits_to_try(reached) {
-    recipe.storage_limit_mb = limit
+    recipe.settings.storage_limit_mb = limit
     best = reached.map(other => other.grade(recipe)).min()
     if best == Reached.of(recipe).grade(recipe) {
       expect answer_to(recipe, limit) is :none_exists

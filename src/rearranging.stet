@@ -76,5 +76,5 @@ pub fn Recipe.rearranged(self, routes: [Route]) -> Recipe? {
 
   var branches = List<Branch>()
   for route in routes { branches.push(try @branch_along(route)) }
-  Recipe.of(@source, branches, copy @safe_swaps, @storage_limit_mb)
+  Recipe.of(copy @settings, branches)
 }

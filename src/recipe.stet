@@ -23,12 +23,14 @@ pub data Product { name: Name, steps: List<Step>, is_pinned: Bool = false }
 
 pub data Branch { product: Product, shared: Size }
 
-pub type Recipe {
-  pub source: Source,
-  pub storage_limit_mb: LimitMb = 0,  // 0 means that there's none.
-  pub readonly safe_swaps: List<(Kind, Kind)> = [],
-  pub readonly branches: List<Branch>,
+// All that a recipe has beside its tree.
+pub data Settings {
+  source: Source,
+  storage_limit_mb: LimitMb = 0,  // 0 means that there's none.
+  safe_swaps: List<(Kind, Kind)> = [],
 }
+
+pub type Recipe { pub settings: Settings, pub readonly branches: List<Branch> }
   // Branches share steps only if those match, settings and all, from the source down.
   claim is_tree(@branches)
 
@@ -50,27 +52,20 @@ pub data Place { branch: Size, depth: Size }
 
 pub fn Recipe.new() -> Recipe {
   claim every a: Kind, b: Kind { not result.is_safe_to_swap(a, b) }
-  claim result.storage_limit_mb == 0
+  claim result.settings.storage_limit_mb == 0
 
+  source = Source { width: 10_000, height: 10_000, bytes_per_pixel: 8, scenes: 100 }
   Recipe {
-    source: Source { width: 10_000, height: 10_000, bytes_per_pixel: 8, scenes: 100 },
+    settings: Settings { source },
     branches: [Branch { product: Product { name: "Full scene", steps: [] }, shared: 0 }],
   }
 }
 
 // Returns none if there are no branches, or if one of them shares steps that don't match.
-pub fn Recipe.of(
-  source: Source,
-  take branches: List<Branch>,
-  take safe_swaps: List<(Kind, Kind)> = [],
-  storage_limit_mb: LimitMb = 0,
-) -> Recipe? {
+pub fn Recipe.of(take settings: Settings, take branches: List<Branch>) -> Recipe? {
   claim (result is not none) == is_tree(old branches)
   claim if result is some(recipe) {
-    recipe.source == source
-      and recipe.branches == old branches
-      and recipe.safe_swaps == old safe_swaps
-      and recipe.storage_limit_mb == storage_limit_mb
+    recipe.settings == old settings and recipe.branches == old branches
   }
 
   if branches.is_empty() or branches[0].shared != 0 { return none }
@@ -81,7 +76,7 @@ pub fn Recipe.of(
     if shared > min(above.size, steps.size) or above[..shared] != steps[..shared] { return none }
   }
 
-  Recipe { source, storage_limit_mb, safe_swaps, branches }
+  Recipe { settings, branches }
 }
 
 pub fn Recipe.has_node(self, place: Place) -> Bool {
@@ -186,11 +181,7 @@ spec fn other_products(recipe: Recipe, first: Int, count: Int) -> [Product] {
   if 0 <= first <= first + count <= all.size { all[..first] + all[first + count..] } else { all }
 }
 
-spec fn keeps_settings(after: Recipe, before: Recipe) -> Bool {
-  after.source == before.source
-    and after.storage_limit_mb == before.storage_limit_mb
-    and after.safe_swaps == before.safe_swaps
-}
+spec fn keeps_settings(after: Recipe, before: Recipe) -> Bool { after.settings == before.settings }
 
 // The same products are made, by the same steps with the same settings in the same order.
 pub spec fn keeps_products(after: Recipe, before: Recipe) -> Bool {

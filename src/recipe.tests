@@ -8,13 +8,14 @@ fn sharing(recipe: Recipe) -> Text {
 }
 
 test "branches can't share steps that differ, or that aren't there" {
+  settings = Settings { source: small_source }
   first = branch("A", 0, [:calibrate(105), :smooth(2)])
-  expect Recipe.of(small_source, [first, branch("B", 1, [:calibrate(105), :smooth(3)])]) is not none
-  expect Recipe.of(small_source, [first, branch("B", 2, [:calibrate(105), :smooth(3)])]) is none
-  expect Recipe.of(small_source, [first, branch("B", 2, [:calibrate(104), :smooth(2)])]) is none
-  expect Recipe.of(small_source, [first, branch("B", 2, [:calibrate(105)])]) is none
-  expect Recipe.of(small_source, [branch("B", 1, [:calibrate(105)])]) is none
-  expect Recipe.of(small_source, []) is none
+  expect Recipe.of(settings, [first, branch("B", 1, [:calibrate(105), :smooth(3)])]) is not none
+  expect Recipe.of(settings, [first, branch("B", 2, [:calibrate(105), :smooth(3)])]) is none
+  expect Recipe.of(settings, [first, branch("B", 2, [:calibrate(104), :smooth(2)])]) is none
+  expect Recipe.of(settings, [first, branch("B", 2, [:calibrate(105)])]) is none
+  expect Recipe.of(settings, [branch("B", 1, [:calibrate(105)])]) is none
+  expect Recipe.of(settings, []) is none
 }
 
 test "a branch passes its neighbor with all that's below it" {
@@ -154,14 +155,14 @@ fn route(from: Size, take order: List<Size>, shared: Size = 0) -> Route {
 
 test "a recipe is rearranged all at once" {
   var before = samples.declaring(forked(), [(:crop, :smooth)])
-  before.storage_limit_mb = 7
+  before.settings.storage_limit_mb = 7
   after = before.rearranged([route(2, [0, 1]), route(0, [0, 2, 1], 1), route(1, [0, 1, 2])])
   branches: List<Branch> = [
     branch("Map", 0, [:calibrate(105), :shrink(4)]),
     branch("Port", 1, [:calibrate(105), samples.crop(10, 10, 20, 20), :smooth(2)]),
     branch("Farm", 0, [:calibrate(105), :smooth(2), samples.crop(50, 40, 30, 10)]),
   ]
-  expect after == Recipe.of(before.source, branches, before.safe_swaps, 7) and after is not none
+  expect after == Recipe.of(before.settings, branches) and after is not none
 }
 
 test "a rearrangement that couldn't be made by hand is refused" {

@@ -5,7 +5,7 @@ import json { Json }
 import system { FsError }
 import ./change { Refused }
 import ./night { Night }
-import ./recipe { Branch, LimitMb, Name, Product, Recipe, Source }
+import ./recipe { Branch, LimitMb, Name, Product, Recipe, Settings, Source }
 import ./step { Kind, Step }
 
 // `shared_steps` is how many of its first steps a product shares with the one before it.
@@ -33,10 +33,11 @@ fn to_saved(recipe: Recipe) -> Saved {
     steps: branch.product.steps,
   })
 
+  Settings { source, storage_limit_mb, safe_swaps } = recipe.settings
   Saved {
-    source: recipe.source,
-    storage_limit_mb: if recipe.storage_limit_mb == 0 { none } else { recipe.storage_limit_mb },
-    safe_swaps: recipe.safe_swaps,
+    source,
+    storage_limit_mb: if storage_limit_mb == 0 { none } else { storage_limit_mb },
+    safe_swaps,
     products,
   }
 }
@@ -53,10 +54,15 @@ fn from_saved(saved: Saved) -> Recipe {
     shared: product.shared_steps,
   })
 
-  Recipe.of(saved.source, branches, saved.safe_swaps, saved.storage_limit_mb else 0)
-    else fail Refused {
-      reason: "a product shares steps that don't match those of the product before it",
-    }
+  settings = Settings {
+    source: saved.source,
+    storage_limit_mb: saved.storage_limit_mb else 0,
+    safe_swaps: saved.safe_swaps,
+  }
+
+  Recipe.of(settings, branches) else fail Refused {
+    reason: "a product shares steps that don't match those of the product before it",
+  }
 }
 
 // Nothing of a recipe is left out of the record that's saved, and that record is never refused.

@@ -29,7 +29,7 @@ test "a recipe comes back as it was saved" (
   branches[0].product.name = name  // It may be another product's too.
   for at in pins { branches[at % branches.size].product.is_pinned = true }
   var recipe = samples.recipe_of(branches, source)
-  recipe.storage_limit_mb = limit
+  recipe.settings.storage_limit_mb = limit
   for (a, b) in swaps { recipe.toggle_swap(a, b) }
   expect decode(encode(recipe)) == recipe
 }
@@ -86,7 +86,8 @@ fn with_limit(value: Str) -> Text {
 test "a storage limit is saved, and is left out when there's none" {
   limit = each(0, 6, 1_000_000_000)
   recipe = open_text(with_limit("{limit}"))
-  expect recipe.storage_limit_mb == limit and open_text(by_hand).storage_limit_mb == 0
+  expect recipe.settings.storage_limit_mb == limit
+    and open_text(by_hand).settings.storage_limit_mb == 0
   expect encode(recipe).contains("\"storage_limit_mb\": {limit},") == (limit > 0)
 }
 

@@ -2,7 +2,7 @@
 import random
 import ./area { Area }
 import ./night { Night }
-import ./recipe { Branch, Name, PixelBytes, Product, Recipe, Route, SceneCount, Source }
+import ./recipe { Branch, Name, PixelBytes, Product, Recipe, Route, SceneCount, Settings, Source }
 import ./step { Kind, Offset, Side, Step, Window }
 
 pub const small_source = Source { width: 100, height: 100, bytes_per_pixel: 2, scenes: 10 }
@@ -16,7 +16,7 @@ pub fn branch(take name: Name, shared: Size, take steps: List<Step>) -> Branch {
 }
 
 pub fn recipe_of(take branches: List<Branch>, source: Source = small_source) -> Recipe {
-  Recipe.of(source, branches) else panic("a test's branches make a tree")
+  Recipe.of(Settings { source }, branches) else panic("a test's branches make a tree")
 }
 
 // Port and Farm share their smoothing. Map repeats their calibration for itself.
@@ -39,8 +39,7 @@ pub fn declaring(take recipe: Recipe, swaps: [(Kind, Kind)]) -> Recipe {
 pub fn pinning(recipe: Recipe, positions: [Size]) -> Recipe {
   var branches = copy recipe.branches
   for at in positions { branches[at].product.is_pinned = true }
-  Recipe.of(recipe.source, branches, recipe.safe_swaps, recipe.storage_limit_mb)
-    else panic("it's the same tree")
+  Recipe.of(recipe.settings, branches) else panic("it's the same tree")
 }
 
 // Pins one of the products, and each of the others half of the time.

@@ -2,8 +2,8 @@
 // they're worked out again, and it shares what it can of the recipe with a snapshot that's like it.
 import ./change { Version }
 import ./night { Night }
-import ./recipe { Branch, LimitMb, Product, Recipe, Source }
-import ./step { Kind, Step }
+import ./recipe { Branch, Product, Recipe, Settings }
+import ./step { Step }
 import ./workload { Totals }
 
 // A branch whose product has just the steps that come after the shared ones. So a step is in one
@@ -12,9 +12,7 @@ import ./workload { Totals }
 data Twig { product: Frozen<Product>, shared: Size }
 
 pub type Snapshot {
-  source: Source,
-  storage_limit_mb: LimitMb,
-  safe_swaps: List<(Kind, Kind)>,
+  settings: Settings,
   twigs: List<Twig>,
   selected: Size,
   pub readonly totals: Totals,
@@ -31,9 +29,7 @@ spec fn is_twig_of(twig: Twig, branch: Branch) -> Bool {
 // Whether it has all of the version's recipe, and its selected row.
 pub spec fn Snapshot.holds(self, version: Version) -> Bool {
   recipe = version.night.recipe
-  recipe.source == @source
-    and recipe.storage_limit_mb == @storage_limit_mb
-    and recipe.safe_swaps == @safe_swaps
+  recipe.settings == @settings
     and version.selected == @selected
     and recipe.branches.size == @twigs.size
     and every at, twig in @twigs { is_twig_of(twig, recipe.branches[at]) }
@@ -60,9 +56,7 @@ pub fn Snapshot.of(version: Version, similar: Frozen<Snapshot>?) -> Frozen<Snaps
   })
 
   Frozen.of(Snapshot {
-    source: recipe.source,
-    storage_limit_mb: recipe.storage_limit_mb,
-    safe_swaps: recipe.safe_swaps,
+    settings: recipe.settings,
     twigs,
     selected: version.selected,
     totals: version.night.workload.totals,
@@ -81,8 +75,7 @@ pub fn Snapshot.restored(self) -> Version {
     })
   }
 
-  recipe = Recipe.of(@source, branches, @safe_swaps, @storage_limit_mb)
-    else panic("it was a recipe before")
+  recipe = Recipe.of(@settings, branches) else panic("it was a recipe before")
   night = Night.of(recipe) catch _ { panic("no product was empty before") }
   Version { night: Frozen.of(night), selected: @selected }
 }

@@ -7,8 +7,8 @@ pub spec fn rows_in(stages: [Stage]) -> [Row] { stages.map(stage => stage.row) }
 pub spec fn is_plan_of(recipe: Recipe, stages: [Stage]) -> Bool {
   outline.lays_out(recipe, rows_in(stages))
     and outline.is_tree_shaped(rows_in(stages))
-    and stages[0].grid.width == recipe.source.width
-    and stages[0].grid.height == recipe.source.height
+    and stages[0].grid.width == recipe.settings.source.width
+    and stages[0].grid.height == recipe.settings.source.height
     and stages[0].receives == stages[0].grid.area()
     and (every at in 1..stages.size { is_supplied(stages[at], stages[stages[at].row.parent]) })
     and (every at in 0..stages.size { reads_nothing_spare(stages, at) })
@@ -64,7 +64,7 @@ spec fn gives_its_due(stage: Stage) -> Bool {
 spec fn makes_its_product(recipe: Recipe, stage: Stage) -> Bool {
   stage.row.item is not :product(_)
     or (recipe.branches.get(stage.row.place.branch) is some(branch)
-      and ground.is_area_of(recipe.source, branch.product, stage.gives))
+      and ground.is_area_of(recipe.settings.source, branch.product, stage.gives))
 }
 
 // Whether this is the row that comes after a branch's first `done` steps, and it reads and receives
@@ -73,7 +73,7 @@ spec fn serves(recipe: Recipe, stage: Stage, branch: Int, done: Int) -> Bool {
   recipe.goes_through(branch, stage.row.place)
     and stage.row.place.depth == done + 1
     and ground.has_all_needed(
-      recipe.source,
+      recipe.settings.source,
       recipe.branches[branch].product.steps,
       done,
       stage.must_read,

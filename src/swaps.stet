@@ -3,18 +3,18 @@ part of recipe
 
 // A declaration holds in both directions.
 pub fn Recipe.is_safe_to_swap(self, a: Kind, b: Kind) -> Bool {
-  @safe_swaps.has((a, b)) or @safe_swaps.has((b, a))
+  @settings.safe_swaps.has((a, b)) or @settings.safe_swaps.has((b, a))
 }
 
-// The order in which the pairs were declared doesn't matter, and nor does their direction.
-pub fn Recipe.allows_same_swaps(self, other: Recipe) -> Bool {
-  Kind.all.all(a => Kind.all.all(b => @is_safe_to_swap(a, b) == other.is_safe_to_swap(a, b)))
+// The order in which the swaps were declared doesn't matter, and nor does their direction.
+pub fn Recipe.has_same_settings(self, other: Recipe) -> Bool {
+  Settings { ..@settings, safe_swaps: [] } == Settings { ..other.settings, safe_swaps: [] }
+    and Kind.all.all(a => Kind.all.all(b => @is_safe_to_swap(a, b) == other.is_safe_to_swap(a, b)))
 }
 
 // Nothing has changed but whether that one pair is safe to swap.
 pub spec fn is_toggled(after: Recipe, before: Recipe, a: Kind, b: Kind) -> Bool {
-  after.source == before.source
-    and after.storage_limit_mb == before.storage_limit_mb
+  after.settings == Settings { ..before.settings, safe_swaps: after.settings.safe_swaps }
     and after.branches == before.branches
     and every x: Kind, y: Kind {
       is_that_pair = (x == a and y == b) or (x == b and y == a)
@@ -27,9 +27,9 @@ pub fn Recipe.toggle_swap(edit self, a: Kind, b: Kind) {
   claim is_toggled(self, old self, a, b)
 
   if @is_safe_to_swap(a, b) {
-    @safe_swaps.retain(pair => pair != (a, b) and pair != (b, a))
+    @settings.safe_swaps.retain(pair => pair != (a, b) and pair != (b, a))
   } else {
-    @safe_swaps.push((a, b))
+    @settings.safe_swaps.push((a, b))
   }
 }
 

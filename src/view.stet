@@ -196,11 +196,11 @@ fn fact(name: Str, take value: Text) {
 
 fn totals_panel(app: App) {
   totals = app.night().workload.totals
-  scenes = app.night().recipe.source.scenes
+  scenes = app.night().recipe.settings.source.scenes
   ui.panel("A night of {scenes.with_noun("scene", "scenes")}", width: :fixed(34), () => {
     look.totals_heading()
     look.totals_line("Now", totals)
-    look.limit_lines(totals, app.night().recipe.storage_limit_mb)
+    look.limit_lines(totals, app.night().recipe.settings.storage_limit_mb)
     if app.totals_before_last_change() is some(before) {
       look.change_line("Last change", before, totals)
     }

@@ -3,7 +3,9 @@ import ./recipe { Recipe, max_pixel_bytes, max_scenes }
 import ./samples { Scene, Sketch, branch, crop, forked, recipe_of, sketched, small_source }
 import ./step { Step, max_radius, max_side }
 
-fn workload_of(recipe: Recipe) -> Workload { add_up(recipe.source, plan.stages_of(recipe)) }
+fn workload_of(recipe: Recipe) -> Workload {
+  add_up(recipe.settings.source, plan.stages_of(recipe))
+}
 
 test "a night of ten scenes, added up by hand" {
   workload = workload_of(forked())
@@ -27,7 +29,7 @@ test "cropping before smoothing saves work and storage, and delivers the same" {
 
 test "the largest sizes are added up exactly" {
   var recipe = recipe_of([branch("A", 0, [:smooth(max_radius)])])
-  recipe.source = Source {
+  recipe.settings.source = Source {
     width: max_side,
     height: max_side,
     bytes_per_pixel: max_pixel_bytes,

@@ -20,7 +20,7 @@ test "a crop moves up once that's declared safe, and the work falls" {
 test "a product is the same whichever of two shrinks comes first, though what's read isn't" {
   recipe = recipe_of(
     [branch("Tile", 0, [crop(2005, 2005, 1000, 1000), :shrink(2), :shrink(2.5)])],
-    coast().source,
+    coast().settings.source,
   )
   var app = app_for(samples.declaring(recipe, [(:shrink, :shrink)]))
   (keys, source_reads) = each(("", "1002×1002 at 2004,2004"), ("K", "1000×1000 at 2005,2005"))

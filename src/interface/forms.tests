@@ -32,7 +32,7 @@ test "a form stays open until its values are acceptable" {
   expect app.night().recipe == forked()
 
   _ = press(edit app, ["{backspace}1\r"])
-  expect app.night().recipe.source.width == 51 and app.dialog is none
+  expect app.night().recipe.settings.source.width == 51 and app.dialog is none
 }
 
 test "the limit's form stays open until it has a whole number in range" {

@@ -43,7 +43,7 @@ test "* on any other row gives a notice, and leaves undo and redo as they were" 
 test "a pin's mark shows however long the name is, however deep the row and large the scene" {
   name = each("W", "港", "* ").repeat(each(1, 200))
   var recipe = pyramid(each(1, 7, 120))
-  recipe.source = Source { ..small_source, width: 10_000_000, height: 10_000_000 }
+  recipe.settings.source = Source { ..small_source, width: 10_000_000, height: 10_000_000 }
   var app = app_for(recipe)
   size = (each(80, 110), 24)
   app.select(app.night().rows.size - 1)
@@ -136,7 +136,7 @@ test "unless o speaks of pins, what it calls the best is the best that the keys 
   limit: u8,
 ) {
   var free = samples.drawn(seed, [3, 2])
-  free.storage_limit_mb = limit
+  free.settings.storage_limit_mb = limit
   var app = app_for(each(copy free, samples.partly_pinned(seed, free)))
   pins = app.night().recipe.branches.count(each_branch => each_branch.product.is_pinned)
   best = reachable_from(free).min_by(other => other.grade(free))?.totals

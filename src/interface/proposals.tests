@@ -114,11 +114,15 @@ test "right under a proposal's figures is how they change, and that's never noth
   limit: u8,
 ) {
   var recipe = samples.drawn(seed, [3, 2, 3])
-  recipe.storage_limit_mb = limit
+  recipe.settings.storage_limit_mb = limit
 
   // On the larger scene, reading it dwarfs what there is to gain.
   if each(false, true) {
-    recipe.source = Source { ..recipe.source, width: 1_000_000, height: 1_000_000 }
+    recipe.settings.source = Source {
+      ..recipe.settings.source,
+      width: 1_000_000,
+      height: 1_000_000,
+    }
   }
 
   var app = app_for(recipe)

@@ -74,7 +74,7 @@ test "a pin, a limit, a declaration and a proposal are undone in turn, even afte
 
   pinned = pinning(coast(), [2])
   var limited = copy pinned
-  limited.storage_limit_mb = 2000
+  limited.settings.storage_limit_mb = 2000
   expect app.night().recipe == samples.declaring(limited, [(:calibrate, :shrink)])
   for earlier in [limited, pinned, coast()] {
     _ = press(edit app, ["u"])

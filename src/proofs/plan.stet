@@ -3,7 +3,7 @@ part of plan
 
 spec fn has_grid_of(recipe: Recipe, branch: Int, row: Row, grid: Grid) -> Bool {
   recipe.branches.get(branch) is some(found)
-    and grid == ground.grid_at(recipe.source, found.product.steps, row.place.depth - 1)
+    and grid == ground.grid_at(recipe.settings.source, found.product.steps, row.place.depth - 1)
 }
 
 // A branch that goes through a row goes through its parent, which is the branch's own step.
@@ -25,7 +25,7 @@ proof fn parent_is_on_branch(recipe: Recipe, rows: [Row], at: Int, branch: Int) 
 
 // A row's grid is the one that its steps leave, for any of the branches that go through it.
 proof fn grid_follows_branch(recipe: Recipe, rows: [Row], grids: [Grid], at: Int, branch: Int) {
-  require outline.lays_out(recipe, rows), are_grids_of(recipe.source, rows, grids)
+  require outline.lays_out(recipe, rows), are_grids_of(recipe.settings.source, rows, grids)
   require 0 <= at < rows.size, recipe.goes_through(branch, rows[at].place)
 
   claim has_grid_of(recipe, branch, rows[at], grids[at])
@@ -47,7 +47,7 @@ proof fn product_is_served(recipe: Recipe, stages: [Stage], branch: Size) {
   place = Place { branch, depth: product.steps.size + 1 }
   outline.every_node_has_a_row(recipe, rows_in(stages), place)
   if rows_in(stages).find_where(row => row.place == place) is some(at) {
-    ground.product_needs_its_area(recipe.source, product, stages[at].must_read)
+    ground.product_needs_its_area(recipe.settings.source, product, stages[at].must_read)
   }
 }
 
@@ -61,5 +61,11 @@ proof fn parent_is_served(recipe: Recipe, stages: [Stage], at: Int, branch: Size
   parent = stages[at].row.parent
   grid_follows_branch(recipe, rows_in(stages), stages.map(stage => stage.grid), parent, branch)
   steps = recipe.branches[branch].product.steps
-  ground.need_goes_back(recipe.source, steps, done, stages[parent].must_read, stages[at].must_read)
+  ground.need_goes_back(
+    recipe.settings.source,
+    steps,
+    done,
+    stages[parent].must_read,
+    stages[at].must_read,
+  )
 }

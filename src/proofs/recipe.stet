@@ -157,7 +157,7 @@ pub proof fn editing_keeps_pins(after: Recipe, before: Recipe) {
 
 // Each product has the name of one that was there before, and the same steps in some order.
 pub spec fn only_reorders(after: Recipe, before: Recipe) -> Bool {
-  after.source == before.source and every now in after.branches {
+  after.settings.source == before.settings.source and every now in after.branches {
     any was in before.branches {
       now.product.name == was.product.name and is_permutation(now.product.steps, was.product.steps)
     }

@@ -11,7 +11,7 @@ import ../workload
 pub data Image { grid: Grid, area: Area } where grid.area().covers(area)
 
 pub fn Image.of_scene(recipe: Recipe) -> Image {
-  grid = ground.scene_grid(recipe.source)
+  grid = ground.scene_grid(recipe.settings.source)
   Image { grid, area: grid.area() }
 }
 
@@ -39,6 +39,6 @@ pub fn Cost.rank(self, ceiling: Int) -> (Int, i128, Int, Int) {
 
 // The highest peak that fits.
 pub fn ceiling_of(recipe: Recipe) -> Int {
-  if recipe.storage_limit_mb == 0 { return Int.max_value() }
-  goal.bytes_in(recipe.storage_limit_mb) / recipe.source.bytes_per_pixel
+  if recipe.settings.storage_limit_mb == 0 { return Int.max_value() }
+  goal.bytes_in(recipe.settings.storage_limit_mb) / recipe.settings.source.bytes_per_pixel
 }

@@ -9,7 +9,7 @@ test "at any limit, it finds the best that the keys can reach, with the fewest p
   if each(false, true) { recipe = partly_pinned(seed, recipe) }
   reached = reachable_from(recipe)
   for limit in limits_to_try(reached) {
-    recipe.storage_limit_mb = limit
+    recipe.settings.storage_limit_mb = limit
     routes = best_routes(recipe, Int.max_value()) else panic("it has no limit")
     found = Reached.of(arranged(recipe, routes))
     expect reached.has(found)

@@ -29,8 +29,10 @@ pub fn jobs_of(recipe: Recipe) -> List<Job> {
         steps.size,
         at => blockers(recipe, steps[..at], steps[at], product.is_pinned),
       ),
-      scene: ground.scene_grid(recipe.source),
-      product: ground.product_area(recipe.source, product) catch _ { panic("no product is empty") },
+      scene: ground.scene_grid(recipe.settings.source),
+      product: ground.product_area(recipe.settings.source, product) catch _ {
+        panic("no product is empty")
+      },
     }
   })
 }

@@ -15,7 +15,7 @@ test "with any effort, what it finds can be reached, and is no worse than the re
 ) {
   var recipe = drawn(seed, [3, 5, 0, 4, 7, 4, 2, 4, 1, 4])
   if each(false, true) { recipe = partly_pinned(seed, recipe) }
-  recipe.storage_limit_mb = limit
+  recipe.settings.storage_limit_mb = limit
   found = found_for(recipe, each(0, 30_000, Int.max_value()))
   expect found.grade(recipe) <= Reached.of(recipe).grade(recipe)
 }
@@ -40,7 +40,7 @@ fn best_for(recipe: Recipe) -> Reached {
 
 test "it finds the best for the samples that can be searched in full" {
   var recipe = each(samples.coast(), samples.harbors(), samples.quarters())
-  recipe.storage_limit_mb = each(0, 1, 7, 8, 1000, 2000)
+  recipe.settings.storage_limit_mb = each(0, 1, 7, 8, 1000, 2000)
   expect found_for(recipe).grade(recipe) == best_for(recipe).grade(recipe)
 }
 
@@ -56,14 +56,14 @@ test "it finds a fit that takes moving many products, each in its own way" {
     bytes_per_pixel: 10_000,
   }))
 
-  recipe.storage_limit_mb = 190
+  recipe.settings.storage_limit_mb = 190
   expect found_for(recipe).totals.peak_storage <= 190_000_000
 }
 
 test "it finds the best for the samples, whichever product is pinned" {
   sample = each(samples.coast(), samples.harbors(), samples.quarters())
   var recipe = pinning(sample, [each(0..sample.branches.size)])
-  recipe.storage_limit_mb = each(0, 1, 7, 8, 1000, 2000)
+  recipe.settings.storage_limit_mb = each(0, 1, 7, 8, 1000, 2000)
   expect found_for(recipe).grade(recipe) == best_for(recipe).grade(recipe)
 }
 
@@ -71,12 +71,12 @@ test "if anything fits it finds a fit, and else the lowest peak, in these recipe
   seed = u64(each(0..60))
   var recipe = drawn(seed, [3, 4, 2, 4, 3, 3])
   if each(false, true) { recipe = partly_pinned(seed, recipe) }
-  recipe.storage_limit_mb = 1
+  recipe.settings.storage_limit_mb = 1
   lowest = best_for(recipe).totals.peak_storage
   expect found_for(recipe).totals.peak_storage == lowest
 
-  recipe.storage_limit_mb = Int(lowest).ceil_div(1_000_000)
-  expect found_for(recipe).totals.peak_storage <= recipe.storage_limit_mb * 1_000_000
+  recipe.settings.storage_limit_mb = Int(lowest).ceil_div(1_000_000)
+  expect found_for(recipe).totals.peak_storage <= recipe.settings.storage_limit_mb * 1_000_000
 }
 
 test "on one pattern, it comes within a tenth of the best way to give every product one order" {
@@ -93,7 +93,7 @@ test "on one pattern, it comes within a tenth of the best way to give every prod
 test "products with the same steps in common needn't be written in one order" {
   var rng = random.new(u64(each(0..3))), branches = copy samples.patterned(40).branches
   for edit each_one in branches { rng.shuffle(edit each_one.product.steps) }
-  recipe = samples.all_declared(samples.recipe_of(branches, samples.patterned(1).source))
+  recipe = samples.all_declared(samples.recipe_of(branches, samples.patterned(1).settings.source))
   expect found_for(recipe, 8_000_000).totals.work * 10
     <= found_for(samples.patterned(40), 8_000_000).totals.work * 11
 }

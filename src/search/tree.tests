@@ -10,7 +10,7 @@ fn tree_of(recipe: Recipe) -> Tree {
 
 // The night's work and peak, as the tree has them.
 fn figures(tree: Tree, recipe: Recipe) -> (i128, i128) {
-  source = recipe.source
+  source = recipe.settings.source
   work = tree.cost().work + source.width * source.height
   (work * source.scenes, i128(tree.cost().peak) * source.bytes_per_pixel)
 }
