@@ -2,14 +2,16 @@
 // they're worked out again, and it shares what it can of the recipe with a snapshot that's like it.
 import ./change { Version }
 import ./night { Night }
-import ./recipe { Branch, Product, Recipe, Settings }
+import ./recipe { Branch, Name, Product, Recipe, Settings }
 import ./step { Step }
 import ./workload { Totals }
 
-// A branch whose product has just the steps that come after the shared ones. So a step is in one
-// twig however many products are below it, and a change by hand leaves nearly every `product` as
-// it was.
-data Twig { product: Frozen<Product>, shared: Size }
+// The end of a branch: the steps that come after its shared ones, and its product's name and pin.
+data Tip { later_steps: List<Step>, name: Name, is_pinned: Bool }
+
+// A branch without its shared steps. So a step is in one twig however many products are below it,
+// and a change by hand leaves nearly every tip as it was.
+data Twig { tip: Frozen<Tip>, shared: Size }
 
 pub type Snapshot {
   settings: Settings,
@@ -20,10 +22,10 @@ pub type Snapshot {
 
 spec fn is_twig_of(twig: Twig, branch: Branch) -> Bool {
   twig.shared == branch.shared
-    and twig.product.name == branch.product.name
-    and twig.product.is_pinned == branch.product.is_pinned
+    and twig.tip.name == branch.product.name
+    and twig.tip.is_pinned == branch.product.is_pinned
     and branch.shared <= branch.product.steps.size
-    and twig.product.steps == branch.product.steps[branch.shared..]
+    and twig.tip.later_steps == branch.product.steps[branch.shared..]
 }
 
 // Whether it has all of the version's recipe, and its selected row.
@@ -39,20 +41,20 @@ pub spec fn Snapshot.holds(self, version: Version) -> Bool {
 pub fn Snapshot.of(version: Version, similar: Frozen<Snapshot>?) -> Frozen<Snapshot> {
   claim result.holds(version) and result.totals == version.night.workload.totals
 
-  var known = Map<Frozen<Product>, Frozen<Product>>()
+  var known = Map<Frozen<Tip>, Frozen<Tip>>()
   if similar is some(other) {
     for twig in other.twigs {
-      invariant every key, product in known { key == product }
+      invariant every key, tip in known { key == tip }
 
-      known[twig.product] = twig.product
+      known[twig.tip] = twig.tip
     }
   }
 
   recipe = version.night.recipe
   twigs = recipe.branches.map(branch => {
     Product { name, steps, is_pinned } = branch.product
-    own = Frozen.of(Product { name, steps: copy steps[branch.shared..], is_pinned })
-    Twig { product: known.get(own) else own, shared: branch.shared }
+    tip = Frozen.of(Tip { later_steps: copy steps[branch.shared..], name, is_pinned })
+    Twig { tip: known.get(tip) else tip, shared: branch.shared }
   })
 
   Frozen.of(Snapshot {
@@ -68,9 +70,9 @@ pub fn Snapshot.restored(self) -> Version {
 
   var branches = List<Branch>(), steps = List<Step>()
   for twig in @twigs {
-    steps = steps[..twig.shared] + twig.product.steps
+    steps = steps[..twig.shared] + twig.tip.later_steps
     branches.push(Branch {
-      product: Product { name: twig.product.name, steps, is_pinned: twig.product.is_pinned },
+      product: Product { name: twig.tip.name, steps, is_pinned: twig.tip.is_pinned },
       shared: twig.shared,
     })
   }
