@@ -15,6 +15,9 @@ import ./workload { Totals }
 // The map is left out of a narrower screen.
 const columns_for_map = 110
 
+// A panel's border takes a column on each side.
+const totals_panel_width = look.table_width + 2
+
 table Column | title: Str  | align: ui.Align {
   step       | "Step"      | :left
   must_read  | "Must read" | :right
@@ -197,21 +200,25 @@ fn fact(name: Str, take value: Text) {
 fn totals_panel(app: App) {
   totals = app.night().workload.totals
   scenes = app.night().recipe.settings.source.scenes
-  ui.panel("A night of {scenes.with_noun("scene", "scenes")}", width: :fixed(34), () => {
-    look.totals_heading()
-    look.totals_line("Now", totals)
-    look.limit_lines(totals, app.night().recipe.settings.storage_limit_mb)
-    if app.totals_before_last_change() is some(before) {
-      look.change_line("Last change", before, totals)
-    }
+  ui.panel(
+    "A night of {scenes.with_noun("scene", "scenes")}",
+    width: :fixed(totals_panel_width),
+    () => {
+      look.totals_heading()
+      look.totals_line("Now", totals)
+      look.limit_lines(totals, app.night().recipe.settings.storage_limit_mb)
+      if app.totals_before_last_change() is some(before) {
+        look.change_line("Last change", before, totals)
+      }
 
-    if app.has_unsaved_changes() {
-      look.change_line("Since saved", app.saved.workload.totals, totals)
-    }
+      if app.has_unsaved_changes() {
+        look.change_line("Since saved", app.saved.workload.totals, totals)
+      }
 
-    ui.spacer()
-    fact("Products", "{amounts.bytes(totals.delivered)} in all")
-  })
+      ui.spacer()
+      fact("Products", "{amounts.bytes(totals.delivered)} in all")
+    },
+  )
 }
 
 fn notice_line(notice: Notice?) {
