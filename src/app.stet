@@ -3,7 +3,7 @@ import ./change { Change, Preview, Version }
 import ./form { Form }
 import ./night { Night }
 import ./plan { Stage }
-import ./proposal { Proposal, max_products, max_steps }
+import ./proposal { Proposal }
 import ./recipe { Position, Recipe, Refusal, Settings }
 import ./snapshot { Snapshot }
 import ./step { Kind }
@@ -21,7 +21,7 @@ pub type Dialog =
   | swaps(Size)
   | kinds(Position)
   | form(Form)
-  | proposal(Frozen<Proposal>)
+  | proposal(title: Text, Frozen<Proposal>)
   | help
   | quit
   | overwrite(SaveRequest)
@@ -84,19 +84,12 @@ fn App.advance_to(edit self, take next: Version) {
 pub fn App.propose(edit self) {
   claim identical(self, App { ..old self, dialog: @dialog, notice: @notice })
 
-  arrangement = if @night().recipe.pins() == 0 {
-    "arrangement"
-  } else {
-    "arrangement that keeps to your pins"
-  }
-
-  match proposal.propose(@current) {
-    :better(found) => @open(:proposal(Frozen.of(found)))
-    :none_exists => @notice = :news("No {arrangement} is better than this one.")
-    :none_found => @notice = :news("No better {arrangement} was found.")
-    :too_large => @notice = :problem(
-      "Too large to search: the most is {max_products} products of {max_steps} steps each."
-    )
+  answer = proposal.propose(@current)
+  verdict = answer.verdict(@night().recipe.pins())
+  match take answer {
+    :better(found) => @open(:proposal(title: verdict, Frozen.of(found)))
+    :none_exists | :none_found => @notice = :news(verdict)
+    :too_large => @notice = :problem(verdict)
   }
 }
 

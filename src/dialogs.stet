@@ -13,7 +13,7 @@ pub fn show(edit app: App) {
     :swaps(choice) => swaps_dialog(edit app, choice)
     :kinds(position) => kinds_dialog(edit app, position)
     :form(form) => form_dialog(edit app, form)
-    :proposal(proposal) => proposal_dialog(edit app, copy proposal)
+    :proposal(title, proposal) => proposal_dialog(edit app, copy title, copy proposal)
     :help => help_dialog(edit app)
     :quit => quit_dialog(edit app)
     :overwrite(request) => overwrite_dialog(edit app, request)
@@ -64,14 +64,8 @@ fn product_label(recipe: Recipe, branch: Size) {
   }))
 }
 
-fn proposal_title(proposal: Proposal) -> Text {
-  verdict = if proposal.is_best { "Best possible" } else { "Best found" }
-  pins = proposal.version.night.recipe.pins()
-  if pins == 0 { verdict } else { "{verdict} with {pins.with_noun("pin", "pins")}" }
-}
-
-fn proposal_dialog(edit app: App, proposal: Frozen<Proposal>) {
-  frame(edit app, proposal_title(proposal.value), (edit state) => {
+fn proposal_dialog(edit app: App, title: Str, proposal: Frozen<Proposal>) {
+  frame(edit app, title, (edit state) => {
     recipe = state.night().recipe
     (now, next) = (state.night().workload.totals, proposal.version.night.workload.totals)
     ui.column(() => {

@@ -9,8 +9,8 @@ import ./search/local
 import ./step { Step }
 
 // The search answers within 5 seconds up to this size.
-pub const max_products = 500
-pub const max_steps = 10
+const max_products = 500
+const max_steps = 10
 
 // These are in the units of search/prices.stet. Each lasts a second or two, which leaves room for a
 // slower machine. test/propose.py times them.
@@ -29,6 +29,25 @@ pub data Proposal {
 }
 
 pub type Answer = better(Proposal) | none_exists | none_found | too_large
+
+// The title of a proposal, or the notice that takes its place. A search keeps to the pins, so what
+// it finds says nothing of the arrangements that don't, and its words have to mention them.
+pub fn Answer.verdict(self, pins: Size) -> Text {
+  (with_pins, arrangement) = if pins == 0 {
+    ("", "arrangement")
+  } else {
+    (" with {pins.with_noun("pin", "pins")}", "arrangement that keeps to your pins")
+  }
+
+  match self {
+    :better(proposal) if proposal.is_best => "Best possible{with_pins}"
+    :better(_) => "Best found{with_pins}"
+    :none_exists => "No {arrangement} is better than this one."
+    :none_found => "No better {arrangement} was found."
+    :too_large =>
+      "Too large to search: the most is {max_products} products of {max_steps} steps each."
+  }
+}
 
 fn is_within(recipe: Recipe, products: Int, steps: Int) -> Bool {
   recipe.branches.size <= products
