@@ -199,26 +199,23 @@ fn fact(name: Str, take value: Text) {
 
 fn totals_panel(app: App) {
   totals = app.night().workload.totals
-  scenes = app.night().recipe.settings.source.scenes
-  ui.panel(
-    "A night of {scenes.with_noun("scene", "scenes")}",
-    width: :fixed(totals_panel_width),
-    () => {
-      look.totals_heading()
-      look.totals_line("Now", totals)
-      look.limit_lines(totals, app.night().recipe.settings.storage_limit_mb)
-      if app.totals_before_last_change() is some(before) {
-        look.change_line("Last change", before, totals)
-      }
+  settings = app.night().recipe.settings
+  title = "A night of {settings.source.scenes.with_noun("scene", "scenes")}"
+  ui.panel(title, width: :fixed(totals_panel_width), () => {
+    look.totals_heading()
+    look.totals_line("Now", totals)
+    look.limit_lines(totals, settings.storage_limit_mb)
+    if app.totals_before_last_change() is some(before) {
+      look.change_line("Last change", before, totals)
+    }
 
-      if app.has_unsaved_changes() {
-        look.change_line("Since saved", app.saved.workload.totals, totals)
-      }
+    if app.has_unsaved_changes() {
+      look.change_line("Since saved", app.saved.workload.totals, totals)
+    }
 
-      ui.spacer()
-      fact("Products", "{amounts.bytes(totals.delivered)} in all")
-    },
-  )
+    ui.spacer()
+    fact("Products", "{amounts.bytes(totals.delivered)} in all")
+  })
 }
 
 fn notice_line(notice: Notice?) {
