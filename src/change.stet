@@ -4,10 +4,11 @@ part proofs/change
 import ./ground
 import ./night { Night }
 import ./recipe {
-  LimitMb, Name, Place, Position, Recipe, Refusal, Route, Settings, Source, are_twins, branches_off,
-  depth_of_new_step, has_extra_product, has_passed, is_free, is_joined, is_pin_toggled,
-  is_rearranged, is_renamed, is_spliced, is_split_off, is_toggled, is_traded, keeps_names_apart,
-  keeps_products, may_move_down, may_move_up, may_rename, pin_count, shares_step_above, was_passed,
+  LimitMb, Name, Place, Position, Recipe, Refusal, Route, Settings, Source, Tag, are_twins,
+  branches_off, depth_of_new_step, has_extra_product, has_passed, is_free, is_joined,
+  is_pin_toggled, is_rearranged, is_renamed, is_spliced, is_split_off, is_toggled, is_traded,
+  keeps_names_apart, keeps_products, may_move_down, may_move_up, may_rename, pin_count,
+  shares_step_above, tag_count, was_passed,
 }
 import ./step { Kind, Step }
 import ./workload { Totals }
@@ -163,8 +164,7 @@ pub fn Version.after(self, change: Change) -> Version {
     fail Refused { reason: refusal.reason() }
   }
 
-  proof change.keeps_names(changed, place, @night.recipe, @place())
-  proof change.keeps_pins(changed, place, @night.recipe, @place())
+  proof change.keeps_names_and_pins(changed, place, @night.recipe, @place())
   proof change.moves_keep_areas(changed, place, @night.recipe, @place())
   next = Night.of(changed) catch empty { fail Refused { reason: empty.reason() } }
   Version { selected: next.row_at(place), night: Frozen.of(next) }

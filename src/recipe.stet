@@ -189,21 +189,33 @@ pub spec fn keeps_products(after: Recipe, before: Recipe) -> Bool {
     and is_permutation(products_of(after.branches), products_of(before.branches))
 }
 
-spec fn count_named(products: [Product], name: Name) -> Int {
-  products.count(product => product.name == name)
+// A name or a pin. No change may give one out or lose one as a side effect, and the reason is the
+// same for both, so the proofs count them alike.
+pub type Tag = named(Name) | pinned
+
+spec fn has_tag(product: Product, tag: Tag) -> Bool {
+  match tag {
+    :named(name) => product.name == name
+    :pinned => product.is_pinned
+  }
+}
+
+spec fn count_tagged(products: [Product], tag: Tag) -> Int {
+  products.count(product => has_tag(product, tag))
+}
+
+pub spec fn tag_count(recipe: Recipe, tag: Tag) -> Int {
+  count_tagged(products_of(recipe.branches), tag)
 }
 
 // No product has come by another's name. Those that shared one before, as in a file, still may.
 pub spec fn keeps_names_apart(after: Recipe, before: Recipe) -> Bool {
   every name: Name {
-    count_named(products_of(after.branches), name)
-      <= max(count_named(products_of(before.branches), name), 1)
+    tag_count(after, :named(name)) <= max(tag_count(before, :named(name)), 1)
   }
 }
 
-spec fn count_pinned(products: [Product]) -> Int { products.count(product => product.is_pinned) }
-
-pub spec fn pin_count(recipe: Recipe) -> Int { count_pinned(products_of(recipe.branches)) }
+pub spec fn pin_count(recipe: Recipe) -> Int { tag_count(recipe, :pinned) }
 
 // Why a recipe can't be changed in that way.
 pub type Refusal =

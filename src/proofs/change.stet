@@ -1,39 +1,46 @@
 // Picks the lemma that each kind of change needs, for the claims of `Version.after`.
 part of change
 
-proof fn Change.keeps_names(self, after: Recipe, to: Place, before: Recipe, from: Place) {
+proof fn Change.keeps_tag(self, after: Recipe, to: Place, before: Recipe, from: Place, tag: Tag) {
   require @is_allowed(before, from), @leads_to(after, to, before, from)
 
-  claim keeps_names_apart(after, before)
+  spec (now, was) = (tag_count(after, tag), tag_count(before, tag))
+  claim if tag is :pinned {
+    self is :toggle_pin | :remove_product or now == was
+  } else {
+    now <= max(was, 1)
+  }
 
   match self {
-    :move_up => recipe.trading_keeps_names(after, to.branch, before, from, from.depth - 2)
-    :move_down => recipe.trading_keeps_names(after, to.branch, before, from, from.depth - 1)
-    :run_earlier | :run_later | :unshare | :merge(_) => recipe.reordering_keeps_names(after, before)
-    :rearrange(routes) => recipe.rearranging_keeps_names(after, before, routes)
-    :add_step(_, _) | :set_step(_) | :remove_step | :toggle_pin =>
-      recipe.splicing_keeps_names(after, before)
-    :add_product(_) => recipe.extra_product_keeps_names(after, before, to.branch)
-    :remove_product => recipe.extra_product_keeps_names(before, after, from.branch)
-    :rename_product(name) => recipe.renaming_keeps_names(after, before, from.branch, name)
+    :move_up => recipe.trading_keeps_tag(after, to.branch, before, from, from.depth - 2, tag)
+    :move_down => recipe.trading_keeps_tag(after, to.branch, before, from, from.depth - 1, tag)
+    :run_earlier | :run_later | :unshare | :merge(_) =>
+      recipe.reordering_keeps_tag(after, before, tag)
+    :rearrange(routes) => recipe.rearranging_keeps_tag(after, before, routes, tag)
+    :add_step(_, _) | :set_step(_) | :remove_step => recipe.editing_keeps_tag(after, before, tag)
+    :toggle_pin => if tag is :named(_) { recipe.editing_keeps_tag(after, before, tag) }
+    :rename_product(name) => if tag is :pinned {
+      recipe.editing_keeps_tag(after, before, tag)
+    } else {
+      recipe.renaming_keeps_names(after, before, from.branch, name)
+    }
+    :add_product(_) => recipe.extra_product_adds_its_tag(after, before, to.branch, tag)
+    :remove_product => recipe.extra_product_adds_its_tag(before, after, from.branch, tag)
     :toggle_swap(_, _) | :set_source(_) | :set_limit(_) => {}
   }
 }
 
-proof fn Change.keeps_pins(self, after: Recipe, to: Place, before: Recipe, from: Place) {
-  require @leads_to(after, to, before, from)
+proof fn Change.keeps_names_and_pins(self, after: Recipe, to: Place, before: Recipe, from: Place) {
+  require @is_allowed(before, from), @leads_to(after, to, before, from)
 
+  claim keeps_names_apart(after, before)
   claim self is :toggle_pin | :remove_product or pin_count(after) == pin_count(before)
 
-  match self {
-    :move_up => recipe.trading_keeps_pins(after, to.branch, before, from, from.depth - 2)
-    :move_down => recipe.trading_keeps_pins(after, to.branch, before, from, from.depth - 1)
-    :run_earlier | :run_later | :unshare | :merge(_) => recipe.reordering_keeps_pins(after, before)
-    :rearrange(routes) => recipe.rearranging_keeps_pins(after, before, routes)
-    :add_step(_, _) | :set_step(_) | :remove_step | :rename_product(_) =>
-      recipe.editing_keeps_pins(after, before)
-    :add_product(_) => recipe.pins_are_here_or_elsewhere(after, to.branch, 1)
-    :toggle_swap(_, _) | :set_source(_) | :set_limit(_) | :toggle_pin | :remove_product => {}
+  @keeps_tag(after, to, before, from, :pinned)
+  prove every name: Name {
+    tag_count(after, :named(name)) <= max(tag_count(before, :named(name)), 1)
+  } by {
+    @keeps_tag(after, to, before, from, :named(name))
   }
 }
 

@@ -2,78 +2,83 @@
 // steps neither adds nor loses one.
 part of recipe
 
-proof fn same_names_count_alike(a: [Product], b: [Product]) {
-  require a.size == b.size, every i in 0..a.size { a[i].name == b[i].name }
+proof fn same_tags_count_alike(a: [Product], b: [Product], tag: Tag) {
+  require a.size == b.size, every i in 0..a.size { has_tag(a[i], tag) == has_tag(b[i], tag) }
 
-  claim every name: Name { count_named(a, name) == count_named(b, name) }
+  claim count_tagged(a, tag) == count_tagged(b, tag)
 
-  if a.size > 0 { same_names_count_alike(a[..a.size - 1], b[..b.size - 1]) }
+  if a.size > 0 { same_tags_count_alike(a[..a.size - 1], b[..b.size - 1], tag) }
 }
 
-proof fn names_are_here_or_elsewhere(recipe: Recipe, first: Int, count: Int) {
+proof fn tags_are_here_or_elsewhere(recipe: Recipe, first: Int, count: Int, tag: Tag) {
   require 0 <= first <= first + count <= recipe.branches.size
 
-  claim every name: Name {
-    count_named(products_of(recipe.branches), name)
-      == count_named(products_of(recipe.branches)[first..first + count], name)
-        + count_named(other_products(recipe, first, count), name)
-  }
+  claim tag_count(recipe, tag)
+    == count_tagged(products_of(recipe.branches)[first..first + count], tag)
+      + count_tagged(other_products(recipe, first, count), tag)
 }
 
-pub proof fn reordering_keeps_names(after: Recipe, before: Recipe) {
+pub proof fn reordering_keeps_tag(after: Recipe, before: Recipe, tag: Tag) {
   require keeps_products(after, before)
 
-  claim keeps_names_apart(after, before)
+  claim tag_count(after, tag) == tag_count(before, tag)
 }
 
-pub proof fn rearranging_keeps_names(after: Recipe, before: Recipe, routes: [Route]) {
+pub proof fn rearranging_keeps_tag(after: Recipe, before: Recipe, routes: [Route], tag: Tag) {
   require is_rearranged(after, before, routes)
 
-  claim keeps_names_apart(after, before)
+  claim tag_count(after, tag) == tag_count(before, tag)
 
   was = products_of(before.branches)
   (listed, all) = (routes.map(route => Int(route.branch)), range_list(0, was.size))
   permutation_map(listed, all, at => was.get(at) else was[0])
   prove all.map(at => was.get(at) else was[0]) == was
-  same_names_count_alike(products_of(after.branches), listed.map(at => was.get(at) else was[0]))
+  same_tags_count_alike(products_of(after.branches), listed.map(at => was.get(at) else was[0]), tag)
 }
 
-pub proof fn trading_keeps_names(
+pub proof fn trading_keeps_tag(
   after: Recipe,
   first: Size,
   before: Recipe,
   node: Place,
   upper: Int,
+  tag: Tag,
 ) {
   require is_traded(after, first, before, node, upper)
 
-  claim keeps_names_apart(after, before)
+  claim tag_count(after, tag) == tag_count(before, tag)
 
+  // On both sides, a tag is on one of the products whose steps were traded, or on one of the
+  // others.
   count = before.end_of(node) - node.branch
-  names_are_here_or_elsewhere(after, first, count)
-  names_are_here_or_elsewhere(before, node.branch, count)
-  same_names_count_alike(
+  tags_are_here_or_elsewhere(after, first, count, tag)
+  tags_are_here_or_elsewhere(before, node.branch, count, tag)
+  same_tags_count_alike(
     products_of(after.branches)[first..first + count],
     products_of(before.branches)[node.branch..node.branch + count],
+    tag,
   )
 }
 
-pub proof fn splicing_keeps_names(after: Recipe, before: Recipe) {
+// This is for the changes that leave each product in its position.
+pub proof fn editing_keeps_tag(after: Recipe, before: Recipe, tag: Tag) {
   require after.branches.size == before.branches.size
   require every i in 0..before.branches.size {
-    after.branches[i].product.name == before.branches[i].product.name
+    has_tag(after.branches[i].product, tag) == has_tag(before.branches[i].product, tag)
   }
 
-  claim keeps_names_apart(after, before)
+  claim tag_count(after, tag) == tag_count(before, tag)
+
+  same_tags_count_alike(products_of(after.branches), products_of(before.branches), tag)
 }
 
-pub proof fn extra_product_keeps_names(more: Recipe, fewer: Recipe, branch: Size) {
+pub proof fn extra_product_adds_its_tag(more: Recipe, fewer: Recipe, branch: Size, tag: Tag) {
   require has_extra_product(more, fewer, branch)
 
-  claim keeps_names_apart(fewer, more)
-  claim if is_free(fewer, more.branches[branch].product.name) { keeps_names_apart(more, fewer) }
+  claim tag_count(more, tag)
+    == tag_count(fewer, tag) + Int(has_tag(more.branches[branch].product, tag))
 
-  names_are_here_or_elsewhere(more, branch, 1)
+  tags_are_here_or_elsewhere(more, branch, 1, tag)
 }
 
 pub proof fn renaming_keeps_names(after: Recipe, before: Recipe, branch: Size, name: Name) {
@@ -82,77 +87,12 @@ pub proof fn renaming_keeps_names(after: Recipe, before: Recipe, branch: Size, n
   claim keeps_names_apart(after, before)
 }
 
-proof fn same_pins_count_alike(a: [Product], b: [Product]) {
-  require a.size == b.size, every i in 0..a.size { a[i].is_pinned == b[i].is_pinned }
-
-  claim count_pinned(a) == count_pinned(b)
-
-  if a.size > 0 { same_pins_count_alike(a[..a.size - 1], b[..b.size - 1]) }
-}
-
-pub proof fn pins_are_here_or_elsewhere(recipe: Recipe, first: Int, count: Int) {
-  require 0 <= first <= first + count <= recipe.branches.size
-
-  claim pin_count(recipe)
-    == count_pinned(products_of(recipe.branches)[first..first + count])
-      + count_pinned(other_products(recipe, first, count))
-}
-
-pub proof fn reordering_keeps_pins(after: Recipe, before: Recipe) {
-  require keeps_products(after, before)
-
-  claim pin_count(after) == pin_count(before)
-}
-
-pub proof fn rearranging_keeps_pins(after: Recipe, before: Recipe, routes: [Route]) {
-  require is_rearranged(after, before, routes)
-
-  claim pin_count(after) == pin_count(before)
-
-  was = products_of(before.branches)
-  (listed, all) = (routes.map(route => Int(route.branch)), range_list(0, was.size))
-  permutation_map(listed, all, at => was.get(at) else was[0])
-  prove all.map(at => was.get(at) else was[0]) == was
-  same_pins_count_alike(products_of(after.branches), listed.map(at => was.get(at) else was[0]))
-}
-
 pub proof fn rearranging_spares_pinned(after: Recipe, before: Recipe, routes: [Route], at: Int) {
   require is_rearranged(after, before, routes), 0 <= at < before.branches.size
 
   claim if before.branches[at].product.is_pinned {
     any branch in after.branches { branch.product == before.branches[at].product }
   }
-}
-
-pub proof fn trading_keeps_pins(
-  after: Recipe,
-  first: Size,
-  before: Recipe,
-  node: Place,
-  upper: Int,
-) {
-  require is_traded(after, first, before, node, upper)
-
-  claim pin_count(after) == pin_count(before)
-
-  // On both sides, a pin is on one of the products whose steps were traded, or on one of the
-  // others.
-  count = before.end_of(node) - node.branch
-  pins_are_here_or_elsewhere(after, first, count)
-  pins_are_here_or_elsewhere(before, node.branch, count)
-  same_pins_count_alike(
-    products_of(after.branches)[first..first + count],
-    products_of(before.branches)[node.branch..node.branch + count],
-  )
-}
-
-pub proof fn editing_keeps_pins(after: Recipe, before: Recipe) {
-  require after.branches.size == before.branches.size
-  require every i in 0..before.branches.size {
-    after.branches[i].product.is_pinned == before.branches[i].product.is_pinned
-  }
-
-  claim pin_count(after) == pin_count(before)
 }
 
 // Each product has the name of one that was there before, and the same steps in some order.
