@@ -48,10 +48,12 @@ pub proof fn trading_keeps_tag(
 
   claim tag_count(after, tag) == tag_count(before, tag)
 
-  // On both sides, a tag is on one of the products whose steps were traded, or on one of the
-  // others.
   count = before.end_of(node) - node.branch
+
+  // A tag is on one of the products whose steps were traded, or on one of the others.
   tags_are_here_or_elsewhere(after, first, count, tag)
+
+  // The same was so before.
   tags_are_here_or_elsewhere(before, node.branch, count, tag)
   same_tags_count_alike(
     products_of(after.branches)[first..first + count],
@@ -68,8 +70,6 @@ pub proof fn editing_keeps_tag(after: Recipe, before: Recipe, tag: Tag) {
   }
 
   claim tag_count(after, tag) == tag_count(before, tag)
-
-  same_tags_count_alike(products_of(after.branches), products_of(before.branches), tag)
 }
 
 pub proof fn extra_product_adds_its_tag(more: Recipe, fewer: Recipe, branch: Size, tag: Tag) {
@@ -77,8 +77,6 @@ pub proof fn extra_product_adds_its_tag(more: Recipe, fewer: Recipe, branch: Siz
 
   claim tag_count(more, tag)
     == tag_count(fewer, tag) + Int(has_tag(more.branches[branch].product, tag))
-
-  tags_are_here_or_elsewhere(more, branch, 1, tag)
 }
 
 pub proof fn renaming_keeps_names(after: Recipe, before: Recipe, branch: Size, name: Name) {
