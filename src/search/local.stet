@@ -7,7 +7,7 @@ import ../step { Kind, Step }
 import ./cost { Cost, Image, ceiling_of }
 import ./effort { Effort, Spent }
 import ./job { Job, jobs_of, routes_as_written }
-import ./orders { completed, nearest_allowed, candidate_orders, polished }
+import ./orders { candidate_orders, completed, nearest_allowed, polished }
 import ./prices
 import ./tree { Tree, cost_alone }
 

@@ -163,15 +163,16 @@ pub fn Tree.of(scene: Image, jobs: [Job], routes: [Route]) -> Tree {
 
 // The products share every step that they can, in these orders.
 pub fn Tree.sharing_all(scene: Image, chains: [Frozen<Chain>]) -> Tree {
-  Tree { source: Node.sharing_all(scene, chains, 0) }
+  Tree { source: Node.sharing_all(scene, needed_by(chains, 0), chains, 0) }
 }
 
-fn Node.sharing_all(image: Image, chains: [Frozen<Chain>], depth: Size) -> Node {
-  var node = Node { image, wanted: needed_by(chains, depth) }
+fn Node.sharing_all(image: Image, wanted: Area, chains: [Frozen<Chain>], depth: Size) -> Node {
+  var node = Node { image, wanted }
   for chain in chains { node.members.add(chain.branch) }
   for next, taking in chains.group_by(chain => chain.steps.get(depth)) {
     if next is some(step) {
-      below = Node.sharing_all(image.after(step, needed_by(taking, depth + 1)), taking, depth + 1)
+      need = needed_by(taking, depth + 1)
+      below = Node.sharing_all(image.after(step, need), need, taking, depth + 1)
       node.links.push(Link { step, node: Frozen.of(below) })
     } else {
       node.ends = taking
