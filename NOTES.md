@@ -21,15 +21,14 @@ These are the ones that neither SPEC.md nor README.md gives.
 - A window is cut off at the scene's edge, and a change or a file that leaves a product with no pixels is refused.
 - A radius is in pixels of the image that the step receives, so swapping it with a shrink changes how much ground it covers. No step changes the bytes in a pixel.
 - Sides go up to 10,000,000 pixels, and scenes to 1,000,000 a night. A radius, a factor, a gain and the bytes in a pixel go up to 10,000. A factor is at least 1, with two decimals at most. These limits keep the sums exact.
-- The storage limit is in whole MB, up to 1,000,000,000, in a form or a file. A peak fits if its exact bytes are at most the limit, and no change is refused for being over.
+- The storage limit is in whole MB, up to 1,000,000,000, in a form or a file. A peak fits if its exact bytes are at most the limit.
 
 ### Changes
 - A swap is declared for two kinds of step, and holds in both directions, whatever their settings. A new recipe declares none, and withdrawing one doesn't undo the swaps that were made under it.
 - A step that moves up past a shared step takes its own copy of it, and the other branches keep theirs. A step can't move down into a fork.
 - Only siblings are offered a merge, so a run of matching steps is merged from the top, a step at a time, and nothing merges by itself. Merging or unsharing may change the order in which branches run, and so the peak.
 - Editing or removing a shared step does so for every product below it. A new product shares the steps down to its row. Removing a product removes the steps that only it used, and the last product can't be removed.
-- The limit, the declared swaps and the pins are part of the recipe, so a change to them can be undone and counts as unsaved.
-- Undo has no limit. With 500 products of 10 steps, 300 changes by hand keep the program under 100 MB.
+- Undo has no limit, and covers the storage limit, the declared swaps and the pins too. With 500 products of 10 steps, 300 changes by hand keep the program under 100 MB.
 
 ### Names and pins
 - Names are compared exactly, once what I typed is trimmed, so two may look alike. A form suggests a name that's free, and refuses one that another product has. Giving a product its own name is never refused, and changes nothing.

@@ -3,6 +3,26 @@ import ../keyboard { delete, down, end, escape, home, right, shift_down, shift_u
 import ../samples { Scene, Sketch, branch, coast, crop, forked, recipe_of, sketched }
 import ./driver { app_for, press, shows, tall, trends }
 
+test "the example in README.md goes as it says" {
+  var app = app_for(coast())
+  expect shows(press(edit app, []), "Now 3.85 Tpx")
+
+  screen = press(edit app, [down.repeat(3), "KK"])
+  expect shows(screen, "Now 1.13 Tpx")
+
+  // README.md leaves out the scroll bar.
+  expect screen.lines()[1..8].map(line => line.trim_suffix("┃").trim_suffix("│").trim()) == [
+    "Step                                   Must read    Receives      Work  Storage",
+    "Source                               12000×12000 12000×12000  34.6 Gpx  1.15 GB",
+    "├ Crop 3000×2000 at 2000,7000          3008×2008 12000×12000  1.45 Gpx  1.20 GB",
+    "│ Calibrate 105%                       3008×2008   3008×2008  1.45 Gpx  1.25 GB",
+    "│ Smooth radius 4                      3008×2008   3008×2008   117 Gpx  1.25 GB",
+    "│ ◆ Harbor                             3000×2000   3000×2000  1.44 Gpx  1.20 GB",
+    "└ Calibrate 105%                     12000×12000 12000×12000  34.6 Gpx  2.30 GB",
+  ]
+  expect shows(press(edit app, ["o"]), "Proposed 359 Gpx")
+}
+
 test "a crop moves up once that's declared safe, and the work falls" {
   var app = app_for(recipe_of([branch("A", 0, [:smooth(2), crop(10, 10, 20, 20)])]))
   refused = press(edit app, [down, down, "K"])
